@@ -1,0 +1,143 @@
+// The comic as one tall page: where each strip lies, and which episodes are locked.
+
+must only panic explicitly
+
+// Each strip can be had as a small preview or in full.
+pub type Quality = rough | sharp
+
+// The bytes that one quality of a strip takes, as a download and as pixels in memory.
+pub data ImageSize { file_bytes: u32, decoded_bytes: u32 }
+
+// `height` is in the pixels that the page scrolls by, and is the same at both qualities.
+pub data StripSize { height: u32, rough: ImageSize, sharp: ImageSize }
+
+pub data Episode { strips: List<StripSize>, is_locked: Bool }
+
+// The rows of the page that are on screen. `top` may be past either end of the page, as in an
+// elastic scroll, and a `height` of 0 means that the window is hidden.
+pub data Viewport { top: Int, height: u32 }
+
+pub type Problem = no_such_episode | no_such_strip | strip_without_height
+
+Problem is Shown {
+  fn text(self) -> Text {
+    match self {
+      :no_such_episode => "that episode hasn't been added"
+      :no_such_strip => "that strip hasn't been added"
+      :strip_without_height => "a strip has to be at least one pixel high"
+    }
+  }
+}
+
+// A strip covers the rows from `top` up to, but not including, `bottom`.
+pub data Strip { size: StripSize, episode: Size, top: Size = 0, bottom: Size = 0 }
+
+// Strips and episodes are numbered from 0, in the order that they were added.
+pub type Page {
+  pub readonly strips: List<Strip> = [],
+  pub readonly episode_count: Size = 0,
+  pub readonly locked: Set<Int> = Set(),
+}
+  claim are_stacked(@strips, @strips.size)
+
+// Whether the first `count` strips lie edge to edge, each as high as was reported.
+pub spec fn are_stacked(strips: [Strip], count: Int) -> Bool {
+  0 <= count <= strips.size and every i in 0..count {
+    strips[i].top == (if i == 0 { 0 } else { strips[i - 1].bottom })
+      and strips[i].bottom == strips[i].top + strips[i].size.height
+  }
+}
+
+pub fn Page.new() -> Page { Page {} }
+
+// Adds an episode at the bottom of the page.
+pub fn Page.add(edit self, episode: Episode) fails Problem {
+  check_heights(episode.strips)
+
+  first = @strips.size
+  number = @episode_count
+  for size in episode.strips { @strips.push(Strip { size, episode: number }) }
+  stack(edit @strips, first)
+
+  if episode.is_locked { @locked.add(number) }
+  @episode_count += 1
+}
+
+// Replaces the sizes of a run of strips, which moves all the strips below them.
+pub fn Page.resize(edit self, first: Int, sizes: [StripSize]) fails Problem {
+  if not 0 <= first <= @strips.size - sizes.size { fail :no_such_strip }
+  check_heights(sizes)
+
+  for offset, size in sizes { @strips[first + offset].size = size }
+  stack(edit @strips, first)
+}
+
+pub fn Page.set_locked(edit self, episode: Int, is_locked: Bool) fails Problem {
+  if not 0 <= episode < @episode_count { fail :no_such_episode }
+  if is_locked { @locked.add(episode) } else { _ = @locked.swap_remove(episode) }
+}
+
+// An episode of strips with no height would be on screen all at once, and so be fetched whole.
+fn check_heights(sizes: [StripSize]) fails Problem {
+  if sizes.any(size => size.height == 0) { fail :strip_without_height }
+}
+
+// Places each strip from `first` on just below the one before it.
+fn stack(edit strips: [Strip], first: Size) {
+  proved require are_stacked(strips, first)
+  claim are_stacked(strips, strips.size)
+
+  for i in first..strips.size {
+    invariant are_stacked(strips, i)
+
+    top = if i == 0 { 0 } else { strips[i - 1].bottom }
+    strips[i].top = top
+    strips[i].bottom =
+      Size.of(top + strips[i].size.height) else panic("the page is over 2^56 pixels")
+  }
+}
+
+// Whether the strip exists, and its episode isn't locked.
+pub fn Page.is_open(self, strip: Size) -> Bool {
+  strip < @strips.size and not @locked.has(@strips[strip].episode)
+}
+
+pub fn Page.image_size(self, strip: Size, quality: Quality) -> ImageSize {
+  proved require strip < @strips.size
+
+  match quality {
+    :rough => @strips[strip].size.rough
+    :sharp => @strips[strip].size.sharp
+  }
+}
+
+// The strips from `first` up to, but not including, `end`.
+pub data Span { first: Size, end: Size }
+
+pub fn Span.has(self, strip: Size) -> Bool { @first <= strip < @end }
+
+// Whether the strip and the viewport have a row in common.
+pub spec fn shares_a_row(strip: Strip, view: Viewport) -> Bool {
+  view.height > 0 and strip.top < view.top + view.height and view.top < strip.bottom
+}
+
+pub fn Page.visible(self, view: Viewport) -> Span {
+  claim result.end <= @strips.size
+  claim every i in 0..@strips.size { result.has(i) == shares_a_row(@strips[i], view) }
+
+  proof strips_are_in_order(@strips, @strips.size)
+  first = @strips.partition_point(strip => strip.bottom <= view.top)
+  if view.height == 0 { return Span { first, end: first } }
+
+  // Subtracting the height can't overflow, where adding it to the viewport's top could.
+  Span { first, end: @strips.partition_point(strip => strip.top - view.height < view.top) }
+}
+
+proof fn strips_are_in_order(strips: [Strip], count: Int) {
+  require are_stacked(strips, count)
+  claim every j in 0..count {
+    every i in 0..j { strips[i].bottom <= strips[j].top }
+  }
+
+  if count > 0 { strips_are_in_order(strips, count - 1) }
+}

@@ -1,0 +1,24 @@
+// Strips and pages that the tests share.
+
+import ./page { Episode, ImageSize, Page, StripSize, Viewport }
+
+pub fn strip_of(height: u32) -> StripSize {
+  StripSize {
+    height,
+    rough: ImageSize { file_bytes: 10_000, decoded_bytes: 100 },
+    sharp: ImageSize { file_bytes: 200_000, decoded_bytes: 1000 },
+  }
+}
+
+// An episode whose strips are each as high as the screen.
+pub fn episode_of(count: Size, is_locked: Bool = false) -> Episode {
+  Episode { strips: List.filled(count, strip_of(1000)), is_locked }
+}
+
+pub fn page_of(count: Size) -> Page {
+  var page = Page.new()
+  page.add(episode_of(count))
+  page
+}
+
+pub fn screen_at(top: Int) -> Viewport { Viewport { top, height: 1000 } }
