@@ -1,2 +1,93 @@
 // Decides which strips of a long vertical comic to fetch, decode, sharpen or release. The program
 // that calls it keeps the network, the decoder and the screen.
+
+must only panic explicitly
+
+import ./src/downloads { Downloads }
+import ./src/files { Files }
+import ./src/orders { Order, Tickets }
+import ./src/page { Episode, Page, Problem, StripSize, Viewport }
+
+// New sizes for the strips from `first_strip` on. They move the strips below them, so `view` says
+// where the screen is on the changed page.
+pub data Resize { first_strip: Int, sizes: List<StripSize>, view: Viewport }
+
+pub type Event =
+  // An episode was added at the bottom of the page. Episodes and strips are numbered from 0, in the
+  // order that they're added.
+  | added(Episode)
+  // The page scrolled, or the window changed its height.
+  | scrolled(Viewport)
+  | resized(Resize)
+  // The episode with this number was locked.
+  | locked(Int)
+  // The episode with this number was unlocked.
+  | unlocked(Int)
+  // The job with this ticket succeeded.
+  | finished(Int)
+  // The job with this ticket failed.
+  | failed(Int)
+  // Nothing happened but time. Send this about ten times a second while there's no other news.
+  | tick
+
+pub type Prefetcher {
+  now: Duration = 0s,
+  page: Page = Page.new(),
+  view: Viewport = Viewport { top: 0, height: 0 },
+  files: Files = Files.new(),
+  downloads: Downloads = Downloads.new(),
+  tickets: Tickets = Tickets.new(),
+}
+
+// Makes a prefetcher with an empty page. It orders nothing until it's told what's on screen.
+export fn Prefetcher.new() -> Prefetcher { Prefetcher {} }
+
+// Takes in what happened, and returns the orders to carry out, first to last, before the next
+// report. `now` is the time on a steady clock, which starts at 0 or later. An event that's refused
+// changes nothing.
+export fn Prefetcher.report(edit self, event: Event, now: Duration) -> List<Order> fails Problem {
+  @change_page(event)
+  @now = max(@now, now)
+
+  match event {
+    :scrolled(view) => @view = view
+    :resized(resize) => @view = resize.view
+    :finished(ticket) => @finish(ticket)
+    :failed(ticket) => @give_up(ticket)
+    :added(_) | :locked(_) | :unlocked(_) | :tick => {}
+  }
+
+  @plan()
+}
+
+// These are the only events that can be refused, so they're tried before anything else changes.
+fn Prefetcher.change_page(edit self, event: Event) fails Problem {
+  match event {
+    :added(episode) => @page.add(episode)
+    :resized(resize) => @page.resize(resize.first_strip, resize.sizes)
+    :locked(episode) => @page.set_locked(episode, true)
+    :unlocked(episode) => @page.set_locked(episode, false)
+    :scrolled(_) | :finished(_) | :failed(_) | :tick => {}
+  }
+}
+
+// A job can end just as it's canceled, so here and in `give_up` an unknown ticket is no mistake.
+fn Prefetcher.finish(edit self, ticket: Int) {
+  if @downloads.end(ticket) is some(job) { @files.store(job.strip, job.quality) }
+}
+
+fn Prefetcher.give_up(edit self, ticket: Int) {
+  if @downloads.end(ticket) is some(job) { @files.lose(job.strip, job.quality, @now) }
+}
+
+fn Prefetcher.plan(edit self) -> List<Order> {
+  visible = @page.visible(@view)
+  fetches = @downloads.fetch_visible(
+    @page,
+    visible,
+    strip => @files.next_to_fetch(strip, :sharp, @now),
+    edit @tickets,
+  )
+  cancels = @downloads.prune(@page, visible, @files)
+  cancels + fetches
+}

@@ -1,0 +1,61 @@
+// Remembers which images the program has downloaded, and when to try again for those that failed.
+
+must only panic explicitly
+
+import ./page { Quality }
+
+// The wait before another try doubles with each failure. It stops at a length that a reader whose
+// connection has come back will put up with.
+const first_delay = 250ms
+const longest_delay = 8s
+
+type Retry { at: Duration, delay: Duration }
+
+pub type Files {
+  stored: Set<(Size, Quality)> = Set(),
+  retries: Map<(Size, Quality), Retry> = Map(),
+}
+
+pub fn Files.new() -> Files { Files {} }
+
+// The sharpest image of the strip that's ready to decode.
+pub fn Files.best(self, strip: Size) -> Quality? {
+  if @stored.has((strip, :sharp)) { return :sharp }
+  if @stored.has((strip, :rough)) { :rough } else { none }
+}
+
+// Whether downloading this image would make the strip any better.
+pub fn Files.would_improve(self, strip: Size, quality: Quality) -> Bool {
+  best = @best(strip) else return true
+  best == :rough and quality == :sharp
+}
+
+// Whether the image failed too recently to be asked for again.
+pub fn Files.is_resting(self, strip: Size, quality: Quality, now: Duration) -> Bool {
+  @retries.get((strip, quality)) is some(retry) and now < retry.at
+}
+
+// The image to download next, on the way to `goal`. A blank strip gets the quickest one that can be
+// had, whatever the goal.
+pub fn Files.next_to_fetch(self, strip: Size, goal: Quality, now: Duration) -> Quality? {
+  best = @best(strip)
+  if best is none and not @is_resting(strip, :rough, now) { return :rough }
+
+  needs_sharp = best is none or (best == :rough and goal == :sharp)
+  if needs_sharp and not @is_resting(strip, :sharp, now) { :sharp } else { none }
+}
+
+// The image's failures aren't forgotten here, or one that always arrives damaged would be
+// downloaded in a tight loop.
+pub fn Files.store(edit self, strip: Size, quality: Quality) { @stored.add((strip, quality)) }
+
+// Records that the image couldn't be downloaded, or that its file couldn't be decoded.
+pub fn Files.lose(edit self, strip: Size, quality: Quality, now: Duration) {
+  delay = match @retries.get((strip, quality)) {
+    some(last) => min(last.delay * 2, longest_delay)
+    none => first_delay
+  }
+
+  _ = @stored.swap_remove((strip, quality))
+  @retries[(strip, quality)] = Retry { at: now + delay, delay }
+}

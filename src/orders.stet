@@ -1,0 +1,26 @@
+// What the library tells the program to do.
+
+must only panic explicitly
+
+import ./page { Quality }
+
+// One download or one decode. No two have the same ticket, so a report about a job that was
+// canceled can't be mistaken for one about a later try.
+pub data Job { ticket: Int, strip: Size, quality: Quality }
+
+pub type Action =
+  // Download the image and keep its file. Then report the ticket as finished or failed.
+  | fetch
+  // Stop the job, and throw away what it has made so far.
+  | cancel
+
+pub data Order { action: Action, job: Job }
+
+pub type Tickets { last: Int = 0 }
+
+pub fn Tickets.new() -> Tickets { Tickets {} }
+
+pub fn Tickets.issue(edit self, strip: Size, quality: Quality) -> Job {
+  @last += 1
+  Job { ticket: @last, strip, quality }
+}
