@@ -1,0 +1,74 @@
+// Checks that each call of the C++ class reaches the library, and that its answer comes back whole.
+#include "check.hpp"
+#include "prefetcher.hpp"
+
+using namespace comic;
+using namespace std::chrono_literals;
+
+namespace {
+
+const Time start{};
+const StripSize strip{1000, {10'000, 100}, {200'000, 1000}};
+
+bool is_only(const Orders& orders, Action action, std::int64_t number, Quality quality) {
+  return orders.size() == 1 && orders[0].action == action && orders[0].strip == number &&
+         orders[0].quality == quality;
+}
+
+template <class Call>
+bool is_refused(Call call) {
+  try {
+    (void)call();
+  } catch (const std::invalid_argument&) {
+    return true;
+  }
+  return false;
+}
+
+void a_lock_holds_back_a_strip() {
+  Prefetcher prefetcher;
+  CHECK(prefetcher.add_episode({strip}, false, start).empty());
+  CHECK(prefetcher.add_episode({strip}, true, start).empty());
+  CHECK(prefetcher.scrolled({1000, 1000}, start).empty());
+  CHECK(is_only(prefetcher.unlocked(1, start), Action::fetch, 1, Quality::rough));
+  CHECK(is_only(prefetcher.locked(1, start), Action::cancel, 1, Quality::rough));
+}
+
+void a_failure_is_tried_again_in_time() {
+  Prefetcher prefetcher;
+  CHECK(prefetcher.add_episode({strip}, false, start).empty());
+  auto rough = prefetcher.scrolled({0, 1000}, start);
+  auto sharp = prefetcher.failed(rough.at(0).ticket, start);
+  CHECK(is_only(sharp, Action::fetch, 0, Quality::sharp));
+  CHECK(prefetcher.failed(sharp[0].ticket, start).empty());
+  CHECK(prefetcher.tick(start + 249ms).empty());
+  CHECK(is_only(prefetcher.tick(start + 250ms), Action::fetch, 0, Quality::rough));
+}
+
+void a_resize_moves_the_strips() {
+  Prefetcher prefetcher;
+  CHECK(prefetcher.add_episode({strip, strip}, false, start).empty());
+  StripSize thin = strip;
+  thin.height = 10;
+  CHECK(is_only(prefetcher.resized(0, {thin}, {10, 500}, start), Action::fetch, 1, Quality::rough));
+}
+
+void a_mistake_throws_and_leaves_the_prefetcher_usable() {
+  Prefetcher prefetcher;
+  CHECK(is_refused([&] { return prefetcher.unlocked(0, start); }));
+  CHECK(is_refused([&] { return prefetcher.resized(-1, {strip}, {0, 1000}, start); }));
+  CHECK(is_refused([&] { return prefetcher.add_episode({StripSize{}}, false, start); }));
+  CHECK(prefetcher.finished(-7, start).empty());
+  CHECK(prefetcher.add_episode({}, false, start).empty());
+  CHECK(prefetcher.add_episode({strip}, false, start).empty());
+  CHECK(is_only(prefetcher.scrolled({0, 1000}, start), Action::fetch, 0, Quality::rough));
+}
+
+}  // namespace
+
+int main() {
+  a_lock_holds_back_a_strip();
+  a_failure_is_tried_again_in_time();
+  a_resize_moves_the_strips();
+  a_mistake_throws_and_leaves_the_prefetcher_usable();
+}
