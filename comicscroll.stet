@@ -7,6 +7,12 @@ import ./src/downloads { Downloads }
 import ./src/files { Files }
 import ./src/orders { Order, Tickets }
 import ./src/page { Episode, Page, Problem, StripSize, Viewport }
+import ./src/pictures { Pictures }
+
+pub data Limits {
+  // The most memory that the pictures of strips that are off screen may take.
+  offscreen_bytes: u64,
+}
 
 // New sizes for the strips from `first_strip` on. They move the strips below them, so `view` says
 // where the screen is on the changed page.
@@ -31,16 +37,18 @@ pub type Event =
   | tick
 
 pub type Prefetcher {
+  limits: Limits,
   now: Duration = 0s,
   page: Page = Page.new(),
   view: Viewport = Viewport { top: 0, height: 0 },
   files: Files = Files.new(),
   downloads: Downloads = Downloads.new(),
+  pictures: Pictures = Pictures.new(),
   tickets: Tickets = Tickets.new(),
 }
 
 // Makes a prefetcher with an empty page. It orders nothing until it's told what's on screen.
-export fn Prefetcher.new() -> Prefetcher { Prefetcher {} }
+export fn Prefetcher.new(limits: Limits) -> Prefetcher { Prefetcher { limits } }
 
 // Takes in what happened, and returns the orders to carry out, first to last, before the next
 // report. `now` is the time on a steady clock, which starts at 0 or later. An event that's refused
@@ -49,15 +57,21 @@ export fn Prefetcher.report(edit self, event: Event, now: Duration) -> List<Orde
   @change_page(event)
   @now = max(@now, now)
 
+  var orders = List<Order>()
   match event {
     :scrolled(view) => @view = view
     :resized(resize) => @view = resize.view
-    :finished(ticket) => @finish(ticket)
+    :finished(ticket) => orders = @finish(ticket)
     :failed(ticket) => @give_up(ticket)
     :added(_) | :locked(_) | :unlocked(_) | :tick => {}
   }
 
-  @plan()
+  orders + @plan()
+}
+
+// The memory that the pictures of strips that are off screen take, including unfinished ones.
+export fn Prefetcher.offscreen_bytes(self) -> Int {
+  @pictures.offscreen_bytes(@page, @page.visible(@view))
 }
 
 // These are the only events that can be refused, so they're tried before anything else changes.
@@ -72,16 +86,19 @@ fn Prefetcher.change_page(edit self, event: Event) fails Problem {
 }
 
 // A job can end just as it's canceled, so here and in `give_up` an unknown ticket is no mistake.
-fn Prefetcher.finish(edit self, ticket: Int) {
+fn Prefetcher.finish(edit self, ticket: Int) -> List<Order> {
   if @downloads.end(ticket) is some(job) { @files.store(job.strip, job.quality) }
+  @pictures.finish(ticket)
 }
 
 fn Prefetcher.give_up(edit self, ticket: Int) {
-  if @downloads.end(ticket) is some(job) { @files.lose(job.strip, job.quality, @now) }
+  job = @downloads.end(ticket) else @pictures.end(ticket) else return
+  @files.lose(job.strip, job.quality, @now)
 }
 
 fn Prefetcher.plan(edit self) -> List<Order> {
   visible = @page.visible(@view)
+  decodes = @pictures.decode_visible(@page, visible, @files, edit @tickets)
   fetches = @downloads.fetch_visible(
     @page,
     visible,
@@ -89,5 +106,7 @@ fn Prefetcher.plan(edit self) -> List<Order> {
     edit @tickets,
   )
   cancels = @downloads.prune(@page, visible, @files)
-  cancels + fetches
+  releases =
+    @pictures.trim(@page, visible, @limits.offscreen_bytes, strip => @page.gap(strip, @view))
+  cancels + releases + decodes + fetches
 }

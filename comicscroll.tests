@@ -1,3 +1,4 @@
+import ./src/orders { Action }
 import ./src/samples { episode_of, screen_at, strip_of }
 
 // Tickets count up from 1, and an order reads as "#1 fetch 0 rough".
@@ -8,18 +9,21 @@ fn Prefetcher.tell(edit self, event: Event, now: Duration = 0s) -> List<Text> {
 }
 
 // A prefetcher for one episode of 100 strips.
-fn on_demand() -> Prefetcher {
-  var prefetcher = Prefetcher.new()
+fn on_demand(offscreen_bytes: u64 = 0) -> Prefetcher {
+  var prefetcher = Prefetcher.new(Limits { offscreen_bytes })
   _ = prefetcher.tell(:added(episode_of(100)))
   prefetcher
 }
 
-test "a strip on screen is fetched rough, and then sharp" {
+test "a strip on screen is shown rough, and then sharp" {
   var prefetcher = on_demand()
   expect prefetcher.tell(:scrolled(screen_at(0))) == ["#1 fetch 0 rough"]
   expect prefetcher.tell(:tick).is_empty()
-  expect prefetcher.tell(:finished(1)) == ["#2 fetch 0 sharp"]
-  expect prefetcher.tell(:finished(2)).is_empty()
+  expect prefetcher.tell(:finished(1)) == ["#2 decode 0 rough", "#3 fetch 0 sharp"]
+  expect prefetcher.tell(:finished(2)) == ["#2 show 0 rough"]
+  expect prefetcher.tell(:finished(3)) == ["#4 sharpen 0 sharp"]
+  expect prefetcher.tell(:finished(4)) == ["#4 show 0 sharp"]
+  expect prefetcher.tell(each(Event.tick, Event.finished(4), Event.failed(4))).is_empty()
 }
 
 test "a download that's left behind is canceled, and a late report of it is ignored" {
@@ -31,7 +35,7 @@ test "a download that's left behind is canceled, and a late report of it is igno
 }
 
 test "a locked strip isn't fetched even on screen, and locking one stops its download" {
-  var prefetcher = Prefetcher.new()
+  var prefetcher = Prefetcher.new(Limits { offscreen_bytes: 0 })
   _ = prefetcher.tell(:added(episode_of(1, is_locked: true)))
   expect prefetcher.tell(:scrolled(screen_at(0))).is_empty()
   expect prefetcher.tell(:unlocked(0)) == ["#1 fetch 0 rough"]
@@ -52,7 +56,7 @@ test "a rough download is dropped once the sharp one has arrived" {
   _ = prefetcher.tell(:scrolled(screen_at(0)))
   _ = prefetcher.tell(:failed(1))
   expect prefetcher.tell(:tick, 1s) == ["#3 fetch 0 rough"]
-  expect prefetcher.tell(:finished(2), 1s) == ["#3 cancel 0 rough"]
+  expect prefetcher.tell(:finished(2), 1s) == ["#3 cancel 0 rough", "#4 decode 0 sharp"]
 }
 
 test "a strip that shrinks brings the next one on screen" {
@@ -67,4 +71,72 @@ test "an event that's refused changes nothing, not even the viewport or the time
   resize = Resize { first_strip: 100, sizes: [strip_of(400)], view: screen_at(0) }
   expect prefetcher.report(:resized(resize), 1s) fails :no_such_strip
   expect prefetcher == on_demand()
+}
+
+// Reports an event, and finishes each job that it leads to. Returns all the orders.
+fn Prefetcher.settle(edit self, event: Event, now: Duration = 0s) -> List<Order> {
+  var orders = @report(event, now), done = 0
+  while orders.get(done) is some(order) {
+    if order.action is :fetch | :decode | :sharpen {
+      orders += @report(:finished(order.job.ticket), now)
+    }
+
+    done += 1
+  }
+
+  orders
+}
+
+fn strips_of(orders: [Order], action: Action) -> List<Int> {
+  orders.filter(order => order.action == action).map(order => Int(order.job.strip))
+}
+
+test "a rough decode that's overtaken by the sharp one is never shown" {
+  var prefetcher = on_demand()
+  _ = prefetcher.tell(:scrolled(screen_at(0)))
+  _ = prefetcher.tell(:finished(1))
+  expect prefetcher.tell(:finished(3)) == ["#4 sharpen 0 sharp"]
+  expect prefetcher.tell(:finished(4)) == ["#2 cancel 0 rough", "#4 show 0 sharp"]
+  expect prefetcher.tell(:finished(2)).is_empty()
+}
+
+test "a sharp file that can't be decoded leaves the rough picture, and is fetched again" {
+  var prefetcher = on_demand()
+  _ = prefetcher.tell(:scrolled(screen_at(0)))
+  for ticket in 1..=3 { _ = prefetcher.tell(:finished(ticket)) }
+  expect prefetcher.tell(:failed(4)).is_empty()
+  expect prefetcher.tell(:tick, 1s) == ["#5 fetch 0 sharp"]
+}
+
+test "with no budget, a strip is released as its last row leaves, and comes back sharp" {
+  var prefetcher = on_demand()
+  _ = prefetcher.settle(:scrolled(screen_at(0)))
+  expect prefetcher.tell(:scrolled(screen_at(-999))).is_empty()
+  expect prefetcher.tell(:scrolled(screen_at(-1000))) == ["#4 release 0 sharp"]
+  expect prefetcher.tell(:scrolled(screen_at(0))) == ["#5 decode 0 sharp"]
+}
+
+test "the budget can be filled exactly, and the farthest strip goes first" {
+  var prefetcher = on_demand(offscreen_bytes: 2000), released = List<Int>()
+  for strip in 0..5 {
+    released += strips_of(prefetcher.settle(:scrolled(screen_at(strip * 1000))), :release)
+  }
+
+  expect released == [0, 1] and prefetcher.offscreen_bytes() == 2000
+}
+
+test "a decode that's still running counts against the budget" {
+  var prefetcher = on_demand(offscreen_bytes: 1099)
+  _ = prefetcher.tell(:scrolled(screen_at(0)))
+  for ticket in 1..=3 { _ = prefetcher.tell(:finished(ticket)) }
+  expect prefetcher.tell(:scrolled(screen_at(-1000))) == ["#4 cancel 0 sharp"]
+  expect prefetcher.offscreen_bytes() == 100
+}
+
+test "a picture that turns out to be too large for the budget is released" {
+  var prefetcher = on_demand(offscreen_bytes: 1000), size = strip_of(1000)
+  _ = prefetcher.settle(:scrolled(screen_at(0)))
+  size.sharp.decoded_bytes = 1001
+  resize = Resize { first_strip: 0, sizes: [size], view: screen_at(-1000) }
+  expect prefetcher.tell(:resized(resize)) == ["#4 release 0 sharp"]
 }

@@ -11,6 +11,15 @@ pub data Job { ticket: Int, strip: Size, quality: Quality }
 pub type Action =
   // Download the image and keep its file. Then report the ticket as finished or failed.
   | fetch
+  // Decode the file into a new picture, for a strip that has none. Then report the ticket as
+  // finished or failed, and don't draw the picture until it's shown.
+  | decode
+  // The same, for a strip that has a rough picture. Keep drawing that one meanwhile.
+  | sharpen
+  // Draw the strip with this job's picture from now on, and free the one that it replaces, if any.
+  | show
+  // Free the strip's picture. Keep its files.
+  | release
   // Stop the job, and throw away what it has made so far.
   | cancel
 

@@ -103,12 +103,21 @@ pub fn Page.is_open(self, strip: Size) -> Bool {
 }
 
 pub fn Page.image_size(self, strip: Size, quality: Quality) -> ImageSize {
-  proved require strip < @strips.size
-
+  size = @strip(strip).size
   match quality {
-    :rough => @strips[strip].size.rough
-    :sharp => @strips[strip].size.sharp
+    :rough => size.rough
+    :sharp => size.sharp
   }
+}
+
+// How many rows lie between the strip and the viewport.
+pub fn Page.gap(self, strip: Size, view: Viewport) -> F64 {
+  Strip { top, bottom, .. } = @strip(strip)
+  max(F64(top) - F64(view.top) - F64(view.height), F64(view.top) - F64(bottom))
+}
+
+fn Page.strip(self, number: Size) -> Strip {
+  @strips.get(number) else panic("a strip's number comes from the page, which never loses one")
 }
 
 // The strips from `first` up to, but not including, `end`.

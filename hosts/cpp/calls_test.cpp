@@ -8,6 +8,7 @@ using namespace std::chrono_literals;
 namespace {
 
 const Time start{};
+const Limits on_demand{100};
 const StripSize strip{1000, {10'000, 100}, {200'000, 1000}};
 
 bool is_only(const Orders& orders, Action action, std::int64_t number, Quality quality) {
@@ -26,7 +27,7 @@ bool is_refused(Call call) {
 }
 
 void a_lock_holds_back_a_strip() {
-  Prefetcher prefetcher;
+  Prefetcher prefetcher(on_demand);
   CHECK(prefetcher.add_episode({strip}, false, start).empty());
   CHECK(prefetcher.add_episode({strip}, true, start).empty());
   CHECK(prefetcher.scrolled({1000, 1000}, start).empty());
@@ -35,7 +36,7 @@ void a_lock_holds_back_a_strip() {
 }
 
 void a_failure_is_tried_again_in_time() {
-  Prefetcher prefetcher;
+  Prefetcher prefetcher(on_demand);
   CHECK(prefetcher.add_episode({strip}, false, start).empty());
   auto rough = prefetcher.scrolled({0, 1000}, start);
   auto sharp = prefetcher.failed(rough.at(0).ticket, start);
@@ -45,8 +46,26 @@ void a_failure_is_tried_again_in_time() {
   CHECK(is_only(prefetcher.tick(start + 250ms), Action::fetch, 0, Quality::rough));
 }
 
+void a_picture_is_shown_kept_and_released() {
+  Prefetcher prefetcher(on_demand);
+  CHECK(prefetcher.add_episode({strip}, false, start).empty());
+  auto fetch = prefetcher.scrolled({0, 1000}, start);
+  auto next = prefetcher.finished(fetch.at(0).ticket, start);
+  CHECK(next.size() == 2 && next[0].action == Action::decode);
+  CHECK(is_only(prefetcher.finished(next[0].ticket, start), Action::show, 0, Quality::rough));
+
+  auto sharpen = prefetcher.finished(next[1].ticket, start);
+  CHECK(is_only(sharpen, Action::sharpen, 0, Quality::sharp));
+  CHECK(is_only(prefetcher.scrolled({0, 0}, start), Action::cancel, 0, Quality::sharp));
+  CHECK(prefetcher.offscreen_bytes() == 100);
+
+  StripSize larger = strip;
+  larger.rough.decoded_bytes = 101;
+  CHECK(is_only(prefetcher.resized(0, {larger}, {0, 0}, start), Action::release, 0, Quality::rough));
+}
+
 void a_resize_moves_the_strips() {
-  Prefetcher prefetcher;
+  Prefetcher prefetcher(on_demand);
   CHECK(prefetcher.add_episode({strip, strip}, false, start).empty());
   StripSize thin = strip;
   thin.height = 10;
@@ -54,7 +73,7 @@ void a_resize_moves_the_strips() {
 }
 
 void a_mistake_throws_and_leaves_the_prefetcher_usable() {
-  Prefetcher prefetcher;
+  Prefetcher prefetcher(on_demand);
   CHECK(is_refused([&] { return prefetcher.unlocked(0, start); }));
   CHECK(is_refused([&] { return prefetcher.resized(-1, {strip}, {0, 1000}, start); }));
   CHECK(is_refused([&] { return prefetcher.add_episode({StripSize{}}, false, start); }));
@@ -69,6 +88,7 @@ void a_mistake_throws_and_leaves_the_prefetcher_usable() {
 int main() {
   a_lock_holds_back_a_strip();
   a_failure_is_tried_again_in_time();
+  a_picture_is_shown_kept_and_released();
   a_resize_moves_the_strips();
   a_mistake_throws_and_leaves_the_prefetcher_usable();
 }

@@ -15,6 +15,7 @@
 
 namespace comic {
 
+using Limits = comicscroll_Limits;
 using StripSize = comicscroll_StripSize;
 using Viewport = comicscroll_Viewport;
 using Time = std::chrono::steady_clock::time_point;
@@ -24,6 +25,10 @@ enum class Quality { rough = comicscroll_Quality_rough, sharp = comicscroll_Qual
 
 enum class Action {
   fetch = comicscroll_Action_fetch,
+  decode = comicscroll_Action_decode,
+  sharpen = comicscroll_Action_sharpen,
+  show = comicscroll_Action_show,
+  release = comicscroll_Action_release,
   cancel = comicscroll_Action_cancel,
 };
 
@@ -40,7 +45,7 @@ using Orders = std::vector<Order>;
 // One that's refused throws std::invalid_argument, and changes nothing.
 class Prefetcher {
  public:
-  Prefetcher() { comicscroll_Prefetcher_new(&handle_); }
+  explicit Prefetcher(const Limits& limits) { comicscroll_Prefetcher_new(&limits, &handle_); }
   ~Prefetcher() { comicscroll_drop_Prefetcher(&handle_); }
   Prefetcher(const Prefetcher&) = delete;
   Prefetcher& operator=(const Prefetcher&) = delete;
@@ -90,6 +95,8 @@ class Prefetcher {
   }
 
   [[nodiscard]] Orders tick(Time now) { return report(event_of(comicscroll_Event_tick), now); }
+
+  std::int64_t offscreen_bytes() const { return comicscroll_Prefetcher_offscreen_bytes(&handle_); }
 
  private:
   static comicscroll_Event event_of(std::uint8_t kind) {
