@@ -5,6 +5,7 @@ must only panic explicitly
 
 import ./src/downloads { Downloads }
 import ./src/files { Files }
+import ./src/motion { Mode, Motion }
 import ./src/orders { Order, Tickets }
 import ./src/page { Episode, Page, Problem, StripSize, Viewport }
 import ./src/pictures { Pictures }
@@ -41,6 +42,7 @@ pub type Prefetcher {
   now: Duration = 0s,
   page: Page = Page.new(),
   view: Viewport = Viewport { top: 0, height: 0 },
+  motion: Motion = Motion.new(),
   files: Files = Files.new(),
   downloads: Downloads = Downloads.new(),
   pictures: Pictures = Pictures.new(),
@@ -55,11 +57,14 @@ export fn Prefetcher.new(limits: Limits) -> Prefetcher { Prefetcher { limits } }
 // changes nothing.
 export fn Prefetcher.report(edit self, event: Event, now: Duration) -> List<Order> fails Problem {
   @change_page(event)
-  @now = max(@now, now)
+  @advance_to(now)
 
   var orders = List<Order>()
   match event {
-    :scrolled(view) => @view = view
+    :scrolled(view) => {
+      @motion.scroll(@view, view)
+      @view = view
+    }
     :resized(resize) => @view = resize.view
     :finished(ticket) => orders = @finish(ticket)
     :failed(ticket) => @give_up(ticket)
@@ -68,6 +73,9 @@ export fn Prefetcher.report(edit self, event: Event, now: Duration) -> List<Orde
 
   orders + @plan()
 }
+
+// What the person at the screen seemed to be doing at the last report.
+export fn Prefetcher.mode(self) -> Mode { @motion.mode() }
 
 // The memory that the pictures of strips that are off screen take, including unfinished ones.
 export fn Prefetcher.offscreen_bytes(self) -> Int {
@@ -83,6 +91,13 @@ fn Prefetcher.change_page(edit self, event: Event) fails Problem {
     :unlocked(episode) => @page.set_locked(episode, false)
     :scrolled(_) | :finished(_) | :failed(_) | :tick => {}
   }
+}
+
+// Reports from several threads may arrive a little out of order, and then no time has passed.
+fn Prefetcher.advance_to(edit self, now: Duration) {
+  if now <= @now { return }
+  @motion.elapse(now - @now)
+  @now = now
 }
 
 // A job can end just as it's canceled, so here and in `give_up` an unknown ticket is no mistake.
@@ -102,7 +117,7 @@ fn Prefetcher.plan(edit self) -> List<Order> {
   fetches = @downloads.fetch_visible(
     @page,
     visible,
-    strip => @files.next_to_fetch(strip, :sharp, @now),
+    strip => @files.next_to_fetch(strip, @motion.goal(), @now),
     edit @tickets,
   )
   cancels = @downloads.prune(@page, visible, @files)

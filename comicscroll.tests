@@ -119,7 +119,10 @@ test "with no budget, a strip is released as its last row leaves, and comes back
 test "the budget can be filled exactly, and the farthest strip goes first" {
   var prefetcher = on_demand(offscreen_bytes: 2000), released = List<Int>()
   for strip in 0..5 {
-    released += strips_of(prefetcher.settle(:scrolled(screen_at(strip * 1000))), :release)
+    released += strips_of(
+      prefetcher.settle(:scrolled(screen_at(strip * 1000)), strip * 2s),
+      :release,
+    )
   }
 
   expect released == [0, 1] and prefetcher.offscreen_bytes() == 2000
@@ -139,4 +142,31 @@ test "a picture that turns out to be too large for the budget is released" {
   size.sharp.decoded_bytes = 1001
   resize = Resize { first_strip: 0, sizes: [size], view: screen_at(-1000) }
   expect prefetcher.tell(:resized(resize)) == ["#4 release 0 sharp"]
+}
+
+test "a strip is only sharpened once the skim is over" {
+  var prefetcher = on_demand()
+  for step in 0..=2 {
+    _ = prefetcher.settle(:scrolled(screen_at(step * 1000)), step * 100ms)
+  }
+
+  orders = prefetcher.settle(:scrolled(screen_at(3000)), 300ms)
+  expect prefetcher.mode() == :skimming and strips_of(orders, :show) == [3]
+  expect strips_of(orders, :sharpen).is_empty()
+
+  expect strips_of(prefetcher.settle(:tick, 700ms), :sharpen) == [3]
+  expect prefetcher.mode() == :reading
+}
+
+test "keeping the place on a page that's resized isn't looking back" {
+  var prefetcher = on_demand()
+  _ = prefetcher.tell(:scrolled(screen_at(5000)))
+  _ = prefetcher.tell(:resized(Resize {
+    first_strip: 0,
+    sizes: [strip_of(100)],
+    view: screen_at(4100),
+  }))
+
+  _ = prefetcher.tell(:scrolled(screen_at(4110)))
+  expect prefetcher.mode() == :reading
 }

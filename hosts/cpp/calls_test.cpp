@@ -64,6 +64,15 @@ void a_picture_is_shown_kept_and_released() {
   CHECK(is_only(prefetcher.resized(0, {larger}, {0, 0}, start), Action::release, 0, Quality::rough));
 }
 
+void scrolling_sets_the_mode() {
+  Prefetcher prefetcher(on_demand);
+  CHECK(prefetcher.scrolled({1000, 1000}, start).empty() && prefetcher.mode() == Mode::reading);
+  CHECK(prefetcher.scrolled({500, 1000}, start + 1s).empty());
+  CHECK(prefetcher.mode() == Mode::looking_back);
+  CHECK(prefetcher.scrolled({3000, 1000}, start + 2s).empty());
+  CHECK(prefetcher.mode() == Mode::skimming);
+}
+
 void a_resize_moves_the_strips() {
   Prefetcher prefetcher(on_demand);
   CHECK(prefetcher.add_episode({strip, strip}, false, start).empty());
@@ -89,6 +98,7 @@ int main() {
   a_lock_holds_back_a_strip();
   a_failure_is_tried_again_in_time();
   a_picture_is_shown_kept_and_released();
+  scrolling_sets_the_mode();
   a_resize_moves_the_strips();
   a_mistake_throws_and_leaves_the_prefetcher_usable();
 }

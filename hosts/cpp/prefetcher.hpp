@@ -32,6 +32,12 @@ enum class Action {
   cancel = comicscroll_Action_cancel,
 };
 
+enum class Mode {
+  reading = comicscroll_Mode_reading,
+  skimming = comicscroll_Mode_skimming,
+  looking_back = comicscroll_Mode_looking_back,
+};
+
 struct Order {
   Action action;
   Ticket ticket;
@@ -95,6 +101,8 @@ class Prefetcher {
   }
 
   [[nodiscard]] Orders tick(Time now) { return report(event_of(comicscroll_Event_tick), now); }
+
+  Mode mode() const { return Mode{comicscroll_Prefetcher_mode(&handle_)}; }
 
   std::int64_t offscreen_bytes() const { return comicscroll_Prefetcher_offscreen_bytes(&handle_); }
 

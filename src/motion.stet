@@ -1,0 +1,91 @@
+// Tells steady reading from skimming or looking back. Distances are in screens, so that the same
+// gesture means the same in any window.
+
+must only panic explicitly
+
+import ./page { Quality, Viewport }
+
+pub type Mode =
+  // Moving down at a pace at which panels can be read, or resting after that.
+  | reading
+  // Moving too fast to read, either down or up.
+  | skimming
+  // Moving up at a pace at which panels can be read, or resting after that.
+  | looking_back
+
+// Most people read in flicks of up to a screen, with a rest after each. So a skim takes more than
+// that without a rest. It ends at a lower speed than it starts, so that the mode doesn't flutter.
+const skim_starts = 1.5
+const skim_ends = 0.8
+const rest = 400ms
+
+// A shorter move the other way is a correction or a bounce, and not a change of direction.
+const turn_distance = 0.15
+
+// A longer move in one report comes from the scroll bar or the list of episodes.
+const jump_distance = 3.0
+
+// The pace is averaged over several flicks and their rests.
+const burst_seconds = 1.0
+const pace_seconds = 5.0
+
+pub type Motion {
+  // Screens a second since the last rest, negative if upward.
+  burst: F64 = 0.0,
+  // Screens a second in either direction, leaving out skims.
+  pace: F64 = 0.0,
+  // The distance since the page last moved the other way, negative if upward.
+  run: F64 = 0.0,
+  still_for: Duration = rest,
+  is_fast: Bool = false,
+  pub readonly is_upward: Bool = false,
+}
+
+pub fn Motion.new() -> Motion { Motion {} }
+
+pub fn Motion.mode(self) -> Mode {
+  if @is_fast { :skimming } else if @is_upward { :looking_back } else { :reading }
+}
+
+// Nobody can see detail in a skim, and there's no time to download it.
+pub fn Motion.goal(self) -> Quality {
+  if @is_fast { :rough } else { :sharp }
+}
+
+// Screens a second, in the direction of travel.
+pub fn Motion.speed(self) -> F64 {
+  if @is_fast { @burst.abs() } else { @pace }
+}
+
+pub fn Motion.elapse(edit self, time: Duration) {
+  @still_for += time
+  @pace *= (-time.float_seconds() / pace_seconds).exp()
+  @burst *= (-time.float_seconds() / burst_seconds).exp()
+  if @still_for >= rest { @burst = 0.0 }
+  if @burst.abs() < skim_ends { @is_fast = false }
+}
+
+pub fn Motion.scroll(edit self, from: Viewport, to: Viewport) {
+  // When the window changes its height, the page moves without anyone scrolling it.
+  if from.height != to.height or to.height == 0 or from.top == to.top { return }
+
+  distance = (F64(to.top) - F64(from.top)) / F64(to.height)
+  if distance.abs() > jump_distance and @still_for >= rest {
+    // Someone who jumps to a place means to read down from there.
+    (@run, @is_upward) = (0.0, false)
+  } else {
+    // However far the scroll bar is dragged, it only says that this is a skim.
+    @travel(distance.clamp(-jump_distance, jump_distance))
+  }
+
+  @still_for = 0s
+}
+
+fn Motion.travel(edit self, distance: F64) {
+  @run = if (distance < 0.0) == (@run < 0.0) { @run + distance } else { distance }
+  if @run.abs() > turn_distance { @is_upward = @run < 0.0 }
+
+  @burst += distance / burst_seconds
+  @is_fast = @burst.abs() > if @is_fast { skim_ends } else { skim_starts }
+  if not @is_fast { @pace += distance.abs() / pace_seconds }
+}
