@@ -5,6 +5,7 @@ must only panic explicitly
 
 import ./src/downloads { Downloads }
 import ./src/files { Files }
+import ./src/forecast { Forecast }
 import ./src/motion { Mode, Motion }
 import ./src/orders { Order, Tickets }
 import ./src/page { Episode, Page, Problem, StripSize, Viewport }
@@ -77,6 +78,13 @@ export fn Prefetcher.report(edit self, event: Event, now: Duration) -> List<Orde
 // What the person at the screen seemed to be doing at the last report.
 export fn Prefetcher.mode(self) -> Mode { @motion.mode() }
 
+// How long after the last report the strip is expected on screen, or 0 if it's there. Returns none
+// if there's no such strip, or the window is hidden.
+export fn Prefetcher.seconds_until(self, strip: Int) -> F64? {
+  if not 0 <= strip < @page.strips.size or @view.height == 0 { return none }
+  Forecast { page: @page, view: @view, visible: @page.visible(@view), motion: @motion }.due(strip)
+}
+
 // The memory that the pictures of strips that are off screen take, including unfinished ones.
 export fn Prefetcher.offscreen_bytes(self) -> Int {
   @pictures.offscreen_bytes(@page, @page.visible(@view))
@@ -113,6 +121,7 @@ fn Prefetcher.give_up(edit self, ticket: Int) {
 
 fn Prefetcher.plan(edit self) -> List<Order> {
   visible = @page.visible(@view)
+  forecast = Forecast { page: @page, view: @view, visible, motion: @motion }
   decodes = @pictures.decode_visible(@page, visible, @files, edit @tickets)
   fetches = @downloads.fetch_visible(
     @page,
@@ -121,7 +130,6 @@ fn Prefetcher.plan(edit self) -> List<Order> {
     edit @tickets,
   )
   cancels = @downloads.prune(@page, visible, @files)
-  releases =
-    @pictures.trim(@page, visible, @limits.offscreen_bytes, strip => @page.gap(strip, @view))
+  releases = @pictures.trim(@page, visible, @limits.offscreen_bytes, strip => forecast.due(strip))
   cancels + releases + decodes + fetches
 }

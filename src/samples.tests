@@ -1,5 +1,6 @@
 // Strips and pages that the tests share.
 
+import ./motion { Motion }
 import ./page { Episode, ImageSize, Page, StripSize, Viewport }
 
 pub fn strip_of(height: u32) -> StripSize {
@@ -22,3 +23,14 @@ pub fn page_of(count: Size) -> Page {
 }
 
 pub fn screen_at(top: Int) -> Viewport { Viewport { top, height: 1000 } }
+
+// The motion after 30 seconds at a steady speed, in pixels a second.
+pub fn motion_at(speed: Int) -> Motion {
+  var motion = Motion.new()
+  for _ in 0..3000 {
+    motion.elapse(10ms)
+    motion.scroll(screen_at(0), screen_at(speed / 100))
+  }
+
+  motion
+}

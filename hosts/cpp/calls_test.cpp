@@ -73,6 +73,15 @@ void scrolling_sets_the_mode() {
   CHECK(prefetcher.mode() == Mode::skimming);
 }
 
+void a_strip_has_an_estimate() {
+  Prefetcher prefetcher(on_demand);
+  CHECK(prefetcher.add_episode({strip, strip, strip}, true, start).empty());
+  CHECK(!prefetcher.seconds_until(0));
+  CHECK(prefetcher.scrolled({1, 1000}, start).empty());
+  CHECK(prefetcher.seconds_until(0) == 0.0 && prefetcher.seconds_until(2) == 4.0);
+  CHECK(!prefetcher.seconds_until(-1) && !prefetcher.seconds_until(3));
+}
+
 void a_resize_moves_the_strips() {
   Prefetcher prefetcher(on_demand);
   CHECK(prefetcher.add_episode({strip, strip}, false, start).empty());
@@ -99,6 +108,7 @@ int main() {
   a_failure_is_tried_again_in_time();
   a_picture_is_shown_kept_and_released();
   scrolling_sets_the_mode();
+  a_strip_has_an_estimate();
   a_resize_moves_the_strips();
   a_mistake_throws_and_leaves_the_prefetcher_usable();
 }

@@ -4,6 +4,7 @@
 
 #include <chrono>
 #include <cstdint>
+#include <optional>
 #include <stdexcept>
 #include <vector>
 
@@ -103,6 +104,11 @@ class Prefetcher {
   [[nodiscard]] Orders tick(Time now) { return report(event_of(comicscroll_Event_tick), now); }
 
   Mode mode() const { return Mode{comicscroll_Prefetcher_mode(&handle_)}; }
+
+  std::optional<double> seconds_until(std::int64_t strip) const {
+    auto seconds = comicscroll_Prefetcher_seconds_until(&handle_, strip);
+    return seconds.is_some ? std::optional(seconds.value) : std::nullopt;
+  }
 
   std::int64_t offscreen_bytes() const { return comicscroll_Prefetcher_offscreen_bytes(&handle_); }
 

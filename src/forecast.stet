@@ -1,0 +1,61 @@
+// Estimates when each strip will come on screen.
+
+must only panic explicitly
+
+import ./motion { Mode, Motion }
+import ./page { Page, Span, Viewport }
+
+// What to expect in a mode. A reader at rest may move on at any moment, so is taken to go at least
+// `least_speed` screens a second. One who turns round does so after `turn_seconds`, and then goes
+// at that speed. Strips are prepared `horizon_seconds` before they're due.
+data Outlook { least_speed: F64, turn_seconds: F64, horizon_seconds: F64 }
+
+table outlook(mode: Mode) -> Outlook {
+  :reading      => Outlook { least_speed: 0.25, turn_seconds: 6.0, horizon_seconds: 12.0 }
+  :skimming     => Outlook { least_speed: 0.5, turn_seconds: 2.0, horizon_seconds: 3.0 }
+  :looking_back => Outlook { least_speed: 0.5, turn_seconds: 2.0, horizon_seconds: 6.0 }
+}
+
+// A strip that's off screen, and how many seconds are left until it's expected.
+pub data Guess { strip: Size, due: F64 }
+
+pub data Forecast { page: read Page, view: Viewport, visible: Span, motion: Motion }
+
+// The seconds until the strip is expected on screen, or 0 if it's there.
+pub fn Forecast.due(self, strip: Size) -> F64 {
+  if @visible.has(strip) { return 0.0 }
+
+  // A hidden window counts as one row, which still puts the nearest strips first.
+  screens = (@page.gap(strip, @view) + 1.0) / F64(max(@view.height, 1))
+  expected = outlook(@motion.mode())
+  if (strip < @visible.first) == @motion.is_upward {
+    screens / max(@motion.speed(), expected.least_speed)
+  } else {
+    expected.turn_seconds + screens / expected.least_speed
+  }
+}
+
+// The strips that are worth preparing, soonest first.
+pub fn Forecast.guesses(self) -> List<Guess> {
+  if @view.height == 0 { return [] }
+
+  horizon = outlook(@motion.mode()).horizon_seconds
+  var guesses = List<Guess>()
+  for strip in @visible.end..@page.strips.size {
+    if @due(strip) > horizon { break }
+    guesses.push(Guess { strip, due: @due(strip) })
+  }
+
+  for strip in reverse 0..@visible.first {
+    if @due(strip) > horizon { break }
+    guesses.push(Guess { strip, due: @due(strip) })
+  }
+
+  guesses.sorted_by(guess => guess.due)
+}
+
+// Whether work that has begun on the strip is worth finishing. This reaches further than `guesses`,
+// or each small change of pace would cancel a download and start it again.
+pub fn Forecast.is_in_reach(self, strip: Size) -> Bool {
+  @view.height > 0 and @due(strip) <= 2.0 * outlook(@motion.mode()).horizon_seconds
+}

@@ -1,0 +1,46 @@
+import ./samples { motion_at, page_of, screen_at }
+
+// The forecast for someone who's looking at strip 50.
+fn forecast_at(page: Page, speed: Int, view: Viewport = screen_at(50_000)) -> Forecast {
+  Forecast { page, view, visible: page.visible(view), motion: motion_at(speed) }
+}
+
+fn guessed(speed: Int, strips: Size = 100) -> List<Int> {
+  page = page_of(strips)
+  forecast_at(page, speed).guesses().map(guess => Int(guess.strip))
+}
+
+test "a strip is due when a steady reader would reach it" {
+  page = page_of(100)
+  expect forecast_at(page, 500).due(50) == 0.0
+  expect (forecast_at(page, 500).due(53) - 4.0).abs() < 0.05
+  expect (forecast_at(page, 5000).due(61) - 2.0).abs() < 0.05
+  expect (forecast_at(page, -5000).due(39) - 2.0).abs() < 0.05
+}
+
+test "a reader at rest has three screens ready below, and two above" {
+  expect guessed(0) == [51, 52, 49, 53, 48]
+}
+
+test "looking back puts the strips above first, and keeps the way down ready" {
+  expect guessed(-600) == [49, 48, 51, 47, 52, 46]
+}
+
+test "a skim looks far ahead, and barely behind" {
+  expect guessed(4500).sorted() == [49] + List.filled_by(14, i => 51 + i)
+}
+
+test "guesses stop at the end of the page" { expect guessed(0, strips: 52) == [51, 49, 48] }
+
+test "there are no guesses far off the page, or in a hidden window" {
+  page = page_of(2)
+  view =
+    each(screen_at(Int.min_value()), screen_at(Int.max_value()), Viewport { top: 999, height: 0 })
+  expect forecast_at(page, 0, view).guesses().is_empty()
+  expect not forecast_at(page, 0, view).is_in_reach(1)
+}
+
+test "work goes on beyond where it would start" {
+  page = page_of(100)
+  expect forecast_at(page, 0).is_in_reach(56) and not forecast_at(page, 0).is_in_reach(57)
+}
