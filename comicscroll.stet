@@ -10,10 +10,14 @@ import ./src/motion { Mode, Motion }
 import ./src/orders { Order, Tickets }
 import ./src/page { Episode, Page, Problem, StripSize, Viewport }
 import ./src/pictures { Pictures }
+import ./src/wishes
 
 pub data Limits {
   // The most memory that the pictures of strips that are off screen may take.
   offscreen_bytes: u64,
+  // How many downloads may run at once. Strips on screen go over this if they have to, and guesses
+  // get what's left, so with 0 nothing is fetched ahead.
+  connections: u32,
 }
 
 // New sizes for the strips from `first_strip` on. They move the strips below them, so `view` says
@@ -129,7 +133,9 @@ fn Prefetcher.plan(edit self) -> List<Order> {
     strip => @files.next_to_fetch(strip, @motion.goal(), @now),
     edit @tickets,
   )
-  cancels = @downloads.prune(@page, visible, @files)
+  cancels = @downloads.prune(forecast, @files, @limits.connections)
   releases = @pictures.trim(@page, visible, @limits.offscreen_bytes, strip => forecast.due(strip))
-  cancels + releases + decodes + fetches
+  wanted = wishes.choose(forecast, @files, @now)
+  ahead = @downloads.fetch_ahead(forecast, wanted, @limits.connections, edit @tickets)
+  cancels + releases + decodes + fetches + ahead
 }

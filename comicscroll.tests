@@ -9,10 +9,20 @@ fn Prefetcher.tell(edit self, event: Event, now: Duration = 0s) -> List<Text> {
 }
 
 // A prefetcher for one episode of 100 strips.
-fn on_demand(offscreen_bytes: u64 = 0) -> Prefetcher {
-  var prefetcher = Prefetcher.new(Limits { offscreen_bytes })
+fn prefetcher_with(limits: Limits) -> Prefetcher {
+  var prefetcher = Prefetcher.new(limits)
   _ = prefetcher.tell(:added(episode_of(100)))
   prefetcher
+}
+
+// One that makes no guesses.
+fn on_demand(offscreen_bytes: u64 = 0) -> Prefetcher {
+  prefetcher_with(Limits { offscreen_bytes, connections: 0 })
+}
+
+// One that downloads ahead, and keeps no picture off screen.
+fn fetching_ahead(connections: u32) -> Prefetcher {
+  prefetcher_with(Limits { offscreen_bytes: 0, connections })
 }
 
 test "a strip on screen is shown rough, and then sharp" {
@@ -35,7 +45,7 @@ test "a download that's left behind is canceled, and a late report of it is igno
 }
 
 test "a locked strip isn't fetched even on screen, and locking one stops its download" {
-  var prefetcher = Prefetcher.new(Limits { offscreen_bytes: 0 })
+  var prefetcher = Prefetcher.new(Limits { offscreen_bytes: 0, connections: 4 })
   _ = prefetcher.tell(:added(episode_of(1, is_locked: true)))
   expect prefetcher.tell(:scrolled(screen_at(0))).is_empty()
   expect prefetcher.tell(:unlocked(0)) == ["#1 fetch 0 rough"]
@@ -169,4 +179,56 @@ test "keeping the place on a page that's resized isn't looking back" {
 
   _ = prefetcher.tell(:scrolled(screen_at(4110)))
   expect prefetcher.mode() == :reading
+}
+
+test "guesses take the connections that the screen leaves, soonest first" {
+  var prefetcher = fetching_ahead(3)
+  expect prefetcher.tell(:scrolled(screen_at(0)))
+    == ["#1 fetch 0 rough", "#2 fetch 1 rough", "#3 fetch 2 rough"]
+  expect prefetcher.tell(:finished(2)) == ["#4 fetch 3 rough"]
+}
+
+test "the least urgent guess gives its connection to a strip that comes on screen" {
+  var prefetcher = fetching_ahead(3)
+  _ = prefetcher.tell(:scrolled(screen_at(10_000)))
+  expect prefetcher.tell(:scrolled(screen_at(9999))) == ["#3 cancel 12 rough", "#4 fetch 9 rough"]
+}
+
+test "no sharp guess starts while the screen waits, or takes the last connection" {
+  var prefetcher = fetching_ahead(3)
+  _ = prefetcher.tell(:scrolled(screen_at(0)))
+  for ticket in 2..=4 { _ = prefetcher.tell(:finished(ticket)) }
+  expect prefetcher.tell(:finished(1)) == ["#5 decode 0 rough", "#6 fetch 0 sharp"]
+  expect prefetcher.tell(:finished(6))
+    == ["#7 sharpen 0 sharp", "#8 fetch 1 sharp", "#9 fetch 2 sharp"]
+}
+
+test "one connection is enough to sharpen the strips ahead" {
+  var prefetcher = fetching_ahead(1)
+  _ = prefetcher.settle(:scrolled(screen_at(0)))
+  expect [0, 1, 2, 3].all(strip => prefetcher.files.best(strip) == :sharp)
+}
+
+test "a skim cancels the sharp guesses, and a hidden window cancels everything" {
+  var prefetcher = fetching_ahead(3)
+  _ = prefetcher.tell(:scrolled(screen_at(0)))
+  for ticket in 1..=7 { _ = prefetcher.tell(:finished(ticket)) }
+  expect prefetcher.downloads.running.map(job => (job.strip, job.quality))
+    == [(1, :sharp), (2, :sharp)]
+
+  _ = prefetcher.tell(:scrolled(screen_at(3000)))
+  expect prefetcher.mode() == :skimming
+  expect prefetcher.downloads.running.map(job => (job.strip, job.quality))
+    == [(4, :rough), (5, :rough), (6, :rough)]
+
+  _ = prefetcher.tell(:scrolled(Viewport { top: 3000, height: 0 }))
+  expect prefetcher.downloads.running.is_empty()
+}
+
+test "guesses pass over a locked episode, until it's unlocked" {
+  var prefetcher = Prefetcher.new(Limits { offscreen_bytes: 0, connections: 9 })
+  for is_locked in [false, true, false] { _ = prefetcher.tell(:added(episode_of(1, is_locked))) }
+  expect prefetcher.tell(:scrolled(screen_at(0))) == ["#1 fetch 0 rough", "#2 fetch 2 rough"]
+  expect prefetcher.tell(:unlocked(1)) == ["#3 fetch 1 rough"]
+  expect prefetcher.tell(:locked(2)) == ["#2 cancel 2 rough"]
 }
