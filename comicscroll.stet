@@ -18,6 +18,8 @@ pub data Limits {
   // How many downloads may run at once. Strips on screen go over this if they have to, and guesses
   // get what's left, so with 0 nothing is fetched ahead.
   connections: u32,
+  // The same for decodes.
+  decoders: u32,
 }
 
 // New sizes for the strips from `first_strip` on. They move the strips below them, so `view` says
@@ -123,19 +125,23 @@ fn Prefetcher.give_up(edit self, ticket: Int) {
   @files.lose(job.strip, job.quality, @now)
 }
 
+// The screen helps itself first, then whatever is in its way is stopped, and guesses get the rest.
+// The orders to stop are listed first, so that what they free is free before it's used again.
 fn Prefetcher.plan(edit self) -> List<Order> {
+  Limits { offscreen_bytes, connections, decoders } = @limits
   visible = @page.visible(@view)
   forecast = Forecast { page: @page, view: @view, visible, motion: @motion }
+
   decodes = @pictures.decode_visible(@page, visible, @files, edit @tickets)
-  fetches = @downloads.fetch_visible(
-    @page,
-    visible,
-    strip => @files.next_to_fetch(strip, @motion.goal(), @now),
-    edit @tickets,
-  )
-  cancels = @downloads.prune(forecast, @files, @limits.connections)
-  releases = @pictures.trim(@page, visible, @limits.offscreen_bytes, strip => forecast.due(strip))
+  fetches = @downloads.fetch_visible(forecast, @files, @now, edit @tickets)
+
+  allotment = @pictures.allot(forecast, @files, offscreen_bytes, decoders)
+  releases = @pictures.trim(forecast, allotment.bytes_left, decoders)
+  cancels = @downloads.prune(forecast, @files, connections)
+
   wanted = wishes.choose(forecast, @files, @now)
-  ahead = @downloads.fetch_ahead(forecast, wanted, @limits.connections, edit @tickets)
-  cancels + releases + decodes + fetches + ahead
+  decodes_ahead = @pictures.decode_ahead(allotment.decodes, edit @tickets)
+  fetches_ahead = @downloads.fetch_ahead(forecast, wanted, connections, edit @tickets)
+
+  cancels + releases + decodes + fetches + decodes_ahead + fetches_ahead
 }

@@ -1,4 +1,5 @@
 import ./src/orders { Action }
+import ./src/page { ImageSize }
 import ./src/samples { episode_of, screen_at, strip_of }
 
 // Tickets count up from 1, and an order reads as "#1 fetch 0 rough".
@@ -17,12 +18,12 @@ fn prefetcher_with(limits: Limits) -> Prefetcher {
 
 // One that makes no guesses.
 fn on_demand(offscreen_bytes: u64 = 0) -> Prefetcher {
-  prefetcher_with(Limits { offscreen_bytes, connections: 0 })
+  prefetcher_with(Limits { offscreen_bytes, connections: 0, decoders: 1 })
 }
 
 // One that downloads ahead, and keeps no picture off screen.
 fn fetching_ahead(connections: u32) -> Prefetcher {
-  prefetcher_with(Limits { offscreen_bytes: 0, connections })
+  prefetcher_with(Limits { offscreen_bytes: 0, connections, decoders: 0 })
 }
 
 test "a strip on screen is shown rough, and then sharp" {
@@ -45,7 +46,7 @@ test "a download that's left behind is canceled, and a late report of it is igno
 }
 
 test "a locked strip isn't fetched even on screen, and locking one stops its download" {
-  var prefetcher = Prefetcher.new(Limits { offscreen_bytes: 0, connections: 4 })
+  var prefetcher = Prefetcher.new(Limits { offscreen_bytes: 0, connections: 4, decoders: 2 })
   _ = prefetcher.tell(:added(episode_of(1, is_locked: true)))
   expect prefetcher.tell(:scrolled(screen_at(0))).is_empty()
   expect prefetcher.tell(:unlocked(0)) == ["#1 fetch 0 rough"]
@@ -226,9 +227,52 @@ test "a skim cancels the sharp guesses, and a hidden window cancels everything" 
 }
 
 test "guesses pass over a locked episode, until it's unlocked" {
-  var prefetcher = Prefetcher.new(Limits { offscreen_bytes: 0, connections: 9 })
+  var prefetcher = Prefetcher.new(Limits { offscreen_bytes: 0, connections: 9, decoders: 2 })
   for is_locked in [false, true, false] { _ = prefetcher.tell(:added(episode_of(1, is_locked))) }
   expect prefetcher.tell(:scrolled(screen_at(0))) == ["#1 fetch 0 rough", "#2 fetch 2 rough"]
   expect prefetcher.tell(:unlocked(1)) == ["#3 fetch 1 rough"]
   expect prefetcher.tell(:locked(2)) == ["#2 cancel 2 rough"]
+}
+
+fn Prefetcher.sharp_strips(self) -> List<Int> {
+  ready = @pictures.held.filter(picture => picture.is_ready and picture.job.quality == :sharp)
+  ready.map(picture => Int(picture.job.strip)).sorted()
+}
+
+test "the budget goes to the strips ahead, and turns round with the reader" {
+  var prefetcher = prefetcher_with(Limits { offscreen_bytes: 2500, connections: 4, decoders: 2 })
+  _ = prefetcher.settle(:scrolled(screen_at(10_500)))
+  expect prefetcher.sharp_strips() == [10, 11, 12, 13]
+
+  _ = prefetcher.settle(:scrolled(screen_at(10_000)), 1s)
+  expect prefetcher.mode() == :looking_back and prefetcher.sharp_strips() == [9, 10, 11]
+}
+
+test "a steady reader finds each strip sharp, and once under way none is decoded sharp twice" {
+  limits = Limits { offscreen_bytes: each(2100, 3500, 100_000), connections: 4, decoders: 2 }
+  var prefetcher = prefetcher_with(limits), orders = List<Order>()
+  _ = prefetcher.settle(:scrolled(screen_at(0)))
+  for step in 1..=200 {
+    expect prefetcher.sharp_strips().has((step * 100 + 999) / 1000)
+    latest = prefetcher.settle(:scrolled(screen_at(step * 100)), step * 200ms)
+    if step >= 10 { orders += latest }
+  }
+
+  shown = strips_of(orders.filter(order => order.job.quality == :sharp), :show)
+  expect shown.size >= 19 and Set.of(shown).size == shown.size
+}
+
+test "a strip that's too large for the budget doesn't hold up those after it" {
+  var prefetcher = prefetcher_with(Limits { offscreen_bytes: 1300, connections: 4, decoders: 2 })
+  huge = StripSize { ..strip_of(1000), sharp: ImageSize { file_bytes: 1, decoded_bytes: 5000 } }
+  _ = prefetcher.settle(:resized(Resize { first_strip: 1, sizes: [huge], view: screen_at(0) }))
+  expect prefetcher.sharp_strips() == [0, 2]
+}
+
+test "a guess gives its decoder to a strip on screen" {
+  var prefetcher = prefetcher_with(Limits { offscreen_bytes: 1000, connections: 2, decoders: 1 })
+  _ = prefetcher.tell(:scrolled(screen_at(0)))
+  expect prefetcher.tell(:finished(2)) == ["#3 decode 1 rough", "#4 fetch 2 rough"]
+  expect prefetcher.tell(:finished(1))
+    == ["#3 cancel 1 rough", "#5 decode 0 rough", "#6 fetch 0 sharp"]
 }

@@ -5,7 +5,7 @@ must only panic explicitly
 import ./files { Files }
 import ./forecast { Forecast }
 import ./orders { Job, Order, Tickets }
-import ./page { Page, Quality, Span }
+import ./page { Quality }
 import ./wishes { Wish }
 
 pub type Downloads { pub readonly running: List<Job> = [] }
@@ -24,15 +24,15 @@ pub fn Downloads.end(edit self, ticket: Int) -> Job? {
 // Starts what each strip on screen needs next, however many downloads are running.
 pub fn Downloads.fetch_visible(
   edit self,
-  page: Page,
-  visible: Span,
-  next: pure fn(Size) -> Quality?,
+  forecast: Forecast,
+  files: Files,
+  now: Duration,
   edit tickets: Tickets,
 ) -> List<Order> {
   var orders = List<Order>()
-  for strip in visible.first..visible.end {
-    quality = next(strip) else continue
-    if page.is_open(strip) and not @is_fetching(strip, quality) {
+  for strip in forecast.visible.first..forecast.visible.end {
+    quality = files.next_to_fetch(strip, forecast.motion.goal(), now) else continue
+    if forecast.page.is_open(strip) and not @is_fetching(strip, quality) {
       orders.push(@start(tickets.issue(strip, quality)))
     }
   }

@@ -28,11 +28,18 @@ pub fn Forecast.due(self, strip: Size) -> F64 {
   // A hidden window counts as one row, which still puts the nearest strips first.
   screens = (@page.gap(strip, @view) + 1.0) / F64(max(@view.height, 1))
   expected = outlook(@motion.mode())
-  if (strip < @visible.first) == @motion.is_upward {
+  if @is_ahead(strip) {
     screens / max(@motion.speed(), expected.least_speed)
   } else {
     expected.turn_seconds + screens / expected.least_speed
   }
+}
+
+fn Forecast.is_ahead(self, strip: Size) -> Bool { (strip < @visible.first) == @motion.is_upward }
+
+// Whether the reader has gone past this offscreen strip, and is still going.
+pub fn Forecast.is_passed(self, strip: Size) -> Bool {
+  @motion.is_under_way() and not @is_ahead(strip)
 }
 
 // The strips that are worth preparing, soonest first.

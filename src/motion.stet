@@ -57,6 +57,9 @@ pub fn Motion.speed(self) -> F64 {
   if @is_fast { @burst.abs() } else { @pace }
 }
 
+// Whether the page has moved a whole screen since it last turned round or jumped.
+pub fn Motion.is_under_way(self) -> Bool { @run.abs() >= 1.0 }
+
 pub fn Motion.elapse(edit self, time: Duration) {
   @still_for += time
   @pace *= (-time.float_seconds() / pace_seconds).exp()

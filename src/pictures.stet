@@ -3,8 +3,10 @@
 must only panic explicitly
 
 import ./files { Files }
+import ./forecast { Forecast }
 import ./orders { Job, Order, Tickets }
 import ./page { Page, Quality, Span }
+import ./wishes { Wish }
 
 // A picture takes its memory from the moment that its decode is ordered. So a strip that's being
 // sharpened has two, and both count.
@@ -20,6 +22,8 @@ pub fn Pictures.covers(self, strip: Size, quality: Quality) -> Bool {
     picture => picture.job.strip == strip and (picture.job.quality == :sharp or quality == :rough)
   )
 }
+
+pub fn Pictures.decode_count(self) -> Int { @held.count(picture => not picture.is_ready) }
 
 // What the picture takes from the budget.
 fn charge(job: Job, page: Page, visible: Span) -> u32 {
@@ -85,27 +89,70 @@ fn removal(picture: Picture) -> Order {
   Order { action: if picture.is_ready { :release } else { :cancel }, job: picture.job }
 }
 
-// Lets go of offscreen pictures until they fit in `budget`, keeping those that are needed soonest.
-pub fn Pictures.trim(
-  edit self,
-  page: Page,
-  visible: Span,
-  budget: u64,
-  need: pure fn(Size) -> F64,
-) -> List<Order> {
-  @held.sort_by(picture => need(picture.job.strip))
+// Decodes to start ahead of the reader, and the part of the budget that's left for what's held.
+pub data Allotment { decodes: List<Wish>, bytes_left: u64 }
 
-  var kept = List<Picture>(), orders = List<Order>(), room = budget
-  for picture in @held {
-    bytes = charge(picture.job, page, visible)
-    if bytes <= room {
+// A picture that's held counts as needed this much sooner than one that isn't. Otherwise two strips
+// at the edge of the budget would push each other out with every change of pace.
+const held_advantage = 2.0
+
+// Chooses the strips that are due soonest, and that fit beside the pictures that matter more.
+pub fn Pictures.allot(
+  self,
+  forecast: Forecast,
+  files: Files,
+  budget: u64,
+  decoders: u32,
+) -> Allotment {
+  var decodes = List<Wish>(), bytes_left = budget
+  busy = @decode_count()
+  for guess in forecast.guesses() {
+    if decodes.size >= Int(decoders) - busy { break }
+
+    // If it was released, that was for a strip ahead, and the next one would push it out again.
+    if forecast.is_passed(guess.strip) { continue }
+    quality = @next_to_decode(guess.strip, forecast.page, files) else continue
+
+    bytes = forecast.page.image_size(guess.strip, quality).decoded_bytes
+    spoken_for = @held.sum(picture => {
+      matters_more = forecast.due(picture.job.strip) <= guess.due * held_advantage
+      if matters_more { i128(charge(picture.job, forecast.page, forecast.visible)) } else { 0 }
+    })
+
+    if bytes <= bytes_left and spoken_for <= bytes_left - bytes {
+      decodes.push(Wish { strip: guess.strip, quality })
+      bytes_left -= bytes
+    }
+  }
+
+  Allotment { decodes, bytes_left }
+}
+
+// Lets go of offscreen pictures until they fit in `budget`, keeping those that are due soonest.
+// Also cancels the guesses that hold a decoder which a strip on screen needs.
+pub fn Pictures.trim(edit self, forecast: Forecast, budget: u64, decoders: u32) -> List<Order> {
+  var kept = @held.filter(picture => forecast.visible.has(picture.job.strip))
+  offscreen = @held.filter(picture => not forecast.visible.has(picture.job.strip))
+
+  var dropped = List<Picture>(), room = budget, busy = kept.count(picture => not picture.is_ready)
+  for picture in offscreen.sorted_by(picture => forecast.due(picture.job.strip)) {
+    bytes = charge(picture.job, forecast.page, forecast.visible)
+    if bytes <= room and (picture.is_ready or busy < decoders) {
       kept.push(picture)
       room -= bytes
+      if not picture.is_ready { busy += 1 }
     } else {
-      orders.push(removal(picture))
+      dropped.push(picture)
     }
   }
 
   @held = kept
+  dropped.map(removal)
+}
+
+// Starts the decodes of an allotment, once `trim` has made room for them.
+pub fn Pictures.decode_ahead(edit self, decodes: [Wish], edit tickets: Tickets) -> List<Order> {
+  var orders = List<Order>()
+  for wish in decodes { orders.push(@start(tickets.issue(wish.strip, wish.quality))) }
   orders
 }

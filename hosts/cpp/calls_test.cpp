@@ -8,7 +8,7 @@ using namespace std::chrono_literals;
 namespace {
 
 const Time start{};
-const Limits on_demand{100, 0};
+const Limits on_demand{100, 0, 1};
 const StripSize strip{1000, {10'000, 100}, {200'000, 1000}};
 
 bool is_only(const Orders& orders, Action action, std::int64_t number, Quality quality) {
