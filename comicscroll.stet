@@ -6,6 +6,7 @@ must only panic explicitly
 import ./src/downloads { Downloads }
 import ./src/files { Files }
 import ./src/forecast { Forecast }
+import ./src/link { Link }
 import ./src/motion { Mode, Motion }
 import ./src/orders { Order, Tickets }
 import ./src/page { Episode, Page, Problem, StripSize, Viewport }
@@ -50,6 +51,7 @@ pub type Prefetcher {
   page: Page = Page.new(),
   view: Viewport = Viewport { top: 0, height: 0 },
   motion: Motion = Motion.new(),
+  link: Link = Link.new(),
   files: Files = Files.new(),
   downloads: Downloads = Downloads.new(),
   pictures: Pictures = Pictures.new(),
@@ -111,12 +113,17 @@ fn Prefetcher.change_page(edit self, event: Event) fails Problem {
 fn Prefetcher.advance_to(edit self, now: Duration) {
   if now <= @now { return }
   @motion.elapse(now - @now)
+  if not @downloads.running.is_empty() { @link.work(now - @now) }
   @now = now
 }
 
 // A job can end just as it's canceled, so here and in `give_up` an unknown ticket is no mistake.
 fn Prefetcher.finish(edit self, ticket: Int) -> List<Order> {
-  if @downloads.end(ticket) is some(job) { @files.store(job.strip, job.quality) }
+  if @downloads.end(ticket) is some(job) {
+    @files.store(job.strip, job.quality)
+    @link.receive(@page.image_size(job.strip, job.quality).file_bytes)
+  }
+
   @pictures.finish(ticket)
 }
 
@@ -139,7 +146,7 @@ fn Prefetcher.plan(edit self) -> List<Order> {
   releases = @pictures.trim(forecast, allotment.bytes_left, decoders)
   cancels = @downloads.prune(forecast, @files, connections)
 
-  wanted = wishes.choose(forecast, @files, @now)
+  wanted = wishes.choose(forecast, @files, @link, @now)
   decodes_ahead = @pictures.decode_ahead(allotment.decodes, edit @tickets)
   fetches_ahead = @downloads.fetch_ahead(forecast, wanted, connections, edit @tickets)
 

@@ -1,5 +1,5 @@
 import ./src/orders { Action }
-import ./src/page { ImageSize }
+import ./src/page { ImageSize, Quality }
 import ./src/samples { episode_of, screen_at, strip_of }
 
 // Tickets count up from 1, and an order reads as "#1 fetch 0 rough".
@@ -210,17 +210,19 @@ test "one connection is enough to sharpen the strips ahead" {
   expect [0, 1, 2, 3].all(strip => prefetcher.files.best(strip) == :sharp)
 }
 
+fn Prefetcher.fetching(self) -> List<(Size, Quality)> {
+  @downloads.running.map(job => (job.strip, job.quality))
+}
+
 test "a skim cancels the sharp guesses, and a hidden window cancels everything" {
   var prefetcher = fetching_ahead(3)
   _ = prefetcher.tell(:scrolled(screen_at(0)))
   for ticket in 1..=7 { _ = prefetcher.tell(:finished(ticket)) }
-  expect prefetcher.downloads.running.map(job => (job.strip, job.quality))
-    == [(1, :sharp), (2, :sharp)]
+  expect prefetcher.fetching() == [(1, :sharp), (2, :sharp)]
 
   _ = prefetcher.tell(:scrolled(screen_at(3000)))
   expect prefetcher.mode() == :skimming
-  expect prefetcher.downloads.running.map(job => (job.strip, job.quality))
-    == [(4, :rough), (5, :rough), (6, :rough)]
+  expect prefetcher.fetching() == [(4, :rough), (5, :rough), (6, :rough)]
 
   _ = prefetcher.tell(:scrolled(Viewport { top: 3000, height: 0 }))
   expect prefetcher.downloads.running.is_empty()
@@ -275,4 +277,17 @@ test "a guess gives its decoder to a strip on screen" {
   expect prefetcher.tell(:finished(2)) == ["#3 decode 1 rough", "#4 fetch 2 rough"]
   expect prefetcher.tell(:finished(1))
     == ["#3 cancel 1 rough", "#5 decode 0 rough", "#6 fetch 0 sharp"]
+}
+
+test "a sharp guess that stalls gets a rough one beside it" {
+  var prefetcher = fetching_ahead(4)
+  _ = prefetcher.settle(:scrolled(screen_at(0)))
+
+  // A minute with nothing to download says nothing about the network.
+  _ = prefetcher.tell(:scrolled(screen_at(100)), 60s)
+  _ = prefetcher.tell(:tick, 61s)
+  expect prefetcher.fetching() == [(4, :sharp)]
+
+  _ = prefetcher.tell(:tick, 90s)
+  expect prefetcher.fetching() == [(4, :sharp), (4, :rough)]
 }
