@@ -1,0 +1,236 @@
+// Holds the library to the rules in NOTES.md, as seen by a program that only carries out its
+// orders. The program keeps its own account of the page and its memory, and shares no code with the
+// library.
+
+import random
+
+import /comicscroll { Event, Limits, Prefetcher, Resize }
+import /src/orders { Job, Order }
+import /src/page { Episode, ImageSize, Quality, StripSize, Viewport }
+
+data Program {
+  limits: Limits,
+  now: Duration = 0s,
+  view: Viewport = Viewport { top: 0, height: 0 },
+  sizes: List<StripSize> = [],
+  episode_of: List<Int> = [],
+  is_locked: List<Bool> = [],
+  downloads: List<Job> = [],
+  decodes: List<Job> = [],
+  files: Set<(Int, Quality)> = Set(),
+  pictures: Map<Int, Quality> = Map(),
+  failed_at: Map<(Int, Quality), Duration> = Map(),
+  tickets: List<Int> = [],
+}
+
+fn Program.is_visible(self, strip: Int) -> Bool {
+  top = @sizes[..strip].sum(size => Int(size.height))
+  max(top, @view.top) < min(top + @sizes[strip].height, @view.top + @view.height)
+}
+
+fn Program.bytes(self, strip: Int, quality: Quality) -> Int {
+  if @is_visible(strip) { return 0 }
+  size = @sizes[strip]
+  if quality == :sharp { size.sharp.decoded_bytes } else { size.rough.decoded_bytes }
+}
+
+fn Program.offscreen_bytes(self) -> Int {
+  @pictures.map((strip, quality) => @bytes(strip, quality)).sum()
+    + @decodes.sum(job => @bytes(job.strip, job.quality))
+}
+
+fn Program.obey(edit self, order: Order) {
+  job = order.job
+  strip: Int = job.strip
+  match order.action {
+    :fetch => {
+      expect not @files.has((strip, job.quality)) and not @files.has((strip, :sharp))
+      expect not @downloads.any(other => other.strip == strip and other.quality == job.quality)
+      @downloads.push(job)
+    }
+    :decode | :sharpen => {
+      expect @files.has((strip, job.quality)) and not @is_locked[@episode_of[strip]]
+      is_blank = not @pictures.has(strip) and not @decodes.any(other => other.strip == strip)
+      expect is_blank == (order.action == :decode)
+      @decodes.push(job)
+
+      // What's stopped is stopped first, so the budget holds in the middle of the orders too.
+      expect @offscreen_bytes() <= @limits.offscreen_bytes
+    }
+    :show => {
+      expect @decodes.has(job) and @pictures.get(strip) != :sharp
+      @decodes.retain(other => other != job)
+      @pictures[strip] = job.quality
+    }
+    :release => expect not @is_visible(strip) and @pictures.swap_remove(strip) == job.quality
+    :cancel => {
+      expect @downloads.has(job) or @decodes.has(job)
+      @downloads.retain(other => other != job)
+      @decodes.retain(other => other != job)
+    }
+  }
+
+  if starts_a_job(order) {
+    expect not @tickets.has(job.ticket)
+    @tickets.push(job.ticket)
+  }
+}
+
+fn starts_a_job(order: Order) -> Bool { order.action is :fetch | :decode | :sharpen }
+
+// After a failure, the library may wait for up to 8 seconds.
+fn Program.has_just_failed(self, strip: Int, quality: Quality) -> Bool {
+  @failed_at.get((strip, quality)) is some(at) and @now < at + 8s
+}
+
+fn Program.check_rules(self, orders: [Order], prefetcher: Prefetcher) {
+  is_for_screen = orders.filter(starts_a_job).map(order => @is_visible(order.job.strip))
+  expect is_for_screen.reversed().is_sorted()
+  expect @downloads.size <= @limits.connections or @downloads.all(job => @is_visible(job.strip))
+  expect @decodes.size <= @limits.decoders or @decodes.all(job => @is_visible(job.strip))
+
+  expect @offscreen_bytes() <= @limits.offscreen_bytes
+  expect @offscreen_bytes() == prefetcher.offscreen_bytes()
+  expect not @downloads.any(job => @is_locked[@episode_of[job.strip]])
+
+  for strip in 0..@sizes.size {
+    if not @is_visible(strip) or @is_locked[@episode_of[strip]] { continue }
+    if (@downloads + @decodes).any(job => job.strip == strip) { continue }
+
+    match @pictures.get(strip) {
+      none => expect @has_just_failed(strip, :rough) and @has_just_failed(strip, :sharp)
+      some(:rough) => expect prefetcher.mode() == :skimming or @has_just_failed(strip, :sharp)
+      some(:sharp) => {}
+    }
+  }
+}
+
+// A step's numbers are small, so that strips, edges and jobs often coincide.
+type Step =
+  | add(u8)
+  | resize(u8)
+  | toggle_lock(u8)
+  | scroll(i8)
+  | jump(u8)
+  | change_window(u8)
+  | wait(u8)
+  | finish(u8)
+  | fail_job(u8)
+  | report_again(u8)
+
+fn size_from(n: Int) -> StripSize {
+  StripSize {
+    height: u32(1 + n % 7),
+    rough: ImageSize { file_bytes: 100, decoded_bytes: u32(n % 3) },
+    sharp: ImageSize { file_bytes: u32(n % 4 * 100_000), decoded_bytes: u32(n % 11) },
+  }
+}
+
+// Does the program's part of a step, and returns the event that reports it.
+fn Program.take_step(edit self, step: Step) -> Event {
+  jobs = @downloads + @decodes
+  match step {
+    :add(n) if @sizes.size < 30 => {
+      episode = Episode {
+        strips: List.filled_by(n % 8, i => size_from(n + i)),
+        is_locked: n % 5 == 4,
+      }
+
+      @sizes += episode.strips
+      @episode_of.grow_to(@sizes.size, @is_locked.size)
+      @is_locked.push(episode.is_locked)
+      :added(episode)
+    }
+    :resize(n) if not @sizes.is_empty() => {
+      first_strip = n % @sizes.size
+      @sizes[first_strip] = size_from(n / 3)
+      @view.top += Int(n % 3) - 1
+      :resized(Resize { first_strip, sizes: [@sizes[first_strip]], view: @view })
+    }
+    :toggle_lock(n) if not @is_locked.is_empty() => {
+      episode = n % @is_locked.size
+      @is_locked[episode] = not @is_locked[episode]
+      if @is_locked[episode] { :locked(episode) } else { :unlocked(episode) }
+    }
+    :scroll(rows) => @look_at(@view.top + rows % 8, @view.height)
+    :jump(n) => @look_at(Int(n % 100) - 5, @view.height)
+    :change_window(n) => @look_at(@view.top, n % 16)
+    :finish(n) if not jobs.is_empty() => {
+      job = jobs[n % jobs.size]
+      if @downloads.has(job) { @files.add((job.strip, job.quality)) }
+      @downloads.retain(other => other != job)
+      :finished(job.ticket)
+    }
+    :fail_job(n) if not jobs.is_empty() => {
+      job = jobs[n % jobs.size]
+      _ = @files.swap_remove((job.strip, job.quality))
+      @failed_at[(job.strip, job.quality)] = @now
+      @downloads.retain(other => other != job)
+      @decodes.retain(other => other != job)
+      :failed(job.ticket)
+    }
+    :report_again(n) => {
+      ended = @tickets.filter(ticket => not jobs.any(job => job.ticket == ticket))
+      ticket = ended.reversed().get(n / 2 % 8) else -1
+      if n % 2 == 0 { :finished(ticket) } else { :failed(ticket) }
+    }
+    :wait(n) => {
+      @now += Int(n) * 10ms
+      :tick
+    }
+    else => :tick
+  }
+}
+
+fn Program.look_at(edit self, top: Int, height: u32) -> Event {
+  @view = Viewport { top, height }
+  :scrolled(@view)
+}
+
+fn run(budget: u8, connections: u8, decoders: u8, steps: [Step]) {
+  limits = Limits {
+    offscreen_bytes: budget % 40,
+    connections: connections % 6,
+    decoders: decoders % 4,
+  }
+
+  var program = Program { limits }, prefetcher = Prefetcher.new(limits)
+
+  opening: List<Step> = [:add(7), :add(23), :change_window(8)]
+  for step in opening + steps {
+    orders = prefetcher.report(program.take_step(step), program.now)
+    for order in orders { program.obey(order) }
+    program.check_rules(orders, prefetcher)
+  }
+}
+
+test "the rules hold after any steps" (
+  budget: u8,
+  connections: u8,
+  decoders: u8,
+  steps: List<Step>,
+) {
+  run(budget, connections, decoders, steps)
+}
+
+// Generated lists are short, and seldom finish enough jobs to fill the budget.
+test "the rules hold through a long session" (seed: u64) {
+  var rng = random.new(seed), steps = List<Step>()
+  for _ in 0..300 {
+    n = u8(rng.below(256))
+    steps.push(match rng.below(30) {
+      0 => :add(n)
+      1 => :resize(n)
+      2 => :toggle_lock(n)
+      3 => :jump(n)
+      4 => :change_window(n)
+      5 => :fail_job(n)
+      6 => :report_again(n)
+      7..=9 => :wait(n)
+      10..=15 => :scroll(i8.wrap(n))
+      else => :finish(n)
+    })
+  }
+
+  run(u8(rng.below(256)), u8(rng.below(256)), u8(rng.below(256)), steps)
+}
