@@ -106,6 +106,10 @@ pub fn Pictures.allot(
 ) -> Allotment {
   var decodes = List<Wish>(), bytes_left = budget
   busy = @decode_count()
+
+  // The room only shrinks from one guess to the next, so a size that didn't fit needn't be tried
+  // again.
+  var too_large = Int.max_value()
   for guess in forecast.guesses() {
     if decodes.size >= Int(decoders) - busy { break }
 
@@ -114,6 +118,8 @@ pub fn Pictures.allot(
     quality = @next_to_decode(guess.strip, forecast.page, files) else continue
 
     bytes = forecast.page.image_size(guess.strip, quality).decoded_bytes
+    if bytes >= too_large { continue }
+
     spoken_for = @held.sum(picture => {
       matters_more = forecast.due(picture.job.strip) <= guess.due * held_advantage
       if matters_more { i128(charge(picture.job, forecast.page, forecast.visible)) } else { 0 }
@@ -122,6 +128,8 @@ pub fn Pictures.allot(
     if bytes <= bytes_left and spoken_for <= bytes_left - bytes {
       decodes.push(Wish { strip: guess.strip, quality })
       bytes_left -= bytes
+    } else {
+      too_large = bytes
     }
   }
 

@@ -1,0 +1,58 @@
+// Reads through very large comics, and checks that a report takes a small part of a frame.
+#include <cstdio>
+#include <ctime>
+#include <set>
+
+#include "check.hpp"
+#include "prefetcher.hpp"
+
+using namespace comic;
+
+namespace {
+
+// Scrolls down for 3,000 frames, on a network and a decoder that take no time.
+void read_through(const char* name, std::uint32_t strip_height, std::uint64_t budget,
+                  int pixels_per_frame) {
+  Prefetcher prefetcher({budget, 6, 2});
+  Time now{};
+  std::set<Ticket> running;
+  long reports = 0, shown = 0;
+  auto obey = [&](const Orders& orders) {
+    reports++;
+    for (const Order& order : orders) {
+      if (order.action == Action::show) {
+        shown++;
+      } else if (order.action == Action::cancel) {
+        running.erase(order.ticket);
+      } else if (order.action != Action::release) {
+        running.insert(order.ticket);
+      }
+    }
+  };
+
+  std::uint32_t pixels = 800 * strip_height;
+  StripSize strip{strip_height, {pixels / 64, pixels / 4}, {pixels / 4, pixels * 4}};
+  auto start = std::clock();
+  for (int episode = 0; episode < 1000; episode++) {
+    obey(prefetcher.add_episode(std::vector<StripSize>(200, strip), false, now));
+  }
+
+  for (std::int64_t frame = 0; frame < 3000; frame++) {
+    now += std::chrono::milliseconds(16);
+    obey(prefetcher.scrolled({1'000'000 + frame * pixels_per_frame, 1080}, now));
+    while (!running.empty()) obey(prefetcher.finished(running.extract(running.begin()).value(), now));
+    CHECK(std::uint64_t(prefetcher.offscreen_bytes()) <= budget);
+  }
+
+  double micros = 1e6 * (std::clock() - start) / CLOCKS_PER_SEC / reports;
+  std::printf("%-38s %6.1f microseconds a report\n", name, micros);
+  CHECK(shown >= 3000 * pixels_per_frame / strip_height && micros < 2000);
+}
+
+}  // namespace
+
+int main() {
+  read_through("200,000 strips, 64 MB", 1280, 64'000'000, 10);
+  read_through("a long skim that keeps every picture", 1280, UINT64_MAX, 800);
+  read_through("strips of 20 pixels, 16 MB", 20, 16'000'000, 20);
+}
