@@ -90,12 +90,12 @@ export fn Prefetcher.mode(self) -> Mode { @motion.mode() }
 // if there's no such strip, or the window is hidden.
 export fn Prefetcher.seconds_until(self, strip: Int) -> F64? {
   if not 0 <= strip < @page.strips.size or @view.height == 0 { return none }
-  Forecast { page: @page, view: @view, visible: @page.visible(@view), motion: @motion }.due(strip)
+  Forecast.new(@page, @view, @motion).due(strip)
 }
 
 // The memory that the pictures of strips that are off screen take, including unfinished ones.
-export fn Prefetcher.offscreen_bytes(self) -> Int {
-  @pictures.offscreen_bytes(@page, @page.visible(@view))
+export fn Prefetcher.offscreen_bytes(self) -> u64 {
+  @pictures.offscreen_bytes(Forecast.new(@page, @view, @motion))
 }
 
 // These are the only events that can be refused, so they're tried before anything else changes.
@@ -136,10 +136,9 @@ fn Prefetcher.give_up(edit self, ticket: Int) {
 // The orders to stop are listed first, so that what they free is free before it's used again.
 fn Prefetcher.plan(edit self) -> List<Order> {
   Limits { offscreen_bytes, connections, decoders } = @limits
-  visible = @page.visible(@view)
-  forecast = Forecast { page: @page, view: @view, visible, motion: @motion }
+  forecast = Forecast.new(@page, @view, @motion)
 
-  decodes = @pictures.decode_visible(@page, visible, @files, edit @tickets)
+  decodes = @pictures.decode_visible(forecast, @files, edit @tickets)
   fetches = @downloads.fetch_visible(forecast, @files, @now, edit @tickets)
 
   allotment = @pictures.allot(forecast, @files, offscreen_bytes, decoders)

@@ -19,7 +19,17 @@ table outlook(mode: Mode) -> Outlook {
 // A strip that's off screen, and how many seconds are left until it's expected.
 pub data Guess { strip: Size, due: F64 }
 
-pub data Forecast { page: read Page, view: Viewport, visible: Span, motion: Motion }
+pub type Forecast {
+  pub readonly page: read Page,
+  pub readonly view: Viewport,
+  pub readonly visible: Span,
+  pub readonly motion: Motion,
+}
+  claim every strip: Size { @visible.has(strip) == @page.shows(strip, @view) }
+
+pub fn Forecast.new(page: Page, view: Viewport, motion: Motion) -> Forecast {
+  Forecast { page, view, visible: page.visible(view), motion }
+}
 
 // The seconds until the strip is expected on screen, or 0 if it's there.
 pub fn Forecast.due(self, strip: Size) -> F64 {

@@ -2,7 +2,7 @@ import ./samples { motion_at, page_of, screen_at }
 
 // The forecast for someone who's looking at strip 50.
 fn forecast_at(page: Page, speed: Int, view: Viewport = screen_at(50_000)) -> Forecast {
-  Forecast { page, view, visible: page.visible(view), motion: motion_at(speed) }
+  Forecast.new(page, view, motion_at(speed))
 }
 
 fn guessed(speed: Int, strips: Size = 100) -> List<Int> {

@@ -125,14 +125,16 @@ pub data Span { first: Size, end: Size }
 
 pub fn Span.has(self, strip: Size) -> Bool { @first <= strip < @end }
 
-// Whether the strip and the viewport have a row in common.
-pub spec fn shares_a_row(strip: Strip, view: Viewport) -> Bool {
-  view.height > 0 and strip.top < view.top + view.height and view.top < strip.bottom
+// Whether the strip exists, and has a row in the viewport.
+pub spec fn Page.shows(self, strip: Int, view: Viewport) -> Bool {
+  0 <= strip < @strips.size
+    and view.height > 0
+    and @strips[strip].top < view.top + view.height
+    and view.top < @strips[strip].bottom
 }
 
 pub fn Page.visible(self, view: Viewport) -> Span {
-  claim result.end <= @strips.size
-  claim every i in 0..@strips.size { result.has(i) == shares_a_row(@strips[i], view) }
+  claim every strip: Size { result.has(strip) == @shows(strip, view) }
 
   proof strips_are_in_order(@strips, @strips.size)
   first = @strips.partition_point(strip => strip.bottom <= view.top)

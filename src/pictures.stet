@@ -5,7 +5,7 @@ must only panic explicitly
 import ./files { Files }
 import ./forecast { Forecast }
 import ./orders { Job, Order, Tickets }
-import ./page { Page, Quality, Span }
+import ./page { Page, Quality }
 import ./wishes { Wish }
 
 // A picture takes its memory from the moment that its decode is ordered. So a strip that's being
@@ -26,12 +26,18 @@ pub fn Pictures.covers(self, strip: Size, quality: Quality) -> Bool {
 pub fn Pictures.decode_count(self) -> Int { @held.count(picture => not picture.is_ready) }
 
 // What the picture takes from the budget.
-fn charge(job: Job, page: Page, visible: Span) -> u32 {
-  if visible.has(job.strip) { 0 } else { page.image_size(job.strip, job.quality).decoded_bytes }
+fn charge(job: Job, forecast: Forecast) -> u32 {
+  if forecast.visible.has(job.strip) { return 0 }
+  forecast.page.image_size(job.strip, job.quality).decoded_bytes
 }
 
-pub fn Pictures.offscreen_bytes(self, page: Page, visible: Span) -> Int {
-  @held.sum(picture => Int(charge(picture.job, page, visible)))
+pub fn Pictures.offscreen_bytes(self, forecast: Forecast) -> u64 {
+  var total: u64 = 0
+  for picture in @held {
+    total = total.checked_add(charge(picture.job, forecast)) else panic("the budget is a u64")
+  }
+
+  total
 }
 
 // The image that the strip should be decoded from now, if any. It's always the best one on hand, so
@@ -44,14 +50,13 @@ pub fn Pictures.next_to_decode(self, strip: Size, page: Page, files: Files) -> Q
 // Starts a decode for each strip on screen that has a better file than picture.
 pub fn Pictures.decode_visible(
   edit self,
-  page: Page,
-  visible: Span,
+  forecast: Forecast,
   files: Files,
   edit tickets: Tickets,
 ) -> List<Order> {
   var orders = List<Order>()
-  for strip in visible.first..visible.end {
-    quality = @next_to_decode(strip, page, files) else continue
+  for strip in forecast.visible.first..forecast.visible.end {
+    quality = @next_to_decode(strip, forecast.page, files) else continue
     orders.push(@start(tickets.issue(strip, quality)))
   }
 
@@ -122,7 +127,7 @@ pub fn Pictures.allot(
 
     spoken_for = @held.sum(picture => {
       matters_more = forecast.due(picture.job.strip) <= guess.due * held_advantage
-      if matters_more { i128(charge(picture.job, forecast.page, forecast.visible)) } else { 0 }
+      if matters_more { i128(charge(picture.job, forecast)) } else { 0 }
     })
 
     if bytes <= bytes_left and spoken_for <= bytes_left - bytes {
@@ -144,7 +149,7 @@ pub fn Pictures.trim(edit self, forecast: Forecast, budget: u64, decoders: u32) 
 
   var dropped = List<Picture>(), room = budget, busy = kept.count(picture => not picture.is_ready)
   for picture in offscreen.sorted_by(picture => forecast.due(picture.job.strip)) {
-    bytes = charge(picture.job, forecast.page, forecast.visible)
+    bytes = charge(picture.job, forecast)
     if bytes <= room and (picture.is_ready or busy < decoders) {
       kept.push(picture)
       room -= bytes

@@ -110,7 +110,7 @@ class Prefetcher {
     return seconds.is_some ? std::optional(seconds.value) : std::nullopt;
   }
 
-  std::int64_t offscreen_bytes() const { return comicscroll_Prefetcher_offscreen_bytes(&handle_); }
+  std::uint64_t offscreen_bytes() const { return comicscroll_Prefetcher_offscreen_bytes(&handle_); }
 
  private:
   static comicscroll_Event event_of(std::uint8_t kind) {

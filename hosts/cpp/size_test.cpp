@@ -41,7 +41,7 @@ void read_through(const char* name, std::uint32_t strip_height, std::uint64_t bu
     now += std::chrono::milliseconds(16);
     obey(prefetcher.scrolled({1'000'000 + frame * pixels_per_frame, 1080}, now));
     while (!running.empty()) obey(prefetcher.finished(running.extract(running.begin()).value(), now));
-    CHECK(std::uint64_t(prefetcher.offscreen_bytes()) <= budget);
+    CHECK(prefetcher.offscreen_bytes() <= budget);
   }
 
   double micros = 1e6 * (std::clock() - start) / CLOCKS_PER_SEC / reports;
