@@ -1,6 +1,8 @@
 // Decides which strips of a long vertical comic to fetch, decode, sharpen or release. The program
 // that calls it keeps the network, the decoder and the screen.
 
+part rules
+
 must only panic explicitly
 
 import ./src/downloads { Downloads }
@@ -8,9 +10,9 @@ import ./src/files { Files }
 import ./src/forecast { Forecast }
 import ./src/link { Link }
 import ./src/motion { Mode, Motion }
-import ./src/orders { Order, Tickets }
+import ./src/orders { Job, Order, Tickets }
 import ./src/page { Episode, Page, Problem, StripSize, Viewport }
-import ./src/pictures { Pictures }
+import ./src/pictures { Picture, Pictures }
 import ./src/wishes
 
 pub data Limits {
@@ -65,6 +67,34 @@ export fn Prefetcher.new(limits: Limits) -> Prefetcher { Prefetcher { limits } }
 // report. `now` is the time on a steady clock, which starts at 0 or later. An event that's refused
 // changes nothing.
 export fn Prefetcher.report(edit self, event: Event, now: Duration) -> List<Order> fails Problem {
+  claim if fails { identical(self, old self) }
+  claim if fails { event is :added(_) | :resized(_) | :locked(_) | :unlocked(_) }
+  claim if succeeds and event is :scrolled(view) { @view == view }
+  claim if succeeds and event is :resized(resize) { @view == resize.view }
+
+  claim if succeeds { @puts_screen_first(result) and @serves_screen() }
+  claim if succeeds { @releases_only_offscreen(result) }
+  claim if succeeds { @is_within_budget() }
+  claim if succeeds { (old self).shows_nothing_rougher(result) }
+  claim if succeeds { @fetches_only_open(result) }
+
+  // Those rules are about the library's own account, so it mustn't lose track of anything.
+  claim if succeeds { @records(result) }
+  claim if succeeds {
+    every job in old @downloads.running {
+      @downloads.running.has(job) or result.has(Order { action: :cancel, job }) or ends(event, job)
+    }
+  }
+
+  claim if succeeds {
+    every picture in old @pictures.held {
+      @pictures.held.has(picture)
+        or result.has(pictures.removal(picture))
+        or ends(event, picture.job)
+        or is_replaced(picture, result)
+    }
+  }
+
   @change_page(event)
   @advance_to(now)
 
@@ -135,19 +165,44 @@ fn Prefetcher.give_up(edit self, ticket: Int) {
 // The screen helps itself first, then whatever is in its way is stopped, and guesses get the rest.
 // The orders to stop are listed first, so that what they free is free before it's used again.
 fn Prefetcher.plan(edit self) -> List<Order> {
+  claim @puts_screen_first(result) and @serves_screen()
+  claim @releases_only_offscreen(result)
+  claim @is_within_budget()
+  claim @fetches_only_open(result)
+  claim @records(result)
+  claim every order in result { order.action != :show }
+  claim every picture in old @pictures.held {
+    @pictures.held.has(picture) or result.has(pictures.removal(picture))
+  }
+
+  claim every job in old @downloads.running {
+    @downloads.running.has(job) or result.has(Order { action: :cancel, job })
+  }
+
   Limits { offscreen_bytes, connections, decoders } = @limits
   forecast = Forecast.new(@page, @view, @motion)
 
   decodes = @pictures.decode_visible(forecast, @files, edit @tickets)
-  fetches = @downloads.fetch_visible(forecast, @files, @now, edit @tickets)
+  var fetches = @downloads.fetch_visible(forecast, @files, @now, edit @tickets)
+  fetches.sort_by(order => order.job.quality == :sharp)  // A blank strip goes before a rough one.
+
+  prove every order in decodes {
+    @pictures.held.has(Picture { job: order.job, is_ready: false })
+  }
+
+  prove every order in fetches {
+    @downloads.running.has(order.job) and downloads.is_useful(order.job, @page, @files)
+  }
 
   allotment = @pictures.allot(forecast, @files, offscreen_bytes, decoders)
   releases = @pictures.trim(forecast, allotment.bytes_left, decoders)
   cancels = @downloads.prune(forecast, @files, connections)
 
   wanted = wishes.choose(forecast, @files, @link, @now)
-  decodes_ahead = @pictures.decode_ahead(allotment.decodes, edit @tickets)
+  decodes_ahead = @pictures.decode_ahead(allotment.decodes, forecast, edit @tickets)
   fetches_ahead = @downloads.fetch_ahead(forecast, wanted, connections, edit @tickets)
 
+  prove @records(decodes) and @records(fetches)
+  prove @records(decodes_ahead) and @records(fetches_ahead)
   cancels + releases + decodes + fetches + decodes_ahead + fetches_ahead
 }

@@ -291,3 +291,10 @@ test "a sharp guess that stalls gets a rough one beside it" {
   _ = prefetcher.tell(:tick, 90s)
   expect prefetcher.fetching() == [(4, :sharp), (4, :rough)]
 }
+
+test "of two strips on screen, the blank one is fetched first" {
+  var prefetcher = on_demand()
+  _ = prefetcher.settle(:scrolled(screen_at(0)))
+  _ = prefetcher.settle(:scrolled(screen_at(2000)))
+  expect strips_of(prefetcher.report(:scrolled(screen_at(2001)), 1s), :fetch) == [3, 2]
+}

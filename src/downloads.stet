@@ -5,12 +5,18 @@ must only panic explicitly
 import ./files { Files }
 import ./forecast { Forecast }
 import ./orders { Job, Order, Tickets }
-import ./page { Quality }
+import ./page { Page, Quality, Span }
 import ./wishes { Wish }
 
 pub type Downloads { pub readonly running: List<Job> = [] }
 
 pub fn Downloads.new() -> Downloads { Downloads {} }
+
+// Whether each order fetches an open strip, and `after` is `before` with those downloads added.
+pub spec fn are_started(orders: [Order], before: [Job], after: [Job], page: Page) -> Bool {
+  after == before + orders.map(order => order.job)
+    and every order in orders { order.action == :fetch and page.is_open(order.job.strip) }
+}
 
 pub fn Downloads.is_fetching(self, strip: Size, quality: Quality) -> Bool {
   @running.any(job => job.strip == strip and job.quality == quality)
@@ -29,17 +35,39 @@ pub fn Downloads.fetch_visible(
   now: Duration,
   edit tickets: Tickets,
 ) -> List<Order> {
+  claim are_started(result, old @running, @running, forecast.page)
+  claim every order in result {
+    forecast.visible.has(order.job.strip) and is_useful(order.job, forecast.page, files)
+  }
+
+  claim every strip in forecast.visible.first..forecast.visible.end {
+    @has_next(strip, forecast, files, now)
+  }
+
   var orders = List<Order>()
   for strip in forecast.visible.first..forecast.visible.end {
+    invariant are_started(orders, old @running, @running, forecast.page)
+    invariant every done in forecast.visible.first..strip { @has_next(done, forecast, files, now) }
+
     quality = files.next_to_fetch(strip, forecast.motion.goal(), now) else continue
     if forecast.page.is_open(strip) and not @is_fetching(strip, quality) {
       orders.push(@start(tickets.issue(strip, quality)))
     }
   }
 
-  // Filling a blank strip matters more than sharpening another.
-  orders.filter(order => order.job.quality == :rough)
-    + orders.filter(order => order.job.quality == :sharp)
+  orders
+}
+
+// Whether the image that the strip needs next, if it's open and needs one, is being downloaded.
+pub spec fn Downloads.has_next(
+  self,
+  strip: Size,
+  forecast: Forecast,
+  files: Files,
+  now: Duration,
+) -> Bool {
+  quality = files.next_to_fetch(strip, forecast.motion.goal(), now) else return true
+  not forecast.page.is_open(strip) or @is_fetching(strip, quality)
 }
 
 fn Downloads.start(edit self, job: Job) -> Order {
@@ -55,28 +83,50 @@ pub fn Downloads.prune(
   files: Files,
   connections: u32,
 ) -> List<Order> {
-  var kept = List<Job>(), guesses = List<Job>(), dropped = List<Job>()
-  for job in @running {
-    if not forecast.page.is_open(job.strip) or not files.would_improve(job.strip, job.quality) {
-      dropped.push(job)
-    } else if forecast.visible.has(job.strip) {
-      kept.push(job)
-    } else {
-      guesses.push(job)
+  claim every order in result { order.action == :cancel }
+  claim every job in @running { forecast.page.is_open(job.strip) }
+  claim every job in old @running {
+    @running.has(job) or result.has(Order { action: :cancel, job })
+  }
+
+  claim every job in old @running {
+    if forecast.visible.has(job.strip) and is_useful(job, forecast.page, files) {
+      @running.has(job)
     }
   }
 
+  claim @leaves_room(forecast.visible, connections)
+
+  useful = @running.filter(job => is_useful(job, forecast.page, files))
+  var kept = useful.filter(job => forecast.visible.has(job.strip))
+  guesses = useful.filter(job => not forecast.visible.has(job.strip))
+
   for job in guesses.sorted_by(job => (job.quality == :sharp, forecast.due(job.strip))) {
+    invariant every other in kept { forecast.page.is_open(other.strip) }
+    invariant every other in useful {
+      if forecast.visible.has(other.strip) { kept.has(other) }
+    }
+
+    invariant kept.size <= connections or every other in kept { forecast.visible.has(other.strip) }
+
     is_suitable = job.quality == :rough or forecast.motion.goal() == :sharp
     if kept.size < connections and is_suitable and forecast.is_in_reach(job.strip) {
       kept.push(job)
-    } else {
-      dropped.push(job)
     }
   }
 
+  dropped = @running.filter(job => not kept.has(job))
   @running = kept
   dropped.map(job => Order { action: :cancel, job })
+}
+
+pub fn is_useful(job: Job, page: Page, files: Files) -> Bool {
+  page.is_open(job.strip) and files.would_improve(job.strip, job.quality)
+}
+
+// Whether no guess holds a connection that a strip on screen needs.
+pub spec fn Downloads.leaves_room(self, visible: Span, connections: u32) -> Bool {
+  @running.size <= connections or every job in @running { visible.has(job.strip) }
 }
 
 // Starts the first wishes that there are free connections for.
@@ -87,6 +137,11 @@ pub fn Downloads.fetch_ahead(
   connections: u32,
   edit tickets: Tickets,
 ) -> List<Order> {
+  proved require every wish in wishes { not forecast.visible.has(wish.strip) }
+  claim are_started(result, old @running, @running, forecast.page)
+  claim every order in result { not forecast.visible.has(order.job.strip) }
+  claim result.is_empty() or @running.size <= connections
+
   // A sharp image is large, so as a guess it would take bandwidth from a strip on screen. It would
   // also hold the last connection for long, which a strip that's about to be blank may need.
   is_screen_waiting = @running.any(job => forecast.visible.has(job.strip))
@@ -100,6 +155,9 @@ pub fn Downloads.fetch_ahead(
 
   var orders = List<Order>()
   for Wish { strip, quality } in wishes {
+    invariant are_started(orders, old @running, @running, forecast.page)
+    invariant orders.is_empty() or @running.size <= connections
+
     limit = if quality == :sharp { sharp_limit } else { connections }
     if @running.size < limit and forecast.page.is_open(strip) and not @is_fetching(strip, quality) {
       orders.push(@start(tickets.issue(strip, quality)))

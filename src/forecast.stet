@@ -54,6 +54,8 @@ pub fn Forecast.is_passed(self, strip: Size) -> Bool {
 
 // The strips that are worth preparing, soonest first.
 pub fn Forecast.guesses(self) -> List<Guess> {
+  claim every guess in result { not @visible.has(guess.strip) }
+
   if @view.height == 0 { return [] }
 
   horizon = outlook(@motion.mode()).horizon_seconds

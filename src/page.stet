@@ -52,6 +52,15 @@ pub fn Page.new() -> Page { Page {} }
 
 // Adds an episode at the bottom of the page.
 pub fn Page.add(edit self, episode: Episode) fails Problem {
+  claim if fails { identical(self, old self) }
+  claim every strip in 0..(old @strips).size {
+    if not (old self).is_open(strip) { not @is_open(strip) }
+  }
+
+  claim if succeeds and episode.is_locked {
+    every strip in (old @strips).size..@strips.size { not @is_open(strip) }
+  }
+
   check_heights(episode.strips)
 
   first = @strips.size
@@ -65,6 +74,9 @@ pub fn Page.add(edit self, episode: Episode) fails Problem {
 
 // Replaces the sizes of a run of strips, which moves all the strips below them.
 pub fn Page.resize(edit self, first: Int, sizes: [StripSize]) fails Problem {
+  claim if fails { identical(self, old self) }
+  claim every strip: Size { @is_open(strip) == (old self).is_open(strip) }
+
   if not 0 <= first <= @strips.size - sizes.size { fail :no_such_strip }
   check_heights(sizes)
 
@@ -86,6 +98,7 @@ fn check_heights(sizes: [StripSize]) fails Problem {
 fn stack(edit strips: [Strip], first: Size) {
   proved require are_stacked(strips, first)
   claim are_stacked(strips, strips.size)
+  claim every i in 0..strips.size { strips[i].episode == (old strips)[i].episode }
 
   for i in first..strips.size {
     invariant are_stacked(strips, i)

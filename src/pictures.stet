@@ -5,7 +5,7 @@ must only panic explicitly
 import ./files { Files }
 import ./forecast { Forecast }
 import ./orders { Job, Order, Tickets }
-import ./page { Page, Quality }
+import ./page { Page, Quality, Span, Viewport }
 import ./wishes { Wish }
 
 // A picture takes its memory from the moment that its decode is ordered. So a strip that's being
@@ -13,6 +13,44 @@ import ./wishes { Wish }
 pub data Picture { job: Job, is_ready: Bool }
 
 pub type Pictures { pub readonly held: List<Picture> = [] }
+  // Once a strip is sharp, no rough decode of it is left to finish.
+  claim every picture in @held {
+    if picture.job.quality == :rough { not is_sharp(picture.job.strip, @held) }
+  }
+
+// Whether the strip is drawn sharp.
+pub spec fn is_sharp(strip: Int, held: [Picture]) -> Bool {
+  any picture in held {
+    picture.job.strip == strip and picture.is_ready and picture.job.quality == :sharp
+  }
+}
+
+// Whether each order starts a decode, and `after` is `before` with those pictures added.
+pub spec fn are_begun(orders: [Order], before: [Picture], after: [Picture]) -> Bool {
+  after == before + orders.map(order => Picture { job: order.job, is_ready: false })
+    and every order in orders { order.action is :decode | :sharpen }
+}
+
+// The memory that an image takes from the budget once it's decoded.
+pub spec fn cost(strip: Int, quality: Quality, page: Page, view: Viewport) -> Int {
+  placed = page.strips.get(strip) else return 0
+  if page.shows(strip, view) { return 0 }
+  if quality == :sharp { placed.size.sharp.decoded_bytes } else { placed.size.rough.decoded_bytes }
+}
+
+pub spec fn total_cost(held: [Picture], page: Page, view: Viewport) -> Int {
+  held.sum(picture => cost(picture.job.strip, picture.job.quality, page, view))
+}
+
+pub spec fn wished_cost(wishes: [Wish], page: Page, view: Viewport) -> Int {
+  wishes.sum(wish => cost(wish.strip, wish.quality, page, view))
+}
+
+// Whether no guess holds a decoder that a strip on screen needs.
+pub spec fn Pictures.leaves_room(self, visible: Span, decoders: u32) -> Bool {
+  @decode_count() <= decoders
+    or every picture in @held { picture.is_ready or visible.has(picture.job.strip) }
+}
 
 pub fn Pictures.new() -> Pictures { Pictures {} }
 
@@ -27,13 +65,19 @@ pub fn Pictures.decode_count(self) -> Int { @held.count(picture => not picture.i
 
 // What the picture takes from the budget.
 fn charge(job: Job, forecast: Forecast) -> u32 {
+  claim result == cost(job.strip, job.quality, forecast.page, forecast.view)
+
   if forecast.visible.has(job.strip) { return 0 }
   forecast.page.image_size(job.strip, job.quality).decoded_bytes
 }
 
 pub fn Pictures.offscreen_bytes(self, forecast: Forecast) -> u64 {
+  claim result == total_cost(@held, forecast.page, forecast.view)
+
   var total: u64 = 0
-  for picture in @held {
+  for at, picture in @held {
+    invariant total == total_cost(@held[..at], forecast.page, forecast.view)
+
     total = total.checked_add(charge(picture.job, forecast)) else panic("the budget is a u64")
   }
 
@@ -54,8 +98,19 @@ pub fn Pictures.decode_visible(
   files: Files,
   edit tickets: Tickets,
 ) -> List<Order> {
+  claim are_begun(result, old @held, @held)
+  claim every order in result { forecast.visible.has(order.job.strip) }
+  claim every strip in forecast.visible.first..forecast.visible.end {
+    @next_to_decode(strip, forecast.page, files) is none
+  }
+
   var orders = List<Order>()
   for strip in forecast.visible.first..forecast.visible.end {
+    invariant are_begun(orders, old @held, @held)
+    invariant every done in forecast.visible.first..strip {
+      @next_to_decode(done, forecast.page, files) is none
+    }
+
     quality = @next_to_decode(strip, forecast.page, files) else continue
     orders.push(@start(tickets.issue(strip, quality)))
   }
@@ -64,6 +119,8 @@ pub fn Pictures.decode_visible(
 }
 
 fn Pictures.start(edit self, job: Job) -> Order {
+  proved require not is_sharp(job.strip, @held)
+
   is_blank = not @covers(job.strip, :rough)
   @held.push(Picture { job, is_ready: false })
   Order { action: if is_blank { :decode } else { :sharpen }, job }
@@ -71,6 +128,13 @@ fn Pictures.start(edit self, job: Job) -> Order {
 
 // Ends the decode that has this ticket, if it's still running, and forgets its picture.
 pub fn Pictures.end(edit self, ticket: Int) -> Job? {
+  claim every picture in @held { (old @held).has(picture) }
+  claim every picture in old @held {
+    @held.has(picture) or (picture.job.ticket == ticket and not picture.is_ready)
+  }
+
+  claim if result is some(job) { (old @held).has(Picture { job, is_ready: false }) }
+
   at = try @held.find_where(picture => picture.job.ticket == ticket and not picture.is_ready)
   @held.remove(at).job
 }
@@ -78,6 +142,22 @@ pub fn Pictures.end(edit self, ticket: Int) -> Job? {
 // Puts a finished decode in the place of its strip's other pictures. If a rough decode is still
 // running it's canceled, since it would otherwise finish later and undo this one.
 pub fn Pictures.finish(edit self, ticket: Int) -> List<Order> {
+  claim every order in result { order.action is :show | :cancel }
+  claim every order in result {
+    if order.action == :show and order.job.quality == :rough {
+      not is_sharp(order.job.strip, old @held)
+    }
+  }
+
+  claim every picture in old @held {
+    @held.has(picture)
+      or picture.job.ticket == ticket
+      or result.has(removal(picture))
+      or (picture.is_ready and any order in result {
+        order.action == :show and order.job.strip == picture.job.strip
+      })
+  }
+
   job = @end(ticket) else return []
 
   var orders = List<Order>()
@@ -90,7 +170,7 @@ pub fn Pictures.finish(edit self, ticket: Int) -> List<Order> {
   orders + [Order { action: :show, job }]
 }
 
-fn removal(picture: Picture) -> Order {
+pub fn removal(picture: Picture) -> Order {
   Order { action: if picture.is_ready { :release } else { :cancel }, job: picture.job }
 }
 
@@ -109,6 +189,12 @@ pub fn Pictures.allot(
   budget: u64,
   decoders: u32,
 ) -> Allotment {
+  claim wished_cost(result.decodes, forecast.page, forecast.view) + result.bytes_left == budget
+  claim result.decodes.is_empty() or result.decodes.size + @decode_count() <= decoders
+  claim every wish in result.decodes {
+    not forecast.visible.has(wish.strip) and not is_sharp(wish.strip, @held)
+  }
+
   var decodes = List<Wish>(), bytes_left = budget
   busy = @decode_count()
 
@@ -116,6 +202,12 @@ pub fn Pictures.allot(
   // again.
   var too_large = Int.max_value()
   for guess in forecast.guesses() {
+    invariant wished_cost(decodes, forecast.page, forecast.view) + bytes_left == budget
+    invariant decodes.is_empty() or decodes.size + busy <= decoders
+    invariant every wish in decodes {
+      not forecast.visible.has(wish.strip) and not is_sharp(wish.strip, @held)
+    }
+
     if decodes.size >= Int(decoders) - busy { break }
 
     // If it was released, that was for a strip ahead, and the next one would push it out again.
@@ -144,11 +236,36 @@ pub fn Pictures.allot(
 // Lets go of offscreen pictures until they fit in `budget`, keeping those that are due soonest.
 // Also cancels the guesses that hold a decoder which a strip on screen needs.
 pub fn Pictures.trim(edit self, forecast: Forecast, budget: u64, decoders: u32) -> List<Order> {
+  claim total_cost(@held, forecast.page, forecast.view) <= budget
+  claim @leaves_room(forecast.visible, decoders) and @decode_count() <= (old self).decode_count()
+  claim every order in result {
+    order.action is :release | :cancel and not forecast.visible.has(order.job.strip)
+  }
+
+  claim every picture in @held { (old @held).has(picture) }
+  claim every picture in old @held { @held.has(picture) or result.has(removal(picture)) }
+
   var kept = @held.filter(picture => forecast.visible.has(picture.job.strip))
-  offscreen = @held.filter(picture => not forecast.visible.has(picture.job.strip))
+  var offscreen = @held.filter(picture => not forecast.visible.has(picture.job.strip))
+  offscreen.sort_by(picture => forecast.due(picture.job.strip))
+  spec onscreen = kept
+  prove onscreen.count(other => not other.is_ready) + offscreen.count(other => not other.is_ready)
+    == @held.count(other => not other.is_ready)
 
   var dropped = List<Picture>(), room = budget, busy = kept.count(picture => not picture.is_ready)
-  for picture in offscreen.sorted_by(picture => forecast.due(picture.job.strip)) {
+  for at, picture in offscreen {
+    invariant total_cost(kept, forecast.page, forecast.view) + room == budget
+    invariant busy == kept.count(other => not other.is_ready)
+    invariant busy
+      <= onscreen.count(other => not other.is_ready)
+        + offscreen[..at].count(other => not other.is_ready)
+    invariant busy <= decoders
+      or every other in kept { other.is_ready or forecast.visible.has(other.job.strip) }
+    invariant every other in kept { @held.has(other) }
+    invariant every other in onscreen { kept.has(other) }
+    invariant every other in dropped { not forecast.visible.has(other.job.strip) }
+    invariant every other in offscreen[..at] { kept.has(other) or dropped.has(other) }
+
     bytes = charge(picture.job, forecast)
     if bytes <= room and (picture.is_ready or busy < decoders) {
       kept.push(picture)
@@ -159,13 +276,40 @@ pub fn Pictures.trim(edit self, forecast: Forecast, budget: u64, decoders: u32) 
     }
   }
 
+  prove every other in @held { kept.has(other) or dropped.has(other) }
   @held = kept
   dropped.map(removal)
 }
 
 // Starts the decodes of an allotment, once `trim` has made room for them.
-pub fn Pictures.decode_ahead(edit self, decodes: [Wish], edit tickets: Tickets) -> List<Order> {
+pub fn Pictures.decode_ahead(
+  edit self,
+  decodes: [Wish],
+  forecast: Forecast,
+  edit tickets: Tickets,
+) -> List<Order> {
+  proved require every wish in decodes {
+    not forecast.visible.has(wish.strip) and not is_sharp(wish.strip, @held)
+  }
+
+  claim are_begun(result, old @held, @held)
+  claim every order in result { not forecast.visible.has(order.job.strip) }
+  claim @decode_count() == (old self).decode_count() + decodes.size
+  claim total_cost(@held, forecast.page, forecast.view)
+    == total_cost(old @held, forecast.page, forecast.view)
+      + wished_cost(decodes, forecast.page, forecast.view)
+
   var orders = List<Order>()
-  for wish in decodes { orders.push(@start(tickets.issue(wish.strip, wish.quality))) }
+  for at, wish in decodes {
+    invariant are_begun(orders, old @held, @held)
+    invariant every other in decodes { not is_sharp(other.strip, @held) }
+    invariant @decode_count() == (old self).decode_count() + at
+    invariant total_cost(@held, forecast.page, forecast.view)
+      == total_cost(old @held, forecast.page, forecast.view)
+        + wished_cost(decodes[..at], forecast.page, forecast.view)
+
+    orders.push(@start(tickets.issue(wish.strip, wish.quality)))
+  }
+
   orders
 }

@@ -17,6 +17,8 @@ const safety_factor = 2.0
 // comes before any sharp one. A strip skips its rough image while the sharp one should be in time.
 // If that one stalls, the strip draws nearer, and then gets the rough one after all.
 pub fn choose(forecast: Forecast, files: Files, link: Link, now: Duration) -> List<Wish> {
+  claim every wish in result { not forecast.visible.has(wish.strip) }
+
   // Sharp guesses wait for the screen, and a strip that waited with them might be left with
   // nothing.
   Span { first, end } = forecast.visible

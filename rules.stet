@@ -1,0 +1,95 @@
+// The rules of NOTES.md, in the terms that `Prefetcher.report` claims them.
+
+part of comicscroll
+
+spec fn Prefetcher.is_on_screen(self, strip: Int) -> Bool { @page.shows(strip, @view) }
+
+spec fn starts_a_job(order: Order) -> Bool { order.action is :fetch | :decode | :sharpen }
+
+// **What I'm looking at comes first.** No guess is ordered before work for the screen, and none
+// holds a connection or a decoder when there aren't enough.
+spec fn Prefetcher.puts_screen_first(self, orders: [Order]) -> Bool {
+  is_in_order = every later in 0..orders.size {
+    every earlier in 0..later {
+      if starts_a_job(orders[earlier])
+          and starts_a_job(orders[later])
+          and @is_on_screen(orders[later].job.strip) {
+        @is_on_screen(orders[earlier].job.strip)
+      }
+    }
+  }
+
+  has_connections = @downloads.running.size <= @limits.connections
+    or every job in @downloads.running { @is_on_screen(job.strip) }
+
+  has_decoders = @pictures.decode_count() <= @limits.decoders
+    or every picture in @pictures.held { picture.is_ready or @is_on_screen(picture.job.strip) }
+
+  is_in_order and has_connections and has_decoders
+}
+
+// The harm that the rule is against: an open strip on screen left blank, or left rough outside a
+// skim, with nothing being done about it. The only excuse is a failure that's being waited out.
+spec fn Prefetcher.serves_screen(self) -> Bool {
+  every strip: Size {
+    if @is_on_screen(strip) and @page.is_open(strip) { @serves(strip) }
+  }
+}
+
+spec fn Prefetcher.serves(self, strip: Size) -> Bool {
+  if @downloads.is_fetching(strip, :rough) or @downloads.is_fetching(strip, :sharp) { return true }
+  if @pictures.covers(strip, :sharp) { return true }
+
+  is_sharp_resting = @files.is_resting(strip, :sharp, @now)
+  if @pictures.covers(strip, :rough) { return is_sharp_resting or @motion.mode() == :skimming }
+  is_sharp_resting and @files.is_resting(strip, :rough, @now)
+}
+
+// **What I'm looking at stays.**
+spec fn Prefetcher.releases_only_offscreen(self, orders: [Order]) -> Bool {
+  every order in orders {
+    if order.action == :release { not @is_on_screen(order.job.strip) }
+  }
+}
+
+// **It doesn't eat my memory.**
+spec fn Prefetcher.is_within_budget(self) -> Bool {
+  pictures.total_cost(@pictures.held, @page, @view) <= @limits.offscreen_bytes
+}
+
+// **A picture never gets worse.** `self` is the prefetcher as it was before the orders.
+spec fn Prefetcher.shows_nothing_rougher(self, orders: [Order]) -> Bool {
+  every order in orders {
+    if order.action == :show and pictures.is_sharp(order.job.strip, @pictures.held) {
+      order.job.quality == :sharp
+    }
+  }
+}
+
+// **Nothing locked is fetched,** or goes on downloading.
+spec fn Prefetcher.fetches_only_open(self, orders: [Order]) -> Bool {
+  (every order in orders {
+    if order.action == :fetch { @page.is_open(order.job.strip) }
+  }) and every job in @downloads.running { @page.is_open(job.strip) }
+}
+
+// Whether the account has each job that the orders start.
+spec fn Prefetcher.records(self, orders: [Order]) -> Bool {
+  every order in orders {
+    match order.action {
+      :fetch => @downloads.running.has(order.job)
+      :decode | :sharpen => @pictures.held.has(Picture { job: order.job, is_ready: false })
+      :show | :release | :cancel => true
+    }
+  }
+}
+
+spec fn ends(event: Event, job: Job) -> Bool {
+  event == :finished(job.ticket) or event == :failed(job.ticket)
+}
+
+spec fn is_replaced(picture: Picture, orders: [Order]) -> Bool {
+  picture.is_ready and any order in orders {
+    order.action == :show and order.job.strip == picture.job.strip
+  }
+}
