@@ -69,8 +69,10 @@ export fn Prefetcher.new(limits: Limits) -> Prefetcher { Prefetcher { limits } }
 export fn Prefetcher.report(edit self, event: Event, now: Duration) -> List<Order> fails Problem {
   claim if fails { identical(self, old self) }
   claim if fails { event is :added(_) | :resized(_) | :locked(_) | :unlocked(_) }
-  claim if succeeds and event is :scrolled(view) { @view == view }
-  claim if succeeds and event is :resized(resize) { @view == resize.view }
+  claim @limits == old @limits
+  claim if succeeds {
+    @view == view_after(event, old @view) and keeps_locks(event, old @page, @page)
+  }
 
   claim if succeeds { @puts_screen_first(result) and @serves_screen() }
   claim if succeeds { @releases_only_offscreen(result) }
@@ -130,6 +132,8 @@ export fn Prefetcher.offscreen_bytes(self) -> u64 {
 
 // These are the only events that can be refused, so they're tried before anything else changes.
 fn Prefetcher.change_page(edit self, event: Event) fails Problem {
+  claim if succeeds { keeps_locks(event, old @page, @page) }
+
   match event {
     :added(episode) => @page.add(episode)
     :resized(resize) => @page.resize(resize.first_strip, resize.sizes)

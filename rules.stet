@@ -93,3 +93,27 @@ spec fn is_replaced(picture: Picture, orders: [Order]) -> Bool {
     order.action == :show and order.job.strip == picture.job.strip
   }
 }
+
+// The rules are judged by the viewport that the program last reported.
+spec fn view_after(event: Event, before: Viewport) -> Viewport {
+  match event {
+    :scrolled(view) => view
+    :resized(resize) => resize.view
+    else => before
+  }
+}
+
+// Whether each strip that the program has called locked is closed, until its own episode is
+// unlocked.
+spec fn keeps_locks(event: Event, before: Page, after: Page) -> Bool {
+  every strip in 0..after.strips.size {
+    is_locked = if before.strips.get(strip) is some(placed) {
+      event == :locked(placed.episode)
+        or (not before.is_open(strip) and event != :unlocked(placed.episode))
+    } else {
+      event is :added(episode) and episode.is_locked
+    }
+
+    if is_locked { not after.is_open(strip) }
+  }
+}
