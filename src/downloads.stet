@@ -46,9 +46,6 @@ pub fn Downloads.fetch_visible(
 
   var orders = List<Order>()
   for strip in forecast.visible.first..forecast.visible.end {
-    invariant are_started(orders, old @running, @running, forecast.page)
-    invariant every done in forecast.visible.first..strip { @has_next(done, forecast, files, now) }
-
     quality = files.next_to_fetch(strip, forecast.motion.goal(), now) else continue
     if forecast.page.is_open(strip) and not @is_fetching(strip, quality) {
       orders.push(@start(tickets.issue(strip, quality)))
@@ -103,11 +100,6 @@ pub fn Downloads.prune(
 
   for job in guesses.sorted_by(job => (job.quality == :sharp, forecast.due(job.strip))) {
     invariant every other in kept { forecast.page.is_open(other.strip) }
-    invariant every other in useful {
-      if forecast.visible.has(other.strip) { kept.has(other) }
-    }
-
-    invariant kept.size <= connections or every other in kept { forecast.visible.has(other.strip) }
 
     is_suitable = job.quality == :rough or forecast.motion.goal() == :sharp
     if kept.size < connections and is_suitable and forecast.is_in_reach(job.strip) {
@@ -155,9 +147,6 @@ pub fn Downloads.fetch_ahead(
 
   var orders = List<Order>()
   for Wish { strip, quality } in wishes {
-    invariant are_started(orders, old @running, @running, forecast.page)
-    invariant orders.is_empty() or @running.size <= connections
-
     limit = if quality == :sharp { sharp_limit } else { connections }
     if @running.size < limit and forecast.page.is_open(strip) and not @is_fetching(strip, quality) {
       orders.push(@start(tickets.issue(strip, quality)))

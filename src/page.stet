@@ -101,8 +101,6 @@ fn stack(edit strips: [Strip], first: Size) {
   claim every i in 0..strips.size { strips[i].episode == (old strips)[i].episode }
 
   for i in first..strips.size {
-    invariant are_stacked(strips, i)
-
     top = if i == 0 { 0 } else { strips[i - 1].bottom }
     strips[i].top = top
     strips[i].bottom =

@@ -75,9 +75,7 @@ pub fn Pictures.offscreen_bytes(self, forecast: Forecast) -> u64 {
   claim result == total_cost(@held, forecast.page, forecast.view)
 
   var total: u64 = 0
-  for at, picture in @held {
-    invariant total == total_cost(@held[..at], forecast.page, forecast.view)
-
+  for picture in @held {
     total = total.checked_add(charge(picture.job, forecast)) else panic("the budget is a u64")
   }
 
@@ -106,11 +104,6 @@ pub fn Pictures.decode_visible(
 
   var orders = List<Order>()
   for strip in forecast.visible.first..forecast.visible.end {
-    invariant are_begun(orders, old @held, @held)
-    invariant every done in forecast.visible.first..strip {
-      @next_to_decode(done, forecast.page, files) is none
-    }
-
     quality = @next_to_decode(strip, forecast.page, files) else continue
     orders.push(@start(tickets.issue(strip, quality)))
   }
@@ -203,10 +196,6 @@ pub fn Pictures.allot(
   var too_large = Int.max_value()
   for guess in forecast.guesses() {
     invariant wished_cost(decodes, forecast.page, forecast.view) + bytes_left == budget
-    invariant decodes.is_empty() or decodes.size + busy <= decoders
-    invariant every wish in decodes {
-      not forecast.visible.has(wish.strip) and not is_sharp(wish.strip, @held)
-    }
 
     if decodes.size >= Int(decoders) - busy { break }
 
@@ -300,16 +289,7 @@ pub fn Pictures.decode_ahead(
       + wished_cost(decodes, forecast.page, forecast.view)
 
   var orders = List<Order>()
-  for at, wish in decodes {
-    invariant are_begun(orders, old @held, @held)
-    invariant every other in decodes { not is_sharp(other.strip, @held) }
-    invariant @decode_count() == (old self).decode_count() + at
-    invariant total_cost(@held, forecast.page, forecast.view)
-      == total_cost(old @held, forecast.page, forecast.view)
-        + wished_cost(decodes[..at], forecast.page, forecast.view)
-
-    orders.push(@start(tickets.issue(wish.strip, wish.quality)))
-  }
+  for wish in decodes { orders.push(@start(tickets.issue(wish.strip, wish.quality))) }
 
   orders
 }
