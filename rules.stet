@@ -37,11 +37,18 @@ spec fn Prefetcher.serves_screen(self) -> Bool {
 }
 
 spec fn Prefetcher.serves(self, strip: Size) -> Bool {
-  if @downloads.is_fetching(strip, :rough) or @downloads.is_fetching(strip, :sharp) { return true }
-  if @pictures.covers(strip, :sharp) { return true }
+  if any job in @downloads.running { job.strip == strip } { return true }
+
+  has_picture = any picture in @pictures.held { picture.job.strip == strip }
+  has_sharp = any picture in @pictures.held {
+    picture.job.strip == strip and picture.job.quality == :sharp
+  }
 
   is_sharp_resting = @files.is_resting(strip, :sharp, @now)
-  if @pictures.covers(strip, :rough) { return is_sharp_resting or @motion.mode() == :skimming }
+  if has_picture {
+    return has_sharp or is_sharp_resting or @motion.mode() == :skimming
+  }
+
   is_sharp_resting and @files.is_resting(strip, :rough, @now)
 }
 
@@ -103,8 +110,7 @@ spec fn view_after(event: Event, before: Viewport) -> Viewport {
   }
 }
 
-// Whether each strip that the program has called locked is closed, until its own episode is
-// unlocked.
+// Whether the strips that are closed are just those whose episodes the program has called locked.
 spec fn keeps_locks(event: Event, before: Page, after: Page) -> Bool {
   every strip in 0..after.strips.size {
     is_locked = if before.strips.get(strip) is some(placed) {
@@ -114,6 +120,6 @@ spec fn keeps_locks(event: Event, before: Page, after: Page) -> Bool {
       event is :added(episode) and episode.is_locked
     }
 
-    if is_locked { not after.is_open(strip) }
+    after.is_open(strip) == not is_locked
   }
 }

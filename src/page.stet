@@ -39,6 +39,8 @@ pub type Page {
   pub readonly locked: Set<Int> = Set(),
 }
   claim are_stacked(@strips, @strips.size)
+  claim every strip in @strips { strip.episode < @episode_count }
+  claim every episode in @locked { episode < @episode_count }
 
 // Whether the first `count` strips lie edge to edge, each as high as was reported.
 pub spec fn are_stacked(strips: [Strip], count: Int) -> Bool {
@@ -53,13 +55,8 @@ pub fn Page.new() -> Page { Page {} }
 // Adds an episode at the bottom of the page.
 pub fn Page.add(edit self, episode: Episode) fails Problem {
   claim if fails { identical(self, old self) }
-  claim every strip in 0..(old @strips).size {
-    if not (old self).is_open(strip) { not @is_open(strip) }
-  }
-
-  claim if succeeds and episode.is_locked {
-    every strip in (old @strips).size..@strips.size { not @is_open(strip) }
-  }
+  claim every strip in 0..(old @strips).size { @is_open(strip) == (old self).is_open(strip) }
+  claim every strip in (old @strips).size..@strips.size { @is_open(strip) == not episode.is_locked }
 
   check_heights(episode.strips)
 
