@@ -11,3 +11,18 @@
 3. **It doesn't eat my memory.** Decoded strips that are off screen stay within their byte budget.
 4. **A picture never gets worse.** A sharp strip is never replaced by a rougher one.
 5. **Nothing locked is fetched.** No strip of a locked episode is downloaded.
+
+## Other rules that a user would notice
+- A blank strip on screen is fetched rough first, and then sharp. In a skim it stays rough, unless its sharp file is already there.
+- A skim is more than about 1.5 screens a second, in either direction. It ends below 0.8, or after 0.4 s of rest. One flick of a screen isn't a skim.
+- Looking back begins after 0.15 of a screen upward, and lasts until the reader goes that far down again.
+- One jump of more than three screens is a fresh start, and not a skim. Resizing strips or the window isn't scrolling.
+- Strips are prepared 12 s ahead in reading, 6 s in looking back and 3 s in a skim. A reader at rest has three screens prepared below, and one and a half above.
+- Ahead of the reader, rough images go before sharp ones. A strip skips its rough image if the sharp one should arrive in half the time that's left.
+- No sharp guess starts while a strip on screen is downloading, and none takes the last of several connections. A skim cancels those that are running.
+- Pictures stay until the budget is needed, and then those that are due last go first. A strip that's released comes back at the best quality that was downloaded.
+- A failed image is tried again after 0.25 s, doubling to 8 s, without end. A blank strip tries its other quality meanwhile. A file that fails to decode, or has gone from the program's cache, is downloaded again.
+- Locking an episode also stops new decodes of it. Pictures that it already has aren't taken away, so covering them is the program's job.
+- While the window is hidden, nothing is downloaded, and every picture counts against the budget.
+- Episodes can only be added at the bottom. To open one above, or another series, make a new prefetcher.
+- A strip with no height is refused. A time that's earlier than the last one counts as no time passing.
