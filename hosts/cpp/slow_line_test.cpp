@@ -1,0 +1,27 @@
+// Reads briskly on lines that are too slow for the sharp images, and checks that no strip is blank.
+#include <cstdio>
+
+#include "reader.hpp"
+
+using namespace comic;
+
+namespace {
+
+int blank_frames(int pixels_per_second, Network network) {
+  Reader reader({64'000'000, 4, 2}, network, 1);
+  reader.play({0, 1000});
+  reader.play({pixels_per_second, 60'000});
+
+  const Tally& tally = reader.tally();
+  std::printf("%d pixels a second on %.0f Mbit/s: %d of %d frames have a blank strip\n",
+              pixels_per_second, network.bytes_per_ms / 125, tally.blank_frames, tally.frames);
+  CHECK(tally.frames == 3750);
+  return tally.blank_frames;
+}
+
+}  // namespace
+
+int main() {
+  int slower = blank_frames(1000, {125, 150}), faster = blank_frames(1400, {250, 100});
+  CHECK(slower == 0 && faster == 0);
+}
