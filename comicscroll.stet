@@ -13,7 +13,7 @@ import ./src/motion { Mode, Motion }
 import ./src/orders { Job, Order, Tickets }
 import ./src/page { Episode, Page, Problem, StripSize, Viewport }
 import ./src/pictures { Picture, Pictures }
-import ./src/wishes
+import ./src/wishes { Wish }
 
 pub data Limits {
   // The most memory that the pictures of strips that are off screen may take.
@@ -79,6 +79,9 @@ export fn Prefetcher.report(edit self, event: Event, now: Duration) -> List<Orde
   claim if succeeds { @is_within_budget() }
   claim if succeeds { (old self).shows_nothing_rougher(result) }
   claim if succeeds { @fetches_only_open(result) }
+  claim if succeeds {
+    @puts_ahead_first(wishes.choose(Forecast.new(@page, @view, @motion), @files, @link, @now))
+  }
 
   // Those rules are about the library's own account, so it mustn't lose track of anything.
   claim if succeeds { @records(result) }
@@ -173,6 +176,7 @@ fn Prefetcher.plan(edit self) -> List<Order> {
   claim @releases_only_offscreen(result)
   claim @is_within_budget()
   claim @fetches_only_open(result)
+  claim @puts_ahead_first(wishes.choose(Forecast.new(@page, @view, @motion), @files, @link, @now))
   claim @records(result)
   claim every order in result { order.action != :show }
   claim every picture in old @pictures.held {

@@ -80,6 +80,27 @@ spec fn Prefetcher.fetches_only_open(self, orders: [Order]) -> Bool {
   }) and every job in @downloads.running { @page.is_open(job.strip) }
 }
 
+// **What I'm coming to goes before what I've left.** While a sharp image behind the reader is
+// being downloaded, so is every rough image that's wanted ahead.
+spec fn Prefetcher.puts_ahead_first(self, wanted: [Wish]) -> Bool {
+  is_sharpening_behind = any job in @downloads.running {
+    job.quality == :sharp and @is_behind(job.strip)
+  }
+
+  not is_sharpening_behind or every wish in wanted {
+    if wish.quality == :rough and not @is_behind(wish.strip) {
+      @downloads.is_fetching(wish.strip, :rough)
+    }
+  }
+}
+
+// Whether the strip is off screen, on the side that the reader is moving away from.
+spec fn Prefetcher.is_behind(self, strip: Size) -> Bool {
+  placed = @page.strips.get(strip) else return false
+  is_above = placed.bottom <= @view.top
+  not @is_on_screen(strip) and is_above != @motion.is_upward
+}
+
 // Whether the account has each job that the orders start.
 spec fn Prefetcher.records(self, orders: [Order]) -> Bool {
   every order in orders {

@@ -5,6 +5,7 @@
 import random
 
 import /comicscroll { Event, Limits, Prefetcher, Resize }
+import /src/motion { Mode }
 import /src/orders { Job, Order }
 import /src/page { Episode, ImageSize, Quality, StripSize, Viewport }
 
@@ -105,6 +106,42 @@ fn Program.check_rules(self, orders: [Order], prefetcher: Prefetcher) {
   }
 }
 
+// Outside a skim, the mode says which way the reader is going.
+fn Program.is_behind(self, strip: Int, mode: Mode) -> Bool {
+  is_above = @sizes[..strip + 1].sum(size => Int(size.height)) <= @view.top
+  not @is_visible(strip) and is_above == (mode == :reading)
+}
+
+fn Program.is_sharp_behind(self, job: Job, mode: Mode) -> Bool {
+  job.quality == :sharp and @is_behind(job.strip, mode)
+}
+
+fn Program.lacks(self, strip: Int, quality: Quality) -> Bool {
+  not @is_locked[@episode_of[strip]]
+    and not @files.has((strip, quality))
+    and not @files.has((strip, :sharp))
+}
+
+// No blank strip that's coming is left waiting while a sharp image behind is being downloaded.
+fn Program.check_ahead_goes_first(self, prefetcher: Prefetcher) {
+  mode = prefetcher.mode()
+  if mode == :skimming or not @downloads.any(job => @is_sharp_behind(job, mode)) { return }
+
+  // Once the screen is sharp, a strip may skip its rough image.
+  if not any strip in 0..@sizes.size { @is_visible(strip) and @lacks(strip, :sharp) } { return }
+
+  horizon = if mode == :reading { 12.0 } else { 6.0 }
+  for strip in 0..@sizes.size {
+    is_coming = not @is_behind(strip, mode)
+      and prefetcher.seconds_until(strip) is some(due)
+      and due <= horizon
+
+    if is_coming and @lacks(strip, :rough) and not @has_just_failed(strip, :rough) {
+      expect @downloads.any(job => job.strip == strip and job.quality == :rough)
+    }
+  }
+}
+
 // A step's numbers are small, so that strips, edges and jobs often coincide.
 type Step =
   | add(u8)
@@ -201,6 +238,7 @@ fn run(budget: u8, connections: u8, decoders: u8, steps: [Step]) {
     orders = prefetcher.report(program.take_step(step), program.now)
     for order in orders { program.obey(order) }
     program.check_rules(orders, prefetcher)
+    program.check_ahead_goes_first(prefetcher)
   }
 }
 
