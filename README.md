@@ -48,6 +48,7 @@ It fetches strips 0 and 1, and leaves the locked ones alone. For a build to ship
 - Report `scrolled` before you draw at a new position, and `tick` about ten times a second while nothing else happens. A height of 0 means that the window is hidden.
 - Episodes and strips are numbered from 0 as they're added. Sizes may be estimates, which `resized` corrects.
 - Report `locked` and `unlocked` as access changes. Time out stalled downloads yourself, and report them as `failed`.
+- Allow more connections than there are strips on screen at once. A download for a strip on screen, sharp or rough, never gives way to a guess. So with very few connections the screen may take them all, and strips can still arrive blank.
 - `mode()`, `seconds_until(strip)` and `offscreen_bytes()` say what the library makes of it all.
 
 ## The demo

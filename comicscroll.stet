@@ -209,8 +209,10 @@ fn Prefetcher.plan(edit self) -> List<Order> {
   wanted = wishes.choose(forecast, @files, @link, @now)
   decodes_ahead = @pictures.decode_ahead(allotment.decodes, forecast, edit @tickets)
   fetches_ahead = @downloads.fetch_ahead(forecast, wanted, connections, edit @tickets)
+  handover = @downloads.give_way(forecast, wanted, edit @tickets)
 
   prove @records(decodes) and @records(fetches)
   prove @records(decodes_ahead) and @records(fetches_ahead)
-  cancels + releases + decodes + fetches + decodes_ahead + fetches_ahead
+  stops = cancels + handover.cancels + releases
+  stops + decodes + fetches + decodes_ahead + fetches_ahead + handover.fetches
 }

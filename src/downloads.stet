@@ -155,3 +155,34 @@ pub fn Downloads.fetch_ahead(
 
   orders
 }
+
+// Downloads that were canceled, and those that took their connections.
+pub data Handover { cancels: List<Order>, fetches: List<Order> }
+
+// Gives each rough image ahead that `fetch_ahead` had no connection for the one that's held by a
+// sharp image behind, farthest first.
+pub fn Downloads.give_way(
+  edit self,
+  forecast: Forecast,
+  wishes: [Wish],
+  edit tickets: Tickets,
+) -> Handover {
+  var cancels = List<Order>(), fetches = List<Order>()
+  for Wish { strip, quality } in wishes {
+    if quality == :sharp or not forecast.is_ahead(strip) or @is_fetching(strip, quality) {
+      continue
+    }
+
+    behind = @running.filter(job => is_sharp_behind(job, forecast))
+    farthest = behind.max_by(job => forecast.due(job.strip)) else break
+    @running.retain(job => job != farthest)
+    cancels.push(Order { action: :cancel, job: farthest })
+    fetches.push(@start(tickets.issue(strip, quality)))
+  }
+
+  Handover { cancels, fetches }
+}
+
+fn is_sharp_behind(job: Job, forecast: Forecast) -> Bool {
+  job.quality == :sharp and forecast.is_behind(job.strip)
+}

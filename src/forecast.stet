@@ -45,7 +45,14 @@ pub fn Forecast.due(self, strip: Size) -> F64 {
   }
 }
 
-fn Forecast.is_ahead(self, strip: Size) -> Bool { (strip < @visible.first) == @motion.is_upward }
+// Whether this offscreen strip is on the side that the reader is moving toward.
+pub fn Forecast.is_ahead(self, strip: Size) -> Bool {
+  (strip < @visible.first) == @motion.is_upward
+}
+
+pub fn Forecast.is_behind(self, strip: Size) -> Bool {
+  not @visible.has(strip) and not @is_ahead(strip)
+}
 
 // Whether the reader has gone past this offscreen strip, and is still going.
 pub fn Forecast.is_passed(self, strip: Size) -> Bool {

@@ -122,6 +122,12 @@ fn Program.lacks(self, strip: Int, quality: Quality) -> Bool {
     and not @files.has((strip, :sharp))
 }
 
+// Outside a skim, a download starts within one horizon of its strip, and goes on within two.
+fn is_due_within(horizons: F64, strip: Int, prefetcher: Prefetcher) -> Bool {
+  horizon = if prefetcher.mode() == :reading { 12.0 } else { 6.0 }
+  prefetcher.seconds_until(strip) is some(due) and due <= horizons * horizon
+}
+
 // No blank strip that's coming is left waiting while a sharp image behind is being downloaded.
 fn Program.check_ahead_goes_first(self, prefetcher: Prefetcher) {
   mode = prefetcher.mode()
@@ -130,15 +136,38 @@ fn Program.check_ahead_goes_first(self, prefetcher: Prefetcher) {
   // Once the screen is sharp, a strip may skip its rough image.
   if not any strip in 0..@sizes.size { @is_visible(strip) and @lacks(strip, :sharp) } { return }
 
-  horizon = if mode == :reading { 12.0 } else { 6.0 }
   for strip in 0..@sizes.size {
-    is_coming = not @is_behind(strip, mode)
-      and prefetcher.seconds_until(strip) is some(due)
-      and due <= horizon
-
+    is_coming = not @is_behind(strip, mode) and is_due_within(1.0, strip, prefetcher)
     if is_coming and @lacks(strip, :rough) and not @has_just_failed(strip, :rough) {
       expect @downloads.any(job => job.strip == strip and job.quality == :rough)
     }
+  }
+}
+
+// A download that's still of use never gives way if it's on screen. A sharp one behind only does so
+// if it's the farthest, and its connection goes to the screen or to a rough image ahead.
+fn Program.check_cancels(self, before: [Job], orders: [Order], prefetcher: Prefetcher) {
+  canceled = before.filter(job => not @downloads.has(job) and @lacks(job.strip, job.quality))
+  expect not canceled.any(job => @is_visible(job.strip))
+
+  mode = prefetcher.mode()
+  gave_way = canceled.filter(job => {
+    @is_sharp_behind(job, mode) and is_due_within(2.0, job.strip, prefetcher)
+  })
+
+  if mode == :skimming or gave_way.is_empty() { return }
+
+  takers = orders.count(order => {
+    Job { strip, quality, .. } = order.job
+    order.action == :fetch
+      and (@is_visible(strip) or (quality == :rough and not @is_behind(strip, mode)))
+  })
+
+  // Those that the screen had started over the limit had no connection to give.
+  over_limit = max(before.size - @limits.connections, 0)
+  expect gave_way.size <= takers + over_limit and @downloads.size >= @limits.connections
+  for kept in @downloads.filter(job => @is_sharp_behind(job, mode)) {
+    expect gave_way.all(job => (job.strip < kept.strip) == (mode == :reading))
   }
 }
 
@@ -235,10 +264,13 @@ fn run(budget: u8, connections: u8, decoders: u8, steps: [Step]) {
 
   opening: List<Step> = [:add(7), :add(23), :change_window(8)]
   for step in opening + steps {
-    orders = prefetcher.report(program.take_step(step), program.now)
+    event = program.take_step(step)
+    before = program.downloads
+    orders = prefetcher.report(event, program.now)
     for order in orders { program.obey(order) }
     program.check_rules(orders, prefetcher)
     program.check_ahead_goes_first(prefetcher)
+    program.check_cancels(before, orders, prefetcher)
   }
 }
 

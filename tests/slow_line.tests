@@ -112,3 +112,43 @@ test "downloads for the screen don't give way, even if they hold every connectio
   expect program.stalled_strips() == [0, 1]
   expect program.report(:tick) == []
 }
+
+test "as many give way as there are rough images waiting, and the rest go on" {
+  var program = open(strips: 4)
+  _ = program.page(3)
+  expect program.report(:added(episode_of(2)))
+    == ["cancel 0 sharp", "cancel 1 sharp", "fetch 4 rough", "fetch 5 rough"]
+  expect program.stalled_strips() == [2, 3]
+}
+
+test "a free connection is used before any download gives way" {
+  var program = open(strips: 4, connections: 5)
+  _ = program.page(3)
+  expect program.report(:added(episode_of(2)))
+    == ["cancel 0 sharp", "fetch 4 rough", "fetch 5 rough"]
+}
+
+// Strip 0 is locked, and the sharp downloads of strips 1 to 4 hold every connection.
+fn below_a_locked_strip(top: Int, step: Int) -> Program {
+  var program = open(strips: 0, top: top)
+  _ = program.report(:added(episode_of(1, is_locked: true)))
+  _ = program.report(:added(episode_of(4)))
+  _ = program.page(3, step)
+  expect program.stalled_strips() == [1, 2, 3, 4]
+  program
+}
+
+test "going up, the lowest download gives way" {
+  var program = below_a_locked_strip(4000, -1000)
+  expect program.report(:unlocked(1)) == ["cancel 4 sharp", "fetch 0 rough"]
+}
+
+test "nothing gives way to a rough image behind, until the reader turns toward it" {
+  var program = below_a_locked_strip(1000, 1000)
+  _ = program.scroll(-2000)
+  program.rest()
+  _ = program.scroll(200)
+  expect program.stalled_strips() == [1, 2, 3, 4]
+  expect program.report(:unlocked(1)) == []
+  expect program.scroll(-200) == ["cancel 4 sharp", "fetch 0 rough"]
+}
