@@ -1,4 +1,4 @@
-// Sessions with the demo's strips, on a line where some downloads never end.
+// Sessions with the demo's strips, on a line where some downloads fail or never end.
 
 import /comicscroll { Event, Limits, Prefetcher }
 import /src/orders { Job, Order }
@@ -15,13 +15,19 @@ fn episode_of(count: Size, height: u32 = 1000, is_locked: Bool = false) -> Episo
   Episode { strips: List.filled(count, size), is_locked }
 }
 
-// A program whose sharp downloads never end, and whose other jobs end at once.
+fn is_sharp(job: Job) -> Bool { job.quality == :sharp }
+
+// A program whose jobs end at once, apart from the downloads that stall.
 data Program {
   prefetcher: Prefetcher,
+  stalls: fn(Job) -> Bool = is_sharp,
+  // The strips whose next rough download fails.
+  failing: Set<Int> = Set(),
   now: Duration = 0s,
   top: Int = 0,
   downloads: List<Job> = [],
   pictures: Set<Int> = Set(),
+  history: List<(Duration, Order)> = [],
 }
 
 fn open(strips: Size = 80, top: Int = 0, connections: u32 = 4) -> Program {
@@ -39,13 +45,20 @@ fn Program.report(edit self, event: Event) -> List<Text> {
   loop {
     for order in orders { @obey(order, edit jobs) }
     if jobs.is_empty() { return first_orders.map(describe) }
-    orders = @prefetcher.report(:finished(jobs.remove(0).ticket), @now)
+    job = jobs.remove(0)
+    has_failed = @is_failing(job)
+    if has_failed { _ = @failing.swap_remove(job.strip) }
+    orders =
+      @prefetcher.report(if has_failed { :failed(job.ticket) } else { :finished(job.ticket) }, @now)
   }
 }
 
+fn Program.is_failing(self, job: Job) -> Bool { job.quality == :rough and @failing.has(job.strip) }
+
 fn Program.obey(edit self, order: Order, edit ending: List<Job>) {
+  @history.push((@now, order))
   match order.action {
-    :fetch if order.job.quality == :sharp => @downloads.push(order.job)
+    :fetch if @stalls(order.job) and not @is_failing(order.job) => @downloads.push(order.job)
     :fetch | :decode | :sharpen => ending.push(order.job)
     :show => @pictures.add(order.job.strip)
     :release => _ = @pictures.swap_remove(order.job.strip)
@@ -151,4 +164,42 @@ test "nothing gives way to a rough image behind, until the reader turns toward i
   expect program.stalled_strips() == [1, 2, 3, 4]
   expect program.report(:unlocked(1)) == []
   expect program.scroll(-200) == ["cancel 4 sharp", "fetch 0 rough"]
+}
+
+fn is_of_12(job: Job) -> Bool { job.strip == 12 }
+fn is_sharp_of_12(job: Job) -> Bool { is_of_12(job) and is_sharp(job) }
+
+// Skims down from the top, on a line where strip 12's first rough download fails.
+fn skim(take stalls: fn(Job) -> Bool) -> Program {
+  limits = Limits { offscreen_bytes: 64_000_000, connections: 4, decoders: 2 }
+  var program = Program { prefetcher: Prefetcher.new(limits), stalls, failing: Set.of([12]) }
+  _ = program.report(:added(episode_of(80, height: 1280)))
+  _ = program.scroll(0)
+  for _ in 1..80 {
+    program.now += 16ms
+    _ = program.scroll(100)
+  }
+
+  expect program.prefetcher.mode() == :skimming
+  program
+}
+
+fn Program.download_orders(self, strip: Int) -> List<(Duration, Text)> {
+  entries =
+    @history.filter(((_, order)) => order.job.strip == strip and order.action is :fetch | :cancel)
+  entries.map(((at, order)) => (at, describe(order)))
+}
+
+test "a sharp image that stands in for a failed rough one runs until the rough one arrives" {
+  orders = skim(is_sharp_of_12).download_orders(12)
+  expect orders.map(((_, order)) => order)
+    == ["fetch 12 rough", "fetch 12 sharp", "fetch 12 rough", "cancel 12 sharp"]
+
+  // The wait of 250 ms is over at the 16th report after the failure.
+  expect orders.map(((at, _)) => at - orders[0].0) == [0ms, 0ms, 256ms, 256ms]
+}
+
+test "a stand-in outlasts the wait, if the rough image still hasn't arrived" {
+  expect skim(is_of_12).download_orders(12).map(((_, order)) => order)
+    == ["fetch 12 rough", "fetch 12 sharp", "fetch 12 rough"]
 }
