@@ -83,6 +83,10 @@ export fn Prefetcher.report(edit self, event: Event, now: Duration) -> List<Orde
     @puts_ahead_first(wishes.choose(Forecast.new(@page, @view, @motion), @files, @link, @now))
   }
 
+  claim if succeeds {
+    every job in old @downloads.running { ends(event, job) or not orders_again(job, result) }
+  }
+
   // Those rules are about the library's own account, so it mustn't lose track of anything.
   claim if succeeds { @records(result) }
   claim if succeeds {
@@ -177,6 +181,7 @@ fn Prefetcher.plan(edit self) -> List<Order> {
   claim @is_within_budget()
   claim @fetches_only_open(result)
   claim @puts_ahead_first(wishes.choose(Forecast.new(@page, @view, @motion), @files, @link, @now))
+  claim every job in old @downloads.running { not orders_again(job, result) }
   claim @records(result)
   claim every order in result { order.action != :show }
   claim every picture in old @pictures.held {

@@ -101,6 +101,14 @@ spec fn Prefetcher.is_behind(self, strip: Size) -> Bool {
   not @is_on_screen(strip) and is_above != @motion.is_upward
 }
 
+// **No download is started over.** A report doesn't order the image of any download that was
+// running, even if it cancels that download first.
+spec fn orders_again(job: Job, orders: [Order]) -> Bool {
+  any order in orders {
+    order.action == :fetch and order.job.strip == job.strip and order.job.quality == job.quality
+  }
+}
+
 // Whether the account has each job that the orders start.
 spec fn Prefetcher.records(self, orders: [Order]) -> Bool {
   every order in orders {

@@ -171,6 +171,17 @@ fn Program.check_cancels(self, before: [Job], orders: [Order], prefetcher: Prefe
   }
 }
 
+// No report both stops and starts the same work on an image, whether it's a download or a decode.
+fn check_nothing_restarts(downloads: [Job], orders: [Order]) {
+  for Order { action, job } in orders {
+    if action != :cancel { continue }
+    expect not orders.any(other => {
+      is_same_image = other.job.strip == job.strip and other.job.quality == job.quality
+      is_same_image and starts_a_job(other) and (other.action == :fetch) == downloads.has(job)
+    })
+  }
+}
+
 // A step's numbers are small, so that strips, edges and jobs often coincide.
 type Step =
   | add(u8)
@@ -271,6 +282,7 @@ fn run(budget: u8, connections: u8, decoders: u8, steps: [Step]) {
     program.check_rules(orders, prefetcher)
     program.check_ahead_goes_first(prefetcher)
     program.check_cancels(before, orders, prefetcher)
+    check_nothing_restarts(before, orders)
   }
 }
 
