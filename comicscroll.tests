@@ -298,3 +298,53 @@ test "of two strips on screen, the blank one is fetched first" {
   _ = prefetcher.settle(:scrolled(screen_at(2000)))
   expect strips_of(prefetcher.report(:scrolled(screen_at(2001)), 1s), :fetch) == [3, 2]
 }
+
+test "a skim cancels a sharp guess that only skipped its rough image" {
+  var prefetcher = fetching_ahead(4)
+  _ = prefetcher.settle(:scrolled(screen_at(0)))
+  _ = prefetcher.tell(:scrolled(screen_at(100)))
+  expect prefetcher.fetching() == [(4, :sharp)]
+
+  _ = prefetcher.tell(:scrolled(screen_at(2000)))
+  expect prefetcher.mode() == :skimming
+  expect prefetcher.fetching() == [(4, :rough), (5, :rough), (6, :rough), (7, :rough)]
+}
+
+// One connection, which strip 0's stand-in still holds after a skim to strip 2. Strips 1 to 3 are
+// locked, in one episode each.
+fn past_a_stand_in() -> Prefetcher {
+  var prefetcher = Prefetcher.new(Limits { offscreen_bytes: 0, connections: 1, decoders: 0 })
+  for episode in 0..4 {
+    _ = prefetcher.tell(:added(episode_of(1, is_locked: episode > 0)))
+  }
+
+  _ = prefetcher.tell(:scrolled(screen_at(0)))
+  expect prefetcher.tell(:failed(1)) == ["#2 fetch 0 sharp"]
+  expect prefetcher.tell(:scrolled(screen_at(2000))).is_empty() and prefetcher.mode() == :skimming
+  prefetcher
+}
+
+test "a stand-in stops if it's locked, out of reach or in a hidden window" {
+  var prefetcher = past_a_stand_in()
+  view = each(screen_at(5000), Viewport { top: 2000, height: 0 })
+  expect prefetcher.tell(each(Event.locked(0), Event.scrolled(view))) == ["#2 cancel 0 sharp"]
+}
+
+test "a stand-in behind gives way to the screen, and to a rough image ahead" {
+  var prefetcher = past_a_stand_in()
+  strip = each(2, 3)
+  expect prefetcher.tell(:unlocked(strip)) == ["#2 cancel 0 sharp", "#3 fetch {strip} rough"]
+}
+
+test "nothing gives way to a rough image until its failure has been waited out" {
+  var prefetcher = Prefetcher.new(Limits { offscreen_bytes: 0, connections: 2, decoders: 0 })
+  _ = prefetcher.tell(:added(episode_of(3)))
+  _ = prefetcher.tell(:scrolled(screen_at(0)))
+  for ticket in 1..=2 { _ = prefetcher.tell(:finished(ticket)) }
+  _ = prefetcher.tell(:failed(5))
+  _ = prefetcher.tell(:scrolled(screen_at(1000)))
+  expect prefetcher.fetching() == [(1, :sharp), (0, :sharp)]
+
+  expect prefetcher.tell(:tick, 249ms).is_empty()
+  expect prefetcher.tell(:tick, 250ms) == ["#4 cancel 0 sharp", "#8 fetch 2 rough"]
+}

@@ -101,8 +101,8 @@ pub fn Downloads.prune(
   for job in guesses.sorted_by(job => (job.quality == :sharp, forecast.due(job.strip))) {
     invariant every other in kept { forecast.page.is_open(other.strip) }
 
-    is_suitable = job.quality == :rough or forecast.motion.goal() == :sharp
-    if kept.size < connections and is_suitable and forecast.is_in_reach(job.strip) {
+    if kept.size < connections
+        and wishes.is_worth_finishing(job.strip, job.quality, forecast, files) {
       kept.push(job)
     }
   }

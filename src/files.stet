@@ -35,6 +35,12 @@ pub fn Files.is_resting(self, strip: Size, quality: Quality, now: Duration) -> B
   @retries.get((strip, quality)) is some(retry) and now < retry.at
 }
 
+// Whether the strip has no file and its rough image has failed, so that the sharp one stands in.
+// That lasts beyond the wait, since the next try may fail too.
+pub fn Files.needs_stand_in(self, strip: Size) -> Bool {
+  @best(strip) is none and @retries.has((strip, :rough))
+}
+
 // The image to download next, on the way to `goal`. A blank strip gets the quickest one that can be
 // had, whatever the goal.
 pub fn Files.next_to_fetch(self, strip: Size, goal: Quality, now: Duration) -> Quality? {

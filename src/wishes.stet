@@ -45,6 +45,13 @@ pub fn choose(forecast: Forecast, files: Files, link: Link, now: Duration) -> Li
   rough + sharp
 }
 
+// Whether a guess that's being downloaded should go on. That has to cover all that `choose` wishes
+// for, or each report would cancel the download and order it again.
+pub fn is_worth_finishing(strip: Size, quality: Quality, forecast: Forecast, files: Files) -> Bool {
+  is_suitable = quality == :rough or forecast.motion.goal() == :sharp or files.needs_stand_in(strip)
+  is_suitable and forecast.is_in_reach(strip)
+}
+
 fn lacks_sharp(strip: Size, page: Page, files: Files) -> Bool {
   page.is_open(strip) and files.would_improve(strip, :sharp)
 }
