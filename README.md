@@ -65,6 +65,9 @@ These hold after every report, whatever the reports were (rules.stet):
 - **Pictures that are off screen fit their budget,** counting decodes that are still running.
 - **A sharp picture is never replaced by a rough one.**
 - **A locked episode is never fetched,** and locking one cancels its downloads.
+- **A rough image ahead never waits for a sharp one behind.** While a sharp image behind the reader is being downloaded, so is every rough image that's wanted ahead. Which images are wanted, which way the reader is going, and that the farthest give way first and no more than are needed, are only tested.
+- **A download for a strip on screen never gives way.** It's only canceled if the strip is locked, or has a file that's as good.
+- **No download is started over.** A report never orders an image that's being downloaded, even if it cancels that download first. That a skim leaves a sharp image running in place of a failed rough one is only tested.
 - A report that's refused changes nothing.
 
 They're about the library's own account, in which every job that's ordered is recorded, and none is dropped unless you're told or you reported its end. They hold on your screen as long as you carry out the orders.

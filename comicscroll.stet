@@ -87,6 +87,10 @@ export fn Prefetcher.report(edit self, event: Event, now: Duration) -> List<Orde
     every job in old @downloads.running { ends(event, job) or not orders_again(job, result) }
   }
 
+  claim if succeeds {
+    every job in old @downloads.running { ends(event, job) or @keeps_for_screen(job) }
+  }
+
   // Those rules are about the library's own account, so it mustn't lose track of anything.
   claim if succeeds { @records(result) }
   claim if succeeds {
@@ -182,6 +186,7 @@ fn Prefetcher.plan(edit self) -> List<Order> {
   claim @fetches_only_open(result)
   claim @puts_ahead_first(wishes.choose(Forecast.new(@page, @view, @motion), @files, @link, @now))
   claim every job in old @downloads.running { not orders_again(job, result) }
+  claim every job in old @downloads.running { @keeps_for_screen(job) }
   claim @records(result)
   claim every order in result { order.action != :show }
   claim every picture in old @pictures.held {
@@ -209,15 +214,12 @@ fn Prefetcher.plan(edit self) -> List<Order> {
 
   allotment = @pictures.allot(forecast, @files, offscreen_bytes, decoders)
   releases = @pictures.trim(forecast, allotment.bytes_left, decoders)
-  cancels = @downloads.prune(forecast, @files, connections)
 
   wanted = wishes.choose(forecast, @files, @link, @now)
   decodes_ahead = @pictures.decode_ahead(allotment.decodes, forecast, edit @tickets)
-  fetches_ahead = @downloads.fetch_ahead(forecast, wanted, connections, edit @tickets)
-  handover = @downloads.give_way(forecast, wanted, edit @tickets)
+  changes = @downloads.follow(wanted, forecast, @files, connections, edit @tickets)
 
   prove @records(decodes) and @records(fetches)
-  prove @records(decodes_ahead) and @records(fetches_ahead)
-  stops = cancels + handover.cancels + releases
-  stops + decodes + fetches + decodes_ahead + fetches_ahead + handover.fetches
+  prove @records(decodes_ahead) and @records(changes.fetches)
+  changes.cancels + releases + decodes + fetches + decodes_ahead + changes.fetches
 }

@@ -52,6 +52,14 @@ spec fn Prefetcher.serves(self, strip: Size) -> Bool {
   is_sharp_resting and @files.is_resting(strip, :rough, @now)
 }
 
+// A download for a strip on screen never gives way. It only stops if the strip is locked, or has a
+// file that's as good.
+spec fn Prefetcher.keeps_for_screen(self, job: Job) -> Bool {
+  best = @files.best(job.strip)
+  is_needed = @page.is_open(job.strip) and best != :sharp and best != job.quality
+  not (@is_on_screen(job.strip) and is_needed) or @downloads.running.has(job)
+}
+
 // **What I'm looking at stays.**
 spec fn Prefetcher.releases_only_offscreen(self, orders: [Order]) -> Bool {
   every order in orders {
@@ -101,8 +109,8 @@ spec fn Prefetcher.is_behind(self, strip: Size) -> Bool {
   not @is_on_screen(strip) and is_above != @motion.is_upward
 }
 
-// **No download is started over.** A report doesn't order the image of any download that was
-// running, even if it cancels that download first.
+// **No download is started over.** This is what a report mustn't do to a download that was running,
+// even if it cancels that download first.
 spec fn orders_again(job: Job, orders: [Order]) -> Bool {
   any order in orders {
     order.action == :fetch and order.job.strip == job.strip and order.job.quality == job.quality

@@ -18,6 +18,10 @@ pub spec fn are_started(orders: [Order], before: [Job], after: [Job], page: Page
     and every order in orders { order.action == :fetch and page.is_open(order.job.strip) }
 }
 
+pub spec fn has_image(jobs: [Job], strip: Size, quality: Quality) -> Bool {
+  any job in jobs { job.strip == strip and job.quality == quality }
+}
+
 pub fn Downloads.is_fetching(self, strip: Size, quality: Quality) -> Bool {
   @running.any(job => job.strip == strip and job.quality == quality)
 }
@@ -38,6 +42,10 @@ pub fn Downloads.fetch_visible(
   claim are_started(result, old @running, @running, forecast.page)
   claim every order in result {
     forecast.visible.has(order.job.strip) and is_useful(order.job, forecast.page, files)
+  }
+
+  claim every order in result {
+    not has_image(old @running, order.job.strip, order.job.quality)
   }
 
   claim every strip in forecast.visible.first..forecast.visible.end {
@@ -72,14 +80,50 @@ fn Downloads.start(edit self, job: Job) -> Order {
   Order { action: :fetch, job }
 }
 
-// Cancels the downloads that are locked or no longer any use, and the guesses that are in the way
-// of a strip on screen.
-pub fn Downloads.prune(
+pub data Changes { cancels: List<Order>, fetches: List<Order> }
+
+// Stops what's in the way, and gives the connections that the screen leaves to the wishes.
+pub fn Downloads.follow(
   edit self,
+  wanted: [Wish],
   forecast: Forecast,
   files: Files,
   connections: u32,
-) -> List<Order> {
+  edit tickets: Tickets,
+) -> Changes {
+  proved require wishes.are_sound(wanted, forecast, files) and wishes.are_rough_first(wanted)
+  claim every order in result.cancels { order.action == :cancel }
+  claim every order in result.fetches {
+    order.action == :fetch and not forecast.visible.has(order.job.strip) and @running.has(order.job)
+  }
+
+  claim every order in result.fetches {
+    not has_image(old @running, order.job.strip, order.job.quality)
+  }
+
+  claim every job in @running { forecast.page.is_open(job.strip) }
+  claim every job in old @running {
+    @running.has(job) or result.cancels.has(Order { action: :cancel, job })
+  }
+
+  claim every job in old @running {
+    if forecast.visible.has(job.strip) and is_useful(job, forecast.page, files) {
+      @running.has(job)
+    }
+  }
+
+  claim @leaves_room(forecast.visible, connections)
+  claim @puts_ahead_first(wanted, forecast)
+
+  cancels = @prune(forecast, files, connections)
+  fetches = @fetch_ahead(forecast, wanted, connections, edit tickets)
+  swaps = @give_way(forecast, wanted, edit tickets)
+  Changes { cancels: cancels + swaps.cancels, fetches: fetches + swaps.fetches }
+}
+
+// Cancels the downloads that are locked or no longer any use, and the guesses that are in the way
+// of a strip on screen.
+fn Downloads.prune(edit self, forecast: Forecast, files: Files, connections: u32) -> List<Order> {
   claim every order in result { order.action == :cancel }
   claim every job in @running { forecast.page.is_open(job.strip) }
   claim every job in old @running {
@@ -94,11 +138,41 @@ pub fn Downloads.prune(
 
   claim @leaves_room(forecast.visible, connections)
 
+  // A guess that's worth finishing is only canceled for want of a connection, and the sharp ones go
+  // first. So nothing that follows can start it again.
+  claim every job in old @running {
+    if is_useful(job, forecast.page, files)
+        and wishes.is_worth_finishing(job.strip, job.quality, forecast, files)
+        and not @running.has(job) {
+      @running.size >= connections
+        and (job.quality == :sharp or not has_sharp_guess(@running, forecast.visible))
+    }
+  }
+
   useful = @running.filter(job => is_useful(job, forecast.page, files))
   var kept = useful.filter(job => forecast.visible.has(job.strip))
   guesses = useful.filter(job => not forecast.visible.has(job.strip))
 
-  for job in guesses.sorted_by(job => (job.quality == :sharp, forecast.due(job.strip))) {
+  soonest = guesses.sorted_by(job => forecast.due(job.strip))
+  ranked =
+    soonest.filter(job => job.quality == :rough) + soonest.filter(job => job.quality == :sharp)
+  prove every j in 0..ranked.size {
+    every i in 0..j { ranked[i].quality == :rough or ranked[j].quality == :sharp }
+  }
+
+  for at, job in ranked {
+    invariant if has_sharp_guess(kept, forecast.visible) {
+      every other in ranked[at..] { other.quality == :sharp }
+    }
+
+    invariant every other in ranked[..at] {
+      if wishes.is_worth_finishing(other.strip, other.quality, forecast, files)
+          and not kept.has(other) {
+        kept.size >= connections
+          and (other.quality == :sharp or not has_sharp_guess(kept, forecast.visible))
+      }
+    }
+
     invariant every other in kept { forecast.page.is_open(other.strip) }
 
     if kept.size < connections
@@ -112,6 +186,10 @@ pub fn Downloads.prune(
   dropped.map(job => Order { action: :cancel, job })
 }
 
+spec fn has_sharp_guess(jobs: [Job], visible: Span) -> Bool {
+  any job in jobs { job.quality == :sharp and not visible.has(job.strip) }
+}
+
 pub fn is_useful(job: Job, page: Page, files: Files) -> Bool {
   page.is_open(job.strip) and files.would_improve(job.strip, job.quality)
 }
@@ -122,17 +200,23 @@ pub spec fn Downloads.leaves_room(self, visible: Span, connections: u32) -> Bool
 }
 
 // Starts the first wishes that there are free connections for.
-pub fn Downloads.fetch_ahead(
+fn Downloads.fetch_ahead(
   edit self,
   forecast: Forecast,
-  wishes: [Wish],
+  wanted: [Wish],
   connections: u32,
   edit tickets: Tickets,
 ) -> List<Order> {
-  proved require every wish in wishes { not forecast.visible.has(wish.strip) }
+  proved require every wish in wanted {
+    not forecast.visible.has(wish.strip) and forecast.page.is_open(wish.strip)
+  }
+
+  proved require wishes.are_rough_first(wanted)
   claim are_started(result, old @running, @running, forecast.page)
   claim every order in result { not forecast.visible.has(order.job.strip) }
   claim result.is_empty() or @running.size <= connections
+  claim are_wished(result, wanted, old @running)
+  claim every order in result { order.job.quality == :rough or @has_every_rough(wanted) }
 
   // A sharp image is large, so as a guess it would take bandwidth from a strip on screen. It would
   // also hold the last connection for long, which a strip that's about to be blank may need.
@@ -146,9 +230,12 @@ pub fn Downloads.fetch_ahead(
   }
 
   var orders = List<Order>()
-  for Wish { strip, quality } in wishes {
+  for at, Wish { strip, quality } in wanted {
+    invariant @running.size >= connections or @has_every_rough(wanted[..at])
+    invariant every order in orders { order.job.quality == :rough or @has_every_rough(wanted) }
+
     limit = if quality == :sharp { sharp_limit } else { connections }
-    if @running.size < limit and forecast.page.is_open(strip) and not @is_fetching(strip, quality) {
+    if @running.size < limit and not @is_fetching(strip, quality) {
       orders.push(@start(tickets.issue(strip, quality)))
     }
   }
@@ -156,19 +243,58 @@ pub fn Downloads.fetch_ahead(
   orders
 }
 
-// Downloads that were canceled, and those that took their connections.
-pub data Handover { cancels: List<Order>, fetches: List<Order> }
+// Whether each order fetches an image that's wanted, and that wasn't being downloaded `before`.
+spec fn are_wished(orders: [Order], wanted: [Wish], before: [Job]) -> Bool {
+  every order in orders {
+    order.action == :fetch
+      and wanted.has(Wish { strip: order.job.strip, quality: order.job.quality })
+      and not has_image(before, order.job.strip, order.job.quality)
+  }
+}
+
+spec fn Downloads.has_every_rough(self, wanted: [Wish]) -> Bool {
+  every wish in wanted {
+    wish.quality == :sharp or has_image(@running, wish.strip, :rough)
+  }
+}
+
+// Whether no rough image that's wanted ahead is waiting for a sharp one behind.
+pub spec fn Downloads.puts_ahead_first(self, wanted: [Wish], forecast: Forecast) -> Bool {
+  (every job in @running { not is_sharp_behind(job, forecast) }) or every wish in wanted {
+    if wish.quality == :rough and forecast.is_ahead(wish.strip) {
+      has_image(@running, wish.strip, :rough)
+    }
+  }
+}
 
 // Gives each rough image ahead that `fetch_ahead` had no connection for the one that's held by a
 // sharp image behind, farthest first.
-pub fn Downloads.give_way(
+fn Downloads.give_way(
   edit self,
   forecast: Forecast,
-  wishes: [Wish],
+  wanted: [Wish],
   edit tickets: Tickets,
-) -> Handover {
+) -> Changes {
+  claim @puts_ahead_first(wanted, forecast)
+  claim are_wished(result.fetches, wanted, old @running)
+  claim every order in result.fetches { order.job.quality == :rough and @running.has(order.job) }
+  claim every order in result.cancels { order.action == :cancel }
+  claim every job in old @running {
+    @running.has(job)
+      or (is_sharp_behind(job, forecast) and result.cancels.has(Order { action: :cancel, job }))
+  }
+
+  claim every job in @running {
+    (old @running).has(job) or result.fetches.has(Order { action: :fetch, job })
+  }
+
+  claim @running.size <= (old @running).size
+  claim if (old self).puts_ahead_first(wanted, forecast) {
+    @running == old @running and result.fetches.is_empty()
+  }
+
   var cancels = List<Order>(), fetches = List<Order>()
-  for Wish { strip, quality } in wishes {
+  for Wish { strip, quality } in wanted {
     if quality == :sharp or not forecast.is_ahead(strip) or @is_fetching(strip, quality) {
       continue
     }
@@ -180,7 +306,7 @@ pub fn Downloads.give_way(
     fetches.push(@start(tickets.issue(strip, quality)))
   }
 
-  Handover { cancels, fetches }
+  Changes { cancels, fetches }
 }
 
 fn is_sharp_behind(job: Job, forecast: Forecast) -> Bool {

@@ -61,19 +61,19 @@ pub fn Forecast.is_passed(self, strip: Size) -> Bool {
 
 // The strips that are worth preparing, soonest first.
 pub fn Forecast.guesses(self) -> List<Guess> {
-  claim every guess in result { not @visible.has(guess.strip) }
+  claim every guess in result { not @visible.has(guess.strip) and @is_in_reach(guess.strip) }
 
   if @view.height == 0 { return [] }
 
   horizon = outlook(@motion.mode()).horizon_seconds
   var guesses = List<Guess>()
   for strip in @visible.end..@page.strips.size {
-    if @due(strip) > horizon { break }
+    if not @is_due_within(strip, horizon) { break }
     guesses.push(Guess { strip, due: @due(strip) })
   }
 
   for strip in reverse 0..@visible.first {
-    if @due(strip) > horizon { break }
+    if not @is_due_within(strip, horizon) { break }
     guesses.push(Guess { strip, due: @due(strip) })
   }
 
@@ -83,5 +83,7 @@ pub fn Forecast.guesses(self) -> List<Guess> {
 // Whether work that has begun on the strip is worth finishing. This reaches further than `guesses`,
 // or each small change of pace would cancel a download and start it again.
 pub fn Forecast.is_in_reach(self, strip: Size) -> Bool {
-  @view.height > 0 and @due(strip) <= 2.0 * outlook(@motion.mode()).horizon_seconds
+  @view.height > 0 and @is_due_within(strip, 2.0 * outlook(@motion.mode()).horizon_seconds)
 }
+
+fn Forecast.is_due_within(self, strip: Size, seconds: F64) -> Bool { @due(strip) <= seconds }

@@ -17,7 +17,7 @@ const safety_factor = 2.0
 // comes before any sharp one. A strip skips its rough image while the sharp one should be in time.
 // If that one stalls, the strip draws nearer, and then gets the rough one after all.
 pub fn choose(forecast: Forecast, files: Files, link: Link, now: Duration) -> List<Wish> {
-  claim every wish in result { not forecast.visible.has(wish.strip) }
+  claim are_sound(result, forecast, files) and are_rough_first(result)
 
   // Sharp guesses wait for the screen, and a strip that waited with them might be left with
   // nothing.
@@ -43,6 +43,24 @@ pub fn choose(forecast: Forecast, files: Files, link: Link, now: Duration) -> Li
   }
 
   rough + sharp
+}
+
+// Whether each wish is for an offscreen image whose download would go on once it had begun.
+pub spec fn are_sound(wishes: [Wish], forecast: Forecast, files: Files) -> Bool {
+  every wish in wishes {
+    not forecast.visible.has(wish.strip)
+      and forecast.page.is_open(wish.strip)
+      and files.would_improve(wish.strip, wish.quality)
+      and is_worth_finishing(wish.strip, wish.quality, forecast, files)
+  }
+}
+
+pub spec fn are_rough_first(wishes: [Wish]) -> Bool {
+  every later in 0..wishes.size {
+    every earlier in 0..later {
+      wishes[earlier].quality == :rough or wishes[later].quality == :sharp
+    }
+  }
 }
 
 // Whether a guess that's being downloaded should go on. That has to cover all that `choose` wishes
