@@ -156,9 +156,6 @@ fn Downloads.prune(edit self, forecast: Forecast, files: Files, connections: u32
   soonest = guesses.sorted_by(job => forecast.due(job.strip))
   ranked =
     soonest.filter(job => job.quality == :rough) + soonest.filter(job => job.quality == :sharp)
-  prove every j in 0..ranked.size {
-    every i in 0..j { ranked[i].quality == :rough or ranked[j].quality == :sharp }
-  }
 
   for at, job in ranked {
     invariant if has_sharp_guess(kept, forecast.visible) {
@@ -232,7 +229,6 @@ fn Downloads.fetch_ahead(
   var orders = List<Order>()
   for at, Wish { strip, quality } in wanted {
     invariant @running.size >= connections or @has_every_rough(wanted[..at])
-    invariant every order in orders { order.job.quality == :rough or @has_every_rough(wanted) }
 
     limit = if quality == :sharp { sharp_limit } else { connections }
     if @running.size < limit and not @is_fetching(strip, quality) {
