@@ -1,20 +1,20 @@
 # Notes
 
 ## Open questions about the spec
-- **May a locked episode be fetched once it's on screen?** The spec only forbids fetching it ahead. A fetch might spend the reader's coins, so it isn't fetched at all until the program reports it unlocked.
-- **Who says that a decode is over?** The spec lists only finished downloads. A desktop decoder runs on other threads and can fail, so the program reports decodes in the same way.
-- **How many qualities are there?** The spec names rough and sharp, so there are those two.
+None.
 
 ## Rules that must always hold
 1. **What I'm looking at comes first.** A strip on screen never waits for a guess.
 2. **What I'm looking at stays.** A strip is never released while any of it is on screen.
 3. **It doesn't eat my memory.** Decoded strips that are off screen stay within their byte budget.
 4. **A picture never gets worse.** A sharp strip is never replaced by a rougher one.
-5. **Nothing locked is fetched.** No strip of a locked episode is downloaded.
+5. **Nothing locked is fetched.** No strip of a locked episode is downloaded, even on screen, until the program reports it unlocked.
 6. **What I'm coming to goes before what I've left.** A rough image that's wanted for a strip ahead never waits for the sharp image of a strip behind. "Ahead" is the side of the screen that the reader is moving toward, or last moved toward, and "behind" is the other side.
 7. **No download is started over.** No report cancels the download of an image and also orders that same image.
 
 ## Other rules that a user would notice
+- There are two qualities, rough and sharp.
+- The program reports finished and failed decodes, just as it does downloads.
 - A blank strip on screen is fetched rough first, and then sharp. In a skim it stays rough, unless its sharp file is already there.
 - A skim is more than about 1.5 screens a second, in either direction. It ends below 0.8, or after 0.4 s of rest. One flick of a screen isn't a skim.
 - Looking back begins after 0.15 of a screen upward, and lasts until the reader goes that far down again.
