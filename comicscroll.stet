@@ -1,7 +1,7 @@
 // Decides which strips of a long vertical comic to fetch, decode, sharpen or release. The program
 // that calls it keeps the network, the decoder and the screen.
 
-part rules
+part account, rules
 
 must only panic explicitly
 
@@ -68,10 +68,15 @@ export fn Prefetcher.new(limits: Limits) -> Prefetcher { Prefetcher { limits } }
 // changes nothing.
 export fn Prefetcher.report(edit self, event: Event, now: Duration) -> List<Order> fails Problem {
   claim if fails { identical(self, old self) }
-  claim if fails { event is :added(_) | :resized(_) | :locked(_) | :unlocked(_) }
+  claim fails == is_mistake(event, old @page)
   claim @limits == old @limits
   claim if succeeds {
-    @view == view_after(event, old @view) and keeps_locks(event, old @page, @page)
+    @view == view_after(event, old @view) and @now == max(old @now, now)
+  }
+
+  claim if succeeds { keeps_sizes(event, old @page, @page) }
+  claim if succeeds {
+    keeps_episodes(event, old @page, @page) and keeps_locks(event, old @page, @page)
   }
 
   claim if succeeds { @puts_screen_first(result) and @serves_screen() }
@@ -143,7 +148,11 @@ export fn Prefetcher.offscreen_bytes(self) -> u64 {
 
 // These are the only events that can be refused, so they're tried before anything else changes.
 fn Prefetcher.change_page(edit self, event: Event) fails Problem {
-  claim if succeeds { keeps_locks(event, old @page, @page) }
+  claim fails == is_mistake(event, old @page)
+  claim if succeeds { keeps_sizes(event, old @page, @page) }
+  claim if succeeds {
+    keeps_episodes(event, old @page, @page) and keeps_locks(event, old @page, @page)
+  }
 
   match event {
     :added(episode) => @page.add(episode)

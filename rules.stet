@@ -116,47 +116,3 @@ spec fn orders_again(job: Job, orders: [Order]) -> Bool {
     order.action == :fetch and order.job.strip == job.strip and order.job.quality == job.quality
   }
 }
-
-// Whether the account has each job that the orders start.
-spec fn Prefetcher.records(self, orders: [Order]) -> Bool {
-  every order in orders {
-    match order.action {
-      :fetch => @downloads.running.has(order.job)
-      :decode | :sharpen => @pictures.held.has(Picture { job: order.job, is_ready: false })
-      :show | :release | :cancel => true
-    }
-  }
-}
-
-spec fn ends(event: Event, job: Job) -> Bool {
-  event == :finished(job.ticket) or event == :failed(job.ticket)
-}
-
-spec fn is_replaced(picture: Picture, orders: [Order]) -> Bool {
-  picture.is_ready and any order in orders {
-    order.action == :show and order.job.strip == picture.job.strip
-  }
-}
-
-// The rules are judged by the viewport that the program last reported.
-spec fn view_after(event: Event, before: Viewport) -> Viewport {
-  match event {
-    :scrolled(view) => view
-    :resized(resize) => resize.view
-    else => before
-  }
-}
-
-// Whether the strips that are closed are just those whose episodes the program has called locked.
-spec fn keeps_locks(event: Event, before: Page, after: Page) -> Bool {
-  every strip in 0..after.strips.size {
-    is_locked = if before.strips.get(strip) is some(placed) {
-      event == :locked(placed.episode)
-        or (not before.is_open(strip) and event != :unlocked(placed.episode))
-    } else {
-      event is :added(episode) and episode.is_locked
-    }
-
-    after.is_open(strip) == not is_locked
-  }
-}

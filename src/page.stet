@@ -95,7 +95,9 @@ fn check_heights(sizes: [StripSize]) fails Problem {
 fn stack(edit strips: [Strip], first: Size) {
   proved require are_stacked(strips, first)
   claim are_stacked(strips, strips.size)
-  claim every i in 0..strips.size { strips[i].episode == (old strips)[i].episode }
+  claim every i in 0..strips.size {
+    strips[i].episode == (old strips)[i].episode and strips[i].size == (old strips)[i].size
+  }
 
   for i in first..strips.size {
     top = if i == 0 { 0 } else { strips[i - 1].bottom }

@@ -51,3 +51,9 @@ test "a bad change is refused whole" {
   expect page.set_locked(each(-1, 1), true) fails :no_such_episode
   expect page == page_of(2)
 }
+
+test "each strip of a run gets its own size" {
+  var page = page_of(5)
+  page.resize(1, [strip_of(10), strip_of(20), strip_of(30)])
+  expect page.strips.map(strip => strip.bottom) == [1000, 1010, 1030, 1060, 2060]
+}

@@ -1,0 +1,83 @@
+// The rules are judged by the library's own account of the page, the files, the jobs and the
+// pictures. These say that it's the account that the program would keep.
+
+part of comicscroll
+
+// Whether the account has each job that the orders start.
+spec fn Prefetcher.records(self, orders: [Order]) -> Bool {
+  every order in orders {
+    match order.action {
+      :fetch => @downloads.running.has(order.job)
+      :decode | :sharpen => @pictures.held.has(Picture { job: order.job, is_ready: false })
+      :show | :release | :cancel => true
+    }
+  }
+}
+
+spec fn ends(event: Event, job: Job) -> Bool {
+  event == :finished(job.ticket) or event == :failed(job.ticket)
+}
+
+spec fn is_replaced(picture: Picture, orders: [Order]) -> Bool {
+  picture.is_ready and any order in orders {
+    order.action == :show and order.job.strip == picture.job.strip
+  }
+}
+
+// The rules are judged by the viewport that the program last reported.
+spec fn view_after(event: Event, before: Viewport) -> Viewport {
+  match event {
+    :scrolled(view) => view
+    :resized(resize) => resize.view
+    else => before
+  }
+}
+
+// Whether the strips that are closed are just those whose episodes the program has called locked.
+spec fn keeps_locks(event: Event, before: Page, after: Page) -> Bool {
+  every strip in 0..after.strips.size {
+    is_locked = if before.strips.get(strip) is some(placed) {
+      event == :locked(placed.episode)
+        or (not before.is_open(strip) and event != :unlocked(placed.episode))
+    } else {
+      event is :added(episode) and episode.is_locked
+    }
+
+    after.is_open(strip) == not is_locked
+  }
+}
+
+// Whether the page has the sizes that were last reported for each strip, and no other strips.
+spec fn keeps_sizes(event: Event, before: Page, after: Page) -> Bool {
+  added = if event is :added(episode) { episode.strips.size } else { 0 }
+  after.strips.size == before.strips.size + added and every strip, placed in after.strips {
+    match event {
+      :added(episode) if strip >= before.strips.size =>
+        placed.size == episode.strips[strip - before.strips.size]
+      :resized(resize) if 0 <= strip - resize.first_strip < resize.sizes.size =>
+        placed.size == resize.sizes[strip - resize.first_strip]
+      else => placed.size == before.strips[strip].size
+    }
+  }
+}
+
+// Whether episodes are numbered as they're added, and each strip stays in its own. Otherwise a lock
+// could cover the wrong strips.
+spec fn keeps_episodes(event: Event, before: Page, after: Page) -> Bool {
+  after.episode_count == before.episode_count + Int(event is :added(_))
+    and every strip, placed in after.strips {
+      placed.episode == (before.strips.get(strip)?.episode else before.episode_count)
+    }
+}
+
+// A library that refused every page would keep all the rules, so this says just what it may refuse.
+spec fn is_mistake(event: Event, page: Page) -> Bool {
+  match event {
+    :added(episode) => any size in episode.strips { size.height == 0 }
+    :resized(resize) => resize.first_strip < 0
+      or resize.first_strip + resize.sizes.size > page.strips.size
+      or any size in resize.sizes { size.height == 0 }
+    :locked(episode) | :unlocked(episode) => not 0 <= episode < page.episode_count
+    :scrolled(_) | :finished(_) | :failed(_) | :tick => false
+  }
+}
