@@ -81,3 +81,10 @@ spec fn is_mistake(event: Event, page: Page) -> Bool {
     :scrolled(_) | :finished(_) | :failed(_) | :tick => false
   }
 }
+
+// Whether each job that the orders start has a ticket that no earlier report gave out.
+spec fn issues_tickets(orders: [Order], before: Tickets, after: Tickets) -> Bool {
+  before.last <= after.last and every order in orders {
+    if starts_a_job(order) { before.last < order.job.ticket <= after.last }
+  }
+}

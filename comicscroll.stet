@@ -59,6 +59,11 @@ pub type Prefetcher {
   pictures: Pictures = Pictures.new(),
   tickets: Tickets = Tickets.new(),
 }
+  // A ticket names one job, so neither a report nor an order can be taken for another job's.
+  claim @downloads.are_issued(@tickets) and @pictures.are_issued(@tickets)
+  claim every job in @downloads.running {
+    every picture in @pictures.held { job.ticket != picture.job.ticket }
+  }
 
 // Makes a prefetcher with an empty page. It orders nothing until it's told what's on screen.
 export fn Prefetcher.new(limits: Limits) -> Prefetcher { Prefetcher { limits } }
@@ -97,7 +102,10 @@ export fn Prefetcher.report(edit self, event: Event, now: Duration) -> List<Orde
   }
 
   // Those rules are about the library's own account, so it mustn't lose track of anything.
-  claim if succeeds { @records(result) }
+  claim if succeeds {
+    @records(result) and issues_tickets(result, old @tickets, @tickets)
+  }
+
   claim if succeeds {
     every job in old @downloads.running {
       @downloads.running.has(job) or result.has(Order { action: :cancel, job }) or ends(event, job)
@@ -196,7 +204,7 @@ fn Prefetcher.plan(edit self) -> List<Order> {
   claim @puts_ahead_first(wishes.choose(Forecast.new(@page, @view, @motion), @files, @link, @now))
   claim every job in old @downloads.running { not orders_again(job, result) }
   claim every job in old @downloads.running { @keeps_for_screen(job) }
-  claim @records(result)
+  claim @records(result) and issues_tickets(result, old @tickets, @tickets)
   claim every order in result { order.action != :show }
   claim every picture in old @pictures.held {
     @pictures.held.has(picture) or result.has(pictures.removal(picture))

@@ -4,13 +4,18 @@ must only panic explicitly
 
 import ./files { Files }
 import ./forecast { Forecast }
-import ./orders { Job, Order, Tickets }
+import ./orders { Job, Order, Tickets, are_new }
 import ./page { Page, Quality, Span }
 import ./wishes { Wish }
 
 pub type Downloads { pub readonly running: List<Job> = [] }
+  claim @running.all_distinct(job => job.ticket)
 
 pub fn Downloads.new() -> Downloads { Downloads {} }
+
+pub spec fn Downloads.are_issued(self, tickets: Tickets) -> Bool {
+  every job in @running { job.ticket <= tickets.last }
+}
 
 // Whether each order fetches an open strip, and `after` is `before` with those downloads added.
 pub spec fn are_started(orders: [Order], before: [Job], after: [Job], page: Page) -> Bool {
@@ -39,6 +44,8 @@ pub fn Downloads.fetch_visible(
   now: Duration,
   edit tickets: Tickets,
 ) -> List<Order> {
+  proved require @are_issued(tickets)
+  claim are_new(result, old tickets, tickets)
   claim are_started(result, old @running, @running, forecast.page)
   claim every order in result {
     forecast.visible.has(order.job.strip) and is_useful(order.job, forecast.page, files)
@@ -76,6 +83,8 @@ pub spec fn Downloads.has_next(
 }
 
 fn Downloads.start(edit self, job: Job) -> Order {
+  proved require every other in @running { other.ticket < job.ticket }
+
   @running.push(job)
   Order { action: :fetch, job }
 }
@@ -92,6 +101,12 @@ pub fn Downloads.follow(
   edit tickets: Tickets,
 ) -> Changes {
   proved require wishes.are_sound(wanted, forecast, files) and wishes.are_rough_first(wanted)
+  proved require @are_issued(tickets)
+  claim are_new(result.fetches, old tickets, tickets)
+  claim every job in @running {
+    (old @running).has(job) or result.fetches.has(Order { action: :fetch, job })
+  }
+
   claim every order in result.cancels { order.action == :cancel }
   claim every order in result.fetches {
     order.action == :fetch and not forecast.visible.has(order.job.strip) and @running.has(order.job)
@@ -125,7 +140,7 @@ pub fn Downloads.follow(
 // of a strip on screen.
 fn Downloads.prune(edit self, forecast: Forecast, files: Files, connections: u32) -> List<Order> {
   claim every order in result { order.action == :cancel }
-  claim every job in @running { forecast.page.is_open(job.strip) }
+  claim every job in @running { (old @running).has(job) and forecast.page.is_open(job.strip) }
   claim every job in old @running {
     @running.has(job) or result.has(Order { action: :cancel, job })
   }
@@ -150,14 +165,25 @@ fn Downloads.prune(edit self, forecast: Forecast, files: Files, connections: u32
   }
 
   useful = @running.filter(job => is_useful(job, forecast.page, files))
+  prove useful.all_distinct(job => job.ticket)
   var kept = useful.filter(job => forecast.visible.has(job.strip))
   guesses = useful.filter(job => not forecast.visible.has(job.strip))
 
+  prove guesses.all_distinct(job => job.ticket)
   soonest = guesses.sorted_by(job => forecast.due(job.strip))
   ranked =
     soonest.filter(job => job.quality == :rough) + soonest.filter(job => job.quality == :sharp)
 
+  prove soonest.all_distinct(job => job.ticket)
+  prove ranked.all_distinct(job => job.ticket)
+  prove every job in ranked { @running.has(job) and not forecast.visible.has(job.strip) }
+
   for at, job in ranked {
+    invariant kept.all_distinct(other => other.ticket)
+    invariant every other in kept {
+      @running.has(other) and every later in ranked[at..] { other.ticket != later.ticket }
+    }
+
     invariant if has_sharp_guess(kept, forecast.visible) {
       every other in ranked[at..] { other.quality == :sharp }
     }
@@ -208,7 +234,8 @@ fn Downloads.fetch_ahead(
     not forecast.visible.has(wish.strip) and forecast.page.is_open(wish.strip)
   }
 
-  proved require wishes.are_rough_first(wanted)
+  proved require wishes.are_rough_first(wanted) and @are_issued(tickets)
+  claim are_new(result, old tickets, tickets)
   claim are_started(result, old @running, @running, forecast.page)
   claim every order in result { not forecast.visible.has(order.job.strip) }
   claim result.is_empty() or @running.size <= connections
@@ -271,6 +298,8 @@ fn Downloads.give_way(
   wanted: [Wish],
   edit tickets: Tickets,
 ) -> Changes {
+  proved require @are_issued(tickets)
+  claim are_new(result.fetches, old tickets, tickets)
   claim @puts_ahead_first(wanted, forecast)
   claim are_wished(result.fetches, wanted, old @running)
   claim every order in result.fetches { order.job.quality == :rough and @running.has(order.job) }

@@ -25,11 +25,17 @@ pub type Action =
 
 pub data Order { action: Action, job: Job }
 
-pub type Tickets { last: Int = 0 }
+pub type Tickets { pub readonly last: Int = 0 }
 
 pub fn Tickets.new() -> Tickets { Tickets {} }
 
 pub fn Tickets.issue(edit self, strip: Size, quality: Quality) -> Job {
   @last += 1
   Job { ticket: @last, strip, quality }
+}
+
+// Whether each order's ticket was issued after `before`, and by `after`.
+pub spec fn are_new(orders: [Order], before: Tickets, after: Tickets) -> Bool {
+  before.last <= after.last
+    and every order in orders { before.last < order.job.ticket <= after.last }
 }

@@ -4,7 +4,7 @@ must only panic explicitly
 
 import ./files { Files }
 import ./forecast { Forecast }
-import ./orders { Job, Order, Tickets }
+import ./orders { Job, Order, Tickets, are_new }
 import ./page { Page, Quality, Span, Viewport }
 import ./wishes { Wish }
 
@@ -13,10 +13,16 @@ import ./wishes { Wish }
 pub data Picture { job: Job, is_ready: Bool }
 
 pub type Pictures { pub readonly held: List<Picture> = [] }
+  claim @held.all_distinct(picture => picture.job.ticket)
+
   // Once a strip is sharp, no rough decode of it is left to finish.
   claim every picture in @held {
     if picture.job.quality == :rough { not is_sharp(picture.job.strip, @held) }
   }
+
+pub spec fn Pictures.are_issued(self, tickets: Tickets) -> Bool {
+  every picture in @held { picture.job.ticket <= tickets.last }
+}
 
 // Whether the strip is drawn sharp.
 pub spec fn is_sharp(strip: Int, held: [Picture]) -> Bool {
@@ -96,7 +102,8 @@ pub fn Pictures.decode_visible(
   files: Files,
   edit tickets: Tickets,
 ) -> List<Order> {
-  claim are_begun(result, old @held, @held)
+  proved require @are_issued(tickets)
+  claim are_begun(result, old @held, @held) and are_new(result, old tickets, tickets)
   claim every order in result { forecast.visible.has(order.job.strip) }
   claim every strip in forecast.visible.first..forecast.visible.end {
     @next_to_decode(strip, forecast.page, files) is none
@@ -113,6 +120,7 @@ pub fn Pictures.decode_visible(
 
 fn Pictures.start(edit self, job: Job) -> Order {
   proved require not is_sharp(job.strip, @held)
+  proved require every other in @held { other.job.ticket < job.ticket }
 
   is_blank = not @covers(job.strip, :rough)
   @held.push(Picture { job, is_ready: false })
@@ -236,7 +244,10 @@ pub fn Pictures.trim(edit self, forecast: Forecast, budget: u64, decoders: u32) 
 
   var kept = @held.filter(picture => forecast.visible.has(picture.job.strip))
   var offscreen = @held.filter(picture => not forecast.visible.has(picture.job.strip))
+  prove offscreen.all_distinct(picture => picture.job.ticket)
+  spec unsorted = offscreen
   offscreen.sort_by(picture => forecast.due(picture.job.strip))
+  proof permutation_distinct(unsorted, offscreen, picture => picture.job.ticket)
   spec onscreen = kept
   prove onscreen.count(other => not other.is_ready) + offscreen.count(other => not other.is_ready)
     == @held.count(other => not other.is_ready)
@@ -251,6 +262,11 @@ pub fn Pictures.trim(edit self, forecast: Forecast, budget: u64, decoders: u32) 
     invariant busy <= decoders
       or every other in kept { other.is_ready or forecast.visible.has(other.job.strip) }
     invariant every other in kept { @held.has(other) }
+    invariant kept.all_distinct(other => other.job.ticket)
+    invariant every other in kept {
+      every later in offscreen[at..] { other.job.ticket != later.job.ticket }
+    }
+
     invariant every other in onscreen { kept.has(other) }
     invariant every other in dropped { not forecast.visible.has(other.job.strip) }
     invariant every other in offscreen[..at] { kept.has(other) or dropped.has(other) }
@@ -281,7 +297,8 @@ pub fn Pictures.decode_ahead(
     not forecast.visible.has(wish.strip) and not is_sharp(wish.strip, @held)
   }
 
-  claim are_begun(result, old @held, @held)
+  proved require @are_issued(tickets)
+  claim are_begun(result, old @held, @held) and are_new(result, old tickets, tickets)
   claim every order in result { not forecast.visible.has(order.job.strip) }
   claim @decode_count() == (old self).decode_count() + decodes.size
   claim total_cost(@held, forecast.page, forecast.view)
