@@ -14,6 +14,34 @@ spec fn Prefetcher.records(self, orders: [Order]) -> Bool {
   }
 }
 
+// Whether the downloads are just those that were ordered, and haven't ended or been canceled.
+spec fn keeps_downloads(event: Event, before: [Job], orders: [Order], after: [Job]) -> Bool {
+  every job: Job {
+    after.has(job)
+      == (orders.has(Order { action: :fetch, job })
+        or (before.has(job) and goes_on(job, event, orders)))
+  }
+}
+
+spec fn goes_on(job: Job, event: Event, orders: [Order]) -> Bool {
+  not ends(event, job) and not orders.has(Order { action: :cancel, job })
+}
+
+// Whether the program is running each job that's canceled. `self` is the prefetcher as it was
+// before the event.
+spec fn Prefetcher.cancels_only_running(self, event: Event, orders: [Order]) -> Bool {
+  every order in orders {
+    if order.action == :cancel {
+      not ends(event, order.job)
+        and (@downloads.running.has(order.job) or is_decoding(order.job, @pictures.held))
+    }
+  }
+}
+
+spec fn is_decoding(job: Job, held: [Picture]) -> Bool {
+  held.has(Picture { job, is_ready: false })
+}
+
 spec fn ends(event: Event, job: Job) -> Bool {
   event == :finished(job.ticket) or event == :failed(job.ticket)
 }

@@ -107,10 +107,10 @@ export fn Prefetcher.report(edit self, event: Event, now: Duration) -> List<Orde
   }
 
   claim if succeeds {
-    every job in old @downloads.running {
-      @downloads.running.has(job) or result.has(Order { action: :cancel, job }) or ends(event, job)
-    }
+    keeps_downloads(event, old @downloads.running, result, @downloads.running)
   }
+
+  claim if succeeds { (old self).cancels_only_running(event, result) }
 
   claim if succeeds {
     every picture in old @pictures.held {
@@ -210,9 +210,8 @@ fn Prefetcher.plan(edit self) -> List<Order> {
     @pictures.held.has(picture) or result.has(pictures.removal(picture))
   }
 
-  claim every job in old @downloads.running {
-    @downloads.running.has(job) or result.has(Order { action: :cancel, job })
-  }
+  claim keeps_downloads(:tick, old @downloads.running, result, @downloads.running)
+  claim (old self).cancels_only_running(:tick, result)
 
   Limits { offscreen_bytes, connections, decoders } = @limits
   forecast = Forecast.new(@page, @view, @motion)

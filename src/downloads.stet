@@ -23,6 +23,13 @@ pub spec fn are_started(orders: [Order], before: [Job], after: [Job], page: Page
     and every order in orders { order.action == :fetch and page.is_open(order.job.strip) }
 }
 
+// Whether each order cancels a download that was running `before`, and isn't `after`.
+pub spec fn are_stopped(orders: [Order], before: [Job], after: [Job]) -> Bool {
+  every order in orders {
+    order.action == :cancel and before.has(order.job) and not after.has(order.job)
+  }
+}
+
 pub spec fn has_image(jobs: [Job], strip: Size, quality: Quality) -> Bool {
   any job in jobs { job.strip == strip and job.quality == quality }
 }
@@ -33,6 +40,16 @@ pub fn Downloads.is_fetching(self, strip: Size, quality: Quality) -> Bool {
 
 // Ends the download that has this ticket, if it's still running.
 pub fn Downloads.end(edit self, ticket: Int) -> Job? {
+  claim every job: Job {
+    @running.has(job) == ((old @running).has(job) and job.ticket != ticket)
+  }
+
+  claim every job in old @running {
+    if job.ticket == ticket { result == job }
+  }
+
+  claim if result is some(job) { (old @running).has(job) and job.ticket == ticket }
+
   @running.remove(try @running.find_where(job => job.ticket == ticket))
 }
 
@@ -107,7 +124,7 @@ pub fn Downloads.follow(
     (old @running).has(job) or result.fetches.has(Order { action: :fetch, job })
   }
 
-  claim every order in result.cancels { order.action == :cancel }
+  claim are_stopped(result.cancels, old @running, @running)
   claim every order in result.fetches {
     order.action == :fetch and not forecast.visible.has(order.job.strip) and @running.has(order.job)
   }
@@ -139,7 +156,7 @@ pub fn Downloads.follow(
 // Cancels the downloads that are locked or no longer any use, and the guesses that are in the way
 // of a strip on screen.
 fn Downloads.prune(edit self, forecast: Forecast, files: Files, connections: u32) -> List<Order> {
-  claim every order in result { order.action == :cancel }
+  claim are_stopped(result, old @running, @running)
   claim every job in @running { (old @running).has(job) and forecast.page.is_open(job.strip) }
   claim every job in old @running {
     @running.has(job) or result.has(Order { action: :cancel, job })
@@ -303,7 +320,7 @@ fn Downloads.give_way(
   claim @puts_ahead_first(wanted, forecast)
   claim are_wished(result.fetches, wanted, old @running)
   claim every order in result.fetches { order.job.quality == :rough and @running.has(order.job) }
-  claim every order in result.cancels { order.action == :cancel }
+  claim are_stopped(result.cancels, old @running, @running)
   claim every job in old @running {
     @running.has(job)
       or (is_sharp_behind(job, forecast) and result.cancels.has(Order { action: :cancel, job }))

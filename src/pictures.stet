@@ -145,6 +145,11 @@ pub fn Pictures.end(edit self, ticket: Int) -> Job? {
 pub fn Pictures.finish(edit self, ticket: Int) -> List<Order> {
   claim every order in result { order.action is :show | :cancel }
   claim every order in result {
+    (old @held).has(Picture { job: order.job, is_ready: false })
+      and (order.action == :show) == (order.job.ticket == ticket)
+  }
+
+  claim every order in result {
     if order.action == :show and order.job.quality == :rough {
       not is_sharp(order.job.strip, old @held)
     }
@@ -241,6 +246,10 @@ pub fn Pictures.trim(edit self, forecast: Forecast, budget: u64, decoders: u32) 
 
   claim every picture in @held { (old @held).has(picture) }
   claim every picture in old @held { @held.has(picture) or result.has(removal(picture)) }
+  claim every order in result {
+    picture = Picture { job: order.job, is_ready: order.action == :release }
+    (old @held).has(picture) and not @held.has(picture)
+  }
 
   var kept = @held.filter(picture => forecast.visible.has(picture.job.strip))
   var offscreen = @held.filter(picture => not forecast.visible.has(picture.job.strip))
@@ -269,6 +278,10 @@ pub fn Pictures.trim(edit self, forecast: Forecast, budget: u64, decoders: u32) 
 
     invariant every other in onscreen { kept.has(other) }
     invariant every other in dropped { not forecast.visible.has(other.job.strip) }
+    invariant every other in dropped {
+      @held.has(other) and not kept.has(other) and not offscreen[at..].has(other)
+    }
+
     invariant every other in offscreen[..at] { kept.has(other) or dropped.has(other) }
 
     bytes = charge(picture.job, forecast)
