@@ -26,6 +26,7 @@ pub type Forecast {
   pub readonly motion: Motion,
 }
   claim every strip: Size { @visible.has(strip) == @page.shows(strip, @view) }
+  claim @visible.first <= @visible.end <= @page.strips.size
 
 pub fn Forecast.new(page: Page, view: Viewport, motion: Motion) -> Forecast {
   Forecast { page, view, visible: page.visible(view), motion }
@@ -62,17 +63,28 @@ pub fn Forecast.is_passed(self, strip: Size) -> Bool {
 // The strips that are worth preparing, soonest first.
 pub fn Forecast.guesses(self) -> List<Guess> {
   claim every guess in result { not @visible.has(guess.strip) and @is_in_reach(guess.strip) }
+  claim result.all_distinct(guess => guess.strip)
 
   if @view.height == 0 { return [] }
 
   horizon = outlook(@motion.mode()).horizon_seconds
   var guesses = List<Guess>()
   for strip in @visible.end..@page.strips.size {
+    invariant guesses.all_distinct(guess => guess.strip)
+    invariant every guess in guesses {
+      @visible.end <= guess.strip < strip and @is_in_reach(guess.strip)
+    }
+
     if not @is_due_within(strip, horizon) { break }
     guesses.push(Guess { strip, due: @due(strip) })
   }
 
   for strip in reverse 0..@visible.first {
+    invariant guesses.all_distinct(guess => guess.strip)
+    invariant every guess in guesses {
+      guess.strip >= strip and not @visible.has(guess.strip) and @is_in_reach(guess.strip)
+    }
+
     if not @is_due_within(strip, horizon) { break }
     guesses.push(Guess { strip, due: @due(strip) })
   }

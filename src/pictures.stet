@@ -15,6 +15,15 @@ pub data Picture { job: Job, is_ready: Bool }
 pub type Pictures { pub readonly held: List<Picture> = [] }
   claim @held.all_distinct(picture => picture.job.ticket)
 
+  // No image is decoded twice over.
+  claim every picture in @held {
+    every other in @held {
+      if other.job.strip == picture.job.strip and other.job.quality == picture.job.quality {
+        other == picture
+      }
+    }
+  }
+
   // Once a strip is sharp, no rough decode of it is left to finish.
   claim every picture in @held {
     if picture.job.quality == :rough { not is_sharp(picture.job.strip, @held) }
@@ -119,7 +128,7 @@ pub fn Pictures.decode_visible(
 }
 
 fn Pictures.start(edit self, job: Job) -> Order {
-  proved require not is_sharp(job.strip, @held)
+  proved require not @covers(job.strip, job.quality)
   proved require every other in @held { other.job.ticket < job.ticket }
 
   is_blank = not @covers(job.strip, :rough)
@@ -183,6 +192,13 @@ pub fn removal(picture: Picture) -> Order {
 // Decodes to start ahead of the reader, and the part of the budget that's left for what's held.
 pub data Allotment { decodes: List<Wish>, bytes_left: u64 }
 
+// Whether each decode is for a different offscreen strip, which it would make better.
+pub spec fn Pictures.lacks_all(self, decodes: [Wish], visible: Span) -> Bool {
+  decodes.all_distinct(wish => wish.strip) and every wish in decodes {
+    not visible.has(wish.strip) and not @covers(wish.strip, wish.quality)
+  }
+}
+
 // A picture that's held counts as needed this much sooner than one that isn't. Otherwise two strips
 // at the edge of the budget would push each other out with every change of pace.
 const held_advantage = 2.0
@@ -197,9 +213,7 @@ pub fn Pictures.allot(
 ) -> Allotment {
   claim wished_cost(result.decodes, forecast.page, forecast.view) + result.bytes_left == budget
   claim result.decodes.is_empty() or result.decodes.size + @decode_count() <= decoders
-  claim every wish in result.decodes {
-    not forecast.visible.has(wish.strip) and not is_sharp(wish.strip, @held)
-  }
+  claim @lacks_all(result.decodes, forecast.visible)
 
   var decodes = List<Wish>(), bytes_left = budget
   busy = @decode_count()
@@ -207,7 +221,13 @@ pub fn Pictures.allot(
   // The room only shrinks from one guess to the next, so a size that didn't fit needn't be tried
   // again.
   var too_large = Int.max_value()
-  for guess in forecast.guesses() {
+  guesses = forecast.guesses()
+  for at, guess in guesses {
+    invariant @lacks_all(decodes, forecast.visible)
+    invariant every wish in decodes {
+      every later in guesses[at..] { wish.strip != later.strip }
+    }
+
     invariant wished_cost(decodes, forecast.page, forecast.view) + bytes_left == budget
 
     if decodes.size >= Int(decoders) - busy { break }
@@ -306,11 +326,7 @@ pub fn Pictures.decode_ahead(
   forecast: Forecast,
   edit tickets: Tickets,
 ) -> List<Order> {
-  proved require every wish in decodes {
-    not forecast.visible.has(wish.strip) and not is_sharp(wish.strip, @held)
-  }
-
-  proved require @are_issued(tickets)
+  proved require @lacks_all(decodes, forecast.visible) and @are_issued(tickets)
   claim are_begun(result, old @held, @held) and are_new(result, old tickets, tickets)
   claim every order in result { not forecast.visible.has(order.job.strip) }
   claim @decode_count() == (old self).decode_count() + decodes.size
@@ -319,7 +335,11 @@ pub fn Pictures.decode_ahead(
       + wished_cost(decodes, forecast.page, forecast.view)
 
   var orders = List<Order>()
-  for wish in decodes { orders.push(@start(tickets.issue(wish.strip, wish.quality))) }
+  for at, wish in decodes {
+    invariant every later in decodes[at..] { not @covers(later.strip, later.quality) }
+
+    orders.push(@start(tickets.issue(wish.strip, wish.quality)))
+  }
 
   orders
 }
