@@ -23,6 +23,41 @@ spec fn keeps_downloads(event: Event, before: [Job], orders: [Order], after: [Jo
   }
 }
 
+// The same for decodes.
+spec fn keeps_decodes(event: Event, before: [Picture], orders: [Order], after: [Picture]) -> Bool {
+  every job: Job {
+    is_decoding(job, after)
+      == (orders_decode(job, orders) or (is_decoding(job, before) and goes_on(job, event, orders)))
+  }
+}
+
+spec fn orders_decode(job: Job, orders: [Order]) -> Bool {
+  orders.has(Order { action: :decode, job }) or orders.has(Order { action: :sharpen, job })
+}
+
+// Whether a decode is shown as soon as it has finished, and nothing else is.
+spec fn shows_what_finished(event: Event, before: [Picture], orders: [Order]) -> Bool {
+  every job: Job {
+    orders.has(Order { action: :show, job })
+      == (event == :finished(job.ticket) and is_decoding(job, before))
+  }
+}
+
+// Whether the pictures that are ready are just those that were shown, and haven't been replaced or
+// released. Only one that the program has is released.
+spec fn keeps_pictures(before: [Picture], orders: [Order], after: [Picture]) -> Bool {
+  every job: Job {
+    is_replaced = any order in orders { order.action == :show and order.job.strip == job.strip }
+    is_drawn =
+      orders.has(Order { action: :show, job }) or (is_ready(job, before) and not is_replaced)
+    if orders.has(Order { action: :release, job }) {
+      is_drawn and not is_ready(job, after)
+    } else {
+      is_ready(job, after) == is_drawn
+    }
+  }
+}
+
 spec fn goes_on(job: Job, event: Event, orders: [Order]) -> Bool {
   not ends(event, job) and not orders.has(Order { action: :cancel, job })
 }
@@ -42,14 +77,10 @@ spec fn is_decoding(job: Job, held: [Picture]) -> Bool {
   held.has(Picture { job, is_ready: false })
 }
 
+spec fn is_ready(job: Job, held: [Picture]) -> Bool { held.has(Picture { job, is_ready: true }) }
+
 spec fn ends(event: Event, job: Job) -> Bool {
   event == :finished(job.ticket) or event == :failed(job.ticket)
-}
-
-spec fn is_replaced(picture: Picture, orders: [Order]) -> Bool {
-  picture.is_ready and any order in orders {
-    order.action == :show and order.job.strip == picture.job.strip
-  }
 }
 
 // The rules are judged by the viewport that the program last reported.

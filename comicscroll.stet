@@ -1,7 +1,7 @@
 // Decides which strips of a long vertical comic to fetch, decode, sharpen or release. The program
 // that calls it keeps the network, the decoder and the screen.
 
-part account, rules
+part account, proofs/plan, rules
 
 must only panic explicitly
 
@@ -113,13 +113,11 @@ export fn Prefetcher.report(edit self, event: Event, now: Duration) -> List<Orde
   claim if succeeds { (old self).cancels_only_running(event, result) }
 
   claim if succeeds {
-    every picture in old @pictures.held {
-      @pictures.held.has(picture)
-        or result.has(pictures.removal(picture))
-        or ends(event, picture.job)
-        or is_replaced(picture, result)
-    }
+    keeps_decodes(event, old @pictures.held, result, @pictures.held)
   }
+
+  claim if succeeds { shows_what_finished(event, old @pictures.held, result) }
+  claim if succeeds { keeps_pictures(old @pictures.held, result, @pictures.held) }
 
   @change_page(event)
   @advance_to(now)
@@ -206,9 +204,8 @@ fn Prefetcher.plan(edit self) -> List<Order> {
   claim every job in old @downloads.running { @keeps_for_screen(job) }
   claim @records(result) and issues_tickets(result, old @tickets, @tickets)
   claim every order in result { order.action != :show }
-  claim every picture in old @pictures.held {
-    @pictures.held.has(picture) or result.has(pictures.removal(picture))
-  }
+  claim keeps_decodes(:tick, old @pictures.held, result, @pictures.held)
+  claim keeps_pictures(old @pictures.held, result, @pictures.held)
 
   claim keeps_downloads(:tick, old @downloads.running, result, @downloads.running)
   claim (old self).cancels_only_running(:tick, result)
@@ -237,5 +234,35 @@ fn Prefetcher.plan(edit self) -> List<Order> {
 
   prove @records(decodes) and @records(fetches)
   prove @records(decodes_ahead) and @records(changes.fetches)
-  changes.cancels + releases + decodes + fetches + decodes_ahead + changes.fetches
+  spec stops = changes.cancels + releases
+  spec starts = decodes + fetches + decodes_ahead + changes.fetches
+  prove every order in changes.cancels {
+    (old @downloads.running).has(order.job) and not is_decoding(order.job, @pictures.held)
+  }
+
+  prove every order in releases {
+    picture = Picture { job: order.job, is_ready: order.action == :release }
+    (old @pictures.held).has(picture)
+      and not @pictures.held.has(picture)
+      and not @downloads.running.has(order.job)
+  }
+
+  prove are_stops(stops, old self, self)
+  prove every job in @downloads.running {
+    (old @downloads.running).has(job)
+      or fetches.has(Order { action: :fetch, job })
+      or changes.fetches.has(Order { action: :fetch, job })
+  }
+
+  prove every picture in @pictures.held {
+    (old @pictures.held).has(picture)
+      or (not picture.is_ready
+        and (orders_decode(picture.job, decodes) or orders_decode(picture.job, decodes_ahead)))
+  }
+
+  prove are_starts(starts, old self, self)
+  proof account_is_kept(stops, starts, old self, self)
+  orders = changes.cancels + releases + decodes + fetches + decodes_ahead + changes.fetches
+  prove orders == stops + starts
+  orders
 }

@@ -138,12 +138,18 @@ fn Pictures.start(edit self, job: Job) -> Order {
 
 // Ends the decode that has this ticket, if it's still running, and forgets its picture.
 pub fn Pictures.end(edit self, ticket: Int) -> Job? {
-  claim every picture in @held { (old @held).has(picture) }
-  claim every picture in old @held {
-    @held.has(picture) or (picture.job.ticket == ticket and not picture.is_ready)
+  claim every picture: Picture {
+    @held.has(picture)
+      == ((old @held).has(picture) and (picture.is_ready or picture.job.ticket != ticket))
   }
 
-  claim if result is some(job) { (old @held).has(Picture { job, is_ready: false }) }
+  claim every picture in old @held {
+    if picture.job.ticket == ticket and not picture.is_ready { result == picture.job }
+  }
+
+  claim if result is some(job) {
+    job.ticket == ticket and (old @held).has(Picture { job, is_ready: false })
+  }
 
   at = try @held.find_where(picture => picture.job.ticket == ticket and not picture.is_ready)
   @held.remove(at).job
@@ -165,12 +171,24 @@ pub fn Pictures.finish(edit self, ticket: Int) -> List<Order> {
   }
 
   claim every picture in old @held {
-    @held.has(picture)
-      or picture.job.ticket == ticket
-      or result.has(removal(picture))
-      or (picture.is_ready and any order in result {
+    if picture.is_ready {
+      @held.has(picture) != any order in result {
         order.action == :show and order.job.strip == picture.job.strip
-      })
+      }
+    } else if picture.job.ticket == ticket {
+      not @held.has(picture) and result.has(Order { action: :show, job: picture.job })
+    } else {
+      @held.has(picture) != result.has(removal(picture))
+    }
+  }
+
+  claim every order in result {
+    if order.action == :show { @held.has(Picture { job: order.job, is_ready: true }) }
+  }
+
+  claim every picture in @held {
+    (old @held).has(picture)
+      or (picture.is_ready and result.has(Order { action: :show, job: picture.job }))
   }
 
   job = @end(ticket) else return []

@@ -1,0 +1,44 @@
+// Lemmas for `Prefetcher.plan`, whose own proof would be slow with these inside it.
+
+part of comicscroll
+
+// Whether the orders take out of the account just what it has lost.
+spec fn are_stops(orders: [Order], before: Prefetcher, after: Prefetcher) -> Bool {
+  (every order in orders {
+    picture = Picture { job: order.job, is_ready: order.action == :release }
+    order.action is :cancel | :release
+      and not after.downloads.running.has(order.job)
+      and not after.pictures.held.has(picture)
+      and (before.pictures.held.has(picture)
+        or (order.action == :cancel and before.downloads.running.has(order.job)))
+  })
+    and (every job in before.downloads.running {
+      after.downloads.running.has(job) or orders.has(Order { action: :cancel, job })
+    })
+    and every picture in before.pictures.held {
+      after.pictures.held.has(picture) or orders.has(pictures.removal(picture))
+    }
+}
+
+// Whether the orders put into the account just what it has gained.
+spec fn are_starts(orders: [Order], before: Prefetcher, after: Prefetcher) -> Bool {
+  (every order in orders { starts_a_job(order) })
+    and after.records(orders)
+    and (every job in after.downloads.running {
+      before.downloads.running.has(job) or orders.has(Order { action: :fetch, job })
+    })
+    and every picture in after.pictures.held {
+      before.pictures.held.has(picture)
+        or (not picture.is_ready and orders_decode(picture.job, orders))
+    }
+}
+
+proof fn account_is_kept(stops: [Order], starts: [Order], before: Prefetcher, after: Prefetcher) {
+  require are_stops(stops, before, after), are_starts(starts, before, after)
+
+  spec orders = stops + starts
+  claim keeps_downloads(:tick, before.downloads.running, orders, after.downloads.running)
+  claim keeps_decodes(:tick, before.pictures.held, orders, after.pictures.held)
+  claim keeps_pictures(before.pictures.held, orders, after.pictures.held)
+  claim before.cancels_only_running(:tick, orders)
+}
