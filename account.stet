@@ -58,6 +58,30 @@ spec fn keeps_pictures(before: [Picture], orders: [Order], after: [Picture]) -> 
   }
 }
 
+// Whether the files are just those that arrived and haven't failed since, and an image only waits
+// after a failure of its own, for 0.25 to 8 seconds. `self` is the prefetcher as it was before.
+spec fn Prefetcher.keeps_files(self, event: Event, after: Files, now: Duration) -> Bool {
+  every strip: Size {
+    every quality: Quality {
+      has_arrived =
+        event is :finished(ticket) and @downloads.running.has(Job { ticket, strip, quality })
+      has_failed = event is :failed(ticket) and @is_running(Job { ticket, strip, quality })
+      if has_failed {
+        not after.has(strip, quality)
+          and after.retry_at(strip, quality) is some(at)
+          and now + 250ms <= at <= now + 8s
+      } else {
+        after.has(strip, quality) == (has_arrived or @files.has(strip, quality))
+          and after.retry_at(strip, quality) == @files.retry_at(strip, quality)
+      }
+    }
+  }
+}
+
+spec fn Prefetcher.is_running(self, job: Job) -> Bool {
+  @downloads.running.has(job) or is_decoding(job, @pictures.held)
+}
+
 spec fn goes_on(job: Job, event: Event, orders: [Order]) -> Bool {
   not ends(event, job) and not orders.has(Order { action: :cancel, job })
 }
@@ -66,10 +90,7 @@ spec fn goes_on(job: Job, event: Event, orders: [Order]) -> Bool {
 // before the event.
 spec fn Prefetcher.cancels_only_running(self, event: Event, orders: [Order]) -> Bool {
   every order in orders {
-    if order.action == :cancel {
-      not ends(event, order.job)
-        and (@downloads.running.has(order.job) or is_decoding(order.job, @pictures.held))
-    }
+    if order.action == :cancel { @is_running(order.job) and not ends(event, order.job) }
   }
 }
 

@@ -11,7 +11,7 @@ import ./src/forecast { Forecast }
 import ./src/link { Link }
 import ./src/motion { Mode, Motion }
 import ./src/orders { Job, Order, Tickets }
-import ./src/page { Episode, Page, Problem, StripSize, Viewport }
+import ./src/page { Episode, Page, Problem, Quality, StripSize, Viewport }
 import ./src/pictures { Picture, Pictures }
 import ./src/wishes { Wish }
 
@@ -118,6 +118,7 @@ export fn Prefetcher.report(edit self, event: Event, now: Duration) -> List<Orde
 
   claim if succeeds { shows_what_finished(event, old @pictures.held, result) }
   claim if succeeds { keeps_pictures(old @pictures.held, result, @pictures.held) }
+  claim if succeeds { (old self).keeps_files(event, @files, @now) }
 
   @change_page(event)
   @advance_to(now)

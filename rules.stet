@@ -44,20 +44,27 @@ spec fn Prefetcher.serves(self, strip: Size) -> Bool {
     picture.job.strip == strip and picture.job.quality == :sharp
   }
 
-  is_sharp_resting = @files.is_resting(strip, :sharp, @now)
+  is_sharp_resting = @is_waiting_out(strip, :sharp)
   if has_picture {
     return has_sharp or is_sharp_resting or @motion.mode() == :skimming
   }
 
-  is_sharp_resting and @files.is_resting(strip, :rough, @now)
+  is_sharp_resting and @is_waiting_out(strip, :rough)
+}
+
+spec fn Prefetcher.is_waiting_out(self, strip: Size, quality: Quality) -> Bool {
+  @files.retry_at(strip, quality) is some(at) and @now < at
+}
+
+// Whether the strip is open, and has no file that's this good.
+spec fn Prefetcher.lacks(self, strip: Size, quality: Quality) -> Bool {
+  @page.is_open(strip) and not @files.has(strip, quality) and not @files.has(strip, :sharp)
 }
 
 // A download for a strip on screen never gives way. It only stops if the strip is locked, or has a
 // file that's as good.
 spec fn Prefetcher.keeps_for_screen(self, job: Job) -> Bool {
-  best = @files.best(job.strip)
-  is_needed = @page.is_open(job.strip) and best != :sharp and best != job.quality
-  not (@is_on_screen(job.strip) and is_needed) or @downloads.running.has(job)
+  not (@is_on_screen(job.strip) and @lacks(job.strip, job.quality)) or @downloads.running.has(job)
 }
 
 // **What I'm looking at stays.**

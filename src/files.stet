@@ -15,8 +15,16 @@ pub type Files {
   stored: Set<(Size, Quality)> = Set(),
   retries: Map<(Size, Quality), Retry> = Map(),
 }
+  claim every _, retry in @retries { first_delay <= retry.delay <= longest_delay }
 
 pub fn Files.new() -> Files { Files {} }
+
+pub spec fn Files.has(self, strip: Size, quality: Quality) -> Bool { @stored.has((strip, quality)) }
+
+// When the image may be asked for again, or none if it has never failed.
+pub spec fn Files.retry_at(self, strip: Size, quality: Quality) -> Duration? {
+  @retries.get((strip, quality))?.at
+}
 
 // The sharpest image of the strip that's ready to decode.
 pub fn Files.best(self, strip: Size) -> Quality? {
