@@ -85,6 +85,10 @@ export fn Prefetcher.report(edit self, event: Event, now: Duration) -> List<Orde
   }
 
   claim if succeeds { @puts_screen_first(result) and @serves_screen() }
+  claim if succeeds {
+    @advances_screen() and @keeps_screen_decoding(old @pictures.held, result)
+  }
+
   claim if succeeds { @releases_only_offscreen(result) }
   claim if succeeds { @is_within_budget() }
   claim if succeeds { (old self).shows_nothing_rougher(result) }
@@ -197,6 +201,11 @@ fn Prefetcher.give_up(edit self, ticket: Int) {
 // The orders to stop are listed first, so that what they free is free before it's used again.
 fn Prefetcher.plan(edit self) -> List<Order> {
   claim @puts_screen_first(result) and @serves_screen()
+  claim @advances_screen()
+  claim every picture in old @pictures.held {
+    if @is_on_screen(picture.job.strip) { @pictures.held.has(picture) }
+  }
+
   claim @releases_only_offscreen(result)
   claim @is_within_budget()
   claim @fetches_only_open(result)

@@ -52,6 +52,41 @@ spec fn Prefetcher.serves(self, strip: Size) -> Bool {
   is_sharp_resting and @is_waiting_out(strip, :rough)
 }
 
+// Just any job won't do. The best file on hand is decoded at once, and the download is the one that
+// the strip needs next.
+spec fn Prefetcher.advances_screen(self) -> Bool {
+  every strip: Size {
+    if @is_on_screen(strip) and @page.is_open(strip) {
+      @uses_best_file(strip) and @fetches_next(strip)
+    }
+  }
+}
+
+spec fn Prefetcher.uses_best_file(self, strip: Size) -> Bool {
+  every quality: Quality {
+    not @files.has(strip, quality) or @has_picture(strip, quality)
+  }
+}
+
+// Whether the strip has a picture that's at least this good, or one is being decoded.
+spec fn Prefetcher.has_picture(self, strip: Size, quality: Quality) -> Bool {
+  any picture in @pictures.held {
+    picture.job.strip == strip and (picture.job.quality == quality or picture.job.quality == :sharp)
+  }
+}
+
+spec fn Prefetcher.fetches_next(self, strip: Size) -> Bool {
+  is_blank = @lacks(strip, :rough)
+  if is_blank and not @is_waiting_out(strip, :rough) { return @is_fetching(strip, :rough) }
+
+  needs_sharp = is_blank or (@lacks(strip, :sharp) and @motion.mode() != :skimming)
+  not needs_sharp or @is_waiting_out(strip, :sharp) or @is_fetching(strip, :sharp)
+}
+
+spec fn Prefetcher.is_fetching(self, strip: Size, quality: Quality) -> Bool {
+  downloads.has_image(@downloads.running, strip, quality)
+}
+
 spec fn Prefetcher.is_waiting_out(self, strip: Size, quality: Quality) -> Bool {
   @files.retry_at(strip, quality) is some(at) and @now < at
 }
@@ -65,6 +100,20 @@ spec fn Prefetcher.lacks(self, strip: Size, quality: Quality) -> Bool {
 // file that's as good.
 spec fn Prefetcher.keeps_for_screen(self, job: Job) -> Bool {
   not (@is_on_screen(job.strip) and @lacks(job.strip, job.quality)) or @downloads.running.has(job)
+}
+
+// Nor does a decode for a strip on screen, unless it's rough and the sharp picture is being shown.
+// `before` is the pictures that there were.
+spec fn Prefetcher.keeps_screen_decoding(self, before: [Picture], orders: [Order]) -> Bool {
+  every order in orders {
+    if order.action == :cancel
+        and is_decoding(order.job, before)
+        and @is_on_screen(order.job.strip) {
+      order.job.quality == :rough and any shown in orders {
+        shown.action == :show and shown.job.strip == order.job.strip and shown.job.quality == :sharp
+      }
+    }
+  }
 }
 
 // **What I'm looking at stays.**

@@ -160,6 +160,15 @@ pub fn Pictures.end(edit self, ticket: Int) -> Job? {
 pub fn Pictures.finish(edit self, ticket: Int) -> List<Order> {
   claim every order in result { order.action is :show | :cancel }
   claim every order in result {
+    if order.action == :cancel {
+      order.job.quality == :rough and result.has(Order {
+        action: :show,
+        job: Job { ticket, strip: order.job.strip, quality: :sharp },
+      })
+    }
+  }
+
+  claim every order in result {
     (old @held).has(Picture { job: order.job, is_ready: false })
       and (order.action == :show) == (order.job.ticket == ticket)
   }
