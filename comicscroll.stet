@@ -92,7 +92,7 @@ export fn Prefetcher.report(edit self, event: Event, now: Duration) -> List<Orde
   claim if succeeds { @releases_only_offscreen(result) }
   claim if succeeds { @is_within_budget() }
   claim if succeeds { (old self).shows_nothing_rougher(result) }
-  claim if succeeds { @fetches_only_open(result) }
+  claim if succeeds { @fetches_only_open(result) and @starts_only_useful(result) }
   claim if succeeds {
     @puts_ahead_first(wishes.choose(Forecast.new(@page, @view, @motion), @files, @link, @now))
   }
@@ -103,6 +103,12 @@ export fn Prefetcher.report(edit self, event: Event, now: Duration) -> List<Orde
 
   claim if succeeds {
     every job in old @downloads.running { ends(event, job) or @keeps_for_screen(job) }
+  }
+
+  claim if succeeds {
+    every picture in old @pictures.held {
+      event == :failed(picture.job.ticket) or not decodes_again(picture.job, result)
+    }
   }
 
   // Those rules are about the library's own account, so it mustn't lose track of anything.
@@ -208,7 +214,13 @@ fn Prefetcher.plan(edit self) -> List<Order> {
 
   claim @releases_only_offscreen(result)
   claim @is_within_budget()
-  claim @fetches_only_open(result)
+  claim @fetches_only_open(result) and @starts_only_useful(result)
+  claim every order in result {
+    if order.action is :decode | :sharpen {
+      not (old self).has_picture(order.job.strip, order.job.quality)
+    }
+  }
+
   claim @puts_ahead_first(wishes.choose(Forecast.new(@page, @view, @motion), @files, @link, @now))
   claim every job in old @downloads.running { not orders_again(job, result) }
   claim every job in old @downloads.running { @keeps_for_screen(job) }
@@ -242,6 +254,8 @@ fn Prefetcher.plan(edit self) -> List<Order> {
   decodes_ahead = @pictures.decode_ahead(allotment.decodes, forecast, edit @tickets)
   changes = @downloads.follow(wanted, forecast, @files, connections, edit @tickets)
 
+  prove @starts_only_useful(decodes) and @starts_only_useful(fetches)
+  prove @starts_only_useful(decodes_ahead) and @starts_only_useful(changes.fetches)
   prove @records(decodes) and @records(fetches)
   prove @records(decodes_ahead) and @records(changes.fetches)
   spec stops = changes.cancels + releases

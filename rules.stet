@@ -172,3 +172,28 @@ spec fn orders_again(job: Job, orders: [Order]) -> Bool {
     order.action == :fetch and order.job.strip == job.strip and order.job.quality == job.quality
   }
 }
+
+// **No work is wasted.** An image is only fetched if it's lacking and isn't waiting out a failure.
+// A decode is of an open strip's best file, so a strip that was released comes back as good.
+spec fn Prefetcher.starts_only_useful(self, orders: [Order]) -> Bool {
+  every order in orders {
+    Job { strip, quality, .. } = order.job
+    match order.action {
+      :fetch => @lacks(strip, quality) and not @is_waiting_out(strip, quality)
+      :decode | :sharpen => @page.is_open(strip)
+        and @files.has(strip, quality)
+        and (quality == :sharp or not @files.has(strip, :sharp))
+      :show | :release | :cancel => true
+    }
+  }
+}
+
+// What a report mustn't do to an image that was decoded or being decoded, even if it lets go of
+// that picture first.
+spec fn decodes_again(job: Job, orders: [Order]) -> Bool {
+  any order in orders {
+    order.action is :decode | :sharpen
+      and order.job.strip == job.strip
+      and order.job.quality == job.quality
+  }
+}

@@ -70,6 +70,7 @@ pub fn Downloads.fetch_visible(
 
   claim every order in result {
     not has_image(old @running, order.job.strip, order.job.quality)
+      and not files.is_resting(order.job.strip, order.job.quality, now)
   }
 
   claim every strip in forecast.visible.first..forecast.visible.end {
@@ -129,9 +130,7 @@ pub fn Downloads.follow(
     order.action == :fetch and not forecast.visible.has(order.job.strip) and @running.has(order.job)
   }
 
-  claim every order in result.fetches {
-    not has_image(old @running, order.job.strip, order.job.quality)
-  }
+  claim are_wished(result.fetches, wanted, old @running)
 
   claim every job in @running { forecast.page.is_open(job.strip) }
   claim every job in old @running {
@@ -284,7 +283,7 @@ fn Downloads.fetch_ahead(
 }
 
 // Whether each order fetches an image that's wanted, and that wasn't being downloaded `before`.
-spec fn are_wished(orders: [Order], wanted: [Wish], before: [Job]) -> Bool {
+pub spec fn are_wished(orders: [Order], wanted: [Wish], before: [Job]) -> Bool {
   every order in orders {
     order.action == :fetch
       and wanted.has(Wish { strip: order.job.strip, quality: order.job.quality })

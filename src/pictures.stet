@@ -113,7 +113,11 @@ pub fn Pictures.decode_visible(
 ) -> List<Order> {
   proved require @are_issued(tickets)
   claim are_begun(result, old @held, @held) and are_new(result, old tickets, tickets)
-  claim every order in result { forecast.visible.has(order.job.strip) }
+  claim every order in result {
+    forecast.visible.has(order.job.strip)
+      and (old self).next_to_decode(order.job.strip, forecast.page, files) == order.job.quality
+  }
+
   claim every strip in forecast.visible.first..forecast.visible.end {
     @next_to_decode(strip, forecast.page, files) is none
   }
@@ -241,6 +245,9 @@ pub fn Pictures.allot(
   claim wished_cost(result.decodes, forecast.page, forecast.view) + result.bytes_left == budget
   claim result.decodes.is_empty() or result.decodes.size + @decode_count() <= decoders
   claim @lacks_all(result.decodes, forecast.visible)
+  claim every wish in result.decodes {
+    @next_to_decode(wish.strip, forecast.page, files) == wish.quality
+  }
 
   var decodes = List<Wish>(), bytes_left = budget
   busy = @decode_count()
@@ -355,6 +362,10 @@ pub fn Pictures.decode_ahead(
 ) -> List<Order> {
   proved require @lacks_all(decodes, forecast.visible) and @are_issued(tickets)
   claim are_begun(result, old @held, @held) and are_new(result, old tickets, tickets)
+  claim result.size == decodes.size and every at, order in result {
+    order.job.strip == decodes[at].strip and order.job.quality == decodes[at].quality
+  }
+
   claim every order in result { not forecast.visible.has(order.job.strip) }
   claim @decode_count() == (old self).decode_count() + decodes.size
   claim total_cost(@held, forecast.page, forecast.view)

@@ -18,6 +18,7 @@ const safety_factor = 2.0
 // If that one stalls, the strip draws nearer, and then gets the rough one after all.
 pub fn choose(forecast: Forecast, files: Files, link: Link, now: Duration) -> List<Wish> {
   claim are_sound(result, forecast, files) and are_rough_first(result)
+  claim every wish in result { not files.is_resting(wish.strip, wish.quality, now) }
 
   // Sharp guesses wait for the screen, and a strip that waited with them might be left with
   // nothing.
