@@ -31,10 +31,6 @@ spec fn keeps_decodes(event: Event, before: [Picture], orders: [Order], after: [
   }
 }
 
-spec fn orders_decode(job: Job, orders: [Order]) -> Bool {
-  orders.has(Order { action: :decode, job }) or orders.has(Order { action: :sharpen, job })
-}
-
 // Whether a decode is shown as soon as it has finished, and nothing else is.
 spec fn shows_what_finished(event: Event, before: [Picture], orders: [Order]) -> Bool {
   every job: Job {

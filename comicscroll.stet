@@ -10,7 +10,7 @@ import ./src/files { Files }
 import ./src/forecast { Forecast }
 import ./src/link { Link }
 import ./src/motion { Mode, Motion }
-import ./src/orders { Job, Order, Tickets }
+import ./src/orders { Job, Order, Tickets, orders_decode }
 import ./src/page { Episode, Page, Problem, Quality, StripSize, Viewport }
 import ./src/pictures { Picture, Pictures }
 import ./src/wishes { Wish }
@@ -145,6 +145,10 @@ export fn Prefetcher.report(edit self, event: Event, now: Duration) -> List<Orde
     :added(_) | :locked(_) | :unlocked(_) | :tick => {}
   }
 
+  prove every picture in old @pictures.held {
+    event == :failed(picture.job.ticket) or @has_picture(picture.job.strip, picture.job.quality)
+  }
+
   orders + @plan()
 }
 
@@ -247,46 +251,53 @@ fn Prefetcher.plan(edit self) -> List<Order> {
     @downloads.running.has(order.job) and downloads.is_useful(order.job, @page, @files)
   }
 
-  allotment = @pictures.allot(forecast, @files, offscreen_bytes, decoders)
-  releases = @pictures.trim(forecast, allotment.bytes_left, decoders)
+  prove @starts_only_useful(decodes) and @starts_only_useful(fetches)
+  prove every job in old @downloads.running {
+    @downloads.running.has(job) and not orders_again(job, fetches)
+  }
+
+  proof screen_is_advanced(self, forecast)
+  spec served = self
 
   wanted = wishes.choose(forecast, @files, @link, @now)
-  decodes_ahead = @pictures.decode_ahead(allotment.decodes, forecast, edit @tickets)
-  changes = @downloads.follow(wanted, forecast, @files, connections, edit @tickets)
+  decoding = @pictures.follow(forecast, @files, offscreen_bytes, decoders, edit @tickets)
+  fetching = @downloads.follow(wanted, forecast, @files, connections, edit @tickets)
 
-  prove @starts_only_useful(decodes) and @starts_only_useful(fetches)
-  prove @starts_only_useful(decodes_ahead) and @starts_only_useful(changes.fetches)
+  proof screen_stays_served(served, self)
+  prove every job in old @downloads.running { not orders_again(job, fetching.starts) }
+  proof ahead_goes_first(self, forecast, wanted)
+  prove @starts_only_useful(decoding.starts) and @starts_only_useful(fetching.starts)
   prove @records(decodes) and @records(fetches)
-  prove @records(decodes_ahead) and @records(changes.fetches)
-  spec stops = changes.cancels + releases
-  spec starts = decodes + fetches + decodes_ahead + changes.fetches
-  prove every order in changes.cancels {
+  prove @records(decoding.starts) and @records(fetching.starts)
+  prove every order in fetching.stops {
     (old @downloads.running).has(order.job) and not is_decoding(order.job, @pictures.held)
   }
 
-  prove every order in releases {
+  prove every order in decoding.stops {
     picture = Picture { job: order.job, is_ready: order.action == :release }
     (old @pictures.held).has(picture)
       and not @pictures.held.has(picture)
       and not @downloads.running.has(order.job)
   }
 
+  spec stops = fetching.stops + decoding.stops
+  spec starts = decodes + fetches + decoding.starts + fetching.starts
   prove are_stops(stops, old self, self)
   prove every job in @downloads.running {
     (old @downloads.running).has(job)
       or fetches.has(Order { action: :fetch, job })
-      or changes.fetches.has(Order { action: :fetch, job })
+      or fetching.starts.has(Order { action: :fetch, job })
   }
 
   prove every picture in @pictures.held {
     (old @pictures.held).has(picture)
       or (not picture.is_ready
-        and (orders_decode(picture.job, decodes) or orders_decode(picture.job, decodes_ahead)))
+        and (orders_decode(picture.job, decodes) or orders_decode(picture.job, decoding.starts)))
   }
 
   prove are_starts(starts, old self, self)
   proof account_is_kept(stops, starts, old self, self)
-  orders = changes.cancels + releases + decodes + fetches + decodes_ahead + changes.fetches
+  orders = fetching.stops + decoding.stops + decodes + fetches + decoding.starts + fetching.starts
   prove orders == stops + starts
   orders
 }

@@ -152,9 +152,7 @@ spec fn Prefetcher.puts_ahead_first(self, wanted: [Wish]) -> Bool {
   }
 
   not is_sharpening_behind or every wish in wanted {
-    if wish.quality == :rough and not @is_behind(wish.strip) {
-      @downloads.is_fetching(wish.strip, :rough)
-    }
+    if wish.quality == :rough and not @is_behind(wish.strip) { @is_fetching(wish.strip, :rough) }
   }
 }
 

@@ -42,3 +42,37 @@ proof fn account_is_kept(stops: [Order], starts: [Order], before: Prefetcher, af
   claim keeps_pictures(before.pictures.held, orders, after.pictures.held)
   claim before.cancels_only_running(:tick, orders)
 }
+
+spec fn Prefetcher.is_seen_by(self, forecast: Forecast) -> Bool {
+  identical(forecast.page, @page) and forecast.view == @view and identical(forecast.motion, @motion)
+}
+
+proof fn screen_is_advanced(state: Prefetcher, forecast: Forecast) {
+  require state.is_seen_by(forecast)
+  require every strip in forecast.visible.first..forecast.visible.end {
+    state.pictures.next_to_decode(strip, forecast.page, state.files) is none
+      and state.downloads.has_next(strip, forecast, state.files, state.now)
+  }
+
+  claim state.advances_screen()
+}
+
+// The guesses leave the screen's work alone.
+proof fn screen_stays_served(before: Prefetcher, after: Prefetcher) {
+  require before.advances_screen()
+  require identical(before.page, after.page), identical(before.files, after.files)
+  require before.view == after.view, before.now == after.now, identical(before.motion, after.motion)
+  require every job in before.downloads.running { after.keeps_for_screen(job) }
+  require every picture in before.pictures.held {
+    if after.is_on_screen(picture.job.strip) { after.pictures.held.has(picture) }
+  }
+
+  claim after.advances_screen()
+  claim after.serves_screen()
+}
+
+proof fn ahead_goes_first(state: Prefetcher, forecast: Forecast, wanted: [Wish]) {
+  require state.is_seen_by(forecast), state.downloads.puts_ahead_first(wanted, forecast)
+  require wishes.are_sound(wanted, forecast, state.files)
+  claim state.puts_ahead_first(wanted)
+}

@@ -4,7 +4,7 @@ must only panic explicitly
 
 import ./files { Files }
 import ./forecast { Forecast }
-import ./orders { Job, Order, Tickets, are_new }
+import ./orders { Changes, Job, Order, Tickets, are_new }
 import ./page { Page, Quality, Span }
 import ./wishes { Wish }
 
@@ -107,8 +107,6 @@ fn Downloads.start(edit self, job: Job) -> Order {
   Order { action: :fetch, job }
 }
 
-pub data Changes { cancels: List<Order>, fetches: List<Order> }
-
 // Stops what's in the way, and gives the connections that the screen leaves to the wishes.
 pub fn Downloads.follow(
   edit self,
@@ -120,21 +118,21 @@ pub fn Downloads.follow(
 ) -> Changes {
   proved require wishes.are_sound(wanted, forecast, files) and wishes.are_rough_first(wanted)
   proved require @are_issued(tickets)
-  claim are_new(result.fetches, old tickets, tickets)
+  claim are_new(result.starts, old tickets, tickets)
   claim every job in @running {
-    (old @running).has(job) or result.fetches.has(Order { action: :fetch, job })
+    (old @running).has(job) or result.starts.has(Order { action: :fetch, job })
   }
 
-  claim are_stopped(result.cancels, old @running, @running)
-  claim every order in result.fetches {
+  claim are_stopped(result.stops, old @running, @running)
+  claim every order in result.starts {
     order.action == :fetch and not forecast.visible.has(order.job.strip) and @running.has(order.job)
   }
 
-  claim are_wished(result.fetches, wanted, old @running)
+  claim are_wished(result.starts, wanted, old @running)
 
   claim every job in @running { forecast.page.is_open(job.strip) }
   claim every job in old @running {
-    @running.has(job) or result.cancels.has(Order { action: :cancel, job })
+    @running.has(job) or result.stops.has(Order { action: :cancel, job })
   }
 
   claim every job in old @running {
@@ -149,7 +147,7 @@ pub fn Downloads.follow(
   cancels = @prune(forecast, files, connections)
   fetches = @fetch_ahead(forecast, wanted, connections, edit tickets)
   swaps = @give_way(forecast, wanted, edit tickets)
-  Changes { cancels: cancels + swaps.cancels, fetches: fetches + swaps.fetches }
+  Changes { stops: cancels + swaps.stops, starts: fetches + swaps.starts }
 }
 
 // Cancels the downloads that are locked or no longer any use, and the guesses that are in the way
@@ -315,23 +313,23 @@ fn Downloads.give_way(
   edit tickets: Tickets,
 ) -> Changes {
   proved require @are_issued(tickets)
-  claim are_new(result.fetches, old tickets, tickets)
+  claim are_new(result.starts, old tickets, tickets)
   claim @puts_ahead_first(wanted, forecast)
-  claim are_wished(result.fetches, wanted, old @running)
-  claim every order in result.fetches { order.job.quality == :rough and @running.has(order.job) }
-  claim are_stopped(result.cancels, old @running, @running)
+  claim are_wished(result.starts, wanted, old @running)
+  claim every order in result.starts { order.job.quality == :rough and @running.has(order.job) }
+  claim are_stopped(result.stops, old @running, @running)
   claim every job in old @running {
     @running.has(job)
-      or (is_sharp_behind(job, forecast) and result.cancels.has(Order { action: :cancel, job }))
+      or (is_sharp_behind(job, forecast) and result.stops.has(Order { action: :cancel, job }))
   }
 
   claim every job in @running {
-    (old @running).has(job) or result.fetches.has(Order { action: :fetch, job })
+    (old @running).has(job) or result.starts.has(Order { action: :fetch, job })
   }
 
   claim @running.size <= (old @running).size
   claim if (old self).puts_ahead_first(wanted, forecast) {
-    @running == old @running and result.fetches.is_empty()
+    @running == old @running and result.starts.is_empty()
   }
 
   var cancels = List<Order>(), fetches = List<Order>()
@@ -347,7 +345,7 @@ fn Downloads.give_way(
     fetches.push(@start(tickets.issue(strip, quality)))
   }
 
-  Changes { cancels, fetches }
+  Changes { stops: cancels, starts: fetches }
 }
 
 fn is_sharp_behind(job: Job, forecast: Forecast) -> Bool {

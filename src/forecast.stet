@@ -27,6 +27,9 @@ pub type Forecast {
 }
   claim every strip: Size { @visible.has(strip) == @page.shows(strip, @view) }
   claim @visible.first <= @visible.end <= @page.strips.size
+  claim every strip, placed in @page.strips {
+    (strip < @visible.first) == (placed.bottom <= @view.top)
+  }
 
 pub fn Forecast.new(page: Page, view: Viewport, motion: Motion) -> Forecast {
   Forecast { page, view, visible: page.visible(view), motion }

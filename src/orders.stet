@@ -25,6 +25,9 @@ pub type Action =
 
 pub data Order { action: Action, job: Job }
 
+// Orders that cancel or release, and orders that start jobs with what those have freed.
+pub data Changes { stops: List<Order>, starts: List<Order> }
+
 pub type Tickets { pub readonly last: Int = 0 }
 
 pub fn Tickets.new() -> Tickets { Tickets {} }
@@ -38,4 +41,8 @@ pub fn Tickets.issue(edit self, strip: Size, quality: Quality) -> Job {
 pub spec fn are_new(orders: [Order], before: Tickets, after: Tickets) -> Bool {
   before.last <= after.last
     and every order in orders { before.last < order.job.ticket <= after.last }
+}
+
+pub spec fn orders_decode(job: Job, orders: [Order]) -> Bool {
+  orders.has(Order { action: :decode, job }) or orders.has(Order { action: :sharpen, job })
 }

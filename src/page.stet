@@ -146,6 +146,7 @@ pub spec fn Page.shows(self, strip: Int, view: Viewport) -> Bool {
 pub fn Page.visible(self, view: Viewport) -> Span {
   claim every strip: Size { result.has(strip) == @shows(strip, view) }
   claim result.first <= result.end <= @strips.size
+  claim every strip, placed in @strips { (strip < result.first) == (placed.bottom <= view.top) }
 
   proof strips_are_in_order(@strips, @strips.size)
   first = @strips.partition_point(strip => strip.bottom <= view.top)

@@ -4,7 +4,7 @@ must only panic explicitly
 
 import ./files { Files }
 import ./forecast { Forecast }
-import ./orders { Job, Order, Tickets, are_new }
+import ./orders { Changes, Job, Order, Tickets, are_new, orders_decode }
 import ./page { Page, Quality, Span, Viewport }
 import ./wishes { Wish }
 
@@ -220,11 +220,58 @@ pub fn removal(picture: Picture) -> Order {
   Order { action: if picture.is_ready { :release } else { :cancel }, job: picture.job }
 }
 
+// Lets go of what's in the way, and gives the budget and the free decoders to the strips due
+// soonest.
+pub fn Pictures.follow(
+  edit self,
+  forecast: Forecast,
+  files: Files,
+  budget: u64,
+  decoders: u32,
+  edit tickets: Tickets,
+) -> Changes {
+  proved require @are_issued(tickets)
+  claim are_new(result.starts, old tickets, tickets)
+  claim total_cost(@held, forecast.page, forecast.view) <= budget
+  claim @leaves_room(forecast.visible, decoders)
+  claim are_removed(result.stops, old @held, @held, forecast.visible)
+  claim every order in result.starts {
+    order.action is :decode | :sharpen
+      and @held.has(Picture { job: order.job, is_ready: false })
+      and not forecast.visible.has(order.job.strip)
+      and (old self).next_to_decode(order.job.strip, forecast.page, files) == order.job.quality
+  }
+
+  claim every picture in @held {
+    (old @held).has(picture) or (not picture.is_ready and orders_decode(picture.job, result.starts))
+  }
+
+  allotment = @allot(forecast, files, budget, decoders)
+  stops = @trim(forecast, allotment.bytes_left, decoders)
+  Changes { stops, starts: @decode_ahead(allotment.decodes, forecast, edit tickets) }
+}
+
+// Whether the orders let go of just the pictures that have gone, and none of those is on screen.
+pub spec fn are_removed(
+  orders: [Order],
+  before: [Picture],
+  after: [Picture],
+  visible: Span,
+) -> Bool {
+  (every order in orders {
+    picture = Picture { job: order.job, is_ready: order.action == :release }
+    order.action is :release | :cancel
+      and not visible.has(order.job.strip)
+      and before.has(picture)
+      and not after.has(picture)
+  }) and every picture in before { after.has(picture) or orders.has(removal(picture)) }
+}
+
 // Decodes to start ahead of the reader, and the part of the budget that's left for what's held.
-pub data Allotment { decodes: List<Wish>, bytes_left: u64 }
+data Allotment { decodes: List<Wish>, bytes_left: u64 }
 
 // Whether each decode is for a different offscreen strip, which it would make better.
-pub spec fn Pictures.lacks_all(self, decodes: [Wish], visible: Span) -> Bool {
+spec fn Pictures.lacks_all(self, decodes: [Wish], visible: Span) -> Bool {
   decodes.all_distinct(wish => wish.strip) and every wish in decodes {
     not visible.has(wish.strip) and not @covers(wish.strip, wish.quality)
   }
@@ -235,13 +282,7 @@ pub spec fn Pictures.lacks_all(self, decodes: [Wish], visible: Span) -> Bool {
 const held_advantage = 2.0
 
 // Chooses the strips that are due soonest, and that fit beside the pictures that matter more.
-pub fn Pictures.allot(
-  self,
-  forecast: Forecast,
-  files: Files,
-  budget: u64,
-  decoders: u32,
-) -> Allotment {
+fn Pictures.allot(self, forecast: Forecast, files: Files, budget: u64, decoders: u32) -> Allotment {
   claim wished_cost(result.decodes, forecast.page, forecast.view) + result.bytes_left == budget
   claim result.decodes.is_empty() or result.decodes.size + @decode_count() <= decoders
   claim @lacks_all(result.decodes, forecast.visible)
@@ -291,19 +332,11 @@ pub fn Pictures.allot(
 
 // Lets go of offscreen pictures until they fit in `budget`, keeping those that are due soonest.
 // Also cancels the guesses that hold a decoder which a strip on screen needs.
-pub fn Pictures.trim(edit self, forecast: Forecast, budget: u64, decoders: u32) -> List<Order> {
+fn Pictures.trim(edit self, forecast: Forecast, budget: u64, decoders: u32) -> List<Order> {
   claim total_cost(@held, forecast.page, forecast.view) <= budget
   claim @leaves_room(forecast.visible, decoders) and @decode_count() <= (old self).decode_count()
-  claim every order in result {
-    order.action is :release | :cancel and not forecast.visible.has(order.job.strip)
-  }
-
+  claim are_removed(result, old @held, @held, forecast.visible)
   claim every picture in @held { (old @held).has(picture) }
-  claim every picture in old @held { @held.has(picture) or result.has(removal(picture)) }
-  claim every order in result {
-    picture = Picture { job: order.job, is_ready: order.action == :release }
-    (old @held).has(picture) and not @held.has(picture)
-  }
 
   var kept = @held.filter(picture => forecast.visible.has(picture.job.strip))
   var offscreen = @held.filter(picture => not forecast.visible.has(picture.job.strip))
@@ -354,7 +387,7 @@ pub fn Pictures.trim(edit self, forecast: Forecast, budget: u64, decoders: u32) 
 }
 
 // Starts the decodes of an allotment, once `trim` has made room for them.
-pub fn Pictures.decode_ahead(
+fn Pictures.decode_ahead(
   edit self,
   decodes: [Wish],
   forecast: Forecast,
