@@ -1,9 +1,11 @@
 // Estimates when each strip will come on screen.
 
+part proofs/forecast
+
 must only panic explicitly
 
 import ./motion { Mode, Motion }
-import ./page { Page, Span, Viewport }
+import ./page { Page, Span, Viewport, strips_are_in_order }
 
 // What to expect in a mode. A reader at rest may move on at any moment, so is taken to go at least
 // `least_speed` screens a second. One who turns round does so after `turn_seconds`, and then goes
@@ -38,12 +40,15 @@ pub fn Forecast.new(page: Page, view: Viewport, motion: Motion) -> Forecast {
 // The seconds until the strip is expected on screen, or 0 if it's there.
 pub fn Forecast.due(self, strip: Size) -> F64 {
   if @visible.has(strip) { return 0.0 }
+  seconds_to_cross(@page.gap(strip, @view), @view.height, @motion, @is_ahead(strip))
+}
 
+fn seconds_to_cross(gap: F64, height: u32, motion: Motion, is_ahead: Bool) -> F64 {
   // A hidden window counts as one row, which still puts the nearest strips first.
-  screens = (@page.gap(strip, @view) + 1.0) / F64(max(@view.height, 1))
-  expected = outlook(@motion.mode())
-  if @is_ahead(strip) {
-    screens / max(@motion.speed(), expected.least_speed)
+  screens = (gap + 1.0) / F64(max(height, 1))
+  expected = outlook(motion.mode())
+  if is_ahead {
+    screens / motion.speed().max_ignoring_nan(expected.least_speed)
   } else {
     expected.turn_seconds + screens / expected.least_speed
   }
@@ -63,10 +68,45 @@ pub fn Forecast.is_passed(self, strip: Size) -> Bool {
   @motion.is_under_way() and not @is_ahead(strip)
 }
 
+// Whether the strip is off screen, and due within the time that NOTES.md gives.
+pub spec fn Forecast.is_coming(self, strip: Size) -> Bool {
+  horizon = match @motion.mode() {
+    :reading => 12.0
+    :looking_back => 6.0
+    :skimming => 3.0
+  }
+
+  strip < @page.strips.size
+    and @view.height > 0
+    and not @visible.has(strip)
+    and @due(strip) <= horizon
+}
+
+// Whatever the pace is taken to be, the next three screens are coming, or half of that in a skim.
+pub proof fn near_is_coming(forecast: Forecast, strip: Size) {
+  require strip < forecast.page.strips.size, forecast.view.height > 0
+  require not forecast.visible.has(strip), forecast.is_ahead(strip)
+
+  spec rows = forecast.page.rows_to(strip, forecast.view) + 1
+
+  require (if forecast.motion.mode() == :skimming { 2 * rows } else { rows })
+    < 3 * forecast.view.height
+
+  claim forecast.is_coming(strip)
+
+  near_is_soon(rows - 1, forecast.view.height, forecast.motion)
+}
+
 // The strips that are worth preparing, soonest first.
 pub fn Forecast.guesses(self) -> List<Guess> {
   claim every guess in result { not @visible.has(guess.strip) and @is_in_reach(guess.strip) }
   claim result.all_distinct(guess => guess.strip)
+  claim every guess in result { @is_sound(guess) }
+  claim every strip: Size {
+    if @is_coming(strip) {
+      any guess in result { guess.strip == strip }
+    }
+  }
 
   if @view.height == 0 { return [] }
 
@@ -74,25 +114,48 @@ pub fn Forecast.guesses(self) -> List<Guess> {
   var guesses = List<Guess>()
   for strip in @visible.end..@page.strips.size {
     invariant guesses.all_distinct(guess => guess.strip)
-    invariant every guess in guesses {
-      @visible.end <= guess.strip < strip and @is_in_reach(guess.strip)
+    invariant every guess in guesses { @visible.end <= guess.strip < strip and @is_sound(guess) }
+    invariant every near in @visible.end..strip { has_guess(guesses, near) }
+
+    if not @is_due_within(strip, horizon) {
+      prove every far in strip..@page.strips.size { not @is_coming(far) } by {
+        nearer_is_sooner(self, strip, far)
+      }
+
+      break
     }
 
-    if not @is_due_within(strip, horizon) { break }
     guesses.push(Guess { strip, due: @due(strip) })
   }
 
   for strip in reverse 0..@visible.first {
     invariant guesses.all_distinct(guess => guess.strip)
-    invariant every guess in guesses {
-      guess.strip >= strip and not @visible.has(guess.strip) and @is_in_reach(guess.strip)
+    invariant every guess in guesses { guess.strip >= strip and @is_sound(guess) }
+    invariant every near in strip..@page.strips.size {
+      if @is_coming(near) { has_guess(guesses, near) }
     }
 
-    if not @is_due_within(strip, horizon) { break }
+    if not @is_due_within(strip, horizon) {
+      prove every far in 0..strip + 1 { not @is_coming(far) } by {
+        nearer_is_sooner(self, strip, far)
+      }
+
+      break
+    }
+
     guesses.push(Guess { strip, due: @due(strip) })
   }
 
   guesses.sorted_by(guess => guess.due)
+}
+
+// Whether the guess is of a strip that's coming, and says when.
+pub spec fn Forecast.is_sound(self, guess: Guess) -> Bool {
+  @is_coming(guess.strip) and identical(guess.due, @due(guess.strip))
+}
+
+pub spec fn has_guess(guesses: [Guess], strip: Size) -> Bool {
+  any guess in guesses { guess.strip == strip }
 }
 
 // Whether work that has begun on the strip is worth finishing. This reaches further than `guesses`,

@@ -44,3 +44,9 @@ test "work goes on beyond where it would start" {
   page = page_of(100)
   expect forecast_at(page, 0).is_in_reach(56) and not forecast_at(page, 0).is_in_reach(57)
 }
+
+test "the last row of the third screen ahead is prepared at rest, and the next one isn't" {
+  page = page_of(100)
+  (top, last) = each((50_000, 53), (50_001, 54))
+  expect forecast_at(page, 0, screen_at(top)).guesses().map(guess => guess.strip).max() == last
+}

@@ -122,8 +122,16 @@ pub fn Page.image_size(self, strip: Size, quality: Quality) -> ImageSize {
 
 // How many rows lie between the strip and the viewport.
 pub fn Page.gap(self, strip: Size, view: Viewport) -> F64 {
+  claim if strip < @strips.size { result == F64(min(@rows_to(strip, view), Int.max_value())) }
+
+  // Only a viewport that's some 2^63 rows off the page saturates, and then no strip is in reach.
   Strip { top, bottom, .. } = @strip(strip)
-  max(F64(top) - F64(view.top) - F64(view.height), F64(view.top) - F64(bottom))
+  F64(max((top - view.height).saturating_sub(view.top), view.top.saturating_sub(bottom)))
+}
+
+pub spec fn Page.rows_to(self, strip: Int, view: Viewport) -> Int {
+  placed = @strips.get(strip) else return 0
+  max(placed.top - view.top - view.height, view.top - placed.bottom)
 }
 
 fn Page.strip(self, number: Size) -> Strip {
@@ -156,7 +164,7 @@ pub fn Page.visible(self, view: Viewport) -> Span {
   Span { first, end: @strips.partition_point(strip => strip.top - view.height < view.top) }
 }
 
-proof fn strips_are_in_order(strips: [Strip], count: Int) {
+pub proof fn strips_are_in_order(strips: [Strip], count: Int) {
   require are_stacked(strips, count)
   claim every j in 0..count {
     every i in 0..j { strips[i].bottom <= strips[j].top }
