@@ -97,6 +97,7 @@ export fn Prefetcher.report(edit self, event: Event, now: Duration) -> List<Orde
     @puts_ahead_first(wishes.choose(Forecast.new(@page, @view, @motion), @files, @link, @now))
   }
 
+  claim if succeeds { @fetches_ahead(Forecast.new(@page, @view, @motion)) }
   claim if succeeds {
     every job in old @downloads.running { ends(event, job) or not orders_again(job, result) }
   }
@@ -226,6 +227,7 @@ fn Prefetcher.plan(edit self) -> List<Order> {
   }
 
   claim @puts_ahead_first(wishes.choose(Forecast.new(@page, @view, @motion), @files, @link, @now))
+  claim @fetches_ahead(Forecast.new(@page, @view, @motion))
   claim every job in old @downloads.running { not orders_again(job, result) }
   claim every job in old @downloads.running { @keeps_for_screen(job) }
   claim @records(result) and issues_tickets(result, old @tickets, @tickets)
@@ -266,6 +268,7 @@ fn Prefetcher.plan(edit self) -> List<Order> {
   proof screen_stays_served(served, self)
   prove every job in old @downloads.running { not orders_again(job, fetching.starts) }
   proof ahead_goes_first(self, forecast, wanted)
+  proof wishes_are_enough(self, forecast, wanted)
   prove @starts_only_useful(decoding.starts) and @starts_only_useful(fetching.starts)
   prove @records(decodes) and @records(fetches)
   prove @records(decoding.starts) and @records(fetching.starts)

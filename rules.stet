@@ -147,13 +147,46 @@ spec fn Prefetcher.fetches_only_open(self, orders: [Order]) -> Bool {
 // **What I'm coming to goes before what I've left.** While a sharp image behind the reader is
 // being downloaded, so is every rough image that's wanted ahead.
 spec fn Prefetcher.puts_ahead_first(self, wanted: [Wish]) -> Bool {
-  is_sharpening_behind = any job in @downloads.running {
-    job.quality == :sharp and @is_behind(job.strip)
-  }
-
-  not is_sharpening_behind or every wish in wanted {
+  not @is_sharpening_behind() or every wish in wanted {
     if wish.quality == :rough and not @is_behind(wish.strip) { @is_fetching(wish.strip, :rough) }
   }
+}
+
+spec fn Prefetcher.is_sharpening_behind(self) -> Bool {
+  any job in @downloads.running { job.quality == :sharp and @is_behind(job.strip) }
+}
+
+// A library that never guessed would keep all those rules. So each strip that's coming has its next
+// image under way, unless there's no connection that it may have. This says which images are wanted
+// without asking `wishes.choose`.
+spec fn Prefetcher.fetches_ahead(self, forecast: Forecast) -> Bool {
+  every strip: Size {
+    if forecast.is_coming(strip) { @fetches_for(strip, forecast) }
+  }
+}
+
+spec fn Prefetcher.fetches_for(self, strip: Size, forecast: Forecast) -> Bool {
+  is_full = @downloads.running.size >= @limits.connections
+  if @lacks(strip, :rough)
+      and not @is_waiting_out(strip, :rough)
+      and not @may_skip_rough(strip, forecast) {
+    @is_fetching(strip, :rough) or (is_full and (@is_behind(strip) or not @is_sharpening_behind()))
+  } else {
+    @fetches_next(strip) or @is_fetching(strip, :sharp) or is_full or @holds_back_sharp()
+  }
+}
+
+spec fn Prefetcher.may_skip_rough(self, strip: Size, forecast: Forecast) -> Bool {
+  @motion.mode() != :skimming
+    and not @is_waiting_out(strip, :sharp)
+    and wishes.should_be_in_time(strip, forecast, @link)
+    and every other: Size { not (@is_on_screen(other) and @lacks(other, :sharp)) }
+}
+
+// A sharp guess waits for the screen's downloads, and leaves the last of several connections.
+spec fn Prefetcher.holds_back_sharp(self) -> Bool {
+  (@limits.connections > 1 and @downloads.running.size >= @limits.connections - 1)
+    or any job in @downloads.running { @is_on_screen(job.strip) }
 }
 
 // Whether the strip is off screen, on the side that the reader is moving away from.

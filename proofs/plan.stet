@@ -76,3 +76,15 @@ proof fn ahead_goes_first(state: Prefetcher, forecast: Forecast, wanted: [Wish])
   require wishes.are_sound(wanted, forecast, state.files)
   claim state.puts_ahead_first(wanted)
 }
+
+proof fn wishes_are_enough(state: Prefetcher, forecast: Forecast, wanted: [Wish]) {
+  require state.is_seen_by(forecast), state.puts_ahead_first(wanted)
+  require state.downloads.grants(wanted, forecast.visible, state.limits.connections)
+  require every strip: Size {
+    if forecast.is_coming(strip) {
+      wishes.is_wished_for(strip, wanted, wanted, forecast, state.files, state.link, state.now)
+    }
+  }
+
+  claim state.fetches_ahead(forecast)
+}

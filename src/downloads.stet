@@ -143,9 +143,11 @@ pub fn Downloads.follow(
 
   claim @leaves_room(forecast.visible, connections)
   claim @puts_ahead_first(wanted, forecast)
+  claim @grants(wanted, forecast.visible, connections)
 
   cancels = @prune(forecast, files, connections)
   fetches = @fetch_ahead(forecast, wanted, connections, edit tickets)
+  prove @running.size >= connections or @puts_ahead_first(wanted, forecast)
   swaps = @give_way(forecast, wanted, edit tickets)
   Changes { stops: cancels + swaps.stops, starts: fetches + swaps.starts }
 }
@@ -236,6 +238,20 @@ pub spec fn Downloads.leaves_room(self, visible: Span, connections: u32) -> Bool
   @running.size <= connections or every job in @running { visible.has(job.strip) }
 }
 
+// Whether each wish is being downloaded, unless there's no connection that it may have.
+pub spec fn Downloads.grants(self, wanted: [Wish], visible: Span, connections: u32) -> Bool {
+  every wish in wanted {
+    has_image(@running, wish.strip, wish.quality)
+      or @running.size >= connections
+      or (wish.quality == :sharp and @holds_back_sharp(visible, connections))
+  }
+}
+
+spec fn Downloads.holds_back_sharp(self, visible: Span, connections: u32) -> Bool {
+  (connections > 1 and @running.size >= connections - 1)
+    or any job in @running { visible.has(job.strip) }
+}
+
 // Starts the first wishes that there are free connections for.
 fn Downloads.fetch_ahead(
   edit self,
@@ -255,6 +271,7 @@ fn Downloads.fetch_ahead(
   claim result.is_empty() or @running.size <= connections
   claim are_wished(result, wanted, old @running)
   claim every order in result { order.job.quality == :rough or @has_every_rough(wanted) }
+  claim @grants(wanted, forecast.visible, connections)
 
   // A sharp image is large, so as a guess it would take bandwidth from a strip on screen. It would
   // also hold the last connection for long, which a strip that's about to be blank may need.
@@ -270,6 +287,10 @@ fn Downloads.fetch_ahead(
   var orders = List<Order>()
   for at, Wish { strip, quality } in wanted {
     invariant @running.size >= connections or @has_every_rough(wanted[..at])
+    invariant @grants(wanted[..at], forecast.visible, connections)
+    invariant if is_screen_waiting {
+      any job in @running { forecast.visible.has(job.strip) }
+    }
 
     limit = if quality == :sharp { sharp_limit } else { connections }
     if @running.size < limit and not @is_fetching(strip, quality) {
@@ -327,19 +348,26 @@ fn Downloads.give_way(
     (old @running).has(job) or result.starts.has(Order { action: :fetch, job })
   }
 
-  claim @running.size <= (old @running).size
+  claim @running.size == (old @running).size
   claim if (old self).puts_ahead_first(wanted, forecast) {
     @running == old @running and result.starts.is_empty()
   }
 
   var cancels = List<Order>(), fetches = List<Order>()
-  for Wish { strip, quality } in wanted {
+  for at, Wish { strip, quality } in wanted {
+    invariant every wish in wanted[..at] {
+      if wish.quality == :rough and forecast.is_ahead(wish.strip) {
+        has_image(@running, wish.strip, :rough)
+      }
+    }
+
     if quality == :sharp or not forecast.is_ahead(strip) or @is_fetching(strip, quality) {
       continue
     }
 
     behind = @running.filter(job => is_sharp_behind(job, forecast))
     farthest = behind.max_by(job => forecast.due(job.strip)) else break
+    proof one_is_removed(@running, farthest)
     @running.retain(job => job != farthest)
     cancels.push(Order { action: :cancel, job: farthest })
     fetches.push(@start(tickets.issue(strip, quality)))
@@ -350,4 +378,11 @@ fn Downloads.give_way(
 
 fn is_sharp_behind(job: Job, forecast: Forecast) -> Bool {
   job.quality == :sharp and forecast.is_behind(job.strip)
+}
+
+proof fn one_is_removed(jobs: [Job], job: Job) {
+  require jobs.all_distinct(other => other.ticket)
+  claim jobs.filter(other => other != job).size == jobs.size - Int(jobs.has(job))
+
+  if jobs.size > 0 { one_is_removed(jobs[..jobs.size - 1], job) }
 }

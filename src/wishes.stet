@@ -19,6 +19,11 @@ const safety_factor = 2.0
 pub fn choose(forecast: Forecast, files: Files, link: Link, now: Duration) -> List<Wish> {
   claim are_sound(result, forecast, files) and are_rough_first(result)
   claim every wish in result { not files.is_resting(wish.strip, wish.quality, now) }
+  claim every strip: Size {
+    if forecast.is_coming(strip) {
+      is_wished_for(strip, result, result, forecast, files, link, now)
+    }
+  }
 
   // Sharp guesses wait for the screen, and a strip that waited with them might be left with
   // nothing.
@@ -29,13 +34,33 @@ pub fn choose(forecast: Forecast, files: Files, link: Link, now: Duration) -> Li
   // The bytes to download until this strip, and all that are due before it, are sharp.
   var backlog = 0.0
   var rough = List<Wish>(), sharp = List<Wish>()
-  for Guess { strip, due } in forecast.guesses() {
+  guesses = forecast.guesses()
+  for at, Guess { strip, due } in guesses {
+    invariant backlog >= 0.0
+    invariant every guess in guesses[..at] {
+      is_wished_for(guess.strip, rough, sharp, forecast, files, link, now)
+    }
+
+    invariant are_sound(rough, forecast, files) and are_sound(sharp, forecast, files)
+    invariant every wish in rough {
+      wish.quality == :rough and not files.is_resting(wish.strip, :rough, now)
+    }
+
+    invariant every wish in sharp {
+      wish.quality == :sharp and not files.is_resting(wish.strip, :sharp, now)
+    }
+
     if not lacks_sharp(strip, forecast.page, files) { continue }
     backlog += F64(forecast.page.image_size(strip, :sharp).file_bytes)
     next = files.next_to_fetch(strip, goal, now) else continue
 
     is_in_time = is_screen_sharp and backlog * safety_factor <= link.bytes_per_second() * due
     can_skip_rough = goal == :sharp and is_in_time and not files.is_resting(strip, :sharp, now)
+    prove if is_in_time { should_be_in_time(strip, forecast, link) } by {
+      backlog_is_in_time(guesses[at], backlog, forecast, link)
+    }
+
+    prove if can_skip_rough { may_skip_rough(strip, forecast, files, link, now) }
     if next == :sharp or can_skip_rough {
       sharp.push(Wish { strip, quality: :sharp })
     } else {
@@ -44,6 +69,47 @@ pub fn choose(forecast: Forecast, files: Files, link: Link, now: Duration) -> Li
   }
 
   rough + sharp
+}
+
+// Whether the image that an open strip needs next is wished for, or the sharp one in its place.
+pub spec fn is_wished_for(
+  strip: Size,
+  rough: [Wish],
+  sharp: [Wish],
+  forecast: Forecast,
+  files: Files,
+  link: Link,
+  now: Duration,
+) -> Bool {
+  if not forecast.page.is_open(strip) { return true }
+  match files.next_to_fetch(strip, forecast.motion.goal(), now) {
+    some(:rough) => rough.has(Wish { strip, quality: :rough })
+      or (sharp.has(Wish { strip, quality: :sharp })
+        and may_skip_rough(strip, forecast, files, link, now))
+    some(:sharp) => sharp.has(Wish { strip, quality: :sharp })
+    none => true
+  }
+}
+
+spec fn may_skip_rough(
+  strip: Size,
+  forecast: Forecast,
+  files: Files,
+  link: Link,
+  now: Duration,
+) -> Bool {
+  forecast.motion.goal() == :sharp
+    and not files.is_resting(strip, :sharp, now)
+    and should_be_in_time(strip, forecast, link)
+    and every other in forecast.visible.first..forecast.visible.end {
+      not lacks_sharp(other, forecast.page, files)
+    }
+}
+
+// Whether the strip's sharp image, by itself, should arrive in half the time that's left.
+pub spec fn should_be_in_time(strip: Size, forecast: Forecast, link: Link) -> Bool {
+  placed = forecast.page.strips.get(strip) else return false
+  F64(placed.size.sharp.file_bytes) * 2.0 <= link.bytes_per_second() * forecast.due(strip)
 }
 
 // Whether each wish is for an offscreen image whose download would go on once it had begun.
@@ -73,4 +139,17 @@ pub fn is_worth_finishing(strip: Size, quality: Quality, forecast: Forecast, fil
 
 fn lacks_sharp(strip: Size, page: Page, files: Files) -> Bool {
   page.is_open(strip) and files.would_improve(strip, :sharp)
+}
+
+proof fn backlog_is_in_time(guess: Guess, backlog: F64, forecast: Forecast, link: Link) {
+  require forecast.is_sound(guess)
+
+  spec bytes = F64(forecast.page.strips[guess.strip].size.sharp.file_bytes)
+
+  require bytes <= backlog, backlog * 2.0 <= link.bytes_per_second() * guess.due
+
+  claim should_be_in_time(guess.strip, forecast, link)
+
+  prove bytes * 2.0 <= backlog * 2.0
+  prove bytes * 2.0 <= link.bytes_per_second() * guess.due
 }
