@@ -99,6 +99,11 @@ export fn Prefetcher.report(edit self, event: Event, now: Duration) -> List<Orde
 
   claim if succeeds { @fetches_ahead(Forecast.new(@page, @view, @motion)) }
   claim if succeeds {
+    @decodes_ahead(Forecast.new(@page, @view, @motion), old @pictures.held, result)
+  }
+
+  claim if succeeds { @keeps_what_fits(old @pictures.held, result) }
+  claim if succeeds {
     every job in old @downloads.running { ends(event, job) or not orders_again(job, result) }
   }
 
@@ -228,6 +233,8 @@ fn Prefetcher.plan(edit self) -> List<Order> {
 
   claim @puts_ahead_first(wishes.choose(Forecast.new(@page, @view, @motion), @files, @link, @now))
   claim @fetches_ahead(Forecast.new(@page, @view, @motion))
+  claim @decodes_ahead(Forecast.new(@page, @view, @motion), old @pictures.held, result)
+  claim @keeps_what_fits(old @pictures.held, result)
   claim every job in old @downloads.running { not orders_again(job, result) }
   claim every job in old @downloads.running { @keeps_for_screen(job) }
   claim @records(result) and issues_tickets(result, old @tickets, @tickets)
@@ -300,7 +307,16 @@ fn Prefetcher.plan(edit self) -> List<Order> {
 
   prove are_starts(starts, old self, self)
   proof account_is_kept(stops, starts, old self, self)
-  orders = fetching.stops + decoding.stops + decodes + fetches + decoding.starts + fetching.starts
-  prove orders == stops + starts
-  orders
+  spec orders = stops + starts
+  prove every order in fetching.stops { not lets_go(order, old @pictures.held) }
+  prove every order in decoding.stops { lets_go(order, old @pictures.held) and orders.has(order) }
+  prove if not decoding.stops.is_empty() {
+    orders.has(decoding.stops[0]) and lets_go(decoding.stops[0], old @pictures.held)
+  }
+
+  proof decodes_are_enough(self, forecast, old @pictures.held, orders)
+  prove orders
+    == fetching.stops + decoding.stops + decodes + fetches + decoding.starts + fetching.starts
+
+  fetching.stops + decoding.stops + decodes + fetches + decoding.starts + fetching.starts
 }

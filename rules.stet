@@ -109,10 +109,14 @@ spec fn Prefetcher.keeps_screen_decoding(self, before: [Picture], orders: [Order
     if order.action == :cancel
         and is_decoding(order.job, before)
         and @is_on_screen(order.job.strip) {
-      order.job.quality == :rough and any shown in orders {
-        shown.action == :show and shown.job.strip == order.job.strip and shown.job.quality == :sharp
-      }
+      is_overtaken(order.job, orders)
     }
+  }
+}
+
+spec fn is_overtaken(job: Job, orders: [Order]) -> Bool {
+  job.quality == :rough and any order in orders {
+    order.action == :show and order.job.strip == job.strip and order.job.quality == :sharp
   }
 }
 
@@ -187,6 +191,44 @@ spec fn Prefetcher.may_skip_rough(self, strip: Size, forecast: Forecast) -> Bool
 spec fn Prefetcher.holds_back_sharp(self) -> Bool {
   (@limits.connections > 1 and @downloads.running.size >= @limits.connections - 1)
     or any job in @downloads.running { @is_on_screen(job.strip) }
+}
+
+// Likewise a strip that's coming ahead is decoded from its best file, if there's a free decoder and
+// it fits. Room that a report makes by letting go of a picture may be left until the next one.
+spec fn Prefetcher.decodes_ahead(
+  self,
+  forecast: Forecast,
+  before: [Picture],
+  orders: [Order],
+) -> Bool {
+  (any order in orders { lets_go(order, before) })
+    or @pictures.decode_count() >= @limits.decoders
+    or every strip: Size {
+      if forecast.is_coming(strip) and @page.is_open(strip) and not @is_behind(strip) {
+        @uses_best_file(strip)
+          or not @has_room_for(strip, if @files.has(strip, :sharp) { :sharp } else { :rough })
+      }
+    }
+}
+
+// A library that kept nothing would be within any budget. So a picture only goes if it doesn't fit,
+// and a decode also if the decoders are taken or a sharp one has overtaken it.
+spec fn Prefetcher.keeps_what_fits(self, before: [Picture], orders: [Order]) -> Bool {
+  every order in orders {
+    if lets_go(order, before) and @has_room_for(order.job.strip, order.job.quality) {
+      order.action == :cancel
+        and (@pictures.decode_count() >= @limits.decoders or is_overtaken(order.job, orders))
+    }
+  }
+}
+
+spec fn lets_go(order: Order, before: [Picture]) -> Bool {
+  order.action == :release or (order.action == :cancel and is_decoding(order.job, before))
+}
+
+spec fn Prefetcher.has_room_for(self, strip: Size, quality: Quality) -> Bool {
+  pictures.total_cost(@pictures.held, @page, @view) + pictures.cost(strip, quality, @page, @view)
+    <= @limits.offscreen_bytes
 }
 
 // Whether the strip is off screen, on the side that the reader is moving away from.

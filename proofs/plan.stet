@@ -88,3 +88,17 @@ proof fn wishes_are_enough(state: Prefetcher, forecast: Forecast, wanted: [Wish]
 
   claim state.fetches_ahead(forecast)
 }
+
+proof fn decodes_are_enough(
+  state: Prefetcher,
+  forecast: Forecast,
+  before: [Picture],
+  orders: [Order],
+) {
+  require state.is_seen_by(forecast)
+  require (any order in orders { lets_go(order, before) })
+    or state.pictures.is_busy(
+      forecast, state.files, state.limits.offscreen_bytes, state.limits.decoders,
+    )
+  claim state.decodes_ahead(forecast, before, orders)
+}

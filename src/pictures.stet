@@ -246,9 +246,62 @@ pub fn Pictures.follow(
     (old @held).has(picture) or (not picture.is_ready and orders_decode(picture.job, result.starts))
   }
 
+  claim every order in result.stops {
+    @is_too_large(order.job.strip, order.job.quality, forecast, budget)
+      or (order.action == :cancel and @decode_count() >= decoders)
+  }
+
+  claim not result.stops.is_empty() or @is_busy(forecast, files, budget, decoders)
+
   allotment = @allot(forecast, files, budget, decoders)
   stops = @trim(forecast, allotment.bytes_left, decoders)
   Changes { stops, starts: @decode_ahead(allotment.decodes, forecast, edit tickets) }
+}
+
+// Whether every decode that's wanted ahead is waiting for a decoder or for room.
+pub spec fn Pictures.is_busy(
+  self,
+  forecast: Forecast,
+  files: Files,
+  budget: u64,
+  decoders: u32,
+) -> Bool {
+  @decode_count() >= decoders or every strip: Size {
+    if forecast.is_coming(strip)
+        and forecast.is_ahead(strip)
+        and @next_to_decode(strip, forecast.page, files) is some(quality) {
+      @is_too_large(strip, quality, forecast, budget)
+    }
+  }
+}
+
+// Whether the image's picture wouldn't fit beside those that are held.
+pub spec fn Pictures.is_too_large(
+  self,
+  strip: Size,
+  quality: Quality,
+  forecast: Forecast,
+  budget: Int,
+) -> Bool {
+  total_cost(@held, forecast.page, forecast.view)
+      + cost(strip, quality, forecast.page, forecast.view)
+    > budget
+}
+
+// Whether a strip ahead that has a better file than picture gets its decode, or is too large for
+// it.
+spec fn Pictures.is_allotted(
+  self,
+  strip: Size,
+  decodes: [Wish],
+  bytes_left: Int,
+  forecast: Forecast,
+  files: Files,
+) -> Bool {
+  quality = @next_to_decode(strip, forecast.page, files) else return true
+  not forecast.is_ahead(strip)
+    or decodes.has(Wish { strip, quality })
+    or @is_too_large(strip, quality, forecast, bytes_left)
 }
 
 // Whether the orders let go of just the pictures that have gone, and none of those is on screen.
@@ -290,6 +343,12 @@ fn Pictures.allot(self, forecast: Forecast, files: Files, budget: u64, decoders:
     @next_to_decode(wish.strip, forecast.page, files) == wish.quality
   }
 
+  claim result.decodes.size + @decode_count() >= decoders or every strip: Size {
+    if forecast.is_coming(strip) {
+      @is_allotted(strip, result.decodes, result.bytes_left, forecast, files)
+    }
+  }
+
   var decodes = List<Wish>(), bytes_left = budget
   busy = @decode_count()
 
@@ -299,6 +358,12 @@ fn Pictures.allot(self, forecast: Forecast, files: Files, budget: u64, decoders:
   guesses = forecast.guesses()
   for at, guess in guesses {
     invariant @lacks_all(decodes, forecast.visible)
+    invariant too_large == Int.max_value()
+      or total_cost(@held, forecast.page, forecast.view) + too_large > bytes_left
+    invariant every earlier in guesses[..at] {
+      @is_allotted(earlier.strip, decodes, bytes_left, forecast, files)
+    }
+
     invariant every wish in decodes {
       every later in guesses[at..] { wish.strip != later.strip }
     }
@@ -314,11 +379,7 @@ fn Pictures.allot(self, forecast: Forecast, files: Files, budget: u64, decoders:
     bytes = forecast.page.image_size(guess.strip, quality).decoded_bytes
     if bytes >= too_large { continue }
 
-    spoken_for = @held.sum(picture => {
-      matters_more = forecast.due(picture.job.strip) <= guess.due * held_advantage
-      if matters_more { i128(charge(picture.job, forecast)) } else { 0 }
-    })
-
+    spoken_for = @bytes_due_within(guess.due * held_advantage, forecast)
     if bytes <= bytes_left and spoken_for <= bytes_left - bytes {
       decodes.push(Wish { strip: guess.strip, quality })
       bytes_left -= bytes
@@ -330,6 +391,21 @@ fn Pictures.allot(self, forecast: Forecast, files: Files, budget: u64, decoders:
   Allotment { decodes, bytes_left }
 }
 
+// The memory that's taken by the offscreen pictures that are due this soon.
+fn Pictures.bytes_due_within(self, seconds: F64, forecast: Forecast) -> i128 {
+  claim 0 <= result <= total_cost(@held, forecast.page, forecast.view)
+
+  var total: i128 = 0
+  for at, picture in @held {
+    invariant 0 <= total <= total_cost(@held[..at], forecast.page, forecast.view)
+    invariant total <= at * (1 << 32)
+
+    if forecast.due(picture.job.strip) <= seconds { total += charge(picture.job, forecast) }
+  }
+
+  total
+}
+
 // Lets go of offscreen pictures until they fit in `budget`, keeping those that are due soonest.
 // Also cancels the guesses that hold a decoder which a strip on screen needs.
 fn Pictures.trim(edit self, forecast: Forecast, budget: u64, decoders: u32) -> List<Order> {
@@ -337,6 +413,11 @@ fn Pictures.trim(edit self, forecast: Forecast, budget: u64, decoders: u32) -> L
   claim @leaves_room(forecast.visible, decoders) and @decode_count() <= (old self).decode_count()
   claim are_removed(result, old @held, @held, forecast.visible)
   claim every picture in @held { (old @held).has(picture) }
+  claim if result.is_empty() { is_permutation(@held, old @held) }
+  claim every order in result {
+    @is_too_large(order.job.strip, order.job.quality, forecast, budget)
+      or (order.action == :cancel and @decode_count() >= decoders)
+  }
 
   var kept = @held.filter(picture => forecast.visible.has(picture.job.strip))
   var offscreen = @held.filter(picture => not forecast.visible.has(picture.job.strip))
@@ -351,6 +432,12 @@ fn Pictures.trim(edit self, forecast: Forecast, budget: u64, decoders: u32) -> L
   var dropped = List<Picture>(), room = budget, busy = kept.count(picture => not picture.is_ready)
   for at, picture in offscreen {
     invariant total_cost(kept, forecast.page, forecast.view) + room == budget
+    invariant if dropped.is_empty() { kept == onscreen + offscreen[..at] }
+    invariant every other in dropped {
+      cost(other.job.strip, other.job.quality, forecast.page, forecast.view) > room
+        or (not other.is_ready and busy >= decoders)
+    }
+
     invariant busy == kept.count(other => not other.is_ready)
     invariant busy
       <= onscreen.count(other => not other.is_ready)
