@@ -3,6 +3,40 @@
 
 part of comicscroll
 
+// Where the account starts.
+spec fn Prefetcher.is_fresh(self) -> Bool {
+  @now == 0s
+    and @view.height == 0
+    and @page.strips.is_empty()
+    and @page.episode_count == 0
+    and @downloads.running.is_empty()
+    and @pictures.held.is_empty()
+    and every strip: Size {
+      every quality: Quality {
+        not @files.has(strip, quality) and @files.retry_at(strip, quality) is none
+      }
+    }
+}
+
+// The rest only asks whether an order is there. That's enough since none comes twice, a picture is
+// shown before it's released, and whatever is stopped is stopped before anything starts.
+spec fn are_in_sequence(orders: [Order]) -> Bool {
+  orders.all_distinct(order => order) and every later in 0..orders.size {
+    every earlier in 0..later {
+      stage(orders[earlier]) <= stage(orders[later])
+        or (orders[earlier].action == :cancel and orders[later].action == :show)
+    }
+  }
+}
+
+spec fn stage(order: Order) -> Int {
+  match order.action {
+    :show => 0
+    :release | :cancel => 1
+    :fetch | :decode | :sharpen => 2
+  }
+}
+
 // Whether the account has each job that the orders start.
 spec fn Prefetcher.records(self, orders: [Order]) -> Bool {
   every order in orders {

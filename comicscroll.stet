@@ -10,7 +10,7 @@ import ./src/files { Files }
 import ./src/forecast { Forecast }
 import ./src/link { Link }
 import ./src/motion { Mode, Motion }
-import ./src/orders { Job, Order, Tickets, orders_decode }
+import ./src/orders { Job, Order, Tickets, are_distinct, orders_decode }
 import ./src/page { Episode, Page, Problem, Quality, StripSize, Viewport }
 import ./src/pictures { Picture, Pictures }
 import ./src/wishes { Wish }
@@ -66,7 +66,11 @@ pub type Prefetcher {
   }
 
 // Makes a prefetcher with an empty page. It orders nothing until it's told what's on screen.
-export fn Prefetcher.new(limits: Limits) -> Prefetcher { Prefetcher { limits } }
+export fn Prefetcher.new(limits: Limits) -> Prefetcher {
+  claim result.limits == limits and result.is_fresh()
+
+  Prefetcher { limits }
+}
 
 // Takes in what happened, and returns the orders to carry out, first to last, before the next
 // report. `now` is the time on a steady clock, which starts at 0 or later. An event that's refused
@@ -134,6 +138,7 @@ export fn Prefetcher.report(edit self, event: Event, now: Duration) -> List<Orde
 
   claim if succeeds { shows_what_finished(event, old @pictures.held, result) }
   claim if succeeds { keeps_pictures(old @pictures.held, result, @pictures.held) }
+  claim if succeeds { are_in_sequence(result) }
   claim if succeeds { (old self).keeps_files(event, @files, @now) }
 
   @change_page(event)
@@ -170,6 +175,8 @@ export fn Prefetcher.seconds_until(self, strip: Int) -> F64? {
 
 // The memory that the pictures of strips that are off screen take, including unfinished ones.
 export fn Prefetcher.offscreen_bytes(self) -> u64 {
+  claim result == pictures.total_cost(@pictures.held, @page, @view)
+
   @pictures.offscreen_bytes(Forecast.new(@page, @view, @motion))
 }
 
@@ -238,7 +245,7 @@ fn Prefetcher.plan(edit self) -> List<Order> {
   claim every job in old @downloads.running { not orders_again(job, result) }
   claim every job in old @downloads.running { @keeps_for_screen(job) }
   claim @records(result) and issues_tickets(result, old @tickets, @tickets)
-  claim every order in result { order.action != :show }
+  claim are_in_sequence(result) and every order in result { order.action != :show }
   claim keeps_decodes(:tick, old @pictures.held, result, @pictures.held)
   claim keeps_pictures(old @pictures.held, result, @pictures.held)
 
@@ -251,6 +258,7 @@ fn Prefetcher.plan(edit self) -> List<Order> {
   decodes = @pictures.decode_visible(forecast, @files, edit @tickets)
   var fetches = @downloads.fetch_visible(forecast, @files, @now, edit @tickets)
   fetches.sort_by(order => order.job.quality == :sharp)  // A blank strip goes before a rough one.
+  prove are_distinct(fetches)
 
   prove every order in decodes {
     @pictures.held.has(Picture { job: order.job, is_ready: false })
@@ -308,6 +316,11 @@ fn Prefetcher.plan(edit self) -> List<Order> {
   prove are_starts(starts, old self, self)
   proof account_is_kept(stops, starts, old self, self)
   spec orders = stops + starts
+  proof join_is_distinct(fetching.stops, decoding.stops)
+  proof join_is_distinct(decodes, fetches)
+  proof join_is_distinct(decodes + fetches, decoding.starts)
+  proof join_is_distinct(decodes + fetches + decoding.starts, fetching.starts)
+  proof stops_come_first(stops, starts)
   prove every order in fetching.stops { not lets_go(order, old @pictures.held) }
   prove every order in decoding.stops { lets_go(order, old @pictures.held) and orders.has(order) }
   prove if not decoding.stops.is_empty() {

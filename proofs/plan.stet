@@ -102,3 +102,18 @@ proof fn decodes_are_enough(
     )
   claim state.decodes_ahead(forecast, before, orders)
 }
+
+proof fn join_is_distinct(first: [Order], second: [Order]) {
+  require are_distinct(first), are_distinct(second)
+  require every a in first {
+    every b in second { a.job.ticket != b.job.ticket }
+  }
+
+  claim are_distinct(first + second)
+}
+
+proof fn stops_come_first(stops: [Order], starts: [Order]) {
+  require are_distinct(stops), every order in stops { order.action is :cancel | :release }
+  require are_distinct(starts), every order in starts { starts_a_job(order) }
+  claim are_in_sequence(stops + starts)
+}

@@ -4,7 +4,7 @@ must only panic explicitly
 
 import ./files { Files }
 import ./forecast { Forecast }
-import ./orders { Changes, Job, Order, Tickets, are_new }
+import ./orders { Changes, Job, Order, Tickets, are_distinct, are_new }
 import ./page { Page, Quality, Span }
 import ./wishes { Wish }
 
@@ -25,7 +25,7 @@ pub spec fn are_started(orders: [Order], before: [Job], after: [Job], page: Page
 
 // Whether each order cancels a download that was running `before`, and isn't `after`.
 pub spec fn are_stopped(orders: [Order], before: [Job], after: [Job]) -> Bool {
-  every order in orders {
+  are_distinct(orders) and every order in orders {
     order.action == :cancel and before.has(order.job) and not after.has(order.job)
   }
 }
@@ -221,6 +221,7 @@ fn Downloads.prune(edit self, forecast: Forecast, files: Files, connections: u32
   }
 
   dropped = @running.filter(job => not kept.has(job))
+  prove dropped.all_distinct(job => job.ticket)
   @running = kept
   dropped.map(job => Order { action: :cancel, job })
 }

@@ -37,9 +37,13 @@ pub fn Tickets.issue(edit self, strip: Size, quality: Quality) -> Job {
   Job { ticket: @last, strip, quality }
 }
 
-// Whether each order's ticket was issued after `before`, and by `after`.
+// Whether no two of the orders are about the same job.
+pub spec fn are_distinct(orders: [Order]) -> Bool { orders.all_distinct(order => order.job.ticket) }
+
+// Whether each order has a ticket of its own, which was issued after `before` and by `after`.
 pub spec fn are_new(orders: [Order], before: Tickets, after: Tickets) -> Bool {
-  before.last <= after.last
+  are_distinct(orders)
+    and before.last <= after.last
     and every order in orders { before.last < order.job.ticket <= after.last }
 }
 

@@ -4,7 +4,7 @@ must only panic explicitly
 
 import ./files { Files }
 import ./forecast { Forecast }
-import ./orders { Changes, Job, Order, Tickets, are_new, orders_decode }
+import ./orders { Changes, Job, Order, Tickets, are_distinct, are_new, orders_decode }
 import ./page { Page, Quality, Span, Viewport }
 import ./wishes { Wish }
 
@@ -162,7 +162,7 @@ pub fn Pictures.end(edit self, ticket: Int) -> Job? {
 // Puts a finished decode in the place of its strip's other pictures. If a rough decode is still
 // running it's canceled, since it would otherwise finish later and undo this one.
 pub fn Pictures.finish(edit self, ticket: Int) -> List<Order> {
-  claim every order in result { order.action is :show | :cancel }
+  claim are_distinct(result) and every order in result { order.action is :show | :cancel }
   claim every order in result {
     if order.action == :cancel {
       order.job.quality == :rough and result.has(Order {
@@ -311,13 +311,15 @@ pub spec fn are_removed(
   after: [Picture],
   visible: Span,
 ) -> Bool {
-  (every order in orders {
-    picture = Picture { job: order.job, is_ready: order.action == :release }
-    order.action is :release | :cancel
-      and not visible.has(order.job.strip)
-      and before.has(picture)
-      and not after.has(picture)
-  }) and every picture in before { after.has(picture) or orders.has(removal(picture)) }
+  are_distinct(orders)
+    and (every order in orders {
+      picture = Picture { job: order.job, is_ready: order.action == :release }
+      order.action is :release | :cancel
+        and not visible.has(order.job.strip)
+        and before.has(picture)
+        and not after.has(picture)
+    })
+    and every picture in before { after.has(picture) or orders.has(removal(picture)) }
 }
 
 // Decodes to start ahead of the reader, and the part of the budget that's left for what's held.
@@ -446,6 +448,11 @@ fn Pictures.trim(edit self, forecast: Forecast, budget: u64, decoders: u32) -> L
       or every other in kept { other.is_ready or forecast.visible.has(other.job.strip) }
     invariant every other in kept { @held.has(other) }
     invariant kept.all_distinct(other => other.job.ticket)
+    invariant dropped.all_distinct(other => other.job.ticket)
+    invariant every other in dropped {
+      every later in offscreen[at..] { other.job.ticket != later.job.ticket }
+    }
+
     invariant every other in kept {
       every later in offscreen[at..] { other.job.ticket != later.job.ticket }
     }
