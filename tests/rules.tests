@@ -50,7 +50,7 @@ fn Program.obey(edit self, order: Order) {
       @downloads.push(job)
     }
     :decode | :sharpen => {
-      expect @files.has((strip, job.quality)) and not @is_locked[@episode_of[strip]]
+      expect @best_file(strip) == job.quality and not @is_locked[@episode_of[strip]]
       is_blank = not @pictures.has(strip) and not @decodes.any(other => other.strip == strip)
       expect is_blank == (order.action == :decode)
       @decodes.push(job)
@@ -96,6 +96,7 @@ fn Program.check_rules(self, orders: [Order], prefetcher: Prefetcher) {
 
   for strip in 0..@sizes.size {
     if not @is_visible(strip) or @is_locked[@episode_of[strip]] { continue }
+    expect @uses_best_file(strip)
     if (@downloads + @decodes).any(job => job.strip == strip) { continue }
 
     match @pictures.get(strip) {
@@ -104,6 +105,18 @@ fn Program.check_rules(self, orders: [Order], prefetcher: Prefetcher) {
       some(:sharp) => {}
     }
   }
+}
+
+fn Program.best_file(self, strip: Int) -> Quality? {
+  [Quality.sharp, :rough].first_where(quality => @files.has((strip, quality)))
+}
+
+fn Program.uses_best_file(self, strip: Int) -> Bool {
+  best = @best_file(strip) else return true
+  [best, :sharp].any(quality => {
+    @pictures.get(strip) == quality
+      or @decodes.any(job => job.strip == strip and job.quality == quality)
+  })
 }
 
 // Outside a skim, the mode says which way the reader is going.
@@ -194,6 +207,7 @@ type Step =
   | finish(u8)
   | fail_job(u8)
   | report_again(u8)
+  | make_mistake(u8)
 
 fn size_from(n: Int) -> StripSize {
   StripSize {
@@ -220,9 +234,10 @@ fn Program.take_step(edit self, step: Step) -> Event {
     }
     :resize(n) if not @sizes.is_empty() => {
       first_strip = n % @sizes.size
-      @sizes[first_strip] = size_from(n / 3)
+      sizes = List.filled_by(min(1 + n / 64, @sizes.size - first_strip), i => size_from(n / 3 + i))
+      for offset, size in sizes { @sizes[first_strip + offset] = size }
       @view.top += Int(n % 3) - 1
-      :resized(Resize { first_strip, sizes: [@sizes[first_strip]], view: @view })
+      :resized(Resize { first_strip, sizes, view: @view })
     }
     :toggle_lock(n) if not @is_locked.is_empty() => {
       episode = n % @is_locked.size
@@ -264,6 +279,71 @@ fn Program.look_at(edit self, top: Int, height: u32) -> Event {
   :scrolled(@view)
 }
 
+// An event that has to be refused, though some of it is right.
+fn Program.mistake(self, n: Int) -> Event {
+  flawed: List<StripSize> = [size_from(n), StripSize { ..size_from(n), height: 0 }]
+  view = Viewport { top: n, height: 5 }
+  match n % 6 {
+    0 => :added(Episode { strips: flawed, is_locked: true })
+    1 => :resized(Resize { first_strip: 0, sizes: flawed, view })
+    2 => :resized(Resize { first_strip: -1, sizes: [size_from(n)], view })
+    3 => :resized(Resize {
+      first_strip: @sizes.size - 1,
+      sizes: [size_from(n), size_from(n)],
+      view,
+    })
+    4 => :locked(@is_locked.size)
+    else => :unlocked(-1)
+  }
+}
+
+fn Program.play(edit self, step: Step, edit prefetcher: Prefetcher) {
+  if step is :make_mistake(n) { expect prefetcher.report(@mistake(n), @now + 1m) fails _ }
+
+  event = @take_step(step)
+  before = @downloads
+  orders = prefetcher.report(event, @now)
+  for order in orders { @obey(order) }
+
+  // A decode that has finished stays in the list until it's shown.
+  expect not @decodes.any(job => event == :finished(job.ticket))
+  @check_rules(orders, prefetcher)
+  @check_ahead_goes_first(prefetcher)
+  @check_cancels(before, orders, prefetcher)
+  check_nothing_restarts(before, orders)
+}
+
+// The claims are each about one report, so they'd allow work that goes round in circles. A reader
+// who stops, on a line that works, has to end up with a sharp screen and a library that's quiet.
+fn Program.come_to_rest(edit self, edit prefetcher: Prefetcher) {
+  @now += 1m
+  for _ in 0..2 {
+    @play(:wait(0), edit prefetcher)
+
+    // Each strip has at most two downloads and two decodes to do.
+    for _ in 0..4 * @sizes.size {
+      if @is_idle() { break }
+      @play(:finish(0), edit prefetcher)
+    }
+  }
+
+  expect @is_idle() and prefetcher.report(:tick, @now).is_empty()
+  for strip in 0..@sizes.size {
+    if @is_locked[@episode_of[strip]] { continue }
+    if @is_visible(strip) { expect @pictures.get(strip) == :sharp }
+    if @is_near(strip) and @limits.connections > 0 { expect @best_file(strip) == :sharp }
+  }
+}
+
+fn Program.is_idle(self) -> Bool { @downloads.is_empty() and @decodes.is_empty() }
+
+// Whether the strip would be visible after a move of one screen, either way.
+fn Program.is_near(self, strip: Int) -> Bool {
+  top = @sizes[..strip].sum(size => Int(size.height))
+  reach = Int(@view.height)
+  max(top, @view.top - reach) < min(top + @sizes[strip].height, @view.top + 2 * reach)
+}
+
 fn run(budget: u8, connections: u8, decoders: u8, steps: [Step]) {
   limits = Limits {
     offscreen_bytes: budget % 40,
@@ -274,16 +354,8 @@ fn run(budget: u8, connections: u8, decoders: u8, steps: [Step]) {
   var program = Program { limits }, prefetcher = Prefetcher.new(limits)
 
   opening: List<Step> = [:add(7), :add(23), :change_window(8)]
-  for step in opening + steps {
-    event = program.take_step(step)
-    before = program.downloads
-    orders = prefetcher.report(event, program.now)
-    for order in orders { program.obey(order) }
-    program.check_rules(orders, prefetcher)
-    program.check_ahead_goes_first(prefetcher)
-    program.check_cancels(before, orders, prefetcher)
-    check_nothing_restarts(before, orders)
-  }
+  for step in opening + steps { program.play(step, edit prefetcher) }
+  program.come_to_rest(edit prefetcher)
 }
 
 test "the rules hold after any steps" (
@@ -300,7 +372,7 @@ test "the rules hold through a long session" (seed: u64) {
   var rng = random.new(seed), steps = List<Step>()
   for _ in 0..300 {
     n = u8(rng.below(256))
-    steps.push(match rng.below(30) {
+    steps.push(match rng.below(31) {
       0 => :add(n)
       1 => :resize(n)
       2 => :toggle_lock(n)
@@ -310,6 +382,7 @@ test "the rules hold through a long session" (seed: u64) {
       6 => :report_again(n)
       7..=9 => :wait(n)
       10..=15 => :scroll(i8.wrap(n))
+      16 => :make_mistake(n)
       else => :finish(n)
     })
   }
