@@ -93,6 +93,7 @@ fn Prefetcher.settle(edit self, event: Event, now: Duration = 0s) -> List<Order>
     }
 
     done += 1
+    expect done < 10_000  // Otherwise orders that never end would hang the test.
   }
 
   orders
@@ -347,4 +348,32 @@ test "nothing gives way to a rough image until its failure has been waited out" 
 
   expect prefetcher.tell(:tick, 249ms).is_empty()
   expect prefetcher.tell(:tick, 250ms) == ["#4 cancel 0 sharp", "#8 fetch 2 rough"]
+}
+
+test "every strip has an estimate while the window is open, and nothing else does" {
+  var prefetcher = on_demand()
+  expect prefetcher.seconds_until(0) is none
+
+  _ = prefetcher.tell(:scrolled(screen_at(0)))
+  expect prefetcher.seconds_until(0) == 0.0 and prefetcher.seconds_until(99) == 392.004
+  expect prefetcher.seconds_until(each(-1, 100)) is none
+}
+
+test "a picture ahead may take the whole budget" {
+  var prefetcher = prefetcher_with(Limits { offscreen_bytes: 100, connections: 2, decoders: 1 })
+  _ = prefetcher.tell(:scrolled(screen_at(0)))
+  expect prefetcher.tell(:finished(2)) == ["#3 decode 1 rough", "#4 fetch 2 rough"]
+}
+
+test "a reader going up has each strip decoded sharp just once" {
+  var prefetcher =
+    prefetcher_with(Limits { offscreen_bytes: each(2100, 3500), connections: 4, decoders: 2 })
+  var orders = List<Order>()
+  for step in 0..=200 {
+    latest = prefetcher.settle(:scrolled(screen_at(50_000 - step * 100)), step * 200ms)
+    if step >= 10 { orders += latest }
+  }
+
+  shown = strips_of(orders.filter(order => order.job.quality == :sharp), :show)
+  expect shown.size >= 19 and Set.of(shown).size == shown.size
 }

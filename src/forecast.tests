@@ -50,3 +50,14 @@ test "the last row of the third screen ahead is prepared at rest, and the next o
   (top, last) = each((50_000, 53), (50_001, 54))
   expect forecast_at(page, 0, screen_at(top)).guesses().map(guess => guess.strip).max() == last
 }
+
+test "a strip behind is due once the reader has turned round and gone back slowly" {
+  page = page_of(100)
+  (speed, strip, due) = each((500, 48, 10.0), (5000, 48, 4.0), (-500, 52, 4.0), (-5000, 52, 4.0))
+  expect (forecast_at(page, speed).due(strip) - due).abs() < 0.01
+}
+
+test "with no strip on screen, the first one below is still ahead of a reader going down" {
+  page = page_of(100)
+  expect forecast_at(page, 500, each(screen_at(-2000), Viewport { top: 0, height: 0 })).is_ahead(0)
+}

@@ -22,3 +22,7 @@ test "a stall of any length brings it down, and it recovers afterward" {
   link.download(100, 100_000, 100ms)
   expect link.bytes_per_second() > 9.0e5
 }
+
+test "an untried network is taken to be 2 Mbit/s" {
+  expect Link.new().bytes_per_second() == 250_000.0
+}

@@ -77,3 +77,37 @@ test "a window that changes its height isn't scrolling" {
   motion.scroll(screen_at(2000), Viewport { top: 0, height: each(0, 900) })
   expect motion == Motion.new()
 }
+
+test "a reader is under way after a whole screen in either direction, until a turn or a jump" {
+  step = each(500, -500)
+  var motion = Motion.new()
+  for is_under_way in [false, true] {
+    motion.elapse(1s)
+    motion.scroll(screen_at(0), screen_at(step))
+    expect motion.is_under_way() == is_under_way
+  }
+
+  motion.elapse(1s)
+  motion.scroll(screen_at(0), screen_at(each(-step / 100, 10 * step)))
+  expect not motion.is_under_way()
+
+  motion.elapse(1s)
+  motion.scroll(screen_at(0), screen_at(900))
+  expect not motion.is_under_way()
+}
+
+test "after a rest, a skim takes more than a screen and a half, whatever came before" {
+  (distance, mode) = each((1500, Mode.reading), (1501, Mode.skimming))
+  var motion = Motion.new()
+  motion.glide(each(0, 5000, -5000), 2000)
+  motion.elapse(400ms)
+  motion.scroll(screen_at(0), screen_at(distance))
+  expect motion.mode() == mode
+}
+
+test "a turn takes more than 0.15 of a screen" {
+  (distance, mode) = each((-150, Mode.reading), (-151, Mode.looking_back))
+  var motion = Motion.new()
+  motion.scroll(screen_at(0), screen_at(distance))
+  expect motion.mode() == mode
+}
