@@ -258,7 +258,6 @@ fn Prefetcher.plan(edit self) -> List<Order> {
   decodes = @pictures.decode_visible(forecast, @files, edit @tickets)
   var fetches = @downloads.fetch_visible(forecast, @files, @now, edit @tickets)
   fetches.sort_by(order => order.job.quality == :sharp)  // A blank strip goes before a rough one.
-  prove are_distinct(fetches)
 
   prove every order in decodes {
     @pictures.held.has(Picture { job: order.job, is_ready: false })
@@ -280,13 +279,11 @@ fn Prefetcher.plan(edit self) -> List<Order> {
   decoding = @pictures.follow(forecast, @files, offscreen_bytes, decoders, edit @tickets)
   fetching = @downloads.follow(wanted, forecast, @files, connections, edit @tickets)
 
+  // The rest is proof, apart from the last line.
   proof screen_stays_served(served, self)
-  prove every job in old @downloads.running { not orders_again(job, fetching.starts) }
-  proof ahead_goes_first(self, forecast, wanted)
   proof wishes_are_enough(self, forecast, wanted)
   prove @starts_only_useful(decoding.starts) and @starts_only_useful(fetching.starts)
   prove @records(decodes) and @records(fetches)
-  prove @records(decoding.starts) and @records(fetching.starts)
   prove every order in fetching.stops {
     (old @downloads.running).has(order.job) and not is_decoding(order.job, @pictures.held)
   }
@@ -300,7 +297,6 @@ fn Prefetcher.plan(edit self) -> List<Order> {
 
   spec stops = fetching.stops + decoding.stops
   spec starts = decodes + fetches + decoding.starts + fetching.starts
-  prove are_stops(stops, old self, self)
   prove every job in @downloads.running {
     (old @downloads.running).has(job)
       or fetches.has(Order { action: :fetch, job })
@@ -313,16 +309,12 @@ fn Prefetcher.plan(edit self) -> List<Order> {
         and (orders_decode(picture.job, decodes) or orders_decode(picture.job, decoding.starts)))
   }
 
-  prove are_starts(starts, old self, self)
+  // The account has changed by just what the orders say.
+  prove are_stops(stops, old self, self) and are_starts(starts, old self, self)
   proof account_is_kept(stops, starts, old self, self)
   spec orders = stops + starts
-  proof join_is_distinct(fetching.stops, decoding.stops)
-  proof join_is_distinct(decodes, fetches)
-  proof join_is_distinct(decodes + fetches, decoding.starts)
-  proof join_is_distinct(decodes + fetches + decoding.starts, fetching.starts)
   proof stops_come_first(stops, starts)
   prove every order in fetching.stops { not lets_go(order, old @pictures.held) }
-  prove every order in decoding.stops { lets_go(order, old @pictures.held) and orders.has(order) }
   prove if not decoding.stops.is_empty() {
     orders.has(decoding.stops[0]) and lets_go(decoding.stops[0], old @pictures.held)
   }

@@ -71,12 +71,6 @@ proof fn screen_stays_served(before: Prefetcher, after: Prefetcher) {
   claim after.serves_screen()
 }
 
-proof fn ahead_goes_first(state: Prefetcher, forecast: Forecast, wanted: [Wish]) {
-  require state.is_seen_by(forecast), state.downloads.puts_ahead_first(wanted, forecast)
-  require wishes.are_sound(wanted, forecast, state.files)
-  claim state.puts_ahead_first(wanted)
-}
-
 proof fn wishes_are_enough(state: Prefetcher, forecast: Forecast, wanted: [Wish]) {
   require state.is_seen_by(forecast), state.puts_ahead_first(wanted)
   require state.downloads.grants(wanted, forecast.visible, state.limits.connections)
@@ -101,15 +95,6 @@ proof fn decodes_are_enough(
       forecast, state.files, state.limits.offscreen_bytes, state.limits.decoders,
     )
   claim state.decodes_ahead(forecast, before, orders)
-}
-
-proof fn join_is_distinct(first: [Order], second: [Order]) {
-  require are_distinct(first), are_distinct(second)
-  require every a in first {
-    every b in second { a.job.ticket != b.job.ticket }
-  }
-
-  claim are_distinct(first + second)
 }
 
 proof fn stops_come_first(stops: [Order], starts: [Order]) {

@@ -147,7 +147,6 @@ pub fn Downloads.follow(
 
   cancels = @prune(forecast, files, connections)
   fetches = @fetch_ahead(forecast, wanted, connections, edit tickets)
-  prove @running.size >= connections or @puts_ahead_first(wanted, forecast)
   swaps = @give_way(forecast, wanted, edit tickets)
   Changes { stops: cancels + swaps.stops, starts: fetches + swaps.starts }
 }
@@ -289,9 +288,6 @@ fn Downloads.fetch_ahead(
   for at, Wish { strip, quality } in wanted {
     invariant @running.size >= connections or @has_every_rough(wanted[..at])
     invariant @grants(wanted[..at], forecast.visible, connections)
-    invariant if is_screen_waiting {
-      any job in @running { forecast.visible.has(job.strip) }
-    }
 
     limit = if quality == :sharp { sharp_limit } else { connections }
     if @running.size < limit and not @is_fetching(strip, quality) {

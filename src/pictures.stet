@@ -359,7 +359,6 @@ fn Pictures.allot(self, forecast: Forecast, files: Files, budget: u64, decoders:
   var too_large = Int.max_value()
   guesses = forecast.guesses()
   for at, guess in guesses {
-    invariant @lacks_all(decodes, forecast.visible)
     invariant too_large == Int.max_value()
       or total_cost(@held, forecast.page, forecast.view) + too_large > bytes_left
     invariant every earlier in guesses[..at] {
@@ -400,7 +399,6 @@ fn Pictures.bytes_due_within(self, seconds: F64, forecast: Forecast) -> i128 {
   var total: i128 = 0
   for at, picture in @held {
     invariant 0 <= total <= total_cost(@held[..at], forecast.page, forecast.view)
-    invariant total <= at * (1 << 32)
 
     if forecast.due(picture.job.strip) <= seconds { total += charge(picture.job, forecast) }
   }

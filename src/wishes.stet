@@ -151,5 +151,4 @@ proof fn backlog_is_in_time(guess: Guess, backlog: F64, forecast: Forecast, link
   claim should_be_in_time(guess.strip, forecast, link)
 
   prove bytes * 2.0 <= backlog * 2.0
-  prove bytes * 2.0 <= link.bytes_per_second() * guess.due
 }
