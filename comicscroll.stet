@@ -7,7 +7,7 @@ must only panic explicitly
 
 import ./src/downloads { Downloads }
 import ./src/files { Files }
-import ./src/forecast { Forecast }
+import ./src/forecast { Forecast, near_is_coming }
 import ./src/link { Link }
 import ./src/motion { Mode, Motion }
 import ./src/orders { Job, Order, Tickets, are_distinct, orders_decode }
@@ -101,6 +101,7 @@ export fn Prefetcher.report(edit self, event: Event, now: Duration) -> List<Orde
     @puts_ahead_first(wishes.choose(Forecast.new(@page, @view, @motion), @files, @link, @now))
   }
 
+  claim if succeeds { @foresees_near(Forecast.new(@page, @view, @motion)) }
   claim if succeeds { @fetches_ahead(Forecast.new(@page, @view, @motion)) }
   claim if succeeds {
     @decodes_ahead(Forecast.new(@page, @view, @motion), old @pictures.held, result)
@@ -239,6 +240,7 @@ fn Prefetcher.plan(edit self) -> List<Order> {
   }
 
   claim @puts_ahead_first(wishes.choose(Forecast.new(@page, @view, @motion), @files, @link, @now))
+  claim @foresees_near(Forecast.new(@page, @view, @motion))
   claim @fetches_ahead(Forecast.new(@page, @view, @motion))
   claim @decodes_ahead(Forecast.new(@page, @view, @motion), old @pictures.held, result)
   claim @keeps_what_fits(old @pictures.held, result)
@@ -281,6 +283,7 @@ fn Prefetcher.plan(edit self) -> List<Order> {
 
   // The rest is proof, apart from the last line.
   proof screen_stays_served(served, self)
+  proof near_is_foreseen(self, forecast)
   proof wishes_are_enough(self, forecast, wanted)
   prove @starts_only_useful(decoding.starts) and @starts_only_useful(fetching.starts)
   prove @records(decodes) and @records(fetches)

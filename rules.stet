@@ -22,10 +22,14 @@ spec fn Prefetcher.puts_screen_first(self, orders: [Order]) -> Bool {
   has_connections = @downloads.running.size <= @limits.connections
     or every job in @downloads.running { @is_on_screen(job.strip) }
 
-  has_decoders = @pictures.decode_count() <= @limits.decoders
+  has_decoders = @decoders_in_use() <= @limits.decoders
     or every picture in @pictures.held { picture.is_ready or @is_on_screen(picture.job.strip) }
 
   is_in_order and has_connections and has_decoders
+}
+
+spec fn Prefetcher.decoders_in_use(self) -> Int {
+  @pictures.held.count(picture => not picture.is_ready)
 }
 
 // The harm that the rule is against: an open strip on screen left blank, or left rough outside a
@@ -169,6 +173,23 @@ spec fn Prefetcher.fetches_ahead(self, forecast: Forecast) -> Bool {
   }
 }
 
+// Nor could it get by with estimates that put everything far off. A strip is always coming if it's
+// less than three screens ahead, or half of that in a skim.
+spec fn Prefetcher.foresees_near(self, forecast: Forecast) -> Bool {
+  every strip: Size {
+    if @is_near(strip) { forecast.is_coming(strip) }
+  }
+}
+
+spec fn Prefetcher.is_near(self, strip: Size) -> Bool {
+  half_screens = if @motion.mode() == :skimming { 3 } else { 6 }
+  strip < @page.strips.size
+    and @view.height > 0
+    and not @is_on_screen(strip)
+    and not @is_behind(strip)
+    and 2 * (@page.rows_to(strip, @view) + 1) < half_screens * @view.height
+}
+
 spec fn Prefetcher.fetches_for(self, strip: Size, forecast: Forecast) -> Bool {
   is_full = @downloads.running.size >= @limits.connections
   if @lacks(strip, :rough)
@@ -202,7 +223,7 @@ spec fn Prefetcher.decodes_ahead(
   orders: [Order],
 ) -> Bool {
   (any order in orders { lets_go(order, before) })
-    or @pictures.decode_count() >= @limits.decoders
+    or @decoders_in_use() >= @limits.decoders
     or every strip: Size {
       if forecast.is_coming(strip) and @page.is_open(strip) and not @is_behind(strip) {
         @uses_best_file(strip)
@@ -217,7 +238,7 @@ spec fn Prefetcher.keeps_what_fits(self, before: [Picture], orders: [Order]) -> 
   every order in orders {
     if lets_go(order, before) and @has_room_for(order.job.strip, order.job.quality) {
       order.action == :cancel
-        and (@pictures.decode_count() >= @limits.decoders or is_overtaken(order.job, orders))
+        and (@decoders_in_use() >= @limits.decoders or is_overtaken(order.job, orders))
     }
   }
 }

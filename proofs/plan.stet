@@ -102,3 +102,14 @@ proof fn stops_come_first(stops: [Order], starts: [Order]) {
   require are_distinct(starts), every order in starts { starts_a_job(order) }
   claim are_in_sequence(stops + starts)
 }
+
+proof fn near_is_foreseen(state: Prefetcher, forecast: Forecast) {
+  require state.is_seen_by(forecast)
+  claim state.foresees_near(forecast)
+
+  prove every strip: Size {
+    if state.is_near(strip) { forecast.is_coming(strip) }
+  } by {
+    near_is_coming(forecast, strip)
+  }
+}
