@@ -60,21 +60,30 @@ It plays four kinds of reader on simulated networks of 1, 5 and 50 Mbit/s. After
 
 ## What's proved
 These hold after every report, whatever the reports were (rules.stet):
-- **The screen comes first.** No guess is ordered before work for a strip on screen, or holds a connection or a decoder when more are in use than the limit. An unlocked strip on screen is never left blank with nothing under way, or rough outside a skim, unless a failure is being waited out. How long that wait is, and what counts as a skim, are only tested.
+- **The screen comes first.** No guess is ordered before work for a strip on screen, or holds a connection or a decoder when more are in use than the limit.
+- **An unlocked strip on screen always has its next step under way.** Its best file is decoded or being decoded. With no file, its rough image is being downloaded, or the sharp one while the rough one waits out a failure. With a rough file, the sharp one is, except in a skim. The only other excuse is a wait, which follows that image's own failure and lasts 0.25 to 8 seconds.
+- **Work for a strip on screen never gives way.** A download is only canceled if the strip is locked or has a file that's as good, and a decode only if it's rough and the sharp picture is being shown.
 - **A strip on screen is never released.**
-- **Pictures that are off screen fit their budget,** counting decodes that are still running.
-- **A sharp picture is never replaced by a rough one.**
-- **A locked episode is never fetched,** and locking one cancels its downloads.
-- **A rough image ahead never waits for a sharp one behind.** While a sharp image behind the reader is being downloaded, so is every rough image that's wanted ahead. Which images are wanted, which way the reader is going, and that the farthest give way first and no more than are needed, are only tested.
-- **A download for a strip on screen never gives way.** It's only canceled if the strip is locked, or has a file that's as good.
-- **No download is started over.** A report never orders an image that's being downloaded, even if it cancels that download first. That a skim leaves a sharp image running in place of a failed rough one is only tested.
-- A report that's refused changes nothing.
+- **Pictures that are off screen fit their budget,** counting decodes that are still running, and `offscreen_bytes()` is their total. A picture is only released if it wouldn't fit beside those that are left.
+- **A sharp picture is never replaced by a rough one,** and a decode is always of the strip's best file.
+- **A locked episode is never fetched or newly decoded,** and locking one cancels its downloads.
+- **What's coming is fetched.** A strip is coming if the library expects it within 12 s, or 6 s in looking back and 3 s in a skim. That always includes what's less than three screens ahead, or half of that in a skim. If it's unlocked, its next image is being downloaded, unless that's waiting out a failure or every connection is taken. A sharp one may also wait for the screen's downloads, or leave the last of several connections. A strip only skips its rough image outside a skim, with the screen's sharp files on hand, and if by the library's estimates the sharp one alone would arrive in half the time that's left.
+- **What's coming ahead is decoded,** if it's unlocked, has a file and fits the budget, and a decoder is free. A report that releases a picture or cancels a decode is excused from this.
+- **A rough image ahead never waits for a sharp one behind.** While a sharp image behind the reader is being downloaded, so is the rough image of each unlocked strip that's coming ahead and has no file, unless it's skipped or is waiting out a failure.
+- **No work is started over.** A report never orders an image that's being downloaded, or decodes one that it has a picture of or is decoding, even if it lets go of that first. It doesn't fetch an image when there's a file that's as good.
 
-They're about the library's own account, in which every job that's ordered is recorded, and none is dropped unless you're told or you reported its end. They hold on your screen as long as you carry out the orders.
+Those are about the library's own account, which is proved to be the one that you'd keep (account.stet). So they hold on your screen as long as you carry out the orders.
+- It has the sizes, episodes, locks, viewport and time that you reported, and just the files that arrived and haven't failed since.
+- Its jobs are just those that were ordered and haven't ended or been canceled. Its pictures are just those that were shown and haven't been replaced or released. A decode is shown as soon as it finishes, and a late report of a ticket changes no job, picture or file by itself.
+- Each job has a ticket of its own, and no order comes twice. Only a running job is canceled, only a picture that you have is released, and both come before any job starts.
+- A report is refused just if it names a strip or an episode that isn't there, or has a strip with no height. Then it changes nothing.
 
 ## What's only tested
-- That the sizes you report are the ones that are stored, and that the library's account matches a caller's, through generated sessions with failures and late reports.
-- All the guessing: modes, estimates, the network's speed, the choice of quality, and which pictures are kept. Its constants were tried on simulated readers, and not on real ones.
-- The C++ class, and speed. A report takes about 5 microseconds on a page of 200,000 strips, and more as more pictures are held, such as 35 with 2,000.
+- The estimates that those proofs take as given: what counts as a skim, which way the reader is going and how fast, and the network's speed. Also what `mode()` and `seconds_until` say of them. The constants were tried on simulated readers, and not on real ones.
+- Who goes first when connections, decoders or memory are short: the soonest guesses start first, rough before sharp, and the farthest give way first, no more of them than are needed.
+- That a sharp guess does hold back for the screen and the last connection, that a skim cancels sharp guesses but keeps a stand-in, and that a hidden window stops all downloads.
+- That a failure's wait doubles, and whether a decode is called `decode` or `sharpen`.
+- That the orders come to an end. Each proof is about one report, so generated sessions, with failures, mistakes and late reports, check that a reader who stops gets a sharp screen and then no more orders.
+- The C++ class, and speed. A report takes about 5 microseconds on a page of 200,000 strips, and more as more pictures are held, such as 50 with 2,000.
 
-Three things are checked at run time, and would end the process: the page is under 2^56 pixels, a strip number that the library stored exists, and the offscreen total fits in 64 bits. If you bypass the C++ class, so would an unknown kind of event, or a time beyond 2^60 microseconds.
+Four things are checked at run time, and would end the process: the page is under 2^56 pixels, a strip number that the library stored exists, the offscreen total fits in 64 bits, and the counts of tickets and episodes don't overflow. If you bypass the C++ class, so would an unknown kind of event, or a time beyond 2^60 microseconds.
