@@ -1,0 +1,35 @@
+// Holds `mode()` to what NOTES.md says of skims, turns and jumps, through reports alone.
+
+import /comicscroll { Limits, Prefetcher }
+import /src/motion { Mode }
+import /src/page { Viewport }
+
+// At this height, none of the thresholds for a turn or a skim falls on a whole row.
+const screen = 1001
+
+data Reader { prefetcher: Prefetcher, now: Duration = 0s, top: Int = 0 }
+
+fn Reader.new() -> Reader {
+  limits = Limits { offscreen_bytes: 0, connections: 0, decoders: 0 }
+  var reader = Reader { prefetcher: Prefetcher.new(limits) }
+  _ = reader.move(0)
+  reader
+}
+
+// Moves by this many rows in each frame of 10 ms, and returns the mode after the last.
+fn Reader.move(edit self, rows: Int, frames: Int = 1) -> Mode {
+  for _ in 0..frames {
+    @now += 10ms
+    @top += rows
+    _ = @prefetcher.report(:scrolled(Viewport { top: @top, height: screen }), @now)
+  }
+
+  @prefetcher.mode()
+}
+
+test "a jump in the middle of steady reading doesn't start a skim" {
+  var reader = Reader.new()
+  expect reader.move(9, frames: 1000) == :reading
+  expect reader.move(each(50_000, -50_000)) == :reading
+  expect reader.move(9, frames: 3000) == :reading
+}
