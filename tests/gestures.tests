@@ -33,3 +33,21 @@ test "a jump in the middle of steady reading doesn't start a skim" {
   expect reader.move(each(50_000, -50_000)) == :reading
   expect reader.move(9, frames: 3000) == :reading
 }
+
+// Rows a frame, up to 1.4 screens a second.
+type ReadingPace = Int where -14 <= it <= 14
+
+data Passage { pace: ReadingPace, frames: u8, jump: i32 }
+
+test "reading is never a skim, and a jump between any two passages is a fresh start" (
+  passages: List<Passage>,
+) {
+  var reader = Reader.new()
+  for Passage { pace, frames, jump } in passages {
+    // Jumps that are less than 0.4 s apart may be a drag of the scroll bar.
+    for _ in 0..40 + Int(frames) { expect reader.move(pace) != :skimming }
+
+    shortest = 3 * screen + 1
+    expect reader.move(Int(jump) + if jump < 0 { -shortest } else { shortest }) == :reading
+  }
+}
