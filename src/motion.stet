@@ -37,6 +37,8 @@ pub type Motion {
   // The distance since the page last moved the other way, negative if upward.
   run: F64 = 0.0,
   still_for: Duration = rest,
+  // Whether the last move was a jump, and there's been no rest since.
+  has_just_jumped: Bool = false,
   is_fast: Bool = false,
   pub readonly is_upward: Bool = false,
 }
@@ -64,7 +66,7 @@ pub fn Motion.elapse(edit self, time: Duration) {
   @still_for += time
   @pace *= (-time.float_seconds() / pace_seconds).exp()
   @burst *= (-time.float_seconds() / burst_seconds).exp()
-  if @still_for >= rest { @burst = 0.0 }
+  if @still_for >= rest { (@burst, @has_just_jumped) = (0.0, false) }
   if @burst.abs() < skim_ends { @is_fast = false }
 }
 
@@ -73,9 +75,10 @@ pub fn Motion.scroll(edit self, from: Viewport, to: Viewport) {
   if from.height != to.height or to.height == 0 or from.top == to.top { return }
 
   distance = (F64(to.top) - F64(from.top)) / F64(to.height)
-  if distance.abs() > jump_distance and @still_for >= rest {
+  @has_just_jumped = distance.abs() > jump_distance and not (@has_just_jumped or @is_fast)
+  if @has_just_jumped {
     // Someone who jumps to a place means to read down from there.
-    (@run, @is_upward) = (0.0, false)
+    (@burst, @run, @is_upward) = (0.0, 0.0, false)
   } else {
     // However far the scroll bar is dragged, it only says that this is a skim.
     @travel(distance.clamp(-jump_distance, jump_distance))

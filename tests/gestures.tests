@@ -51,3 +51,17 @@ test "reading is never a skim, and a jump between any two passages is a fresh st
     expect reader.move(Int(jump) + if jump < 0 { -shortest } else { shortest }) == :reading
   }
 }
+
+test "a drag of the scroll bar stays a skim, however long its steps are" {
+  var reader = Reader.new()
+  _ = reader.move(each(0, 9), frames: 100)
+  _ = reader.move(each(2000, 9000))
+  for rows in [9000, 10, 9000, 9000] { expect reader.move(rows) == :skimming }
+}
+
+test "two jumps with a rest between them aren't a drag" {
+  var reader = Reader.new()
+  _ = reader.move(9000)
+  _ = reader.move(0, frames: 39)
+  expect reader.move(9000) == :reading
+}
