@@ -65,3 +65,13 @@ test "two jumps with a rest between them aren't a drag" {
   _ = reader.move(0, frames: 39)
   expect reader.move(9000) == :reading
 }
+
+test "a reader going up is looking back, though the page slips down a row now and then" {
+  var reader = Reader.new()
+  for _ in 0..50 {
+    _ = reader.move(-6, frames: 20)
+    _ = reader.move(1)
+  }
+
+  expect reader.prefetcher.mode() == :looking_back
+}
