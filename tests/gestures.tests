@@ -75,3 +75,20 @@ test "a reader going up is looking back, though the page slips down a row now an
 
   expect reader.prefetcher.mode() == :looking_back
 }
+
+test "the reader turns on coming 0.15 of a screen back from the farthest point" (moves: List<i8>) {
+  var reader = Reader.new(), mode = Mode.reading
+  var since_turn: List<Int> = [0]
+  for rows in moves {
+    _ = reader.move(rows)
+    since_turn.push(reader.top)
+    if mode == :reading and since_turn.any(top => top - reader.top > 150) {
+      (mode, since_turn) = (:looking_back, [reader.top])
+    } else if mode == :looking_back and since_turn.any(top => reader.top - top > 150) {
+      (mode, since_turn) = (:reading, [reader.top])
+    }
+
+    // The pause keeps the pace below a skim's.
+    expect reader.move(0, frames: 10) == mode
+  }
+}
