@@ -36,6 +36,8 @@ pub type Motion {
   pace: F64 = 0.0,
   // The distance since the page last moved the other way, negative if upward.
   run: F64 = 0.0,
+  // How far the page has come back from the farthest that it got in the direction of travel.
+  setback: F64 = 0.0,
   still_for: Duration = rest,
   // Whether the last move was a jump, and there's been no rest since.
   has_just_jumped: Bool = false,
@@ -78,7 +80,7 @@ pub fn Motion.scroll(edit self, from: Viewport, to: Viewport) {
   @has_just_jumped = distance.abs() > jump_distance and not (@has_just_jumped or @is_fast)
   if @has_just_jumped {
     // Someone who jumps to a place means to read down from there.
-    (@burst, @run, @is_upward) = (0.0, 0.0, false)
+    (@burst, @run, @setback, @is_upward) = (0.0, 0.0, 0.0, false)
   } else {
     // However far the scroll bar is dragged, it only says that this is a skim.
     @travel(distance.clamp(-jump_distance, jump_distance))
@@ -89,7 +91,8 @@ pub fn Motion.scroll(edit self, from: Viewport, to: Viewport) {
 
 fn Motion.travel(edit self, distance: F64) {
   @run = if (distance < 0.0) == (@run < 0.0) { @run + distance } else { distance }
-  if @run.abs() > turn_distance { @is_upward = @run < 0.0 }
+  @setback = max(@setback + if @is_upward { distance } else { -distance }, 0.0)
+  if @setback > turn_distance { (@setback, @is_upward) = (0.0, not @is_upward) }
 
   @burst += distance / burst_seconds
   @is_fast = @burst.abs() > if @is_fast { skim_ends } else { skim_starts }

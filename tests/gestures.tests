@@ -92,3 +92,8 @@ test "the reader turns on coming 0.15 of a screen back from the farthest point" 
     expect reader.move(0, frames: 10) == mode
   }
 }
+
+test "a move up before a jump doesn't count toward a turn after it" {
+  var reader = Reader.new()
+  for rows in [-100, 9000, -100] { expect reader.move(rows) == :reading }
+}
