@@ -97,3 +97,10 @@ test "a move up before a jump doesn't count toward a turn after it" {
   var reader = Reader.new()
   for rows in [-100, 9000, -100] { expect reader.move(rows) == :reading }
 }
+
+test "hunting up and down at five screens a second is a skim" {
+  var reader = Reader.new()
+  for _ in 0..10 {
+    for rows in [50, -50] { expect reader.move(rows, frames: 50) == :skimming }
+  }
+}
