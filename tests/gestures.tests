@@ -104,3 +104,18 @@ test "hunting up and down at five screens a second is a skim" {
     for rows in [50, -50] { expect reader.move(rows, frames: 50) == :skimming }
   }
 }
+
+// Rows a frame, from 1.6 screens a second to just short of a jump.
+type SkimmingPace = Int where 16 <= it <= 3 * screen
+
+test "a fast pace is a skim, wherever it turns round" (pace: SkimmingPace, legs: List<u8>) {
+  var reader = Reader.new()
+  for leg, frames in legs {
+    for _ in 0..=frames {
+      mode = reader.move(if leg % 2 == 0 { pace } else { -pace })
+
+      // The slowest of these paces takes nearly 3 s to tell from a flick.
+      expect mode == :skimming or reader.now < 3s
+    }
+  }
+}
