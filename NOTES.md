@@ -16,7 +16,7 @@ None.
 - There are two qualities, rough and sharp.
 - The program reports finished and failed decodes, just as it does downloads.
 - A blank strip on screen is fetched rough first, and then sharp. In a skim it stays rough, unless its sharp file is already there.
-- A skim is more than about 1.5 screens a second, in either direction. It ends below 0.8, or after 0.4 s of rest. One flick of a screen isn't a skim.
+- A skim is more than about 1.5 screens a second, in either direction or back and forth. It ends below 0.8, or after 0.4 s of rest. One flick of a screen isn't a skim.
 - Looking back begins after 0.15 of a screen upward, and lasts until the reader goes that far down again. Both are measured from the farthest point reached, so a wobble doesn't restart them.
 - One jump of more than three screens is a fresh start, and not a skim, even if the page was moving. It's taken for a drag of the scroll bar, which is a skim, if it comes in a skim or is the next move within 0.4 s of another jump. Resizing strips or the window isn't scrolling.
 - Strips are prepared 12 s ahead in reading, 6 s in looking back and 3 s in a skim. A reader at rest has three screens prepared below, and one and a half above.

@@ -30,7 +30,7 @@ const burst_seconds = 1.0
 const pace_seconds = 5.0
 
 pub type Motion {
-  // Screens a second since the last rest, negative if upward.
+  // Screens a second in either direction, since the last rest.
   burst: F64 = 0.0,
   // Screens a second in either direction, leaving out skims.
   pace: F64 = 0.0,
@@ -58,7 +58,7 @@ pub fn Motion.goal(self) -> Quality {
 
 // Screens a second, in the direction of travel.
 pub fn Motion.speed(self) -> F64 {
-  if @is_fast { @burst.abs() } else { @pace }
+  if @is_fast { @burst } else { @pace }
 }
 
 // Whether the page has moved a whole screen since it last turned round or jumped.
@@ -69,7 +69,7 @@ pub fn Motion.elapse(edit self, time: Duration) {
   @pace *= (-time.float_seconds() / pace_seconds).exp()
   @burst *= (-time.float_seconds() / burst_seconds).exp()
   if @still_for >= rest { (@burst, @has_just_jumped) = (0.0, false) }
-  if @burst.abs() < skim_ends { @is_fast = false }
+  if @burst < skim_ends { @is_fast = false }
 }
 
 pub fn Motion.scroll(edit self, from: Viewport, to: Viewport) {
@@ -94,7 +94,7 @@ fn Motion.travel(edit self, distance: F64) {
   @setback = max(@setback + if @is_upward { distance } else { -distance }, 0.0)
   if @setback > turn_distance { (@setback, @is_upward) = (0.0, not @is_upward) }
 
-  @burst += distance / burst_seconds
-  @is_fast = @burst.abs() > if @is_fast { skim_ends } else { skim_starts }
+  @burst += distance.abs() / burst_seconds
+  @is_fast = @burst > if @is_fast { skim_ends } else { skim_starts }
   if not @is_fast { @pace += distance.abs() / pace_seconds }
 }

@@ -158,7 +158,7 @@ test "going up, the lowest download gives way" {
 
 test "nothing gives way to a rough image behind, until the reader turns toward it" {
   var program = below_a_locked_strip(1000, 1000)
-  _ = program.scroll(-2000)
+  _ = program.page(2, -1000)
   program.rest()
   _ = program.scroll(200)
   expect program.stalled_strips() == [1, 2, 3, 4]
