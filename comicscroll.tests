@@ -377,3 +377,16 @@ test "a reader going up has each strip decoded sharp just once" {
   shown = strips_of(orders.filter(order => order.job.quality == :sharp), :show)
   expect shown.size >= 19 and Set.of(shown).size == shown.size
 }
+
+test "a reader who drags the scroll bar too far and stops finds the strips above ready" {
+  var prefetcher = prefetcher_with(Limits { offscreen_bytes: 100_000, connections: 4, decoders: 2 })
+  for step in 0..=10 {
+    _ = prefetcher.tell(:scrolled(screen_at(step * 5000)), step * 16ms)
+  }
+
+  while prefetcher.downloads.running.first() is some(job) {
+    _ = prefetcher.settle(:finished(job.ticket), 1s)
+  }
+
+  expect prefetcher.sharp_strips() == [48, 49, 50, 51, 52, 53]
+}
