@@ -214,8 +214,9 @@ spec fn Prefetcher.holds_back_sharp(self) -> Bool {
     or any job in @downloads.running { @is_on_screen(job.strip) }
 }
 
-// Likewise a strip that's coming ahead is decoded from its best file, if there's a free decoder and
-// it fits. Room that a report makes by letting go of a picture may be left until the next one.
+// Likewise a strip that's coming is decoded from its best file, if there's a free decoder and it
+// fits. One behind may wait until the reader rests. Room that a report makes by letting go of a
+// picture may be left until the next one.
 spec fn Prefetcher.decodes_ahead(
   self,
   forecast: Forecast,
@@ -225,7 +226,9 @@ spec fn Prefetcher.decodes_ahead(
   (any order in orders { lets_go(order, before) })
     or @decoders_in_use() >= @limits.decoders
     or every strip: Size {
-      if forecast.is_coming(strip) and @page.is_open(strip) and not @is_behind(strip) {
+      if forecast.is_coming(strip)
+          and @page.is_open(strip)
+          and (@motion.is_at_rest() or not @is_behind(strip)) {
         @uses_best_file(strip)
           or not @has_room_for(strip, if @files.has(strip, :sharp) { :sharp } else { :rough })
       }

@@ -64,11 +64,13 @@ pub fn Motion.speed(self) -> F64 {
 // Whether the page has moved a whole screen since it last turned round or jumped.
 pub fn Motion.is_under_way(self) -> Bool { @run.abs() >= 1.0 }
 
+pub fn Motion.is_at_rest(self) -> Bool { @still_for >= rest }
+
 pub fn Motion.elapse(edit self, time: Duration) {
   @still_for += time
   @pace *= (-time.float_seconds() / pace_seconds).exp()
   @burst *= (-time.float_seconds() / burst_seconds).exp()
-  if @still_for >= rest { (@burst, @has_just_jumped) = (0.0, false) }
+  if @is_at_rest() { (@burst, @has_just_jumped) = (0.0, false) }
   if @burst < skim_ends { @is_fast = false }
 }
 

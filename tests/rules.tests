@@ -331,7 +331,11 @@ fn Program.come_to_rest(edit self, edit prefetcher: Prefetcher) {
   for strip in 0..@sizes.size {
     if @is_locked[@episode_of[strip]] { continue }
     if @is_visible(strip) { expect @pictures.get(strip) == :sharp }
-    if @is_near(strip) and @limits.connections > 0 { expect @best_file(strip) == :sharp }
+    if not @is_near(strip) or @limits.connections == 0 { continue }
+
+    expect @best_file(strip) == :sharp
+    has_room = @offscreen_bytes() + @bytes(strip, :sharp) <= @limits.offscreen_bytes
+    if has_room and @limits.decoders > 0 { expect @pictures.get(strip) == :sharp }
   }
 }
 
