@@ -19,7 +19,7 @@ None.
 - A skim is more than about 1.5 screens a second, in either direction or back and forth. It ends below 0.8, or after 0.4 s of rest. One flick of a screen isn't a skim.
 - Looking back begins after 0.15 of a screen upward, and lasts until the reader goes that far down again. Both are measured from the farthest point reached, so a wobble doesn't restart them.
 - One jump of more than three screens is a fresh start, and not a skim, even if the page was moving. It's taken for a drag of the scroll bar, which is a skim, if it comes in a skim or is the next move within 0.4 s of another jump. Resizing strips or the window isn't scrolling.
-- Strips are prepared 12 s ahead in reading, 6 s in looking back and 3 s in a skim. A reader at rest has three screens prepared below, and one and a half above.
+- Strips are prepared 12 s ahead in reading, 6 s in looking back and 3 s in a skim. A reader at rest has three screens prepared below, and one and a half above. Once the reader has gone a screen one way, strips behind aren't decoded until there's 0.4 s of rest.
 - Ahead of the reader, rough images go before sharp ones. A strip skips its rough image if the sharp one should arrive in half the time that's left.
 - No sharp guess starts while a strip on screen is downloading, and none takes the last of several connections. A skim cancels those that are running, apart from stand-ins.
 - A sharp download is a stand-in while its strip has no file and its rough image has failed, whichever was ordered first. A skim leaves it running until the rough image arrives. It still stops for the other reasons that any guess does.

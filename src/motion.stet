@@ -61,8 +61,8 @@ pub fn Motion.speed(self) -> F64 {
   if @is_fast { @burst } else { @pace }
 }
 
-// Whether the page has moved a whole screen since it last turned round or jumped.
-pub fn Motion.is_under_way(self) -> Bool { @run.abs() >= 1.0 }
+// Whether the page is moving, and has gone a whole screen since it last turned round or jumped.
+pub fn Motion.is_under_way(self) -> Bool { not @is_at_rest() and @run.abs() >= 1.0 }
 
 pub fn Motion.is_at_rest(self) -> Bool { @still_for >= rest }
 

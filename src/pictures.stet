@@ -258,7 +258,7 @@ pub fn Pictures.follow(
   Changes { stops, starts: @decode_ahead(allotment.decodes, forecast, edit tickets) }
 }
 
-// Whether every decode that's wanted ahead is waiting for a decoder or for room.
+// Whether every decode that's wanted off screen is waiting for a decoder or for room.
 pub spec fn Pictures.is_busy(
   self,
   forecast: Forecast,
@@ -268,7 +268,7 @@ pub spec fn Pictures.is_busy(
 ) -> Bool {
   @decode_count() >= decoders or every strip: Size {
     if forecast.is_coming(strip)
-        and forecast.is_ahead(strip)
+        and not forecast.is_passed(strip)
         and @next_to_decode(strip, forecast.page, files) is some(quality) {
       @is_too_large(strip, quality, forecast, budget)
     }
@@ -288,8 +288,8 @@ pub spec fn Pictures.is_too_large(
     > budget
 }
 
-// Whether a strip ahead that has a better file than picture gets its decode, or is too large for
-// it.
+// Whether a strip that has a better file than picture gets its decode, unless it's been passed or
+// is too large.
 spec fn Pictures.is_allotted(
   self,
   strip: Size,
@@ -299,7 +299,7 @@ spec fn Pictures.is_allotted(
   files: Files,
 ) -> Bool {
   quality = @next_to_decode(strip, forecast.page, files) else return true
-  not forecast.is_ahead(strip)
+  forecast.is_passed(strip)
     or decodes.has(Wish { strip, quality })
     or @is_too_large(strip, quality, forecast, bytes_left)
 }

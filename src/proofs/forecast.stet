@@ -25,7 +25,13 @@ proof fn farther_is_later(near: F64, far: F64, height: u32, motion: Motion, is_a
     <= seconds_to_cross(far, height, motion, is_ahead)
 
   prove 0.0 <= (near + 1.0) / F64(height) <= (far + 1.0) / F64(height) <= 1e20
-  prove motion.speed().max_ignoring_nan(outlook(motion.mode()).least_speed) >= 0.25
+  speed = motion.speed().max_ignoring_nan(outlook(motion.mode()).least_speed)
+  longer_takes_longer((near + 1.0) / F64(height), (far + 1.0) / F64(height), speed)
+}
+
+proof fn longer_takes_longer(short: F64, long: F64, speed: F64) {
+  require 0.0 <= short <= long <= 1e20, speed >= 0.25
+  claim short / speed <= long / speed
 }
 
 proof fn near_is_soon(gap: Int, height: u32, motion: Motion) {
