@@ -166,6 +166,26 @@ test "nothing gives way to a rough image behind, until the reader turns toward i
   expect program.scroll(-200) == ["cancel 4 sharp", "fetch 0 rough"]
 }
 
+// Five strips, of which the screen's and the next are locked. The sharp downloads of the two beyond
+// them hold all but one connection. Strip n is in episode n + 1.
+fn before_two_sharp_guesses(first: Int, step: Int) -> Program {
+  var program = open(strips: 0, top: (first - step) * 1000, connections: 3)
+  _ = program.page(1, step * 1000)
+  for strip in 0..5 {
+    _ = program.report(:added(episode_of(1, is_locked: strip == first or strip == first + step)))
+  }
+
+  program
+}
+
+test "the farthest sharp guess ahead gives way to the rough image of a nearer strip" {
+  (first, step) = each((0, 1), (4, -1))
+  var program = before_two_sharp_guesses(first, step)
+  _ = program.report(:unlocked(first + 1))
+  expect program.report(:unlocked(first + step + 1))
+    == ["cancel {first + 3 * step} sharp", "fetch {first + step} rough"]
+}
+
 fn is_of_12(job: Job) -> Bool { job.strip == 12 }
 fn is_sharp_of_12(job: Job) -> Bool { is_of_12(job) and is_sharp(job) }
 

@@ -60,6 +60,8 @@ class Reader {
     }
   }
 
+  void change_network(Network network) { network_ = network; }
+
   const Tally& tally() const { return tally_; }
 
  private:

@@ -19,9 +19,23 @@ int blank_frames(int pixels_per_second, Network network) {
   return tally.blank_frames;
 }
 
+// The sharp guesses that the fast line allowed are still running on the slow one.
+int blank_frames_after_slowdown() {
+  Reader reader({64'000'000, 6, 2}, {6250, 20}, 1);
+  reader.play({0, 1000});
+  reader.play({1000, 10'000});
+  reader.change_network({40, 200});
+  reader.play({1000, 60'000});
+
+  int blank = reader.tally().blank_frames;
+  std::printf("a drop from 50 to 0.32 Mbit/s: %d frames have a blank strip\n", blank);
+  return blank;
+}
+
 }  // namespace
 
 int main() {
   int slower = blank_frames(1000, {125, 150}), faster = blank_frames(1400, {250, 100});
   CHECK(slower == 0 && faster == 0);
+  CHECK(blank_frames_after_slowdown() == 0);
 }

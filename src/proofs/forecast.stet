@@ -25,6 +25,7 @@ proof fn farther_is_later(near: F64, far: F64, height: u32, motion: Motion, is_a
     <= seconds_to_cross(far, height, motion, is_ahead)
 
   prove 0.0 <= (near + 1.0) / F64(height) <= (far + 1.0) / F64(height) <= 1e20
+
   speed = motion.speed().max_ignoring_nan(outlook(motion.mode()).least_speed)
   longer_takes_longer((near + 1.0) / F64(height), (far + 1.0) / F64(height), speed)
 }
