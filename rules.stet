@@ -152,16 +152,20 @@ spec fn Prefetcher.fetches_only_open(self, orders: [Order]) -> Bool {
   }) and every job in @downloads.running { @page.is_open(job.strip) }
 }
 
-// **What I'm coming to goes before what I've left.** While a sharp image behind the reader is
-// being downloaded, so is every rough image that's wanted ahead.
+// **What I'm coming to goes before what I've left,** and before polish on what comes after it. A
+// rough image that's wanted ahead never waits for the sharp image of a strip that matters less.
 spec fn Prefetcher.puts_ahead_first(self, wanted: [Wish]) -> Bool {
-  not @is_sharpening_behind() or every wish in wanted {
-    if wish.quality == :rough and not @is_behind(wish.strip) { @is_fetching(wish.strip, :rough) }
+  every wish in wanted {
+    if wish.quality == :rough and @could_take_over(wish.strip) { @is_fetching(wish.strip, :rough) }
   }
 }
 
-spec fn Prefetcher.is_sharpening_behind(self) -> Bool {
-  any job in @downloads.running { job.quality == :sharp and @is_behind(job.strip) }
+// Whether this offscreen strip is ahead, while a sharp guess beyond it or behind the reader runs.
+spec fn Prefetcher.could_take_over(self, strip: Size) -> Bool {
+  not @is_behind(strip) and any job in @downloads.running {
+    is_beyond = if @motion.is_upward { job.strip < strip } else { job.strip > strip }
+    job.quality == :sharp and not @is_on_screen(job.strip) and (is_beyond or @is_behind(job.strip))
+  }
 }
 
 // A library that never guessed would keep all those rules. So each strip that's coming has its next
@@ -195,7 +199,7 @@ spec fn Prefetcher.fetches_for(self, strip: Size, forecast: Forecast) -> Bool {
   if @lacks(strip, :rough)
       and not @is_waiting_out(strip, :rough)
       and not @may_skip_rough(strip, forecast) {
-    @is_fetching(strip, :rough) or (is_full and (@is_behind(strip) or not @is_sharpening_behind()))
+    @is_fetching(strip, :rough) or (is_full and not @could_take_over(strip))
   } else {
     @fetches_next(strip) or @is_fetching(strip, :sharp) or is_full or @holds_back_sharp()
   }

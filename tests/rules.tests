@@ -141,15 +141,22 @@ fn is_due_within(horizons: F64, strip: Int, prefetcher: Prefetcher) -> Bool {
   prefetcher.seconds_until(strip) is some(due) and due <= horizons * horizon
 }
 
-// No blank strip that's coming is left waiting while a sharp image behind is being downloaded.
+// No blank strip that's coming is left waiting while a sharp image is being downloaded behind the
+// reader or beyond that strip.
 fn Program.check_ahead_goes_first(self, prefetcher: Prefetcher) {
   mode = prefetcher.mode()
-  if mode == :skimming or not @downloads.any(job => @is_sharp_behind(job, mode)) { return }
+  if mode == :skimming { return }
 
   // Once the screen is sharp, a strip may skip its rough image.
   if not any strip in 0..@sizes.size { @is_visible(strip) and @lacks(strip, :sharp) } { return }
 
   for strip in 0..@sizes.size {
+    could_take_over = @downloads.any(job => {
+      is_beyond = if mode == :reading { job.strip > strip } else { job.strip < strip }
+      @is_sharp_behind(job, mode) or (job.quality == :sharp and is_beyond)
+    })
+
+    if not could_take_over { continue }
     is_coming = not @is_behind(strip, mode) and is_due_within(1.0, strip, prefetcher)
     if is_coming and @lacks(strip, :rough) and not @has_just_failed(strip, :rough) {
       expect @downloads.any(job => job.strip == strip and job.quality == :rough)
@@ -157,17 +164,15 @@ fn Program.check_ahead_goes_first(self, prefetcher: Prefetcher) {
   }
 }
 
-// A download that's still of use never gives way if it's on screen. A sharp one behind only does so
-// if it's the farthest, and its connection goes to the screen or to a rough image ahead.
+// A download that's still of use never gives way if it's on screen. A guess only does so if its
+// connection goes to the screen or to a rough image ahead, and a sharp one behind if it's the
+// farthest.
 fn Program.check_cancels(self, before: [Job], orders: [Order], prefetcher: Prefetcher) {
   canceled = before.filter(job => not @downloads.has(job) and @lacks(job.strip, job.quality))
   expect not canceled.any(job => @is_visible(job.strip))
 
   mode = prefetcher.mode()
-  gave_way = canceled.filter(job => {
-    @is_sharp_behind(job, mode) and is_due_within(2.0, job.strip, prefetcher)
-  })
-
+  gave_way = canceled.filter(job => is_due_within(2.0, job.strip, prefetcher))
   if mode == :skimming or gave_way.is_empty() { return }
 
   takers = orders.count(order => {
@@ -179,8 +184,9 @@ fn Program.check_cancels(self, before: [Job], orders: [Order], prefetcher: Prefe
   // Those that the screen had started over the limit had no connection to give.
   over_limit = max(before.size - @limits.connections, 0)
   expect gave_way.size <= takers + over_limit and @downloads.size >= @limits.connections
+  behind = gave_way.filter(job => @is_sharp_behind(job, mode))
   for kept in @downloads.filter(job => @is_sharp_behind(job, mode)) {
-    expect gave_way.all(job => (job.strip < kept.strip) == (mode == :reading))
+    expect behind.all(job => (job.strip < kept.strip) == (mode == :reading))
   }
 }
 
