@@ -9,7 +9,7 @@ None.
 3. **It doesn't eat my memory.** Decoded strips that are off screen stay within their byte budget.
 4. **A picture never gets worse.** A sharp strip is never replaced by a rougher one.
 5. **Nothing locked is fetched.** No strip of a locked episode is downloaded, even on screen, until the program reports it unlocked.
-6. **What I'm coming to goes before what I've left.** A rough image that's wanted for a strip ahead never waits for the sharp image of a strip behind. "Ahead" is the side of the screen that the reader is moving toward, or last moved toward, and "behind" is the other side.
+6. **What I'm coming to goes before what I've left.** A rough image that's wanted for a strip ahead never waits for the sharp image of a strip behind, or of one that's farther ahead. "Ahead" is the side of the screen that the reader is moving toward, or last moved toward, and "behind" is the other side.
 7. **No download is started over.** No report cancels the download of an image and also orders that same image.
 
 ## Other rules that a user would notice
@@ -23,7 +23,7 @@ None.
 - Ahead of the reader, rough images go before sharp ones. A strip skips its rough image if the sharp one should arrive in half the time that's left.
 - No sharp guess starts while a strip on screen is downloading, and none takes the last of several connections. A skim cancels those that are running, apart from stand-ins.
 - A sharp download is a stand-in while its strip has no file and its rough image has failed, whichever was ordered first. A skim leaves it running until the rough image arrives. It still stops for the other reasons that any guess does.
-- When a rough image that's wanted ahead has no free connection, the sharp download that's farthest behind is canceled for it, one for one and in the same report. Otherwise such a download goes on, since the reader may look back. Nothing gives way to a strip that's locked, is waiting out a failure or is skipping its rough image.
+- When a rough image that's wanted ahead has no free connection, the sharp download that's farthest behind is canceled for it, one for one and in the same report. Otherwise such a download goes on, since the reader may look back. If there's none behind, the farthest sharp guess beyond the waiting strip gives way instead. Nothing gives way to a strip that's locked, is waiting out a failure or is skipping its rough image.
 - Pictures stay until the budget is needed, and then those that are due last go first. A strip that's released comes back at the best quality that was downloaded.
 - A failed image is tried again after 0.25 s, doubling to 8 s, without end. A blank strip tries its other quality meanwhile. A file that fails to decode, or has gone from the program's cache, is downloaded again.
 - Locking an episode also stops new decodes of it. Pictures that it already has aren't taken away, so covering them is the program's job.

@@ -226,7 +226,11 @@ fn Downloads.prune(edit self, forecast: Forecast, files: Files, connections: u32
 }
 
 spec fn has_sharp_guess(jobs: [Job], visible: Span) -> Bool {
-  any job in jobs { job.quality == :sharp and not visible.has(job.strip) }
+  any job in jobs { is_sharp_guess(job, visible) }
+}
+
+fn is_sharp_guess(job: Job, visible: Span) -> Bool {
+  job.quality == :sharp and not visible.has(job.strip)
 }
 
 pub fn is_useful(job: Job, page: Page, files: Files) -> Bool {
@@ -313,17 +317,18 @@ spec fn Downloads.has_every_rough(self, wanted: [Wish]) -> Bool {
   }
 }
 
-// Whether no rough image that's wanted ahead is waiting for a sharp one behind.
+// Whether no rough image that's wanted ahead is waiting for a sharp one that matters less.
 pub spec fn Downloads.puts_ahead_first(self, wanted: [Wish], forecast: Forecast) -> Bool {
-  (every job in @running { not is_sharp_behind(job, forecast) }) or every wish in wanted {
+  every wish in wanted {
     if wish.quality == :rough and forecast.is_ahead(wish.strip) {
       has_image(@running, wish.strip, :rough)
+        or every job in @running { not yields_to(job, wish.strip, forecast) }
     }
   }
 }
 
 // Gives each rough image ahead that `fetch_ahead` had no connection for the one that's held by a
-// sharp image behind, farthest first.
+// sharp image behind, or else by one beyond it, farthest first.
 fn Downloads.give_way(
   edit self,
   forecast: Forecast,
@@ -338,7 +343,8 @@ fn Downloads.give_way(
   claim are_stopped(result.stops, old @running, @running)
   claim every job in old @running {
     @running.has(job)
-      or (is_sharp_behind(job, forecast) and result.stops.has(Order { action: :cancel, job }))
+      or (is_sharp_guess(job, forecast.visible)
+        and result.stops.has(Order { action: :cancel, job }))
   }
 
   claim every job in @running {
@@ -352,18 +358,15 @@ fn Downloads.give_way(
 
   var cancels = List<Order>(), fetches = List<Order>()
   for at, Wish { strip, quality } in wanted {
-    invariant every wish in wanted[..at] {
-      if wish.quality == :rough and forecast.is_ahead(wish.strip) {
-        has_image(@running, wish.strip, :rough)
-      }
-    }
+    invariant @puts_ahead_first(wanted[..at], forecast)
 
     if quality == :sharp or not forecast.is_ahead(strip) or @is_fetching(strip, quality) {
       continue
     }
 
-    behind = @running.filter(job => is_sharp_behind(job, forecast))
-    farthest = behind.max_by(job => forecast.due(job.strip)) else break
+    yielding = @running.filter(job => yields_to(job, strip, forecast))
+    farthest =
+      yielding.max_by(job => (forecast.is_behind(job.strip), forecast.due(job.strip))) else continue
     proof one_is_removed(@running, farthest)
     @running.retain(job => job != farthest)
     cancels.push(Order { action: :cancel, job: farthest })
@@ -373,8 +376,11 @@ fn Downloads.give_way(
   Changes { stops: cancels, starts: fetches }
 }
 
-fn is_sharp_behind(job: Job, forecast: Forecast) -> Bool {
-  job.quality == :sharp and forecast.is_behind(job.strip)
+// Whether the download matters less than the rough image of this strip ahead. A nearer sharp guess
+// doesn't, since it may be all that its own strip is getting.
+fn yields_to(job: Job, strip: Size, forecast: Forecast) -> Bool {
+  is_beyond = if forecast.motion.is_upward { job.strip < strip } else { job.strip > strip }
+  is_sharp_guess(job, forecast.visible) and (is_beyond or forecast.is_behind(job.strip))
 }
 
 proof fn one_is_removed(jobs: [Job], job: Job) {

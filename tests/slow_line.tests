@@ -166,24 +166,39 @@ test "nothing gives way to a rough image behind, until the reader turns toward i
   expect program.scroll(-200) == ["cancel 4 sharp", "fetch 0 rough"]
 }
 
-// Five strips, of which the screen's and the next are locked. The sharp downloads of the two beyond
-// them hold all but one connection. Strip n is in episode n + 1.
-fn before_two_sharp_guesses(first: Int, step: Int) -> Program {
-  var program = open(strips: 0, top: (first - step) * 1000, connections: 3)
+// Five strips, where strip n is episode n + 1. The open ones that are near have their rough files,
+// and the sharp images of the screen and of two guesses hold all three connections.
+fn with_two_sharp_guesses(on_screen: Int, locked: [Int], step: Int = 1) -> Program {
+  var program = open(strips: 0, top: (on_screen - step) * 1000, connections: 3)
   _ = program.page(1, step * 1000)
-  for strip in 0..5 {
-    _ = program.report(:added(episode_of(1, is_locked: strip == first or strip == first + step)))
+  for strip in 0..5 { _ = program.report(:added(episode_of(1, is_locked: true))) }
+  for strip in [on_screen, 0, 1, 2, 3, 4] {
+    if not locked.has(strip) { _ = program.report(:unlocked(strip + 1)) }
   }
 
+  // The sharp guesses can only start while the screen isn't downloading.
+  _ = program.report(:locked(on_screen + 1))
+  _ = program.report(:unlocked(on_screen + 1))
   program
 }
 
 test "the farthest sharp guess ahead gives way to the rough image of a nearer strip" {
   (first, step) = each((0, 1), (4, -1))
-  var program = before_two_sharp_guesses(first, step)
-  _ = program.report(:unlocked(first + 1))
+  var program = with_two_sharp_guesses(first, [first + step], step)
   expect program.report(:unlocked(first + step + 1))
     == ["cancel {first + 3 * step} sharp", "fetch {first + step} rough"]
+}
+
+test "a sharp guess ahead doesn't give way to the rough image of a farther strip" {
+  var program = with_two_sharp_guesses(0, [1])
+  expect program.scroll(500) == [] and not program.pictures.has(4)
+  expect program.stalled_strips() == [0, 2, 3]
+}
+
+test "a sharp download behind gives way before one ahead, even if it's due sooner" {
+  var program = with_two_sharp_guesses(1, [2, 3])
+  expect program.stalled_strips() == [0, 1, 4]
+  expect program.report(:unlocked(3)) == ["cancel 0 sharp", "fetch 2 rough"]
 }
 
 fn is_of_12(job: Job) -> Bool { job.strip == 12 }
