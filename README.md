@@ -70,7 +70,7 @@ These hold after every report, whatever the reports were (rules.stet):
 - **What's coming is fetched.** A strip is coming if the library expects it within 12 s, or 6 s in looking back and 3 s in a skim. That always includes what's less than three screens ahead, or half of that in a skim. If it's unlocked, its next image is being downloaded, unless that's waiting out a failure or every connection is taken. A sharp one may also wait for the screen's downloads, or leave the last of several connections. A strip only skips its rough image outside a skim, with the screen's sharp files on hand, and if by the library's estimates the sharp one alone would arrive in half the time that's left.
 - **What's coming is decoded,** if it's unlocked, has a file whose picture fits the budget at the best quality on hand, and a decoder is free. A strip behind the reader may wait until the page is at rest. A report that releases a picture or cancels a decode is excused from this.
 - **A rough image ahead never waits for the connection of a sharp one behind, or farther ahead.** While such a sharp image is being downloaded, so is the rough image of an unlocked strip that's coming ahead and has no file, unless it's skipped or is waiting out a failure.
-- **No work is started over.** A report never orders an image that's being downloaded, or decodes one that it has a picture of or is decoding, even if it lets go of that first. It doesn't fetch an image when there's a file that's as good.
+- **No work is started over.** A report never orders an image that's being downloaded, or decodes one that it has a picture of or is decoding, even if it lets go of that first. No image has two downloads or two decodes at once. It doesn't fetch an image when there's a file that's as good.
 
 Those are about the library's own account, which is proved to be the one that you'd keep (account.stet). So they hold on your screen as long as you carry out the orders.
 - It has the sizes, episodes, locks, viewport and time that you reported, and just the files that arrived and haven't failed since.

@@ -11,6 +11,13 @@ import ./wishes { Wish }
 pub type Downloads { pub readonly running: List<Job> = [] }
   claim @running.all_distinct(job => job.ticket)
 
+  // No image is downloaded twice over.
+  claim every job in @running {
+    every other in @running {
+      if other.strip == job.strip and other.quality == job.quality { other == job }
+    }
+  }
+
 pub fn Downloads.new() -> Downloads { Downloads {} }
 
 pub spec fn Downloads.are_issued(self, tickets: Tickets) -> Bool {
@@ -101,6 +108,7 @@ pub spec fn Downloads.has_next(
 }
 
 fn Downloads.start(edit self, job: Job) -> Order {
+  proved require not has_image(@running, job.strip, job.quality)
   proved require every other in @running { other.ticket < job.ticket }
 
   @running.push(job)
