@@ -390,3 +390,35 @@ test "a reader who drags the scroll bar too far and stops finds the strips above
 
   expect prefetcher.sharp_strips() == [48, 49, 50, 51, 52, 53]
 }
+
+test "a picture keeps its room until another strip is due in under half its time" {
+  // Strip 9 is due in about 6.7 s, and strip 12 in just over or just under half of that.
+  (top, kept) = each((10_160, 9), (10_170, 12))
+  var prefetcher = prefetcher_with(Limits { offscreen_bytes: 1500, connections: 4, decoders: 2 })
+  _ = prefetcher.settle(:scrolled(screen_at(9000)))
+  _ = prefetcher.settle(:scrolled(screen_at(top)), 1s)
+  expect prefetcher.sharp_strips() == [10, 11, kept].sorted()
+}
+
+test "room that a release makes is used by the next report" {
+  var prefetcher = prefetcher_with(Limits { offscreen_bytes: 1500, connections: 4, decoders: 2 })
+  huge = StripSize { ..strip_of(1000), sharp: ImageSize { file_bytes: 1, decoded_bytes: 5000 } }
+  _ = prefetcher.settle(:resized(Resize { first_strip: 0, sizes: [huge], view: screen_at(0) }))
+
+  orders = prefetcher.report(:scrolled(screen_at(1100)), 1s)
+  expect strips_of(orders, :release) == [0]
+  expect strips_of(orders + prefetcher.report(:tick, 1s), :sharpen) == [2, 3]
+}
+
+// The generated sessions keep their numbers small, and these don't.
+test "no size, position, time or limit makes a call panic" (
+  limits: Limits,
+  reports: List<(Event, Duration)>,
+) {
+  var prefetcher = prefetcher_with(limits)
+  for (event, now) in reports {
+    _ = prefetcher.settle(event, now) catch _ { continue }
+    expect prefetcher.offscreen_bytes() <= limits.offscreen_bytes
+    if prefetcher.seconds_until(0) is some(due) { expect due.is_finite() and due >= 0.0 }
+  }
+}
