@@ -1,7 +1,11 @@
 # Notes
 
 ## Open questions about the spec
-None.
+1. **Should a strip be decoded rough if its sharp picture doesn't fit the budget?** Today only its best file is decoded, so it arrives blank for as long as a decode takes. With a 2 MB budget and the demo's 4 MB strips, that's 1% of frames on a fast line, and none on a slow one. Falling back would take more rough downloads, and a strip that was once sharp could come back rough for a moment.
+2. **Should a blank strip on screen cancel the sharp guesses that are running?** Today it gets a connection at once, but shares the line with them. Canceling would fill it sooner on a very slow line, and throw away what they had downloaded.
+3. **Should an image's failures be forgotten once it has been shown?** Today its wait only grows. If a strip failed through a long outage, and its files later go from the program's cache, it's blank for 8 s on a working line, and not 0.25 s.
+4. **Should a hidden window keep the strips that were on screen before all others?** Today it keeps those nearest its top edge. So with a tight budget, a strip just above may stay while one lower on the screen goes, and has to be decoded when the window comes back.
+5. **Should locking an episode cancel its running decodes?** Today they finish and are shown, so a strip can first appear just after its lock.
 
 ## Rules that must always hold
 1. **What I'm looking at comes first.** A strip on screen never waits for a guess.

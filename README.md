@@ -49,6 +49,7 @@ It fetches strips 0 and 1, and leaves the locked ones alone. For a build to ship
 - Episodes and strips are numbered from 0 as they're added. Sizes may be estimates, which `resized` corrects.
 - Report `locked` and `unlocked` as access changes. Time out stalled downloads yourself, and report them as `failed`.
 - Allow more connections than there are strips on screen at once. A download for a strip on screen, sharp or rough, never gives way to a guess. So with very few connections the screen may take them all, and strips can still arrive blank.
+- Give the budget room for at least the largest strip's sharp and rough pictures together. A strip whose best file doesn't fit is only decoded once it's on screen, so it can arrive blank.
 - `mode()`, `seconds_until(strip)` and `offscreen_bytes()` say what the library makes of it all.
 
 ## The demo
@@ -60,7 +61,7 @@ It plays four kinds of reader on simulated networks of 1, 5 and 50 Mbit/s. After
 
 ## What's proved
 These hold after every report, whatever the reports were (rules.stet):
-- **The screen comes first.** No guess is ordered before work for a strip on screen, or holds a connection or a decoder when more are in use than the limit.
+- **The screen comes first.** No guess is ordered before work for a strip on screen, or holds a connection or a decoder when more are in use than the limit. Guesses within the limit still share the network's bandwidth with the screen.
 - **An unlocked strip on screen always has its next step under way.** Its best file is decoded or being decoded. With no file, its rough image is being downloaded, or the sharp one while the rough one waits out a failure. With a rough file, the sharp one is, except in a skim. The only other excuse is a wait, which follows that image's own failure and lasts 0.25 to 8 seconds.
 - **Work for a strip on screen never gives way.** A download is only canceled if the strip is locked or has a file that's as good, and a decode only if it's rough and the sharp picture is being shown.
 - **A strip on screen is never released.**
@@ -79,11 +80,11 @@ Those are about the library's own account, which is proved to be the one that yo
 - A report is refused just if it names a strip or an episode that isn't there, or has a strip with no height. Then it changes nothing.
 
 ## What's only tested
-- The estimates that those proofs take as given: what counts as a skim, which way the reader is going and how fast, and the network's speed. Also what `mode()` and `seconds_until` say of them. The constants were tried on simulated readers, and not on real ones.
+- The estimates that those proofs take as given: what counts as a skim or a rest, which way the reader is going and how fast, and the network's speed. Also what `mode()` and `seconds_until` say of them. The constants were tried on simulated readers, and not on real ones.
 - Who goes first when connections, decoders or memory are short: the soonest guesses start first, rough before sharp, and the farthest give way first, no more of them than are needed.
 - That a sharp guess does hold back for the screen and the last connection, that a skim cancels sharp guesses but keeps a stand-in, and that a hidden window stops all downloads.
 - That a failure's wait doubles, and whether a decode is called `decode` or `sharpen`.
 - That the orders come to an end. Each proof is about one report, so generated sessions, with failures, mistakes and late reports, check that a reader who stops gets a sharp screen and then no more orders.
-- The C++ class, and speed. A report takes about 5 microseconds on a page of 200,000 strips, and more as more pictures are held, such as 50 with 2,000.
+- The C++ class, and speed. A report takes about 5 microseconds on a page of 200,000 strips, and more as more pictures are held, such as 50 with 2,000. Thin strips cost more, such as 150 if they're 20 pixels high, and that grows with the square of the strips on a screen. `resized` moves every strip below, which takes about 600 at the top of that page.
 
 Four things are checked at run time, and would end the process: the page is under 2^56 pixels, a strip number that the library stored exists, the offscreen total fits in 64 bits, and the counts of tickets and episodes don't overflow. If you bypass the C++ class, so would an unknown kind of event, or a time beyond 2^60 microseconds.
