@@ -16,6 +16,17 @@ pub fn episode_of(count: Size, is_locked: Bool = false) -> Episode {
   Episode { strips: List.filled(count, strip_of(1000)), is_locked }
 }
 
+// An episode whose strips have the demo's bytes.
+pub fn demo_episode(count: Size, height: u32 = 1000, is_locked: Bool = false) -> Episode {
+  size = StripSize {
+    height,
+    rough: ImageSize { file_bytes: 15_000, decoded_bytes: 256_000 },
+    sharp: ImageSize { file_bytes: 250_000, decoded_bytes: 4_096_000 },
+  }
+
+  Episode { strips: List.filled(count, size), is_locked }
+}
+
 pub fn page_of(count: Size) -> Page {
   var page = Page.new()
   page.add(episode_of(count))

@@ -2,18 +2,7 @@
 
 import /comicscroll { Event, Limits, Prefetcher }
 import /src/orders { Job, Order }
-import /src/page { Episode, ImageSize, StripSize }
-import /src/samples { screen_at }
-
-fn episode_of(count: Size, height: u32 = 1000, is_locked: Bool = false) -> Episode {
-  size = StripSize {
-    height,
-    rough: ImageSize { file_bytes: 15_000, decoded_bytes: 256_000 },
-    sharp: ImageSize { file_bytes: 250_000, decoded_bytes: 4_096_000 },
-  }
-
-  Episode { strips: List.filled(count, size), is_locked }
-}
+import /src/samples { demo_episode, screen_at }
 
 fn is_sharp(job: Job) -> Bool { job.quality == :sharp }
 
@@ -33,7 +22,7 @@ data Program {
 fn open(strips: Size = 80, top: Int = 0, connections: u32 = 4) -> Program {
   limits = Limits { offscreen_bytes: 64_000_000, connections, decoders: 2 }
   var program = Program { prefetcher: Prefetcher.new(limits) }
-  _ = program.report(:added(episode_of(strips)))
+  _ = program.report(:added(demo_episode(strips)))
   _ = program.scroll(top)
   program
 }
@@ -115,7 +104,7 @@ test "sharp downloads behind the reader go on while no rough image is waiting" {
 test "the sharp download that's farthest behind gives way, once a strip ahead is unlocked" {
   var program = open(strips: 4)
   _ = program.page(3)
-  expect program.report(:added(episode_of(1, is_locked: true))) == []
+  expect program.report(:added(demo_episode(1, is_locked: true))) == []
   expect program.report(:unlocked(1)) == ["cancel 0 sharp", "fetch 4 rough"]
 }
 
@@ -129,7 +118,7 @@ test "downloads for the screen don't give way, even if they hold every connectio
 test "as many give way as there are rough images waiting, and the rest go on" {
   var program = open(strips: 4)
   _ = program.page(3)
-  expect program.report(:added(episode_of(2)))
+  expect program.report(:added(demo_episode(2)))
     == ["cancel 0 sharp", "cancel 1 sharp", "fetch 4 rough", "fetch 5 rough"]
   expect program.stalled_strips() == [2, 3]
 }
@@ -137,15 +126,15 @@ test "as many give way as there are rough images waiting, and the rest go on" {
 test "a free connection is used before any download gives way" {
   var program = open(strips: 4, connections: 5)
   _ = program.page(3)
-  expect program.report(:added(episode_of(2)))
+  expect program.report(:added(demo_episode(2)))
     == ["cancel 0 sharp", "fetch 4 rough", "fetch 5 rough"]
 }
 
 // Strip 0 is locked, and the sharp downloads of strips 1 to 4 hold every connection.
 fn below_a_locked_strip(top: Int, step: Int) -> Program {
   var program = open(strips: 0, top: top)
-  _ = program.report(:added(episode_of(1, is_locked: true)))
-  _ = program.report(:added(episode_of(4)))
+  _ = program.report(:added(demo_episode(1, is_locked: true)))
+  _ = program.report(:added(demo_episode(4)))
   _ = program.page(3, step)
   expect program.stalled_strips() == [1, 2, 3, 4]
   program
@@ -171,7 +160,7 @@ test "nothing gives way to a rough image behind, until the reader turns toward i
 fn with_two_sharp_guesses(on_screen: Int, locked: [Int], step: Int = 1) -> Program {
   var program = open(strips: 0, top: (on_screen - step) * 1000, connections: 3)
   _ = program.page(1, step * 1000)
-  for strip in 0..5 { _ = program.report(:added(episode_of(1, is_locked: true))) }
+  for strip in 0..5 { _ = program.report(:added(demo_episode(1, is_locked: true))) }
   for strip in [on_screen, 0, 1, 2, 3, 4] {
     if not locked.has(strip) { _ = program.report(:unlocked(strip + 1)) }
   }
@@ -208,7 +197,7 @@ fn is_sharp_of_12(job: Job) -> Bool { is_of_12(job) and is_sharp(job) }
 fn skim(take stalls: fn(Job) -> Bool) -> Program {
   limits = Limits { offscreen_bytes: 64_000_000, connections: 4, decoders: 2 }
   var program = Program { prefetcher: Prefetcher.new(limits), stalls, failing: Set.of([12]) }
-  _ = program.report(:added(episode_of(80, height: 1280)))
+  _ = program.report(:added(demo_episode(80, height: 1280)))
   _ = program.scroll(0)
   for _ in 1..80 {
     program.now += 16ms
