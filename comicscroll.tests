@@ -337,6 +337,25 @@ test "a stand-in behind gives way to the screen, and to a rough image ahead" {
   expect prefetcher.tell(:unlocked(strip)) == ["#2 cancel 0 sharp", "#3 fetch {strip} rough"]
 }
 
+test "a rough image's failure makes no stand-in once the strip has been shown" {
+  var prefetcher = Prefetcher.new(Limits { offscreen_bytes: 0, connections: 2, decoders: 0 })
+  _ = prefetcher.tell(:added(episode_of(1)))
+  _ = prefetcher.tell(:scrolled(screen_at(0)))
+  _ = prefetcher.tell(:failed(1))
+  _ = prefetcher.settle(:finished(2))
+
+  // The strip is released and loses its only file. Then it's left ahead, and skips its rough image.
+  _ = prefetcher.tell(:scrolled(screen_at(-1000)), 1s)
+  expect prefetcher.tell(:scrolled(screen_at(0)), 2s) == ["#4 decode 0 sharp"]
+  expect prefetcher.tell(:failed(4), 2s) == ["#5 fetch 0 rough"]
+  _ = prefetcher.tell(:scrolled(screen_at(-50_000)), 3s)
+  expect prefetcher.tell(:scrolled(screen_at(-3900)), 4s) == ["#6 fetch 0 sharp"]
+
+  expect prefetcher.tell(:scrolled(screen_at(-2000)), 4s)
+    == ["#6 cancel 0 sharp", "#7 fetch 0 rough"]
+  expect prefetcher.mode() == :skimming
+}
+
 test "nothing gives way to a rough image until its failure has been waited out" {
   var prefetcher = Prefetcher.new(Limits { offscreen_bytes: 0, connections: 2, decoders: 0 })
   _ = prefetcher.tell(:added(episode_of(3)))
