@@ -13,7 +13,7 @@ spec fn Prefetcher.is_fresh(self) -> Bool {
     and @pictures.held.is_empty()
     and every strip: Size {
       every quality: Quality {
-        not @files.has(strip, quality) and @files.retry_at(strip, quality) is none
+        not @files.has(strip, quality) and has_no_failures(strip, quality, @files)
       }
     }
 }
@@ -88,24 +88,64 @@ spec fn keeps_pictures(before: [Picture], orders: [Order], after: [Picture]) -> 
   }
 }
 
-// Whether the files are just those that arrived and haven't failed since, and an image only waits
-// after a failure of its own, for 0.25 to 8 seconds. `self` is the prefetcher as it was before.
-spec fn Prefetcher.keeps_files(self, event: Event, after: Files, now: Duration) -> Bool {
+// Whether the files are just those that arrived and haven't failed since. `self` is the prefetcher
+// as it was before.
+spec fn Prefetcher.keeps_files(self, event: Event, after: Files) -> Bool {
   every strip: Size {
     every quality: Quality {
       has_arrived =
         event is :finished(ticket) and @downloads.running.has(Job { ticket, strip, quality })
-      has_failed = event is :failed(ticket) and @is_running(Job { ticket, strip, quality })
-      if has_failed {
-        not after.has(strip, quality)
-          and after.retry_at(strip, quality) is some(at)
-          and now + 250ms <= at <= now + 8s
+      after.has(strip, quality)
+        == (has_arrived or (@files.has(strip, quality) and not @is_failure(event, strip, quality)))
+    }
+  }
+}
+
+// **An old failure doesn't make me wait.** An image only waits after a failure of its own, for 0.25
+// seconds at first and then twice as long each time, up to 8. That starts over when a picture
+// that's as good is shown, and at no other time. `self` is the prefetcher as it was before.
+spec fn Prefetcher.keeps_waits(
+  self,
+  event: Event,
+  orders: [Order],
+  after: Files,
+  now: Duration,
+) -> Bool {
+  every strip: Size {
+    every quality: Quality {
+      if @is_failure(event, strip, quality) {
+        delay = match @files.last_delay(strip, quality) {
+          some(last) => min(last * 2, 8s)
+          none => 250ms
+        }
+
+        250ms <= delay <= 8s
+          and after.last_delay(strip, quality) == delay
+          and after.retry_at(strip, quality) == now + delay
+      } else if shows_as_good(strip, quality, orders) {
+        has_no_failures(strip, quality, after)
       } else {
-        after.has(strip, quality) == (has_arrived or @files.has(strip, quality))
+        after.last_delay(strip, quality) == @files.last_delay(strip, quality)
           and after.retry_at(strip, quality) == @files.retry_at(strip, quality)
       }
     }
   }
+}
+
+spec fn Prefetcher.is_failure(self, event: Event, strip: Size, quality: Quality) -> Bool {
+  event is :failed(ticket) and @is_running(Job { ticket, strip, quality })
+}
+
+spec fn shows_as_good(strip: Size, quality: Quality, orders: [Order]) -> Bool {
+  any order in orders {
+    order.action == :show
+      and order.job.strip == strip
+      and (order.job.quality == quality or order.job.quality == :sharp)
+  }
+}
+
+spec fn has_no_failures(strip: Size, quality: Quality, files: Files) -> Bool {
+  files.retry_at(strip, quality) is none and files.last_delay(strip, quality) is none
 }
 
 spec fn Prefetcher.is_running(self, job: Job) -> Bool {

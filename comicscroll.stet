@@ -140,7 +140,8 @@ export fn Prefetcher.report(edit self, event: Event, now: Duration) -> List<Orde
   claim if succeeds { shows_what_finished(event, old @pictures.held, result) }
   claim if succeeds { keeps_pictures(old @pictures.held, result, @pictures.held) }
   claim if succeeds { are_in_sequence(result) }
-  claim if succeeds { (old self).keeps_files(event, @files, @now) }
+  claim if succeeds { (old self).keeps_files(event, @files) }
+  claim if succeeds { (old self).keeps_waits(event, result, @files, @now) }
 
   @change_page(event)
   @advance_to(now)

@@ -21,9 +21,14 @@ pub fn Files.new() -> Files { Files {} }
 
 pub spec fn Files.has(self, strip: Size, quality: Quality) -> Bool { @stored.has((strip, quality)) }
 
-// When the image may be asked for again, or none if it has never failed.
+// When the image may be asked for again, or none if no failure of it is remembered.
 pub spec fn Files.retry_at(self, strip: Size, quality: Quality) -> Duration? {
   @retries.get((strip, quality))?.at
+}
+
+// How long the image had to wait after the last failure of it that's remembered.
+pub spec fn Files.last_delay(self, strip: Size, quality: Quality) -> Duration? {
+  @retries.get((strip, quality))?.delay
 }
 
 // The sharpest image of the strip that's ready to decode.

@@ -20,7 +20,8 @@ data Program {
   decodes: List<Job> = [],
   files: Set<(Int, Quality)> = Set(),
   pictures: Map<Int, Quality> = Map(),
-  failed_at: Map<(Int, Quality), Duration> = Map(),
+  // When each image has failed, since a picture that's as good was last shown.
+  failures: Map<(Int, Quality), List<Duration>> = Map(),
   tickets: List<Int> = [],
 }
 
@@ -47,6 +48,7 @@ fn Program.obey(edit self, order: Order) {
     :fetch => {
       expect not @files.has((strip, job.quality)) and not @files.has((strip, :sharp))
       expect not @downloads.any(other => other.strip == strip and other.quality == job.quality)
+      expect not @has_just_failed(strip, job.quality)
       @downloads.push(job)
     }
     :decode | :sharpen => {
@@ -62,6 +64,7 @@ fn Program.obey(edit self, order: Order) {
       expect @decodes.has(job) and @pictures.get(strip) != :sharp
       @decodes.retain(other => other != job)
       @pictures[strip] = job.quality
+      for quality in [job.quality, :rough] { _ = @failures.swap_remove((strip, quality)) }
     }
     :release => expect not @is_visible(strip) and @pictures.swap_remove(strip) == job.quality
     :cancel => {
@@ -79,9 +82,19 @@ fn Program.obey(edit self, order: Order) {
 
 fn starts_a_job(order: Order) -> Bool { order.action is :fetch | :decode | :sharpen }
 
-// After a failure, the library may wait for up to 8 seconds.
+// Whether the image's last failure is still being waited out.
 fn Program.has_just_failed(self, strip: Int, quality: Quality) -> Bool {
-  @failed_at.get((strip, quality)) is some(at) and @now < at + 8s
+  times = @failures.get((strip, quality)) else return false
+  wait = [250ms, 500ms, 1s, 2s, 4s].get(times.size - 1) else 8s
+  @now < times[times.size - 1] + wait
+}
+
+// The only sharp guesses in a skim are stand-ins.
+fn Program.check_stand_ins(self, prefetcher: Prefetcher) {
+  if prefetcher.mode() != :skimming { return }
+  for job in @downloads.filter(job => job.quality == :sharp and not @is_visible(job.strip)) {
+    expect @best_file(job.strip) is none and @failures.has((job.strip, :rough))
+  }
 }
 
 fn Program.check_rules(self, orders: [Order], prefetcher: Prefetcher) {
@@ -262,7 +275,7 @@ fn Program.take_step(edit self, step: Step) -> Event {
     :fail_job(n) if not jobs.is_empty() => {
       job = jobs[n % jobs.size]
       _ = @files.swap_remove((job.strip, job.quality))
-      @failed_at[(job.strip, job.quality)] = @now
+      @failures.get_or_insert((job.strip, job.quality), []).push(@now)
       @downloads.retain(other => other != job)
       @decodes.retain(other => other != job)
       :failed(job.ticket)
@@ -314,6 +327,7 @@ fn Program.play(edit self, step: Step, edit prefetcher: Prefetcher) {
   // A decode that has finished stays in the list until it's shown.
   expect not @decodes.any(job => event == :finished(job.ticket))
   @check_rules(orders, prefetcher)
+  @check_stand_ins(prefetcher)
   @check_ahead_goes_first(prefetcher)
   @check_cancels(before, orders, prefetcher)
   check_nothing_restarts(before, orders)
@@ -398,4 +412,22 @@ test "the rules hold through a long session" (seed: u64) {
   }
 
   run(u8(rng.below(256)), u8(rng.below(256)), u8(rng.below(256)), steps)
+}
+
+// Those sessions seldom fail one image twice. This one has two strips on screen and no budget, so
+// each return to the window decodes them again.
+test "the rules hold on a bad line, in a window that comes and goes" (seed: u64) {
+  var rng = random.new(seed)
+  var steps: List<Step> = [:change_window(2)]
+  for _ in 0..200 {
+    n = u8(rng.below(256))
+    steps.push(match rng.below(8) {
+      0 => :change_window(n % 2 * 2)
+      1..=2 => :wait(n)
+      3..=4 => :fail_job(n)
+      else => :finish(n)
+    })
+  }
+
+  run(0, 0, 1, steps)
 }
