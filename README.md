@@ -62,7 +62,8 @@ It plays four kinds of reader on simulated networks of 1, 5 and 50 Mbit/s. After
 ## What's proved
 These hold after every report, whatever the reports were (rules.stet):
 - **The screen comes first.** No guess is ordered before work for a strip on screen, or holds a connection or a decoder when more are in use than the limit. Guesses within the limit still share the network's bandwidth with the screen.
-- **An unlocked strip on screen always has its next step under way.** Its best file is decoded or being decoded. With no file, its rough image is being downloaded, or the sharp one while the rough one waits out a failure. With a rough file, the sharp one is, except in a skim. The only other excuse is a wait, which follows that image's own failure and lasts 0.25 to 8 seconds.
+- **An unlocked strip on screen always has its next step under way.** Its best file is decoded or being decoded. With no file, its rough image is being downloaded, or the sharp one while the rough one waits out a failure. With a rough file, the sharp one is, except in a skim. The only other excuse is a wait, which follows that image's own failure.
+- **An old failure causes no wait.** An image waits 0.25 seconds after its first failure, and twice as long after each one that follows, up to 8. That starts over when the strip is shown at that quality or better, and at no other time.
 - **Work for a strip on screen never gives way.** A download is only canceled if the strip is locked or has a file that's as good, and a decode only if it's rough and the sharp picture is being shown.
 - **A strip on screen is never released.**
 - **Pictures that are off screen fit their budget,** counting decodes that are still running, and `offscreen_bytes()` is their total. A picture is only released if it wouldn't fit beside those that are left.
@@ -83,7 +84,7 @@ Those are about the library's own account, which is proved to be the one that yo
 - The estimates that those proofs take as given: what counts as a skim or a rest, which way the reader is going and how fast, and the network's speed. Also what `mode()` and `seconds_until` say of them. The constants were tried on simulated readers, and not on real ones.
 - Who goes first when connections, decoders or memory are short: the soonest guesses start first, rough before sharp, and the farthest give way first, no more of them than are needed.
 - That a sharp guess does hold back for the screen and the last connection, that a skim cancels sharp guesses but keeps a stand-in, and that a hidden window stops all downloads.
-- That a failure's wait doubles, and whether a decode is called `decode` or `sharpen`.
+- Whether a decode is called `decode` or `sharpen`.
 - That the orders come to an end. Each proof is about one report, so generated sessions, with failures, mistakes and late reports, check that a reader who stops gets a sharp screen and then no more orders.
 - The C++ class, and speed. A report takes about 5 microseconds on a page of 200,000 strips, and more as more pictures are held, such as 50 with 2,000. Thin strips cost more, such as 150 if they're 20 pixels high, and that grows with the square of the strips on a screen. `resized` moves every strip below, which takes about 600 at the top of that page.
 

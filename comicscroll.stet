@@ -214,7 +214,12 @@ fn Prefetcher.finish(edit self, ticket: Int) -> List<Order> {
     @link.receive(@page.image_size(job.strip, job.quality).file_bytes)
   }
 
-  @pictures.finish(ticket)
+  orders = @pictures.finish(ticket)
+  if orders.first_where(order => order.action == :show) is some(shown) {
+    @files.forget_failures(shown.job.strip, shown.job.quality)
+  }
+
+  orders
 }
 
 fn Prefetcher.give_up(edit self, ticket: Int) {

@@ -68,6 +68,13 @@ pub fn Files.next_to_fetch(self, strip: Size, goal: Quality, now: Duration) -> Q
 // downloaded in a tight loop.
 pub fn Files.store(edit self, strip: Size, quality: Quality) { @stored.add((strip, quality)) }
 
+// A picture of this quality is being shown, so the failures of the images that are no better are
+// over.
+pub fn Files.forget_failures(edit self, strip: Size, quality: Quality) {
+  _ = @retries.swap_remove((strip, :rough))
+  if quality == :sharp { _ = @retries.swap_remove((strip, :sharp)) }
+}
+
 // Records that the image couldn't be downloaded, or that its file couldn't be decoded.
 pub fn Files.lose(edit self, strip: Size, quality: Quality, now: Duration) {
   delay = match @retries.get((strip, quality)) {
