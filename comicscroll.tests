@@ -229,6 +229,22 @@ test "a skim cancels the sharp guesses, and a hidden window cancels everything" 
   expect prefetcher.downloads.running.is_empty()
 }
 
+test "a hidden window keeps the decodes that were on screen, as far as the decoders go" {
+  var prefetcher = on_demand(offscreen_bytes: 200)
+  _ = prefetcher.tell(:scrolled(screen_at(500)))
+  expect prefetcher.tell(:finished(2)) == ["#3 decode 1 rough", "#4 fetch 1 sharp"]
+  expect prefetcher.tell(:finished(1)) == ["#5 decode 0 rough", "#6 fetch 0 sharp"]
+  expect prefetcher.tell(:scrolled(Viewport { top: 1500, height: 0 }))
+    == ["#4 cancel 1 sharp", "#6 cancel 0 sharp", "#3 cancel 1 rough"]
+}
+
+test "a hidden window keeps the picture that was drawn before the decode that would replace it" {
+  var prefetcher = on_demand(offscreen_bytes: 1000)
+  _ = prefetcher.tell(:scrolled(screen_at(0)))
+  for ticket in [1, 3, 2] { _ = prefetcher.tell(:finished(ticket)) }
+  expect prefetcher.tell(:scrolled(Viewport { top: 0, height: 0 })) == ["#4 cancel 0 sharp"]
+}
+
 test "guesses pass over a locked episode, until it's unlocked" {
   var prefetcher = Prefetcher.new(Limits { offscreen_bytes: 0, connections: 9, decoders: 2 })
   for is_locked in [false, true, false] { _ = prefetcher.tell(:added(episode_of(1, is_locked))) }

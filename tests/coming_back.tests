@@ -1,6 +1,6 @@
 // Sessions with the demo's strips, where the line or the window goes away and comes back.
 
-import /comicscroll { Event, Limits, Prefetcher }
+import /comicscroll { Event, Limits, Prefetcher, Resize }
 import /src/orders { Action, Order }
 import /src/page { Quality, Viewport }
 import /src/samples { demo_episode }
@@ -10,6 +10,8 @@ data Program {
   prefetcher: Prefetcher,
   failing_downloads: List<Quality> = [],
   are_decodes_failing: Bool = false,
+  // Whether a decode is only reported once no download is left.
+  are_decodes_slow: Bool = false,
   now: Duration = 0s,
   history: List<(Duration, Order)> = [],
 }
@@ -31,8 +33,11 @@ fn Program.report(edit self, event: Event) {
       if order.action == :cancel { running.retain(other => other.job != order.job) }
     }
 
-    next = running.remove(running.find_min_by(order => order.job.ticket) else return)
-    orders = @prefetcher.report(@outcome(next), @now)
+    next = running.find_min_by(order => {
+      (@are_decodes_slow and order.action != :fetch, order.job.ticket)
+    }) else return
+
+    orders = @prefetcher.report(@outcome(running.remove(next)), @now)
   }
 }
 
@@ -110,4 +115,99 @@ test "showing the rough picture leaves the sharp image's wait as it was" {
   program.tick_until(30s)
   expect program.times(:show, :rough) == [0.75s]
   expect program.times(:fetch, :sharp) == [0s] + retries
+}
+
+// The strips that have a picture.
+fn Program.pictures(self) -> List<Int> {
+  var strips = Set<Int>()
+  for (_, Order { action, job }) in @history {
+    if action == :show { strips.add(job.strip) }
+    if action == :release { _ = strips.swap_remove(job.strip) }
+  }
+
+  strips.keys().sorted()
+}
+
+// A reader who has scrolled down to `top` in a window that's two strips high, and rested there.
+fn come_to(top: Int, budget: u64, are_decodes_slow: Bool = false) -> Program {
+  var program = Program { ..with_strips(20, budget), are_decodes_slow }
+  program.look(top - 900, 2000)
+  program.now = 2s
+  program.look(top, 2000)
+  program.now = 4s
+  program.report(:tick)
+  program
+}
+
+fn Program.hide(edit self, top: Int) {
+  @look(top, 0)
+  @tick_until(@now + 1s, step: 100ms)
+}
+
+test "a hidden window keeps the strips that were on screen, whatever top it reports" {
+  var program = come_to(5500, budget: 12_288_000)
+  expect program.pictures() == [4, 5, 6, 7, 8, 9]
+
+  program.hide(each(5500, 0))
+  expect program.pictures() == [5, 6, 7]
+}
+
+test "if the strips that were on screen don't all fit, those at the top are kept" {
+  // With quick decodes, strip 8 is rough first, and sharpening it pushes out strip 4.
+  (are_decodes_slow, first) = each((true, 4), (false, 5))
+  var program = come_to(5100, 8_192_000, are_decodes_slow)
+  expect program.pictures() == List.filled_by(5, i => first + i)
+
+  program.hide(5100)
+  expect program.pictures() == [5, 6]
+}
+
+test "hiding the window releases nothing if it all fits" {
+  var program = come_to(5500, budget: 64_000_000)
+  all = List.filled_by(13, i => 1 + i)
+  expect program.pictures() == all
+
+  program.hide(5500)
+  expect program.pictures() == all and program.times(:release, each(Quality.all)).is_empty()
+}
+
+test "what a hidden window has left goes to the strips nearest its top" {
+  var program = come_to(5500, budget: 16_384_000)
+  program.hide(5500)
+  expect program.pictures() == [4, 5, 6, 7]
+}
+
+test "a resize, in the report that hides the window or later, doesn't change which strips stay" {
+  var program = come_to(5500, budget: 12_288_000)
+  if each(false, true) { program.hide(5500) }
+
+  // Strips 8 and 9 move up to where the screen was.
+  sizes = demo_episode(6, height: 500).strips
+  program.report(:resized(Resize {
+    first_strip: 0,
+    sizes,
+    view: Viewport { top: 5500, height: 0 },
+  }))
+
+  expect program.pictures() == [5, 6, 7]
+}
+
+test "a strip that was on screen and no longer fits doesn't push out those below it" {
+  var program = come_to(5500, budget: 12_288_000), sizes = demo_episode(1).strips
+  sizes[0].sharp.decoded_bytes = 9_000_000
+  program.report(:resized(Resize {
+    first_strip: 6,
+    sizes,
+    view: Viewport { top: 5500, height: 0 },
+  }))
+
+  expect program.pictures() == [4, 5, 7]
+}
+
+test "a window that's shown again has a new place to keep" {
+  var program = come_to(5500, budget: 12_288_000)
+  program.hide(5500)
+  program.look(7500, 2000)
+  program.hide(5500)
+  expect program.pictures() == [7, 8, 9]
 }
