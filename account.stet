@@ -7,6 +7,7 @@ part of comicscroll
 spec fn Prefetcher.is_fresh(self) -> Bool {
   @now == 0s
     and @view.height == 0
+    and @last_seen.first == @last_seen.end
     and @page.strips.is_empty()
     and @page.episode_count == 0
     and @downloads.running.is_empty()
@@ -180,6 +181,13 @@ spec fn view_after(event: Event, before: Viewport) -> Viewport {
     :scrolled(view) => view
     :resized(resize) => resize.view
     else => before
+  }
+}
+
+// Whether the strips last seen are those on screen, and stay the same while the window is hidden.
+spec fn Prefetcher.remembers_screen(self, before: Span) -> Bool {
+  every strip: Size {
+    @last_seen.has(strip) == if @view.height > 0 { @is_on_screen(strip) } else { before.has(strip) }
   }
 }
 

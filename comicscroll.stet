@@ -11,7 +11,7 @@ import ./src/forecast { Forecast, near_is_coming }
 import ./src/link { Link }
 import ./src/motion { Mode, Motion }
 import ./src/orders { Job, Order, Tickets, are_distinct, orders_decode }
-import ./src/page { Episode, Page, Problem, Quality, StripSize, Viewport }
+import ./src/page { Episode, Page, Problem, Quality, Span, StripSize, Viewport }
 import ./src/pictures { Picture, Pictures }
 import ./src/wishes { Wish }
 
@@ -52,6 +52,8 @@ pub type Prefetcher {
   now: Duration = 0s,
   page: Page = Page.new(),
   view: Viewport = Viewport { top: 0, height: 0 },
+  // The strips that are on screen, or that were just before the window was hidden.
+  last_seen: Span = Span { first: 0, end: 0 },
   motion: Motion = Motion.new(),
   link: Link = Link.new(),
   files: Files = Files.new(),
@@ -108,6 +110,7 @@ export fn Prefetcher.report(edit self, event: Event, now: Duration) -> List<Orde
   }
 
   claim if succeeds { @keeps_what_fits(old @pictures.held, result) }
+  claim if succeeds { @keeps_place(old @pictures.held, result) }
   claim if succeeds {
     every job in old @downloads.running { ends(event, job) or not orders_again(job, result) }
   }
@@ -140,6 +143,7 @@ export fn Prefetcher.report(edit self, event: Event, now: Duration) -> List<Orde
   claim if succeeds { shows_what_finished(event, old @pictures.held, result) }
   claim if succeeds { keeps_pictures(old @pictures.held, result, @pictures.held) }
   claim if succeeds { are_in_sequence(result) }
+  claim if succeeds { @remembers_screen(old @last_seen) }
   claim if succeeds { (old self).keeps_files(event, @files) }
   claim if succeeds { (old self).keeps_waits(event, result, @files, @now) }
 
@@ -250,6 +254,7 @@ fn Prefetcher.plan(edit self) -> List<Order> {
   claim @fetches_ahead(Forecast.new(@page, @view, @motion))
   claim @decodes_ahead(Forecast.new(@page, @view, @motion), old @pictures.held, result)
   claim @keeps_what_fits(old @pictures.held, result)
+  claim @keeps_place(old @pictures.held, result) and @remembers_screen(old @last_seen)
   claim every job in old @downloads.running { not orders_again(job, result) }
   claim every job in old @downloads.running { @keeps_for_screen(job) }
   claim @records(result) and issues_tickets(result, old @tickets, @tickets)
@@ -262,6 +267,7 @@ fn Prefetcher.plan(edit self) -> List<Order> {
 
   Limits { offscreen_bytes, connections, decoders } = @limits
   forecast = Forecast.new(@page, @view, @motion)
+  if @view.height > 0 { @last_seen = forecast.visible }
 
   decodes = @pictures.decode_visible(forecast, @files, edit @tickets)
   var fetches = @downloads.fetch_visible(forecast, @files, @now, edit @tickets)

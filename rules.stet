@@ -250,6 +250,22 @@ spec fn Prefetcher.keeps_what_fits(self, before: [Picture], orders: [Order]) -> 
   }
 }
 
+// **Hiding the window doesn't lose my place.** A strip that was on screen only gives up its memory
+// or its decoder to those that were on screen with it, and no lower down.
+spec fn Prefetcher.keeps_place(self, before: [Picture], orders: [Order]) -> Bool {
+  every order in orders {
+    if lets_go(order, before) and @last_seen.has(order.job.strip) {
+      Job { strip, quality, .. } = order.job
+      above = @pictures.held.filter(picture => @last_seen.first <= picture.job.strip <= strip)
+      pictures.total_cost(above, @page, @view) + pictures.cost(strip, quality, @page, @view)
+          > @limits.offscreen_bytes
+        or (order.action == :cancel
+          and (above.count(picture => not picture.is_ready) >= @limits.decoders
+            or is_overtaken(order.job, orders)))
+    }
+  }
+}
+
 spec fn lets_go(order: Order, before: [Picture]) -> Bool {
   order.action == :release or (order.action == :cancel and is_decoding(order.job, before))
 }

@@ -13,6 +13,8 @@ data Program {
   limits: Limits,
   now: Duration = 0s,
   view: Viewport = Viewport { top: 0, height: 0 },
+  // The strips that were on screen when the window was last open.
+  last_seen: List<Int> = [],
   sizes: List<StripSize> = [],
   episode_of: List<Int> = [],
   is_locked: List<Bool> = [],
@@ -203,6 +205,40 @@ fn Program.check_cancels(self, before: [Job], orders: [Order], prefetcher: Prefe
   }
 }
 
+// A picture or a decode, as a hidden window weighs it.
+data Held { strip: Int, is_decoding: Bool, ticket: Int, bytes: Int }
+
+// What's held for the strips that were on screen, from the top down.
+fn Program.place(self) -> List<Held> {
+  @last_seen.flat_map(strip => {
+    var held = List<Held>()
+    if @pictures.get(strip) is some(quality) {
+      held.push(Held { strip, is_decoding: false, ticket: 0, bytes: @bytes(strip, quality) })
+    }
+
+    for Job { ticket, quality, .. } in @decodes.filter(job => job.strip == strip) {
+      held.push(Held { strip, is_decoding: true, ticket, bytes: @bytes(strip, quality) })
+    }
+
+    held
+  })
+}
+
+// A hidden window keeps each of those that fits, as if there were no other pictures.
+fn Program.check_place_is_kept(self, before: [Held]) {
+  if @view.height > 0 { return }
+  expect @downloads.is_empty()
+
+  var kept = List<Held>()
+  for held in before {
+    has_room = kept.sum(other => other.bytes) + held.bytes <= @limits.offscreen_bytes
+    has_decoder = kept.count(other => other.is_decoding) < @limits.decoders
+    if has_room and (has_decoder or not held.is_decoding) { kept.push(held) }
+  }
+
+  expect @place() == kept
+}
+
 // No report both stops and starts the same work on an image, whether it's a download or a decode.
 fn check_nothing_restarts(downloads: [Job], orders: [Order]) {
   for Order { action, job } in orders {
@@ -320,14 +356,25 @@ fn Program.play(edit self, step: Step, edit prefetcher: Prefetcher) {
   if step is :make_mistake(n) { expect prefetcher.report(@mistake(n), @now + 1m) fails _ }
 
   event = @take_step(step)
+  if @view.height > 0 {
+    @last_seen =
+      List.filled_by(@sizes.size, strip => Int(strip)).filter(strip => @is_visible(strip))
+  }
+
   before = @downloads
   orders = prefetcher.report(event, @now)
-  for order in orders { @obey(order) }
+
+  // A finished decode takes the place of its strip's other pictures before any make room.
+  shown = (orders.find_where(order => order.action == :show) else -1) + 1
+  for order in orders[..shown] { @obey(order) }
+  place = @place()
+  for order in orders[shown..] { @obey(order) }
 
   // A decode that has finished stays in the list until it's shown.
   expect not @decodes.any(job => event == :finished(job.ticket))
   @check_rules(orders, prefetcher)
   @check_stand_ins(prefetcher)
+  @check_place_is_kept(place)
   @check_ahead_goes_first(prefetcher)
   @check_cancels(before, orders, prefetcher)
   check_nothing_restarts(before, orders)
@@ -430,4 +477,23 @@ test "the rules hold on a bad line, in a window that comes and goes" (seed: u64)
   }
 
   run(0, 0, 1, steps)
+}
+
+// Nor do they often hide a window that has pictures, or change the page while it's hidden.
+test "the rules hold in a window that's often hidden" (seed: u64) {
+  var rng = random.new(seed), steps = List<Step>()
+  for _ in 0..200 {
+    n = u8(rng.below(256))
+    steps.push(match rng.below(16) {
+      0 => :change_window(0)
+      1..=2 => :change_window(n)
+      3 => :resize(n)
+      4..=5 => :scroll(i8.wrap(n))
+      6 => :fail_job(n)
+      7 => :wait(n)
+      else => :finish(n)
+    })
+  }
+
+  run(u8(rng.below(256)), u8(rng.below(256)), u8(rng.below(256)), steps)
 }
