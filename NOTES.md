@@ -3,8 +3,7 @@
 ## Open questions about the spec
 1. **Should a strip be decoded rough if its sharp picture doesn't fit the budget?** Today only its best file is decoded, so it arrives blank for as long as a decode takes. With a 2 MB budget and the demo's 4 MB strips, that's 1% of frames on a fast line, and none on a slow one. Falling back would take more rough downloads, and a strip that was once sharp could come back rough for a moment.
 2. **Should a blank strip on screen cancel the sharp guesses that are running?** Today it gets a connection at once, but shares the line with them. Canceling would fill it sooner on a very slow line, and throw away what they had downloaded.
-3. **Should a hidden window keep the strips that were on screen before all others?** Today it keeps those nearest its top edge. So with a tight budget, a strip just above may stay while one lower on the screen goes, and has to be decoded when the window comes back.
-4. **Should locking an episode cancel its running decodes?** Today they finish and are shown, so a strip can first appear just after its lock.
+3. **Should locking an episode cancel its running decodes?** Today they finish and are shown, so a strip can first appear just after its lock.
 
 ## Rules that must always hold
 1. **What I'm looking at comes first.** A strip on screen never waits for a guess.
@@ -15,6 +14,7 @@
 6. **What I'm coming to goes before what I've left.** A rough image that's wanted for a strip ahead never waits for the sharp image of a strip behind, or of one that's farther ahead. "Ahead" is the side of the screen that the reader is moving toward, or last moved toward, and "behind" is the other side.
 7. **No download is started over.** No report cancels the download of an image and also orders that same image.
 8. **An old failure doesn't make me wait.** Once a picture has been shown, that image's earlier failures never cause a wait. Until one that's as good is shown, its wait still doubles up to 8 s.
+9. **Hiding the window doesn't lose my place.** While it's hidden, a picture that was on screen is never released to make room for one that wasn't.
 
 ## Other rules that a user would notice
 - There are two qualities, rough and sharp.
@@ -32,6 +32,7 @@
 - A failed image is tried again after 0.25 s, doubling to 8 s, without end. A blank strip tries its other quality meanwhile. A file that fails to decode, or has gone from the program's cache, is downloaded again.
 - Showing a strip's rough picture forgets the failures of its rough image, and showing its sharp picture forgets those of both. The image is then like one that never failed, and makes no stand-in. Nothing else forgets a failure, not even a finished download.
 - Locking an episode also stops new decodes of it. Pictures that it already has aren't taken away, so covering them is the program's job.
-- While the window is hidden, nothing is downloaded, and every picture counts against the budget.
+- While the window is hidden, nothing is downloaded, and every picture counts against the budget. The strips that were on screen just before get it first, with their running decodes. They're taken from the top down, a strip's picture before its decodes, and each that still fits is kept. The rest goes to the pictures nearest the top that's reported.
+- Those stay the same strips until the window is shown again, whatever is scrolled or resized meanwhile, even by the report that hides it. A window that has never been shown has none. Their decodes get the decoders first too, but no longer go over that limit.
 - Episodes can only be added at the bottom. To open one above, or another series, make a new prefetcher.
 - A strip with no height is refused. A time that's earlier than the last one counts as no time passing.

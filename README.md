@@ -45,7 +45,7 @@ It fetches strips 0 and 1, and leaves the locked ones alone. For a build to ship
 | `cancel` | Stop that ticket's job, and throw away what it made. If you report it anyway, that's ignored. |
 
 - Call from one thread at a time, and carry out a report's orders, first to last, before the next report.
-- Report `scrolled` before you draw at a new position, and `tick` about ten times a second while nothing else happens. A height of 0 means that the window is hidden.
+- Report `scrolled` before you draw at a new position, and `tick` about ten times a second while nothing else happens. A height of 0 means that the window is hidden. All pictures then count against the budget, so give it room for a screenful if the window should come back with no blank strip.
 - Episodes and strips are numbered from 0 as they're added. Sizes may be estimates, which `resized` corrects.
 - Report `locked` and `unlocked` as access changes. Time out stalled downloads yourself, and report them as `failed`.
 - Allow more connections than there are strips on screen at once. A download for a strip on screen, sharp or rough, never gives way to a guess. So with very few connections the screen may take them all, and strips can still arrive blank.
@@ -67,6 +67,7 @@ These hold after every report, whatever the reports were (rules.stet):
 - **Work for a strip on screen never gives way.** A download is only canceled if the strip is locked or has a file that's as good, and a decode only if it's rough and the sharp picture is being shown.
 - **A strip on screen is never released.**
 - **Pictures that are off screen fit their budget,** counting decodes that are still running, and `offscreen_bytes()` is their total. A picture is only released if it wouldn't fit beside those that are left.
+- **A hidden window keeps your place.** A picture of a strip that was on screen just before is only released if it wouldn't fit beside what's kept from the top of that screen down to its own strip. The same goes for canceling its decode, unless those strips have every decoder, or it's rough and the sharp picture is being shown.
 - **A sharp picture is never replaced by a rough one,** and a decode is always of the strip's best file.
 - **A locked episode is never fetched or newly decoded,** and locking one cancels its downloads.
 - **What's coming is fetched.** A strip is coming if the library expects it within 12 s, or 6 s in looking back and 3 s in a skim. That always includes what's less than three screens ahead, or half of that in a skim. If it's unlocked, its next image is being downloaded, unless that's waiting out a failure or every connection is taken. A sharp one may also wait for the screen's downloads, or leave the last of several connections. A strip only skips its rough image outside a skim, with the screen's sharp files on hand, and if by the library's estimates the sharp one alone would arrive in half the time that's left.
@@ -75,14 +76,14 @@ These hold after every report, whatever the reports were (rules.stet):
 - **No work is started over.** A report never orders an image that's being downloaded, or decodes one that it has a picture of or is decoding, even if it lets go of that first. No image has two downloads or two decodes at once. It doesn't fetch an image when there's a file that's as good.
 
 Those are about the library's own account, which is proved to be the one that you'd keep (account.stet). So they hold on your screen as long as you carry out the orders.
-- It has the sizes, episodes, locks, viewport and time that you reported, and just the files that arrived and haven't failed since.
+- It has the sizes, episodes, locks, viewport and time that you reported, and just the files that arrived and haven't failed since. It also has which strips were on screen when the window was last shown.
 - Its jobs are just those that were ordered and haven't ended or been canceled. Its pictures are just those that were shown and haven't been replaced or released. A decode is shown as soon as it finishes, and a late report of a ticket changes no job, picture or file by itself.
 - Each job has a ticket of its own, and no order comes twice. Only a running job is canceled, only a picture that you have is released, and both come before any job starts.
 - A report is refused just if it names a strip or an episode that isn't there, or has a strip with no height. Then it changes nothing.
 
 ## What's only tested
 - The estimates that those proofs take as given: what counts as a skim or a rest, which way the reader is going and how fast, and the network's speed. Also what `mode()` and `seconds_until` say of them. The constants were tried on simulated readers, and not on real ones.
-- Who goes first when connections, decoders or memory are short: the soonest guesses start first, rough before sharp, and the farthest give way first, no more of them than are needed.
+- Who goes first when connections, decoders or memory are short: the soonest guesses start first, rough before sharp, and the farthest give way first, no more of them than are needed. In a hidden window, a strip's picture stays before its own decode does.
 - That a sharp guess does hold back for the screen and the last connection, that a skim cancels sharp guesses but keeps a stand-in, and that a hidden window stops all downloads.
 - Whether a decode is called `decode` or `sharpen`.
 - That the orders come to an end. Each proof is about one report, so generated sessions, with failures, mistakes and late reports, check that a reader who stops gets a sharp screen and then no more orders.

@@ -290,7 +290,8 @@ fn Prefetcher.plan(edit self) -> List<Order> {
   spec served = self
 
   wanted = wishes.choose(forecast, @files, @link, @now)
-  decoding = @pictures.follow(forecast, @files, offscreen_bytes, decoders, edit @tickets)
+  decoding =
+    @pictures.follow(forecast, @last_seen, @files, offscreen_bytes, decoders, edit @tickets)
   fetching = @downloads.follow(wanted, forecast, @files, connections, edit @tickets)
 
   // The rest is proof, apart from the last line.

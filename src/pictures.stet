@@ -220,11 +220,12 @@ pub fn removal(picture: Picture) -> Order {
   Order { action: if picture.is_ready { :release } else { :cancel }, job: picture.job }
 }
 
-// Lets go of what's in the way, and gives the budget and the free decoders to the strips due
-// soonest.
+// Lets go of what's in the way, and gives the budget and the free decoders to the strips that were
+// last on screen, and then to those due soonest.
 pub fn Pictures.follow(
   edit self,
   forecast: Forecast,
+  last_seen: Span,
   files: Files,
   budget: u64,
   decoders: u32,
@@ -252,10 +253,34 @@ pub fn Pictures.follow(
   }
 
   claim not result.stops.is_empty() or @is_busy(forecast, files, budget, decoders)
+  claim if forecast.view.height == 0 {
+    every order in result.stops {
+      is_crowded_out(order, @held, forecast, last_seen, budget, decoders)
+    }
+  }
 
   allotment = @allot(forecast, files, budget, decoders)
-  stops = @trim(forecast, allotment.bytes_left, decoders)
+  stops = @trim(forecast, last_seen, allotment.bytes_left, decoders)
   Changes { stops, starts: @decode_ahead(allotment.decodes, forecast, edit tickets) }
+}
+
+// Whether a picture that goes, if its strip was last on screen, has no room or no decoder even
+// beside just the pictures from the top of that screen down to its own strip.
+pub spec fn is_crowded_out(
+  order: Order,
+  kept: [Picture],
+  forecast: Forecast,
+  last_seen: Span,
+  budget: Int,
+  decoders: u32,
+) -> Bool {
+  Job { strip, quality, .. } = order.job
+  above = kept.filter(picture => last_seen.first <= picture.job.strip <= strip)
+  not last_seen.has(strip)
+    or total_cost(above, forecast.page, forecast.view)
+        + cost(strip, quality, forecast.page, forecast.view)
+      > budget
+    or (order.action == :cancel and above.count(picture => not picture.is_ready) >= decoders)
 }
 
 // Whether every decode that's wanted off screen is waiting for a decoder or for room.
@@ -341,6 +366,7 @@ fn Pictures.allot(self, forecast: Forecast, files: Files, budget: u64, decoders:
   claim wished_cost(result.decodes, forecast.page, forecast.view) + result.bytes_left == budget
   claim result.decodes.is_empty() or result.decodes.size + @decode_count() <= decoders
   claim @lacks_all(result.decodes, forecast.visible)
+  claim if forecast.view.height == 0 { result.decodes.is_empty() }
   claim every wish in result.decodes {
     @next_to_decode(wish.strip, forecast.page, files) == wish.quality
   }
@@ -406,9 +432,23 @@ fn Pictures.bytes_due_within(self, seconds: F64, forecast: Forecast) -> i128 {
   total
 }
 
-// Lets go of offscreen pictures until they fit in `budget`, keeping those that are due soonest.
-// Also cancels the guesses that hold a decoder which a strip on screen needs.
-fn Pictures.trim(edit self, forecast: Forecast, budget: u64, decoders: u32) -> List<Order> {
+// The strips that were last on screen come first, from the top down, and a picture that was drawn
+// comes before its strip's decodes. All the other pictures tie.
+fn rank(picture: Picture, last_seen: Span) -> Int {
+  if not last_seen.has(picture.job.strip) { return Int.max_value() }
+  2 * picture.job.strip + Int(not picture.is_ready)
+}
+
+// Lets go of offscreen pictures until they fit in `budget`, keeping those that were on screen if
+// the window is hidden, and then those that are due soonest. Also cancels the guesses that hold a
+// decoder which a strip on screen needs.
+fn Pictures.trim(
+  edit self,
+  forecast: Forecast,
+  last_seen: Span,
+  budget: u64,
+  decoders: u32,
+) -> List<Order> {
   claim total_cost(@held, forecast.page, forecast.view) <= budget
   claim @leaves_room(forecast.visible, decoders) and @decode_count() <= (old self).decode_count()
   claim are_removed(result, old @held, @held, forecast.visible)
@@ -419,11 +459,18 @@ fn Pictures.trim(edit self, forecast: Forecast, budget: u64, decoders: u32) -> L
       or (order.action == :cancel and @decode_count() >= decoders)
   }
 
+  claim if forecast.view.height == 0 {
+    every order in result {
+      is_crowded_out(order, @held, forecast, last_seen, budget, decoders)
+    }
+  }
+
   var kept = @held.filter(picture => forecast.visible.has(picture.job.strip))
   var offscreen = @held.filter(picture => not forecast.visible.has(picture.job.strip))
   prove offscreen.all_distinct(picture => picture.job.ticket)
   spec unsorted = offscreen
   offscreen.sort_by(picture => forecast.due(picture.job.strip))
+  if forecast.view.height == 0 { offscreen.sort_by(picture => rank(picture, last_seen)) }
   proof permutation_distinct(unsorted, offscreen, picture => picture.job.ticket)
   spec onscreen = kept
   prove onscreen.count(other => not other.is_ready) + offscreen.count(other => not other.is_ready)
@@ -462,6 +509,17 @@ fn Pictures.trim(edit self, forecast: Forecast, budget: u64, decoders: u32) -> L
     }
 
     invariant every other in offscreen[..at] { kept.has(other) or dropped.has(other) }
+    invariant if forecast.view.height == 0 {
+      every other in kept {
+        every later in offscreen[at..] { rank(other, last_seen) <= rank(later, last_seen) }
+      }
+    }
+
+    invariant if forecast.view.height == 0 {
+      every other in dropped {
+        is_crowded_out(removal(other), kept, forecast, last_seen, budget, decoders)
+      }
+    }
 
     bytes = charge(picture.job, forecast)
     if bytes <= room and (picture.is_ready or busy < decoders) {
