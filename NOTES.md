@@ -1,9 +1,7 @@
 # Notes
 
 ## Open questions about the spec
-1. **Should a strip be decoded rough if its sharp picture doesn't fit the budget?** Today only its best file is decoded, so it arrives blank for as long as a decode takes. With a 2 MB budget and the demo's 4 MB strips, that's 1% of frames on a fast line, and none on a slow one. Falling back would take more rough downloads, and a strip that was once sharp could come back rough for a moment.
-2. **Should a blank strip on screen cancel the sharp guesses that are running?** Today it gets a connection at once, but shares the line with them. Canceling would fill it sooner on a very slow line, and throw away what they had downloaded.
-3. **Should locking an episode cancel its running decodes?** Today they finish and are shown, so a strip can first appear just after its lock.
+None.
 
 ## Rules that must always hold
 1. **What I'm looking at comes first.** A strip on screen never waits for a guess.
@@ -27,11 +25,13 @@
 - Ahead of the reader, rough images go before sharp ones. A strip skips its rough image if the sharp one should arrive in half the time that's left.
 - No sharp guess starts while a strip on screen is downloading, and none takes the last of several connections. A skim cancels those that are running, apart from stand-ins.
 - A sharp download is a stand-in while its strip has no file and its rough image has failed, whichever was ordered first. A skim leaves it running until the rough image arrives. It still stops for the other reasons that any guess does.
+- A blank strip on screen gets a connection at once, but doesn't cancel sharp guesses just to have the line to itself.
 - When a rough image that's wanted ahead has no free connection, the sharp download that's farthest behind is canceled for it, one for one and in the same report. Otherwise such a download goes on, since the reader may look back. If there's none behind, the farthest sharp guess beyond the waiting strip gives way instead. Nothing gives way to a strip that's locked, is waiting out a failure or is skipping its rough image.
-- Pictures stay until the budget is needed, and then those that are due last go first. A strip that's released comes back at the best quality that was downloaded.
+- Pictures stay until the budget is needed, and then those that are due last go first. A strip that's released comes back at the best quality that was downloaded. A decode ahead may wait for the report after a release.
+- Only a strip's best file is decoded, even if its picture doesn't fit the budget, so that a strip that was sharp never comes back rough to save memory.
 - A failed image is tried again after 0.25 s, doubling to 8 s, without end. A blank strip tries its other quality meanwhile. A file that fails to decode, or has gone from the program's cache, is downloaded again.
 - Showing a strip's rough picture forgets the failures of its rough image, and showing its sharp picture forgets those of both. The image is then like one that never failed, and makes no stand-in. Nothing else forgets a failure, not even a finished download.
-- Locking an episode also stops new decodes of it. Pictures that it already has aren't taken away, so covering them is the program's job.
+- Locking an episode also stops new decodes of it. A decode that's running finishes and is shown, and pictures that it already has aren't taken away, so covering them is the program's job.
 - While the window is hidden, nothing is downloaded, and every picture counts against the budget. The strips that were on screen just before get it first, with their running decodes. They're taken from the top down, a strip's picture before its decodes, and each that still fits is kept. The rest goes to the pictures nearest the top that's reported.
 - Those stay the same strips until the window is shown again, whatever is scrolled or resized meanwhile, even by the report that hides it. A window that has never been shown has none. Their decodes get the decoders first too, but no longer go over that limit.
 - Episodes can only be added at the bottom. To open one above, or another series, make a new prefetcher.

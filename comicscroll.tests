@@ -53,6 +53,14 @@ test "a locked strip isn't fetched even on screen, and locking one stops its dow
   expect prefetcher.tell(:locked(0)) == ["#1 cancel 0 rough"]
 }
 
+test "a decode that's running when its episode is locked finishes and is shown" {
+  var prefetcher = on_demand()
+  _ = prefetcher.tell(:scrolled(screen_at(0)))
+  _ = prefetcher.tell(:finished(1))
+  expect prefetcher.tell(:locked(0)) == ["#3 cancel 0 sharp"]
+  expect prefetcher.tell(:finished(2)) == ["#2 show 0 rough"]
+}
+
 test "a failed download is tried again after a wait, which a clock that steps back can't undo" {
   var prefetcher = on_demand()
   _ = prefetcher.tell(:scrolled(screen_at(0)), 10s)
@@ -213,6 +221,14 @@ test "one connection is enough to sharpen the strips ahead" {
 
 fn Prefetcher.fetching(self) -> List<(Size, Quality)> {
   @downloads.running.map(job => (job.strip, job.quality))
+}
+
+test "a blank strip on screen shares the line with the sharp guesses that are running" {
+  var prefetcher = Prefetcher.new(Limits { offscreen_bytes: 0, connections: 3, decoders: 0 })
+  for is_locked in [true, false] { _ = prefetcher.tell(:added(episode_of(1, is_locked))) }
+  _ = prefetcher.tell(:scrolled(screen_at(0)))
+  expect prefetcher.tell(:finished(1)) == ["#2 fetch 1 sharp"]
+  expect prefetcher.tell(:unlocked(0)) == ["#3 fetch 0 rough"]
 }
 
 test "a skim cancels the sharp guesses, and a hidden window cancels everything" {
