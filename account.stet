@@ -8,6 +8,7 @@ spec fn Prefetcher.is_fresh(self) -> Bool {
   @now == 0s
     and @view.height == 0
     and @last_seen.first == @last_seen.end
+    and @landings.is_empty()
     and @page.strips.is_empty()
     and @page.episode_count == 0
     and @downloads.running.is_empty()
@@ -184,6 +185,11 @@ spec fn view_after(event: Event, before: Viewport) -> Viewport {
   }
 }
 
+// Whether the landings are those that the program last named.
+spec fn keeps_landings(event: Event, before: [Landing], after: [Landing]) -> Bool {
+  if event is :landings(named) { after == named } else { after == before }
+}
+
 // Whether the strips last seen are those on screen, and stay the same while the window is hidden.
 spec fn Prefetcher.remembers_screen(self, before: Span) -> Bool {
   every strip: Size {
@@ -236,6 +242,9 @@ spec fn is_mistake(event: Event, page: Page) -> Bool {
       or resize.first_strip + resize.sizes.size > page.strips.size
       or any size in resize.sizes { size.height == 0 }
     :locked(episode) | :unlocked(episode) => not 0 <= episode < page.episode_count
+    :landings(named) => named.size > 8 or any landing in named {
+      not 0 <= landing.strip < page.strips.size or landing.rows < 0
+    }
     :scrolled(_) | :finished(_) | :failed(_) | :tick => false
   }
 }

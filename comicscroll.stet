@@ -8,6 +8,7 @@ must only panic explicitly
 import ./src/downloads { Downloads }
 import ./src/files { Files }
 import ./src/forecast { Forecast, near_is_coming }
+import ./src/landings { Landing }
 import ./src/link { Link }
 import ./src/motion { Mode, Motion }
 import ./src/orders { Job, Order, Tickets, are_distinct, orders_decode }
@@ -46,6 +47,9 @@ pub type Event =
   | failed(Int)
   // Nothing happened but time. Send this about ten times a second while there's no other news.
   | tick
+  // The places that the reader may jump to, likeliest first and at most 8. This replaces the last
+  // list, and nothing else changes it.
+  | landings(List<Landing>)
 
 pub type Prefetcher {
   limits: Limits,
@@ -54,6 +58,7 @@ pub type Prefetcher {
   view: Viewport = Viewport { top: 0, height: 0 },
   // The strips that are on screen, or that were just before the window was hidden.
   last_seen: Span = Span { first: 0, end: 0 },
+  landings: List<Landing> = [],
   motion: Motion = Motion.new(),
   link: Link = Link.new(),
   files: Files = Files.new(),
@@ -85,6 +90,7 @@ export fn Prefetcher.report(edit self, event: Event, now: Duration) -> List<Orde
     @view == view_after(event, old @view) and @now == max(old @now, now)
   }
 
+  claim if succeeds { keeps_landings(event, old @landings, @landings) }
   claim if succeeds { keeps_sizes(event, old @page, @page) }
   claim if succeeds {
     keeps_episodes(event, old @page, @page) and keeps_locks(event, old @page, @page)
@@ -153,10 +159,11 @@ export fn Prefetcher.report(edit self, event: Event, now: Duration) -> List<Orde
   var orders = List<Order>()
   match event {
     :scrolled(view) => {
-      @motion.scroll(@view, view)
+      @motion.scroll(@view, view, @landings.any(landing => landing.top(@page) == view.top))
       @view = view
     }
     :resized(resize) => @view = resize.view
+    :landings(named) => @landings = named
     :finished(ticket) => orders = @finish(ticket)
     :failed(ticket) => @give_up(ticket)
     :added(_) | :locked(_) | :unlocked(_) | :tick => {}
@@ -199,6 +206,7 @@ fn Prefetcher.change_page(edit self, event: Event) fails Problem {
     :resized(resize) => @page.resize(resize.first_strip, resize.sizes)
     :locked(episode) => @page.set_locked(episode, true)
     :unlocked(episode) => @page.set_locked(episode, false)
+    :landings(named) => landings.check(named, @page)
     :scrolled(_) | :finished(_) | :failed(_) | :tick => {}
   }
 }

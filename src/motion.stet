@@ -74,15 +74,17 @@ pub fn Motion.elapse(edit self, time: Duration) {
   if @burst < skim_ends { @is_fast = false }
 }
 
-pub fn Motion.scroll(edit self, from: Viewport, to: Viewport) {
+// `is_at_landing` says that the move ends exactly where the program said that the reader may jump.
+pub fn Motion.scroll(edit self, from: Viewport, to: Viewport, is_at_landing: Bool = false) {
   // When the window changes its height, the page moves without anyone scrolling it.
   if from.height != to.height or to.height == 0 or from.top == to.top { return }
 
   distance = (F64(to.top) - F64(from.top)) / F64(to.height)
-  @has_just_jumped = distance.abs() > jump_distance and not (@has_just_jumped or @is_fast)
+  is_click = is_at_landing or not (@has_just_jumped or @is_fast)
+  @has_just_jumped = distance.abs() > jump_distance and is_click
   if @has_just_jumped {
     // Someone who jumps to a place means to read down from there.
-    (@burst, @run, @setback, @is_upward) = (0.0, 0.0, 0.0, false)
+    (@burst, @run, @setback, @is_fast, @is_upward) = (0.0, 0.0, 0.0, false, false)
   } else {
     // However far the scroll bar is dragged, it only says that this is a skim.
     @travel(distance.clamp(-jump_distance, jump_distance))

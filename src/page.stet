@@ -17,7 +17,12 @@ pub data Episode { strips: List<StripSize>, is_locked: Bool }
 // elastic scroll, and a `height` of 0 means that the window is hidden.
 pub data Viewport { top: Int, height: u32 }
 
-pub type Problem = no_such_episode | no_such_strip | strip_without_height
+pub type Problem =
+  | no_such_episode
+  | no_such_strip
+  | strip_without_height
+  | too_many_landings
+  | landing_above_strip
 
 Problem is Shown {
   fn text(self) -> Text {
@@ -25,6 +30,8 @@ Problem is Shown {
       :no_such_episode => "that episode hasn't been added"
       :no_such_strip => "that strip hasn't been added"
       :strip_without_height => "a strip has to be at least one pixel high"
+      :too_many_landings => "there can't be more than 8 landings"
+      :landing_above_strip => "a landing's rows have to be 0 or more"
     }
   }
 }

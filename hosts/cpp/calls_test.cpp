@@ -90,6 +90,21 @@ void a_resize_moves_the_strips() {
   CHECK(is_only(prefetcher.resized(0, {thin}, {10, 500}, start), Action::fetch, 1, Quality::rough));
 }
 
+void a_jump_to_a_landing_ends_a_skim() {
+  Prefetcher prefetcher(on_demand);
+  CHECK(prefetcher.add_episode(std::vector<StripSize>(20, strip), true, start).empty());
+  CHECK(prefetcher.landings({{15, 0}, {10, 500}}, start).empty());
+  CHECK(is_refused([&] { return prefetcher.landings({{20, 0}}, start); }));
+  CHECK(is_refused([&] { return prefetcher.landings({{0, -1}}, start); }));
+  CHECK(is_refused([&] { return prefetcher.landings(std::vector<Landing>(9), start); }));
+
+  CHECK(prefetcher.scrolled({0, 1000}, start).empty());
+  CHECK(prefetcher.scrolled({2000, 1000}, start).empty() && prefetcher.mode() == Mode::skimming);
+  CHECK(prefetcher.scrolled({10'500, 1000}, start).empty() && prefetcher.mode() == Mode::reading);
+  CHECK(prefetcher.landings({}, start).empty());
+  CHECK(prefetcher.scrolled({15'000, 1000}, start).empty() && prefetcher.mode() == Mode::skimming);
+}
+
 void a_mistake_throws_and_leaves_the_prefetcher_usable() {
   Prefetcher prefetcher(on_demand);
   CHECK(is_refused([&] { return prefetcher.unlocked(0, start); }));
@@ -110,5 +125,6 @@ int main() {
   scrolling_sets_the_mode();
   a_strip_has_an_estimate();
   a_resize_moves_the_strips();
+  a_jump_to_a_landing_ends_a_skim();
   a_mistake_throws_and_leaves_the_prefetcher_usable();
 }

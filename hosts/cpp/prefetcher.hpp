@@ -16,6 +16,7 @@
 
 namespace comic {
 
+using Landing = comicscroll_Landing;
 using Limits = comicscroll_Limits;
 using StripSize = comicscroll_StripSize;
 using Viewport = comicscroll_Viewport;
@@ -89,6 +90,13 @@ class Prefetcher {
     return report(event, now);
   }
 
+  // The places that the reader may jump to, likeliest first and at most 8. Replaces the last list.
+  [[nodiscard]] Orders landings(const std::vector<Landing>& places, Time now) {
+    auto event = event_of(comicscroll_Event_landings);
+    event.landings = {const_cast<Landing*>(places.data()), places.size(), 0};  // As in `lend`.
+    return report(event, now);
+  }
+
   [[nodiscard]] Orders finished(Ticket ticket, Time now) {
     auto event = event_of(comicscroll_Event_finished);
     event.finished = ticket;
@@ -129,6 +137,8 @@ class Prefetcher {
       case comicscroll_Problem_no_such_episode: return "that episode hasn't been added";
       case comicscroll_Problem_no_such_strip: return "that strip hasn't been added";
       case comicscroll_Problem_strip_without_height: return "a strip has no height";
+      case comicscroll_Problem_too_many_landings: return "there are more than 8 landings";
+      case comicscroll_Problem_landing_above_strip: return "a landing's rows are below 0";
     }
     throw std::logic_error("prefetcher.hpp is older than the library");
   }
