@@ -8,7 +8,7 @@ must only panic explicitly
 import ./src/downloads { Downloads }
 import ./src/files { Files }
 import ./src/forecast { Forecast, near_is_coming }
-import ./src/landings { Landing }
+import ./src/landings { Landing, LandingStrips }
 import ./src/link { Link }
 import ./src/motion { Mode, Motion }
 import ./src/orders { Job, Order, Tickets, are_distinct, orders_decode }
@@ -297,10 +297,12 @@ fn Prefetcher.plan(edit self) -> List<Order> {
   proof screen_is_advanced(self, forecast)
   spec served = self
 
-  wanted = wishes.choose(forecast, @files, @link, @now)
+  landing_strips = LandingStrips.new(@landings, forecast)
+  coming = wishes.choose(forecast, @files, @link, @now)
+  wanted = wishes.add_landings(coming, landing_strips, forecast, @files, @now)
   decoding =
     @pictures.follow(forecast, @last_seen, @files, offscreen_bytes, decoders, edit @tickets)
-  fetching = @downloads.follow(wanted, forecast, @files, connections, edit @tickets)
+  fetching = @downloads.follow(wanted, forecast, landing_strips, @files, connections, edit @tickets)
 
   // The rest is proof, apart from the last line.
   proof screen_stays_served(served, self)

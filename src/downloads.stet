@@ -4,6 +4,7 @@ must only panic explicitly
 
 import ./files { Files }
 import ./forecast { Forecast }
+import ./landings { LandingStrips }
 import ./orders { Changes, Job, Order, Tickets, are_distinct, are_new }
 import ./page { Page, Quality, Span }
 import ./wishes { Wish }
@@ -120,6 +121,7 @@ pub fn Downloads.follow(
   edit self,
   wanted: [Wish],
   forecast: Forecast,
+  landings: LandingStrips,
   files: Files,
   connections: u32,
   edit tickets: Tickets,
@@ -153,15 +155,21 @@ pub fn Downloads.follow(
   claim @puts_ahead_first(wanted, forecast)
   claim @grants(wanted, forecast.visible, connections)
 
-  cancels = @prune(forecast, files, connections)
-  fetches = @fetch_ahead(forecast, wanted, connections, edit tickets)
-  swaps = @give_way(forecast, wanted, edit tickets)
+  cancels = @prune(forecast, landings, files, connections)
+  fetches = @fetch_ahead(forecast, landings, wanted, connections, edit tickets)
+  swaps = @give_way(forecast, landings, wanted, edit tickets)
   Changes { stops: cancels + swaps.stops, starts: fetches + swaps.starts }
 }
 
 // Cancels the downloads that are locked or no longer any use, and the guesses that are in the way
 // of a strip on screen.
-fn Downloads.prune(edit self, forecast: Forecast, files: Files, connections: u32) -> List<Order> {
+fn Downloads.prune(
+  edit self,
+  forecast: Forecast,
+  landings: LandingStrips,
+  files: Files,
+  connections: u32,
+) -> List<Order> {
   claim are_stopped(result, old @running, @running)
   claim every job in @running { (old @running).has(job) and forecast.page.is_open(job.strip) }
   claim every job in old @running {
@@ -180,7 +188,7 @@ fn Downloads.prune(edit self, forecast: Forecast, files: Files, connections: u32
   // first. So nothing that follows can start it again.
   claim every job in old @running {
     if is_useful(job, forecast.page, files)
-        and wishes.is_worth_finishing(job.strip, job.quality, forecast, files)
+        and wishes.goes_on(job.strip, job.quality, forecast, landings, files)
         and not @running.has(job) {
       @running.size >= connections
         and (job.quality == :sharp or not has_sharp_guess(@running, forecast.visible))
@@ -193,7 +201,7 @@ fn Downloads.prune(edit self, forecast: Forecast, files: Files, connections: u32
   guesses = useful.filter(job => not forecast.visible.has(job.strip))
 
   prove guesses.all_distinct(job => job.ticket)
-  soonest = guesses.sorted_by(job => forecast.due(job.strip))
+  soonest = guesses.sorted_by(job => (landings.place(job.strip) else -1, forecast.due(job.strip)))
   ranked =
     soonest.filter(job => job.quality == :rough) + soonest.filter(job => job.quality == :sharp)
 
@@ -212,7 +220,7 @@ fn Downloads.prune(edit self, forecast: Forecast, files: Files, connections: u32
     }
 
     invariant every other in ranked[..at] {
-      if wishes.is_worth_finishing(other.strip, other.quality, forecast, files)
+      if wishes.goes_on(other.strip, other.quality, forecast, landings, files)
           and not kept.has(other) {
         kept.size >= connections
           and (other.quality == :sharp or not has_sharp_guess(kept, forecast.visible))
@@ -222,7 +230,7 @@ fn Downloads.prune(edit self, forecast: Forecast, files: Files, connections: u32
     invariant every other in kept { forecast.page.is_open(other.strip) }
 
     if kept.size < connections
-        and wishes.is_worth_finishing(job.strip, job.quality, forecast, files) {
+        and wishes.goes_on(job.strip, job.quality, forecast, landings, files) {
       kept.push(job)
     }
   }
@@ -268,6 +276,7 @@ spec fn Downloads.holds_back_sharp(self, visible: Span, connections: u32) -> Boo
 fn Downloads.fetch_ahead(
   edit self,
   forecast: Forecast,
+  landings: LandingStrips,
   wanted: [Wish],
   connections: u32,
   edit tickets: Tickets,
@@ -301,7 +310,14 @@ fn Downloads.fetch_ahead(
     invariant @running.size >= connections or @has_every_rough(wanted[..at])
     invariant @grants(wanted[..at], forecast.visible, connections)
 
-    limit = if quality == :sharp { sharp_limit } else { connections }
+    limit = if quality == :rough {
+      connections
+    } else if landings.has(strip) {
+      min(sharp_limit, 1)  // The reader may never go there, so it only gets a line that's idle.
+    } else {
+      sharp_limit
+    }
+
     if @running.size < limit and not @is_fetching(strip, quality) {
       orders.push(@start(tickets.issue(strip, quality)))
     }
@@ -340,6 +356,7 @@ pub spec fn Downloads.puts_ahead_first(self, wanted: [Wish], forecast: Forecast)
 fn Downloads.give_way(
   edit self,
   forecast: Forecast,
+  landings: LandingStrips,
   wanted: [Wish],
   edit tickets: Tickets,
 ) -> Changes {
@@ -368,7 +385,10 @@ fn Downloads.give_way(
   for at, Wish { strip, quality } in wanted {
     invariant @puts_ahead_first(wanted[..at], forecast)
 
-    if quality == :sharp or not forecast.is_ahead(strip) or @is_fetching(strip, quality) {
+    if quality == :sharp
+        or landings.has(strip)
+        or not forecast.is_ahead(strip)
+        or @is_fetching(strip, quality) {
       continue
     }
 

@@ -158,6 +158,11 @@ pub spec fn has_guess(guesses: [Guess], strip: Size) -> Bool {
   any guess in guesses { guess.strip == strip }
 }
 
+// Whether the strip is on screen or coming, in a window that isn't hidden.
+pub fn Forecast.is_within_horizon(self, strip: Size) -> Bool {
+  @is_due_within(strip, outlook(@motion.mode()).horizon_seconds)
+}
+
 // Whether work that has begun on the strip is worth finishing. This reaches further than `guesses`,
 // or each small change of pace would cancel a download and start it again.
 pub fn Forecast.is_in_reach(self, strip: Size) -> Bool {

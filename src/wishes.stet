@@ -4,6 +4,7 @@ must only panic explicitly
 
 import ./files { Files }
 import ./forecast { Forecast, Guess }
+import ./landings { LandingStrips }
 import ./link { Link }
 import ./page { Page, Quality, Span }
 
@@ -71,6 +72,23 @@ pub fn choose(forecast: Forecast, files: Files, link: Link, now: Duration) -> Li
   rough + sharp
 }
 
+// Puts the landings' rough images after the coming strips', and their sharp images last of all.
+pub fn add_landings(
+  coming: [Wish],
+  landings: LandingStrips,
+  forecast: Forecast,
+  files: Files,
+  now: Duration,
+) -> List<Wish> {
+  var wanted = copy coming
+  for strip in landings.strips {
+    quality = files.next_to_fetch(strip, forecast.motion.goal(), now) else continue
+    if forecast.page.is_open(strip) { wanted.push(Wish { strip, quality }) }
+  }
+
+  wanted.filter(wish => wish.quality == :rough) + wanted.filter(wish => wish.quality == :sharp)
+}
+
 // Whether the image that an open strip needs next is wished for, or the sharp one in its place.
 pub spec fn is_wished_for(
   strip: Size,
@@ -133,8 +151,23 @@ pub spec fn are_rough_first(wishes: [Wish]) -> Bool {
 // Whether a guess that's being downloaded should go on. That has to cover all that `choose` wishes
 // for, or each report would cancel the download and order it again.
 pub fn is_worth_finishing(strip: Size, quality: Quality, forecast: Forecast, files: Files) -> Bool {
-  is_suitable = quality == :rough or forecast.motion.goal() == :sharp or files.needs_stand_in(strip)
-  is_suitable and forecast.is_in_reach(strip)
+  is_suitable(strip, quality, forecast, files) and forecast.is_in_reach(strip)
+}
+
+// The same for a guess that may be a landing's, which is never out of reach.
+pub fn goes_on(
+  strip: Size,
+  quality: Quality,
+  forecast: Forecast,
+  landings: LandingStrips,
+  files: Files,
+) -> Bool {
+  is_worth_finishing(strip, quality, forecast, files)
+    or (landings.has(strip) and is_suitable(strip, quality, forecast, files))
+}
+
+fn is_suitable(strip: Size, quality: Quality, forecast: Forecast, files: Files) -> Bool {
+  quality == :rough or forecast.motion.goal() == :sharp or files.needs_stand_in(strip)
 }
 
 fn lacks_sharp(strip: Size, page: Page, files: Files) -> Bool {

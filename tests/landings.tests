@@ -1,6 +1,6 @@
 // Sessions with the demo's strips, for a reader who may jump.
 
-import /comicscroll { Event, Limits, Prefetcher }
+import /comicscroll { Event, Limits, Prefetcher, Resize }
 import /src/landings { Landing }
 import /src/orders { Job, Order }
 import /src/page { Quality, Viewport }
@@ -121,4 +121,111 @@ test "a list is refused, and changes nothing, if it's too long or names no place
   expect program.name([(80, 0), (each(240, -1), 0)]) fails :no_such_strip
   expect program.name([(80, 0), (40, -1)]) fails :landing_above_strip
   expect program.prefetcher == before
+}
+
+fn fetches(orders: [Text]) -> List<Text> { orders.filter(order => order.starts_with("fetch")) }
+
+fn Program.fetching(self) -> List<Text> { fetches(@running.map(describe)) }
+
+// Reports the end of the download that's described so.
+fn Program.end(edit self, download: Str, has_failed: Bool = false) -> List<Text> {
+  at = @running.find_where(order => describe(order) == download) else panic("it isn't running")
+  ticket = @running.remove(at).job.ticket
+  @report(if has_failed { :failed(ticket) } else { :finished(ticket) })
+}
+
+fn Program.tick(edit self, after: Duration) -> List<Text> {
+  @now += after
+  @report(:tick)
+}
+
+// A program whose landings' three rough images are being downloaded.
+fn preparing() -> Program {
+  var program = open()
+  expect program.name([(80, 0), (40, 500)])
+    == ["fetch 80 rough", "fetch 40 rough", "fetch 41 rough"]
+  program
+}
+
+test "landings get their rough images, and then their sharp ones one at a time" {
+  var program = preparing()
+  for strip in [41, 80, 40] { _ = program.end("fetch {strip} rough") }
+  for strip in [80, 40, 41] {
+    expect program.fetching() == ["fetch {strip} sharp"]
+    _ = program.end("fetch {strip} sharp")
+  }
+
+  expect program.fetching().is_empty()
+}
+
+test "a strip has its first place in landing order, and a coming one has none" {
+  var program = open(connections: 9)
+  expect program.name([(0, 0), (41, 0), (3, 500), (40, 500), (79, 1500)])
+    == [41, 4, 40, 80, 81].map(strip => "fetch {strip} rough")
+}
+
+test "a landing's locked strip is only fetched while it's unlocked" {
+  var program = prepared([(159, 500)])
+  expect not program.history.any(order => order.job.strip == 160)
+  expect program.report(:unlocked(2)) == ["fetch 160 rough"]
+  expect program.report(:locked(2)) == ["cancel 160 rough"]
+}
+
+test "a new list cancels the downloads that it leaves out, and one that's refused doesn't" {
+  var program = preparing()
+  expect program.name([(40, 500)]) == ["cancel 80 rough"]
+  expect program.name([(240, 0)]) fails :no_such_strip
+  expect program.name(List.filled(9, (80, 0))) fails :too_many_landings
+  expect program.tick(0s).is_empty()
+  expect program.name([]) == ["cancel 40 rough", "cancel 41 rough"]
+}
+
+test "the download of a landing that's left out goes on if a guess's would" {
+  var program = open()
+  expect program.name([(6, 500)]) == ["fetch 6 rough", "fetch 7 rough"]
+  expect program.name([]) == ["cancel 7 rough"]
+}
+
+test "a hidden window remembers its landings, whose strips follow the sizes" {
+  var program = preparing()
+  hidden = Viewport { top: 0, height: 0 }
+  expect program.report(:scrolled(hidden))
+    == ["cancel 80 rough", "cancel 40 rough", "cancel 41 rough"]
+
+  sizes = demo_episode(1, height: 2000).strips
+  expect program.report(:resized(Resize { first_strip: 40, sizes, view: hidden })).is_empty()
+  expect program.scroll_to(0, 0s) == ["fetch 80 rough", "fetch 40 rough"]
+}
+
+test "a landing's rough image goes after a coming strip's, and before its sharp one" {
+  var program = open(connections: 1)
+  _ = program.scroll_to(20_000, 1s)
+  _ = program.name([(80, 0)])
+  coming = [21, 22, 19, 23, 18]
+  expect fetches(program.settle())
+    == ["fetch 20 sharp", "fetch 21 rough", "fetch 80 rough"]
+      + coming.map(strip => "fetch {strip} sharp")
+      + ["fetch 80 sharp"]
+}
+
+test "a skim cancels a landing's sharp download, which starts again after it" {
+  var program = open()
+  _ = program.name([(80, 0)])
+  _ = program.end("fetch 80 rough")
+  expect program.scroll_to(2000, 16ms).has("cancel 80 sharp")
+  expect not program.settle().has("fetch 80 sharp")
+  _ = program.tick(1s)
+  expect fetches(program.settle()).last() == "fetch 80 sharp"
+}
+
+test "a landing's stand-in waits for a quiet line, and outlasts a skim" {
+  var program = open()
+  _ = program.name([(80, 0), (40, 0)])
+  expect program.end("fetch 80 rough", has_failed: true).is_empty()
+  expect fetches(program.end("fetch 40 rough")) == ["fetch 80 sharp"]
+  expect program.tick(249ms).is_empty() and program.tick(1ms) == ["fetch 80 rough"]
+
+  _ = program.scroll_to(-2000, 16ms)
+  expect program.prefetcher.mode() == :skimming and program.fetching().has("fetch 80 sharp")
+  expect program.end("fetch 80 rough").has("cancel 80 sharp")
 }
