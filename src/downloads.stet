@@ -152,7 +152,7 @@ pub fn Downloads.follow(
   }
 
   claim @leaves_room(forecast.visible, connections)
-  claim @puts_ahead_first(wanted, forecast)
+  claim @puts_coming_first(wanted, forecast, landings)
   claim @grants(wanted, forecast.visible, connections)
 
   cancels = @prune(forecast, landings, files, connections)
@@ -201,11 +201,10 @@ fn Downloads.prune(
   guesses = useful.filter(job => not forecast.visible.has(job.strip))
 
   prove guesses.all_distinct(job => job.ticket)
-  soonest = guesses.sorted_by(job => (landings.place(job.strip) else -1, forecast.due(job.strip)))
-  ranked =
-    soonest.filter(job => job.quality == :rough) + soonest.filter(job => job.quality == :sharp)
-
+  soonest = guesses.sorted_by(job => forecast.due(job.strip))
   prove soonest.all_distinct(job => job.ticket)
+  ranked = soonest.sorted_by(job => rank(job, landings))
+
   prove ranked.all_distinct(job => job.ticket)
   prove every job in ranked { @running.has(job) and not forecast.visible.has(job.strip) }
 
@@ -239,6 +238,12 @@ fn Downloads.prune(
   prove dropped.all_distinct(job => job.ticket)
   @running = kept
   dropped.map(job => Order { action: :cancel, job })
+}
+
+// Guesses give way from the highest rank down. Sharp images go before rough ones, and within each
+// quality the landings' go first, starting with the last.
+fn rank(job: Job, landings: LandingStrips) -> (Bool, Int) {
+  (job.quality == :sharp, landings.place(job.strip) else -1)
 }
 
 spec fn has_sharp_guess(jobs: [Job], visible: Span) -> Bool {
@@ -341,18 +346,24 @@ spec fn Downloads.has_every_rough(self, wanted: [Wish]) -> Bool {
   }
 }
 
-// Whether no rough image that's wanted ahead is waiting for a sharp one that matters less.
-pub spec fn Downloads.puts_ahead_first(self, wanted: [Wish], forecast: Forecast) -> Bool {
+// Whether no coming strip's rough image is waiting for a download that matters less.
+pub spec fn Downloads.puts_coming_first(
+  self,
+  wanted: [Wish],
+  forecast: Forecast,
+  landings: LandingStrips,
+) -> Bool {
   every wish in wanted {
-    if wish.quality == :rough and forecast.is_ahead(wish.strip) {
+    if wish.quality == :rough and not landings.has(wish.strip) {
       has_image(@running, wish.strip, :rough)
-        or every job in @running { not yields_to(job, wish.strip, forecast) }
+        or every job in @running { not yields_to(job, wish.strip, forecast, landings) }
     }
   }
 }
 
-// Gives each rough image ahead that `fetch_ahead` had no connection for the one that's held by a
-// sharp image behind, or else by one beyond it, farthest first.
+// Gives each coming strip's rough image that `fetch_ahead` had no connection for the one that's
+// held by the download that matters least. Of sharp guesses, that's one behind, and then the
+// farthest.
 fn Downloads.give_way(
   edit self,
   forecast: Forecast,
@@ -362,7 +373,7 @@ fn Downloads.give_way(
 ) -> Changes {
   proved require @are_issued(tickets)
   claim are_new(result.starts, old tickets, tickets)
-  claim @puts_ahead_first(wanted, forecast)
+  claim @puts_coming_first(wanted, forecast, landings)
   claim are_wished(result.starts, wanted, old @running)
   claim every order in result.starts { order.job.quality == :rough and @running.has(order.job) }
   claim are_stopped(result.stops, old @running, @running)
@@ -377,38 +388,39 @@ fn Downloads.give_way(
   }
 
   claim @running.size == (old @running).size
-  claim if (old self).puts_ahead_first(wanted, forecast) {
+  claim if (old self).puts_coming_first(wanted, forecast, landings) {
     @running == old @running and result.starts.is_empty()
   }
 
   var cancels = List<Order>(), fetches = List<Order>()
   for at, Wish { strip, quality } in wanted {
-    invariant @puts_ahead_first(wanted[..at], forecast)
+    invariant @puts_coming_first(wanted[..at], forecast, landings)
 
-    if quality == :sharp
-        or landings.has(strip)
-        or not forecast.is_ahead(strip)
-        or @is_fetching(strip, quality) {
-      continue
-    }
+    if quality == :sharp or landings.has(strip) or @is_fetching(strip, quality) { continue }
 
-    yielding = @running.filter(job => yields_to(job, strip, forecast))
-    farthest =
-      yielding.max_by(job => (forecast.is_behind(job.strip), forecast.due(job.strip))) else continue
-    proof one_is_removed(@running, farthest)
-    @running.retain(job => job != farthest)
-    cancels.push(Order { action: :cancel, job: farthest })
+    yielding = @running.filter(job => yields_to(job, strip, forecast, landings))
+    last = yielding.max_by(job => {
+      (rank(job, landings), forecast.is_behind(job.strip), forecast.due(job.strip))
+    }) else continue
+
+    proof one_is_removed(@running, last)
+    @running.retain(job => job != last)
+    cancels.push(Order { action: :cancel, job: last })
     fetches.push(@start(tickets.issue(strip, quality)))
   }
 
   Changes { stops: cancels, starts: fetches }
 }
 
-// Whether the download matters less than the rough image of this strip ahead. A nearer sharp guess
+// Whether the download matters less than the rough image of this coming strip. A nearer sharp guess
 // doesn't, since it may be all that its own strip is getting.
-fn yields_to(job: Job, strip: Size, forecast: Forecast) -> Bool {
+fn yields_to(job: Job, strip: Size, forecast: Forecast, landings: LandingStrips) -> Bool {
+  if landings.has(job.strip) { return true }
+
   is_beyond = if forecast.motion.is_upward { job.strip < strip } else { job.strip > strip }
-  is_sharp_guess(job, forecast.visible) and (is_beyond or forecast.is_behind(job.strip))
+  forecast.is_ahead(strip)
+    and is_sharp_guess(job, forecast.visible)
+    and (is_beyond or forecast.is_behind(job.strip))
 }
 
 proof fn one_is_removed(jobs: [Job], job: Job) {

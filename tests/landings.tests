@@ -229,3 +229,66 @@ test "a landing's stand-in waits for a quiet line, and outlasts a skim" {
   expect program.prefetcher.mode() == :skimming and program.fetching().has("fetch 80 sharp")
   expect program.end("fetch 80 rough").has("cancel 80 sharp")
 }
+
+test "the last landings give their connections to the coming strips, even those behind" {
+  var program = preparing()
+  expect program.scroll_to(159_000, 1s) == [
+    "cancel 41 rough", "cancel 40 rough", "fetch 159 rough", "fetch 158 rough", "fetch 157 rough",
+  ]
+  expect program.fetching().has("fetch 80 rough")
+}
+
+// Strips 0 to 29 are locked, in an episode each, and the window shows 10 to 14. The connections are
+// held by a landing's sharp image, a sharp guess of strip 29, and two landings' rough images.
+fn crowded() -> Program {
+  limits = Limits { offscreen_bytes: 0, connections: 4, decoders: 0 }
+  var program = Program { prefetcher: Prefetcher.new(limits) }
+  for _ in 0..30 { _ = program.report(:added(demo_episode(1, is_locked: true))) }
+  _ = program.report(:added(demo_episode(60)))
+  _ = program.report(:scrolled(Viewport { top: 10_000, height: 5000 }))
+
+  _ = program.name([(89, 0)])
+  _ = program.end("fetch 89 rough")
+
+  // While a strip on screen is blank, strip 29 doesn't skip its rough image.
+  for strip in [14, 29] { _ = program.report(:unlocked(strip)) }
+  for image in ["29 rough", "14 rough", "14 sharp"] { _ = program.end("fetch {image}") }
+  _ = program.name([(89, 0), (60, 0), (50, 0)])
+
+  // Nor does any strip on a line that has stalled.
+  expect program.tick(1m).is_empty()
+  expect program.fetching().sorted()
+    == ["fetch 29 sharp", "fetch 60 rough", "fetch 61 rough", "fetch 89 sharp"]
+  program
+}
+
+test "a landing's sharp image gives way first, then a sharp guess, and then landings' rough ones" {
+  var program = crowded()
+
+  // The first four are on screen, and the others are ahead.
+  strips = each([10, 11, 12, 13], [15, 16, 17, 18])
+  for at, download in ["89 sharp", "29 sharp", "61 rough", "60 rough"] {
+    expect program.report(:unlocked(strips[at]))
+      == ["cancel {download}", "fetch {strips[at]} rough"]
+  }
+}
+
+test "only landings give way to a rough image behind" {
+  var program = crowded()
+  _ = program.report(:unlocked(10))
+  expect program.report(:unlocked(9)) == ["cancel 61 rough", "fetch 9 rough"]
+  expect program.report(:unlocked(8)) == ["cancel 60 rough", "fetch 8 rough"]
+  expect program.report(:unlocked(7)).is_empty() and program.fetching().has("fetch 29 sharp")
+}
+
+test "nothing gives way to a landing, even one that's likelier" {
+  var program = crowded()
+  expect program.name([(40, 0), (89, 0), (60, 0)]).is_empty()
+}
+
+test "the downloads of the strips that the reader arrives at go on" {
+  var program = preparing()
+  expect not program.scroll_to(40_500, 1s)
+    .any(order => order.contains(" 40 ") or order.contains(" 41 "))
+  expect program.fetching().has("fetch 40 rough") and program.fetching().has("fetch 41 rough")
+}
