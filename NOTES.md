@@ -48,7 +48,7 @@
 - A landing's sharp image, even a stand-in, only starts while nothing else is downloading. Skims, failures, waits and locks work as for any guess. No download is canceled to make room for a landing's.
 - When a strip on screen, or a coming strip's rough image on either side, has no free connection, a landing's download gives way, one for one and in the same report. Landings' sharp downloads go first, then the sharp guesses that would give way anyhow, and then landings' rough ones. The last in landing order goes first.
 - Landings' strips are decoded from their best files, with the decoders that the screen and the coming strips leave.
-- The budget goes to the coming strips, then to landings in landing order, and then to all other pictures. Each that still fits is kept, a strip's picture before its decodes. So while a landing has strips, those other pictures give way to any coming strip. Otherwise they stay until one is due in under half their time.
+- The budget goes to the coming strips, then to landings in landing order, and then to all other pictures. Each that still fits is kept. So while any strip is a landing's, those other pictures give way to any coming strip. Otherwise they stay until one is due in under half their time.
 - A strip that's no longer in any landing is an ordinary strip again. Its download only goes on if any guess's would, its files are kept, and its picture stays until the budget is needed.
 - Work that's running for the strips that the reader arrives at goes on.
 - While the window is hidden, the list is remembered but has no effect. The estimate of when a strip will appear ignores landings.

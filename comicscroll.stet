@@ -300,8 +300,15 @@ fn Prefetcher.plan(edit self) -> List<Order> {
   landing_strips = LandingStrips.new(@landings, forecast)
   coming = wishes.choose(forecast, @files, @link, @now)
   wanted = wishes.add_landings(coming, landing_strips, forecast, @files, @now)
-  decoding =
-    @pictures.follow(forecast, @last_seen, @files, offscreen_bytes, decoders, edit @tickets)
+  decoding = @pictures.follow(
+    forecast,
+    landing_strips,
+    @last_seen,
+    @files,
+    offscreen_bytes,
+    decoders,
+    edit @tickets,
+  )
   fetching = @downloads.follow(wanted, forecast, landing_strips, @files, connections, edit @tickets)
 
   // The rest is proof, apart from the last line.

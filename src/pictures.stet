@@ -4,6 +4,7 @@ must only panic explicitly
 
 import ./files { Files }
 import ./forecast { Forecast }
+import ./landings { LandingStrips }
 import ./orders { Changes, Job, Order, Tickets, are_distinct, are_new, orders_decode }
 import ./page { Page, Quality, Span, Viewport }
 import ./wishes { Wish }
@@ -221,10 +222,11 @@ pub fn removal(picture: Picture) -> Order {
 }
 
 // Lets go of what's in the way, and gives the budget and the free decoders to the strips that were
-// last on screen, and then to those due soonest.
+// last on screen, then to the coming strips and the landings, and then to those due soonest.
 pub fn Pictures.follow(
   edit self,
   forecast: Forecast,
+  landings: LandingStrips,
   last_seen: Span,
   files: Files,
   budget: u64,
@@ -259,8 +261,9 @@ pub fn Pictures.follow(
     }
   }
 
-  allotment = @allot(forecast, files, budget, decoders)
-  stops = @trim(forecast, last_seen, allotment.bytes_left, decoders)
+  var allotment = @allot(forecast, landings, files, budget, decoders)
+  @allot_landings(edit allotment, forecast, landings, files, decoders)
+  stops = @trim(forecast, landings, last_seen, allotment.bytes_left, decoders)
   Changes { stops, starts: @decode_ahead(allotment.decodes, forecast, edit tickets) }
 }
 
@@ -362,7 +365,14 @@ spec fn Pictures.lacks_all(self, decodes: [Wish], visible: Span) -> Bool {
 const held_advantage = 2.0
 
 // Chooses the strips that are due soonest, and that fit beside the pictures that matter more.
-fn Pictures.allot(self, forecast: Forecast, files: Files, budget: u64, decoders: u32) -> Allotment {
+fn Pictures.allot(
+  self,
+  forecast: Forecast,
+  landings: LandingStrips,
+  files: Files,
+  budget: u64,
+  decoders: u32,
+) -> Allotment {
   claim wished_cost(result.decodes, forecast.page, forecast.view) + result.bytes_left == budget
   claim result.decodes.is_empty() or result.decodes.size + @decode_count() <= decoders
   claim @lacks_all(result.decodes, forecast.visible)
@@ -406,7 +416,7 @@ fn Pictures.allot(self, forecast: Forecast, files: Files, budget: u64, decoders:
     bytes = forecast.page.image_size(guess.strip, quality).decoded_bytes
     if bytes >= too_large { continue }
 
-    spoken_for = @bytes_due_within(guess.due * held_advantage, forecast)
+    spoken_for = @bytes_due_within(guess.due * held_advantage, forecast, landings)
     if bytes <= bytes_left and spoken_for <= bytes_left - bytes {
       decodes.push(Wish { strip: guess.strip, quality })
       bytes_left -= bytes
@@ -418,15 +428,75 @@ fn Pictures.allot(self, forecast: Forecast, files: Files, budget: u64, decoders:
   Allotment { decodes, bytes_left }
 }
 
-// The memory that's taken by the offscreen pictures that are due this soon.
-fn Pictures.bytes_due_within(self, seconds: F64, forecast: Forecast) -> i128 {
+// Adds each landing's strip that fits beside the pictures that come before it, and its own.
+fn Pictures.allot_landings(
+  self,
+  edit allotment: Allotment,
+  forecast: Forecast,
+  landings: LandingStrips,
+  files: Files,
+  decoders: u32,
+) {
+  busy = @decode_count()
+  var too_large = Int.max_value()  // As in `allot`, the room only shrinks.
+  for strip in landings.strips {
+    if allotment.decodes.size >= Int(decoders) - busy { break }
+    quality = @next_to_decode(strip, forecast.page, files) else continue
+
+    bytes = forecast.page.image_size(strip, quality).decoded_bytes
+    if bytes >= too_large { continue }
+
+    spoken_for = @bytes_up_to(turn(strip, forecast, landings), forecast, landings)
+    if bytes <= allotment.bytes_left and spoken_for <= allotment.bytes_left - bytes {
+      allotment.decodes.push(Wish { strip, quality })
+      allotment.bytes_left -= bytes
+    } else {
+      too_large = bytes
+    }
+  }
+}
+
+// When a strip gets the budget. The coming strips tie at 0, the landings' follow one by one, and
+// the rest tie for last. With no landings to put between them, all tie at 0.
+fn turn(strip: Size, forecast: Forecast, landings: LandingStrips) -> Size {
+  if landings.strips.is_empty() or forecast.is_within_horizon(strip) { return 0 }
+  1 + (landings.place(strip) else landings.strips.size)
+}
+
+// The memory that's taken by the offscreen pictures whose turn is no later than this.
+fn Pictures.bytes_up_to(
+  self,
+  last_turn: Size,
+  forecast: Forecast,
+  landings: LandingStrips,
+) -> i128 {
+  var total: i128 = 0
+  for picture in @held {
+    if turn(picture.job.strip, forecast, landings) <= last_turn {
+      total += charge(picture.job, forecast)
+    }
+  }
+
+  total
+}
+
+// The memory that's taken by the offscreen pictures that are due this soon, and go before landings.
+fn Pictures.bytes_due_within(
+  self,
+  seconds: F64,
+  forecast: Forecast,
+  landings: LandingStrips,
+) -> i128 {
   claim 0 <= result <= total_cost(@held, forecast.page, forecast.view)
 
   var total: i128 = 0
   for at, picture in @held {
     invariant 0 <= total <= total_cost(@held[..at], forecast.page, forecast.view)
 
-    if forecast.due(picture.job.strip) <= seconds { total += charge(picture.job, forecast) }
+    strip = picture.job.strip
+    if forecast.due(strip) <= seconds and turn(strip, forecast, landings) == 0 {
+      total += charge(picture.job, forecast)
+    }
   }
 
   total
@@ -440,11 +510,12 @@ fn rank(picture: Picture, last_seen: Span) -> Int {
 }
 
 // Lets go of offscreen pictures until they fit in `budget`, keeping those that were on screen if
-// the window is hidden, and then those that are due soonest. Also cancels the guesses that hold a
-// decoder which a strip on screen needs.
+// the window is hidden, or else those whose turn is first, and then those that are due soonest.
+// Also cancels the guesses that hold a decoder which a strip on screen needs.
 fn Pictures.trim(
   edit self,
   forecast: Forecast,
+  landings: LandingStrips,
   last_seen: Span,
   budget: u64,
   decoders: u32,
@@ -470,7 +541,12 @@ fn Pictures.trim(
   prove offscreen.all_distinct(picture => picture.job.ticket)
   spec unsorted = offscreen
   offscreen.sort_by(picture => forecast.due(picture.job.strip))
-  if forecast.view.height == 0 { offscreen.sort_by(picture => rank(picture, last_seen)) }
+  if forecast.view.height == 0 {
+    offscreen.sort_by(picture => rank(picture, last_seen))
+  } else if not landings.strips.is_empty() {
+    offscreen.sort_by(picture => turn(picture.job.strip, forecast, landings))
+  }
+
   proof permutation_distinct(unsorted, offscreen, picture => picture.job.ticket)
   spec onscreen = kept
   prove onscreen.count(other => not other.is_ready) + offscreen.count(other => not other.is_ready)

@@ -3,7 +3,7 @@
 import /comicscroll { Event, Limits, Prefetcher, Resize }
 import /src/landings { Landing }
 import /src/orders { Job, Order }
-import /src/page { Quality, Viewport }
+import /src/page { ImageSize, Quality, StripSize, Viewport }
 import /src/samples { demo_episode, screen_at }
 
 data Program {
@@ -291,4 +291,120 @@ test "the downloads of the strips that the reader arrives at go on" {
   expect not program.scroll_to(40_500, 1s)
     .any(order => order.contains(" 40 ") or order.contains(" 41 "))
   expect program.fetching().has("fetch 40 rough") and program.fetching().has("fetch 41 rough")
+}
+
+fn Program.sharp_strips(self) -> List<Int> {
+  @pictures.filter_map((strip, quality) => if quality == :sharp { strip } else { none }).sorted()
+}
+
+fn strips_from(first: Int, last: Int) -> List<Int> {
+  List.filled_by(last - first + 1, i => first + i)
+}
+
+test "a reader who has rested finds a landing sharp" {
+  var program = preparing()
+  expect fetches(program.settle()) == ["fetch 80 sharp", "fetch 40 sharp", "fetch 41 sharp"]
+  expect program.prefetcher.offscreen_bytes() == 24_576_000
+  expect not program.scroll_to(80_000, 1s).any(order => order.contains(" 80 "))
+  expect program.pictures.get(80) == :sharp
+}
+
+test "a landing that's partly locked is sharp as far as the lock" {
+  expect prepared([(159, 500)]).sharp_strips() == [0, 1, 2, 3, 159]
+}
+
+test "the budget goes to the coming strips, and then to each landing that still fits" {
+  var program = prepared([(80, 0), (40, 0)], budget: 17_000_000)
+  expect program.sharp_strips() == [0, 1, 2, 3, 80] and program.pictures.get(40) == :rough
+  expect program.history.any(order => describe(order) == "fetch 40 sharp")
+  expect program.prefetcher.offscreen_bytes() == 16_640_000
+
+  program.read_at(1000, 2s)
+  expect program.sharp_strips() == [0, 1, 2, 3, 4]
+  expect not program.pictures.has(80) and program.pictures.get(40) == :rough
+}
+
+test "a landing gets the budget before the strips that have been read" {
+  var program = open()
+  for screen in 1..=30 { program.read_at(screen * 1000, 5s) }
+  expect program.sharp_strips() == strips_from(19, 34)
+
+  orders = program.name([(80, 0)]) + program.settle()
+  expect program.pictures.get(80) == :sharp
+  expect orders.filter(order => order.starts_with("release")) == ["release 19 sharp"]
+
+  for screen in 31..=40 { program.read_at(screen * 1000, 5s) }
+  expect not program.history.any(order => order.action == :release and order.job.strip == 80)
+  expect program.sharp_strips() == strips_from(30, 44) + [80]
+}
+
+test "a likelier landing takes the memory of one that's named after it" {
+  var program = prepared([(80, 0), (40, 0)], budget: 17_000_000)
+  expect program.name([(40, 0), (80, 0)]) == ["release 80 sharp", "sharpen 40 sharp"]
+}
+
+test "a landing that's left out keeps its files, and its picture until the budget is needed" {
+  var program = prepared([(80, 0)], budget: 17_000_000)
+  expect program.name([]).is_empty()
+  expect (program.name([(40, 0)]) + program.settle()).has("release 80 sharp")
+  expect program.name([(80, 0)]) == ["release 40 sharp", "decode 80 sharp"]
+}
+
+// There's room for three sharp pictures off screen, and strip 4 has one. The window is far above.
+fn holding_strip_4() -> Program {
+  var program = prepared([(4, 0)], budget: 13_000_000)
+  program.read_at(-20_000, 1m)
+  expect program.pictures.get(4) == :sharp
+  program
+}
+
+test "a landing that's almost coming doesn't keep a coming strip from its picture" {
+  var program = holding_strip_4()
+  program.read_at(0, 1m)
+  expect program.sharp_strips() == [0, 1, 2, 3]
+}
+
+test "a coming strip, and not a landing, gets the room that an ordinary picture kept from it" {
+  // Strip 4 is due in just over 12 s, and strip 3 in more than half of that.
+  var program = holding_strip_4()
+  _ = program.name([])
+  program.read_at(0, 1m)
+  expect program.sharp_strips() == [0, 1, 2, 4]
+  expect program.name([(80, 0)]) == ["release 4 sharp", "decode 3 sharp", "fetch 80 rough"]
+}
+
+test "a hidden window gives a landing's picture no more room than any other" {
+  var program = prepared([(80, 0)], budget: 17_000_000)
+  expect program.report(:scrolled(Viewport { top: 0, height: 0 })) == ["release 80 sharp"]
+}
+
+// Strips 0 to 3, 40 and 80 have their files but no pictures, and the window is hidden.
+fn without_pictures() -> Program {
+  var program = prepared([(80, 0), (40, 0)])
+  huge = StripSize {
+    ..demo_episode(1).strips[0],
+    sharp: ImageSize { file_bytes: 1, decoded_bytes: 99_000_000 },
+  }
+
+  view = Viewport { top: 0, height: 0 }
+  for sizes in [List.filled(81, huge), demo_episode(81).strips] {
+    _ = program.report(:resized(Resize { first_strip: 0, sizes, view }))
+  }
+
+  expect program.pictures.is_empty()
+  program
+}
+
+test "landings get the decoders that the screen and the coming strips leave" {
+  var program = without_pictures()
+  orders = program.scroll_to(0, 1s) + program.settle()
+  expect orders.filter(order => order.starts_with("decode"))
+    == [0, 1, 2, 3, 80, 40].map(strip => "decode {strip} sharp")
+}
+
+test "the last landing gives its decoder to the screen, and one that's arrived at keeps its own" {
+  var program = without_pictures()
+  expect program.scroll_to(-20_000, 1s) == ["decode 80 sharp", "decode 40 sharp"]
+  (top, canceled) = each((0, ["cancel 40 sharp"]), (40_000, List<Text>()))
+  expect program.scroll_to(top, 1s).filter(order => order.starts_with("cancel")) == canceled
 }
