@@ -5,6 +5,7 @@
 import random
 
 import /comicscroll { Event, Limits, Prefetcher, Resize }
+import /src/landings { Landing }
 import /src/motion { Mode }
 import /src/orders { Job, Order }
 import /src/page { Episode, ImageSize, Quality, StripSize, Viewport }
@@ -15,6 +16,9 @@ data Program {
   view: Viewport = Viewport { top: 0, height: 0 },
   // The strips that were on screen when the window was last open.
   last_seen: List<Int> = [],
+  landings: List<Landing> = [],
+  // Their strips in landing order, apart from those that are on screen or coming.
+  landing_strips: List<Int> = [],
   sizes: List<StripSize> = [],
   episode_of: List<Int> = [],
   is_locked: List<Bool> = [],
@@ -27,10 +31,14 @@ data Program {
   tickets: List<Int> = [],
 }
 
-fn Program.is_visible(self, strip: Int) -> Bool {
-  top = @sizes[..strip].sum(size => Int(size.height))
-  max(top, @view.top) < min(top + @sizes[strip].height, @view.top + @view.height)
+fn Program.is_visible(self, strip: Int) -> Bool { @is_visible_from(@view.top, strip) }
+
+fn Program.is_visible_from(self, window_top: Int, strip: Int) -> Bool {
+  top = @top_of(strip)
+  max(top, window_top) < min(top + @sizes[strip].height, window_top + @view.height)
 }
+
+fn Program.top_of(self, strip: Int) -> Int { @sizes[..strip].sum(size => Int(size.height)) }
 
 fn Program.bytes(self, strip: Int, quality: Quality) -> Int {
   if @is_visible(strip) { return 0 }
@@ -150,9 +158,14 @@ fn Program.lacks(self, strip: Int, quality: Quality) -> Bool {
     and not @files.has((strip, :sharp))
 }
 
-// Outside a skim, a download starts within one horizon of its strip, and goes on within two.
+// A guess's download starts within one horizon of its strip, and goes on within two.
 fn is_due_within(horizons: F64, strip: Int, prefetcher: Prefetcher) -> Bool {
-  horizon = if prefetcher.mode() == :reading { 12.0 } else { 6.0 }
+  horizon = match prefetcher.mode() {
+    :reading => 12.0
+    :looking_back => 6.0
+    :skimming => 3.0
+  }
+
   prefetcher.seconds_until(strip) is some(due) and due <= horizons * horizon
 }
 
@@ -187,12 +200,14 @@ fn Program.check_cancels(self, before: [Job], orders: [Order], prefetcher: Prefe
   expect not canceled.any(job => @is_visible(job.strip))
 
   mode = prefetcher.mode()
-  gave_way = canceled.filter(job => is_due_within(2.0, job.strip, prefetcher))
+  guesses = canceled.filter(job => not @landing_strips.has(job.strip))
+  gave_way = guesses.filter(job => is_due_within(2.0, job.strip, prefetcher))
   if mode == :skimming or gave_way.is_empty() { return }
 
   takers = orders.count(order => {
     Job { strip, quality, .. } = order.job
     order.action == :fetch
+      and not @landing_strips.has(strip)
       and (@is_visible(strip) or (quality == :rough and not @is_behind(strip, mode)))
   })
 
@@ -202,6 +217,114 @@ fn Program.check_cancels(self, before: [Job], orders: [Order], prefetcher: Prefe
   behind = gave_way.filter(job => @is_sharp_behind(job, mode))
   for kept in @downloads.filter(job => @is_sharp_behind(job, mode)) {
     expect behind.all(job => (job.strip < kept.strip) == (mode == :reading))
+  }
+}
+
+fn Program.find_landing_strips(self, prefetcher: Prefetcher) -> List<Int> {
+  var strips = List<Int>()
+  for landing in @landings {
+    top = @top_of(landing.strip) + landing.rows
+    for strip in landing.strip..@sizes.size {
+      if @is_visible_from(top, strip) and not is_due_within(1.0, strip, prefetcher) {
+        strips.push_unique(strip)
+      }
+    }
+  }
+
+  strips
+}
+
+// Whether the strip has no file, and its rough image could be ordered but hasn't been.
+fn Program.awaits_rough(self, strip: Int) -> Bool {
+  @lacks(strip, :rough)
+    and not @has_just_failed(strip, :rough)
+    and not @downloads.any(job => job.strip == strip and job.quality == :rough)
+}
+
+// Landings get their connections in order, between the coming strips' rough and sharp images.
+fn Program.check_landings_start(self, orders: [Order], prefetcher: Prefetcher) {
+  may_skip_rough = prefetcher.mode() != :skimming
+    and not any strip in 0..@sizes.size { @is_visible(strip) and @lacks(strip, :sharp) }
+  if not may_skip_rough and @downloads.any(job => @landing_strips.has(job.strip)) {
+    for strip in 0..@sizes.size {
+      expect not (@awaits_rough(strip) and is_due_within(1.0, strip, prefetcher))
+    }
+  }
+
+  waiting = @landing_strips.find_where(strip => @awaits_rough(strip))
+  expect waiting is none or @downloads.size >= @limits.connections
+  for Order { action, job } in orders {
+    if action != :fetch or @is_visible(job.strip) { continue }
+    if job.quality == :sharp { expect waiting is none }
+
+    place = @landing_strips.find(job.strip) else continue
+    expect place < (waiting else Int.max_value())
+    if job.quality == :rough { continue }
+
+    expect @downloads == [job]
+    expect @files.has((job.strip, :rough)) or @has_just_failed(job.strip, :rough)
+    for strip in @landing_strips[..place] {
+      expect not @lacks(strip, :sharp)
+        or @has_just_failed(strip, :sharp)
+        or (prefetcher.mode() == :skimming and @files.has((strip, :rough)))
+    }
+  }
+}
+
+// A landing's download that's still of use only gives way to the screen or to a coming strip's
+// rough image. Sharp ones go before any guess, and of each quality the last goes first.
+fn Program.check_landings_give_way(self, before: [Job], orders: [Order], prefetcher: Prefetcher) {
+  is_skimming = prefetcher.mode() == :skimming
+  canceled = before.filter(job => {
+    is_stand_in = @best_file(job.strip) is none and @failures.has((job.strip, :rough))
+    not @downloads.has(job)
+      and @lacks(job.strip, job.quality)
+      and (job.quality == :rough or not is_skimming or is_stand_in)
+      and (@landing_strips.has(job.strip) or is_due_within(2.0, job.strip, prefetcher))
+  })
+
+  takers = orders.count(order => {
+    Job { strip, quality, .. } = order.job
+    order.action == :fetch
+      and (@is_visible(strip) or (quality == :rough and not @landing_strips.has(strip)))
+  })
+
+  expect canceled.size <= takers + max(before.size - @limits.connections, 0)
+  expect canceled.is_empty() or @downloads.size >= @limits.connections
+  for kept in @downloads {
+    place = @landing_strips.find(kept.strip) else continue
+    for job in canceled {
+      other = @landing_strips.find(job.strip) else -1
+      expect (job.quality == :sharp, other) > (kept.quality == :sharp, Int(place))
+    }
+  }
+}
+
+// Whether `other` gets the budget and the decoders no later than this coming or landing strip.
+fn Program.is_no_later(self, other: Int, strip: Int, prefetcher: Prefetcher) -> Bool {
+  end = (@landing_strips.find(strip) else -1) + 1
+  @landing_strips[..end].has(other) or is_due_within(1.0, other, prefetcher)
+}
+
+// Whether a new picture would fit, if there were none that come later.
+fn Program.fits_in_turn(self, strip: Int, quality: Quality, prefetcher: Prefetcher) -> Bool {
+  images = @pictures.map((other, shown) => (other, shown))
+    + @decodes.map(job => (Int(job.strip), job.quality))
+  earlier = images.filter(((other, _)) => @is_no_later(other, strip, prefetcher))
+  earlier.sum(((other, held)) => @bytes(other, held)) + @bytes(strip, quality)
+    <= @limits.offscreen_bytes
+}
+
+// A coming strip or a landing's only loses a picture or a decode to those that come no later.
+fn Program.check_turns(self, decodes_before: [Job], stops: [Order], prefetcher: Prefetcher) {
+  if @landing_strips.is_empty() { return }
+  for Order { action, job } in stops {
+    if action != :release and not (action == :cancel and decodes_before.has(job)) { continue }
+    if not @is_no_later(job.strip, job.strip, prefetcher) { continue }
+
+    busy = @decodes.count(other => @is_no_later(other.strip, job.strip, prefetcher))
+    expect not @fits_in_turn(job.strip, job.quality, prefetcher)
+      or (action == :cancel and busy >= @limits.decoders)
   }
 }
 
@@ -263,6 +386,8 @@ type Step =
   | fail_job(u8)
   | report_again(u8)
   | make_mistake(u8)
+  | name_landings(u8)
+  | arrive(u8)
 
 fn size_from(n: Int) -> StripSize {
   StripSize {
@@ -301,6 +426,18 @@ fn Program.take_step(edit self, step: Step) -> Event {
     }
     :scroll(rows) => @look_at(@view.top + rows % 8, @view.height)
     :jump(n) => @look_at(Int(n % 100) - 5, @view.height)
+    :name_landings(n) if not @sizes.is_empty() => {
+      @landings = List.filled_by(n % 9, i => Landing {
+        strip: (Int(n) * 7 + i * i * 5) % @sizes.size,
+        rows: (n / 9 + i) % 10,
+      })
+
+      :landings(@landings)
+    }
+    :arrive(n) if not @landings.is_empty() => {
+      landing = @landings[n % @landings.size]
+      @look_at(@top_of(landing.strip) + landing.rows, @view.height)
+    }
     :change_window(n) => @look_at(@view.top, n % 16)
     :finish(n) if not jobs.is_empty() => {
       job = jobs[n % jobs.size]
@@ -338,7 +475,8 @@ fn Program.look_at(edit self, top: Int, height: u32) -> Event {
 fn Program.mistake(self, n: Int) -> Event {
   flawed: List<StripSize> = [size_from(n), StripSize { ..size_from(n), height: 0 }]
   view = Viewport { top: n, height: 5 }
-  match n % 6 {
+  fine = Landing { strip: 0, rows: 0 }
+  match n % 9 {
     0 => :added(Episode { strips: flawed, is_locked: true })
     1 => :resized(Resize { first_strip: 0, sizes: flawed, view })
     2 => :resized(Resize { first_strip: -1, sizes: [size_from(n)], view })
@@ -348,6 +486,9 @@ fn Program.mistake(self, n: Int) -> Event {
       view,
     })
     4 => :locked(@is_locked.size)
+    5 => :landings(List.filled(9, fine))
+    6 => :landings([fine, Landing { strip: @sizes.size, rows: 0 }])
+    7 => :landings([fine, Landing { strip: 1, rows: -1 }])
     else => :unlocked(-1)
   }
 }
@@ -355,6 +496,7 @@ fn Program.mistake(self, n: Int) -> Event {
 fn Program.play(edit self, step: Step, edit prefetcher: Prefetcher) {
   if step is :make_mistake(n) { expect prefetcher.report(@mistake(n), @now + 1m) fails _ }
 
+  top_before = @view.top
   event = @take_step(step)
   if @view.height > 0 {
     @last_seen =
@@ -363,11 +505,16 @@ fn Program.play(edit self, step: Step, edit prefetcher: Prefetcher) {
 
   before = @downloads
   orders = prefetcher.report(event, @now)
+  @landing_strips = @find_landing_strips(prefetcher)
+  if step is :arrive(_) and 0 < 3 * @view.height < (@view.top - top_before).abs() {
+    expect prefetcher.mode() == :reading
+  }
 
   // A finished decode takes the place of its strip's other pictures before any make room.
   shown = (orders.find_where(order => order.action == :show) else -1) + 1
   for order in orders[..shown] { @obey(order) }
   place = @place()
+  decodes = @decodes
   for order in orders[shown..] { @obey(order) }
 
   // A decode that has finished stays in the list until it's shown.
@@ -377,6 +524,9 @@ fn Program.play(edit self, step: Step, edit prefetcher: Prefetcher) {
   @check_place_is_kept(place)
   @check_ahead_goes_first(prefetcher)
   @check_cancels(before, orders, prefetcher)
+  @check_landings_start(orders, prefetcher)
+  @check_landings_give_way(before, orders, prefetcher)
+  @check_turns(decodes, orders[shown..], prefetcher)
   check_nothing_restarts(before, orders)
 }
 
@@ -404,13 +554,22 @@ fn Program.come_to_rest(edit self, edit prefetcher: Prefetcher) {
     has_room = @offscreen_bytes() + @bytes(strip, :sharp) <= @limits.offscreen_bytes
     if has_room and @limits.decoders > 0 { expect @pictures.get(strip) == :sharp }
   }
+
+  for strip in @landing_strips {
+    if @is_locked[@episode_of[strip]] or @limits.connections == 0 { continue }
+
+    expect @best_file(strip) == :sharp
+    if @fits_in_turn(strip, :sharp, prefetcher) and @limits.decoders > 0 {
+      expect @pictures.get(strip) == :sharp
+    }
+  }
 }
 
 fn Program.is_idle(self) -> Bool { @downloads.is_empty() and @decodes.is_empty() }
 
 // Whether the strip would be visible after a move of one screen, either way.
 fn Program.is_near(self, strip: Int) -> Bool {
-  top = @sizes[..strip].sum(size => Int(size.height))
+  top = @top_of(strip)
   reach = Int(@view.height)
   max(top, @view.top - reach) < min(top + @sizes[strip].height, @view.top + 2 * reach)
 }
@@ -491,6 +650,30 @@ test "the rules hold in a window that's often hidden" (seed: u64) {
       4..=5 => :scroll(i8.wrap(n))
       6 => :fail_job(n)
       7 => :wait(n)
+      else => :finish(n)
+    })
+  }
+
+  run(u8(rng.below(256)), u8(rng.below(256)), u8(rng.below(256)), steps)
+}
+
+// In a small window most of the page isn't coming, so there the landings compete with the rest.
+test "the rules hold for a reader who has landings" (seed: u64) {
+  var rng = random.new(seed)
+  var steps: List<Step> = [:add(15), :add(31), :change_window(3)]
+  for _ in 0..200 {
+    n = u8(rng.below(256))
+    steps.push(match rng.below(32) {
+      0..=1 => :name_landings(n)
+      2 => :arrive(n)
+      3 => :jump(n)
+      4 => :change_window(n % 6)
+      5 => :resize(n)
+      6 => :toggle_lock(n)
+      7 => :make_mistake(n)
+      8..=9 => :fail_job(n)
+      10..=12 => :wait(n)
+      13..=16 => :scroll(i8.wrap(n))
       else => :finish(n)
     })
   }
