@@ -74,13 +74,15 @@ pub fn choose(forecast: Forecast, files: Files, link: Link, now: Duration) -> Li
 
 // Puts the landings' rough images after the coming strips', and their sharp images last of all.
 pub fn add_landings(
-  coming: [Wish],
+  take coming: List<Wish>,
   landings: LandingStrips,
   forecast: Forecast,
   files: Files,
   now: Duration,
 ) -> List<Wish> {
-  var wanted = copy coming
+  if landings.strips.is_empty() { return coming }
+
+  var wanted = coming
   for strip in landings.strips {
     quality = files.next_to_fetch(strip, forecast.motion.goal(), now) else continue
     if forecast.page.is_open(strip) { wanted.push(Wish { strip, quality }) }
