@@ -48,8 +48,9 @@ It fetches strips 0 and 1, and leaves the locked ones alone. For a build to ship
 - Report `scrolled` before you draw at a new position, and `tick` about ten times a second while nothing else happens. A height of 0 means that the window is hidden. All pictures then count against the budget, so give it room for a screenful if the window should come back with no blank strip.
 - Episodes and strips are numbered from 0 as they're added. Sizes may be estimates, which `resized` corrects.
 - Report `locked` and `unlocked` as access changes. Time out stalled downloads yourself, and report them as `failed`.
+- Report `landings` with up to 8 places that the reader may jump to, likeliest first, such as the next episode or a bookmark. Each is a strip and the rows below its top, so `prefetcher.landings({{80, 0}, {40, 500}}, now)` names two. A screenful of each is prepared with the connections, decoders and memory that reading leaves. The list stays until you replace it, even after a jump, and a jump only counts as a click if it's to the exact row.
 - Allow more connections than there are strips on screen at once. A download for a strip on screen, sharp or rough, never gives way to a guess. So with very few connections the screen may take them all, and strips can still arrive blank.
-- Give the budget room for at least the largest strip's sharp and rough pictures together. A strip whose best file doesn't fit is only decoded once it's on screen, so it can arrive blank.
+- Give the budget room for at least the largest strip's sharp and rough pictures together. A strip whose best file doesn't fit is only decoded once it's on screen, so it can arrive blank. A landing needs that room too, beside the coming strips and the landings before it.
 - `mode()`, `seconds_until(strip)` and `offscreen_bytes()` say what the library makes of it all.
 
 ## The demo
@@ -58,6 +59,16 @@ c++ -std=c++17 -O2 -Idist/c hosts/cpp/demo.cpp dist/c/libcomicscroll.a -pthread 
 dist/demo
 ```
 It plays four kinds of reader on simulated networks of 1, 5 and 50 Mbit/s. After the opening second, 1% to 43% of frames have a blank strip without prefetching, and none do with it. That costs 10% to 30% more data for someone who reads, and up to twice as much for someone who skims.
+
+It also plays a reader who clicks "next episode" six times, straight from reading or after lingering for 15 s. The landings are that episode and a bookmark that's never used.
+
+| Network | Blank time for each jump, without and with landings | The first frame with landings | More data |
+|-|-|-|-|
+| 1 Mbit/s | 0.64 s and 0.22 s | rough, or sharp after lingering | 1%, or 26% with lingering |
+| 5 Mbit/s | 0.18 s and none | sharp | 17% to 20% |
+| 50 Mbit/s | 0.05 s and none | sharp | 12% to 14% |
+
+Without landings, the first frame is always blank. The 0.22 s that's left is the strip below the landing, which this reader reaches in 0.4 s. Naming a second landing one screen down removes it. Landings do little for the rough frames that follow a jump, which last about a second at 5 Mbit/s either way. At 1 Mbit/s, where this reader outruns the sharp images, there are 6% to 17% more of those. Each landing's strip also takes a picture's worth of the budget from the strips that have been read.
 
 ## What's proved
 These hold after every report, whatever the reports were (rules.stet):
@@ -87,6 +98,6 @@ Those are about the library's own account, which is proved to be the one that yo
 - That a sharp guess does hold back for the screen and the last connection, that a skim cancels sharp guesses but keeps a stand-in, and that a hidden window stops all downloads.
 - Whether a decode is called `decode` or `sharpen`.
 - That the orders come to an end. Each proof is about one report, so generated sessions, with failures, mistakes and late reports, check that a reader who stops gets a sharp screen and then no more orders.
-- The C++ class, and speed. A report takes about 5 microseconds on a page of 200,000 strips, and more as more pictures are held, such as 50 with 2,000. Thin strips cost more, such as 150 if they're 20 pixels high, and that grows with the square of the strips on a screen. `resized` moves every strip below, which takes about 600 at the top of that page.
+- The C++ class, and speed. A report takes about 5 microseconds on a page of 200,000 strips, and more as more pictures are held, such as 50 with 2,000. Thin strips cost more, such as 150 if they're 20 pixels high, and that grows with the square of the strips on a screen. Eight landings about double those times. `resized` moves every strip below, which takes about 600 at the top of that page.
 
 Four things are checked at run time, and would end the process: the page is under 2^56 pixels, a strip number that the library stored exists, the offscreen total fits in 64 bits, and the counts of tickets and episodes don't overflow. If you bypass the C++ class, so would an unknown kind of event, or a time beyond 2^60 microseconds.

@@ -25,11 +25,16 @@ struct Tally {
   int frames = 0;
   int blank_frames = 0;
   int rough_frames = 0;
+  // The jumps whose first frame had a blank strip, and those whose first frame had a rough one.
+  int blank_arrivals = 0;
+  int rough_arrivals = 0;
   double bytes_downloaded = 0;
 };
 
 class Reader {
  public:
+  static constexpr int frame_ms = 16;
+
   // Strips of 800 by 1280 pixels, whose previews are a quarter as wide and high.
   static constexpr StripSize strip{1280, {15'000, 200 * 320 * 4}, {250'000, 800 * 1280 * 4}};
   static constexpr int episode_strips = 80;
@@ -60,12 +65,25 @@ class Reader {
     }
   }
 
+  void name_landings(const std::vector<Landing>& landings) {
+    obey(prefetcher_.landings(landings, now()));
+  }
+
+  void jump_to(Landing landing) {
+    view_.top = landing.strip * strip.height + landing.rows;
+    obey(prefetcher_.scrolled(view_, now()));
+
+    Tally before = tally_;
+    draw();
+    tally_.blank_arrivals += tally_.blank_frames - before.blank_frames;
+    tally_.rough_arrivals += tally_.rough_frames - before.rough_frames;
+  }
+
   void change_network(Network network) { network_ = network; }
 
   const Tally& tally() const { return tally_; }
 
  private:
-  static constexpr int frame_ms = 16;
   static constexpr double decoded_bytes_per_ms = 200'000;
 
   struct Job {

@@ -13,7 +13,7 @@ namespace {
 // Scrolls down from the middle of the page for 3,000 frames, on a network and a decoder that take
 // no time. Returns the microseconds of processor time that a report took.
 double read_through(const char* name, int episodes, std::uint32_t strip_height,
-                    std::uint64_t budget, int pixels_per_frame) {
+                    std::uint64_t budget, int pixels_per_frame, int landing_count = 0) {
   Prefetcher prefetcher({budget, 6, 2});
   Time now{};
   std::set<Ticket> running;
@@ -37,6 +37,10 @@ double read_through(const char* name, int episodes, std::uint32_t strip_height,
   for (int episode = 0; episode < episodes; episode++) {
     obey(prefetcher.add_episode(std::vector<StripSize>(200, strip), false, now));
   }
+
+  std::vector<Landing> landings;
+  for (int i = 0; i < landing_count; i++) landings.push_back({episodes * 200 / landing_count * i, 7});
+  obey(prefetcher.landings(landings, now));
 
   std::int64_t middle = std::int64_t{episodes} * 200 * strip_height / 2;
   for (std::int64_t frame = 0; frame < 3000; frame++) {
@@ -63,4 +67,8 @@ int main() {
 
   read_through("a long skim that keeps every picture", 1000, 1280, UINT64_MAX, 800);
   read_through("strips of 20 pixels, 16 MB", 1000, 20, 16'000'000, 20);
+
+  read_through("200,000 strips, 8 landings", 1000, 1280, 64'000'000, 10, 8);
+  read_through("the long skim, 8 landings", 1000, 1280, UINT64_MAX, 800, 8);
+  read_through("strips of 20 pixels, 8 landings", 1000, 20, 16'000'000, 20, 8);
 }
