@@ -115,6 +115,15 @@ export fn Prefetcher.report(edit self, event: Event, now: Duration) -> List<Orde
     @decodes_ahead(Forecast.new(@page, @view, @motion), old @pictures.held, result)
   }
 
+  claim if succeeds {
+    @landing_strips().are_of(@landings, Forecast.new(@page, @view, @motion))
+  }
+
+  claim if succeeds {
+    @spares_connections(Forecast.new(@page, @view, @motion), @landing_strips())
+      and @fetches_landings(@landing_strips())
+  }
+
   claim if succeeds { @keeps_what_fits(old @pictures.held, result) }
   claim if succeeds { @keeps_place(old @pictures.held, result) }
   claim if succeeds {
@@ -261,6 +270,10 @@ fn Prefetcher.plan(edit self) -> List<Order> {
   claim @foresees_near(Forecast.new(@page, @view, @motion))
   claim @fetches_ahead(Forecast.new(@page, @view, @motion))
   claim @decodes_ahead(Forecast.new(@page, @view, @motion), old @pictures.held, result)
+
+  claim @spares_connections(Forecast.new(@page, @view, @motion), @landing_strips())
+    and @fetches_landings(@landing_strips())
+
   claim @keeps_what_fits(old @pictures.held, result)
   claim @keeps_place(old @pictures.held, result) and @remembers_screen(old @last_seen)
   claim every job in old @downloads.running { not orders_again(job, result) }
@@ -299,6 +312,7 @@ fn Prefetcher.plan(edit self) -> List<Order> {
 
   landing_strips = LandingStrips.new(@landings, forecast)
   coming = wishes.choose(forecast, @files, @link, @now)
+  spec chosen = coming
   wanted = wishes.add_landings(coming, landing_strips, forecast, @files, @now)
   decoding = @pictures.follow(
     forecast,
@@ -314,7 +328,7 @@ fn Prefetcher.plan(edit self) -> List<Order> {
   // The rest is proof, apart from the last line.
   proof screen_stays_served(served, self)
   proof near_is_foreseen(self, forecast)
-  proof wishes_are_enough(self, forecast, wanted)
+  proof wishes_are_enough(self, forecast, landing_strips, chosen, wanted)
   prove @starts_only_useful(decoding.starts) and @starts_only_useful(fetching.starts)
   prove @records(decodes) and @records(fetches)
   prove every order in fetching.stops {

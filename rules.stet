@@ -314,3 +314,32 @@ spec fn decodes_again(job: Job, orders: [Order]) -> Bool {
       and order.job.quality == job.quality
   }
 }
+
+// `report` claims that these are the right strips, before it claims anything of them.
+fn Prefetcher.landing_strips(self) -> LandingStrips {
+  LandingStrips.new(@landings, Forecast.new(@page, @view, @motion))
+}
+
+// **A landing never costs me the place that I'm reading.** While a landing has a connection, so has
+// each coming strip's rough image, on either side of the screen. `advances_screen` says the same of
+// the strips on screen.
+spec fn Prefetcher.spares_connections(self, forecast: Forecast, landings: LandingStrips) -> Bool {
+  (every job in @downloads.running { not landings.has(job.strip) }) or every strip: Size {
+    if forecast.is_coming(strip) and @lacks(strip, :rough) {
+      @is_fetching(strip, :rough)
+        or @is_waiting_out(strip, :rough)
+        or @may_skip_rough(strip, forecast)
+    }
+  }
+}
+
+// A library that ignored the landings would spare everything. So each of their strips has its next
+// image under way. A rough one only waits for a connection, and a sharp one for an idle line.
+spec fn Prefetcher.fetches_landings(self, landings: LandingStrips) -> Bool {
+  every strip in landings.strips {
+    is_rough_next = @lacks(strip, :rough) and not @is_waiting_out(strip, :rough)
+    @fetches_next(strip)
+      or @downloads.running.size >= @limits.connections
+      or (not is_rough_next and not @downloads.running.is_empty())
+  }
+}

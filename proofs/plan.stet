@@ -71,16 +71,30 @@ proof fn screen_stays_served(before: Prefetcher, after: Prefetcher) {
   claim after.serves_screen()
 }
 
-proof fn wishes_are_enough(state: Prefetcher, forecast: Forecast, wanted: [Wish]) {
-  require state.is_seen_by(forecast), state.puts_ahead_first(wanted)
-  require state.downloads.grants(wanted, forecast.visible, state.limits.connections)
+proof fn wishes_are_enough(
+  state: Prefetcher,
+  forecast: Forecast,
+  landings: LandingStrips,
+  coming: [Wish],
+  wanted: [Wish],
+) {
+  require state.is_seen_by(forecast), landings.are_distant(forecast)
+  require every wish in coming { wanted.has(wish) and forecast.is_coming(wish.strip) }
+  require state.downloads.puts_coming_first(wanted, forecast, landings)
+  require state.downloads.grants(wanted, forecast.visible, landings, state.limits.connections)
+  require wishes.has_landings(wanted, landings.strips, forecast, state.files, state.now)
   require every strip: Size {
     if forecast.is_coming(strip) {
-      wishes.is_wished_for(strip, wanted, wanted, forecast, state.files, state.link, state.now)
+      wishes.is_wished_for(strip, coming, coming, forecast, state.files, state.link, state.now)
     }
   }
 
+  claim state.puts_ahead_first(coming)
   claim state.fetches_ahead(forecast)
+  claim state.spares_connections(forecast, landings)
+  claim state.fetches_landings(landings)
+
+  prove every wish in coming { not landings.has(wish.strip) }
 }
 
 proof fn decodes_are_enough(

@@ -7,7 +7,7 @@ import ./forecast { Forecast }
 import ./landings { LandingStrips }
 import ./orders { Changes, Job, Order, Tickets, are_distinct, are_new }
 import ./page { Page, Quality, Span }
-import ./wishes { Wish }
+import ./wishes { Wish, is_urgent }
 
 pub type Downloads { pub readonly running: List<Job> = [] }
   claim @running.all_distinct(job => job.ticket)
@@ -126,7 +126,8 @@ pub fn Downloads.follow(
   connections: u32,
   edit tickets: Tickets,
 ) -> Changes {
-  proved require wishes.are_sound(wanted, forecast, files) and wishes.are_rough_first(wanted)
+  proved require wishes.would_go_on(wanted, forecast, landings, files)
+  proved require wishes.are_urgent_first(wanted, landings) and landings.are_distant(forecast)
   proved require @are_issued(tickets)
   claim are_new(result.starts, old tickets, tickets)
   claim every job in @running {
@@ -153,7 +154,7 @@ pub fn Downloads.follow(
 
   claim @leaves_room(forecast.visible, connections)
   claim @puts_coming_first(wanted, forecast, landings)
-  claim @grants(wanted, forecast.visible, connections)
+  claim @grants(wanted, forecast.visible, landings, connections)
 
   cancels = @prune(forecast, landings, files, connections)
   fetches = @fetch_ahead(forecast, landings, wanted, connections, edit tickets)
@@ -184,14 +185,15 @@ fn Downloads.prune(
 
   claim @leaves_room(forecast.visible, connections)
 
-  // A guess that's worth finishing is only canceled for want of a connection, and the sharp ones go
-  // first. So nothing that follows can start it again.
+  // A guess that's worth finishing is only canceled for want of a connection, and the urgent ones
+  // go last. So nothing that follows can start it again.
   claim every job in old @running {
     if is_useful(job, forecast.page, files)
         and wishes.goes_on(job.strip, job.quality, forecast, landings, files)
         and not @running.has(job) {
       @running.size >= connections
-        and (job.quality == :sharp or not has_sharp_guess(@running, forecast.visible))
+        and (not is_urgent(job.strip, job.quality, landings)
+          or not has_minor_guess(@running, forecast.visible, landings))
     }
   }
 
@@ -214,15 +216,16 @@ fn Downloads.prune(
       @running.has(other) and every later in ranked[at..] { other.ticket != later.ticket }
     }
 
-    invariant if has_sharp_guess(kept, forecast.visible) {
-      every other in ranked[at..] { other.quality == :sharp }
+    invariant if has_minor_guess(kept, forecast.visible, landings) {
+      every other in ranked[at..] { not is_urgent(other.strip, other.quality, landings) }
     }
 
     invariant every other in ranked[..at] {
       if wishes.goes_on(other.strip, other.quality, forecast, landings, files)
           and not kept.has(other) {
         kept.size >= connections
-          and (other.quality == :sharp or not has_sharp_guess(kept, forecast.visible))
+          and (not is_urgent(other.strip, other.quality, landings)
+            or not has_minor_guess(kept, forecast.visible, landings))
       }
     }
 
@@ -246,8 +249,10 @@ fn rank(job: Job, landings: LandingStrips) -> (Bool, Int) {
   (job.quality == :sharp, landings.place(job.strip) else -1)
 }
 
-spec fn has_sharp_guess(jobs: [Job], visible: Span) -> Bool {
-  any job in jobs { is_sharp_guess(job, visible) }
+spec fn has_minor_guess(jobs: [Job], visible: Span, landings: LandingStrips) -> Bool {
+  any job in jobs {
+    not visible.has(job.strip) and not is_urgent(job.strip, job.quality, landings)
+  }
 }
 
 fn is_sharp_guess(job: Job, visible: Span) -> Bool {
@@ -264,11 +269,18 @@ pub spec fn Downloads.leaves_room(self, visible: Span, connections: u32) -> Bool
 }
 
 // Whether each wish is being downloaded, unless there's no connection that it may have.
-pub spec fn Downloads.grants(self, wanted: [Wish], visible: Span, connections: u32) -> Bool {
+pub spec fn Downloads.grants(
+  self,
+  wanted: [Wish],
+  visible: Span,
+  landings: LandingStrips,
+  connections: u32,
+) -> Bool {
   every wish in wanted {
     has_image(@running, wish.strip, wish.quality)
       or @running.size >= connections
       or (wish.quality == :sharp and @holds_back_sharp(visible, connections))
+      or (wish.quality == :sharp and landings.has(wish.strip) and not @running.is_empty())
   }
 }
 
@@ -290,14 +302,17 @@ fn Downloads.fetch_ahead(
     not forecast.visible.has(wish.strip) and forecast.page.is_open(wish.strip)
   }
 
-  proved require wishes.are_rough_first(wanted) and @are_issued(tickets)
+  proved require wishes.are_urgent_first(wanted, landings) and @are_issued(tickets)
   claim are_new(result, old tickets, tickets)
   claim are_started(result, old @running, @running, forecast.page)
   claim every order in result { not forecast.visible.has(order.job.strip) }
   claim result.is_empty() or @running.size <= connections
   claim are_wished(result, wanted, old @running)
-  claim every order in result { order.job.quality == :rough or @has_every_rough(wanted) }
-  claim @grants(wanted, forecast.visible, connections)
+  claim every order in result {
+    is_urgent(order.job.strip, order.job.quality, landings) or @has_every_urgent(wanted, landings)
+  }
+
+  claim @grants(wanted, forecast.visible, landings, connections)
 
   // A sharp image is large, so as a guess it would take bandwidth from a strip on screen. It would
   // also hold the last connection for long, which a strip that's about to be blank may need.
@@ -312,8 +327,8 @@ fn Downloads.fetch_ahead(
 
   var orders = List<Order>()
   for at, Wish { strip, quality } in wanted {
-    invariant @running.size >= connections or @has_every_rough(wanted[..at])
-    invariant @grants(wanted[..at], forecast.visible, connections)
+    invariant @running.size >= connections or @has_every_urgent(wanted[..at], landings)
+    invariant @grants(wanted[..at], forecast.visible, landings, connections)
 
     limit = if quality == :rough {
       connections
@@ -340,9 +355,9 @@ pub spec fn are_wished(orders: [Order], wanted: [Wish], before: [Job]) -> Bool {
   }
 }
 
-spec fn Downloads.has_every_rough(self, wanted: [Wish]) -> Bool {
+spec fn Downloads.has_every_urgent(self, wanted: [Wish], landings: LandingStrips) -> Bool {
   every wish in wanted {
-    wish.quality == :sharp or has_image(@running, wish.strip, :rough)
+    not is_urgent(wish.strip, wish.quality, landings) or has_image(@running, wish.strip, :rough)
   }
 }
 
@@ -354,7 +369,7 @@ pub spec fn Downloads.puts_coming_first(
   landings: LandingStrips,
 ) -> Bool {
   every wish in wanted {
-    if wish.quality == :rough and not landings.has(wish.strip) {
+    if is_urgent(wish.strip, wish.quality, landings) {
       has_image(@running, wish.strip, :rough)
         or every job in @running { not yields_to(job, wish.strip, forecast, landings) }
     }
@@ -375,11 +390,14 @@ fn Downloads.give_way(
   claim are_new(result.starts, old tickets, tickets)
   claim @puts_coming_first(wanted, forecast, landings)
   claim are_wished(result.starts, wanted, old @running)
-  claim every order in result.starts { order.job.quality == :rough and @running.has(order.job) }
+  claim every order in result.starts {
+    is_urgent(order.job.strip, order.job.quality, landings) and @running.has(order.job)
+  }
+
   claim are_stopped(result.stops, old @running, @running)
   claim every job in old @running {
     @running.has(job)
-      or (is_sharp_guess(job, forecast.visible)
+      or ((landings.has(job.strip) or is_sharp_guess(job, forecast.visible))
         and result.stops.has(Order { action: :cancel, job }))
   }
 
@@ -395,8 +413,17 @@ fn Downloads.give_way(
   var cancels = List<Order>(), fetches = List<Order>()
   for at, Wish { strip, quality } in wanted {
     invariant @puts_coming_first(wanted[..at], forecast, landings)
+    invariant every order in fetches {
+      is_urgent(order.job.strip, order.job.quality, landings) and @running.has(order.job)
+    }
 
-    if quality == :sharp or landings.has(strip) or @is_fetching(strip, quality) { continue }
+    invariant every job in old @running {
+      @running.has(job) or not is_urgent(job.strip, job.quality, landings)
+    }
+
+    invariant are_wished(fetches, wanted, old @running)
+
+    if not is_urgent(strip, quality, landings) or @is_fetching(strip, quality) { continue }
 
     yielding = @running.filter(job => yields_to(job, strip, forecast, landings))
     last = yielding.max_by(job => {

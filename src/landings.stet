@@ -29,14 +29,54 @@ pub type LandingStrips {
   pub readonly strips: List<Size> = [],
   places: Map<Size, Size> = Map(),
 }
+  claim every place, strip in @strips { @places.get(strip) == place }
+  claim every strip, place in @places { @strips.get(place) == strip }
+
+// Whether the strip would be on screen in a window of this height at the landing.
+pub spec fn Landing.shows(self, strip: Int, page: Page, height: Int) -> Bool {
+  anchor = page.strips.get(@strip) else return false
+  placed = page.strips.get(strip) else return false
+  height > 0 and placed.top < anchor.top + @rows + height and anchor.top + @rows < placed.bottom
+}
+
+// Whether these are just the strips that a landing shows, and that aren't on screen or coming.
+pub spec fn LandingStrips.are_of(self, landings: [Landing], forecast: Forecast) -> Bool {
+  every strip: Size {
+    @has(strip)
+      == (not forecast.visible.has(strip)
+        and not forecast.is_coming(strip)
+        and any landing in landings { landing.shows(strip, forecast.page, forecast.view.height) })
+  }
+}
+
+// What the rest of the library relies on.
+pub spec fn LandingStrips.are_distant(self, forecast: Forecast) -> Bool {
+  every strip in @strips {
+    forecast.view.height > 0
+      and not forecast.visible.has(strip)
+      and not forecast.is_within_horizon(strip)
+  }
+}
 
 // A hidden window shows no strip wherever it is, so then there are none.
 pub fn LandingStrips.new(landings: [Landing], forecast: Forecast) -> LandingStrips {
+  claim result.are_of(landings, forecast) and result.are_distant(forecast)
+
   var found = LandingStrips {}
-  for landing in landings {
+  for at, landing in landings {
+    invariant found.are_of(landings[..at], forecast) and found.are_distant(forecast)
+
     top = landing.top(forecast.page) else continue
     Span { first, end } = forecast.page.visible(Viewport { top, height: forecast.view.height })
+    spec before = found
     for strip in first..end {
+      invariant found.are_distant(forecast)
+      invariant every other: Size {
+        found.has(other)
+          == (before.has(other)
+            or (first <= other < strip and not forecast.is_within_horizon(other)))
+      }
+
       if not forecast.is_within_horizon(strip) and not found.has(strip) { found.add(strip) }
     }
   }
@@ -45,6 +85,8 @@ pub fn LandingStrips.new(landings: [Landing], forecast: Forecast) -> LandingStri
 }
 
 fn LandingStrips.add(edit self, strip: Size) {
+  proved require not @has(strip)
+
   @places[strip] = @strips.size
   @strips.push(strip)
 }

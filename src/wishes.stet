@@ -20,6 +20,7 @@ const safety_factor = 2.0
 pub fn choose(forecast: Forecast, files: Files, link: Link, now: Duration) -> List<Wish> {
   claim are_sound(result, forecast, files) and are_rough_first(result)
   claim every wish in result { not files.is_resting(wish.strip, wish.quality, now) }
+  claim every wish in result { forecast.is_coming(wish.strip) }
   claim every strip: Size {
     if forecast.is_coming(strip) {
       is_wished_for(strip, result, result, forecast, files, link, now)
@@ -43,6 +44,8 @@ pub fn choose(forecast: Forecast, files: Files, link: Link, now: Duration) -> Li
     }
 
     invariant are_sound(rough, forecast, files) and are_sound(sharp, forecast, files)
+    invariant every wish in rough { forecast.is_coming(wish.strip) }
+    invariant every wish in sharp { forecast.is_coming(wish.strip) }
     invariant every wish in rough {
       wish.quality == :rough and not files.is_resting(wish.strip, :rough, now)
     }
@@ -80,15 +83,78 @@ pub fn add_landings(
   files: Files,
   now: Duration,
 ) -> List<Wish> {
+  proved require are_sound(coming, forecast, files) and are_rough_first(coming)
+  proved require landings.are_distant(forecast)
+  proved require every wish in coming {
+    not landings.has(wish.strip) and not files.is_resting(wish.strip, wish.quality, now)
+  }
+
+  claim would_go_on(result, forecast, landings, files) and are_urgent_first(result, landings)
+  claim every wish in result { not files.is_resting(wish.strip, wish.quality, now) }
+  claim every wish in old coming { result.has(wish) }
+  claim has_landings(result, landings.strips, forecast, files, now)
+
   if landings.strips.is_empty() { return coming }
 
   var wanted = coming
-  for strip in landings.strips {
+  spec before = wanted
+  for at, strip in landings.strips {
+    invariant would_go_on(wanted, forecast, landings, files)
+    invariant every wish in wanted { not files.is_resting(wish.strip, wish.quality, now) }
+    invariant wanted.size >= before.size and wanted[..before.size] == before
+    invariant every wish in wanted[before.size..] { landings.has(wish.strip) }
+    invariant has_landings(wanted, landings.strips[..at], forecast, files, now)
+
     quality = files.next_to_fetch(strip, forecast.motion.goal(), now) else continue
     if forecast.page.is_open(strip) { wanted.push(Wish { strip, quality }) }
   }
 
   wanted.filter(wish => wish.quality == :rough) + wanted.filter(wish => wish.quality == :sharp)
+}
+
+// Whether the image that each of these open strips needs next is wished for.
+pub spec fn has_landings(
+  wishes: [Wish],
+  strips: [Size],
+  forecast: Forecast,
+  files: Files,
+  now: Duration,
+) -> Bool {
+  every strip in strips {
+    if forecast.page.is_open(strip)
+        and files.next_to_fetch(strip, forecast.motion.goal(), now) is some(quality) {
+      wishes.has(Wish { strip, quality })
+    }
+  }
+}
+
+// The same as `are_sound`, for wishes that may be landings'.
+pub spec fn would_go_on(
+  wishes: [Wish],
+  forecast: Forecast,
+  landings: LandingStrips,
+  files: Files,
+) -> Bool {
+  every wish in wishes {
+    not forecast.visible.has(wish.strip)
+      and forecast.page.is_open(wish.strip)
+      and files.would_improve(wish.strip, wish.quality)
+      and goes_on(wish.strip, wish.quality, forecast, landings, files)
+  }
+}
+
+// Whether another download may have to give way to this guess.
+pub fn is_urgent(strip: Size, quality: Quality, landings: LandingStrips) -> Bool {
+  quality == :rough and not landings.has(strip)
+}
+
+pub spec fn are_urgent_first(wishes: [Wish], landings: LandingStrips) -> Bool {
+  every later in 0..wishes.size {
+    every earlier in 0..later {
+      is_urgent(wishes[earlier].strip, wishes[earlier].quality, landings)
+        or not is_urgent(wishes[later].strip, wishes[later].quality, landings)
+    }
+  }
 }
 
 // Whether the image that an open strip needs next is wished for, or the sharp one in its place.
