@@ -124,6 +124,14 @@ export fn Prefetcher.report(edit self, event: Event, now: Duration) -> List<Orde
       and @fetches_landings(@landing_strips())
   }
 
+  claim if succeeds {
+    @takes_turns(Forecast.new(@page, @view, @motion), @landing_strips(), old @pictures.held, result)
+  }
+
+  claim if succeeds {
+    @has_landings_ready(Forecast.new(@page, @view, @motion), @landing_strips(), result)
+  }
+
   claim if succeeds { @keeps_what_fits(old @pictures.held, result) }
   claim if succeeds { @keeps_place(old @pictures.held, result) }
   claim if succeeds {
@@ -274,6 +282,13 @@ fn Prefetcher.plan(edit self) -> List<Order> {
   claim @spares_connections(Forecast.new(@page, @view, @motion), @landing_strips())
     and @fetches_landings(@landing_strips())
 
+  claim @takes_turns(
+    Forecast.new(@page, @view, @motion),
+    @landing_strips(),
+    old @pictures.held,
+    result,
+  )
+  claim @has_landings_ready(Forecast.new(@page, @view, @motion), @landing_strips(), result)
   claim @keeps_what_fits(old @pictures.held, result)
   claim @keeps_place(old @pictures.held, result) and @remembers_screen(old @last_seen)
   claim every job in old @downloads.running { not orders_again(job, result) }
@@ -366,7 +381,15 @@ fn Prefetcher.plan(edit self) -> List<Order> {
     orders.has(decoding.stops[0]) and lets_go(decoding.stops[0], old @pictures.held)
   }
 
-  proof decodes_are_enough(self, forecast, old @pictures.held, orders)
+  prove every last_turn: Size {
+    pictures.cost_up_to(@pictures.held, last_turn, forecast, landing_strips)
+      <= pictures.total_cost(@pictures.held, @page, @view)
+  } by {
+    pictures.all_cost_most(@pictures.held, last_turn, forecast, landing_strips)
+  }
+
+  proof decodes_are_enough(self, forecast, landing_strips, old @pictures.held, orders)
+  proof landings_are_ready(self, forecast, landing_strips, old @pictures.held, orders)
   prove orders
     == fetching.stops + decoding.stops + decodes + fetches + decoding.starts + fetching.starts
 

@@ -343,3 +343,78 @@ spec fn Prefetcher.fetches_landings(self, landings: LandingStrips) -> Bool {
       or (not is_rough_next and not @downloads.running.is_empty())
   }
 }
+
+// Nor does a landing cost a coming strip its memory. A picture is only let go, or left undecoded,
+// if it wouldn't fit beside those whose turn is no later. The other excuses are those of
+// `keeps_what_fits` and `decodes_ahead`.
+spec fn Prefetcher.takes_turns(
+  self,
+  forecast: Forecast,
+  landings: LandingStrips,
+  before: [Picture],
+  orders: [Order],
+) -> Bool {
+  keeps_earlier = every order in orders {
+    if lets_go(order, before)
+        and @fits_in_turn(order.job.strip, order.job.quality, forecast, landings) {
+      order.action == :cancel
+        and (@decoders_in_use() >= @limits.decoders or is_overtaken(order.job, orders))
+    }
+  }
+
+  keeps_earlier and @decodes_in_turn(forecast, landings, before, orders)
+}
+
+spec fn Prefetcher.decodes_in_turn(
+  self,
+  forecast: Forecast,
+  landings: LandingStrips,
+  before: [Picture],
+  orders: [Order],
+) -> Bool {
+  (any order in orders { lets_go(order, before) })
+    or @decoders_in_use() >= @limits.decoders
+    or every strip: Size {
+      is_due = forecast.is_coming(strip) and (@motion.is_at_rest() or not @is_behind(strip))
+      if (is_due or landings.has(strip)) and @page.is_open(strip) {
+        @uses_best_file(strip)
+          or not @fits_in_turn(
+            strip,
+            if @files.has(strip, :sharp) { :sharp } else { :rough },
+            forecast,
+            landings,
+          )
+      }
+    }
+}
+
+spec fn Prefetcher.fits_in_turn(
+  self,
+  strip: Size,
+  quality: Quality,
+  forecast: Forecast,
+  landings: LandingStrips,
+) -> Bool {
+  pictures.cost_up_to(@pictures.held, pictures.turn(strip, forecast, landings), forecast, landings)
+      + pictures.cost(strip, quality, @page, @view)
+    <= @limits.offscreen_bytes
+}
+
+// **A landing is ready when I get there.** Once the orders have ended outside a skim, each open
+// strip of a landing is drawn sharp, unless it's waiting out a failure or has no room.
+spec fn Prefetcher.has_landings_ready(
+  self,
+  forecast: Forecast,
+  landings: LandingStrips,
+  orders: [Order],
+) -> Bool {
+  is_quiet = orders.is_empty() and @downloads.running.is_empty() and @decoders_in_use() == 0
+  has_means = @limits.connections > 0 and @limits.decoders > 0
+  not (is_quiet and has_means and @motion.mode() != :skimming) or every strip in landings.strips {
+    if @page.is_open(strip)
+        and not @is_waiting_out(strip, :sharp)
+        and @fits_in_turn(strip, :sharp, forecast, landings) {
+      pictures.is_sharp(strip, @pictures.held)
+    }
+  }
+}

@@ -100,15 +100,36 @@ proof fn wishes_are_enough(
 proof fn decodes_are_enough(
   state: Prefetcher,
   forecast: Forecast,
+  landings: LandingStrips,
   before: [Picture],
   orders: [Order],
 ) {
   require state.is_seen_by(forecast)
   require (any order in orders { lets_go(order, before) })
     or state.pictures.is_busy(
-      forecast, state.files, state.limits.offscreen_bytes, state.limits.decoders,
+      forecast, landings, state.files, state.limits.offscreen_bytes, state.limits.decoders,
     )
+  claim state.decodes_in_turn(forecast, landings, before, orders)
   claim state.decodes_ahead(forecast, before, orders)
+
+  prove every last_turn: Size {
+    pictures.cost_up_to(state.pictures.held, last_turn, forecast, landings)
+      <= pictures.total_cost(state.pictures.held, state.page, state.view)
+  } by {
+    pictures.all_cost_most(state.pictures.held, last_turn, forecast, landings)
+  }
+}
+
+proof fn landings_are_ready(
+  state: Prefetcher,
+  forecast: Forecast,
+  landings: LandingStrips,
+  before: [Picture],
+  orders: [Order],
+) {
+  require state.fetches_landings(landings),
+    state.decodes_in_turn(forecast, landings, before, orders)
+  claim state.has_landings_ready(forecast, landings, orders)
 }
 
 proof fn stops_come_first(stops: [Order], starts: [Order]) {

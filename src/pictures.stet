@@ -1,5 +1,7 @@
 // Keeps account of the decoded strips, and of the memory that they take.
 
+part proofs/pictures
+
 must only panic explicitly
 
 import ./files { Files }
@@ -60,6 +62,41 @@ pub spec fn total_cost(held: [Picture], page: Page, view: Viewport) -> Int {
 
 pub spec fn wished_cost(wishes: [Wish], page: Page, view: Viewport) -> Int {
   wishes.sum(wish => cost(wish.strip, wish.quality, page, view))
+}
+
+// The same, counting only the strips whose turn for the budget is no later than `last_turn`.
+pub spec fn cost_up_to(
+  held: [Picture],
+  last_turn: Int,
+  forecast: Forecast,
+  landings: LandingStrips,
+) -> Int {
+  held.sum(
+    picture => counted_cost(picture.job.strip, picture.job.quality, last_turn, forecast, landings)
+  )
+}
+
+spec fn wished_up_to(
+  wishes: [Wish],
+  last_turn: Int,
+  forecast: Forecast,
+  landings: LandingStrips,
+) -> Int {
+  wishes.sum(wish => counted_cost(wish.strip, wish.quality, last_turn, forecast, landings))
+}
+
+spec fn counted_cost(
+  strip: Size,
+  quality: Quality,
+  last_turn: Int,
+  forecast: Forecast,
+  landings: LandingStrips,
+) -> Int {
+  if turn(strip, forecast, landings) <= last_turn {
+    cost(strip, quality, forecast.page, forecast.view)
+  } else {
+    0
+  }
 }
 
 // Whether no guess holds a decoder that a strip on screen needs.
@@ -233,7 +270,7 @@ pub fn Pictures.follow(
   decoders: u32,
   edit tickets: Tickets,
 ) -> Changes {
-  proved require @are_issued(tickets)
+  proved require @are_issued(tickets) and landings.are_distant(forecast)
   claim are_new(result.starts, old tickets, tickets)
   claim total_cost(@held, forecast.page, forecast.view) <= budget
   claim @leaves_room(forecast.visible, decoders)
@@ -250,11 +287,11 @@ pub fn Pictures.follow(
   }
 
   claim every order in result.stops {
-    @is_too_large(order.job.strip, order.job.quality, forecast, budget)
+    @is_too_large(order.job.strip, order.job.quality, forecast, landings, budget)
       or (order.action == :cancel and @decode_count() >= decoders)
   }
 
-  claim not result.stops.is_empty() or @is_busy(forecast, files, budget, decoders)
+  claim not result.stops.is_empty() or @is_busy(forecast, landings, files, budget, decoders)
   claim if forecast.view.height == 0 {
     every order in result.stops {
       is_crowded_out(order, @held, forecast, last_seen, budget, decoders)
@@ -264,7 +301,52 @@ pub fn Pictures.follow(
   var allotment = @allot(forecast, landings, files, budget, decoders)
   @allot_landings(edit allotment, forecast, landings, files, decoders)
   stops = @trim(forecast, landings, last_seen, allotment.bytes_left, decoders)
-  Changes { stops, starts: @decode_ahead(allotment.decodes, forecast, edit tickets) }
+  spec kept = @held
+  starts = @decode_ahead(allotment.decodes, forecast, edit tickets)
+
+  // The rest is proof, apart from the last line.
+  prove every last_turn: Size {
+    cost_up_to(@held, last_turn, forecast, landings)
+      == cost_up_to(kept, last_turn, forecast, landings)
+        + wished_up_to(allotment.decodes, last_turn, forecast, landings)
+  } by {
+    started_cost(starts, allotment.decodes, last_turn, forecast, landings)
+  }
+
+  prove every last_turn: Size {
+    if stops.is_empty() {
+      cost_up_to(old @held, last_turn, forecast, landings)
+        <= cost_up_to(kept, last_turn, forecast, landings)
+    }
+  } by {
+    part_costs_less(old @held, kept, last_turn, forecast, landings)
+  }
+
+  prove if stops.is_empty() and @decode_count() < decoders {
+    every strip: Size {
+      if (forecast.is_coming(strip) and not forecast.is_passed(strip)) or landings.has(strip) {
+        (old self).is_allotted(strip, allotment.decodes, budget, forecast, landings, files)
+      }
+    }
+  }
+
+  // A picture that goes wouldn't have fit even without the decodes whose turn is later.
+  prove every order in stops {
+    last_turn = turn(order.job.strip, forecast, landings)
+    cost_up_to(kept, last_turn, forecast, landings)
+        + cost(order.job.strip, order.job.quality, forecast.page, forecast.view)
+      <= cost_up_to(old @held, last_turn, forecast, landings)
+  } by {
+    part_costs_less(
+      kept + [Picture { job: order.job, is_ready: order.action == :release }],
+      old @held,
+      turn(order.job.strip, forecast, landings),
+      forecast,
+      landings,
+    )
+  }
+
+  Changes { stops, starts }
 }
 
 // Whether a picture that goes, if its strip was last on screen, has no room or no decoder even
@@ -290,46 +372,47 @@ pub spec fn is_crowded_out(
 pub spec fn Pictures.is_busy(
   self,
   forecast: Forecast,
+  landings: LandingStrips,
   files: Files,
   budget: u64,
   decoders: u32,
 ) -> Bool {
   @decode_count() >= decoders or every strip: Size {
-    if forecast.is_coming(strip)
-        and not forecast.is_passed(strip)
+    if ((forecast.is_coming(strip) and not forecast.is_passed(strip)) or landings.has(strip))
         and @next_to_decode(strip, forecast.page, files) is some(quality) {
-      @is_too_large(strip, quality, forecast, budget)
+      @is_too_large(strip, quality, forecast, landings, budget)
     }
   }
 }
 
-// Whether the image's picture wouldn't fit beside those that are held.
+// Whether the image's picture wouldn't fit beside those whose turn is no later.
 pub spec fn Pictures.is_too_large(
   self,
   strip: Size,
   quality: Quality,
   forecast: Forecast,
+  landings: LandingStrips,
   budget: Int,
 ) -> Bool {
-  total_cost(@held, forecast.page, forecast.view)
+  cost_up_to(@held, turn(strip, forecast, landings), forecast, landings)
       + cost(strip, quality, forecast.page, forecast.view)
     > budget
 }
 
-// Whether a strip that has a better file than picture gets its decode, unless it's been passed or
-// is too large.
+// Whether a strip that has a better file than picture gets its decode, unless it's too large beside
+// the pictures and the decodes whose turn is no later.
 spec fn Pictures.is_allotted(
   self,
   strip: Size,
   decodes: [Wish],
-  bytes_left: Int,
+  budget: Int,
   forecast: Forecast,
+  landings: LandingStrips,
   files: Files,
 ) -> Bool {
   quality = @next_to_decode(strip, forecast.page, files) else return true
-  forecast.is_passed(strip)
-    or decodes.has(Wish { strip, quality })
-    or @is_too_large(strip, quality, forecast, bytes_left)
+  room = budget - wished_up_to(decodes, turn(strip, forecast, landings), forecast, landings)
+  decodes.has(Wish { strip, quality }) or @is_too_large(strip, quality, forecast, landings, room)
 }
 
 // Whether the orders let go of just the pictures that have gone, and none of those is on screen.
@@ -382,10 +465,12 @@ fn Pictures.allot(
   }
 
   claim result.decodes.size + @decode_count() >= decoders or every strip: Size {
-    if forecast.is_coming(strip) {
-      @is_allotted(strip, result.decodes, result.bytes_left, forecast, files)
+    if forecast.is_coming(strip) and not forecast.is_passed(strip) {
+      @is_allotted(strip, result.decodes, budget, forecast, landings, files)
     }
   }
+
+  claim every wish in result.decodes { forecast.is_coming(wish.strip) }
 
   var decodes = List<Wish>(), bytes_left = budget
   busy = @decode_count()
@@ -396,10 +481,14 @@ fn Pictures.allot(
   guesses = forecast.guesses()
   for at, guess in guesses {
     invariant too_large == Int.max_value()
-      or total_cost(@held, forecast.page, forecast.view) + too_large > bytes_left
+      or cost_up_to(@held, 0, forecast, landings) + too_large > bytes_left
     invariant every earlier in guesses[..at] {
-      @is_allotted(earlier.strip, decodes, bytes_left, forecast, files)
+      forecast.is_passed(earlier.strip)
+        or @is_allotted(earlier.strip, decodes, budget, forecast, landings, files)
     }
+
+    invariant every wish in decodes { forecast.is_coming(wish.strip) }
+    invariant wished_up_to(decodes, 0, forecast, landings) + bytes_left == budget
 
     invariant every wish in decodes {
       every later in guesses[at..] { wish.strip != later.strip }
@@ -437,9 +526,53 @@ fn Pictures.allot_landings(
   files: Files,
   decoders: u32,
 ) {
+  spec coming = (old allotment).decodes
+  spec budget = wished_cost(coming, forecast.page, forecast.view) + (old allotment).bytes_left
+
+  proved require landings.are_distant(forecast) and @lacks_all(coming, forecast.visible)
+  proved require every wish in coming { forecast.is_coming(wish.strip) }
+  claim wished_cost(allotment.decodes, forecast.page, forecast.view) + allotment.bytes_left
+    == budget
+  claim allotment.decodes.size == coming.size
+    or allotment.decodes.size + @decode_count() <= decoders
+  claim @lacks_all(allotment.decodes, forecast.visible)
+  claim @extends(coming, allotment.decodes, landings.strips, forecast, landings, files)
+  claim @spares_earlier(allotment, budget, forecast, landings)
+  claim allotment.decodes.size + @decode_count() >= decoders or every strip in landings.strips {
+    @is_allotted(strip, allotment.decodes, budget, forecast, landings, files)
+  }
+
   busy = @decode_count()
   var too_large = Int.max_value()  // As in `allot`, the room only shrinks.
-  for strip in landings.strips {
+  for at, strip in landings.strips {
+    invariant wished_cost(allotment.decodes, forecast.page, forecast.view) + allotment.bytes_left
+      == budget
+    invariant @lacks_all(allotment.decodes, forecast.visible)
+    invariant @extends(coming, allotment.decodes, landings.strips[..at], forecast, landings, files)
+    invariant every wish in allotment.decodes { turn(wish.strip, forecast, landings) <= at }
+    invariant @spares_earlier(allotment, budget, forecast, landings)
+    invariant too_large == Int.max_value()
+      or cost_up_to(@held, at, forecast, landings) + too_large > allotment.bytes_left
+    invariant every earlier in landings.strips[..at] {
+      @is_allotted(earlier, allotment.decodes, budget, forecast, landings, files)
+    }
+
+    prove turn(strip, forecast, landings) == at + 1
+    prove every earlier in 0..at + 1 {
+      cost_up_to(@held, earlier, forecast, landings)
+        <= cost_up_to(@held, at + 1, forecast, landings)
+    } by {
+      later_costs_more(@held, earlier, at + 1, forecast, landings)
+    }
+
+    prove every later: Size {
+      if later >= at {
+        wished_up_to(allotment.decodes, later, forecast, landings) + allotment.bytes_left == budget
+      }
+    } by {
+      all_are_wished(allotment.decodes, later, forecast, landings)
+    }
+
     if allotment.decodes.size >= Int(decoders) - busy { break }
     quality = @next_to_decode(strip, forecast.page, files) else continue
 
@@ -456,9 +589,50 @@ fn Pictures.allot_landings(
   }
 }
 
+// Whether `decodes` is `coming`, and then decodes that some of these landings' strips need.
+spec fn Pictures.extends(
+  self,
+  coming: [Wish],
+  decodes: [Wish],
+  strips: [Size],
+  forecast: Forecast,
+  landings: LandingStrips,
+  files: Files,
+) -> Bool {
+  decodes.size >= coming.size
+    and decodes[..coming.size] == coming
+    and wished_up_to(decodes, 0, forecast, landings) == wished_up_to(coming, 0, forecast, landings)
+    and every wish in decodes[coming.size..] {
+      strips.has(wish.strip) and @next_to_decode(wish.strip, forecast.page, files) == wish.quality
+    }
+}
+
+// Whether each decode leaves room for all the pictures whose turn is earlier.
+spec fn Pictures.spares_earlier(
+  self,
+  allotment: Allotment,
+  budget: Int,
+  forecast: Forecast,
+  landings: LandingStrips,
+) -> Bool {
+  every last_turn: Size {
+    wished_up_to(allotment.decodes, last_turn, forecast, landings) + allotment.bytes_left == budget
+      or cost_up_to(@held, last_turn, forecast, landings) <= allotment.bytes_left
+  }
+}
+
 // When a strip gets the budget. The coming strips tie at 0, the landings' follow one by one, and
 // the rest tie for last. With no landings to put between them, all tie at 0.
-fn turn(strip: Size, forecast: Forecast, landings: LandingStrips) -> Size {
+pub fn turn(strip: Size, forecast: Forecast, landings: LandingStrips) -> Size {
+  claim if landings.are_distant(forecast) and strip < forecast.page.strips.size {
+    result
+      == if forecast.visible.has(strip) or forecast.is_coming(strip) or landings.strips.is_empty() {
+        0
+      } else {
+        1 + (landings.strips.find(strip) else landings.strips.size)
+      }
+  }
+
   if landings.strips.is_empty() or forecast.is_within_horizon(strip) { return 0 }
   1 + (landings.place(strip) else landings.strips.size)
 }
@@ -470,8 +644,13 @@ fn Pictures.bytes_up_to(
   forecast: Forecast,
   landings: LandingStrips,
 ) -> i128 {
+  claim result == cost_up_to(@held, last_turn, forecast, landings)
+
   var total: i128 = 0
-  for picture in @held {
+  for at, picture in @held {
+    invariant total == cost_up_to(@held[..at], last_turn, forecast, landings)
+    invariant 0 <= total <= at * u32.max_value()
+
     if turn(picture.job.strip, forecast, landings) <= last_turn {
       total += charge(picture.job, forecast)
     }
@@ -487,11 +666,11 @@ fn Pictures.bytes_due_within(
   forecast: Forecast,
   landings: LandingStrips,
 ) -> i128 {
-  claim 0 <= result <= total_cost(@held, forecast.page, forecast.view)
+  claim 0 <= result <= cost_up_to(@held, 0, forecast, landings)
 
   var total: i128 = 0
   for at, picture in @held {
-    invariant 0 <= total <= total_cost(@held[..at], forecast.page, forecast.view)
+    invariant 0 <= total <= cost_up_to(@held[..at], 0, forecast, landings)
 
     strip = picture.job.strip
     if forecast.due(strip) <= seconds and turn(strip, forecast, landings) == 0 {
@@ -520,13 +699,14 @@ fn Pictures.trim(
   budget: u64,
   decoders: u32,
 ) -> List<Order> {
+  proved require landings.are_distant(forecast)
   claim total_cost(@held, forecast.page, forecast.view) <= budget
   claim @leaves_room(forecast.visible, decoders) and @decode_count() <= (old self).decode_count()
   claim are_removed(result, old @held, @held, forecast.visible)
   claim every picture in @held { (old @held).has(picture) }
   claim if result.is_empty() { is_permutation(@held, old @held) }
   claim every order in result {
-    @is_too_large(order.job.strip, order.job.quality, forecast, budget)
+    @is_too_large(order.job.strip, order.job.quality, forecast, landings, budget)
       or (order.action == :cancel and @decode_count() >= decoders)
   }
 
@@ -548,7 +728,15 @@ fn Pictures.trim(
   }
 
   proof permutation_distinct(unsorted, offscreen, picture => picture.job.ticket)
+  prove every later in 0..offscreen.size {
+    every earlier in 0..later {
+      turn(offscreen[earlier].job.strip, forecast, landings)
+        <= turn(offscreen[later].job.strip, forecast, landings)
+    }
+  }
+
   spec onscreen = kept
+  prove every other in onscreen { turn(other.job.strip, forecast, landings) == 0 }
   prove onscreen.count(other => not other.is_ready) + offscreen.count(other => not other.is_ready)
     == @held.count(other => not other.is_ready)
 
@@ -557,8 +745,16 @@ fn Pictures.trim(
     invariant total_cost(kept, forecast.page, forecast.view) + room == budget
     invariant if dropped.is_empty() { kept == onscreen + offscreen[..at] }
     invariant every other in dropped {
-      cost(other.job.strip, other.job.quality, forecast.page, forecast.view) > room
+      cost_up_to(kept, turn(other.job.strip, forecast, landings), forecast, landings)
+            + cost(other.job.strip, other.job.quality, forecast.page, forecast.view)
+          > budget
         or (not other.is_ready and busy >= decoders)
+    }
+
+    invariant every other in kept {
+      every later in offscreen[at..] {
+        turn(other.job.strip, forecast, landings) <= turn(later.job.strip, forecast, landings)
+      }
     }
 
     invariant busy == kept.count(other => not other.is_ready)
@@ -597,6 +793,7 @@ fn Pictures.trim(
       }
     }
 
+    proof all_cost_most(kept, turn(picture.job.strip, forecast, landings), forecast, landings)
     bytes = charge(picture.job, forecast)
     if bytes <= room and (picture.is_ready or busy < decoders) {
       kept.push(picture)
