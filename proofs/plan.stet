@@ -115,8 +115,6 @@ proof fn decodes_are_enough(
   prove every last_turn: Size {
     pictures.cost_up_to(state.pictures.held, last_turn, forecast, landings)
       <= pictures.total_cost(state.pictures.held, state.page, state.view)
-  } by {
-    pictures.all_cost_most(state.pictures.held, last_turn, forecast, landings)
   }
 }
 

@@ -52,8 +52,6 @@ proof fn part_costs_less(
 
   if some_of.last() is some(last) and held.find(last) is some(at) {
     part_costs_less(some_of[..some_of.size - 1], held.without(at), last_turn, forecast, landings)
-  } else {
-    later_costs_more(held, last_turn, last_turn, forecast, landings)
   }
 }
 
