@@ -408,3 +408,23 @@ test "the last landing gives its decoder to the screen, and one that's arrived a
   (top, canceled) = each((0, ["cancel 40 sharp"]), (40_000, List<Text>()))
   expect program.scroll_to(top, 1s).filter(order => order.starts_with("cancel")) == canceled
 }
+
+test "a landing keeps its rough picture unless the sharp one fits beside it" {
+  (budget, quality) = each((16_640_000, Quality.sharp), (16_639_999, Quality.rough))
+  program = prepared([(80, 0)], u64(budget))
+  expect program.pictures.get(80) == quality
+  expect not program.history.any(order => order.action == :release)
+}
+
+test "landings don't change when a strip is expected" {
+  expect prepared([(80, 0)]).prefetcher.seconds_until(80) == open().prefetcher.seconds_until(80)
+}
+
+test "a landing stays in the list after the reader has been there" {
+  var program = prepared([(80, 0)])
+  program.read_at(80_000, 1s)
+  program.read_at(0, 1s)
+  program.skim()
+  _ = program.scroll_to(80_000, 16ms)
+  expect program.prefetcher.mode() == :reading and program.pictures.get(80) == :sharp
+}
