@@ -1,6 +1,6 @@
 # Comic Scroll Prefetcher
 
-A library for a C++ comic reader. You report scrolling, strip sizes and finished work. It tells steady reading from skimming or looking back, estimates when each strip will appear, and answers each report with orders to fetch, decode, sharpen or release strips. You keep the network, the decoder, the screen and the clock.
+A library for a C++ comic reader. You report scrolling, strip sizes and finished work. It tells steady reading from skimming or looking back, estimates when each strip will appear, prepares the places that the reader may jump to, and answers each report with orders to fetch, decode, sharpen or release strips. You keep the network, the decoder, the screen and the clock.
 
 ## Using it
 Save this as first.cpp:
@@ -84,20 +84,24 @@ These hold after every report, whatever the reports were (rules.stet):
 - **What's coming is fetched.** A strip is coming if the library expects it within 12 s, or 6 s in looking back and 3 s in a skim. That always includes what's less than three screens ahead, or half of that in a skim. If it's unlocked, its next image is being downloaded, unless that's waiting out a failure or every connection is taken. A sharp one may also wait for the screen's downloads, or leave the last of several connections. A strip only skips its rough image outside a skim, with the screen's sharp files on hand, and if by the library's estimates the sharp one alone would arrive in half the time that's left.
 - **What's coming is decoded,** if it's unlocked, has a file whose picture fits the budget at the best quality on hand, and a decoder is free. A strip behind the reader may wait until the page is at rest. A report that releases a picture or cancels a decode is excused from this.
 - **A rough image ahead never waits for the connection of a sharp one behind, or farther ahead.** While such a sharp image is being downloaded, so is the rough image of an unlocked strip that's coming ahead and has no file, unless it's skipped or is waiting out a failure.
+- **A landing keeps no coming strip's rough image from a connection.** While a landing's strip is being downloaded, so is the rough image of each unlocked strip that's coming, on either side, and has no file, unless it's skipped or is waiting out a failure. A landing's strips are just those that a window there would show, apart from any that are on screen or coming.
+- **A landing keeps no coming strip from the budget.** While landings have strips, a coming strip's picture is only released if it wouldn't fit beside the coming strips' alone, and a landing's if it wouldn't fit beside those and the landings' up to its own. The same test says whether a decode starts or is canceled, with the excuses above for decoders, a sharp picture that's shown first, and a report that lets go of something.
+- **A reader who rests has the landings ready.** An unlocked landing's next image is being downloaded, unless it's waiting out a failure or every connection is taken. A sharp one may also wait for any other download, or for a skim to end. So when a report outside a skim orders nothing and no job is running, each such strip is drawn sharp, given a connection, a decoder, that room and no failure to wait out.
 - **No work is started over.** A report never orders an image that's being downloaded, or decodes one that it has a picture of or is decoding, even if it lets go of that first. No image has two downloads or two decodes at once. It doesn't fetch an image when there's a file that's as good.
 
 Those are about the library's own account, which is proved to be the one that you'd keep (account.stet). So they hold on your screen as long as you carry out the orders.
-- It has the sizes, episodes, locks, viewport and time that you reported, and just the files that arrived and haven't failed since. It also has which strips were on screen when the window was last shown.
+- It has the sizes, episodes, locks, landings, viewport and time that you reported, and just the files that arrived and haven't failed since. It also has which strips were on screen when the window was last shown.
 - Its jobs are just those that were ordered and haven't ended or been canceled. Its pictures are just those that were shown and haven't been replaced or released. A decode is shown as soon as it finishes, and a late report of a ticket changes no job, picture or file by itself.
 - Each job has a ticket of its own, and no order comes twice. Only a running job is canceled, only a picture that you have is released, and both come before any job starts.
-- A report is refused just if it names a strip or an episode that isn't there, or has a strip with no height. Then it changes nothing.
+- A report is refused just if it names a strip or an episode that isn't there, or has a strip with no height, more than 8 landings or one with rows below 0. Then it changes nothing.
 
 ## What's only tested
 - The estimates that those proofs take as given: what counts as a skim or a rest, which way the reader is going and how fast, and the network's speed. Also what `mode()` and `seconds_until` say of them. The constants were tried on simulated readers, and not on real ones.
 - Who goes first when connections, decoders or memory are short: the soonest guesses start first, rough before sharp, and the farthest give way first, no more of them than are needed. In a hidden window, a strip's picture stays before its own decode does.
 - That a sharp guess does hold back for the screen and the last connection, that a skim cancels sharp guesses but keeps a stand-in, and that a hidden window stops all downloads.
+- For landings: that their strips are put in landing order, where they stand among the guesses for connections and decoders, and which download gives way first. Also that a sharp one does wait for an idle line, that nothing is canceled for one, and that a jump to one is a fresh start.
 - Whether a decode is called `decode` or `sharpen`.
-- That the orders come to an end. Each proof is about one report, so generated sessions, with failures, mistakes and late reports, check that a reader who stops gets a sharp screen and then no more orders.
+- That the orders come to an end. Each proof is about one report, so generated sessions, with failures, mistakes and late reports, check that a reader who stops gets a sharp screen and sharp landings, and then no more orders.
 - The C++ class, and speed. A report takes about 5 microseconds on a page of 200,000 strips, and more as more pictures are held, such as 50 with 2,000. Thin strips cost more, such as 150 if they're 20 pixels high, and that grows with the square of the strips on a screen. Eight landings about double those times. `resized` moves every strip below, which takes about 600 at the top of that page.
 
 Four things are checked at run time, and would end the process: the page is under 2^56 pixels, a strip number that the library stored exists, the offscreen total fits in 64 bits, and the counts of tickets and episodes don't overflow. If you bypass the C++ class, so would an unknown kind of event, or a time beyond 2^60 microseconds.
