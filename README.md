@@ -85,7 +85,7 @@ These hold after every report, whatever the reports were (rules.stet):
 - **What's coming is decoded,** if it's unlocked, has a file whose picture fits the budget at the best quality on hand, and a decoder is free. A strip behind the reader may wait until the page is at rest. A report that releases a picture or cancels a decode is excused from this.
 - **A rough image ahead never waits for the connection of a sharp one behind, or farther ahead.** While such a sharp image is being downloaded, so is the rough image of an unlocked strip that's coming ahead and has no file, unless it's skipped or is waiting out a failure.
 - **A landing keeps no coming strip's rough image from a connection.** While a landing's strip is being downloaded, so is the rough image of each unlocked strip that's coming, on either side, and has no file, unless it's skipped or is waiting out a failure. A landing's strips are just those that a window there would show, apart from any that are on screen or coming.
-- **A landing keeps no coming strip from the budget.** While landings have strips, a coming strip's picture is only released if it wouldn't fit beside the coming strips' alone, and a landing's if it wouldn't fit beside those and the landings' up to its own. The same test says whether a decode starts or is canceled, with the excuses above for decoders, a sharp picture that's shown first, and a report that lets go of something.
+- **A landing keeps no coming strip from the budget.** While landings have strips, a coming strip's picture is only released if it wouldn't fit beside the coming strips' alone, and a landing's if it wouldn't fit beside those and the landings' up to its own. A decode of either is started, and isn't canceled, if it passes that test. The excuses above still apply: no free decoder, a strip behind a moving page, a sharp picture that's shown first, or a report that lets go of something else.
 - **A reader who rests has the landings ready.** An unlocked landing's next image is being downloaded, unless it's waiting out a failure or every connection is taken. A sharp one may also wait for any other download, or for a skim to end. So when a report outside a skim orders nothing and no job is running, each such strip is drawn sharp, given a connection, a decoder, that room and no failure to wait out.
 - **No work is started over.** A report never orders an image that's being downloaded, or decodes one that it has a picture of or is decoding, even if it lets go of that first. No image has two downloads or two decodes at once. It doesn't fetch an image when there's a file that's as good.
 
