@@ -102,6 +102,6 @@ Those are about the library's own account, which is proved to be the one that yo
 - For landings: that their strips are put in landing order, where they stand among the guesses for connections and decoders, and which download gives way first. Also that a sharp one does wait for an idle line, that nothing is canceled for one, and that a jump to one is a fresh start.
 - Whether a decode is called `decode` or `sharpen`.
 - That the orders come to an end. Each proof is about one report, so generated sessions, with failures, mistakes and late reports, check that a reader who stops gets a sharp screen and sharp landings, and then no more orders.
-- The C++ class, and speed. A report takes about 5 microseconds on a page of 200,000 strips, and more as more pictures are held, such as 50 with 2,000. Thin strips cost more, such as 150 if they're 20 pixels high, and that grows with the square of the strips on a screen. Eight landings about double those times. `resized` moves every strip below, which takes about 600 at the top of that page.
+- The C++ class, and speed. A report takes about 5 microseconds on a page of 200,000 strips, and more as more pictures are held, such as 50 with 2,000. Thin strips cost more, such as 150 if they're 20 pixels high, and that grows with the square of the strips on a screen. Eight landings about double those times, and can cost six times as much while thin strips are first prepared. `resized` moves every strip below, which takes about 600 at the top of that page.
 
 Four things are checked at run time, and would end the process: the page is under 2^56 pixels, a strip number that the library stored exists, the offscreen total fits in 64 bits, and the counts of tickets and episodes don't overflow. If you bypass the C++ class, so would an unknown kind of event, or a time beyond 2^60 microseconds.
