@@ -1,8 +1,8 @@
 # Notes
 
 ## Open questions about the spec
-- **Does rule 6 cover a landing's rough image?** A landing below the screen is "ahead" too, but no download may be canceled for a landing's. So rule 6 is taken to be about coming strips, as its title says, and a landing's rough image may wait for a sharp guess.
-- **Should a landing's running decode give way to a coming strip's?** It only gives way to the screen, or for its memory, as any guess's does. A coming strip gets the next decoder that's free.
+- **May a corrected strip on screen go blank or rough, to lose its mistake sooner?** The old picture should go "as soon as possible", but rules 2 and 4 forbid both. So it stays until a corrected picture that's as good is shown, or the strip leaves the screen. If it's sharp, that waits for a skim to end and for the sharp image's failures. If the strip is locked, it waits to be unlocked.
+- **Should a hidden window keep a corrected strip's old picture, if it was on screen?** It's released, since rule 9 only forbids that to make room. Nothing is downloaded while the window is hidden, so that strip is blank when it comes back.
 
 ## Rules that must always hold
 1. **What I'm looking at comes first.** A strip on screen never waits for a guess.
@@ -10,12 +10,14 @@
 3. **It doesn't eat my memory.** Decoded strips that are off screen stay within their byte budget.
 4. **A picture never gets worse.** A sharp strip is never replaced by a rougher one.
 5. **Nothing locked is fetched.** No strip of a locked episode is downloaded, even on screen, until the program reports it unlocked.
-6. **What I'm coming to goes before what I've left.** A rough image that's wanted for a strip ahead never waits for the sharp image of a strip behind, or of one that's farther ahead. "Ahead" is the side of the screen that the reader is moving toward, or last moved toward, and "behind" is the other side.
-7. **No download is started over.** No report cancels the download of an image and also orders that same image.
+6. **What I'm coming to goes before what I've left.** A rough image that's wanted for a coming strip ahead never waits for the sharp image of a strip behind, or of one that's farther ahead. "Ahead" is the side of the screen that the reader is moving toward, or last moved toward, and "behind" is the other side.
+7. **No download is started over.** No report cancels the download of an image and also orders that same image. A corrected image is a new one.
 8. **An old failure doesn't make me wait.** Once a picture has been shown, that image's earlier failures never cause a wait. Until one that's as good is shown, its wait still doubles up to 8 s.
 9. **Hiding the window doesn't lose my place.** While it's hidden, a picture that was on screen is never released to make room for one that wasn't.
 10. **A landing never costs me the place that I'm reading.** No strip on screen, and no coming strip's rough image, waits for a landing's connection, and no coming strip loses or goes without a picture because a landing has the memory.
 11. **A landing is ready when I get there.** If I rest until the orders end, and nothing fails, an unlocked landing is sharp in my first frame there, given a connection, a decoder and room.
+12. **A mistake doesn't come back.** Once a strip has been corrected, nothing that was ordered or downloaded for it before is decoded or newly shown.
+13. **I get the correction.** If I rest until the orders end, and nothing fails, every unlocked strip on screen is sharp and has its latest correction.
 
 ## Other rules that a user would notice
 - There are two qualities, rough and sharp.
@@ -33,7 +35,7 @@
 - Pictures stay until the budget is needed, and then those that are due last go first, apart from landings'. A strip that's released comes back at the best quality that was downloaded. A decode ahead may wait for the report after a release.
 - Only a strip's best file is decoded, even if its picture doesn't fit the budget, so that a strip that was sharp never comes back rough to save memory.
 - A failed image is tried again after 0.25 s, doubling to 8 s, without end. A blank strip tries its other quality meanwhile. A file that fails to decode, or has gone from the program's cache, is downloaded again.
-- Showing a strip's rough picture forgets the failures of its rough image, and showing its sharp picture forgets those of both. The image is then like one that never failed, and makes no stand-in. Nothing else forgets a failure, not even a finished download.
+- Showing a strip's rough picture forgets the failures of its rough image, and showing its sharp picture forgets those of both. The image is then like one that never failed, and makes no stand-in. Only that and a correction forget a failure, and a finished download doesn't.
 - Locking an episode also stops new decodes of it. A decode that's running finishes and is shown, and pictures that it already has aren't taken away, so covering them is the program's job.
 - While the window is hidden, nothing is downloaded, and every picture counts against the budget. The strips that were on screen just before get it first, with their running decodes. They're taken from the top down, a strip's picture before its decodes, and each that still fits is kept. The rest goes to the pictures nearest the top that's reported.
 - Those stay the same strips until the window is shown again, whatever is scrolled or resized meanwhile, even by the report that hides it. A window that has never been shown has none. Their decodes get the decoders first too, but no longer go over that limit.
@@ -45,10 +47,17 @@
 - A landing is a strip and a number of rows below its top, which may reach past that strip or past the page. Its strips are those that would be on screen with the window's top there, at the present sizes and window height.
 - Landing order is the list's order, and from the top down within a landing. A strip that's in several has its first place. One that's on screen or coming is treated as that, and not as a landing's.
 - Free connections go to the screen, coming strips' rough images, landings' rough images, coming strips' sharp images and landings' sharp images, in that order. Landings go in landing order, and never skip their rough images.
-- A landing's sharp image, even a stand-in, only starts while nothing else is downloading. Skims, failures, waits and locks work as for any guess. No download is canceled to make room for a landing's.
+- A landing's sharp image, even a stand-in, only starts while nothing else is downloading. Skims, failures, waits and locks work as for any guess. No download is canceled to make room for a landing's, so its rough image may wait for a sharp guess.
 - When a strip on screen, or a coming strip's rough image on either side, has no free connection, a landing's download gives way, one for one and in the same report. Landings' sharp downloads go first, then the sharp guesses that would give way anyhow, and then landings' rough ones. The last in landing order goes first.
-- Landings' strips are decoded from their best files, with the decoders that the screen and the coming strips leave.
+- Landings' strips are decoded from their best files, with the decoders that the screen and the coming strips leave. A landing's running decode gives way to the screen, or for its memory, but doesn't give up its decoder to a coming strip.
 - The budget goes to the coming strips, then to landings in landing order, and then to all other pictures. Each that still fits is kept. So while any strip is a landing's, those other pictures give way to any coming strip. Otherwise they stay until one is due in under half their time.
 - A strip that's no longer in any landing is an ordinary strip again. Its download only goes on if any guess's would, its files are kept, and its picture stays until the budget is needed.
 - Work that's running for the strips that the reader arrives at goes on.
 - While the window is hidden, the list is remembered but has no effect. The estimate of when a strip will appear ignores landings.
+
+### Corrections
+- The program reports that one strip has been corrected, any number of times, and deletes its files. One that isn't there is refused.
+- That report forgets the strip's files and failures at both qualities, and cancels its downloads and decodes, even on screen or in a locked episode. The corrected images are then fetched and decoded by the usual rules, starting in that report.
+- The old picture is released in the first report that finds the strip off screen, whatever room there is. That includes a hidden window.
+- On screen, an old rough picture is replaced by the corrected rough one, and then sharpened. An old sharp picture is only replaced by the corrected sharp one, so the rough image isn't fetched meanwhile, even if the sharp one fails. As for any strip that has a picture, that download doesn't start in a skim.
+- A correction isn't scrolling, and changes no size, no landing and no other strip's files.
