@@ -4,17 +4,8 @@ import /comicscroll { Event, Limits, Prefetcher, Resize }
 import /src/landings { Landing }
 import /src/orders { Job, Order }
 import /src/page { ImageSize, Quality, StripSize, Viewport }
-import /src/samples { demo_episode, screen_at }
-
-data Program {
-  prefetcher: Prefetcher,
-  now: Duration = 0s,
-  top: Int = 0,
-  // The orders whose jobs are running.
-  running: List<Order> = [],
-  pictures: Map<Int, Quality> = Map(),
-  history: List<Order> = [],
-}
+import /src/samples { demo_episode }
+import ./session { Program, describe, fetches }
 
 // Three episodes of 80 strips, of which the last is locked. The window is at the top, and settled.
 fn open(budget: u64 = 64_000_000, connections: u32 = 4) -> Program {
@@ -26,56 +17,6 @@ fn open(budget: u64 = 64_000_000, connections: u32 = 4) -> Program {
 
   program.read_at(0, 0s)
   program
-}
-
-// Carries out the report's orders, and returns them.
-fn Program.report(edit self, event: Event) -> List<Text> {
-  orders = @prefetcher.report(event, @now)
-  for order in orders {
-    @history.push(order)
-    match order.action {
-      :fetch | :decode | :sharpen => @running.push(order)
-      :show => @pictures[order.job.strip] = order.job.quality
-      :release => _ = @pictures.swap_remove(order.job.strip)
-      :cancel => @running.retain(other => other.job != order.job)
-    }
-  }
-
-  orders.map(describe)
-}
-
-fn describe(order: Order) -> Text {
-  "{order.action.name} {order.job.strip} {order.job.quality.name}"
-}
-
-// Reports every job as finished, lowest ticket first, until none is left. Returns the orders.
-fn Program.settle(edit self) -> List<Text> {
-  var orders = List<Text>()
-  while @running.find_min_by(order => order.job.ticket) is some(first) {
-    orders += @report(:finished(@running.remove(first).job.ticket))
-    expect orders.size < 10_000  // Otherwise orders that never end would hang the test.
-  }
-
-  orders
-}
-
-fn Program.name(edit self, landings: [(Int, Int)]) -> List<Text> {
-  @report(:landings(landings.map(((strip, rows)) => Landing { strip, rows })))
-}
-
-fn Program.scroll_to(edit self, top: Int, after: Duration) -> List<Text> {
-  (@top, @now) = (top, @now + after)
-  @report(:scrolled(screen_at(top)))
-}
-
-fn Program.read_at(edit self, top: Int, after: Duration) {
-  _ = @scroll_to(top, after)
-  _ = @settle()
-}
-
-fn Program.skim(edit self) {
-  for _ in 0..60 { @read_at(@top + 100, 16ms) }
-  expect @prefetcher.mode() == :skimming
 }
 
 // A program that has named these landings, and settled.
@@ -121,22 +62,6 @@ test "a list is refused, and changes nothing, if it's too long or names no place
   expect program.name([(80, 0), (each(240, -1), 0)]) fails :no_such_strip
   expect program.name([(80, 0), (40, -1)]) fails :landing_above_strip
   expect program.prefetcher == before
-}
-
-fn fetches(orders: [Text]) -> List<Text> { orders.filter(order => order.starts_with("fetch")) }
-
-fn Program.fetching(self) -> List<Text> { fetches(@running.map(describe)) }
-
-// Reports the end of the download that's described so.
-fn Program.end(edit self, download: Str, has_failed: Bool = false) -> List<Text> {
-  at = @running.find_where(order => describe(order) == download) else panic("it isn't running")
-  ticket = @running.remove(at).job.ticket
-  @report(if has_failed { :failed(ticket) } else { :finished(ticket) })
-}
-
-fn Program.tick(edit self, after: Duration) -> List<Text> {
-  @now += after
-  @report(:tick)
 }
 
 // A program whose landings' three rough images are being downloaded.
@@ -291,10 +216,6 @@ test "the downloads of the strips that the reader arrives at go on" {
   expect not program.scroll_to(40_500, 1s)
     .any(order => order.contains(" 40 ") or order.contains(" 41 "))
   expect program.fetching().has("fetch 40 rough") and program.fetching().has("fetch 41 rough")
-}
-
-fn Program.sharp_strips(self) -> List<Int> {
-  @pictures.filter_map((strip, quality) => if quality == :sharp { strip } else { none }).sorted()
 }
 
 fn strips_from(first: Int, last: Int) -> List<Int> {
