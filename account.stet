@@ -245,6 +245,7 @@ spec fn is_mistake(event: Event, page: Page) -> Bool {
     :landings(named) => named.size > 8 or any landing in named {
       not 0 <= landing.strip < page.strips.size or landing.rows < 0
     }
+    :corrected(strip) => not 0 <= strip < page.strips.size
     :scrolled(_) | :finished(_) | :failed(_) | :tick => false
   }
 }

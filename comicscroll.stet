@@ -50,6 +50,8 @@ pub type Event =
   // The places that the reader may jump to, likeliest first and at most 8. This replaces the last
   // list, and nothing else changes it.
   | landings(List<Landing>)
+  // The strip with this number has new images. Delete its files before carrying out the orders.
+  | corrected(Int)
 
 pub type Prefetcher {
   limits: Limits,
@@ -183,6 +185,7 @@ export fn Prefetcher.report(edit self, event: Event, now: Duration) -> List<Orde
     :landings(named) => @landings = named
     :finished(ticket) => orders = @finish(ticket)
     :failed(ticket) => @give_up(ticket)
+    :corrected(strip) => orders = @correct(strip)
     :added(_) | :locked(_) | :unlocked(_) | :tick => {}
   }
 
@@ -190,7 +193,7 @@ export fn Prefetcher.report(edit self, event: Event, now: Duration) -> List<Orde
     event == :failed(picture.job.ticket) or @has_picture(picture.job.strip, picture.job.quality)
   }
 
-  orders + @plan()
+  orders + @pictures.release_outdated(@page, @view) + @plan()
 }
 
 // What the person at the screen seemed to be doing at the last report.
@@ -224,6 +227,7 @@ fn Prefetcher.change_page(edit self, event: Event) fails Problem {
     :locked(episode) => @page.set_locked(episode, true)
     :unlocked(episode) => @page.set_locked(episode, false)
     :landings(named) => landings.check(named, @page)
+    :corrected(strip) => if not 0 <= strip < @page.strips.size { fail :no_such_strip }
     :scrolled(_) | :finished(_) | :failed(_) | :tick => {}
   }
 }
@@ -254,6 +258,11 @@ fn Prefetcher.finish(edit self, ticket: Int) -> List<Order> {
 fn Prefetcher.give_up(edit self, ticket: Int) {
   job = @downloads.end(ticket) else @pictures.end(ticket) else return
   @files.lose(job.strip, job.quality, @now)
+}
+
+fn Prefetcher.correct(edit self, strip: Size) -> List<Order> {
+  @files.forget(strip)
+  @downloads.cancel(strip) + @pictures.outdate(strip)
 }
 
 // The screen helps itself first, then whatever is in its way is stopped, and guesses get the rest.

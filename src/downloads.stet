@@ -61,6 +61,13 @@ pub fn Downloads.end(edit self, ticket: Int) -> Job? {
   @running.remove(try @running.find_where(job => job.ticket == ticket))
 }
 
+// Cancels the strip's downloads, even if it's on screen.
+pub fn Downloads.cancel(edit self, strip: Size) -> List<Order> {
+  dropped = @running.filter(job => job.strip == strip)
+  @running.retain(job => job.strip != strip)
+  dropped.map(job => Order { action: :cancel, job })
+}
+
 // Starts what each strip on screen needs next, however many downloads are running.
 pub fn Downloads.fetch_visible(
   edit self,

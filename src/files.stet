@@ -75,6 +75,13 @@ pub fn Files.forget_failures(edit self, strip: Size, quality: Quality) {
   if quality == :sharp { _ = @retries.swap_remove((strip, :sharp)) }
 }
 
+// The strip has new images, which have never been fetched and have never failed.
+pub fn Files.forget(edit self, strip: Size) {
+  _ = @stored.swap_remove((strip, :rough))
+  _ = @stored.swap_remove((strip, :sharp))
+  @forget_failures(strip, :sharp)
+}
+
 // Records that the image couldn't be downloaded, or that its file couldn't be decoded.
 pub fn Files.lose(edit self, strip: Size, quality: Quality, now: Duration) {
   delay = match @retries.get((strip, quality)) {

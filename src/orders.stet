@@ -14,7 +14,8 @@ pub type Action =
   // Decode the file into a new picture, for a strip that has none. Then report the ticket as
   // finished or failed, and don't draw the picture until it's shown.
   | decode
-  // The same, for a strip that has a rough picture. Keep drawing that one meanwhile.
+  // The same, for a strip that has a rough picture, or one from before a correction. Keep drawing
+  // that one meanwhile.
   | sharpen
   // Draw the strip with this job's picture from now on, and free the one that it replaces, if any.
   | show

@@ -15,7 +15,12 @@ import ./wishes { Wish }
 // sharpened has two, and both count.
 pub data Picture { job: Job, is_ready: Bool }
 
-pub type Pictures { pub readonly held: List<Picture> = [] }
+pub type Pictures {
+  pub readonly held: List<Picture> = [],
+  // The pictures that are still drawn, though their strips have been corrected. They're only kept
+  // while they're on screen, so they take nothing from the budget.
+  pub readonly outdated: List<Job> = [],
+}
   claim @held.all_distinct(picture => picture.job.ticket)
 
   // No image is decoded twice over.
@@ -107,11 +112,17 @@ pub spec fn Pictures.leaves_room(self, visible: Span, decoders: u32) -> Bool {
 
 pub fn Pictures.new() -> Pictures { Pictures {} }
 
-// Whether the strip has a picture that's at least this good, or is getting one.
+// Whether the strip has a picture that's at least this good, or is getting one. An outdated
+// picture only counts against an image that would be rougher.
 pub fn Pictures.covers(self, strip: Size, quality: Quality) -> Bool {
-  @held.any(
-    picture => picture.job.strip == strip and (picture.job.quality == :sharp or quality == :rough)
-  )
+  (quality == :rough and @has_outdated_sharp(strip))
+    or @held.any(
+      picture => picture.job.strip == strip and (picture.job.quality == :sharp or quality == :rough)
+    )
+}
+
+pub fn Pictures.has_outdated_sharp(self, strip: Size) -> Bool {
+  @outdated.any(job => job.strip == strip and job.quality == :sharp)
 }
 
 pub fn Pictures.decode_count(self) -> Int { @held.count(picture => not picture.is_ready) }
@@ -173,7 +184,7 @@ fn Pictures.start(edit self, job: Job) -> Order {
   proved require not @covers(job.strip, job.quality)
   proved require every other in @held { other.job.ticket < job.ticket }
 
-  is_blank = not @covers(job.strip, :rough)
+  is_blank = not @covers(job.strip, :rough) and not @outdated.any(other => other.strip == job.strip)
   @held.push(Picture { job, is_ready: false })
   Order { action: if is_blank { :decode } else { :sharpen }, job }
 }
@@ -250,8 +261,27 @@ pub fn Pictures.finish(edit self, ticket: Int) -> List<Order> {
     @held.retain(other => other.job.strip != job.strip)
   }
 
+  @outdated.retain(other => other.strip != job.strip)
   @held.push(Picture { job, is_ready: true })
   orders + [Order { action: :show, job }]
+}
+
+// Cancels the decodes of a strip that has been corrected, and sets its picture aside as outdated.
+pub fn Pictures.outdate(edit self, strip: Size) -> List<Order> {
+  dropped = @held.filter(picture => picture.job.strip == strip)
+  @held.retain(picture => picture.job.strip != strip)
+  @outdated += dropped.filter(picture => picture.is_ready).map(picture => picture.job)
+  dropped.filter(picture => not picture.is_ready).map(removal)
+}
+
+// Releases the outdated pictures that are off screen.
+pub fn Pictures.release_outdated(edit self, page: Page, view: Viewport) -> List<Order> {
+  if @outdated.is_empty() { return [] }
+
+  visible = page.visible(view)
+  dropped = @outdated.filter(job => not visible.has(job.strip))
+  @outdated.retain(job => visible.has(job.strip))
+  dropped.map(job => Order { action: :release, job })
 }
 
 pub fn removal(picture: Picture) -> Order {
