@@ -315,7 +315,7 @@ fn Prefetcher.plan(edit self) -> List<Order> {
   if @view.height > 0 { @last_seen = forecast.visible }
 
   decodes = @pictures.decode_visible(forecast, @files, edit @tickets)
-  var fetches = @downloads.fetch_visible(forecast, @files, @now, edit @tickets)
+  var fetches = @downloads.fetch_visible(forecast, @files, @pictures, @now, edit @tickets)
   fetches.sort_by(order => order.job.quality == :sharp)  // A blank strip goes before a rough one.
 
   prove every order in decodes {

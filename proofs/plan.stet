@@ -51,7 +51,7 @@ proof fn screen_is_advanced(state: Prefetcher, forecast: Forecast) {
   require state.is_seen_by(forecast)
   require every strip in forecast.visible.first..forecast.visible.end {
     state.pictures.next_to_decode(strip, forecast.page, state.files) is none
-      and state.downloads.has_next(strip, forecast, state.files, state.now)
+      and state.downloads.has_next(strip, forecast, state.files, state.pictures, state.now)
   }
 
   claim state.advances_screen()

@@ -7,6 +7,7 @@ import ./forecast { Forecast }
 import ./landings { LandingStrips }
 import ./orders { Changes, Job, Order, Tickets, are_distinct, are_new }
 import ./page { Page, Quality, Span }
+import ./pictures { Pictures }
 import ./wishes { Wish, is_urgent }
 
 pub type Downloads { pub readonly running: List<Job> = [] }
@@ -73,6 +74,7 @@ pub fn Downloads.fetch_visible(
   edit self,
   forecast: Forecast,
   files: Files,
+  pictures: Pictures,
   now: Duration,
   edit tickets: Tickets,
 ) -> List<Order> {
@@ -89,12 +91,14 @@ pub fn Downloads.fetch_visible(
   }
 
   claim every strip in forecast.visible.first..forecast.visible.end {
-    @has_next(strip, forecast, files, now)
+    @has_next(strip, forecast, files, pictures, now)
   }
 
   var orders = List<Order>()
   for strip in forecast.visible.first..forecast.visible.end {
-    quality = files.next_to_fetch(strip, forecast.motion.goal(), now) else continue
+    has_outdated_sharp = pictures.has_outdated_sharp(strip)
+    quality =
+      files.next_to_fetch(strip, forecast.motion.goal(), now, has_outdated_sharp) else continue
     if forecast.page.is_open(strip) and not @is_fetching(strip, quality) {
       orders.push(@start(tickets.issue(strip, quality)))
     }
@@ -109,9 +113,12 @@ pub spec fn Downloads.has_next(
   strip: Size,
   forecast: Forecast,
   files: Files,
+  pictures: Pictures,
   now: Duration,
 ) -> Bool {
-  quality = files.next_to_fetch(strip, forecast.motion.goal(), now) else return true
+  has_outdated_sharp = pictures.has_outdated_sharp(strip)
+  quality =
+    files.next_to_fetch(strip, forecast.motion.goal(), now, has_outdated_sharp) else return true
   not forecast.page.is_open(strip) or @is_fetching(strip, quality)
 }
 

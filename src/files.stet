@@ -55,12 +55,20 @@ pub fn Files.needs_stand_in(self, strip: Size) -> Bool {
 }
 
 // The image to download next, on the way to `goal`. A blank strip gets the quickest one that can be
-// had, whatever the goal.
-pub fn Files.next_to_fetch(self, strip: Size, goal: Quality, now: Duration) -> Quality? {
+// had, whatever the goal. One that still has a sharp picture from before a correction isn't blank,
+// and its rough image could never be shown.
+pub fn Files.next_to_fetch(
+  self,
+  strip: Size,
+  goal: Quality,
+  now: Duration,
+  has_outdated_sharp: Bool = false,
+) -> Quality? {
   best = @best(strip)
-  if best is none and not @is_resting(strip, :rough, now) { return :rough }
+  is_blank = best is none and not has_outdated_sharp
+  if is_blank and not @is_resting(strip, :rough, now) { return :rough }
 
-  needs_sharp = best is none or (best == :rough and goal == :sharp)
+  needs_sharp = is_blank or (best != :sharp and goal == :sharp)
   if needs_sharp and not @is_resting(strip, :sharp, now) { :sharp } else { none }
 }
 

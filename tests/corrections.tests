@@ -98,9 +98,8 @@ test "a strip that's corrected in a hidden window is fetched once the window is 
 
 test "an old picture on screen stays until the corrected one is shown, and never gets rougher" {
   var program = open()
-  orders = program.correct(0) + program.settle()
-  expect orders.filter(order => not order.starts_with("fetch"))
-    == ["sharpen 0 sharp", "show 0 sharp"]
+  expect program.correct(0) == ["fetch 0 sharp"]
+  expect program.settle() == ["sharpen 0 sharp", "show 0 sharp"]
   expect program.scroll_to(-1000, 1s).is_empty()
 }
 
@@ -131,4 +130,58 @@ test "a hidden window keeps no old picture, even one that was on screen" {
 
   expect orders.has("release 0 sharp") and program.sharp_strips() == [1, 2, 3]
   expect program.scroll_to(0, 0s) == ["fetch 0 rough"]
+}
+
+test "a second correction on screen cancels the work for the first" {
+  var program = open()
+  _ = program.correct(0)
+  if each(false, true) { expect program.end("fetch 0 sharp") == ["sharpen 0 sharp"] }
+
+  first = program.running[0].job.ticket
+  expect program.correct(0) == ["cancel 0 sharp", "fetch 0 sharp"]
+  expect program.report(:finished(first)).is_empty()
+  expect program.settle() == ["sharpen 0 sharp", "show 0 sharp"]
+}
+
+test "an old sharp picture waits out the corrected one's failure, with no rough image" {
+  var program = open()
+  _ = program.correct(0)
+  job = each("fetch 0 sharp", "sharpen 0 sharp")
+  if job == "sharpen 0 sharp" { _ = program.end("fetch 0 sharp") }
+
+  expect program.end(job, has_failed: true).is_empty()
+  expect program.tick(249ms).is_empty() and program.tick(1ms) == ["fetch 0 sharp"]
+}
+
+test "an old sharp picture on screen waits for a skim to end" {
+  var program = open()
+  program.read_at(2000, 16ms)
+  expect program.prefetcher.mode() == :skimming
+  expect program.correct(2).is_empty() and program.prefetcher.mode() == :skimming
+  expect program.tick(1s) == ["fetch 2 sharp"]
+}
+
+test "a corrected strip that leaves the screen keeps its download, and is blank like any other" {
+  var program = open()
+  _ = program.correct(0)
+
+  // The line has stalled, so the strip doesn't skip its rough image.
+  expect program.scroll_to(-1000, 1m) == ["release 0 sharp", "fetch 0 rough"]
+  expect program.fetching() == ["fetch 0 sharp", "fetch 0 rough"]
+
+  // It's behind the reader, so its decode waits for a rest.
+  expect program.end("fetch 0 rough").is_empty() and program.tick(1s) == ["decode 0 rough"]
+}
+
+test "a locked strip loses its old picture off screen, and isn't fetched until it's unlocked" {
+  var program = open()
+  _ = program.report(:locked(0))
+  expect program.correct(0).is_empty() and program.correct(1) == ["release 1 sharp"]
+  expect program.report(:unlocked(0)) == ["fetch 0 sharp", "fetch 1 rough"]
+}
+
+test "a corrected strip on screen takes a landing's connection" {
+  var program = open()
+  _ = program.name([(80, 0), (90, 0), (100, 0), (110, 0)])
+  expect program.correct(0) == ["cancel 110 rough", "fetch 0 sharp"]
 }

@@ -29,6 +29,10 @@ data Program {
   // When each image has failed, since a picture that's as good was last shown.
   failures: Map<(Int, Quality), List<Duration>> = Map(),
   tickets: List<Int> = [],
+  // The strips whose pictures were shown before their latest corrections.
+  outdated: Set<Int> = Set(),
+  // The jobs that were running when their strips were corrected, until they're canceled.
+  void: List<Job> = [],
 }
 
 fn Program.is_visible(self, strip: Int) -> Bool { @is_visible_from(@view.top, strip) }
@@ -59,6 +63,7 @@ fn Program.obey(edit self, order: Order) {
       expect not @files.has((strip, job.quality)) and not @files.has((strip, :sharp))
       expect not @downloads.any(other => other.strip == strip and other.quality == job.quality)
       expect not @has_just_failed(strip, job.quality)
+      expect job.quality == :sharp or not @has_outdated_sharp(strip)
       @downloads.push(job)
     }
     :decode | :sharpen => {
@@ -71,14 +76,20 @@ fn Program.obey(edit self, order: Order) {
       expect @offscreen_bytes() <= @limits.offscreen_bytes
     }
     :show => {
-      expect @decodes.has(job) and @pictures.get(strip) != :sharp
+      was_outdated = @outdated.swap_remove(strip)
+      expect @decodes.has(job)
+      expect @pictures.get(strip) != :sharp or (was_outdated and job.quality == :sharp)
       @decodes.retain(other => other != job)
       @pictures[strip] = job.quality
       for quality in [job.quality, :rough] { _ = @failures.swap_remove((strip, quality)) }
     }
-    :release => expect not @is_visible(strip) and @pictures.swap_remove(strip) == job.quality
+    :release => {
+      expect not @is_visible(strip) and @pictures.swap_remove(strip) == job.quality
+      _ = @outdated.swap_remove(strip)
+    }
     :cancel => {
-      expect @downloads.has(job) or @decodes.has(job)
+      expect @downloads.has(job) or @decodes.has(job) or @void.has(job)
+      @void.retain(other => other != job)
       @downloads.retain(other => other != job)
       @decodes.retain(other => other != job)
     }
@@ -91,6 +102,20 @@ fn Program.obey(edit self, order: Order) {
 }
 
 fn starts_a_job(order: Order) -> Bool { order.action is :fetch | :decode | :sharpen }
+
+fn Program.has_outdated_sharp(self, strip: Int) -> Bool {
+  @outdated.has(strip) and @pictures.get(strip) == :sharp
+}
+
+// The strip's picture, if it has the latest correction.
+fn Program.current_picture(self, strip: Int) -> Quality? {
+  if @outdated.has(strip) { none } else { @pictures.get(strip) }
+}
+
+// Whether the order stops a job or frees a picture that's from before a correction.
+fn Program.is_for_correction(self, order: Order) -> Bool {
+  @void.has(order.job) or (order.action == :release and @outdated.has(order.job.strip))
+}
 
 // Whether the image's last failure is still being waited out.
 fn Program.has_just_failed(self, strip: Int, quality: Quality) -> Bool {
@@ -116,15 +141,18 @@ fn Program.check_rules(self, orders: [Order], prefetcher: Prefetcher) {
   expect @offscreen_bytes() <= @limits.offscreen_bytes
   expect @offscreen_bytes() == prefetcher.offscreen_bytes()
   expect not @downloads.any(job => @is_locked[@episode_of[job.strip]])
+  expect @void.is_empty() and @outdated.all(strip => @is_visible(strip))
 
   for strip in 0..@sizes.size {
     if not @is_visible(strip) or @is_locked[@episode_of[strip]] { continue }
     expect @uses_best_file(strip)
     if (@downloads + @decodes).any(job => job.strip == strip) { continue }
 
-    match @pictures.get(strip) {
+    may_wait = prefetcher.mode() == :skimming or @has_just_failed(strip, :sharp)
+    match @current_picture(strip) {
+      none if @has_outdated_sharp(strip) => expect may_wait
       none => expect @has_just_failed(strip, :rough) and @has_just_failed(strip, :sharp)
-      some(:rough) => expect prefetcher.mode() == :skimming or @has_just_failed(strip, :sharp)
+      some(:rough) => expect may_wait
       some(:sharp) => {}
     }
   }
@@ -137,7 +165,7 @@ fn Program.best_file(self, strip: Int) -> Quality? {
 fn Program.uses_best_file(self, strip: Int) -> Bool {
   best = @best_file(strip) else return true
   [best, :sharp].any(quality => {
-    @pictures.get(strip) == quality
+    @current_picture(strip) == quality
       or @decodes.any(job => job.strip == strip and job.quality == quality)
   })
 }
@@ -186,9 +214,7 @@ fn Program.check_ahead_goes_first(self, prefetcher: Prefetcher) {
 
     if not could_take_over { continue }
     is_coming = not @is_behind(strip, mode) and is_due_within(1.0, strip, prefetcher)
-    if is_coming and @lacks(strip, :rough) and not @has_just_failed(strip, :rough) {
-      expect @downloads.any(job => job.strip == strip and job.quality == :rough)
-    }
+    expect not (is_coming and @awaits_rough(strip))
   }
 }
 
@@ -237,6 +263,7 @@ fn Program.find_landing_strips(self, prefetcher: Prefetcher) -> List<Int> {
 // Whether the strip has no file, and its rough image could be ordered but hasn't been.
 fn Program.awaits_rough(self, strip: Int) -> Bool {
   @lacks(strip, :rough)
+    and not @has_outdated_sharp(strip)
     and not @has_just_failed(strip, :rough)
     and not @downloads.any(job => job.strip == strip and job.quality == :rough)
 }
@@ -388,6 +415,7 @@ type Step =
   | make_mistake(u8)
   | name_landings(u8)
   | arrive(u8)
+  | correct(u8)
 
 fn size_from(n: Int) -> StripSize {
   StripSize {
@@ -438,6 +466,11 @@ fn Program.take_step(edit self, step: Step) -> Event {
       landing = @landings[n % @landings.size]
       @look_at(@top_of(landing.strip) + landing.rows, @view.height)
     }
+    :correct(n) if not @sizes.is_empty() => {
+      // Half the time, it's a strip that's on screen or has a job.
+      busy = @last_seen + jobs.map(job => Int(job.strip))
+      @correct(if n < 128 and not busy.is_empty() { busy[n % busy.size] } else { n % @sizes.size })
+    }
     :change_window(n) => @look_at(@view.top, n % 16)
     :finish(n) if not jobs.is_empty() => {
       job = jobs[n % jobs.size]
@@ -471,12 +504,26 @@ fn Program.look_at(edit self, top: Int, height: u32) -> Event {
   :scrolled(@view)
 }
 
+// With the strip's files and jobs gone from the lists, `obey` allows no decode or show of them.
+fn Program.correct(edit self, strip: Int) -> Event {
+  for quality in Quality.all {
+    _ = @files.swap_remove((strip, quality))
+    _ = @failures.swap_remove((strip, quality))
+  }
+
+  @void = (@downloads + @decodes).filter(job => job.strip == strip)
+  @downloads.retain(job => job.strip != strip)
+  @decodes.retain(job => job.strip != strip)
+  if @pictures.has(strip) { @outdated.add(strip) }
+  :corrected(strip)
+}
+
 // An event that has to be refused, though some of it is right.
 fn Program.mistake(self, n: Int) -> Event {
   flawed: List<StripSize> = [size_from(n), StripSize { ..size_from(n), height: 0 }]
   view = Viewport { top: n, height: 5 }
   fine = Landing { strip: 0, rows: 0 }
-  match n % 9 {
+  match n % 11 {
     0 => :added(Episode { strips: flawed, is_locked: true })
     1 => :resized(Resize { first_strip: 0, sizes: flawed, view })
     2 => :resized(Resize { first_strip: -1, sizes: [size_from(n)], view })
@@ -489,6 +536,8 @@ fn Program.mistake(self, n: Int) -> Event {
     5 => :landings(List.filled(9, fine))
     6 => :landings([fine, Landing { strip: @sizes.size, rows: 0 }])
     7 => :landings([fine, Landing { strip: 1, rows: -1 }])
+    8 => :corrected(@sizes.size)
+    9 => :corrected(-1)
     else => :unlocked(-1)
   }
 }
@@ -510,12 +559,16 @@ fn Program.play(edit self, step: Step, edit prefetcher: Prefetcher) {
     expect prefetcher.mode() == :reading
   }
 
-  // A finished decode takes the place of its strip's other pictures before any make room.
-  shown = (orders.find_where(order => order.action == :show) else -1) + 1
-  for order in orders[..shown] { @obey(order) }
+  // A finished decode takes the place of its strip's other pictures, and what's from before a
+  // correction goes, before any picture makes room.
+  last = orders.find_last_where(order => order.action == :show or @is_for_correction(order))
+  first = (last else -1) + 1
+  expect orders[..first].all(order => event is :finished(_) or @is_for_correction(order))
+  for_current_images = orders.filter(order => not @void.has(order.job))
+  for order in orders[..first] { @obey(order) }
   place = @place()
   decodes = @decodes
-  for order in orders[shown..] { @obey(order) }
+  for order in orders[first..] { @obey(order) }
 
   // A decode that has finished stays in the list until it's shown.
   expect not @decodes.any(job => event == :finished(job.ticket))
@@ -526,8 +579,8 @@ fn Program.play(edit self, step: Step, edit prefetcher: Prefetcher) {
   @check_cancels(before, orders, prefetcher)
   @check_landings_start(orders, prefetcher)
   @check_landings_give_way(before, orders, prefetcher)
-  @check_turns(decodes, orders[shown..], prefetcher)
-  check_nothing_restarts(before, orders)
+  @check_turns(decodes, orders[first..], prefetcher)
+  check_nothing_restarts(before, for_current_images)
 }
 
 // The claims are each about one report, so they'd allow work that goes round in circles. A reader
@@ -547,7 +600,7 @@ fn Program.come_to_rest(edit self, edit prefetcher: Prefetcher) {
   expect @is_idle() and prefetcher.report(:tick, @now).is_empty()
   for strip in 0..@sizes.size {
     if @is_locked[@episode_of[strip]] { continue }
-    if @is_visible(strip) { expect @pictures.get(strip) == :sharp }
+    if @is_visible(strip) { expect @current_picture(strip) == :sharp }
     if not @is_near(strip) or @limits.connections == 0 { continue }
 
     expect @best_file(strip) == :sharp
@@ -674,6 +727,29 @@ test "the rules hold for a reader who has landings" (seed: u64) {
       8..=9 => :fail_job(n)
       10..=12 => :wait(n)
       13..=16 => :scroll(i8.wrap(n))
+      else => :finish(n)
+    })
+  }
+
+  run(u8(rng.below(256)), u8(rng.below(256)), u8(rng.below(256)), steps)
+}
+
+test "the rules hold while strips are corrected" (seed: u64) {
+  var rng = random.new(seed)
+  var steps: List<Step> = [:add(15), :change_window(5)]
+  for _ in 0..200 {
+    n = u8(rng.below(256))
+    steps.push(match rng.below(32) {
+      0..=3 => :correct(n)
+      4 => :name_landings(n)
+      5 => :jump(n)
+      6 => :change_window(n % 8)
+      7 => :resize(n)
+      8 => :toggle_lock(n)
+      9 => :report_again(n)
+      10..=11 => :fail_job(n)
+      12..=13 => :wait(n)
+      14..=16 => :scroll(i8.wrap(n))
       else => :finish(n)
     })
   }
