@@ -105,6 +105,20 @@ void a_jump_to_a_landing_ends_a_skim() {
   CHECK(prefetcher.scrolled({15'000, 1000}, start).empty() && prefetcher.mode() == Mode::skimming);
 }
 
+void a_correction_replaces_a_download() {
+  Prefetcher prefetcher(on_demand);
+  CHECK(prefetcher.add_episode({strip, strip}, false, start).empty());
+  auto fetch = prefetcher.scrolled({1000, 1000}, start);
+  CHECK(prefetcher.corrected(0, start).empty());
+  CHECK(is_refused([&] { return prefetcher.corrected(2, start); }));
+  CHECK(is_refused([&] { return prefetcher.corrected(-1, start); }));
+
+  auto again = prefetcher.corrected(1, start);
+  CHECK(again.size() == 2 && again[0].action == Action::cancel && again[1].action == Action::fetch);
+  CHECK(again[0].ticket == fetch.at(0).ticket && again[1].strip == 1);
+  CHECK(prefetcher.finished(fetch[0].ticket, start).empty());
+}
+
 void a_mistake_throws_and_leaves_the_prefetcher_usable() {
   Prefetcher prefetcher(on_demand);
   CHECK(is_refused([&] { return prefetcher.unlocked(0, start); }));
@@ -126,5 +140,6 @@ int main() {
   a_strip_has_an_estimate();
   a_resize_moves_the_strips();
   a_jump_to_a_landing_ends_a_skim();
+  a_correction_replaces_a_download();
   a_mistake_throws_and_leaves_the_prefetcher_usable();
 }

@@ -97,6 +97,13 @@ class Prefetcher {
     return report(event, now);
   }
 
+  // The strip has new images. Delete its files, at both qualities, before carrying out the orders.
+  [[nodiscard]] Orders corrected(std::int64_t strip, Time now) {
+    auto event = event_of(comicscroll_Event_corrected);
+    event.corrected = strip;
+    return report(event, now);
+  }
+
   [[nodiscard]] Orders finished(Ticket ticket, Time now) {
     auto event = event_of(comicscroll_Event_finished);
     event.finished = ticket;

@@ -3,6 +3,7 @@
 
 #include <algorithm>
 #include <map>
+#include <set>
 
 #include "check.hpp"
 #include "prefetcher.hpp"
@@ -79,6 +80,14 @@ class Reader {
     tally_.rough_arrivals += tally_.rough_frames - before.rough_frames;
   }
 
+  // A real reader deletes the strip's files first.
+  void correct(std::int64_t number) {
+    if (pictures_.count(number)) outdated_.insert(number);
+    obey(prefetcher_.corrected(number, now()));
+  }
+
+  bool has_outdated_picture() const { return !outdated_.empty(); }
+
   void change_network(Network network) { network_ = network; }
 
   const Tally& tally() const { return tally_; }
@@ -105,11 +114,14 @@ class Reader {
           decodes_[order.ticket] = {order, double(size.decoded_bytes), ms_};
           break;
         case Action::show:
-          CHECK(!pictures_.count(order.strip) || pictures_[order.strip] == Quality::rough);
+          CHECK(!pictures_.count(order.strip) || pictures_[order.strip] == Quality::rough ||
+                (outdated_.count(order.strip) && order.quality == Quality::sharp));
           pictures_[order.strip] = order.quality;
+          outdated_.erase(order.strip);
           break;
         case Action::release:
           CHECK(!is_visible(order.strip) && pictures_.erase(order.strip) == 1);
+          outdated_.erase(order.strip);
           break;
         case Action::cancel:
           CHECK(downloads_.erase(order.ticket) + decodes_.erase(order.ticket) == 1);
@@ -195,6 +207,8 @@ class Reader {
   Viewport view_{0, 1080};
   std::map<Ticket, Job> downloads_, decodes_;
   std::map<std::int64_t, Quality> pictures_;
+  // The strips whose pictures are from before a correction. Only the checks need this.
+  std::set<std::int64_t> outdated_;
   Tally tally_;
 };
 

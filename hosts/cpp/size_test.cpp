@@ -13,7 +13,8 @@ namespace {
 // Scrolls down from the middle of the page for 3,000 frames, on a network and a decoder that take
 // no time. Returns the microseconds of processor time that a report took.
 double read_through(const char* name, int episodes, std::uint32_t strip_height,
-                    std::uint64_t budget, int pixels_per_frame, int landing_count = 0) {
+                    std::uint64_t budget, int pixels_per_frame, int landing_count = 0,
+                    bool has_corrections = false) {
   Prefetcher prefetcher({budget, 6, 2});
   Time now{};
   std::set<Ticket> running;
@@ -46,6 +47,11 @@ double read_through(const char* name, int episodes, std::uint32_t strip_height,
   for (std::int64_t frame = 0; frame < 3000; frame++) {
     now += std::chrono::milliseconds(16);
     obey(prefetcher.scrolled({middle + frame * pixels_per_frame, 1080}, now));
+    if (has_corrections) {
+      // In turn, each strip from the top of the screen to two screens below that.
+      std::int64_t row = middle + frame * pixels_per_frame + frame * strip_height % 2160;
+      obey(prefetcher.corrected(row / strip_height, now));
+    }
     while (!running.empty()) obey(prefetcher.finished(running.extract(running.begin()).value(), now));
     CHECK(prefetcher.offscreen_bytes() <= budget);
   }
@@ -71,4 +77,7 @@ int main() {
   read_through("200,000 strips, 8 landings", 1000, 1280, 64'000'000, 10, 8);
   read_through("the long skim, 8 landings", 1000, 1280, UINT64_MAX, 800, 8);
   read_through("strips of 20 pixels, 8 landings", 1000, 20, 16'000'000, 20, 8);
+
+  read_through("the long skim, with corrections", 1000, 1280, UINT64_MAX, 800, 0, true);
+  read_through("strips of 20 pixels, with corrections", 1000, 20, 16'000'000, 20, 0, true);
 }

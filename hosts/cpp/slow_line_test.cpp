@@ -32,10 +32,26 @@ int blank_frames_after_slowdown() {
   return blank;
 }
 
+// The sharp image takes 2 s, and the old picture is drawn until then.
+void a_strip_on_screen_is_corrected_without_a_flicker() {
+  Reader reader({64'000'000, 4, 2}, {125, 150}, 1);
+  reader.play({0, 20'000});
+  Tally before = reader.tally();
+
+  reader.correct(0);
+  reader.play({0, 2000});
+  CHECK(reader.has_outdated_picture());
+  reader.play({0, 200});
+  CHECK(!reader.has_outdated_picture());
+  CHECK(reader.tally().blank_frames == before.blank_frames);
+  CHECK(reader.tally().rough_frames == before.rough_frames);
+}
+
 }  // namespace
 
 int main() {
   int slower = blank_frames(1000, {125, 150}), faster = blank_frames(1400, {250, 100});
   CHECK(slower == 0 && faster == 0);
   CHECK(blank_frames_after_slowdown() == 0);
+  a_strip_on_screen_is_corrected_without_a_flicker();
 }
