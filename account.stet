@@ -13,6 +13,7 @@ spec fn Prefetcher.is_fresh(self) -> Bool {
     and @page.episode_count == 0
     and @downloads.running.is_empty()
     and @pictures.held.is_empty()
+    and @pictures.outdated.is_empty()
     and every strip: Size {
       every quality: Quality {
         not @files.has(strip, quality) and has_no_failures(strip, quality, @files)
@@ -75,37 +76,50 @@ spec fn shows_what_finished(event: Event, before: [Picture], orders: [Order]) ->
   }
 }
 
-// Whether the pictures that are ready are just those that were shown, and haven't been replaced or
+// Whether the pictures that are drawn are just those that were shown, and haven't been replaced or
 // released. Only one that the program has is released.
-spec fn keeps_pictures(before: [Picture], orders: [Order], after: [Picture]) -> Bool {
+spec fn keeps_pictures(before: Pictures, orders: [Order], after: Pictures) -> Bool {
   every job: Job {
     is_replaced = any order in orders { order.action == :show and order.job.strip == job.strip }
-    is_drawn =
-      orders.has(Order { action: :show, job }) or (is_ready(job, before) and not is_replaced)
+    was_shown =
+      orders.has(Order { action: :show, job }) or (is_drawn(job, before) and not is_replaced)
     if orders.has(Order { action: :release, job }) {
-      is_drawn and not is_ready(job, after)
+      was_shown and not is_drawn(job, after)
     } else {
-      is_ready(job, after) == is_drawn
+      is_drawn(job, after) == was_shown
     }
   }
 }
 
-// Whether the files are just those that arrived and haven't failed since. `self` is the prefetcher
-// as it was before.
+// Whether the outdated pictures are just those that were shown before a correction of their strips.
+spec fn keeps_outdated(event: Event, before: Pictures, after: Pictures) -> Bool {
+  every job: Job {
+    after.outdated.has(job) == (is_drawn(job, after) and is_outdated(job, event, before))
+  }
+}
+
+// Whether a job or a picture that the strip had before the event is from before a correction.
+spec fn is_outdated(job: Job, event: Event, before: Pictures) -> Bool {
+  event == :corrected(job.strip) or before.outdated.has(job)
+}
+
+// Whether the files are just those that arrived, and haven't failed or been corrected since. `self`
+// is the prefetcher as it was before.
 spec fn Prefetcher.keeps_files(self, event: Event, after: Files) -> Bool {
   every strip: Size {
     every quality: Quality {
       has_arrived =
         event is :finished(ticket) and @downloads.running.has(Job { ticket, strip, quality })
-      after.has(strip, quality)
-        == (has_arrived or (@files.has(strip, quality) and not @is_failure(event, strip, quality)))
+      is_lost = @is_failure(event, strip, quality) or event == :corrected(strip)
+      after.has(strip, quality) == (has_arrived or (@files.has(strip, quality) and not is_lost))
     }
   }
 }
 
 // **An old failure doesn't make me wait.** An image only waits after a failure of its own, for 0.25
 // seconds at first and then twice as long each time, up to 8. That starts over when a picture
-// that's as good is shown, and at no other time. `self` is the prefetcher as it was before.
+// that's as good is shown or the strip is corrected, and at no other time. `self` is the prefetcher
+// as it was before.
 spec fn Prefetcher.keeps_waits(
   self,
   event: Event,
@@ -124,7 +138,7 @@ spec fn Prefetcher.keeps_waits(
         250ms <= delay <= 8s
           and after.last_delay(strip, quality) == delay
           and after.retry_at(strip, quality) == now + delay
-      } else if shows_as_good(strip, quality, orders) {
+      } else if shows_as_good(strip, quality, orders) or event == :corrected(strip) {
         has_no_failures(strip, quality, after)
       } else {
         after.last_delay(strip, quality) == @files.last_delay(strip, quality)
@@ -170,7 +184,9 @@ spec fn is_decoding(job: Job, held: [Picture]) -> Bool {
   held.has(Picture { job, is_ready: false })
 }
 
-spec fn is_ready(job: Job, held: [Picture]) -> Bool { held.has(Picture { job, is_ready: true }) }
+spec fn is_drawn(job: Job, account: Pictures) -> Bool {
+  account.held.has(Picture { job, is_ready: true }) or account.outdated.has(job)
+}
 
 spec fn ends(event: Event, job: Job) -> Bool {
   event == :finished(job.ticket) or event == :failed(job.ticket)

@@ -1,7 +1,7 @@
 // Decides which strips of a long vertical comic to fetch, decode, sharpen or release. The program
 // that calls it keeps the network, the decoder and the screen.
 
-part account, proofs/plan, rules
+part account, proofs/plan, proofs/report, rules
 
 must only panic explicitly
 
@@ -100,7 +100,11 @@ export fn Prefetcher.report(edit self, event: Event, now: Duration) -> List<Orde
 
   claim if succeeds { @puts_screen_first(result) and @serves_screen() }
   claim if succeeds {
-    @advances_screen() and @keeps_screen_decoding(old @pictures.held, result)
+    @advances_screen()
+      and @keeps_screen_decoding(
+        old @pictures.held,
+        apart_from_outdated(result, event, old @pictures),
+      )
   }
 
   claim if succeeds { @releases_only_offscreen(result) }
@@ -127,21 +131,36 @@ export fn Prefetcher.report(edit self, event: Event, now: Duration) -> List<Orde
   }
 
   claim if succeeds {
-    @takes_turns(Forecast.new(@page, @view, @motion), @landing_strips(), old @pictures.held, result)
+    @takes_turns(
+      Forecast.new(@page, @view, @motion),
+      @landing_strips(),
+      old @pictures.held,
+      apart_from_outdated(result, event, old @pictures),
+    )
   }
 
   claim if succeeds {
     @has_landings_ready(Forecast.new(@page, @view, @motion), @landing_strips(), result)
   }
 
-  claim if succeeds { @keeps_what_fits(old @pictures.held, result) }
-  claim if succeeds { @keeps_place(old @pictures.held, result) }
   claim if succeeds {
-    every job in old @downloads.running { ends(event, job) or not orders_again(job, result) }
+    @keeps_what_fits(old @pictures.held, apart_from_outdated(result, event, old @pictures))
   }
 
   claim if succeeds {
-    every job in old @downloads.running { ends(event, job) or @keeps_for_screen(job) }
+    @keeps_place(old @pictures.held, apart_from_outdated(result, event, old @pictures))
+  }
+
+  claim if succeeds {
+    every job in old @downloads.running {
+      ends(event, job) or event == :corrected(job.strip) or not orders_again(job, result)
+    }
+  }
+
+  claim if succeeds {
+    every job in old @downloads.running {
+      ends(event, job) or event == :corrected(job.strip) or @keeps_for_screen(job)
+    }
   }
 
   claim if succeeds {
@@ -149,6 +168,9 @@ export fn Prefetcher.report(edit self, event: Event, now: Duration) -> List<Orde
       event == :failed(picture.job.ticket) or not decodes_again(picture.job, result)
     }
   }
+
+  claim if succeeds and event is :corrected(strip) { @starts_afresh(strip, old @tickets) }
+  claim if succeeds { @keeps_outdated_only_on_screen() and @has_screen_ready() }
 
   // Those rules are about the library's own account, so it mustn't lose track of anything.
   claim if succeeds {
@@ -166,7 +188,8 @@ export fn Prefetcher.report(edit self, event: Event, now: Duration) -> List<Orde
   }
 
   claim if succeeds { shows_what_finished(event, old @pictures.held, result) }
-  claim if succeeds { keeps_pictures(old @pictures.held, result, @pictures.held) }
+  claim if succeeds { keeps_pictures(old @pictures, result, @pictures) }
+  claim if succeeds { keeps_outdated(event, old @pictures, @pictures) }
   claim if succeeds { are_in_sequence(result) }
   claim if succeeds { @remembers_screen(old @last_seen) }
   claim if succeeds { (old self).keeps_files(event, @files) }
@@ -175,25 +198,25 @@ export fn Prefetcher.report(edit self, event: Event, now: Duration) -> List<Orde
   @change_page(event)
   @advance_to(now)
 
-  var orders = List<Order>()
-  match event {
-    :scrolled(view) => {
-      @motion.scroll(@view, view, @landings.any(landing => landing.top(@page) == view.top))
-      @view = view
-    }
-    :resized(resize) => @view = resize.view
-    :landings(named) => @landings = named
-    :finished(ticket) => orders = @finish(ticket)
-    :failed(ticket) => @give_up(ticket)
-    :corrected(strip) => orders = @correct(strip)
-    :added(_) | :locked(_) | :unlocked(_) | :tick => {}
-  }
+  // The `spec` and `proof` lines are never built.
+  spec before = self
+  taken = @take_in(event)
+  spec between = self
+  planned = @plan()
 
-  prove every picture in old @pictures.held {
-    event == :failed(picture.job.ticket) or @has_picture(picture.job.strip, picture.job.quality)
-  }
-
-  orders + @pictures.release_outdated(@page, @view) + @plan()
+  proof accounts_join(event, before, taken, between, planned, self)
+  proof excuses_join(
+    event,
+    before,
+    taken,
+    between,
+    planned,
+    self,
+    Forecast.new(@page, @view, @motion),
+    @landing_strips(),
+  )
+  proof nothing_restarts(event, before, taken, between, planned, self)
+  taken + planned
 }
 
 // What the person at the screen seemed to be doing at the last report.
@@ -240,8 +263,37 @@ fn Prefetcher.advance_to(edit self, now: Duration) {
   @now = now
 }
 
+// Brings the account up to date with the event, and returns the orders that follow from that alone.
+fn Prefetcher.take_in(edit self, event: Event) -> List<Order> {
+  proved require if event is :corrected(strip) { 0 <= strip < @page.strips.size }
+  claim @view == view_after(event, old @view) and keeps_landings(event, old @landings, @landings)
+  claim is_taken_in(event, old self, result, self)
+  claim @keeps_outdated_only_on_screen() and @releases_only_offscreen(result)
+
+  var orders = List<Order>()
+  match event {
+    :scrolled(view) => {
+      @motion.scroll(@view, view, @landings.any(landing => landing.top(@page) == view.top))
+      @view = view
+    }
+    :resized(resize) => @view = resize.view
+    :landings(named) => @landings = named
+    :finished(ticket) => orders = @finish(ticket)
+    :failed(ticket) => @give_up(ticket)
+    :corrected(strip) => orders = @correct(strip)
+    :added(_) | :locked(_) | :unlocked(_) | :tick => {}
+  }
+
+  spec between = self
+  releases = @pictures.release_outdated(@page, @view)
+  proof releases_join(event, old self, orders, between, releases, self)
+  orders + releases
+}
+
 // A job can end just as it's canceled, so here and in `give_up` an unknown ticket is no mistake.
 fn Prefetcher.finish(edit self, ticket: Int) -> List<Order> {
+  claim is_taken_in(:finished(ticket), old self, result, self) and releases_nothing(result)
+
   if @downloads.end(ticket) is some(job) {
     @files.store(job.strip, job.quality)
     @link.receive(@page.image_size(job.strip, job.quality).file_bytes)
@@ -256,11 +308,15 @@ fn Prefetcher.finish(edit self, ticket: Int) -> List<Order> {
 }
 
 fn Prefetcher.give_up(edit self, ticket: Int) {
+  claim is_taken_in(:failed(ticket), old self, [], self)
+
   job = @downloads.end(ticket) else @pictures.end(ticket) else return
   @files.lose(job.strip, job.quality, @now)
 }
 
 fn Prefetcher.correct(edit self, strip: Size) -> List<Order> {
+  claim is_taken_in(:corrected(strip), old self, result, self) and releases_nothing(result)
+
   @files.forget(strip)
   @downloads.cancel(strip) + @pictures.outdate(strip)
 }
@@ -305,7 +361,8 @@ fn Prefetcher.plan(edit self) -> List<Order> {
   claim @records(result) and issues_tickets(result, old @tickets, @tickets)
   claim are_in_sequence(result) and every order in result { order.action != :show }
   claim keeps_decodes(:tick, old @pictures.held, result, @pictures.held)
-  claim keeps_pictures(old @pictures.held, result, @pictures.held)
+  claim keeps_pictures(old @pictures, result, @pictures)
+    and @pictures.outdated == old @pictures.outdated
 
   claim keeps_downloads(:tick, old @downloads.running, result, @downloads.running)
   claim (old self).cancels_only_running(:tick, result)

@@ -49,7 +49,7 @@ spec fn Prefetcher.serves(self, strip: Size) -> Bool {
   }
 
   is_sharp_resting = @is_waiting_out(strip, :sharp)
-  if has_picture {
+  if has_picture or @stays_sharp(strip) {
     return has_sharp or is_sharp_resting or @motion.mode() == :skimming
   }
 
@@ -72,15 +72,25 @@ spec fn Prefetcher.uses_best_file(self, strip: Size) -> Bool {
   }
 }
 
-// Whether the strip has a picture that's at least this good, or one is being decoded.
+// Whether the strip has a picture that's at least this good, or one is being decoded. An outdated
+// picture only counts against an image that would be rougher.
 spec fn Prefetcher.has_picture(self, strip: Size, quality: Quality) -> Bool {
-  any picture in @pictures.held {
+  (quality == :rough and @has_outdated_sharp(strip)) or any picture in @pictures.held {
     picture.job.strip == strip and (picture.job.quality == quality or picture.job.quality == :sharp)
   }
 }
 
+spec fn Prefetcher.has_outdated_sharp(self, strip: Size) -> Bool {
+  any job in @pictures.outdated { job.strip == strip and job.quality == :sharp }
+}
+
+// Whether the strip is on screen with an outdated picture that only a sharp one may replace.
+spec fn Prefetcher.stays_sharp(self, strip: Size) -> Bool {
+  @is_on_screen(strip) and @has_outdated_sharp(strip)
+}
+
 spec fn Prefetcher.fetches_next(self, strip: Size) -> Bool {
-  is_blank = @lacks(strip, :rough)
+  is_blank = @lacks(strip, :rough) and not @stays_sharp(strip)
   if is_blank and not @is_waiting_out(strip, :rough) { return @is_fetching(strip, :rough) }
 
   needs_sharp = is_blank or (@lacks(strip, :sharp) and @motion.mode() != :skimming)
@@ -139,9 +149,9 @@ spec fn Prefetcher.is_within_budget(self) -> Bool {
 // **A picture never gets worse.** `self` is the prefetcher as it was before the orders.
 spec fn Prefetcher.shows_nothing_rougher(self, orders: [Order]) -> Bool {
   every order in orders {
-    if order.action == :show and pictures.is_sharp(order.job.strip, @pictures.held) {
-      order.job.quality == :sharp
-    }
+    was_sharp =
+      pictures.is_sharp(order.job.strip, @pictures.held) or @has_outdated_sharp(order.job.strip)
+    if order.action == :show and was_sharp { order.job.quality == :sharp }
   }
 }
 
@@ -296,7 +306,9 @@ spec fn Prefetcher.starts_only_useful(self, orders: [Order]) -> Bool {
   every order in orders {
     Job { strip, quality, .. } = order.job
     match order.action {
-      :fetch => @lacks(strip, quality) and not @is_waiting_out(strip, quality)
+      :fetch => @lacks(strip, quality)
+        and not @is_waiting_out(strip, quality)
+        and (quality == :sharp or not @stays_sharp(strip))
       :decode | :sharpen => @page.is_open(strip)
         and @files.has(strip, quality)
         and (quality == :sharp or not @files.has(strip, :sharp))
@@ -415,6 +427,39 @@ spec fn Prefetcher.has_landings_ready(
         and not @is_waiting_out(strip, :sharp)
         and @fits_in_turn(strip, :sharp, forecast, landings) {
       pictures.is_sharp(strip, @pictures.held)
+    }
+  }
+}
+
+// **A mistake doesn't come back.** A correction leaves the strip no file to decode, no decode to
+// show and no download that was ordered `before`. The account says that they can't return.
+spec fn Prefetcher.starts_afresh(self, strip: Size, before: Tickets) -> Bool {
+  (every quality: Quality { not @files.has(strip, quality) })
+    and (every picture in @pictures.held { picture.job.strip != strip })
+    and every job in @downloads.running { job.strip != strip or job.ticket > before.last }
+}
+
+// Nor can the reader scroll to it.
+spec fn Prefetcher.keeps_outdated_only_on_screen(self) -> Bool {
+  every job in @pictures.outdated { @is_on_screen(job.strip) }
+}
+
+// The orders, apart from those that stop a job or free a picture that a correction has outdated.
+// Those need no other excuse. `before` is the pictures that there were.
+spec fn apart_from_outdated(orders: [Order], event: Event, before: Pictures) -> [Order] {
+  orders.filter(
+    order => not (order.action is :cancel | :release and is_outdated(order.job, event, before))
+  )
+}
+
+// **I get the correction.** Once the orders have ended outside a skim, each open strip on screen is
+// drawn sharp, with a picture that isn't outdated, unless it's waiting out a failure.
+spec fn Prefetcher.has_screen_ready(self) -> Bool {
+  is_quiet = @downloads.running.is_empty() and @decoders_in_use() == 0
+  not (is_quiet and @motion.mode() != :skimming) or every strip: Size {
+    if @is_on_screen(strip) and @page.is_open(strip) and not @is_waiting_out(strip, :sharp) {
+      pictures.is_sharp(strip, @pictures.held)
+        and every job in @pictures.outdated { job.strip != strip }
     }
   }
 }

@@ -35,11 +35,12 @@ spec fn are_starts(orders: [Order], before: Prefetcher, after: Prefetcher) -> Bo
 
 proof fn account_is_kept(stops: [Order], starts: [Order], before: Prefetcher, after: Prefetcher) {
   require are_stops(stops, before, after), are_starts(starts, before, after)
+  require before.pictures.outdated == after.pictures.outdated
 
   spec orders = stops + starts
   claim keeps_downloads(:tick, before.downloads.running, orders, after.downloads.running)
   claim keeps_decodes(:tick, before.pictures.held, orders, after.pictures.held)
-  claim keeps_pictures(before.pictures.held, orders, after.pictures.held)
+  claim keeps_pictures(before.pictures, orders, after.pictures)
   claim before.cancels_only_running(:tick, orders)
 }
 
@@ -59,7 +60,7 @@ proof fn screen_is_advanced(state: Prefetcher, forecast: Forecast) {
 
 // The guesses leave the screen's work alone.
 proof fn screen_stays_served(before: Prefetcher, after: Prefetcher) {
-  require before.advances_screen()
+  require before.advances_screen(), before.pictures.outdated == after.pictures.outdated
   require identical(before.page, after.page), identical(before.files, after.files)
   require before.view == after.view, before.now == after.now, identical(before.motion, after.motion)
   require every job in before.downloads.running { after.keeps_for_screen(job) }

@@ -64,6 +64,15 @@ pub fn Downloads.end(edit self, ticket: Int) -> Job? {
 
 // Cancels the strip's downloads, even if it's on screen.
 pub fn Downloads.cancel(edit self, strip: Size) -> List<Order> {
+  claim every job: Job {
+    @running.has(job) == ((old @running).has(job) and job.strip != strip)
+  }
+
+  claim are_stopped(result, old @running, @running)
+  claim every job in old @running {
+    @running.has(job) or result.has(Order { action: :cancel, job })
+  }
+
   dropped = @running.filter(job => job.strip == strip)
   @running.retain(job => job.strip != strip)
   dropped.map(job => Order { action: :cancel, job })
@@ -88,6 +97,7 @@ pub fn Downloads.fetch_visible(
   claim every order in result {
     not has_image(old @running, order.job.strip, order.job.quality)
       and not files.is_resting(order.job.strip, order.job.quality, now)
+      and (order.job.quality == :sharp or not pictures.has_outdated_sharp(order.job.strip))
   }
 
   claim every strip in forecast.visible.first..forecast.visible.end {

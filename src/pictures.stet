@@ -37,8 +37,23 @@ pub type Pictures {
     if picture.job.quality == :rough { not is_sharp(picture.job.strip, @held) }
   }
 
+  // A strip whose picture is outdated has only decodes beside it, and none that's rougher.
+  claim every job in @outdated {
+    every picture in @held {
+      if picture.job.strip == job.strip {
+        not picture.is_ready and (job.quality == :rough or picture.job.quality == :sharp)
+      }
+    }
+  }
+
+  claim @outdated.all_distinct(job => job.ticket)
+  claim every job in @outdated {
+    every picture in @held { picture.job.ticket != job.ticket }
+  }
+
 pub spec fn Pictures.are_issued(self, tickets: Tickets) -> Bool {
-  every picture in @held { picture.job.ticket <= tickets.last }
+  (every picture in @held { picture.job.ticket <= tickets.last })
+    and every job in @outdated { job.ticket <= tickets.last }
 }
 
 // Whether the strip is drawn sharp.
@@ -183,6 +198,7 @@ pub fn Pictures.decode_visible(
 fn Pictures.start(edit self, job: Job) -> Order {
   proved require not @covers(job.strip, job.quality)
   proved require every other in @held { other.job.ticket < job.ticket }
+  proved require every other in @outdated { other.ticket < job.ticket }
 
   is_blank = not @covers(job.strip, :rough) and not @outdated.any(other => other.strip == job.strip)
   @held.push(Picture { job, is_ready: false })
@@ -229,6 +245,7 @@ pub fn Pictures.finish(edit self, ticket: Int) -> List<Order> {
   claim every order in result {
     if order.action == :show and order.job.quality == :rough {
       not is_sharp(order.job.strip, old @held)
+        and not (old self).has_outdated_sharp(order.job.strip)
     }
   }
 
@@ -253,6 +270,12 @@ pub fn Pictures.finish(edit self, ticket: Int) -> List<Order> {
       or (picture.is_ready and result.has(Order { action: :show, job: picture.job }))
   }
 
+  claim every other: Job {
+    @outdated.has(other)
+      == ((old @outdated).has(other)
+        and not any order in result { order.action == :show and order.job.strip == other.strip })
+  }
+
   job = @end(ticket) else return []
 
   var orders = List<Order>()
@@ -268,6 +291,23 @@ pub fn Pictures.finish(edit self, ticket: Int) -> List<Order> {
 
 // Cancels the decodes of a strip that has been corrected, and sets its picture aside as outdated.
 pub fn Pictures.outdate(edit self, strip: Size) -> List<Order> {
+  claim every picture: Picture {
+    @held.has(picture) == ((old @held).has(picture) and picture.job.strip != strip)
+  }
+
+  claim every job: Job {
+    @outdated.has(job)
+      == ((old @outdated).has(job)
+        or (job.strip == strip and (old @held).has(Picture { job, is_ready: true })))
+  }
+
+  claim are_distinct(result) and every order: Order {
+    result.has(order)
+      == (order.action == :cancel
+        and order.job.strip == strip
+        and (old @held).has(Picture { job: order.job, is_ready: false }))
+  }
+
   dropped = @held.filter(picture => picture.job.strip == strip)
   @held.retain(picture => picture.job.strip != strip)
   @outdated += dropped.filter(picture => picture.is_ready).map(picture => picture.job)
@@ -276,6 +316,17 @@ pub fn Pictures.outdate(edit self, strip: Size) -> List<Order> {
 
 // Releases the outdated pictures that are off screen.
 pub fn Pictures.release_outdated(edit self, page: Page, view: Viewport) -> List<Order> {
+  claim every job: Job {
+    @outdated.has(job) == ((old @outdated).has(job) and page.shows(job.strip, view))
+  }
+
+  claim are_distinct(result) and every order: Order {
+    result.has(order)
+      == (order.action == :release
+        and (old @outdated).has(order.job)
+        and not @outdated.has(order.job))
+  }
+
   if @outdated.is_empty() { return [] }
 
   visible = page.visible(view)
