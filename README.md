@@ -39,7 +39,7 @@ It fetches strips 0 and 1, and leaves the locked ones alone. For a build to ship
 | Order | What you do |
 |-|-|
 | `fetch` | Download the strip at that quality, and keep the file. Report the ticket as `finished` or `failed`. |
-| `decode`, `sharpen` | Decode that file into a new picture, and don't draw it yet. Report the ticket likewise. `sharpen` means that the strip has a rough picture, or is getting one. |
+| `decode`, `sharpen` | Decode that file into a new picture, and don't draw it yet. Report the ticket likewise. `sharpen` means that the strip has a rough picture, or is getting one, or still has a picture from before a correction. In that last case the new one may be rough too. |
 | `show` | Draw the strip with that ticket's picture from now on, and free the one that it replaces. |
 | `release` | Free the strip's picture, and keep its files. |
 | `cancel` | Stop that ticket's job, and throw away what it made. If you report it anyway, that's ignored. |
@@ -49,6 +49,7 @@ It fetches strips 0 and 1, and leaves the locked ones alone. For a build to ship
 - Episodes and strips are numbered from 0 as they're added. Sizes may be estimates, which `resized` corrects.
 - Report `locked` and `unlocked` as access changes. Time out stalled downloads yourself, and report them as `failed`.
 - Report `landings` with up to 8 places that the reader may jump to, likeliest first, such as the next episode or a bookmark. Each is a strip and the rows below its top, so `prefetcher.landings({{80, 0}, {40, 500}}, now)` names two. A screenful of each is prepared with the connections, decoders and memory that reading leaves. The list stays until you replace it, even after a jump, and a jump only counts as a click if it's to the exact row.
+- Report `corrected` when a strip's images have changed, as in `prefetcher.corrected(40, now)`. Delete its files at both qualities before you carry out that report's orders, and see that no cache of yours serves them again. Its old picture is released at once, unless it's on screen. There it stays until you're told to `show` the corrected one, or it leaves the screen or the window is hidden. If its sizes changed too, report `resized` as well.
 - Allow more connections than there are strips on screen at once. A download for a strip on screen, sharp or rough, never gives way to a guess. So with very few connections the screen may take them all, and strips can still arrive blank.
 - Give the budget room for at least the largest strip's sharp and rough pictures together. A strip whose best file doesn't fit is only decoded once it's on screen, so it can arrive blank. A landing needs that room too, beside the coming strips and the landings before it.
 - `mode()`, `seconds_until(strip)` and `offscreen_bytes()` say what the library makes of it all.
@@ -73,24 +74,26 @@ Without landings, the first frame is always blank. The 0.22 s that's left is the
 ## What's proved
 These hold after every report, whatever the reports were (rules.stet):
 - **The screen comes first.** No guess is ordered before work for a strip on screen, or holds a connection or a decoder when more are in use than the limit. Guesses within the limit still share the network's bandwidth with the screen.
-- **An unlocked strip on screen always has its next step under way.** Its best file is decoded or being decoded. With no file, its rough image is being downloaded, or the sharp one while the rough one waits out a failure. With a rough file, the sharp one is, except in a skim. The only other excuse is a wait, which follows that image's own failure.
-- **An old failure causes no wait.** An image waits 0.25 seconds after its first failure, and twice as long after each one that follows, up to 8. That starts over when the strip is shown at that quality or better, and at no other time.
-- **Work for a strip on screen never gives way.** A download is only canceled if the strip is locked or has a file that's as good, and a decode only if it's rough and the sharp picture is being shown.
+- **An unlocked strip on screen always has its next step under way.** Its best file is decoded or being decoded. With no file, its rough image is being downloaded, or the sharp one while the rough one waits out a failure. With a rough file, the sharp one is, except in a skim. The same goes for a strip that still has a sharp picture from before a correction, whose rough image isn't ordered. The only other excuse is a wait, which follows that image's own failure.
+- **An old failure causes no wait.** An image waits 0.25 seconds after its first failure, and twice as long after each one that follows, up to 8. That starts over when the strip is shown at that quality or better, or is corrected, and at no other time.
+- **Work for a strip on screen never gives way.** Unless the strip has just been corrected, a download is only canceled if the strip is locked or has a file that's as good, and a decode only if it's rough and the sharp picture is being shown.
 - **A strip on screen is never released.**
-- **Pictures that are off screen fit their budget,** counting decodes that are still running, and `offscreen_bytes()` is their total. A picture is only released if it wouldn't fit beside those that are left.
-- **A hidden window keeps your place.** A picture of a strip that was on screen just before is only released if it wouldn't fit beside what's kept from the top of that screen down to its own strip. The same goes for canceling its decode, unless those strips have every decoder, or it's rough and the sharp picture is being shown.
-- **A sharp picture is never replaced by a rough one,** and a decode is always of the strip's best file.
+- **Pictures that are off screen fit their budget,** counting decodes that are still running, and `offscreen_bytes()` is their total. A picture is only released if it wouldn't fit beside those that are left, or is from before a correction.
+- **A hidden window keeps your place.** A picture of a strip that was on screen just before is only released if it wouldn't fit beside what's kept from the top of that screen down to its own strip. The same goes for canceling its decode, unless those strips have every decoder, or it's rough and the sharp picture is being shown. This leaves out what's from before a correction.
+- **A sharp picture is never replaced by a rough one,** even after a correction, and a decode is always of the strip's best file.
 - **A locked episode is never fetched or newly decoded,** and locking one cancels its downloads.
 - **What's coming is fetched.** A strip is coming if the library expects it within 12 s, or 6 s in looking back and 3 s in a skim. That always includes what's less than three screens ahead, or half of that in a skim. If it's unlocked, its next image is being downloaded, unless that's waiting out a failure or every connection is taken. A sharp one may also wait for the screen's downloads, or leave the last of several connections. A strip only skips its rough image outside a skim, with the screen's sharp files on hand, and if by the library's estimates the sharp one alone would arrive in half the time that's left.
 - **What's coming is decoded,** if it's unlocked, has a file whose picture fits the budget at the best quality on hand, and a decoder is free. A strip behind the reader may wait until the page is at rest. A report that releases a picture or cancels a decode is excused from this.
 - **A rough image ahead never waits for the connection of a sharp one behind, or farther ahead.** While such a sharp image is being downloaded, so is the rough image of an unlocked strip that's coming ahead and has no file, unless it's skipped or is waiting out a failure.
 - **A landing keeps no coming strip's rough image from a connection.** While a landing's strip is being downloaded, so is the rough image of each unlocked strip that's coming, on either side, and has no file, unless it's skipped or is waiting out a failure. A landing's strips are just those that a window there would show, apart from any that are on screen or coming.
-- **A landing keeps no coming strip from the budget.** While landings have strips, a coming strip's picture is only released if it wouldn't fit beside the coming strips' alone, and a landing's if it wouldn't fit beside those and the landings' up to its own. A decode of either is started, and isn't canceled, if it passes that test. The excuses above still apply: no free decoder, a strip behind a moving page, a sharp picture that's shown first, or a report that lets go of something else.
+- **A landing keeps no coming strip from the budget.** While landings have strips, a coming strip's picture is only released if it wouldn't fit beside the coming strips' alone, and a landing's if it wouldn't fit beside those and the landings' up to its own. A decode of either is started, and isn't canceled, if it passes that test. The excuses above still apply: no free decoder, a strip behind a moving page, a sharp picture that's shown first, or a report that lets go of something else. This too leaves out what's from before a correction.
 - **A reader who rests has the landings ready.** An unlocked landing's next image is being downloaded, unless it's waiting out a failure or every connection is taken. A sharp one may also wait for any other download, or for a skim to end. So when a report outside a skim orders nothing and no job is running, each such strip is drawn sharp, given a connection, a decoder, that room and no failure to wait out.
-- **No work is started over.** A report never orders an image that's being downloaded, or decodes one that it has a picture of or is decoding, even if it lets go of that first. No image has two downloads or two decodes at once. It doesn't fetch an image when there's a file that's as good.
+- **Nothing from before a correction is decoded or newly shown.** That report leaves the strip with no file, no decode and no download that was ordered earlier. Only a file that has arrived since is decoded, and only a decode that's running is shown. A picture from before a correction is released by the first report that finds it off screen.
+- **A reader who rests has the latest corrections.** When no job is running outside a skim, each unlocked strip on screen is drawn sharp, with a picture that was decoded since its latest correction, unless its sharp image is waiting out a failure.
+- **No work is started over.** A report never orders an image that's being downloaded, or decodes one that it has a picture of or is decoding, even if it lets go of that first. A corrected image counts as a new one. No image has two downloads or two decodes at once. It doesn't fetch an image when there's a file that's as good.
 
 Those are about the library's own account, which is proved to be the one that you'd keep (account.stet). So they hold on your screen as long as you carry out the orders.
-- It has the sizes, episodes, locks, landings, viewport and time that you reported, and just the files that arrived and haven't failed since. It also has which strips were on screen when the window was last shown.
+- It has the sizes, episodes, locks, landings, viewport and time that you reported, and just the files that arrived and haven't failed or been corrected since. It also has which strips were on screen when the window was last shown, and which pictures are from before a correction.
 - Its jobs are just those that were ordered and haven't ended or been canceled. Its pictures are just those that were shown and haven't been replaced or released. A decode is shown as soon as it finishes, and a late report of a ticket changes no job, picture or file by itself.
 - Each job has a ticket of its own, and no order comes twice. Only a running job is canceled, only a picture that you have is released, and both come before any job starts.
 - A report is refused just if it names a strip or an episode that isn't there, or has a strip with no height, more than 8 landings or one with rows below 0. Then it changes nothing.
@@ -100,8 +103,9 @@ Those are about the library's own account, which is proved to be the one that yo
 - Who goes first when connections, decoders or memory are short: the soonest guesses start first, rough before sharp, and the farthest give way first, no more of them than are needed. In a hidden window, a strip's picture stays before its own decode does.
 - That a sharp guess does hold back for the screen and the last connection, that a skim cancels sharp guesses but keeps a stand-in, and that a hidden window stops all downloads.
 - For landings: that their strips are put in landing order, where they stand among the guesses for connections and decoders, and which download gives way first. Also that a sharp one does wait for an idle line, that nothing is canceled for one, and that a jump to one is a fresh start.
+- That a correction doesn't count as scrolling, and that a skim holds back a corrected strip's sharp image.
 - Whether a decode is called `decode` or `sharpen`.
-- That the orders come to an end. Each proof is about one report, so generated sessions, with failures, mistakes and late reports, check that a reader who stops gets a sharp screen and sharp landings, and then no more orders.
-- The C++ class, and speed. A report takes about 5 microseconds on a page of 200,000 strips, and more as more pictures are held, such as 50 with 2,000. Thin strips cost more, such as 150 if they're 20 pixels high, and that grows with the square of the strips on a screen. Eight landings about double those times, and can cost six times as much while thin strips are first prepared. `resized` moves every strip below, which takes about 600 at the top of that page.
+- That the orders come to an end. Each proof is about one report, so generated sessions, with failures, corrections, mistakes and late reports, check that a reader who stops gets a sharp screen and sharp landings, and then no more orders.
+- The C++ class, and speed. A report takes about 5 microseconds on a page of 200,000 strips, and more as more pictures are held, such as 50 with 2,000. Thin strips cost more, such as 150 if they're 20 pixels high, and that grows with the square of the strips on a screen. Eight landings about double those times, and can cost six times as much while thin strips are first prepared. A correction costs about as much as any other report. `resized` moves every strip below, which takes about 600 at the top of that page.
 
 Four things are checked at run time, and would end the process: the page is under 2^56 pixels, a strip number that the library stored exists, the offscreen total fits in 64 bits, and the counts of tickets and episodes don't overflow. If you bypass the C++ class, so would an unknown kind of event, or a time beyond 2^60 microseconds.
