@@ -349,3 +349,21 @@ test "a landing stays in the list after the reader has been there" {
   _ = program.scroll_to(80_000, 16ms)
   expect program.prefetcher.mode() == :reading and program.pictures.get(80) == :sharp
 }
+
+test "a landing's rough image waits for a sharp guess, even one behind the reader" {
+  var program = open(connections: 1)
+  _ = program.scroll_to(159_000, 1s)
+  for image in ["159 rough", "159 sharp"] { _ = program.end("fetch {image}") }
+  expect program.fetching() == ["fetch 158 sharp"]
+
+  _ = program.report(:added(demo_episode(1)))
+  expect program.name([(240, 0)]).is_empty()
+  expect program.end("fetch 158 sharp").has("fetch 240 rough")
+}
+
+test "a landing's running decode keeps its decoder, and a coming strip gets the next that's free" {
+  var program = without_pictures()
+  expect program.scroll_to(-20_000, 1s) == ["decode 80 sharp", "decode 40 sharp"]
+  expect program.scroll_to(-1000, 1s).is_empty()
+  expect program.end("decode 80 sharp") == ["show 80 sharp", "decode 0 sharp"]
+}
