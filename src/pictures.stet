@@ -380,7 +380,15 @@ pub fn Pictures.follow(
   }
 
   var allotment = @allot(forecast, landings, files, budget, decoders)
+  spec coming = allotment.decodes
   @allot_landings(edit allotment, forecast, landings, files, decoders)
+  prove every strip: Size {
+    if forecast.is_coming(strip)
+        and @is_allotted(strip, coming, budget, forecast, landings, files) {
+      @is_allotted(strip, allotment.decodes, budget, forecast, landings, files)
+    }
+  }
+
   stops = @trim(forecast, landings, last_seen, allotment.bytes_left, decoders)
   spec kept = @held
   starts = @decode_ahead(allotment.decodes, forecast, edit tickets)
