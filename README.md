@@ -72,27 +72,49 @@ It also plays a reader who clicks "next episode" six times, straight from readin
 Without landings, the first frame is always blank. The 0.22 s that's left is the strip below the landing, which this reader reaches in 0.4 s. Naming a second landing one screen down removes it. Landings do little for the rough frames that follow a jump, which last about a second at 5 Mbit/s either way. At 1 Mbit/s, where this reader outruns the sharp images, there are 6% to 17% more of those. Each landing's strip also takes a picture's worth of the budget from the strips that have been read.
 
 ## What's proved
-These hold after every report, whatever the reports were (rules.stet):
-- **The screen comes first.** No guess is ordered before work for a strip on screen, or holds a connection or a decoder when more are in use than the limit. Guesses within the limit still share the network's bandwidth with the screen.
-- **An unlocked strip on screen always has its next step under way.** Its best file is decoded or being decoded. With no file, its rough image is being downloaded, or the sharp one while the rough one waits out a failure. With a rough file, the sharp one is, except in a skim. The same goes for a strip that still has a sharp picture from before a correction, whose rough image isn't ordered. The only other excuse is a wait, which follows that image's own failure.
-- **An old failure causes no wait.** An image waits 0.25 seconds after its first failure, and twice as long after each one that follows, up to 8. That starts over when the strip is shown at that quality or better, or is corrected, and at no other time.
-- **Work for a strip on screen never gives way.** Unless the strip has just been corrected, a download is only canceled if the strip is locked or has a file that's as good, and a decode only if it's rough and the sharp picture is being shown.
-- **A strip on screen is never released.**
-- **Pictures that are off screen fit their budget,** counting decodes that are still running, and `offscreen_bytes()` is their total. A picture is only released if it wouldn't fit beside those that are left, or is from before a correction.
-- **A hidden window keeps your place.** A picture of a strip that was on screen just before is only released if it wouldn't fit beside what's kept from the top of that screen down to its own strip. The same goes for canceling its decode, unless those strips have every decoder, or it's rough and the sharp picture is being shown. This leaves out what's from before a correction.
-- **A sharp picture is never replaced by a rough one,** even after a correction, and a decode is always of the strip's best file.
-- **A locked episode is never fetched or newly decoded,** and locking one cancels its downloads.
-- **What's coming is fetched.** A strip is coming if the library expects it within 12 s, or 6 s in looking back and 3 s in a skim. That always includes what's less than three screens ahead, or half of that in a skim. If it's unlocked, its next image is being downloaded, unless that's waiting out a failure or every connection is taken. A sharp one may also wait for the screen's downloads, or leave the last of several connections. A strip only skips its rough image outside a skim, with the screen's sharp files on hand, and if by the library's estimates the sharp one alone would arrive in half the time that's left.
-- **What's coming is decoded,** if it's unlocked, has a file whose picture fits the budget at the best quality on hand, and a decoder is free. A strip behind the reader may wait until the page is at rest. A report that releases a picture or cancels a decode is excused from this.
-- **A rough image ahead never waits for the connection of a sharp one behind, or farther ahead.** While such a sharp image is being downloaded, so is the rough image of an unlocked strip that's coming ahead and has no file, unless it's skipped or is waiting out a failure.
-- **A landing keeps no coming strip's rough image from a connection.** While a landing's strip is being downloaded, so is the rough image of each unlocked strip that's coming, on either side, and has no file, unless it's skipped or is waiting out a failure. A landing's strips are just those that a window there would show, apart from any that are on screen or coming.
-- **A landing keeps no coming strip from the budget.** While landings have strips, a coming strip's picture is only released if it wouldn't fit beside the coming strips' alone, and a landing's if it wouldn't fit beside those and the landings' up to its own. A decode of either is started, and isn't canceled, if it passes that test. The excuses above still apply: no free decoder, a strip behind a moving page, a sharp picture that's shown first, or a report that lets go of something else. This too leaves out what's from before a correction.
-- **A reader who rests has the landings ready.** An unlocked landing's next image is being downloaded, unless it's waiting out a failure or every connection is taken. A sharp one may also wait for any other download, or for a skim to end. So when a report outside a skim orders nothing and no job is running, each such strip is drawn sharp, given a connection, a decoder, that room and no failure to wait out.
-- **Nothing from before a correction is decoded or newly shown.** That report leaves the strip with no file, no decode and no download that was ordered earlier. Only a file that has arrived since is decoded, and only a decode that's running is shown. A picture from before a correction is released by the first report that finds it off screen.
-- **A reader who rests has the latest corrections.** When no job is running outside a skim, each unlocked strip on screen is drawn sharp, with a picture that was decoded since its latest correction, unless its sharp image is waiting out a failure.
-- **No work is started over.** A report never orders an image that's being downloaded, or decodes one that it has a picture of or is decoding, even if it lets go of that first. A corrected image counts as a new one. No image has two downloads or two decodes at once. It doesn't fetch an image when there's a file that's as good.
+These rules hold after every report, whatever the reports were (rules.stet). They use a few words:
+- A *guess* is work for a strip that's off screen. *Ahead* is the side of the screen that the reader is moving toward, and *behind* is the other side.
+- A strip is *coming* if it's off screen and the library expects it within 12 s, or 6 s in looking back and 3 s in a skim. It's proved that this includes what's less than three screens ahead, or half of that in a skim.
+- A *landing's strips* are those that a window there would show, apart from any that are on screen or coming.
+- An *old picture* is one from before its strip was corrected.
 
-Those are about the library's own account, which is proved to be the one that you'd keep (account.stet). So they hold on your screen as long as you carry out the orders.
+Three exceptions are shared. Nothing is fetched or decoded for a locked strip, even where a rule below promises that work. An image that has failed isn't downloaded until its wait is over. And the rules that keep a picture or a decode don't protect one from before a correction, except that no picture on screen is released.
+
+### The screen
+- **The screen comes first.** No guess is ordered before work for a strip on screen. When more connections or decoders are in use than their limit, no guess holds one. Guesses within the limit still share the network's bandwidth with the screen.
+- **A strip on screen always has its next step under way.** Its best file is decoded or being decoded. With no file, its rough image is being downloaded, or the sharp one while the rough one waits out a failure. With just a rough file, the sharp image is being downloaded, except in a skim. The same goes for a strip with an old sharp picture and no file, whose rough image isn't ordered.
+- **Work for a strip on screen never gives way.** Its download is only canceled if the strip is locked, is corrected or has a file that's as good. Its decode is only canceled if it's rough and the sharp picture is being shown.
+- **A strip on screen is never released.**
+- **A sharp picture is never replaced by a rough one,** even after a correction. A decode is always of the strip's best file.
+
+### Memory
+- **Pictures that are off screen fit their budget,** counting decodes that are still running, and `offscreen_bytes()` is their total. A picture is only released if it wouldn't fit beside those that are left.
+- **A hidden window keeps your place.** The strips that were on screen get the budget first, from the top down. One of them only loses its picture or its decode if that wouldn't fit beside what's kept for itself and those above it. A decode may also be canceled if those strips have every decoder, or if it's rough and the sharp picture is being shown.
+
+### Coming strips
+- **What's coming is fetched.** A coming strip's next image is being downloaded, as for a strip on screen, unless every connection is taken. A sharp image may also wait for the screen's downloads, or leave the last of several connections free.
+- **A strip only skips its rough image when there's time.** By the library's estimates, the sharp one alone must arrive in half the time that's left. The screen must have its sharp files too, and the reader mustn't be skimming.
+- **A rough image ahead doesn't wait for a sharp guess that matters less.** While a sharp guess is being downloaded behind the reader, or farther ahead, a coming strip ahead that has no file has its rough image downloading too, unless it's skipping that.
+- **What's coming is decoded, if there's memory to spare.** A coming strip's best file is decoded if a decoder is free and its picture fits beside all those that are already held. A strip behind may wait until the page is at rest, and any may wait while a report releases a picture or cancels a decode. Making room in a full budget is only proved while landings have strips, as below.
+
+### Landings
+- **A landing keeps no coming strip's rough image from a connection.** While a landing's strip is being downloaded, each coming strip that has no file has its rough image downloading too, unless it's skipping that.
+- **A landing keeps no coming strip from the budget.** While landings have strips, the budget goes first to the coming strips, and then to the landings' strips, one by one. A picture that fits in its turn is kept, or is decoded, with the same waits as for a coming strip above. Its decode is only canceled if every decoder is taken, or if it's rough and the sharp picture is being shown.
+- **Landings are fetched.** The next image of each landing's strip is being downloaded, unless every connection is taken. A sharp one may also wait for any other download, or for a skim to end.
+- **A reader who rests has the distant landings ready.** When no job is running and a report outside a skim orders nothing, each landing's strip is drawn sharp. That takes a connection, a decoder, and room in its turn for the sharp picture beside any rough one that it has. It isn't proved of a landing that's near enough to be coming, which can be blank on arrival if the budget is full (REVIEWS.md, bug 1).
+
+### Locks, failures and corrections
+- **A locked episode is never fetched or newly decoded,** and locking one cancels its downloads. A decode that's already running may still be shown.
+- **An old failure causes no wait.** An image waits 0.25 seconds after its first failure, and twice as long after each one that follows, up to 8. That starts over when the strip is shown at that quality or better, or is corrected, and at no other time.
+- **Nothing from before a correction is decoded or newly shown.** That report forgets the strip's files, and cancels its downloads and decodes. An old picture is released by the first report that finds it off screen.
+- **A reader who rests has the latest corrections.** When no job is running outside a skim, each strip on screen is drawn sharp, with a picture that was decoded since its latest correction. While its sharp image keeps failing, or it's locked, an old picture can stay.
+
+### Repeated work
+- **No report starts work over.** It never fetches an image that was being downloaded, or decodes one that had a picture or was being decoded, even if it cancels or releases that first. A corrected image counts as a new one. A later report may order the work again, and nothing limits how often: with a tight budget, a landing can be decoded again for each strip that's read.
+- **Nothing is done twice at once.** No image has two downloads or two decodes running, and none is fetched when there's a file that's as good.
+
+### The library's account
+Those rules are about the library's own account of what you hold, which is proved to be the one that you'd keep (account.stet). So they hold on your screen as long as you carry out the orders.
 - It has the sizes, episodes, locks, landings, viewport and time that you reported, and just the files that arrived and haven't failed or been corrected since. It also has which strips were on screen when the window was last shown, and which pictures are from before a correction.
 - Its jobs are just those that were ordered and haven't ended or been canceled. Its pictures are just those that were shown and haven't been replaced or released. A decode is shown as soon as it finishes, and a late report of a ticket changes no job, picture or file by itself.
 - Each job has a ticket of its own, and no order comes twice. Only a running job is canceled, only a picture that you have is released, and both come before any job starts.
@@ -101,6 +123,7 @@ Those are about the library's own account, which is proved to be the one that yo
 ## What's only tested
 - The estimates that those proofs take as given: what counts as a skim or a rest, which way the reader is going and how fast, and the network's speed. Also what `mode()` and `seconds_until` say of them. The constants were tried on simulated readers, and not on real ones.
 - Who goes first when connections, decoders or memory are short: the soonest guesses start first, rough before sharp, and the farthest give way first, no more of them than are needed. In a hidden window, a strip's picture stays before its own decode does.
+- That pictures which aren't needed are released to make room for a coming strip, when landings have no strips.
 - That a sharp guess does hold back for the screen and the last connection, that a skim cancels sharp guesses but keeps a stand-in, and that a hidden window stops all downloads.
 - For landings: that their strips are put in landing order, where they stand among the guesses for connections and decoders, and which download gives way first. Also that a sharp one does wait for an idle line, that nothing is canceled for one, and that a jump to one is a fresh start.
 - That a correction doesn't count as scrolling, and that a skim holds back a corrected strip's sharp image.
