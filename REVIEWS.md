@@ -34,3 +34,27 @@ These gaps were settled before, and are still as described:
 - The screen can take every connection. With strips of 300 pixels on 1 Mbit/s, at a screen a second, 95% of frames have a blank strip with 4 connections, and none with 6. README.md's one spare connection isn't always enough: strips of 150 pixels, nine on screen, still have 14% with 10 connections, and none with 11.
 - A strip whose sharp picture is larger than the budget arrives blank on a fast line, though its rough one would fit.
 - A decode that's running when its episode is locked is still shown.
+
+## 2027-01-07, a second look, at 6015dbb
+The code is the same as in the review above, so its two bugs are still open. That review tried the rules that must always hold. This one tried the rules that are only tested, and the ways in which a real program would use the library. I called a release build from C++, and tried:
+- 30,000 random sessions, with each report judged by NOTES.md: which download starts first, which gives way and how many, when a sharp one holds back, which picture is released, whether room is made for a coming strip, and `decode` against `sharpen`. None broke a rule.
+- 600 simulated readers, with one thing changed at a time. More memory or more decoders never added a blank frame, and a different starting time or place changed no count. More connections did add some (item 3 below).
+- A line that slows down, files that come from a cache at first, slow decoders, paging with a small budget, and a window whose height wavers by a row. Only paging had blank frames, for as long as a decode takes, with 13 MB or less.
+- Eight prefetchers in eight threads at once, and a caller with floating-point traps and another rounding mode. The orders were the same. Memory stayed level over 12,000 prefetchers, and reports didn't slow down in reading all of 200,000 strips. README.md's `release` command works.
+
+The defaults are those above. "The demo's reader" has strips of 1,280 pixels, a window of 1,080 and the demo's networks.
+
+### Bug 3 (minor). A skim goes on for seconds after the reader has slowed to a crawl
+- **Input.** Open the window at the top, and settle. Scroll down 1,600 every 16 ms, 60 times, as in a drag of the scroll bar. Then scroll down 3 every 16 ms, which is 0.19 screens a second, as when auto-scroll takes over again. Settle each time.
+- **The right answer.** The mode is soon `reading`, and the screen is sharpened. NOTES.md says that a skim "ends below 0.8" screens a second. A second after the drag, strip 100 is 15 s away.
+- **What it did.** The mode stays `skimming` for 4.6 s, and the screen is rough all that time, though downloads take no time. A second after the drag, `seconds_until(100)` is 0.12. A reader who stops dead has a sharp screen after 0.4 s.
+- The faster the skim was, the longer this lasts: 1.3 s after steps of 64, 3.2 s after steps of 400 and 5.2 s after steps of 4,000. Some delay is fair, but NOTES.md gives none. This differs from item 2 above, where the pace never falls below 0.8.
+
+### For the owner to decide
+Each of these follows the rules as they're written, and could still hurt a reader.
+1. **A line that's a little too slow for the sharp images is filled with ones that are thrown away.** The demo's reader goes down at 700 pixels a second on 1 Mbit/s for two minutes. That downloads 15.0 MB, of which 13.5 MB is in downloads that are canceled. One strip of 66 gets its sharp file, and every frame is rough, though the line could carry about 85% of the sharp images. Files of 1 MB do the same on 5 Mbit/s, at 1,000 pixels a second. Should a sharp image start if it can't arrive before its strip has gone?
+2. **An image that can't be decoded is downloaded for as long as the window is open.** Rest at the top for an hour on 50 Mbit/s, and fail each decode of strip 2's sharp image. That downloads 113 MB. If no sharp image decodes, as with a format that the program lacks, and there are 8 landings, it's 1.3 GB in the hour. NOTES.md says "without end", and the program has no report for a failure that will last. Should the library give up, or wait longer, when it's the decode that fails?
+3. **Landings and spare connections slow the first screen.** Open the demo's reader on 1 Mbit/s, with 8 landings at 500 rows below strips 10, 25, 40 and so on. With 4 connections the screen is sharp after 4.7 s, against 2.8 s with no landings. With 16, it's also blank for 2.1 s, against 0.6 s with no landings and 0.3 s with no prefetching. Even without landings, the simulated readers on that line had 402 blank frames with 16 connections, and 53 with 4. README.md says that guesses share the bandwidth, but its only advice is to allow more connections. Should landings' rough images wait for the screen?
+4. **A late report from the last series is taken for the new one's job.** NOTES.md says to make a new prefetcher for another series, and each counts its tickets from 1. Open one at 40,000 and finish ticket 1, so that ticket 5 is a decode. Replace it, open the new one at the top, and finish its ticket 1. Now report the old ticket 5, and the answer is to `show` strip 0, whose decode hasn't finished. Nothing cancels the old jobs, and README.md doesn't say that the program has to drop their reports, which are harmless everywhere else.
+5. **Skimming in flicks costs six times the data if the pauses are half a second.** The demo's reader flicks 3,000 pixels in 0.2 s, again and again for a minute, on 5 Mbit/s. With pauses of 0.3 s that takes 4.6 MB and 290 requests. With pauses of 0.5 s it takes 26.8 MB and 689 requests, of which 417 are canceled, since each pause ends the skim. Every frame is rough either way. Should it take longer to end a skim that keeps coming back?
+6. **A click on a near landing starts a skim.** Name the top of strip 80, rest at 77,000, jump there, and read on at 500 pixels a second on 5 Mbit/s. That's a skim for 2.1 s, and 186 frames are rough. From one row higher it's a fresh start, and 75 are. Only a move of more than three screens is a jump, but "next episode" is often clicked from nearer than that. Should any move from rest to a landing's exact row be a click?
