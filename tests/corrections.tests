@@ -3,14 +3,11 @@
 import /comicscroll { Limits, Prefetcher }
 import /src/page { Viewport }
 import /src/samples { demo_episode }
-import ./session { Program, fetches }
+import ./session { Program, fetches, open_at }
 
 // Two episodes of 80 strips. The window is at the top, and settled.
 fn open() -> Program {
-  limits = Limits { offscreen_bytes: 64_000_000, connections: 4, decoders: 2 }
-  var program = Program { prefetcher: Prefetcher.new(limits) }
-  for _ in 0..2 { _ = program.report(:added(demo_episode(80))) }
-  program.read_at(0, 0s)
+  program = open_at(0)
   expect program.sharp_strips() == [0, 1, 2, 3]
   expect program.prefetcher.offscreen_bytes() == 12_288_000
   program

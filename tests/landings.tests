@@ -5,7 +5,7 @@ import /src/landings { Landing }
 import /src/orders { Job, Order }
 import /src/page { ImageSize, Quality, StripSize, Viewport }
 import /src/samples { demo_episode }
-import ./session { Program, describe, fetches }
+import ./session { Program, describe, fetches, open_at }
 
 // Three episodes of 80 strips, of which the last is locked. The window is at the top, and settled.
 fn open(budget: u64 = 64_000_000, connections: u32 = 4) -> Program {
@@ -366,4 +366,36 @@ test "a landing's running decode keeps its decoder, and a coming strip gets the 
   expect program.scroll_to(-20_000, 1s) == ["decode 80 sharp", "decode 40 sharp"]
   expect program.scroll_to(-1000, 1s).is_empty()
   expect program.end("decode 80 sharp") == ["show 80 sharp", "decode 0 sharp"]
+}
+
+// A reader who has read down from 70,000 in this many scrolls, and then rested for a minute.
+fn near_the_end(landings: [(Int, Int)], scrolls: Int, budget: u64, height: u32 = 1000) -> Program {
+  var program = open_at(70_000, budget, height)
+  _ = program.name(landings)
+  _ = program.settle()
+  for _ in 0..scrolls {
+    program.rest(10s)
+    program.read_at(program.top + 1000, 0s)
+  }
+
+  program.rest(1m)
+  program
+}
+
+test "a strip that was read long ago gives its room to a landing that's coming" {
+  var program = near_the_end([(80, 0)], scrolls: 7, budget: 21_000_000)
+  expect program.sharp_strips() == strips_from(75, 80) and program.pictures.size == 6
+  _ = program.scroll_to(80_000, 0s)
+  expect program.pictures.get(80) == :sharp
+}
+
+test "each strip of a landing that's coming gets its room" {
+  program = near_the_end([(80, 0)], scrolls: 6, budget: 29_000_000, height: 1440)
+  expect program.sharp_strips().has(80) and program.sharp_strips().has(81)
+}
+
+test "that strip keeps its room if there's no landing, or none with a strip off screen" {
+  landings: List<(Int, Int)> = each([], [(77, 0)], [(159, 1000)])
+  program = near_the_end(landings, scrolls: 7, budget: 21_000_000)
+  expect program.sharp_strips() == strips_from(74, 79) and program.pictures.size == 6
 }

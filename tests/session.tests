@@ -1,19 +1,29 @@
 // A program that carries out the orders, and whose jobs only end when a test says so.
 
-import /comicscroll { Event, Prefetcher }
+import /comicscroll { Event, Limits, Prefetcher }
 import /src/landings { Landing }
 import /src/orders { Order }
-import /src/page { Quality }
-import /src/samples { screen_at }
+import /src/page { Quality, Viewport }
+import /src/samples { demo_episode }
 
 pub data Program {
   prefetcher: Prefetcher,
   now: Duration = 0s,
   top: Int = 0,
+  height: u32 = 1000,
   // The orders whose jobs are running.
   running: List<Order> = [],
   pictures: Map<Int, Quality> = Map(),
   history: List<Order> = [],
+}
+
+// Two unlocked episodes of 80 strips, in a window that's at `top` and has settled.
+pub fn open_at(top: Int, budget: u64 = 64_000_000, height: u32 = 1000) -> Program {
+  limits = Limits { offscreen_bytes: budget, connections: 4, decoders: 2 }
+  var program = Program { prefetcher: Prefetcher.new(limits), height }
+  for _ in 0..2 { _ = program.report(:added(demo_episode(80))) }
+  program.read_at(top, 0s)
+  program
 }
 
 // Carries out the report's orders, and returns them.
@@ -53,7 +63,7 @@ pub fn Program.name(edit self, landings: [(Int, Int)]) -> List<Text> {
 
 pub fn Program.scroll_to(edit self, top: Int, after: Duration) -> List<Text> {
   (@top, @now) = (top, @now + after)
-  @report(:scrolled(screen_at(top)))
+  @report(:scrolled(Viewport { top, height: @height }))
 }
 
 pub fn Program.read_at(edit self, top: Int, after: Duration) {
@@ -69,6 +79,14 @@ pub fn Program.skim(edit self) {
 pub fn Program.tick(edit self, after: Duration) -> List<Text> {
   @now += after
   @report(:tick)
+}
+
+// Ticks every 100 ms, and settles each time.
+pub fn Program.rest(edit self, time: Duration) {
+  for _ in 0..time.ms() / 100 {
+    _ = @tick(100ms)
+    _ = @settle()
+  }
 }
 
 // Reports the end of the job that's described so.
