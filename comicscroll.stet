@@ -141,6 +141,7 @@ export fn Prefetcher.report(edit self, event: Event, now: Duration) -> List<Orde
 
   claim if succeeds {
     @has_landings_ready(Forecast.new(@page, @view, @motion), @landing_strips(), result)
+      and @has_near_landings_ready(Forecast.new(@page, @view, @motion), result)
   }
 
   claim if succeeds {
@@ -354,6 +355,7 @@ fn Prefetcher.plan(edit self) -> List<Order> {
     result,
   )
   claim @has_landings_ready(Forecast.new(@page, @view, @motion), @landing_strips(), result)
+  claim @has_near_landings_ready(Forecast.new(@page, @view, @motion), result)
   claim @keeps_what_fits(old @pictures.held, result)
   claim @keeps_place(old @pictures.held, result) and @remembers_screen(old @last_seen)
   claim every job in old @downloads.running { not orders_again(job, result) }

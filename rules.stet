@@ -420,15 +420,35 @@ spec fn Prefetcher.has_landings_ready(
   landings: LandingStrips,
   orders: [Order],
 ) -> Bool {
-  is_quiet = orders.is_empty() and @downloads.running.is_empty() and @decoders_in_use() == 0
-  has_means = @limits.connections > 0 and @limits.decoders > 0
-  not (is_quiet and has_means and @motion.mode() != :skimming) or every strip in landings.strips {
+  not @has_settled(orders) or every strip in landings.strips {
     if @page.is_open(strip)
         and not @is_waiting_out(strip, :sharp)
         and @fits_in_turn(strip, :sharp, forecast, landings) {
       pictures.is_sharp(strip, @pictures.held)
     }
   }
+}
+
+// The same holds however near the landing is. At rest, only the pictures of coming strips can keep
+// one of its own that's coming from the budget. This doesn't ask whose turn it is.
+spec fn Prefetcher.has_near_landings_ready(self, forecast: Forecast, orders: [Order]) -> Bool {
+  not (@has_settled(orders) and @motion.is_at_rest()) or every strip: Size {
+    if forecast.is_coming(strip)
+        and (any landing in @landings { landing.shows(strip, @page, @view.height) })
+        and @page.is_open(strip)
+        and not @is_waiting_out(strip, :sharp)
+        and pictures.coming_cost(@pictures.held, forecast)
+            + pictures.cost(strip, :sharp, @page, @view)
+          <= @limits.offscreen_bytes {
+      pictures.is_sharp(strip, @pictures.held)
+    }
+  }
+}
+
+// Whether the orders have ended outside a skim, though guesses may have a connection and a decoder.
+spec fn Prefetcher.has_settled(self, orders: [Order]) -> Bool {
+  is_quiet = orders.is_empty() and @downloads.running.is_empty() and @decoders_in_use() == 0
+  is_quiet and @limits.connections > 0 and @limits.decoders > 0 and @motion.mode() != :skimming
 }
 
 // **A mistake doesn't come back.** A correction leaves the strip no file to decode, no decode to

@@ -119,6 +119,14 @@ spec fn counted_cost(
   }
 }
 
+// The memory that the pictures of the coming strips take.
+pub spec fn coming_cost(held: [Picture], forecast: Forecast) -> Int {
+  held.sum(picture => {
+    Job { strip, quality, .. } = picture.job
+    if forecast.is_coming(strip) { cost(strip, quality, forecast.page, forecast.view) } else { 0 }
+  })
+}
+
 // Whether no guess holds a decoder that a strip on screen needs.
 pub spec fn Pictures.leaves_room(self, visible: Span, decoders: u32) -> Bool {
   @decode_count() <= decoders

@@ -1,5 +1,7 @@
 // Sessions with the demo's strips, for a reader who may jump.
 
+import random
+
 import /comicscroll { Event, Limits, Prefetcher, Resize }
 import /src/landings { Landing }
 import /src/orders { Job, Order }
@@ -398,4 +400,34 @@ test "that strip keeps its room if there's no landing, or none with a strip off 
   landings: List<(Int, Int)> = each([], [(77, 0)], [(159, 1000)])
   program = near_the_end(landings, scrolls: 7, budget: 21_000_000)
   expect program.sharp_strips() == strips_from(74, 79) and program.pictures.size == 6
+}
+
+// A reader who has a landing at `target`, and has wandered from 70,000 by even rows, and rested.
+fn wander(seed: u64, target: Int, budget: Int) -> Program {
+  var rng = random.new(seed)
+  var program = open_at(70_000, u64(budget), height: u32(600 + rng.below(1000)))
+  _ = program.name([(0, target)])
+  for _ in 0..rng.below(12) {
+    program.read_at(program.top + 2 * rng.below(750) - 400, rng.below(10) * 1s)
+  }
+
+  program.rest(1s)
+  program
+}
+
+test "after a rest, a landing at any distance is sharp in the first frame, given room" (seed: u64) {
+  // The budget changes no estimate, so a session without one says which strips will be coming.
+  trial = wander(seed, target: 0, budget: 0)
+  target = trial.top - 5001 + 2 * Int(seed % 6000)  // No move so far has ended there.
+  shown = strips_from(target / 1000, (target + trial.height - 1) / 1000)
+  horizon = if trial.prefetcher.mode() == :reading { 12.0 } else { 6.0 }
+  needed = strips_from(0, 159).count(strip => {
+    due = trial.prefetcher.seconds_until(strip) else panic("the window is open")
+    due > 0.0 and (due <= horizon or shown.has(strip))
+  })
+
+  // There's just room for those and the landing, and for a rough picture that's being replaced.
+  var program = wander(seed, target, budget: needed * 4_096_000 + 256_000)
+  _ = program.scroll_to(target, 0s)
+  expect shown.all(strip => program.pictures.get(strip) == :sharp)
 }

@@ -246,14 +246,13 @@ fn Program.check_cancels(self, before: [Job], orders: [Order], prefetcher: Prefe
   }
 }
 
-fn Program.find_landing_strips(self, prefetcher: Prefetcher) -> List<Int> {
+// The strips off screen that the landings would show, in landing order, however near they are.
+fn Program.shown_by_landings(self) -> List<Int> {
   var strips = List<Int>()
   for landing in @landings {
     top = @top_of(landing.strip) + landing.rows
     for strip in landing.strip..@sizes.size {
-      if @is_visible_from(top, strip) and not is_due_within(1.0, strip, prefetcher) {
-        strips.push_unique(strip)
-      }
+      if @is_visible_from(top, strip) and not @is_visible(strip) { strips.push_unique(strip) }
     }
   }
 
@@ -344,7 +343,7 @@ fn Program.fits_in_turn(self, strip: Int, quality: Quality, prefetcher: Prefetch
 
 // A coming strip or a landing's only loses a picture or a decode to those that come no later.
 fn Program.check_turns(self, decodes_before: [Job], stops: [Order], prefetcher: Prefetcher) {
-  if @landing_strips.is_empty() { return }
+  if @shown_by_landings().is_empty() { return }
   for Order { action, job } in stops {
     if action != :release and not (action == :cancel and decodes_before.has(job)) { continue }
     if not @is_no_later(job.strip, job.strip, prefetcher) { continue }
@@ -554,7 +553,7 @@ fn Program.play(edit self, step: Step, edit prefetcher: Prefetcher) {
 
   before = @downloads
   orders = prefetcher.report(event, @now)
-  @landing_strips = @find_landing_strips(prefetcher)
+  @landing_strips = @shown_by_landings().filter(strip => not is_due_within(1.0, strip, prefetcher))
   if step is :arrive(_) and 0 < 3 * @view.height < (@view.top - top_before).abs() {
     expect prefetcher.mode() == :reading
   }
@@ -608,7 +607,7 @@ fn Program.come_to_rest(edit self, edit prefetcher: Prefetcher) {
     if has_room and @limits.decoders > 0 { expect @pictures.get(strip) == :sharp }
   }
 
-  for strip in @landing_strips {
+  for strip in @shown_by_landings() {
     if @is_locked[@episode_of[strip]] or @limits.connections == 0 { continue }
 
     expect @best_file(strip) == :sharp
