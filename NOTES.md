@@ -15,7 +15,7 @@
 8. **An old failure doesn't make me wait.** Once a picture has been shown, that image's earlier failures never cause a wait. Until one that's as good is shown, its wait still doubles up to 8 s.
 9. **Hiding the window doesn't lose my place.** While it's hidden, a picture that was on screen is never released to make room for one that wasn't.
 10. **A landing never costs me the place that I'm reading.** No strip on screen, and no coming strip's rough image, waits for a landing's connection, and no coming strip loses or goes without a picture because a landing has the memory.
-11. **A landing is ready when I get there.** If I rest until the orders end, and nothing fails, an unlocked landing is sharp in my first frame there, given a connection, a decoder and room.
+11. **A landing is ready when I get there.** If I rest until the orders end, and nothing fails, an unlocked landing is sharp in my first frame there, near or far, given a connection, a decoder and room.
 12. **A mistake doesn't come back.** Once a strip has been corrected, nothing that was ordered or downloaded for it before is decoded or newly shown.
 13. **I get the correction.** If I rest until the orders end, and nothing fails, every unlocked strip on screen is sharp and has its latest correction.
 
@@ -50,7 +50,7 @@
 - A landing's sharp image, even a stand-in, only starts while nothing else is downloading. Skims, failures, waits and locks work as for any guess. No download is canceled to make room for a landing's, so its rough image may wait for a sharp guess.
 - When a strip on screen, or a coming strip's rough image on either side, has no free connection, a landing's download gives way, one for one and in the same report. Landings' sharp downloads go first, then the sharp guesses that would give way anyhow, and then landings' rough ones. The last in landing order goes first.
 - Landings' strips are decoded from their best files, with the decoders that the screen and the coming strips leave. A landing's running decode gives way to the screen, or for its memory, but doesn't give up its decoder to a coming strip.
-- The budget goes to the coming strips, then to landings in landing order, and then to all other pictures. Each that still fits is kept. So while any strip is a landing's, those other pictures give way to any coming strip. Otherwise they stay until one is due in under half their time.
+- The budget goes to the coming strips, then to landings in landing order, and then to all other pictures. Each that still fits is kept. So while any landing would show a strip that's off screen, even one that's coming, those other pictures give way to any coming strip. Otherwise they stay until one is due in under half their time.
 - A strip that's no longer in any landing is an ordinary strip again. Its download only goes on if any guess's would, its files are kept, and its picture stays until the budget is needed.
 - Work that's running for the strips that the reader arrives at goes on.
 - While the window is hidden, the list is remembered but has no effect. The estimate of when a strip will appear ignores landings.

@@ -95,13 +95,13 @@ Three exceptions are shared. Nothing is fetched or decoded for a locked strip, e
 - **What's coming is fetched.** A coming strip's next image is being downloaded, as for a strip on screen, unless every connection is taken. A sharp image may also wait for the screen's downloads, or leave the last of several connections free.
 - **A strip only skips its rough image when there's time.** By the library's estimates, the sharp one alone must arrive in half the time that's left. The screen must have its sharp files too, and the reader mustn't be skimming.
 - **A rough image ahead doesn't wait for a sharp guess that matters less.** While a sharp guess is being downloaded behind the reader, or farther ahead, a coming strip ahead that has no file has its rough image downloading too, unless it's skipping that.
-- **What's coming is decoded, if there's memory to spare.** A coming strip's best file is decoded if a decoder is free and its picture fits beside all those that are already held. A strip behind may wait until the page is at rest, and any may wait while a report releases a picture or cancels a decode. Making room in a full budget is only proved while landings have strips, as below.
+- **What's coming is decoded, if there's memory to spare.** A coming strip's best file is decoded if a decoder is free and its picture fits beside all those that are already held. A strip behind may wait until the page is at rest, and any may wait while a report releases a picture or cancels a decode. Making room in a full budget is only proved while a landing would show a strip that's off screen, as below.
 
 ### Landings
 - **A landing keeps no coming strip's rough image from a connection.** While a landing's strip is being downloaded, each coming strip that has no file has its rough image downloading too, unless it's skipping that.
-- **A landing keeps no coming strip from the budget.** While landings have strips, the budget goes first to the coming strips, and then to the landings' strips, one by one. A picture that fits in its turn is kept, or is decoded, with the same waits as for a coming strip above. Its decode is only canceled if every decoder is taken, or if it's rough and the sharp picture is being shown.
+- **A landing keeps no coming strip from the budget.** While a landing would show a strip that's off screen, the budget goes first to the coming strips, and then to the landings' strips, one by one. A picture that fits in its turn is kept, or is decoded, with the same waits as for a coming strip above. Its decode is only canceled if every decoder is taken, or if it's rough and the sharp picture is being shown.
 - **Landings are fetched.** The next image of each landing's strip is being downloaded, unless every connection is taken. A sharp one may also wait for any other download, or for a skim to end.
-- **A reader who rests has the distant landings ready.** When no job is running and a report outside a skim orders nothing, each landing's strip is drawn sharp. That takes a connection, a decoder, and room in its turn for the sharp picture beside any rough one that it has. It isn't proved of a landing that's near enough to be coming, which can be blank on arrival if the budget is full (REVIEWS.md, bug 1).
+- **A reader who rests has the landings ready, near or far.** When no job is running and a report outside a skim orders nothing, each landing's strip is drawn sharp. That takes a connection, a decoder, and room in its turn for the sharp picture beside any rough one that it has. So is a strip that a landing would show and that's coming, once the page is at rest, if it fits beside the pictures of the coming strips.
 
 ### Locks, failures and corrections
 - **A locked episode is never fetched or newly decoded,** and locking one cancels its downloads. A decode that's already running may still be shown.
@@ -123,7 +123,7 @@ Those rules are about the library's own account of what you hold, which is prove
 ## What's only tested
 - The estimates that those proofs take as given: what counts as a skim or a rest, which way the reader is going and how fast, and the network's speed. Also what `mode()` and `seconds_until` say of them. The constants were tried on simulated readers, and not on real ones.
 - Who goes first when connections, decoders or memory are short: the soonest guesses start first, rough before sharp, and the farthest give way first, no more of them than are needed. In a hidden window, a strip's picture stays before its own decode does.
-- That pictures which aren't needed are released to make room for a coming strip, when landings have no strips.
+- That pictures which aren't needed are released to make room for a coming strip, when no landing would show a strip that's off screen, and that they then stay as long as NOTES.md says.
 - That a sharp guess does hold back for the screen and the last connection, that a skim cancels sharp guesses but keeps a stand-in, and that a hidden window stops all downloads.
 - For landings: that their strips are put in landing order, where they stand among the guesses for connections and decoders, and which download gives way first. Also that a sharp one does wait for an idle line, that nothing is canceled for one, and that a jump to one is a fresh start.
 - That a correction doesn't count as scrolling, and that a skim holds back a corrected strip's sharp image.

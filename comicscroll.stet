@@ -458,6 +458,7 @@ fn Prefetcher.plan(edit self) -> List<Order> {
 
   proof decodes_are_enough(self, forecast, landing_strips, old @pictures.held, orders)
   proof landings_are_ready(self, forecast, landing_strips, old @pictures.held, orders)
+  proof near_landings_are_ready(self, forecast, landing_strips, old @pictures.held, orders)
   prove orders
     == fetching.stops + decoding.stops + decodes + fetches + decoding.starts + fetching.starts
 

@@ -131,6 +131,23 @@ proof fn landings_are_ready(
   claim state.has_landings_ready(forecast, landings, orders)
 }
 
+proof fn near_landings_are_ready(
+  state: Prefetcher,
+  forecast: Forecast,
+  landings: LandingStrips,
+  before: [Picture],
+  orders: [Order],
+) {
+  require state.is_seen_by(forecast)
+  require landings.are_of(state.landings, forecast), landings.are_distant(forecast)
+  require state.fetches_ahead(forecast), state.decodes_in_turn(forecast, landings, before, orders)
+  claim state.has_near_landings_ready(forecast, orders)
+
+  if landings.is_any_offscreen {
+    pictures.coming_go_first(state.pictures.held, forecast, landings)
+  }
+}
+
 proof fn stops_come_first(stops: [Order], starts: [Order]) {
   require are_distinct(stops), every order in stops { order.action is :cancel | :release }
   require are_distinct(starts), every order in starts { starts_a_job(order) }

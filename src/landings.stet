@@ -28,7 +28,10 @@ pub type LandingStrips {
   // In landing order.
   pub readonly strips: List<Size> = [],
   places: Map<Size, Size> = Map(),
+  // Whether a landing has a strip that's off screen, even if it's coming and so isn't listed.
+  pub readonly is_any_offscreen: Bool = false,
 }
+  claim @strips.is_empty() or @is_any_offscreen
   claim every place, strip in @strips { @places.get(strip) == place }
   claim every strip, place in @places { @strips.get(place) == strip }
 
@@ -39,22 +42,21 @@ pub spec fn Landing.shows(self, strip: Int, page: Page, height: Int) -> Bool {
   height > 0 and placed.top < anchor.top + @rows + height and anchor.top + @rows < placed.bottom
 }
 
-// Whether these are just the strips that a landing shows, and that aren't on screen or coming.
+// Whether these are just the strips that a landing shows, and that aren't on screen or coming. One
+// that's coming is still noticed.
 pub spec fn LandingStrips.are_of(self, landings: [Landing], forecast: Forecast) -> Bool {
   every strip: Size {
-    @has(strip)
-      == (not forecast.visible.has(strip)
-        and not forecast.is_coming(strip)
-        and any landing in landings { landing.shows(strip, forecast.page, forecast.view.height) })
+    is_wanted = not forecast.visible.has(strip)
+      and any landing in landings { landing.shows(strip, forecast.page, forecast.view.height) }
+    @has(strip) == (is_wanted and not forecast.is_coming(strip))
+      and (not is_wanted or @is_any_offscreen)
   }
 }
 
 // What the rest of the library relies on.
 pub spec fn LandingStrips.are_distant(self, forecast: Forecast) -> Bool {
-  every strip in @strips {
-    forecast.view.height > 0
-      and not forecast.visible.has(strip)
-      and not forecast.is_within_horizon(strip)
+  (forecast.view.height > 0 or not @is_any_offscreen) and every strip in @strips {
+    not forecast.visible.has(strip) and not forecast.is_within_horizon(strip)
   }
 }
 
@@ -77,6 +79,12 @@ pub fn LandingStrips.new(landings: [Landing], forecast: Forecast) -> LandingStri
             or (first <= other < strip and not forecast.is_within_horizon(other)))
       }
 
+      invariant found.is_any_offscreen
+        or (not before.is_any_offscreen
+          and every other in first..strip { forecast.visible.has(other) })
+
+      if forecast.visible.has(strip) { continue }
+      found.is_any_offscreen = true
       if not forecast.is_within_horizon(strip) and not found.has(strip) { found.add(strip) }
     }
   }
@@ -85,7 +93,7 @@ pub fn LandingStrips.new(landings: [Landing], forecast: Forecast) -> LandingStri
 }
 
 fn LandingStrips.add(edit self, strip: Size) {
-  proved require not @has(strip)
+  proved require not @has(strip) and @is_any_offscreen
 
   @places[strip] = @strips.size
   @strips.push(strip)

@@ -719,18 +719,20 @@ spec fn Pictures.spares_earlier(
 }
 
 // When a strip gets the budget. The coming strips tie at 0, the landings' follow one by one, and
-// the rest tie for last. With no landings to put between them, all tie at 0.
+// the rest tie for last. While no landing has a strip off screen, all tie at 0.
 pub fn turn(strip: Size, forecast: Forecast, landings: LandingStrips) -> Size {
   claim if landings.are_distant(forecast) and strip < forecast.page.strips.size {
     result
-      == if forecast.visible.has(strip) or forecast.is_coming(strip) or landings.strips.is_empty() {
-        0
-      } else {
-        1 + (landings.strips.find(strip) else landings.strips.size)
-      }
+      == if forecast.visible.has(strip)
+          or forecast.is_coming(strip)
+          or not landings.is_any_offscreen {
+            0
+          } else {
+            1 + (landings.strips.find(strip) else landings.strips.size)
+          }
   }
 
-  if landings.strips.is_empty() or forecast.is_within_horizon(strip) { return 0 }
+  if not landings.is_any_offscreen or forecast.is_within_horizon(strip) { return 0 }
   1 + (landings.place(strip) else landings.strips.size)
 }
 
@@ -785,9 +787,41 @@ fn rank(picture: Picture, last_seen: Span) -> Int {
   2 * picture.job.strip + Int(not picture.is_ready)
 }
 
-// Lets go of offscreen pictures until they fit in `budget`, keeping those that were on screen if
-// the window is hidden, or else those whose turn is first, and then those that are due soonest.
-// Also cancels the guesses that hold a decoder which a strip on screen needs.
+// Puts first the pictures that were on screen if the window is hidden, or else those whose turn is
+// first, and then those that are due soonest.
+fn sort_for_keeping(
+  edit offscreen: List<Picture>,
+  forecast: Forecast,
+  landings: LandingStrips,
+  last_seen: Span,
+) {
+  proved require landings.are_distant(forecast)
+  claim is_permutation(offscreen, old offscreen)
+  claim every later in 0..offscreen.size {
+    every earlier in 0..later {
+      turn(offscreen[earlier].job.strip, forecast, landings)
+        <= turn(offscreen[later].job.strip, forecast, landings)
+    }
+  }
+
+  claim if forecast.view.height == 0 {
+    every later in 0..offscreen.size {
+      every earlier in 0..later {
+        rank(offscreen[earlier], last_seen) <= rank(offscreen[later], last_seen)
+      }
+    }
+  }
+
+  offscreen.sort_by(picture => forecast.due(picture.job.strip))
+  if forecast.view.height == 0 {
+    offscreen.sort_by(picture => rank(picture, last_seen))
+  } else if landings.is_any_offscreen {
+    offscreen.sort_by(picture => turn(picture.job.strip, forecast, landings))
+  }
+}
+
+// Lets go of the offscreen pictures that matter least, until the rest fit in `budget`. Also cancels
+// the guesses that hold a decoder which a strip on screen needs.
 fn Pictures.trim(
   edit self,
   forecast: Forecast,
@@ -817,20 +851,8 @@ fn Pictures.trim(
   var offscreen = @held.filter(picture => not forecast.visible.has(picture.job.strip))
   prove offscreen.all_distinct(picture => picture.job.ticket)
   spec unsorted = offscreen
-  offscreen.sort_by(picture => forecast.due(picture.job.strip))
-  if forecast.view.height == 0 {
-    offscreen.sort_by(picture => rank(picture, last_seen))
-  } else if not landings.strips.is_empty() {
-    offscreen.sort_by(picture => turn(picture.job.strip, forecast, landings))
-  }
-
+  sort_for_keeping(edit offscreen, forecast, landings, last_seen)
   proof permutation_distinct(unsorted, offscreen, picture => picture.job.ticket)
-  prove every later in 0..offscreen.size {
-    every earlier in 0..later {
-      turn(offscreen[earlier].job.strip, forecast, landings)
-        <= turn(offscreen[later].job.strip, forecast, landings)
-    }
-  }
 
   spec onscreen = kept
   prove every other in onscreen { turn(other.job.strip, forecast, landings) == 0 }
