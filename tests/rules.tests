@@ -10,6 +10,8 @@ import /src/motion { Mode }
 import /src/orders { Job, Order }
 import /src/page { Episode, ImageSize, Quality, StripSize, Viewport }
 
+data Failure { at: Duration, is_decode: Bool }
+
 data Program {
   limits: Limits,
   now: Duration = 0s,
@@ -26,8 +28,8 @@ data Program {
   decodes: List<Job> = [],
   files: Set<(Int, Quality)> = Set(),
   pictures: Map<Int, Quality> = Map(),
-  // When each image has failed, since a picture that's as good was last shown.
-  failures: Map<(Int, Quality), List<Duration>> = Map(),
+  // Each image's failures, since a picture that's as good was last shown.
+  failures: Map<(Int, Quality), List<Failure>> = Map(),
   tickets: List<Int> = [],
   // The strips whose pictures were shown before their latest corrections.
   outdated: Set<Int> = Set(),
@@ -119,9 +121,18 @@ fn Program.is_for_correction(self, order: Order) -> Bool {
 
 // Whether the image's last failure is still being waited out.
 fn Program.has_just_failed(self, strip: Int, quality: Quality) -> Bool {
-  times = @failures.get((strip, quality)) else return false
-  wait = [250ms, 500ms, 1s, 2s, 4s].get(times.size - 1) else 8s
-  @now < times[times.size - 1] + wait
+  @failures.get((strip, quality)) is some(failures) and @now < end_of_wait(failures)
+}
+
+fn end_of_wait(failures: [Failure]) -> Duration {
+  last = failures[failures.size - 1]
+  decodes = failures.count(failure => failure.is_decode)
+  last.at
+    + if last.is_decode and decodes >= 7 {
+      [16s, 32s, 64s, 128s, 256s].get(decodes - 7) else 512s
+    } else {
+      [250ms, 500ms, 1s, 2s, 4s].get(failures.size - 1) else 8s
+    }
 }
 
 // The only sharp guesses in a skim are stand-ins.
@@ -410,6 +421,8 @@ type Step =
   | wait(u8)
   | finish(u8)
   | fail_job(u8)
+  | damage(u8)
+  | wait_out(u8)
   | report_again(u8)
   | make_mistake(u8)
   | name_landings(u8)
@@ -471,19 +484,17 @@ fn Program.take_step(edit self, step: Step) -> Event {
       @correct(if n < 128 and not busy.is_empty() { busy[n % busy.size] } else { n % @sizes.size })
     }
     :change_window(n) => @look_at(@view.top, n % 16)
-    :finish(n) if not jobs.is_empty() => {
+    :finish(n) if not jobs.is_empty() => @finish(jobs[n % jobs.size])
+    :fail_job(n) if not jobs.is_empty() => @fail_job(jobs[n % jobs.size])
+    :damage(n) if not jobs.is_empty() => {
       job = jobs[n % jobs.size]
-      if @downloads.has(job) { @files.add((job.strip, job.quality)) }
-      @downloads.retain(other => other != job)
-      :finished(job.ticket)
+      if @decodes.has(job) { @fail_job(job) } else { @finish(job) }
     }
-    :fail_job(n) if not jobs.is_empty() => {
-      job = jobs[n % jobs.size]
-      _ = @files.swap_remove((job.strip, job.quality))
-      @failures.get_or_insert((job.strip, job.quality), []).push(@now)
-      @downloads.retain(other => other != job)
-      @decodes.retain(other => other != job)
-      :failed(job.ticket)
+    :wait_out(n) => {
+      // To the end of the next wait, or just short of it.
+      ends = @failures.values().map(failures => end_of_wait(failures)).filter(end => end > @now)
+      if ends.min() is some(end) { @now = end - Int(n % 2) * 1us }
+      :tick
     }
     :report_again(n) => {
       ended = @tickets.filter(ticket => not jobs.any(job => job.ticket == ticket))
@@ -496,6 +507,21 @@ fn Program.take_step(edit self, step: Step) -> Event {
     }
     else => :tick
   }
+}
+
+fn Program.finish(edit self, job: Job) -> Event {
+  if @downloads.has(job) { @files.add((job.strip, job.quality)) }
+  @downloads.retain(other => other != job)
+  :finished(job.ticket)
+}
+
+fn Program.fail_job(edit self, job: Job) -> Event {
+  _ = @files.swap_remove((job.strip, job.quality))
+  failure = Failure { at: @now, is_decode: @decodes.has(job) }
+  @failures.get_or_insert((job.strip, job.quality), []).push(failure)
+  @downloads.retain(other => other != job)
+  @decodes.retain(other => other != job)
+  :failed(job.ticket)
 }
 
 fn Program.look_at(edit self, top: Int, height: u32) -> Event {
@@ -585,7 +611,7 @@ fn Program.play(edit self, step: Step, edit prefetcher: Prefetcher) {
 // The claims are each about one report, so they'd allow work that goes round in circles. A reader
 // who stops, on a line that works, has to end up with a sharp screen and a library that's quiet.
 fn Program.come_to_rest(edit self, edit prefetcher: Prefetcher) {
-  @now += 1m
+  @now += 512s
   for _ in 0..2 {
     @play(:wait(0), edit prefetcher)
 
@@ -688,6 +714,25 @@ test "the rules hold on a bad line, in a window that comes and goes" (seed: u64)
   }
 
   run(0, 0, 1, steps)
+}
+
+// In this one a picture is seldom shown, so an image's decodes fail many times over.
+test "the rules hold while files arrive damaged" (seed: u64) {
+  var rng = random.new(seed)
+  var steps: List<Step> = [:change_window(1)]
+  for _ in 0..300 {
+    n = u8(rng.below(256))
+    steps.push(match rng.below(100) {
+      0 => :correct(0)
+      1..=2 => :finish(n)
+      3..=6 => :change_window(min(n % 4, 1))
+      7..=16 => :fail_job(n)
+      17..=50 => :wait_out(n)
+      else => :damage(n)
+    })
+  }
+
+  run(0, u8(rng.below(2)), 1, steps)
 }
 
 // Nor do they often hide a window that has pictures, or change the page while it's hidden.
