@@ -12,7 +12,7 @@
 5. **Nothing locked is fetched.** No strip of a locked episode is downloaded, even on screen, until the program reports it unlocked.
 6. **What I'm coming to goes before what I've left.** A rough image that's wanted for a coming strip ahead never waits for the sharp image of a strip behind, or of one that's farther ahead. "Ahead" is the side of the screen that the reader is moving toward, or last moved toward, and "behind" is the other side.
 7. **No download is started over.** No report cancels the download of an image and also orders that same image. A corrected image is a new one.
-8. **An old failure doesn't make me wait.** Once a picture has been shown, that image's earlier failures never cause a wait. Until one that's as good is shown, its wait still doubles up to 8 s.
+8. **An old failure doesn't make me wait.** Once a picture has been shown, that image's earlier failures never cause a wait. Until one that's as good is shown, its wait still doubles. A failed download never makes me wait more than 8 s, nor a failed decode more than 512 s.
 9. **Hiding the window doesn't lose my place.** While it's hidden, a picture that was on screen is never released to make room for one that wasn't.
 10. **A landing never costs me the place that I'm reading.** No strip on screen, and no coming strip's rough image, waits for a landing's connection, and no coming strip loses or goes without a picture because a landing has the memory.
 11. **A landing is ready when I get there.** If I rest until the orders end, and nothing fails, an unlocked landing is sharp in my first frame there, near or far, given a connection, a decoder and room.
@@ -35,7 +35,8 @@
 - Pictures stay until the budget is needed, and then those that are due last go first, apart from landings'. A strip that's released comes back at the best quality that was downloaded. A decode ahead may wait for the report after a release.
 - Only a strip's best file is decoded, even if its picture doesn't fit the budget, so that a strip that was sharp never comes back rough to save memory.
 - A failed image is tried again after 0.25 s, doubling to 8 s, without end. A blank strip tries its other quality meanwhile. A file that fails to decode, or has gone from the program's cache, is downloaded again.
-- Showing a strip's rough picture forgets the failures of its rough image, and showing its sharp picture forgets those of both. The image is then like one that never failed, and makes no stand-in. Only that and a correction forget a failure, and a finished download doesn't.
+- An image's seventh failed decode waits 16 s, and each later one twice as long, up to 512 s. Each quality has its own count. Failed downloads don't add to it or start it over, and wait 8 s at most, even after a longer wait.
+- Showing a strip's rough picture forgets the failures of its rough image, and showing its sharp picture forgets those of both. The image is then like one that never failed, even in its count of failed decodes, and makes no stand-in. Only that and a correction forget a failure, and a finished download doesn't.
 - Locking an episode also stops new decodes of it. A decode that's running finishes and is shown, and pictures that it already has aren't taken away, so covering them is the program's job.
 - While the window is hidden, nothing is downloaded, and every picture counts against the budget. The strips that were on screen just before get it first, with their running decodes. They're taken from the top down, a strip's picture before its decodes, and each that still fits is kept. The rest goes to the pictures nearest the top that's reported.
 - Those stay the same strips until the window is shown again, whatever is scrolled or resized meanwhile, even by the report that hides it. A window that has never been shown has none. Their decodes get the decoders first too, but no longer go over that limit.

@@ -105,7 +105,7 @@ Three exceptions are shared. Nothing is fetched or decoded for a locked strip, e
 
 ### Locks, failures and corrections
 - **A locked episode is never fetched or newly decoded,** and locking one cancels its downloads. A decode that's already running may still be shown.
-- **An old failure causes no wait.** An image waits 0.25 seconds after its first failure, and twice as long after each one that follows, up to 8. That starts over when the strip is shown at that quality or better, or is corrected, and at no other time.
+- **An old failure causes no wait.** An image waits 0.25 seconds after its first failure, and twice as long after each one that follows, up to 8. Its seventh failed decode waits 16 seconds instead, and each later one twice as long, up to 512. A failed download never waits more than 8. All that starts over when the strip is shown at that quality or better, or is corrected, and at no other time.
 - **Nothing from before a correction is decoded or newly shown.** That report forgets the strip's files, and cancels its downloads and decodes. An old picture is released by the first report that finds it off screen.
 - **A reader who rests has the latest corrections.** When no job is running outside a skim, each strip on screen is drawn sharp, with a picture that was decoded since its latest correction. While its sharp image keeps failing, or it's locked, an old picture can stay.
 
@@ -131,4 +131,4 @@ Those rules are about the library's own account of what you hold, which is prove
 - That the orders come to an end. Each proof is about one report, so generated sessions, with failures, corrections, mistakes and late reports, check that a reader who stops gets a sharp screen and sharp landings, and then no more orders.
 - The C++ class, and speed. A report takes about 5 microseconds on a page of 200,000 strips, and more as more pictures are held, such as 50 with 2,000. Thin strips cost more, such as 150 if they're 20 pixels high, and that grows with the square of the strips on a screen. Eight landings about double those times, and can cost six times as much while thin strips are first prepared. A correction costs about as much as any other report. `resized` moves every strip below, which takes about 600 at the top of that page.
 
-Four things are checked at run time, and would end the process: the page is under 2^56 pixels, a strip number that the library stored exists, the offscreen total fits in 64 bits, and the counts of tickets and episodes don't overflow. If you bypass the C++ class, so would an unknown kind of event, or a time beyond 2^60 microseconds.
+Four things are checked at run time, and would end the process: the page is under 2^56 pixels, a strip number that the library stored exists, the offscreen total fits in 64 bits, and the counts of tickets, episodes and failed decodes don't overflow. If you bypass the C++ class, so would an unknown kind of event, or a time beyond 2^60 microseconds.

@@ -117,9 +117,9 @@ spec fn Prefetcher.keeps_files(self, event: Event, after: Files) -> Bool {
 }
 
 // **An old failure doesn't make me wait.** An image only waits after a failure of its own, for 0.25
-// seconds at first and then twice as long each time, up to 8. That starts over when a picture
-// that's as good is shown or the strip is corrected, and at no other time. `self` is the prefetcher
-// as it was before.
+// seconds at first and then twice as long each time, up to 8. Only its seventh and later failed
+// decodes wait longer, up to 512. That starts over when a picture that's as good is shown or the
+// strip is corrected, and at no other time. `self` is the prefetcher as it was before.
 spec fn Prefetcher.keeps_waits(
   self,
   event: Event,
@@ -135,16 +135,34 @@ spec fn Prefetcher.keeps_waits(
           none => 250ms
         }
 
-        250ms <= delay <= 8s
+        is_decode =
+          event is :failed(ticket) and is_decoding(Job { ticket, strip, quality }, @pictures.held)
+        decodes = @files.failed_decodes(strip, quality) + Int(is_decode)
+        wait = if is_decode and decodes >= 7 { long_wait(decodes) } else { delay }
+
+        250ms <= wait <= (if is_decode { 512s } else { 8s })
           and after.last_delay(strip, quality) == delay
-          and after.retry_at(strip, quality) == now + delay
+          and after.failed_decodes(strip, quality) == decodes
+          and after.retry_at(strip, quality) == now + wait
       } else if shows_as_good(strip, quality, orders) or event == :corrected(strip) {
         has_no_failures(strip, quality, after)
       } else {
         after.last_delay(strip, quality) == @files.last_delay(strip, quality)
+          and after.failed_decodes(strip, quality) == @files.failed_decodes(strip, quality)
           and after.retry_at(strip, quality) == @files.retry_at(strip, quality)
       }
     }
+  }
+}
+
+spec fn long_wait(failed_decodes: Int) -> Duration {
+  match failed_decodes {
+    7 => 16s
+    8 => 32s
+    9 => 64s
+    10 => 128s
+    11 => 256s
+    else => 512s
   }
 }
 
@@ -161,7 +179,9 @@ spec fn shows_as_good(strip: Size, quality: Quality, orders: [Order]) -> Bool {
 }
 
 spec fn has_no_failures(strip: Size, quality: Quality, files: Files) -> Bool {
-  files.retry_at(strip, quality) is none and files.last_delay(strip, quality) is none
+  files.retry_at(strip, quality) is none
+    and files.last_delay(strip, quality) is none
+    and files.failed_decodes(strip, quality) == 0
 }
 
 spec fn Prefetcher.is_running(self, job: Job) -> Bool {

@@ -311,8 +311,9 @@ fn Prefetcher.finish(edit self, ticket: Int) -> List<Order> {
 fn Prefetcher.give_up(edit self, ticket: Int) {
   claim is_taken_in(:failed(ticket), old self, [], self)
 
-  job = @downloads.end(ticket) else @pictures.end(ticket) else return
-  @files.lose(job.strip, job.quality, @now)
+  download = @downloads.end(ticket)
+  job = download else @pictures.end(ticket) else return
+  @files.lose(job.strip, job.quality, @now, is_decode: download is none)
 }
 
 fn Prefetcher.correct(edit self, strip: Size) -> List<Order> {

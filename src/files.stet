@@ -9,7 +9,13 @@ import ./page { Quality }
 const first_delay = 250ms
 const longest_delay = 8s
 
-type Retry { at: Duration, delay: Duration }
+// An image that keeps failing to decode is probably damaged, and each try costs a whole download.
+// So after six failed decodes, each further one doubles the longest delay, as far as 512 seconds.
+const quick_decodes = 6
+const most_doublings = 6
+
+// `delay` leaves out those longer waits, so that a failed download doesn't inherit one.
+type Retry { at: Duration, delay: Duration, failed_decodes: Int }
 
 pub type Files {
   stored: Set<(Size, Quality)> = Set(),
@@ -26,9 +32,14 @@ pub spec fn Files.retry_at(self, strip: Size, quality: Quality) -> Duration? {
   @retries.get((strip, quality))?.at
 }
 
-// How long the image had to wait after the last failure of it that's remembered.
+// How long the image had to wait after the last failure of it that's remembered, up to 8 seconds.
 pub spec fn Files.last_delay(self, strip: Size, quality: Quality) -> Duration? {
   @retries.get((strip, quality))?.delay
+}
+
+// How many of the failures that are remembered were of the image's decodes.
+pub fn Files.failed_decodes(self, strip: Size, quality: Quality) -> Int {
+  @retries.get((strip, quality))?.failed_decodes else 0
 }
 
 // The sharpest image of the strip that's ready to decode.
@@ -91,12 +102,20 @@ pub fn Files.forget(edit self, strip: Size) {
 }
 
 // Records that the image couldn't be downloaded, or that its file couldn't be decoded.
-pub fn Files.lose(edit self, strip: Size, quality: Quality, now: Duration) {
+pub fn Files.lose(edit self, strip: Size, quality: Quality, now: Duration, is_decode: Bool) {
   delay = match @retries.get((strip, quality)) {
     some(last) => min(last.delay * 2, longest_delay)
     none => first_delay
   }
 
+  var failed_decodes = @failed_decodes(strip, quality)
+  if is_decode { failed_decodes += 1 }
+  wait = if is_decode and failed_decodes > quick_decodes {
+    longest_delay * (1 << min(failed_decodes - quick_decodes, most_doublings))
+  } else {
+    delay
+  }
+
   _ = @stored.swap_remove((strip, quality))
-  @retries[(strip, quality)] = Retry { at: now + delay, delay }
+  @retries[(strip, quality)] = Retry { at: now + wait, delay, failed_decodes }
 }

@@ -21,19 +21,19 @@ test "a rough file that arrives late doesn't hide the sharp one" {
 
 test "a blank strip falls back on whichever quality hasn't just failed" {
   var files = Files.new()
-  files.lose(0, :rough, 0s)
+  files.lose(0, :rough, 0s, is_decode: false)
   expect files.next_to_fetch(0, :rough, 0s) == :sharp
 
-  files.lose(0, :sharp, 0s)
+  files.lose(0, :sharp, 0s, is_decode: false)
   expect files.next_to_fetch(0, :sharp, 249ms) is none
   expect files.next_to_fetch(0, :sharp, 250ms) == :rough
 }
 
-test "the wait doubles up to 8 seconds, even if the file arrives each time" {
+test "the wait doubles up to 512 seconds, even if the file arrives each time" {
   var files = Files.new(), now = 0s
-  for delay in [250ms, 500ms, 1s, 2s, 4s, 8s, 8s] {
+  for delay in [250ms, 500ms, 1s, 2s, 4s, 8s, 16s, 32s, 64s, 128s, 256s, 512s, 512s] {
     files.store(0, :sharp)
-    files.lose(0, :sharp, now)
+    files.lose(0, :sharp, now, is_decode: true)
     now += delay
     expect files.best(0) is none
     expect files.is_resting(0, :sharp, now - 1us) and not files.is_resting(0, :sharp, now)

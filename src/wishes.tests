@@ -46,7 +46,7 @@ test "blank strips are filled before a nearer one is sharpened" {
 
 test "a strip whose sharp image just failed gets the rough one" {
   var files = sharp_screen()
-  files.lose(2, :sharp, 0s)
+  files.lose(2, :sharp, 0s, is_decode: false)
   expect wishes_at(0, link_at(5_000_000), files) == "1 rough, 2 rough, 3 sharp"
 }
 

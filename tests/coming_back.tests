@@ -100,11 +100,11 @@ test "a second outage starts from the shortest wait" {
   expect program.times(:fetch, each(Quality.all), start: 90s) == retries
 }
 
-test "a file that always arrives damaged backs off to 8 seconds" {
+test "a file that always arrives damaged backs off beyond 8 seconds" {
   var program = Program { ..with_strips(1), are_decodes_failing: true }
   program.look(0, 1000)
-  program.tick_until(30s)
-  expect program.times(:fetch, each(Quality.all)) == [0s] + retries
+  program.tick_until(40s)
+  expect program.times(:fetch, each(Quality.all)) == [0s] + retries[..6] + [31.75s]
 }
 
 test "showing the rough picture leaves the sharp image's wait as it was" {
