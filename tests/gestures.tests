@@ -1,5 +1,7 @@
 // Holds `mode()` to what NOTES.md says of skims, turns and jumps, through reports alone.
 
+import random
+
 import /comicscroll { Limits, Prefetcher }
 import /src/motion { Mode }
 import /src/page { Viewport }
@@ -116,6 +118,60 @@ test "a fast pace is a skim, wherever it turns round" (pace: SkimmingPace, legs:
 
       // The slowest of these paces takes nearly 3 s to tell from a flick.
       expect mode == :skimming or reader.now < 3s
+    }
+  }
+}
+
+// A stretch of scrolling at one pace, which may turn round at each frame or skip some.
+data Stretch { rows: Int, frames: Int, period: Int, is_shaking: Bool }
+
+// Paces from a crawl to a drag, and many that are close to 0.8 screens a second.
+fn draw_stretch(edit rng: random.Rng) -> Stretch {
+  period = [1, 1, 2, 7, 30][rng.below(5)]
+  fastest = [4, 10, 10, 50, 3 * screen][rng.below(5)]
+  rows = min(rng.below(fastest + 1) * period, 3 * screen) * if rng.below(4) == 0 { -1 } else { 1 }
+  Stretch { rows, frames: 1 + rng.below(200), period, is_shaking: rng.below(4) == 0 }
+}
+
+test "a skim ends once the page has been slow for a second, and leaves nothing behind" (seed: u64) {
+  var rng = random.new(seed), reader = Reader.new()
+
+  // The rows that the page has moved in each frame, and in all since the last skim.
+  var moved = List<Int>(), since_skim = 0
+  for _ in 0..8 {
+    Stretch { rows, frames, period, is_shaking } = draw_stretch(edit rng)
+    for frame in 0..frames {
+      step = if frame % period > 0 {
+        0
+      } else if is_shaking and frame % 2 == 1 {
+        -rows
+      } else {
+        rows
+      }
+
+      was_skimming = reader.prefetcher.mode() == :skimming
+      is_skimming = reader.move(step) == :skimming
+
+      // This is the second before the frame, so it allows a hundredth of a second more.
+      was_slow = 10 * moved.last_items(100).sum() < 8 * screen
+      moved.push(step.abs())
+      since_skim = step.abs() + if was_skimming { 0 } else { since_skim }
+
+      // Only a new skim can follow, and that takes more than a screen and a half of its own.
+      if is_skimming and (was_slow or not was_skimming) { expect 2 * since_skim > 3 * screen }
+    }
+  }
+}
+
+// Rows a frame, from just over 0.8 screens a second.
+type BriskPace = Int where 9 <= it <= 3 * screen
+
+test "no skim ends while the page keeps up 0.8 screens a second" (paces: List<(BriskPace, u8)>) {
+  var reader = Reader.new()
+  _ = reader.move(2 * screen)
+  for leg, (pace, frames) in paces {
+    for _ in 0..frames {
+      expect reader.move(if leg % 2 == 0 { pace } else { -pace }) == :skimming
     }
   }
 }
