@@ -59,7 +59,7 @@ It fetches strips 0 and 1, and leaves the locked ones alone. For a build to ship
 c++ -std=c++17 -O2 -Idist/c hosts/cpp/demo.cpp dist/c/libcomicscroll.a -pthread -o dist/demo
 dist/demo
 ```
-It plays four kinds of reader on simulated networks of 1, 5 and 50 Mbit/s. After the opening second, 1% to 43% of frames have a blank strip without prefetching, and none do with it. That costs 10% to 30% more data for someone who reads, and up to twice as much for someone who skims.
+It plays four kinds of reader on simulated networks of 1, 5 and 50 Mbit/s. After the opening second, 1% to 43% of frames have a blank strip without prefetching, and none do with it. That costs 10% to 32% more data for someone who reads, and up to twice as much for someone who skims.
 
 It also plays a reader who clicks "next episode" six times, straight from reading or after lingering for 15 s. The landings are that episode and a bookmark that's never used.
 
@@ -121,7 +121,7 @@ Those rules are about the library's own account of what you hold, which is prove
 - A report is refused just if it names a strip or an episode that isn't there, or has a strip with no height, more than 8 landings or one with rows below 0. Then it changes nothing.
 
 ## What's only tested
-- The estimates that those proofs take as given: what counts as a skim or a rest, which way the reader is going and how fast, and the network's speed. Also what `mode()` and `seconds_until` say of them. The constants were tried on simulated readers, and not on real ones.
+- The estimates that those proofs take as given: what counts as a skim or a rest, when a skim ends, which way the reader is going and how fast, and the network's speed. Also what `mode()` and `seconds_until` say of them. The constants were tried on simulated readers, and not on real ones.
 - Who goes first when connections, decoders or memory are short: the soonest guesses start first, rough before sharp, and the farthest give way first, no more of them than are needed. In a hidden window, a strip's picture stays before its own decode does.
 - That pictures which aren't needed are released to make room for a coming strip, when no landing would show a strip that's off screen, and that they then stay as long as NOTES.md says.
 - That a sharp guess does hold back for the screen and the last connection, that a skim cancels sharp guesses but keeps a stand-in, and that a hidden window stops all downloads.

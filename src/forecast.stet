@@ -25,7 +25,7 @@ pub type Forecast {
   pub readonly page: read Page,
   pub readonly view: Viewport,
   pub readonly visible: Span,
-  pub readonly motion: Motion,
+  pub readonly motion: read Motion,
 }
   claim every strip: Size { @visible.has(strip) == @page.shows(strip, @view) }
   claim @visible.first <= @visible.end <= @page.strips.size

@@ -4,6 +4,7 @@
 must only panic explicitly
 
 import ./page { Quality, Viewport }
+import ./trail { Trail }
 
 pub type Mode =
   // Moving down at a pace at which panels can be read, or resting after that.
@@ -30,8 +31,10 @@ const burst_seconds = 1.0
 const pace_seconds = 5.0
 
 pub type Motion {
-  // Screens a second in either direction, since the last rest.
+  // Screens a second in either direction, since the last rest or skim.
   burst: F64 = 0.0,
+  // The burst takes longer to fade the faster it was, so this can end a skim too.
+  trail: Trail = Trail.new(),
   // Screens a second in either direction, leaving out skims.
   pace: F64 = 0.0,
   // The distance since the page last moved the other way, negative if upward.
@@ -70,8 +73,11 @@ pub fn Motion.elapse(edit self, time: Duration) {
   @still_for += time
   @pace *= (-time.float_seconds() / pace_seconds).exp()
   @burst *= (-time.float_seconds() / burst_seconds).exp()
+  @trail.elapse(time)
   if @is_at_rest() { (@burst, @has_just_jumped) = (0.0, false) }
-  if @burst < skim_ends { @is_fast = false }
+  if @is_fast and (@burst < skim_ends or @trail.is_under(skim_ends)) {
+    (@burst, @is_fast) = (0.0, false)
+  }
 }
 
 // `is_at_landing` says that the move ends exactly where the program said that the reader may jump.
@@ -98,6 +104,7 @@ fn Motion.travel(edit self, distance: F64) {
   @setback = max(@setback + if @is_upward { distance } else { -distance }, 0.0)
   if @setback > turn_distance { (@setback, @is_upward) = (0.0, not @is_upward) }
 
+  @trail.add(distance.abs())
   @burst += distance.abs() / burst_seconds
   @is_fast = @burst > if @is_fast { skim_ends } else { skim_starts }
   if not @is_fast { @pace += distance.abs() / pace_seconds }

@@ -111,3 +111,18 @@ test "a turn takes more than 0.15 of a screen" {
   motion.scroll(screen_at(0), screen_at(distance))
   expect motion.mode() == mode
 }
+
+test "a skim goes on at exactly 0.8 screens a second, and ends just below, at any frame rate" {
+  (speed, mode) = each((800, Mode.skimming), (799, Mode.reading))
+  frame_ms = each(5, 10, 20, 100, 250)
+  var motion = Motion.new()
+  motion.glide(10_000, 2000, frame_ms)
+  motion.scroll(screen_at(0), screen_at(3000))
+  for frame in 0..1100 / frame_ms + 1 {
+    motion.elapse(Duration.from_ms(frame_ms))
+    rows = speed * frame_ms * (frame + 1) / 1000 - speed * frame_ms * frame / 1000
+    motion.scroll(screen_at(0), screen_at(rows))
+  }
+
+  expect motion.mode() == mode
+}

@@ -20,7 +20,8 @@ fn sharp_screen() -> Files {
 // The wishes at the top of the page. At rest, strips 1, 2 and 3 are due in 0, 4 and 8 seconds.
 fn wishes_at(speed: Int, link: Link, files: Files, page: Page = page_of(4)) -> Text {
   view = screen_at(0)
-  forecast = Forecast.new(page, view, motion_at(speed))
+  motion = motion_at(speed)
+  forecast = Forecast.new(page, view, motion)
   choose(forecast, files, link, 0s).map(wish => "{wish.strip} {wish.quality.name}").join(", ")
 }
 
