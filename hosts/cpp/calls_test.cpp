@@ -130,6 +130,28 @@ void a_mistake_throws_and_leaves_the_prefetcher_usable() {
   CHECK(is_only(prefetcher.scrolled({0, 1000}, start), Action::fetch, 0, Quality::rough));
 }
 
+// Opens the window at the strip, and finishes its download. Returns the ticket of its decode.
+Ticket start_decoding(Prefetcher& prefetcher, std::int64_t number) {
+  StripSize demo{1000, {15'000, 256'000}, {250'000, 4'096'000}};
+  for (int episode = 0; episode < 2; episode++) {
+    CHECK(prefetcher.add_episode(std::vector<StripSize>(80, demo), false, start).empty());
+  }
+  Order fetch = prefetcher.scrolled({number * 1000, 1000}, start).at(0);
+  Order decode = prefetcher.finished(fetch.ticket, start).at(0);
+  CHECK(decode.action == Action::decode && decode.strip == number);
+  return decode.ticket;
+}
+
+void a_late_report_from_the_last_series_is_ignored() {
+  Prefetcher first({64'000'000, 4, 2});
+  Ticket late = start_decoding(first, 40);
+  Prefetcher second({64'000'000, 4, 2});
+  Ticket own = start_decoding(second, 0);
+  CHECK(second.finished(late, start).empty());
+  CHECK(second.failed(late, start).empty());
+  CHECK(is_only(second.finished(own, start), Action::show, 0, Quality::rough));
+}
+
 }  // namespace
 
 int main() {
@@ -142,4 +164,5 @@ int main() {
   a_jump_to_a_landing_ends_a_skim();
   a_correction_replaces_a_download();
   a_mistake_throws_and_leaves_the_prefetcher_usable();
+  a_late_report_from_the_last_series_is_ignored();
 }
