@@ -46,6 +46,7 @@ It fetches strips 0 and 1, and leaves the locked ones alone. For a build to ship
 
 - Call from one thread at a time, and carry out a report's orders, first to last, before the next report.
 - Report `scrolled` before you draw at a new position, and `tick` about ten times a second while nothing else happens. A height of 0 means that the window is hidden. All pictures then count against the budget, so give it room for a screenful if the window should come back with no blank strip.
+- Keep all 64 bits of a ticket. No two prefetchers in a run share one, so a late report from the last series is ignored too. If you bypass the C++ class, give `comicscroll_Prefetcher_new` a different serial number each time.
 - Episodes and strips are numbered from 0 as they're added. Sizes may be estimates, which `resized` corrects.
 - Report `locked` and `unlocked` as access changes. Time out stalled downloads yourself, and report them as `failed`.
 - Report `landings` with up to 8 places that the reader may jump to, likeliest first, such as the next episode or a bookmark. Each is a strip and the rows below its top, so `prefetcher.landings({{80, 0}, {40, 500}}, now)` names two. A screenful of each is prepared with the connections, decoders and memory that reading leaves. The list stays until you replace it, even after a jump, and a jump only counts as a click if it's to the exact row.
@@ -118,6 +119,7 @@ Those rules are about the library's own account of what you hold, which is prove
 - It has the sizes, episodes, locks, landings, viewport and time that you reported, and just the files that arrived and haven't failed or been corrected since. It also has which strips were on screen when the window was last shown, and which pictures are from before a correction.
 - Its jobs are just those that were ordered and haven't ended or been canceled. Its pictures are just those that were shown and haven't been replaced or released. A decode is shown as soon as it finishes, and a late report of a ticket changes no job, picture or file by itself.
 - Each job has a ticket of its own, and no order comes twice. Only a running job is canceled, only a picture that you have is released, and both come before any job starts.
+- Prefetchers with different serial numbers never give out the same ticket, and neither takes the other's for a job of its own. That the C++ class gives each a different number is only tested.
 - A report is refused just if it names a strip or an episode that isn't there, or has a strip with no height, more than 8 landings or one with rows below 0. Then it changes nothing.
 
 ## What's only tested
@@ -131,4 +133,4 @@ Those rules are about the library's own account of what you hold, which is prove
 - That the orders come to an end. Each proof is about one report, so generated sessions, with failures, corrections, mistakes and late reports, check that a reader who stops gets a sharp screen and sharp landings, and then no more orders.
 - The C++ class, and speed. A report takes about 5 microseconds on a page of 200,000 strips, and more as more pictures are held, such as 50 with 2,000. Thin strips cost more, such as 150 if they're 20 pixels high, and that grows with the square of the strips on a screen. Eight landings about double those times, and can cost six times as much while thin strips are first prepared. A correction costs about as much as any other report. `resized` moves every strip below, which takes about 600 at the top of that page.
 
-Four things are checked at run time, and would end the process: the page is under 2^56 pixels, a strip number that the library stored exists, the offscreen total fits in 64 bits, and the counts of tickets, episodes and failed decodes don't overflow. If you bypass the C++ class, so would an unknown kind of event, or a time beyond 2^60 microseconds.
+Five things are checked at run time, and would end the process: the page is under 2^56 pixels, a strip number that the library stored exists, the offscreen total fits in 64 bits, the counts of episodes and failed decodes don't overflow, and tickets don't run out. There are enough of those for 900 million prefetchers in a run, with 10 billion jobs each. If you bypass the C++ class, so would an unknown kind of event, or a time beyond 2^60 microseconds.

@@ -11,7 +11,7 @@ import ./src/forecast { Forecast, near_is_coming }
 import ./src/landings { Landing, LandingStrips }
 import ./src/link { Link }
 import ./src/motion { Mode, Motion }
-import ./src/orders { Job, Order, Tickets, are_distinct, orders_decode }
+import ./src/orders { Job, Order, Serial, Tickets, are_distinct, issuer, orders_decode }
 import ./src/page { Episode, Page, Problem, Quality, Span, StripSize, Viewport }
 import ./src/pictures { Picture, Pictures }
 import ./src/wishes { Wish }
@@ -66,7 +66,7 @@ pub type Prefetcher {
   files: Files = Files.new(),
   downloads: Downloads = Downloads.new(),
   pictures: Pictures = Pictures.new(),
-  tickets: Tickets = Tickets.new(),
+  tickets: Tickets,
 }
   // A ticket names one job, so neither a report nor an order can be taken for another job's.
   claim @downloads.are_issued(@tickets) and @pictures.are_issued(@tickets)
@@ -74,11 +74,16 @@ pub type Prefetcher {
     every picture in @pictures.held { job.ticket != picture.job.ticket }
   }
 
-// Makes a prefetcher with an empty page. It orders nothing until it's told what's on screen.
-export fn Prefetcher.new(limits: Limits) -> Prefetcher {
-  claim result.limits == limits and result.is_fresh()
+  // Nor is a ticket of another prefetcher ever taken for one of this one's jobs.
+  claim every job in @downloads.running { issuer(job.ticket) == @tickets.serial }
+  claim every picture in @pictures.held { issuer(picture.job.ticket) == @tickets.serial }
 
-  Prefetcher { limits }
+// Makes a prefetcher with an empty page. It orders nothing until it's told what's on screen. Give
+// each one in a run of the program a different `serial`, so that they have different tickets.
+export fn Prefetcher.new(limits: Limits, serial: Serial = 0) -> Prefetcher {
+  claim result.limits == limits and result.tickets.serial == serial and result.is_fresh()
+
+  Prefetcher { limits, tickets: Tickets.new(serial) }
 }
 
 // Takes in what happened, and returns the orders to carry out, first to last, before the next
@@ -87,7 +92,7 @@ export fn Prefetcher.new(limits: Limits) -> Prefetcher {
 export fn Prefetcher.report(edit self, event: Event, now: Duration) -> List<Order> fails Problem {
   claim if fails { identical(self, old self) }
   claim fails == is_mistake(event, old @page)
-  claim @limits == old @limits
+  claim @limits == old @limits and @tickets.serial == old @tickets.serial
   claim if succeeds {
     @view == view_after(event, old @view) and @now == max(old @now, now)
   }

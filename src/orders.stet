@@ -29,11 +29,21 @@ pub data Order { action: Action, job: Job }
 // Orders that cancel or release, and orders that start jobs with what those have freed.
 pub data Changes { stops: List<Order>, starts: List<Order> }
 
-pub type Tickets { pub readonly last: Int = 0 }
+// Prefetchers share nothing, so each has a serial number, which is the high digits of its tickets.
+// These two limits divide up a ticket's 63 bits.
+pub type Serial = Int where 0 <= it < 900_000_000
+const tickets_each = 10_000_000_000
 
-pub fn Tickets.new() -> Tickets { Tickets {} }
+// The serial number of the only prefetcher that may give out this ticket.
+pub spec fn issuer(ticket: Int) -> Int { ticket.floor_div(tickets_each) }
+
+pub type Tickets { pub readonly serial: Serial, pub readonly last: Int }
+  claim issuer(@last) == @serial
+
+pub fn Tickets.new(serial: Serial) -> Tickets { Tickets { serial, last: serial * tickets_each } }
 
 pub fn Tickets.issue(edit self, strip: Size, quality: Quality) -> Job {
+  if @last + 1 == (@serial + 1) * tickets_each { panic("a prefetcher has used all its tickets") }
   @last += 1
   Job { ticket: @last, strip, quality }
 }

@@ -2,6 +2,7 @@
 // and field. Use a Prefetcher from one thread at a time.
 #pragma once
 
+#include <atomic>
 #include <chrono>
 #include <cstdint>
 #include <optional>
@@ -53,7 +54,9 @@ using Orders = std::vector<Order>;
 // One that's refused throws std::invalid_argument, and changes nothing.
 class Prefetcher {
  public:
-  explicit Prefetcher(const Limits& limits) { comicscroll_Prefetcher_new(&limits, &handle_); }
+  explicit Prefetcher(const Limits& limits) {
+    comicscroll_Prefetcher_new(&limits, next_serial_++, &handle_);
+  }
   ~Prefetcher() { comicscroll_drop_Prefetcher(&handle_); }
   Prefetcher(const Prefetcher&) = delete;
   Prefetcher& operator=(const Prefetcher&) = delete;
@@ -170,6 +173,9 @@ class Prefetcher {
     }
     return orders;
   }
+
+  // No serial number is used twice in a run, so no prefetcher takes another's ticket for its own.
+  static inline std::atomic<std::int64_t> next_serial_{0};
 
   comicscroll_Prefetcher handle_;
 };
