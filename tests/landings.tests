@@ -431,3 +431,26 @@ test "after a rest, a landing at any distance is sharp in the first frame, given
   _ = program.scroll_to(target, 0s)
   expect shown.all(strip => program.pictures.get(strip) == :sharp)
 }
+
+// A reader who has rested at `from`, with a landing at 80,000, and then moved to `to`.
+fn after_a_move(from: Int, to: Int) -> Program {
+  var program = open_at(from)
+  _ = program.name([(80, 0)])
+  program.rest(5s)
+  program.read_at(to, 0s)
+  program
+}
+
+test "a click on a landing from more than a screen away is a fresh start" {
+  var program = after_a_move(each(77_000, 78_000, 82_000), 80_000)
+  expect program.prefetcher.mode() == :reading
+  for _ in 0..188 {
+    program.read_at(program.top + 8, 16ms)
+    expect program.prefetcher.mode() == :reading
+  }
+}
+
+test "a move that misses a landing, or reaches it from a screen away, is scrolling" {
+  expect after_a_move(77_001, 80_001).prefetcher.mode() == :skimming
+  expect after_a_move(81_000, 80_000).prefetcher.mode() == :looking_back
+}
