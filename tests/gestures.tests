@@ -2,9 +2,11 @@
 
 import random
 
-import /comicscroll { Limits, Prefetcher }
+import /comicscroll { Limits, Prefetcher, Resize }
+import /src/landings { Landing }
 import /src/motion { Mode }
 import /src/page { Viewport }
+import /src/samples { episode_of }
 
 // At this height, none of the thresholds for a turn or a skim falls on a whole row.
 const screen = 1001
@@ -174,4 +176,39 @@ test "no skim ends while the page keeps up 0.8 screens a second" (paces: List<(B
       expect reader.move(if leg % 2 == 0 { pace } else { -pace }) == :skimming
     }
   }
+}
+
+// Moves from `from` to `to`, which is a landing if `is_named`, without scrolling to `from` first.
+fn Reader.move_between(edit self, from: Int, to: Int, is_named: Bool) {
+  view = Viewport { top: from, height: screen }
+  _ = @prefetcher.report(:resized(Resize { first_strip: 0, sizes: [], view }), @now)
+  if is_named {
+    _ = @prefetcher.report(:landings([Landing { strip: 0, rows: to }]), @now)
+  }
+
+  @top = from
+  _ = @move(to - from)
+}
+
+test "a move to a landing is like a far click if it's over a screen, or else like any" (seed: u64) {
+  var rng = random.new(seed), reader = Reader.new()
+  _ = reader.prefetcher.report(:added(episode_of(1, is_locked: true)), reader.now)
+  for _ in 0..rng.below(3) {
+    stretch = draw_stretch(edit rng)
+    _ = reader.move(stretch.rows, stretch.frames)
+  }
+
+  landing = 1_000_000
+  rows = [screen, screen + 1, rng.below(4 * screen)][rng.below(3)] * (2 * rng.below(2) - 1)
+  var twin = copy reader
+  reader.move_between(landing - rows, landing, is_named: true)
+  if rows.abs() > screen {
+    twin.move_between(0, landing, is_named: true)
+    expect reader.prefetcher.mode() == :reading
+  } else {
+    twin.move_between(landing - rows, landing, is_named: false)
+    _ = reader.prefetcher.report(:landings([]), reader.now)
+  }
+
+  expect reader == twin
 }

@@ -580,7 +580,7 @@ fn Program.play(edit self, step: Step, edit prefetcher: Prefetcher) {
   before = @downloads
   orders = prefetcher.report(event, @now)
   @landing_strips = @shown_by_landings().filter(strip => not is_due_within(1.0, strip, prefetcher))
-  if step is :arrive(_) and 0 < 3 * @view.height < (@view.top - top_before).abs() {
+  if step is :arrive(_) and 0 < @view.height < (@view.top - top_before).abs() {
     expect prefetcher.mode() == :reading
   }
 
