@@ -26,7 +26,7 @@
 - A skim is more than about 1.5 screens a second, in either direction or back and forth. One flick of a screen isn't a skim.
 - However fast a skim was, it ends once the page has moved less than 0.8 of a screen in the last second, counting both directions. It ends sooner if its average speed falls below 0.8, or after 0.4 s of rest. Whichever ends it, the estimates forget its speed, and only new fast scrolling starts another.
 - Looking back begins after 0.15 of a screen upward, and lasts until the reader goes that far down again. Both are measured from the farthest point reached, so a wobble doesn't restart them.
-- One jump of more than three screens is a fresh start, and not a skim, even if the page was moving. It's taken for a drag of the scroll bar, which is a skim, if it comes in a skim or is the next move within 0.4 s of another jump. But one that puts the window's top exactly at a landing is always a fresh start, and counts as a jump for the next move. Resizing strips or the window isn't scrolling.
+- One jump of more than three screens is a fresh start, and not a skim, even if the page was moving. It's taken for a drag of the scroll bar, which is a skim, if it comes in a skim or is the next move within 0.4 s of another jump. But any move of more than one screen, up or down, that puts the window's top exactly at a landing is always a fresh start, and counts as a jump for the next move. Resizing strips or the window isn't scrolling.
 - Strips are prepared 12 s ahead in reading, 6 s in looking back and 3 s in a skim, and those are the coming strips, on either side of the screen. A reader at rest has three screens prepared below, and one and a half above. Once the reader has gone a screen one way, strips behind aren't decoded until there's 0.4 s of rest.
 - Ahead of the reader, rough images go before sharp ones. A strip skips its rough image if the sharp one should arrive in half the time that's left.
 - No sharp guess starts while a strip on screen is downloading, and none takes the last of several connections. A skim cancels those that are running, apart from stand-ins.

@@ -49,7 +49,7 @@ It fetches strips 0 and 1, and leaves the locked ones alone. For a build to ship
 - Keep all 64 bits of a ticket. No two prefetchers in a run share one, so a late report from the last series is ignored too. If you bypass the C++ class, give `comicscroll_Prefetcher_new` a different serial number each time.
 - Episodes and strips are numbered from 0 as they're added. Sizes may be estimates, which `resized` corrects.
 - Report `locked` and `unlocked` as access changes. Time out stalled downloads yourself, and report them as `failed`.
-- Report `landings` with up to 8 places that the reader may jump to, likeliest first, such as the next episode or a bookmark. Each is a strip and the rows below its top, so `prefetcher.landings({{80, 0}, {40, 500}}, now)` names two. A screenful of each is prepared with the connections, decoders and memory that reading leaves. The list stays until you replace it, even after a jump, and a jump only counts as a click if it's to the exact row.
+- Report `landings` with up to 8 places that the reader may jump to, likeliest first, such as the next episode or a bookmark. Each is a strip and the rows below its top, so `prefetcher.landings({{80, 0}, {40, 500}}, now)` names two. A screenful of each is prepared with the connections, decoders and memory that reading leaves. The list stays until you replace it, even after a jump, and a move only counts as a click if it's of more than a screen, and to the exact row.
 - Report `corrected` when a strip's images have changed, as in `prefetcher.corrected(40, now)`. Delete its files at both qualities before you carry out that report's orders, and see that no cache of yours serves them again. Its old picture is released at once, unless it's on screen. There it stays until you're told to `show` the corrected one, or it leaves the screen or the window is hidden. If its sizes changed too, report `resized` as well.
 - Allow more connections than there are strips on screen at once. A download for a strip on screen, sharp or rough, never gives way to a guess. So with very few connections the screen may take them all, and strips can still arrive blank.
 - Give the budget room for at least the largest strip's sharp and rough pictures together. A strip whose best file doesn't fit is only decoded once it's on screen, so it can arrive blank. A landing needs that room too, beside the coming strips and the landings before it.

@@ -26,6 +26,9 @@ const turn_distance = 0.15
 // A longer move in one report comes from the scroll bar or the list of episodes.
 const jump_distance = 3.0
 
+// A move that ends exactly at a landing is a click from nearer, unless it could be a page key's.
+const click_distance = 1.0
+
 // The pace is averaged over several flicks and their rests.
 const burst_seconds = 1.0
 const pace_seconds = 5.0
@@ -86,8 +89,12 @@ pub fn Motion.scroll(edit self, from: Viewport, to: Viewport, is_at_landing: Boo
   if from.height != to.height or to.height == 0 or from.top == to.top { return }
 
   distance = (F64(to.top) - F64(from.top)) / F64(to.height)
-  is_click = is_at_landing or not (@has_just_jumped or @is_fast)
-  @has_just_jumped = distance.abs() > jump_distance and is_click
+  @has_just_jumped = if is_at_landing {
+    distance.abs() > click_distance
+  } else {
+    distance.abs() > jump_distance and not (@has_just_jumped or @is_fast)
+  }
+
   if @has_just_jumped {
     // Someone who jumps to a place means to read down from there.
     (@burst, @run, @setback, @is_fast, @is_upward) = (0.0, 0.0, 0.0, false, false)

@@ -49,11 +49,11 @@ test "jumps from landing to landing are clicks, and a drag that passes one is st
   expect program.prefetcher.mode() == :skimming
 }
 
-test "a skim that reaches a landing by three screens or less goes on" {
+test "a skim that reaches a landing by a screen or less goes on" {
   (rows, is_fresh) = each((0, false), (1, true))
-  var program = prepared([(9, rows)])
+  var program = prepared([(7, rows)])
   program.skim()
-  _ = program.scroll_to(9000 + rows, 16ms)
+  _ = program.scroll_to(7000 + rows, 16ms)
   expect (program.prefetcher.mode() == :reading) == is_fresh
 }
 
