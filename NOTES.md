@@ -1,8 +1,7 @@
 # Notes
 
 ## Open questions about the spec
-- **May a corrected strip on screen go blank or rough, to lose its mistake sooner?** The old picture should go "as soon as possible", but rules 2 and 4 forbid both. So it stays until a corrected picture that's as good is shown, or the strip leaves the screen. If it's sharp, that waits for a skim to end and for the sharp image's failures. If the strip is locked, it waits to be unlocked.
-- **Should a hidden window keep a corrected strip's old picture, if it was on screen?** It's released, since rule 9 only forbids that to make room. Nothing is downloaded while the window is hidden, so that strip is blank when it comes back.
+None.
 
 ## Rules that must always hold
 1. **What I'm looking at comes first.** A strip on screen never waits for a guess.
@@ -27,7 +26,7 @@
 - However fast a skim was, it ends once the page has moved less than 0.8 of a screen in the last second, counting both directions. It ends sooner if its average speed falls below 0.8, or after 0.4 s of rest. Whichever ends it, the estimates forget its speed, and only new fast scrolling starts another.
 - Looking back begins after 0.15 of a screen upward, and lasts until the reader goes that far down again. Both are measured from the farthest point reached, so a wobble doesn't restart them.
 - One jump of more than three screens is a fresh start, and not a skim, even if the page was moving. It's taken for a drag of the scroll bar, which is a skim, if it comes in a skim or is the next move within 0.4 s of another jump. But any move of more than one screen, up or down, that puts the window's top exactly at a landing is always a fresh start, and counts as a jump for the next move. Resizing strips or the window isn't scrolling.
-- Strips are prepared 12 s ahead in reading, 6 s in looking back and 3 s in a skim, and those are the coming strips, on either side of the screen. A reader at rest has three screens prepared below, and one and a half above. Once the reader has gone a screen one way, strips behind aren't decoded until there's 0.4 s of rest.
+- Strips are prepared 12 s ahead in reading, 6 s in looking back and 3 s in a skim, and those are the coming strips, on either side of the screen. A reader at rest has three screens prepared ahead. Behind, that's one and a half, or two after looking back. Once the reader has gone a screen one way, strips behind aren't decoded until there's 0.4 s of rest.
 - Ahead of the reader, rough images go before sharp ones. A strip skips its rough image if the sharp one should arrive in half the time that's left.
 - No sharp guess starts while a strip on screen is downloading, and none takes the last of several connections. A skim cancels those that are running, apart from stand-ins.
 - A sharp download is a stand-in while its strip has no file and its rough image has failed, whichever was ordered first. A skim leaves it running until the rough image arrives. It still stops for the other reasons that any guess does.
@@ -39,7 +38,7 @@
 - An image's seventh failed decode waits 16 s, and each later one twice as long, up to 512 s. Each quality has its own count. Failed downloads don't add to it or start it over, and wait 8 s at most, even after a longer wait.
 - Showing a strip's rough picture forgets the failures of its rough image, and showing its sharp picture forgets those of both. The image is then like one that never failed, even in its count of failed decodes, and makes no stand-in. Only that and a correction forget a failure, and a finished download doesn't.
 - Locking an episode also stops new decodes of it. A decode that's running finishes and is shown, and pictures that it already has aren't taken away, so covering them is the program's job.
-- While the window is hidden, nothing is downloaded, and every picture counts against the budget. The strips that were on screen just before get it first, with their running decodes. They're taken from the top down, a strip's picture before its decodes, and each that still fits is kept. The rest goes to the pictures nearest the top that's reported.
+- While the window is hidden, nothing is downloaded, and every picture counts against the budget. The strips that were on screen just before get it first, with their running decodes. They're taken from the top down, a strip's picture before its decodes, and each that still fits is kept. The rest goes to the pictures that are due soonest from the top that's reported. Those are the nearest, except that distance ahead counts for less if the reader was moving.
 - Those stay the same strips until the window is shown again, whatever is scrolled or resized meanwhile, even by the report that hides it. A window that has never been shown has none. Their decodes get the decoders first too, but no longer go over that limit.
 - Episodes can only be added at the bottom. To open one above, or another series, make a new prefetcher.
 - A ticket that another prefetcher gave out in the same run of the program is ignored like any late report, whether or not that prefetcher still exists. Each prefetcher's tickets rise, but needn't start at 1.
@@ -61,6 +60,7 @@
 ### Corrections
 - The program reports that one strip has been corrected, any number of times, and deletes its files. One that isn't there is refused.
 - That report forgets the strip's files and failures at both qualities, and cancels its downloads and decodes, even on screen or in a locked episode. The corrected images are then fetched and decoded by the usual rules, starting in that report.
-- The old picture is released in the first report that finds the strip off screen, whatever room there is. That includes a hidden window.
-- On screen, an old rough picture is replaced by the corrected rough one, and then sharpened. An old sharp picture is only replaced by the corrected sharp one, so the rough image isn't fetched meanwhile, even if the sharp one fails. As for any strip that has a picture, that download doesn't start in a skim.
+- The old picture is released in the first report that finds the strip off screen, whatever room there is. That includes a hidden window, even if the strip was on screen, so it's blank when the window comes back.
+- On screen, the old picture stays until one that's as good is shown, however long a skim, failures or a lock make that take.
+- An old rough picture on screen is replaced by the corrected rough one, and then sharpened. An old sharp picture is only replaced by the corrected sharp one, so the rough image isn't fetched meanwhile, even if the sharp one fails. As for any strip that has a picture, that download doesn't start in a skim.
 - A correction isn't scrolling, and changes no size, no landing and no other strip's files.

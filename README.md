@@ -102,7 +102,7 @@ Three exceptions are shared. Nothing is fetched or decoded for a locked strip, e
 - **A landing keeps no coming strip's rough image from a connection.** While a landing's strip is being downloaded, each coming strip that has no file has its rough image downloading too, unless it's skipping that.
 - **A landing keeps no coming strip from the budget.** While a landing would show a strip that's off screen, the budget goes first to the coming strips, and then to the landings' strips, one by one. A picture that fits in its turn is kept, or is decoded, with the same waits as for a coming strip above. Its decode is only canceled if every decoder is taken, or if it's rough and the sharp picture is being shown.
 - **Landings are fetched.** The next image of each landing's strip is being downloaded, unless every connection is taken. A sharp one may also wait for any other download, or for a skim to end.
-- **A reader who rests has the landings ready, near or far.** When no job is running and a report outside a skim orders nothing, each landing's strip is drawn sharp. That takes a connection, a decoder, and room in its turn for the sharp picture beside any rough one that it has. So is a strip that a landing would show and that's coming, once the page is at rest, if it fits beside the pictures of the coming strips.
+- **A reader who rests has the landings ready, near or far.** When no job is running and a report outside a skim orders nothing, each landing's strip is drawn sharp. That takes a connection, a decoder, and room in its turn for the sharp picture beside any rough one that it has. The same goes for a coming strip that a landing would show, once the page is at rest. It only needs room beside the pictures of the coming strips.
 
 ### Locks, failures and corrections
 - **A locked episode is never fetched or newly decoded,** and locking one cancels its downloads. A decode that's already running may still be shown.
