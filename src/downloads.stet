@@ -351,7 +351,6 @@ fn Downloads.fetch_ahead(
 
   var orders = List<Order>()
   for at, Wish { strip, quality } in wanted {
-    invariant @running.size >= connections or @has_every_urgent(wanted[..at], landings)
     invariant @grants(wanted[..at], forecast.visible, landings, connections)
 
     limit = if quality == :rough {

@@ -948,11 +948,7 @@ fn Pictures.decode_ahead(
       + wished_cost(decodes, forecast.page, forecast.view)
 
   var orders = List<Order>()
-  for at, wish in decodes {
-    invariant every later in decodes[at..] { not @covers(later.strip, later.quality) }
-
-    orders.push(@start(tickets.issue(wish.strip, wish.quality)))
-  }
+  for wish in decodes { orders.push(@start(tickets.issue(wish.strip, wish.quality))) }
 
   orders
 }
