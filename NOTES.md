@@ -41,7 +41,7 @@ None.
 - While the window is hidden, nothing is downloaded, and every picture counts against the budget. The strips that were on screen just before get it first, with their running decodes. They're taken from the top down, a strip's picture before its decodes, and each that still fits is kept. The rest goes to the pictures that are due soonest from the top that's reported. Those are the nearest, except that distance ahead counts for less if the reader was moving.
 - Those stay the same strips until the window is shown again, whatever is scrolled or resized meanwhile, even by the report that hides it. A window that has never been shown has none. Their decodes get the decoders first too, but no longer go over that limit.
 - Episodes can only be added at the bottom. To open one above, or another series, make a new prefetcher.
-- A ticket that another prefetcher gave out in the same run of the program is ignored like any late report, whether or not that prefetcher still exists. Each prefetcher's tickets rise, but needn't start at 1.
+- A ticket that another prefetcher gave out in the same run of the program is ignored like any late report, whether or not that prefetcher still exists. Each prefetcher's tickets rise from one report to the next, though one report may list them in another order, and they needn't start at 1.
 - A strip with no height is refused. A time that's earlier than the last one counts as no time passing.
 
 ### Landings
