@@ -1,12 +1,9 @@
 // Sessions with the demo's strips, some of which are corrected.
 
-import /comicscroll { Limits, Prefetcher }
-import /src/page { Viewport }
-import /src/samples { demo_episode }
 import ./session { Program, fetches, open_at }
 
 // Two episodes of 80 strips. The window is at the top, and settled.
-fn open() -> Program {
+fn at_the_top() -> Program {
   program = open_at(0)
   expect program.sharp_strips() == [0, 1, 2, 3]
   expect program.prefetcher.offscreen_bytes() == 12_288_000
@@ -15,10 +12,8 @@ fn open() -> Program {
 
 fn Program.correct(edit self, strip: Int) -> List<Text> { @report(:corrected(strip)) }
 
-fn Program.hide(edit self) -> List<Text> { @report(:scrolled(Viewport { top: @top, height: 0 })) }
-
 test "a coming strip is released and fetched again, each time that it's corrected" {
-  var program = open()
+  var program = at_the_top()
   for _ in 0..2 {
     expect program.correct(2) == ["release 2 sharp", "fetch 2 sharp"]
     expect program.prefetcher.offscreen_bytes() == 8_192_000
@@ -28,13 +23,13 @@ test "a coming strip is released and fetched again, each time that it's correcte
 }
 
 test "a corrected strip that's near doesn't skip its rough image" {
-  var program = open()
+  var program = at_the_top()
   expect program.correct(1) == ["release 1 sharp", "fetch 1 rough"]
   expect fetches(program.settle()) == ["fetch 1 sharp"] and program.pictures.get(1) == :sharp
 }
 
 test "correcting a strip with no files orders nothing, and one that isn't there is refused" {
-  var program = open()
+  var program = at_the_top()
   before = program.prefetcher
   expect program.correct(each(50, 159)).is_empty()
   expect program.prefetcher.report(:corrected(each(160, -1)), 1s) fails :no_such_strip
@@ -42,7 +37,7 @@ test "correcting a strip with no files orders nothing, and one that isn't there 
 }
 
 test "a corrected strip that's far away is released, and only fetched when it's wanted" {
-  var program = open()
+  var program = at_the_top()
   program.read_at(40_000, 1s)
   _ = program.scroll_to(0, 1s)
   expect program.prefetcher.offscreen_bytes() == 36_864_000
@@ -52,7 +47,7 @@ test "a corrected strip that's far away is released, and only fetched when it's 
 }
 
 test "a correction cancels the strip's jobs, and late reports of them are ignored" {
-  var program = open()
+  var program = at_the_top()
   _ = program.name([(80, 0)])
   expect program.end("fetch 80 rough") == ["decode 80 rough", "fetch 80 sharp"]
 
@@ -68,13 +63,13 @@ test "a correction cancels the strip's jobs, and late reports of them are ignore
 }
 
 test "a correction replaces a download with one of the new image, in the same report" {
-  var program = open()
+  var program = at_the_top()
   _ = program.name([(80, 0)])
   expect program.correct(80) == ["cancel 80 rough", "fetch 80 rough"]
 }
 
 test "the corrected images have never failed" {
-  var program = open()
+  var program = at_the_top()
   _ = program.name([(80, 0)])
   expect program.end("fetch 80 rough", has_failed: true) == ["fetch 80 sharp"]
   _ = program.end("fetch 80 sharp", has_failed: true)
@@ -87,21 +82,21 @@ test "the corrected images have never failed" {
 }
 
 test "a strip that's corrected in a hidden window is fetched once the window is shown" {
-  var program = open()
+  var program = at_the_top()
   _ = program.hide()
   expect program.correct(2) == ["release 2 sharp"]
   expect program.scroll_to(0, 0s) == ["fetch 2 sharp"]
 }
 
 test "an old picture on screen stays until the corrected one is shown, and never gets rougher" {
-  var program = open()
+  var program = at_the_top()
   expect program.correct(0) == ["fetch 0 sharp"]
   expect program.settle() == ["sharpen 0 sharp", "show 0 sharp"]
   expect program.scroll_to(-1000, 1s).is_empty()
 }
 
 test "an old rough picture on screen is replaced by the corrected rough one" {
-  var program = open()
+  var program = at_the_top()
   _ = program.scroll_to(40_000, 1s)
   for job in ["fetch 40 rough", "decode 40 rough"] { _ = program.end(job) }
   expect program.correct(40) == ["cancel 40 sharp", "fetch 40 rough"]
@@ -111,14 +106,14 @@ test "an old rough picture on screen is replaced by the corrected rough one" {
 }
 
 test "an old picture is released as its last row leaves the screen, though there's room for it" {
-  var program = open()
+  var program = at_the_top()
   for _ in 0..each(1, 2) { _ = program.correct(0) }
   expect not program.scroll_to(-999, 1s).has("release 0 sharp")
   expect program.scroll_to(-1000, 1s).count(order => order == "release 0 sharp") == 1
 }
 
 test "a hidden window keeps no old picture, even one that was on screen" {
-  var program = open()
+  var program = at_the_top()
   orders = if each(true, false) {
     program.correct(0) + program.hide()
   } else {
@@ -130,7 +125,7 @@ test "a hidden window keeps no old picture, even one that was on screen" {
 }
 
 test "a second correction on screen cancels the work for the first" {
-  var program = open()
+  var program = at_the_top()
   _ = program.correct(0)
   if each(false, true) { expect program.end("fetch 0 sharp") == ["sharpen 0 sharp"] }
 
@@ -141,7 +136,7 @@ test "a second correction on screen cancels the work for the first" {
 }
 
 test "an old sharp picture waits out the corrected one's failure, with no rough image" {
-  var program = open()
+  var program = at_the_top()
   _ = program.correct(0)
   job = each("fetch 0 sharp", "sharpen 0 sharp")
   if job == "sharpen 0 sharp" { _ = program.end("fetch 0 sharp") }
@@ -151,7 +146,7 @@ test "an old sharp picture waits out the corrected one's failure, with no rough 
 }
 
 test "an old sharp picture on screen waits for a skim to end" {
-  var program = open()
+  var program = at_the_top()
   program.read_at(2000, 16ms)
   expect program.prefetcher.mode() == :skimming
   expect program.correct(2).is_empty() and program.prefetcher.mode() == :skimming
@@ -159,7 +154,7 @@ test "an old sharp picture on screen waits for a skim to end" {
 }
 
 test "a corrected strip that leaves the screen keeps its download, and is blank like any other" {
-  var program = open()
+  var program = at_the_top()
   _ = program.correct(0)
 
   // The line has stalled, so the strip doesn't skip its rough image.
@@ -171,14 +166,14 @@ test "a corrected strip that leaves the screen keeps its download, and is blank 
 }
 
 test "a locked strip loses its old picture off screen, and isn't fetched until it's unlocked" {
-  var program = open()
+  var program = at_the_top()
   _ = program.report(:locked(0))
   expect program.correct(0).is_empty() and program.correct(1) == ["release 1 sharp"]
   expect program.report(:unlocked(0)) == ["fetch 0 sharp", "fetch 1 rough"]
 }
 
 test "a corrected strip on screen takes a landing's connection" {
-  var program = open()
+  var program = at_the_top()
   _ = program.name([(80, 0), (90, 0), (100, 0), (110, 0)])
   expect program.correct(0) == ["cancel 110 rough", "fetch 0 sharp"]
 }

@@ -2,28 +2,23 @@
 
 import random
 
-import /comicscroll { Event, Limits, Prefetcher, Resize }
+import /comicscroll { Resize }
 import /src/landings { Landing }
-import /src/orders { Job, Order }
 import /src/page { ImageSize, Quality, StripSize, Viewport }
 import /src/samples { demo_episode }
 import ./session { Program, describe, fetches, open_at }
 
 // Three episodes of 80 strips, of which the last is locked. The window is at the top, and settled.
-fn open(budget: u64 = 64_000_000, connections: u32 = 4) -> Program {
-  limits = Limits { offscreen_bytes: budget, connections, decoders: 2 }
-  var program = Program { prefetcher: Prefetcher.new(limits) }
-  for is_locked in [false, false, true] {
-    _ = program.report(:added(demo_episode(80, is_locked: is_locked)))
-  }
-
+fn three_episodes(budget: u64 = 64_000_000, connections: u32 = 4) -> Program {
+  episodes = [false, false, true].map(is_locked => demo_episode(80, is_locked: is_locked))
+  var program = Program.new(episodes, budget, connections)
   program.read_at(0, 0s)
   program
 }
 
 // A program that has named these landings, and settled.
 fn prepared(landings: [(Int, Int)], budget: u64 = 64_000_000) -> Program {
-  var program = open(budget)
+  var program = three_episodes(budget)
   _ = program.name(landings)
   _ = program.settle()
   program
@@ -68,7 +63,7 @@ test "a list is refused, and changes nothing, if it's too long or names no place
 
 // A program whose landings' three rough images are being downloaded.
 fn preparing() -> Program {
-  var program = open()
+  var program = three_episodes()
   expect program.name([(80, 0), (40, 500)])
     == ["fetch 80 rough", "fetch 40 rough", "fetch 41 rough"]
   program
@@ -86,14 +81,14 @@ test "landings get their rough images, and then their sharp ones one at a time" 
 }
 
 test "a strip has its first place in landing order, and a coming one has none" {
-  var program = open(connections: 9)
+  var program = three_episodes(connections: 9)
   expect program.name([(0, 0), (41, 0), (3, 500), (40, 500), (79, 1500)])
     == [41, 4, 40, 80, 81].map(strip => "fetch {strip} rough")
 }
 
 test "a landing's locked strip is only fetched while it's unlocked" {
   var program = prepared([(159, 500)])
-  expect not program.history.any(order => order.job.strip == 160)
+  expect not program.orders().any(order => order.job.strip == 160)
   expect program.report(:unlocked(2)) == ["fetch 160 rough"]
   expect program.report(:locked(2)) == ["cancel 160 rough"]
 }
@@ -108,7 +103,7 @@ test "a new list cancels the downloads that it leaves out, and one that's refuse
 }
 
 test "the download of a landing that's left out goes on if a guess's would" {
-  var program = open()
+  var program = three_episodes()
   expect program.name([(6, 500)]) == ["fetch 6 rough", "fetch 7 rough"]
   expect program.name([]) == ["cancel 7 rough"]
 }
@@ -125,7 +120,7 @@ test "a hidden window remembers its landings, whose strips follow the sizes" {
 }
 
 test "a landing's rough image goes after a coming strip's, and before its sharp one" {
-  var program = open(connections: 1)
+  var program = three_episodes(connections: 1)
   _ = program.scroll_to(20_000, 1s)
   _ = program.name([(80, 0)])
   coming = [21, 22, 19, 23, 18]
@@ -136,7 +131,7 @@ test "a landing's rough image goes after a coming strip's, and before its sharp 
 }
 
 test "a skim cancels a landing's sharp download, which starts again after it" {
-  var program = open()
+  var program = three_episodes()
   _ = program.name([(80, 0)])
   _ = program.end("fetch 80 rough")
   expect program.scroll_to(2000, 16ms).has("cancel 80 sharp")
@@ -146,7 +141,7 @@ test "a skim cancels a landing's sharp download, which starts again after it" {
 }
 
 test "a landing's stand-in waits for a quiet line, and outlasts a skim" {
-  var program = open()
+  var program = three_episodes()
   _ = program.name([(80, 0), (40, 0)])
   expect program.end("fetch 80 rough", has_failed: true).is_empty()
   expect fetches(program.end("fetch 40 rough")) == ["fetch 80 sharp"]
@@ -168,10 +163,8 @@ test "the last landings give their connections to the coming strips, even those 
 // Strips 0 to 29 are locked, in an episode each, and the window shows 10 to 14. The connections are
 // held by a landing's sharp image, a sharp guess of strip 29, and two landings' rough images.
 fn crowded() -> Program {
-  limits = Limits { offscreen_bytes: 0, connections: 4, decoders: 0 }
-  var program = Program { prefetcher: Prefetcher.new(limits) }
-  for _ in 0..30 { _ = program.report(:added(demo_episode(1, is_locked: true))) }
-  _ = program.report(:added(demo_episode(60)))
+  episodes = List.filled(30, demo_episode(1, is_locked: true)) + [demo_episode(60)]
+  var program = Program.new(episodes, budget: 0, decoders: 0)
   _ = program.report(:scrolled(Viewport { top: 10_000, height: 5000 }))
 
   _ = program.name([(89, 0)])
@@ -239,7 +232,7 @@ test "a landing that's partly locked is sharp as far as the lock" {
 test "the budget goes to the coming strips, and then to each landing that still fits" {
   var program = prepared([(80, 0), (40, 0)], budget: 17_000_000)
   expect program.sharp_strips() == [0, 1, 2, 3, 80] and program.pictures.get(40) == :rough
-  expect program.history.any(order => describe(order) == "fetch 40 sharp")
+  expect program.orders().any(order => describe(order) == "fetch 40 sharp")
   expect program.prefetcher.offscreen_bytes() == 16_640_000
 
   program.read_at(1000, 2s)
@@ -248,7 +241,7 @@ test "the budget goes to the coming strips, and then to each landing that still 
 }
 
 test "a landing gets the budget before the strips that have been read" {
-  var program = open()
+  var program = three_episodes()
   for screen in 1..=30 { program.read_at(screen * 1000, 5s) }
   expect program.sharp_strips() == strips_from(19, 34)
 
@@ -257,7 +250,7 @@ test "a landing gets the budget before the strips that have been read" {
   expect orders.filter(order => order.starts_with("release")) == ["release 19 sharp"]
 
   for screen in 31..=40 { program.read_at(screen * 1000, 5s) }
-  expect not program.history.any(order => order.action == :release and order.job.strip == 80)
+  expect not program.orders().any(order => order.action == :release and order.job.strip == 80)
   expect program.sharp_strips() == strips_from(30, 44) + [80]
 }
 
@@ -336,11 +329,12 @@ test "a landing keeps its rough picture unless the sharp one fits beside it" {
   (budget, quality) = each((16_640_000, Quality.sharp), (16_639_999, Quality.rough))
   program = prepared([(80, 0)], u64(budget))
   expect program.pictures.get(80) == quality
-  expect not program.history.any(order => order.action == :release)
+  expect not program.orders().any(order => order.action == :release)
 }
 
 test "landings don't change when a strip is expected" {
-  expect prepared([(80, 0)]).prefetcher.seconds_until(80) == open().prefetcher.seconds_until(80)
+  expect prepared([(80, 0)]).prefetcher.seconds_until(80)
+    == three_episodes().prefetcher.seconds_until(80)
 }
 
 test "a landing stays in the list after the reader has been there" {
@@ -353,7 +347,7 @@ test "a landing stays in the list after the reader has been there" {
 }
 
 test "a landing's rough image waits for a sharp guess, even one behind the reader" {
-  var program = open(connections: 1)
+  var program = three_episodes(connections: 1)
   _ = program.scroll_to(159_000, 1s)
   for image in ["159 rough", "159 sharp"] { _ = program.end("fetch {image}") }
   expect program.fetching() == ["fetch 158 sharp"]

@@ -1,9 +1,10 @@
-// A program that carries out the orders, and whose jobs only end when a test says so.
+// The caller that the tests share. It carries out the orders, and its jobs only end when a test
+// says so, one at a time with `end` or all together with `settle`.
 
 import /comicscroll { Event, Limits, Prefetcher }
 import /src/landings { Landing }
 import /src/orders { Order }
-import /src/page { Quality, Viewport }
+import /src/page { Episode, Quality, Viewport }
 import /src/samples { demo_episode }
 
 pub data Program {
@@ -14,23 +15,51 @@ pub data Program {
   // The orders whose jobs are running.
   running: List<Order> = [],
   pictures: Map<Int, Quality> = Map(),
-  history: List<Order> = [],
+  // Every order, and when it was given.
+  history: List<(Duration, Order)> = [],
+  // The jobs that `settle` reports as failed.
+  failing: fn(Order) -> Bool = no_job,
+  // Whether `settle` only reports a decode once no download is left.
+  are_decodes_slow: Bool = false,
+}
+
+pub fn no_job(_order: Order) -> Bool { false }
+pub fn is_download(order: Order) -> Bool { order.action == :fetch }
+pub fn is_decode(order: Order) -> Bool { order.action is :decode | :sharpen }
+
+pub fn is_sharp_download(order: Order) -> Bool {
+  is_download(order) and order.job.quality == :sharp
+}
+
+// A program that has added these episodes, and hasn't shown its window yet.
+pub fn Program.new(
+  episodes: [Episode],
+  budget: u64 = 64_000_000,
+  connections: u32 = 4,
+  decoders: u32 = 2,
+) -> Program {
+  limits = Limits { offscreen_bytes: budget, connections, decoders }
+  var program = Program { prefetcher: Prefetcher.new(limits) }
+  for episode in episodes { _ = program.report(:added(episode)) }
+  program
 }
 
 // Two unlocked episodes of 80 strips, in a window that's at `top` and has settled.
 pub fn open_at(top: Int, budget: u64 = 64_000_000, height: u32 = 1000) -> Program {
-  limits = Limits { offscreen_bytes: budget, connections: 4, decoders: 2 }
-  var program = Program { prefetcher: Prefetcher.new(limits), height }
-  for _ in 0..2 { _ = program.report(:added(demo_episode(80))) }
+  var program = Program { ..Program.new([demo_episode(80), demo_episode(80)], budget), height }
   program.read_at(top, 0s)
   program
 }
 
 // Carries out the report's orders, and returns them.
 pub fn Program.report(edit self, event: Event) -> List<Text> {
+  if event is :finished(ticket) | :failed(ticket) {
+    @running.retain(order => order.job.ticket != ticket)
+  }
+
   orders = @prefetcher.report(event, @now)
   for order in orders {
-    @history.push(order)
+    @history.push((@now, order))
     match order.action {
       :fetch | :decode | :sharpen => @running.push(order)
       :show => @pictures[order.job.strip] = order.job.quality
@@ -46,14 +75,35 @@ pub fn describe(order: Order) -> Text {
   "{order.action.name} {order.job.strip} {order.job.quality.name}"
 }
 
-// Reports every job as finished, lowest ticket first, until none is left. Returns the orders.
+// Reports the end of every job, lowest ticket first, until none is left. Returns the orders.
 pub fn Program.settle(edit self) -> List<Text> {
   var orders = List<Text>()
-  while @running.find_min_by(order => order.job.ticket) is some(first) {
-    orders += @report(:finished(@running.remove(first).job.ticket))
+  while @next_to_end() is some(order) {
+    orders += @report_end(order, has_failed: @failing(order))
     expect orders.size < 10_000  // Otherwise orders that never end would hang the test.
   }
 
+  orders
+}
+
+fn Program.next_to_end(self) -> Order? {
+  @running.min_by(order => (@are_decodes_slow and is_decode(order), order.job.ticket))
+}
+
+// Reports the end of the job that's described so.
+pub fn Program.end(edit self, job: Str, has_failed: Bool = false) -> List<Text> {
+  order = @running.first_where(other => describe(other) == job) else panic("it isn't running")
+  @report_end(order, has_failed)
+}
+
+fn Program.report_end(edit self, order: Order, has_failed: Bool) -> List<Text> {
+  @report(if has_failed { :failed(order.job.ticket) } else { :finished(order.job.ticket) })
+}
+
+// Returns the event's own orders, and not those that settling leads to.
+pub fn Program.report_and_settle(edit self, event: Event) -> List<Text> {
+  orders = @report(event)
+  _ = @settle()
   orders
 }
 
@@ -76,24 +126,22 @@ pub fn Program.skim(edit self) {
   expect @prefetcher.mode() == :skimming
 }
 
+// Reports a hidden window. The next scroll shows it again.
+pub fn Program.hide(edit self) -> List<Text> {
+  @report(:scrolled(Viewport { top: @top, height: 0 }))
+}
+
 pub fn Program.tick(edit self, after: Duration) -> List<Text> {
   @now += after
   @report(:tick)
 }
 
-// Ticks every 100 ms, and settles each time.
-pub fn Program.rest(edit self, time: Duration) {
-  for _ in 0..time.ms() / 100 {
-    _ = @tick(100ms)
+// Ticks after each `step`, and settles each time.
+pub fn Program.rest(edit self, time: Duration, step: Duration = 100ms) {
+  for _ in 0..time.ms() / step.ms() {
+    _ = @tick(step)
     _ = @settle()
   }
-}
-
-// Reports the end of the job that's described so.
-pub fn Program.end(edit self, job: Str, has_failed: Bool = false) -> List<Text> {
-  at = @running.find_where(order => describe(order) == job) else panic("it isn't running")
-  ticket = @running.remove(at).job.ticket
-  @report(if has_failed { :failed(ticket) } else { :finished(ticket) })
 }
 
 pub fn fetches(orders: [Text]) -> List<Text> { orders.filter(order => order.starts_with("fetch")) }
@@ -102,4 +150,15 @@ pub fn Program.fetching(self) -> List<Text> { fetches(@running.map(describe)) }
 
 pub fn Program.sharp_strips(self) -> List<Int> {
   @pictures.filter_map((strip, quality) => if quality == :sharp { strip } else { none }).sorted()
+}
+
+// The strips that have a picture of either quality.
+pub fn Program.drawn_strips(self) -> List<Int> { @pictures.keys().sorted() }
+
+pub fn Program.orders(self) -> List<Order> { @history.map(((_, order)) => order) }
+
+// When the order that's described so was given, from `start` on and counting from then.
+pub fn Program.times(self, wanted: Str, start: Duration = 0s) -> List<Duration> {
+  entries = @history.filter(((at, order)) => at >= start and describe(order) == wanted)
+  entries.map(((at, _)) => at - start)
 }

@@ -1,0 +1,104 @@
+// Downloads and decodes that fail, and the waits that follow.
+
+import /src/orders { Order }
+import /src/page { Quality }
+import /src/samples { demo_episode }
+import ./session { Program, is_decode, is_download, is_sharp_download, no_job }
+
+// The tries that follow a first failure at 0 s.
+const retries: List<Duration> = [0.25s, 0.75s, 1.75s, 3.75s, 7.75s, 15.75s, 23.75s]
+
+// One strip with the demo's bytes, which is on screen.
+fn one_strip(take failing: fn(Order) -> Bool, budget: u64 = 0) -> Program {
+  var program = Program { ..Program.new([demo_episode(1)], budget), failing }
+  program.read_at(0, 0s)
+  program
+}
+
+fn Program.tick_until(edit self, end: Duration) { @rest(end - @now, step: 50ms) }
+
+fn Program.fetch_times(self, quality: Quality, start: Duration = 0s) -> List<Duration> {
+  @times("fetch 0 {quality.name}", start)
+}
+
+// The line is down for 20 s, and the strip is then shown sharp. The window is hidden at 30 s, and
+// when it's shown at 90 s both files have gone from the cache.
+fn after_an_outage() -> Program {
+  var program = one_strip(failing: is_download)
+  program.tick_until(20s)
+  program.failing = no_job
+  program.tick_until(30s)
+  expect program.times("show 0 sharp") == [23.75s]
+
+  _ = program.hide()
+  program.tick_until(90s)
+  program.failing = is_decode
+  program.read_at(0, 0s)
+  program.failing = no_job
+  expect Quality.all.all(quality => program.times("decode 0 {quality.name}", start: 90s) == [0s])
+  program
+}
+
+test "an outage that ended before the strip was shown doesn't make it wait" {
+  var program = after_an_outage()
+  program.tick_until(100s)
+  expect program.fetch_times(:rough, start: 90s) == [0.25s]
+}
+
+test "a second outage starts from the shortest wait" {
+  var program = Program { ..after_an_outage(), failing: is_download }
+  program.tick_until(120s)
+  expect program.fetch_times(each(Quality.all), start: 90s) == retries
+}
+
+test "a file that always arrives damaged backs off beyond 8 seconds" {
+  var program = one_strip(failing: is_decode)
+  program.tick_until(40s)
+  expect program.fetch_times(each(Quality.all)) == [0s] + retries[..6] + [31.75s]
+}
+
+test "showing the rough picture leaves the sharp image's wait as it was" {
+  var program = one_strip(failing: is_download)
+  program.tick_until(0.25s)
+  program.failing = is_sharp_download
+  program.tick_until(30s)
+  expect program.times("show 0 rough") == [0.75s]
+  expect program.fetch_times(:sharp) == [0s] + retries
+}
+
+test "an image that can't be decoded is fetched 18 times in an hour" {
+  var program = one_strip(failing: is_decode, budget: 64_000_000)
+  program.tick_until(1h)
+  for image in Quality.all {
+    expect program.fetch_times(image).map(time => time.ms()) == [
+      0, 250, 750, 1750, 3750, 7750, 15_750, 31_750, 63_750, 127_750, 255_750, 511_750,
+      1_023_750, 1_535_750, 2_047_750, 2_559_750, 3_071_750, 3_583_750,
+    ]
+  }
+}
+
+test "a correction ends a long wait, and the waits start over" {
+  var program = one_strip(failing: is_decode, budget: 64_000_000)
+  program.tick_until(600s)
+  expect program.report_and_settle(:corrected(0)) == ["fetch 0 rough"]
+
+  program.tick_until(632s)
+  expect program.fetch_times(:rough, start: 600s) == [0s] + retries[..6] + [31.75s]
+}
+
+fn every_job(_order: Order) -> Bool { true }
+
+test "failed downloads don't count toward the longer waits, and wait 8 s even after one" {
+  var program = one_strip(failing: every_job, budget: 64_000_000)
+  program.tick_until(20s)
+  program.failing = is_decode
+  program.tick_until(100s)
+  program.failing = every_job
+  program.tick_until(140s)
+  for image in Quality.all {
+    expect program.fetch_times(image).map(time => time.ms()) == [
+      0, 250, 750, 1750, 3750, 7750, 15_750, 23_750, 31_750, 39_750, 47_750, 55_750, 63_750,
+      71_750, 87_750, 119_750, 127_750, 135_750,
+    ]
+  }
+}
