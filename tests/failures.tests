@@ -3,7 +3,7 @@
 import /src/orders { Order }
 import /src/page { Quality }
 import /src/samples { demo_episode }
-import ./session { Program, is_decode, is_download, is_sharp_download, no_job }
+import ./session { Program, describe, is_decode, is_download, is_sharp_download, no_job }
 
 // The tries that follow a first failure at 0 s.
 const retries: List<Duration> = [0.25s, 0.75s, 1.75s, 3.75s, 7.75s, 15.75s, 23.75s]
@@ -101,4 +101,40 @@ test "failed downloads don't count toward the longer waits, and wait 8 s even af
       71_750, 87_750, 119_750, 127_750, 135_750,
     ]
   }
+}
+
+fn is_download_of_12(order: Order) -> Bool { is_download(order) and order.job.strip == 12 }
+
+fn is_sharp_download_of_12(order: Order) -> Bool {
+  is_sharp_download(order) and order.job.strip == 12
+}
+
+// Skims down from the top, on a line where strip 12's first rough download fails.
+fn skim_toward_12(take stalling: fn(Order) -> Bool) -> Program {
+  var program = Program { ..Program.new([demo_episode(80, height: 1280)]), stalling }
+  program.failing_once.add("fetch 12 rough")
+  program.read_at(0, 0s)
+  program.glide(100, frames: 79)
+  expect program.prefetcher.mode() == :skimming
+  program
+}
+
+fn Program.download_orders(self, strip: Int) -> List<(Duration, Text)> {
+  entries =
+    @history.filter(((_, order)) => order.job.strip == strip and order.action is :fetch | :cancel)
+  entries.map(((at, order)) => (at, describe(order)))
+}
+
+test "a sharp image that stands in for a failed rough one runs until the rough one arrives" {
+  orders = skim_toward_12(is_sharp_download_of_12).download_orders(12)
+  expect orders.map(((_, order)) => order)
+    == ["fetch 12 rough", "fetch 12 sharp", "fetch 12 rough", "cancel 12 sharp"]
+
+  // The wait of 250 ms is over at the 16th report after the failure.
+  expect orders.map(((at, _)) => at - orders[0].0) == [0ms, 0ms, 256ms, 256ms]
+}
+
+test "a stand-in outlasts the wait, if the rough image still hasn't arrived" {
+  expect skim_toward_12(is_download_of_12).download_orders(12).map(((_, order)) => order)
+    == ["fetch 12 rough", "fetch 12 sharp", "fetch 12 rough"]
 }

@@ -7,10 +7,12 @@ import /src/landings { Landing }
 import /src/motion { Mode }
 import /src/page { Viewport }
 import /src/samples { episode_of }
+import ./session { open_at }
 
 // At this height, none of the thresholds for a turn or a skim falls on a whole row.
 const screen = 1001
 
+// Only the mode matters to a Reader, so it has no strips to fetch and no orders to carry out.
 data Reader { prefetcher: Prefetcher, now: Duration = 0s, top: Int = 0 }
 
 fn Reader.new() -> Reader {
@@ -121,6 +123,29 @@ test "a fast pace is a skim, wherever it turns round" (pace: SkimmingPace, legs:
       // The slowest of these paces takes nearly 3 s to tell from a flick.
       expect mode == :skimming or reader.now < 3s
     }
+  }
+}
+
+test "a crawl after a drag of the scroll bar is reading, with a sharp screen" {
+  var program = open_at(0)
+  program.glide(1600, frames: 60)
+  program.glide(3, frames: 75)
+  expect program.prefetcher.mode() == :reading and program.top == 96_225
+  expect [96, 97].all(strip => program.pictures.get(strip) == :sharp)
+  expect program.prefetcher.seconds_until(100) is some(due) and 10.0 <= due <= 15.0
+
+  for _ in 75..625 {
+    program.glide(3, frames: 1)
+    expect program.prefetcher.mode() == :reading
+  }
+}
+
+test "a skim goes on at 0.875 screens a second" {
+  var program = open_at(0)
+  program.glide(64, frames: 50)
+  for _ in 0..625 {
+    program.glide(14, frames: 1)
+    expect program.prefetcher.mode() == :skimming
   }
 }
 

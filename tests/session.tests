@@ -19,7 +19,11 @@ pub data Program {
   history: List<(Duration, Order)> = [],
   // The jobs that `settle` reports as failed.
   failing: fn(Order) -> Bool = no_job,
-  // Whether `settle` only reports a decode once no download is left.
+  // Jobs that it reports as failed just once, each described as its order is.
+  failing_once: Set<Text> = Set(),
+  // The jobs that it leaves running, unless they're to fail once.
+  stalling: fn(Order) -> Bool = no_job,
+  // Whether it only reports a decode once no download is left.
   are_decodes_slow: Bool = false,
 }
 
@@ -75,11 +79,13 @@ pub fn describe(order: Order) -> Text {
   "{order.action.name} {order.job.strip} {order.job.quality.name}"
 }
 
-// Reports the end of every job, lowest ticket first, until none is left. Returns the orders.
+// Reports the end of every job that doesn't stall, lowest ticket first, until none is left. Returns
+// the orders.
 pub fn Program.settle(edit self) -> List<Text> {
   var orders = List<Text>()
   while @next_to_end() is some(order) {
-    orders += @report_end(order, has_failed: @failing(order))
+    has_failed = @failing_once.swap_remove(describe(order)) or @failing(order)
+    orders += @report_end(order, has_failed)
     expect orders.size < 10_000  // Otherwise orders that never end would hang the test.
   }
 
@@ -87,7 +93,8 @@ pub fn Program.settle(edit self) -> List<Text> {
 }
 
 fn Program.next_to_end(self) -> Order? {
-  @running.min_by(order => (@are_decodes_slow and is_decode(order), order.job.ticket))
+  ending = @running.filter(order => not @stalling(order) or @failing_once.has(describe(order)))
+  ending.min_by(order => (@are_decodes_slow and is_decode(order), order.job.ticket))
 }
 
 // Reports the end of the job that's described so.
@@ -121,8 +128,13 @@ pub fn Program.read_at(edit self, top: Int, after: Duration) {
   _ = @settle()
 }
 
+// Moves by this many rows in each frame of 16 ms, and settles each time.
+pub fn Program.glide(edit self, rows: Int, frames: Int) {
+  for _ in 0..frames { @read_at(@top + rows, 16ms) }
+}
+
 pub fn Program.skim(edit self) {
-  for _ in 0..60 { @read_at(@top + 100, 16ms) }
+  @glide(100, frames: 60)
   expect @prefetcher.mode() == :skimming
 }
 
