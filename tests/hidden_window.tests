@@ -49,8 +49,7 @@ test "hiding the window releases nothing if it all fits" {
   expect program.drawn_strips() == all
 
   program.hide_at(5500)
-  expect program.drawn_strips() == all
-    and not program.orders().any(order => order.action == :release)
+  expect program.drawn_strips() == all and program.strips_of(:release).is_empty()
 }
 
 test "what a hidden window has left goes to the strips nearest its top" {

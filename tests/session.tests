@@ -3,9 +3,9 @@
 
 import /comicscroll { Event, Limits, Prefetcher }
 import /src/landings { Landing }
-import /src/orders { Order }
+import /src/orders { Action, Order }
 import /src/page { Episode, Quality, Viewport }
-import /src/samples { demo_episode }
+import /src/samples { demo_episode, episode_of }
 
 pub data Program {
   prefetcher: Prefetcher,
@@ -55,8 +55,28 @@ pub fn open_at(top: Int, budget: u64 = 64_000_000, height: u32 = 1000) -> Progra
   program
 }
 
-// Carries out the report's orders, and returns them.
-pub fn Program.report(edit self, event: Event) -> List<Text> {
+// One episode of 100 strips whose pictures take 100 bytes when rough, and 1000 when sharp.
+pub fn with_limits(budget: u64, connections: u32, decoders: u32) -> Program {
+  Program.new([episode_of(100)], budget, connections, decoders)
+}
+
+// The same, for a program that makes no guesses.
+pub fn on_demand(budget: u64 = 0) -> Program { with_limits(budget, connections: 0, decoders: 1) }
+
+// The same, for one that downloads ahead, and keeps no picture off screen.
+pub fn fetching_ahead(connections: u32) -> Program { with_limits(0, connections, decoders: 0) }
+
+// Carries out the report's orders, and returns them. One reads as "fetch 0 rough".
+pub fn Program.report(edit self, event: Event) -> List<Text> { @carry_out(event).map(describe) }
+
+// The same at a given time, and with the tickets, as in "#1 fetch 0 rough". A Program's prefetcher
+// has serial number 0, whose tickets count up from 1.
+pub fn Program.tell(edit self, event: Event, now: Duration = 0s) -> List<Text> {
+  @now = now
+  @carry_out(event).map(order => "#{order.job.ticket} {describe(order)}")
+}
+
+fn Program.carry_out(edit self, event: Event) -> List<Order> {
   if event is :finished(ticket) | :failed(ticket) {
     @running.retain(order => order.job.ticket != ticket)
   }
@@ -72,7 +92,7 @@ pub fn Program.report(edit self, event: Event) -> List<Text> {
     }
   }
 
-  orders.map(describe)
+  orders
 }
 
 pub fn describe(order: Order) -> Text {
@@ -168,6 +188,11 @@ pub fn Program.sharp_strips(self) -> List<Int> {
 pub fn Program.drawn_strips(self) -> List<Int> { @pictures.keys().sorted() }
 
 pub fn Program.orders(self) -> List<Order> { @history.map(((_, order)) => order) }
+
+// The strips of the orders in the history that have this action.
+pub fn Program.strips_of(self, action: Action) -> List<Int> {
+  @orders().filter(order => order.action == action).map(order => Int(order.job.strip))
+}
 
 // When the order that's described so was given, from `start` on and counting from then.
 pub fn Program.times(self, wanted: Str, start: Duration = 0s) -> List<Duration> {
