@@ -1,9 +1,48 @@
-// Downloads and decodes that fail, and the waits that follow.
+// Downloads and decodes that fail, the waits that follow, and sharp images that stand in for rough
+// ones.
 
+import /comicscroll { Event }
 import /src/orders { Order }
-import /src/page { Quality }
-import /src/samples { demo_episode }
-import ./session { Program, describe, is_decode, is_download, is_sharp_download, no_job }
+import /src/page { Quality, Viewport }
+import /src/samples { demo_episode, episode_of, screen_at }
+import ./session { Program, describe, is_decode, is_download, is_sharp_download, no_job, on_demand }
+
+test "a failed download is tried again after a wait, which a clock that steps back can't undo" {
+  var program = on_demand()
+  _ = program.tell(:scrolled(screen_at(0)), 10s)
+  expect program.tell(:failed(1), 10s) == ["#2 fetch 0 sharp"]
+  expect program.tell(:failed(2), 1s).is_empty()
+  expect program.tell(:tick, 10.2s).is_empty()
+  expect program.tell(:tick, 10.3s) == ["#3 fetch 0 rough"]
+}
+
+test "a rough download is dropped once the sharp one has arrived" {
+  var program = on_demand()
+  _ = program.tell(:scrolled(screen_at(0)))
+  _ = program.tell(:failed(1))
+  expect program.tell(:tick, 1s) == ["#3 fetch 0 rough"]
+  expect program.tell(:finished(2), 1s) == ["#3 cancel 0 rough", "#4 decode 0 sharp"]
+}
+
+test "a sharp file that can't be decoded leaves the rough picture, and is fetched again" {
+  var program = on_demand()
+  _ = program.tell(:scrolled(screen_at(0)))
+  for ticket in 1..=3 { _ = program.tell(:finished(ticket)) }
+  expect program.tell(:failed(4)).is_empty()
+  expect program.tell(:tick, 1s) == ["#5 fetch 0 sharp"]
+}
+
+test "nothing gives way to a rough image until its failure has been waited out" {
+  var program = Program.new([episode_of(3)], budget: 0, connections: 2, decoders: 0)
+  _ = program.tell(:scrolled(screen_at(0)))
+  for ticket in 1..=2 { _ = program.tell(:finished(ticket)) }
+  _ = program.tell(:failed(5))
+  _ = program.tell(:scrolled(screen_at(1000)))
+  expect program.fetching() == ["fetch 0 sharp", "fetch 1 sharp"]
+
+  expect program.tell(:tick, 249ms).is_empty()
+  expect program.tell(:tick, 250ms) == ["#4 cancel 0 sharp", "#8 fetch 2 rough"]
+}
 
 // The tries that follow a first failure at 0 s.
 const retries: List<Duration> = [0.25s, 0.75s, 1.75s, 3.75s, 7.75s, 15.75s, 23.75s]
@@ -101,6 +140,50 @@ test "failed downloads don't count toward the longer waits, and wait 8 s even af
       71_750, 87_750, 119_750, 127_750, 135_750,
     ]
   }
+}
+
+// One connection, which strip 0's stand-in still holds after a skim to strip 2. Strips 1 to 3 are
+// locked, in one episode each.
+fn past_a_stand_in() -> Program {
+  var program = Program.new([], budget: 0, connections: 1, decoders: 0)
+  for episode in 0..4 {
+    _ = program.tell(:added(episode_of(1, is_locked: episode > 0)))
+  }
+
+  _ = program.tell(:scrolled(screen_at(0)))
+  expect program.tell(:failed(1)) == ["#2 fetch 0 sharp"]
+  expect program.tell(:scrolled(screen_at(2000))).is_empty()
+    and program.prefetcher.mode() == :skimming
+  program
+}
+
+test "a stand-in stops if it's locked, out of reach or in a hidden window" {
+  var program = past_a_stand_in()
+  view = each(screen_at(5000), Viewport { top: 2000, height: 0 })
+  expect program.tell(each(Event.locked(0), Event.scrolled(view))) == ["#2 cancel 0 sharp"]
+}
+
+test "a stand-in behind gives way to the screen, and to a rough image ahead" {
+  var program = past_a_stand_in()
+  strip = each(2, 3)
+  expect program.tell(:unlocked(strip)) == ["#2 cancel 0 sharp", "#3 fetch {strip} rough"]
+}
+
+test "a rough image's failure makes no stand-in once the strip has been shown" {
+  var program = Program.new([episode_of(1)], budget: 0, connections: 2, decoders: 0)
+  _ = program.tell(:scrolled(screen_at(0)))
+  _ = program.tell(:failed(1))
+  _ = program.report_and_settle(:finished(2))
+
+  // The strip is released and loses its only file. Then it's left ahead, and skips its rough image.
+  _ = program.tell(:scrolled(screen_at(-1000)), 1s)
+  expect program.tell(:scrolled(screen_at(0)), 2s) == ["#4 decode 0 sharp"]
+  expect program.tell(:failed(4), 2s) == ["#5 fetch 0 rough"]
+  _ = program.tell(:scrolled(screen_at(-50_000)), 3s)
+  expect program.tell(:scrolled(screen_at(-3900)), 4s) == ["#6 fetch 0 sharp"]
+
+  expect program.tell(:scrolled(screen_at(-2000)), 4s) == ["#6 cancel 0 sharp", "#7 fetch 0 rough"]
+  expect program.prefetcher.mode() == :skimming
 }
 
 fn is_download_of_12(order: Order) -> Bool { is_download(order) and order.job.strip == 12 }

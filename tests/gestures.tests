@@ -6,8 +6,8 @@ import /comicscroll { Limits, Prefetcher, Resize }
 import /src/landings { Landing }
 import /src/motion { Mode }
 import /src/page { Viewport }
-import /src/samples { episode_of }
-import ./session { open_at }
+import /src/samples { episode_of, screen_at, strip_of }
+import ./session { on_demand, open_at }
 
 // At this height, none of the thresholds for a turn or a skim falls on a whole row.
 const screen = 1001
@@ -147,6 +147,33 @@ test "a skim goes on at 0.875 screens a second" {
     program.glide(14, frames: 1)
     expect program.prefetcher.mode() == :skimming
   }
+}
+
+test "a strip is only sharpened once the skim is over" {
+  var program = on_demand()
+  program.read_at(0, 0s)
+  for step in 1..=2 { program.read_at(step * 1000, 100ms) }
+
+  program.history.clear()
+  program.read_at(3000, 100ms)
+  expect program.prefetcher.mode() == :skimming and program.strips_of(:show) == [3]
+  expect program.strips_of(:sharpen).is_empty()
+
+  program.rest(400ms, step: 400ms)
+  expect program.strips_of(:sharpen) == [3] and program.prefetcher.mode() == :reading
+}
+
+test "keeping the place on a page that's resized isn't looking back" {
+  var program = on_demand()
+  _ = program.tell(:scrolled(screen_at(5000)))
+  _ = program.tell(:resized(Resize {
+    first_strip: 0,
+    sizes: [strip_of(100)],
+    view: screen_at(4100),
+  }))
+
+  _ = program.tell(:scrolled(screen_at(4110)))
+  expect program.prefetcher.mode() == :reading
 }
 
 // A stretch of scrolling at one pace, which may turn round at each frame or skip some.

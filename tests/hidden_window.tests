@@ -2,8 +2,8 @@
 
 import /comicscroll { Resize }
 import /src/page { Viewport }
-import /src/samples { demo_episode }
-import ./session { Program }
+import /src/samples { demo_episode, screen_at }
+import ./session { Program, on_demand }
 
 // A reader who has scrolled down to `top` in a window that's two strips high, and rested there.
 fn come_to(top: Int, budget: u64, are_decodes_slow: Bool = false) -> Program {
@@ -91,4 +91,20 @@ test "a window that's shown again has a new place to keep" {
   program.read_at(7500, 0s)
   program.hide_at(5500)
   expect program.drawn_strips() == [7, 8, 9]
+}
+
+test "a hidden window keeps the decodes that were on screen, as far as the decoders go" {
+  var program = on_demand(budget: 200)
+  _ = program.tell(:scrolled(screen_at(500)))
+  expect program.tell(:finished(2)) == ["#3 decode 1 rough", "#4 fetch 1 sharp"]
+  expect program.tell(:finished(1)) == ["#5 decode 0 rough", "#6 fetch 0 sharp"]
+  expect program.tell(:scrolled(Viewport { top: 1500, height: 0 }))
+    == ["#4 cancel 1 sharp", "#6 cancel 0 sharp", "#3 cancel 1 rough"]
+}
+
+test "a hidden window keeps the picture that was drawn before the decode that would replace it" {
+  var program = on_demand(budget: 1000)
+  _ = program.tell(:scrolled(screen_at(0)))
+  for ticket in [1, 3, 2] { _ = program.tell(:finished(ticket)) }
+  expect program.tell(:scrolled(Viewport { top: 0, height: 0 })) == ["#4 cancel 0 sharp"]
 }

@@ -1,8 +1,93 @@
-// Sessions with the demo's strips, on a line where the sharp downloads never end.
+// Which downloads get the connections, and which give way.
 
-import /src/samples { demo_episode, screen_at }
-import ./session { Program, is_sharp_download }
+import /src/page { Viewport }
+import /src/samples { demo_episode, episode_of, screen_at }
+import ./session { Program, fetching_ahead, is_sharp_download }
 
+test "guesses take the connections that the screen leaves, soonest first" {
+  var program = fetching_ahead(3)
+  expect program.tell(:scrolled(screen_at(0)))
+    == ["#1 fetch 0 rough", "#2 fetch 1 rough", "#3 fetch 2 rough"]
+  expect program.tell(:finished(2)) == ["#4 fetch 3 rough"]
+}
+
+test "the least urgent guess gives its connection to a strip that comes on screen" {
+  var program = fetching_ahead(3)
+  _ = program.tell(:scrolled(screen_at(10_000)))
+  expect program.tell(:scrolled(screen_at(9999))) == ["#3 cancel 12 rough", "#4 fetch 9 rough"]
+}
+
+test "no sharp guess starts while the screen waits, or takes the last connection" {
+  var program = fetching_ahead(3)
+  _ = program.tell(:scrolled(screen_at(0)))
+  for ticket in 2..=4 { _ = program.tell(:finished(ticket)) }
+  expect program.tell(:finished(1)) == ["#5 decode 0 rough", "#6 fetch 0 sharp"]
+  expect program.tell(:finished(6))
+    == ["#7 sharpen 0 sharp", "#8 fetch 1 sharp", "#9 fetch 2 sharp"]
+}
+
+test "one connection is enough to sharpen the strips ahead" {
+  var program = fetching_ahead(1)
+  program.read_at(0, 0s)
+  expect [0, 1, 2, 3].all(strip => program.times("fetch {strip} sharp") == [0s])
+  expect not program.orders().any(order => order.action == :cancel)
+}
+
+test "a blank strip on screen shares the line with the sharp guesses that are running" {
+  var program = Program.new([], budget: 0, connections: 3, decoders: 0)
+  for is_locked in [true, false] { _ = program.tell(:added(episode_of(1, is_locked))) }
+  _ = program.tell(:scrolled(screen_at(0)))
+  expect program.tell(:finished(1)) == ["#2 fetch 1 sharp"]
+  expect program.tell(:unlocked(0)) == ["#3 fetch 0 rough"]
+}
+
+test "a skim cancels the sharp guesses, and a hidden window cancels everything" {
+  var program = fetching_ahead(3)
+  _ = program.tell(:scrolled(screen_at(0)))
+  for ticket in 1..=7 { _ = program.tell(:finished(ticket)) }
+  expect program.fetching() == ["fetch 1 sharp", "fetch 2 sharp"]
+
+  _ = program.tell(:scrolled(screen_at(3000)))
+  expect program.prefetcher.mode() == :skimming
+  expect program.fetching() == ["fetch 4 rough", "fetch 5 rough", "fetch 6 rough"]
+
+  _ = program.tell(:scrolled(Viewport { top: 3000, height: 0 }))
+  expect program.fetching().is_empty()
+}
+
+test "a skim cancels a sharp guess that only skipped its rough image" {
+  var program = fetching_ahead(4)
+  program.read_at(0, 0s)
+  _ = program.tell(:scrolled(screen_at(100)))
+  expect program.fetching() == ["fetch 4 sharp"]
+
+  _ = program.tell(:scrolled(screen_at(2000)))
+  expect program.prefetcher.mode() == :skimming
+  expect program.fetching() == ["fetch 4 rough", "fetch 5 rough", "fetch 6 rough", "fetch 7 rough"]
+}
+
+test "guesses pass over a locked episode, until it's unlocked" {
+  var program = Program.new([], budget: 0, connections: 9, decoders: 2)
+  for is_locked in [false, true, false] { _ = program.tell(:added(episode_of(1, is_locked))) }
+  expect program.tell(:scrolled(screen_at(0))) == ["#1 fetch 0 rough", "#2 fetch 2 rough"]
+  expect program.tell(:unlocked(1)) == ["#3 fetch 1 rough"]
+  expect program.tell(:locked(2)) == ["#2 cancel 2 rough"]
+}
+
+test "a sharp guess that stalls gets a rough one beside it" {
+  var program = fetching_ahead(4)
+  program.read_at(0, 0s)
+
+  // A minute with nothing to download says nothing about the network.
+  _ = program.tell(:scrolled(screen_at(100)), 60s)
+  _ = program.tell(:tick, 61s)
+  expect program.fetching() == ["fetch 4 sharp"]
+
+  _ = program.tell(:tick, 90s)
+  expect program.fetching() == ["fetch 4 sharp", "fetch 4 rough"]
+}
+
+// Strips with the demo's bytes, on a line where no sharp download ever ends.
 fn on_a_slow_line(strips: Size = 80, top: Int = 0, connections: u32 = 4) -> Program {
   var program = Program.new([demo_episode(strips)], connections: connections)
   program.stalling = is_sharp_download
