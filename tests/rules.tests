@@ -1,6 +1,6 @@
 // Holds the library to the rules in NOTES.md, as seen by a program that only carries out its
 // orders. The program keeps its own account of the page and its memory, and shares no code with the
-// library.
+// library, or with the caller in session.tests.
 
 import random
 
@@ -675,128 +675,130 @@ test "the rules hold after any steps" (
   run(budget, connections, decoders, steps)
 }
 
-// Generated lists are short, and seldom finish enough jobs to fill the budget.
-test "the rules hold through a long session" (seed: u64) {
-  var rng = random.new(seed), steps = List<Step>()
-  for _ in 0..300 {
+// For each step, `choose` is given the roll of a die with this many sides, and a number to use.
+fn draw_steps(
+  edit rng: random.Rng,
+  count: Int,
+  sides: Int,
+  choose: fn(Int, u8) -> Step,
+) -> List<Step> {
+  var steps = List<Step>()
+  for _ in 0..count {
     n = u8(rng.below(256))
-    steps.push(match rng.below(31) {
-      0 => :add(n)
-      1 => :resize(n)
-      2 => :toggle_lock(n)
-      3 => :jump(n)
-      4 => :change_window(n)
-      5 => :fail_job(n)
-      6 => :report_again(n)
-      7..=9 => :wait(n)
-      10..=15 => :scroll(i8.wrap(n))
-      16 => :make_mistake(n)
-      else => :finish(n)
-    })
+    steps.push(choose(rng.below(sides), n))
   }
 
+  steps
+}
+
+fn run_with_any_limits(edit rng: random.Rng, steps: [Step]) {
   run(u8(rng.below(256)), u8(rng.below(256)), u8(rng.below(256)), steps)
+}
+
+// Generated lists are short, and seldom finish enough jobs to fill the budget.
+test "the rules hold through a long session" (seed: u64) {
+  var rng = random.new(seed)
+  steps = draw_steps(edit rng, count: 300, sides: 31, (roll, n) => match roll {
+    0 => :add(n)
+    1 => :resize(n)
+    2 => :toggle_lock(n)
+    3 => :jump(n)
+    4 => :change_window(n)
+    5 => :fail_job(n)
+    6 => :report_again(n)
+    7..=9 => :wait(n)
+    10..=15 => :scroll(i8.wrap(n))
+    16 => :make_mistake(n)
+    else => :finish(n)
+  })
+
+  run_with_any_limits(edit rng, steps)
 }
 
 // Those sessions seldom fail one image twice. This one has two strips on screen and no budget, so
 // each return to the window decodes them again.
 test "the rules hold on a bad line, in a window that comes and goes" (seed: u64) {
   var rng = random.new(seed)
-  var steps: List<Step> = [:change_window(2)]
-  for _ in 0..200 {
-    n = u8(rng.below(256))
-    steps.push(match rng.below(8) {
-      0 => :change_window(n % 2 * 2)
-      1..=2 => :wait(n)
-      3..=4 => :fail_job(n)
-      else => :finish(n)
-    })
-  }
+  steps = draw_steps(edit rng, count: 200, sides: 8, (roll, n) => match roll {
+    0 => :change_window(n % 2 * 2)
+    1..=2 => :wait(n)
+    3..=4 => :fail_job(n)
+    else => :finish(n)
+  })
 
-  run(0, 0, 1, steps)
+  opening: List<Step> = [:change_window(2)]
+  run(0, 0, 1, opening + steps)
 }
 
 // In this one a picture is seldom shown, so an image's decodes fail many times over.
 test "the rules hold while files arrive damaged" (seed: u64) {
   var rng = random.new(seed)
-  var steps: List<Step> = [:change_window(1)]
-  for _ in 0..300 {
-    n = u8(rng.below(256))
-    steps.push(match rng.below(100) {
-      0 => :correct(0)
-      1..=2 => :finish(n)
-      3..=6 => :change_window(min(n % 4, 1))
-      7..=16 => :fail_job(n)
-      17..=50 => :wait_out(n)
-      else => :damage(n)
-    })
-  }
+  steps = draw_steps(edit rng, count: 300, sides: 100, (roll, n) => match roll {
+    0 => :correct(0)
+    1..=2 => :finish(n)
+    3..=6 => :change_window(min(n % 4, 1))
+    7..=16 => :fail_job(n)
+    17..=50 => :wait_out(n)
+    else => :damage(n)
+  })
 
-  run(0, u8(rng.below(2)), 1, steps)
+  opening: List<Step> = [:change_window(1)]
+  run(0, u8(rng.below(2)), 1, opening + steps)
 }
 
 // Nor do they often hide a window that has pictures, or change the page while it's hidden.
 test "the rules hold in a window that's often hidden" (seed: u64) {
-  var rng = random.new(seed), steps = List<Step>()
-  for _ in 0..200 {
-    n = u8(rng.below(256))
-    steps.push(match rng.below(16) {
-      0 => :change_window(0)
-      1..=2 => :change_window(n)
-      3 => :resize(n)
-      4..=5 => :scroll(i8.wrap(n))
-      6 => :fail_job(n)
-      7 => :wait(n)
-      else => :finish(n)
-    })
-  }
+  var rng = random.new(seed)
+  steps = draw_steps(edit rng, count: 200, sides: 16, (roll, n) => match roll {
+    0 => :change_window(0)
+    1..=2 => :change_window(n)
+    3 => :resize(n)
+    4..=5 => :scroll(i8.wrap(n))
+    6 => :fail_job(n)
+    7 => :wait(n)
+    else => :finish(n)
+  })
 
-  run(u8(rng.below(256)), u8(rng.below(256)), u8(rng.below(256)), steps)
+  run_with_any_limits(edit rng, steps)
 }
 
 // In a small window most of the page isn't coming, so there the landings compete with the rest.
 test "the rules hold for a reader who has landings" (seed: u64) {
   var rng = random.new(seed)
-  var steps: List<Step> = [:add(15), :add(31), :change_window(3)]
-  for _ in 0..200 {
-    n = u8(rng.below(256))
-    steps.push(match rng.below(32) {
-      0..=1 => :name_landings(n)
-      2 => :arrive(n)
-      3 => :jump(n)
-      4 => :change_window(n % 6)
-      5 => :resize(n)
-      6 => :toggle_lock(n)
-      7 => :make_mistake(n)
-      8..=9 => :fail_job(n)
-      10..=12 => :wait(n)
-      13..=16 => :scroll(i8.wrap(n))
-      else => :finish(n)
-    })
-  }
+  steps = draw_steps(edit rng, count: 200, sides: 32, (roll, n) => match roll {
+    0..=1 => :name_landings(n)
+    2 => :arrive(n)
+    3 => :jump(n)
+    4 => :change_window(n % 6)
+    5 => :resize(n)
+    6 => :toggle_lock(n)
+    7 => :make_mistake(n)
+    8..=9 => :fail_job(n)
+    10..=12 => :wait(n)
+    13..=16 => :scroll(i8.wrap(n))
+    else => :finish(n)
+  })
 
-  run(u8(rng.below(256)), u8(rng.below(256)), u8(rng.below(256)), steps)
+  opening: List<Step> = [:add(15), :add(31), :change_window(3)]
+  run_with_any_limits(edit rng, opening + steps)
 }
 
 test "the rules hold while strips are corrected" (seed: u64) {
   var rng = random.new(seed)
-  var steps: List<Step> = [:add(15), :change_window(5)]
-  for _ in 0..200 {
-    n = u8(rng.below(256))
-    steps.push(match rng.below(32) {
-      0..=3 => :correct(n)
-      4 => :name_landings(n)
-      5 => :jump(n)
-      6 => :change_window(n % 8)
-      7 => :resize(n)
-      8 => :toggle_lock(n)
-      9 => :report_again(n)
-      10..=11 => :fail_job(n)
-      12..=13 => :wait(n)
-      14..=16 => :scroll(i8.wrap(n))
-      else => :finish(n)
-    })
-  }
+  steps = draw_steps(edit rng, count: 200, sides: 32, (roll, n) => match roll {
+    0..=3 => :correct(n)
+    4 => :name_landings(n)
+    5 => :jump(n)
+    6 => :change_window(n % 8)
+    7 => :resize(n)
+    8 => :toggle_lock(n)
+    9 => :report_again(n)
+    10..=11 => :fail_job(n)
+    12..=13 => :wait(n)
+    14..=16 => :scroll(i8.wrap(n))
+    else => :finish(n)
+  })
 
-  run(u8(rng.below(256)), u8(rng.below(256)), u8(rng.below(256)), steps)
+  opening: List<Step> = [:add(15), :change_window(5)]
+  run_with_any_limits(edit rng, opening + steps)
 }
