@@ -177,3 +177,16 @@ test "a corrected strip on screen takes a landing's connection" {
   _ = program.name([(80, 0), (90, 0), (100, 0), (110, 0)])
   expect program.correct(0) == ["cancel 110 rough", "fetch 0 sharp"]
 }
+
+test "a corrected landing is released, and prepared again from its rough image" {
+  var program = at_the_top()
+  _ = program.name([(80, 0)])
+  _ = program.settle()
+  expect program.prefetcher.offscreen_bytes() == 16_384_000
+
+  expect program.correct(80) == ["release 80 sharp", "fetch 80 rough"]
+  expect program.prefetcher.offscreen_bytes() == 12_288_000
+
+  _ = program.settle()
+  expect program.pictures.get(80) == :sharp and program.prefetcher.offscreen_bytes() == 16_384_000
+}

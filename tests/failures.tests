@@ -125,6 +125,25 @@ test "a correction ends a long wait, and the waits start over" {
   expect program.fetch_times(:rough, start: 600s) == [0s] + retries[..6] + [31.75s]
 }
 
+fn is_sharp_decode(order: Order) -> Bool { is_decode(order) and order.job.quality == :sharp }
+
+test "showing the sharp picture ends its long waits, and the next failure's is the shortest" {
+  var program = one_strip(failing: is_sharp_decode)
+  program.tick_until(100s)
+  program.failing = no_job
+  program.tick_until(200s)
+  _ = program.hide()
+  program.tick_until(201s)
+  program.failing_once.add("decode 0 sharp")
+  program.read_at(0, 0s)
+  program.tick_until(210s)
+
+  expect program.fetch_times(:rough) == [0s]
+  expect program.fetch_times(:sharp)
+    == [0s, 0.25s, 0.75s, 1.75s, 3.75s, 7.75s, 15.75s, 31.75s, 63.75s, 127.75s, 201.25s]
+  expect program.times("show 0 sharp") == [127.75s, 201.25s]
+}
+
 fn every_job(_order: Order) -> Bool { true }
 
 test "failed downloads don't count toward the longer waits, and wait 8 s even after one" {

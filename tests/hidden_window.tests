@@ -3,7 +3,7 @@
 import /comicscroll { Resize }
 import /src/page { Viewport }
 import /src/samples { demo_episode, screen_at }
-import ./session { Program, on_demand }
+import ./session { Program, on_demand, open_at, strips_from }
 
 // A reader who has scrolled down to `top` in a window that's two strips high, and rested there.
 fn come_to(top: Int, budget: u64, are_decodes_slow: Bool = false) -> Program {
@@ -37,7 +37,7 @@ test "if the strips that were on screen don't all fit, those at the top are kept
   // With quick decodes, strip 8 is rough first, and sharpening it pushes out strip 4.
   (are_decodes_slow, first) = each((true, 4), (false, 5))
   var program = come_to(5100, 8_192_000, are_decodes_slow)
-  expect program.drawn_strips() == List.filled_by(5, i => first + i)
+  expect program.drawn_strips() == strips_from(first, first + 4)
 
   program.hide_at(5100)
   expect program.drawn_strips() == [5, 6]
@@ -45,17 +45,27 @@ test "if the strips that were on screen don't all fit, those at the top are kept
 
 test "hiding the window releases nothing if it all fits" {
   var program = come_to(5500, budget: 64_000_000)
-  all = List.filled_by(13, i => 1 + i)
+  all = strips_from(1, 13)
   expect program.drawn_strips() == all
 
   program.hide_at(5500)
   expect program.drawn_strips() == all and program.strips_of(:release).is_empty()
 }
 
-test "what a hidden window has left goes to the strips nearest its top" {
+test "if the reader was at rest, what a hidden window has left goes to the strips nearest its top" {
   var program = come_to(5500, budget: 16_384_000)
   program.hide_at(5500)
   expect program.drawn_strips() == [4, 5, 6, 7]
+}
+
+test "if the reader was moving, a hidden window drops a strip behind before a farther one ahead" {
+  (rest, released) = each((0s, 40), (1m, 55))
+  var program = open_at(20_000)
+  program.glide(16, frames: 1500)
+  expect program.top == 44_000 and program.sharp_strips() == strips_from(40, 55)
+
+  program.rest(rest)
+  expect program.hide() == ["release {released} sharp"]
 }
 
 test "a resize, in the report that hides the window or later, doesn't change which strips stay" {

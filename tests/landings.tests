@@ -4,9 +4,10 @@ import random
 
 import /comicscroll { Resize }
 import /src/landings { Landing }
+import /src/motion { Mode }
 import /src/page { ImageSize, Quality, StripSize, Viewport }
-import /src/samples { demo_episode }
-import ./session { Program, describe, fetches, open_at }
+import /src/samples { demo_episode, screen_at }
+import ./session { Program, describe, fetches, open_at, strips_from }
 
 // Three episodes of 80 strips, of which the last is locked. The window is at the top, and settled.
 fn three_episodes(budget: u64 = 64_000_000, connections: u32 = 4) -> Program {
@@ -211,10 +212,6 @@ test "the downloads of the strips that the reader arrives at go on" {
   expect not program.scroll_to(40_500, 1s)
     .any(order => order.contains(" 40 ") or order.contains(" 41 "))
   expect program.fetching().has("fetch 40 rough") and program.fetching().has("fetch 41 rough")
-}
-
-fn strips_from(first: Int, last: Int) -> List<Int> {
-  List.filled_by(last - first + 1, i => first + i)
 }
 
 test "a reader who has rested finds a landing sharp" {
@@ -447,4 +444,30 @@ test "a click on a landing from more than a screen away is a fresh start" {
 test "a move that misses a landing, or reaches it from a screen away, is scrolling" {
   expect after_a_move(77_001, 80_001).prefetcher.mode() == :skimming
   expect after_a_move(81_000, 80_000).prefetcher.mode() == :looking_back
+}
+
+test "a landing past the page is fetched once an episode is added there, unless that's locked" {
+  var program = open_at(0)
+  expect program.name([(159, 1000)]).is_empty()
+  is_locked = each(false, true)
+  orders = program.report(:added(demo_episode(80, is_locked: is_locked)))
+  expect if is_locked { orders.is_empty() } else { orders == ["fetch 160 rough"] }
+}
+
+test "after a resize, a click is a move to where the landing is now" {
+  (top, mode) = each((81_000, Mode.reading), (80_000, Mode.skimming))
+  var program = open_at(78_000)
+  _ = program.name([(80, 0)])
+  _ = program.settle()
+
+  sizes = demo_episode(1, height: 2000).strips
+  _ = program.report_and_settle(:resized(Resize {
+    first_strip: 10,
+    sizes,
+    view: screen_at(78_000),
+  }))
+
+  program.rest(5s)
+  _ = program.scroll_to(top, 0s)
+  expect program.prefetcher.mode() == mode
 }

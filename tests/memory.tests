@@ -2,8 +2,8 @@
 
 import /comicscroll { Resize }
 import /src/page { ImageSize, StripSize }
-import /src/samples { screen_at, strip_of }
-import ./session { Program, on_demand, with_limits }
+import /src/samples { demo_episode, screen_at, strip_of }
+import ./session { Program, on_demand, open_at, strips_from, with_limits }
 
 test "with no budget, a strip is released as its last row leaves, and comes back sharp" {
   var program = on_demand()
@@ -133,4 +133,24 @@ test "room that a release makes is used by the next report" {
   expect program.strips_of(:release) == [0]
   _ = program.tick(0s)
   expect program.strips_of(:sharpen) == [2, 3]
+}
+
+test "a reader who rests after looking back has three screens above, and two below" {
+  var program = Program.new([demo_episode(80), demo_episode(80)])
+  _ = program.scroll_to(40_200, 0s)
+  program.read_at(40_000, 0s)
+  program.rest(1m)
+  expect program.prefetcher.mode() == :looking_back
+  expect program.drawn_strips() == strips_from(37, 42)
+  expect program.sharp_strips() == strips_from(37, 42)
+}
+
+test "a file that's on hand isn't decoded while it's locked, even on screen" {
+  var program = open_at(0, budget: 0)
+  expect [1, 2, 3].all(strip => program.times("fetch {strip} sharp") == [0s])
+  expect program.drawn_strips() == [0]
+
+  expect program.report(:locked(0)).is_empty()
+  expect program.scroll_to(1000, 1s) == ["release 0 sharp"]
+  expect program.report(:unlocked(0)) == ["decode 1 sharp", "fetch 4 sharp"]
 }

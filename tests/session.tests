@@ -199,3 +199,7 @@ pub fn Program.times(self, wanted: Str, start: Duration = 0s) -> List<Duration> 
   entries = @history.filter(((at, order)) => at >= start and describe(order) == wanted)
   entries.map(((at, _)) => at - start)
 }
+
+pub fn strips_from(first: Int, last: Int) -> List<Int> {
+  List.filled_by(last - first + 1, i => first + i)
+}
