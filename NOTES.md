@@ -60,7 +60,7 @@ None.
 ### Corrections
 - The program reports that one strip has been corrected, any number of times, and deletes its files. One that isn't there is refused.
 - That report forgets the strip's files and failures at both qualities, and cancels its downloads and decodes, even on screen or in a locked episode. The corrected images are then fetched and decoded by the usual rules, starting in that report.
-- The old picture is released in the first report that finds the strip off screen, whatever room there is. That includes a hidden window, even if the strip was on screen, so it's blank when the window comes back.
-- On screen, the old picture stays until one that's as good is shown, however long a skim, failures or a lock make that take.
-- An old rough picture on screen is replaced by the corrected rough one, and then sharpened. An old sharp picture is only replaced by the corrected sharp one, so the rough image isn't fetched meanwhile, even if the sharp one fails. As for any strip that has a picture, that download doesn't start in a skim.
+- The outdated picture is released in the first report that finds the strip off screen, whatever room there is. That includes a hidden window, even if the strip was on screen, so it's blank when the window comes back.
+- On screen, the outdated picture stays until one that's as good is shown, however long a skim, failures or a lock make that take.
+- An outdated rough picture on screen is replaced by the corrected rough one, and then sharpened. An outdated sharp picture is only replaced by the corrected sharp one, so the rough image isn't fetched meanwhile, even if the sharp one fails. As for any strip that has a picture, that download doesn't start in a skim.
 - A correction isn't scrolling, and changes no size, no landing and no other strip's files.

@@ -50,7 +50,7 @@ It fetches strips 0 and 1, and leaves the locked ones alone. For a build to ship
 - Episodes and strips are numbered from 0 as they're added. Sizes may be estimates, which `resized` corrects.
 - Report `locked` and `unlocked` as access changes. Time out stalled downloads yourself, and report them as `failed`.
 - Report `landings` with up to 8 places that the reader may jump to, likeliest first, such as the next episode or a bookmark. Each is a strip and the rows below its top, so `prefetcher.landings({{80, 0}, {40, 500}}, now)` names two. A screenful of each is prepared with the connections, decoders and memory that reading leaves. The list stays until you replace it, even after a jump, and a move only counts as a click if it's of more than a screen, and to the exact row.
-- Report `corrected` when a strip's images have changed, as in `prefetcher.corrected(40, now)`. Delete its files at both qualities before you carry out that report's orders, and see that no cache of yours serves them again. Its old picture is released at once, unless it's on screen. There it stays until you're told to `show` the corrected one, or it leaves the screen or the window is hidden. If its sizes changed too, report `resized` as well.
+- Report `corrected` when a strip's images have changed, as in `prefetcher.corrected(40, now)`. Delete its files at both qualities before you carry out that report's orders, and see that no cache of yours serves them again. Its outdated picture is released at once, unless it's on screen. There it stays until you're told to `show` the corrected one, or it leaves the screen or the window is hidden. If its sizes changed too, report `resized` as well.
 - Allow more connections than there are strips on screen at once. A download for a strip on screen, sharp or rough, never gives way to a guess. So with very few connections the screen may take them all, and strips can still arrive blank.
 - Give the budget room for at least the largest strip's sharp and rough pictures together. A strip whose best file doesn't fit is only decoded once it's on screen, so it can arrive blank. A landing needs that room too, beside the coming strips and the landings before it.
 - `mode()`, `seconds_until(strip)` and `offscreen_bytes()` say what the library makes of it all.
@@ -77,13 +77,13 @@ These rules hold after every report, whatever the reports were (rules.stet). The
 - A *guess* is work for a strip that's off screen. *Ahead* is the side of the screen that the reader is moving toward, and *behind* is the other side.
 - A strip is *coming* if it's off screen and the library expects it within 12 s, or 6 s in looking back and 3 s in a skim. It's proved that this includes what's less than three screens ahead, or half of that in a skim.
 - A *landing's strips* are those that a window there would show, apart from any that are on screen or coming.
-- An *old picture* is one from before its strip was corrected.
+- An *outdated picture* is one from before its strip was corrected.
 
 Three exceptions are shared. Nothing is fetched or decoded for a locked strip, even where a rule below promises that work. An image that has failed isn't downloaded until its wait is over. And the rules that keep a picture or a decode don't protect one from before a correction, except that no picture on screen is released.
 
 ### The screen
 - **The screen comes first.** No guess is ordered before work for a strip on screen. When more connections or decoders are in use than their limit, no guess holds one. Guesses within the limit still share the network's bandwidth with the screen.
-- **A strip on screen always has its next step under way.** Its best file is decoded or being decoded. With no file, its rough image is being downloaded, or the sharp one while the rough one waits out a failure. With just a rough file, the sharp image is being downloaded, except in a skim. The same goes for a strip with an old sharp picture and no file, whose rough image isn't ordered.
+- **A strip on screen always has its next step under way.** Its best file is decoded or being decoded. With no file, its rough image is being downloaded, or the sharp one while the rough one waits out a failure. With just a rough file, the sharp image is being downloaded, except in a skim. The same goes for a strip with an outdated sharp picture and no file, whose rough image isn't ordered.
 - **Work for a strip on screen never gives way.** Its download is only canceled if the strip is locked, is corrected or has a file that's as good. Its decode is only canceled if it's rough and the sharp picture is being shown.
 - **A strip on screen is never released.**
 - **A sharp picture is never replaced by a rough one,** even after a correction. A decode is always of the strip's best file.
@@ -107,8 +107,8 @@ Three exceptions are shared. Nothing is fetched or decoded for a locked strip, e
 ### Locks, failures and corrections
 - **A locked episode is never fetched or newly decoded,** and locking one cancels its downloads. A decode that's already running may still be shown.
 - **An old failure causes no wait.** An image waits 0.25 seconds after its first failure, and twice as long after each one that follows, up to 8. Its seventh failed decode waits 16 seconds instead, and each later one twice as long, up to 512. A failed download never waits more than 8. All that starts over when the strip is shown at that quality or better, or is corrected, and at no other time.
-- **Nothing from before a correction is decoded or newly shown.** That report forgets the strip's files, and cancels its downloads and decodes. An old picture is released by the first report that finds it off screen.
-- **A reader who rests has the latest corrections.** When no job is running outside a skim, each strip on screen is drawn sharp, with a picture that was decoded since its latest correction. While its sharp image keeps failing, or it's locked, an old picture can stay.
+- **Nothing from before a correction is decoded or newly shown.** That report forgets the strip's files, and cancels its downloads and decodes. An outdated picture is released by the first report that finds it off screen.
+- **A reader who rests has the latest corrections.** When no job is running outside a skim, each strip on screen is drawn sharp, with a picture that was decoded since its latest correction. While its sharp image keeps failing, or it's locked, an outdated picture can stay.
 
 ### Repeated work
 - **No report starts work over.** It never fetches an image that was being downloaded, or decodes one that had a picture or was being decoded, even if it cancels or releases that first. A corrected image counts as a new one. A later report may order the work again, and nothing limits how often: with a tight budget, a landing can be decoded again for each strip that's read.

@@ -48,12 +48,12 @@ spec fn Prefetcher.serves(self, strip: Size) -> Bool {
     picture.job.strip == strip and picture.job.quality == :sharp
   }
 
-  is_sharp_resting = @is_waiting_out(strip, :sharp)
+  is_sharp_waiting = @is_waiting_out(strip, :sharp)
   if has_picture or @stays_sharp(strip) {
-    return has_sharp or is_sharp_resting or @motion.mode() == :skimming
+    return has_sharp or is_sharp_waiting or @motion.mode() == :skimming
   }
 
-  is_sharp_resting and @is_waiting_out(strip, :rough)
+  is_sharp_waiting and @is_waiting_out(strip, :rough)
 }
 
 // Just any job won't do. The best file on hand is decoded at once, and the download is the one that

@@ -96,7 +96,7 @@ pub fn Downloads.fetch_visible(
 
   claim every order in result {
     not has_image(old @running, order.job.strip, order.job.quality)
-      and not files.is_resting(order.job.strip, order.job.quality, now)
+      and not files.is_waiting_out(order.job.strip, order.job.quality, now)
       and (order.job.quality == :sharp or not pictures.has_outdated_sharp(order.job.strip))
   }
 

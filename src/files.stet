@@ -55,7 +55,7 @@ pub fn Files.would_improve(self, strip: Size, quality: Quality) -> Bool {
 }
 
 // Whether the image failed too recently to be asked for again.
-pub fn Files.is_resting(self, strip: Size, quality: Quality, now: Duration) -> Bool {
+pub fn Files.is_waiting_out(self, strip: Size, quality: Quality, now: Duration) -> Bool {
   @retries.get((strip, quality)) is some(retry) and now < retry.at
 }
 
@@ -77,10 +77,10 @@ pub fn Files.next_to_fetch(
 ) -> Quality? {
   best = @best(strip)
   is_blank = best is none and not has_outdated_sharp
-  if is_blank and not @is_resting(strip, :rough, now) { return :rough }
+  if is_blank and not @is_waiting_out(strip, :rough, now) { return :rough }
 
   needs_sharp = is_blank or (best != :sharp and goal == :sharp)
-  if needs_sharp and not @is_resting(strip, :sharp, now) { :sharp } else { none }
+  if needs_sharp and not @is_waiting_out(strip, :sharp, now) { :sharp } else { none }
 }
 
 // The image's failures aren't forgotten here, or one that always arrives damaged would be

@@ -36,6 +36,6 @@ test "the wait doubles up to 512 seconds, even if the file arrives each time" {
     files.lose(0, :sharp, now, is_decode: true)
     now += delay
     expect files.best(0) is none
-    expect files.is_resting(0, :sharp, now - 1us) and not files.is_resting(0, :sharp, now)
+    expect files.is_waiting_out(0, :sharp, now - 1us) and not files.is_waiting_out(0, :sharp, now)
   }
 }

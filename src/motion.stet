@@ -20,7 +20,7 @@ const skim_starts = 1.5
 const skim_ends = 0.8
 const rest = 400ms
 
-// A shorter move the other way is a correction or a bounce, and not a change of direction.
+// A shorter move the other way is a slip or a bounce, and not a change of direction.
 const turn_distance = 0.15
 
 // A longer move in one report comes from the scroll bar or the list of episodes.

@@ -19,7 +19,7 @@ const safety_factor = 2.0
 // If that one stalls, the strip draws nearer, and then gets the rough one after all.
 pub fn choose(forecast: Forecast, files: Files, link: Link, now: Duration) -> List<Wish> {
   claim are_sound(result, forecast, files) and are_rough_first(result)
-  claim every wish in result { not files.is_resting(wish.strip, wish.quality, now) }
+  claim every wish in result { not files.is_waiting_out(wish.strip, wish.quality, now) }
   claim every wish in result { forecast.is_coming(wish.strip) }
   claim every strip: Size {
     if forecast.is_coming(strip) {
@@ -47,11 +47,11 @@ pub fn choose(forecast: Forecast, files: Files, link: Link, now: Duration) -> Li
     invariant every wish in rough { forecast.is_coming(wish.strip) }
     invariant every wish in sharp { forecast.is_coming(wish.strip) }
     invariant every wish in rough {
-      wish.quality == :rough and not files.is_resting(wish.strip, :rough, now)
+      wish.quality == :rough and not files.is_waiting_out(wish.strip, :rough, now)
     }
 
     invariant every wish in sharp {
-      wish.quality == :sharp and not files.is_resting(wish.strip, :sharp, now)
+      wish.quality == :sharp and not files.is_waiting_out(wish.strip, :sharp, now)
     }
 
     if not lacks_sharp(strip, forecast.page, files) { continue }
@@ -59,7 +59,7 @@ pub fn choose(forecast: Forecast, files: Files, link: Link, now: Duration) -> Li
     next = files.next_to_fetch(strip, goal, now) else continue
 
     is_in_time = is_screen_sharp and backlog * safety_factor <= link.bytes_per_second() * due
-    can_skip_rough = goal == :sharp and is_in_time and not files.is_resting(strip, :sharp, now)
+    can_skip_rough = goal == :sharp and is_in_time and not files.is_waiting_out(strip, :sharp, now)
     prove if is_in_time { should_be_in_time(strip, forecast, link) } by {
       backlog_is_in_time(guesses[at], backlog, forecast, link)
     }
@@ -86,11 +86,11 @@ pub fn add_landings(
   proved require are_sound(coming, forecast, files) and are_rough_first(coming)
   proved require landings.are_distant(forecast)
   proved require every wish in coming {
-    not landings.has(wish.strip) and not files.is_resting(wish.strip, wish.quality, now)
+    not landings.has(wish.strip) and not files.is_waiting_out(wish.strip, wish.quality, now)
   }
 
   claim would_go_on(result, forecast, landings, files) and are_urgent_first(result, landings)
-  claim every wish in result { not files.is_resting(wish.strip, wish.quality, now) }
+  claim every wish in result { not files.is_waiting_out(wish.strip, wish.quality, now) }
   claim every wish in old coming { result.has(wish) }
   claim has_landings(result, landings.strips, forecast, files, now)
 
@@ -100,7 +100,7 @@ pub fn add_landings(
   spec before = wanted
   for at, strip in landings.strips {
     invariant would_go_on(wanted, forecast, landings, files)
-    invariant every wish in wanted { not files.is_resting(wish.strip, wish.quality, now) }
+    invariant every wish in wanted { not files.is_waiting_out(wish.strip, wish.quality, now) }
     invariant wanted.size >= before.size and wanted[..before.size] == before
     invariant every wish in wanted[before.size..] { landings.has(wish.strip) }
     invariant has_landings(wanted, landings.strips[..at], forecast, files, now)
@@ -185,7 +185,7 @@ spec fn may_skip_rough(
   now: Duration,
 ) -> Bool {
   forecast.motion.goal() == :sharp
-    and not files.is_resting(strip, :sharp, now)
+    and not files.is_waiting_out(strip, :sharp, now)
     and should_be_in_time(strip, forecast, link)
     and every other in forecast.visible.first..forecast.visible.end {
       not lacks_sharp(other, forecast.page, files)

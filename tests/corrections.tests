@@ -88,14 +88,14 @@ test "a strip that's corrected in a hidden window is fetched once the window is 
   expect program.scroll_to(0, 0s) == ["fetch 2 sharp"]
 }
 
-test "an old picture on screen stays until the corrected one is shown, and never gets rougher" {
+test "an outdated picture on screen stays until the corrected one is shown, and never gets rougher" {
   var program = at_the_top()
   expect program.correct(0) == ["fetch 0 sharp"]
   expect program.settle() == ["sharpen 0 sharp", "show 0 sharp"]
   expect program.scroll_to(-1000, 1s).is_empty()
 }
 
-test "an old rough picture on screen is replaced by the corrected rough one" {
+test "an outdated rough picture on screen is replaced by the corrected rough one" {
   var program = at_the_top()
   _ = program.scroll_to(40_000, 1s)
   for job in ["fetch 40 rough", "decode 40 rough"] { _ = program.end(job) }
@@ -105,14 +105,14 @@ test "an old rough picture on screen is replaced by the corrected rough one" {
   expect not program.hide().has("release 40 rough")
 }
 
-test "an old picture is released as its last row leaves the screen, though there's room for it" {
+test "an outdated picture is released as its last row leaves the screen, though there's room for it" {
   var program = at_the_top()
   for _ in 0..each(1, 2) { _ = program.correct(0) }
   expect not program.scroll_to(-999, 1s).has("release 0 sharp")
   expect program.scroll_to(-1000, 1s).count(order => order == "release 0 sharp") == 1
 }
 
-test "a hidden window keeps no old picture, even one that was on screen" {
+test "a hidden window keeps no outdated picture, even one that was on screen" {
   var program = at_the_top()
   orders = if each(true, false) {
     program.correct(0) + program.hide()
@@ -135,7 +135,7 @@ test "a second correction on screen cancels the work for the first" {
   expect program.settle() == ["sharpen 0 sharp", "show 0 sharp"]
 }
 
-test "an old sharp picture waits out the corrected one's failure, with no rough image" {
+test "an outdated sharp picture waits out the corrected one's failure, with no rough image" {
   var program = at_the_top()
   _ = program.correct(0)
   job = each("fetch 0 sharp", "sharpen 0 sharp")
@@ -145,7 +145,7 @@ test "an old sharp picture waits out the corrected one's failure, with no rough 
   expect program.tick(249ms).is_empty() and program.tick(1ms) == ["fetch 0 sharp"]
 }
 
-test "an old sharp picture on screen waits for a skim to end" {
+test "an outdated sharp picture on screen waits for a skim to end" {
   var program = at_the_top()
   program.read_at(2000, 16ms)
   expect program.prefetcher.mode() == :skimming
@@ -165,7 +165,7 @@ test "a corrected strip that leaves the screen keeps its download, and is blank 
   expect program.end("fetch 0 rough").is_empty() and program.tick(1s) == ["decode 0 rough"]
 }
 
-test "a locked strip loses its old picture off screen, and isn't fetched until it's unlocked" {
+test "a locked strip loses its outdated picture off screen, and isn't fetched until it's unlocked" {
   var program = at_the_top()
   _ = program.report(:locked(0))
   expect program.correct(0).is_empty() and program.correct(1) == ["release 1 sharp"]

@@ -32,7 +32,7 @@ int blank_frames_after_slowdown() {
   return blank;
 }
 
-// The sharp image takes 2 s, and the old picture is drawn until then.
+// The sharp image takes 2 s, and the outdated picture is drawn until then.
 void a_strip_on_screen_is_corrected_without_a_flicker() {
   Reader reader({64'000'000, 4, 2}, {125, 150}, 1);
   reader.play({0, 20'000});
