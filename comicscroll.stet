@@ -117,7 +117,7 @@ export fn Prefetcher.report(edit self, event: Event, now: Duration) -> List<Orde
   claim if succeeds { (old self).shows_nothing_rougher(result) }
   claim if succeeds { @fetches_only_open(result) and @starts_only_useful(result) }
   claim if succeeds {
-    @puts_ahead_first(wishes.choose(Forecast.new(@page, @view, @motion), @files, @link, @now))
+    @puts_ahead_first(Forecast.new(@page, @view, @motion), @wishes())
   }
 
   claim if succeeds { @foresees_near(Forecast.new(@page, @view, @motion)) }
@@ -346,7 +346,7 @@ fn Prefetcher.plan(edit self) -> List<Order> {
     }
   }
 
-  claim @puts_ahead_first(wishes.choose(Forecast.new(@page, @view, @motion), @files, @link, @now))
+  claim @puts_ahead_first(Forecast.new(@page, @view, @motion), @wishes())
   claim @foresees_near(Forecast.new(@page, @view, @motion))
   claim @fetches_ahead(Forecast.new(@page, @view, @motion))
   claim @decodes_ahead(Forecast.new(@page, @view, @motion), old @pictures.held, result)
@@ -400,9 +400,7 @@ fn Prefetcher.plan(edit self) -> List<Order> {
   spec served = self
 
   landing_strips = LandingStrips.new(@landings, forecast)
-  coming = wishes.choose(forecast, @files, @link, @now)
-  spec chosen = coming
-  wanted = wishes.add_landings(coming, landing_strips, forecast, @files, @now)
+  wanted = wishes.choose(forecast, landing_strips, @files, @link, @now)
   decoding = @pictures.follow(
     forecast,
     landing_strips,
@@ -417,7 +415,7 @@ fn Prefetcher.plan(edit self) -> List<Order> {
   // The rest is proof, apart from the last line.
   proof screen_stays_served(served, self)
   proof near_is_foreseen(self, forecast)
-  proof wishes_are_enough(self, forecast, landing_strips, chosen, wanted)
+  proof wishes_are_enough(self, forecast, landing_strips, wanted)
   prove @starts_only_useful(decoding.starts) and @starts_only_useful(fetching.starts)
   prove @records(decodes) and @records(fetches)
   prove every order in fetching.stops {

@@ -164,10 +164,16 @@ spec fn Prefetcher.fetches_only_open(self, orders: [Order]) -> Bool {
 
 // **What I'm coming to goes before what I've left,** and before polish on what comes after it. A
 // rough image that's wanted ahead never waits for the sharp image of a strip that matters less.
-spec fn Prefetcher.puts_ahead_first(self, wanted: [Wish]) -> Bool {
+spec fn Prefetcher.puts_ahead_first(self, forecast: Forecast, wanted: [Wish]) -> Bool {
   every wish in wanted {
-    if wish.quality == :rough and @could_take_over(wish.strip) { @is_fetching(wish.strip, :rough) }
+    if wish.quality == :rough and forecast.is_coming(wish.strip) and @could_take_over(wish.strip) {
+      @is_fetching(wish.strip, :rough)
+    }
   }
+}
+
+fn Prefetcher.wishes(self) -> List<Wish> {
+  wishes.choose(Forecast.new(@page, @view, @motion), @landing_strips(), @files, @link, @now)
 }
 
 // Whether this offscreen strip is ahead, while a sharp guess beyond it or behind the reader runs.

@@ -76,26 +76,22 @@ proof fn wishes_are_enough(
   state: Prefetcher,
   forecast: Forecast,
   landings: LandingStrips,
-  coming: [Wish],
   wanted: [Wish],
 ) {
   require state.is_seen_by(forecast), landings.are_distant(forecast)
-  require every wish in coming { wanted.has(wish) and forecast.is_coming(wish.strip) }
   require state.downloads.puts_coming_first(wanted, forecast, landings)
   require state.downloads.grants(wanted, forecast.visible, landings, state.limits.connections)
   require wishes.has_landings(wanted, landings.strips, forecast, state.files, state.now)
-  require every strip: Size {
-    if forecast.is_coming(strip) {
-      wishes.is_wished_for(strip, coming, coming, forecast, state.files, state.link, state.now)
-    }
-  }
+  require wishes.has_coming(wanted, forecast, state.files, state.link, state.now)
 
-  claim state.puts_ahead_first(coming)
+  claim state.puts_ahead_first(forecast, wanted)
   claim state.fetches_ahead(forecast)
   claim state.spares_connections(forecast, landings)
   claim state.fetches_landings(landings)
 
-  prove every wish in coming { not landings.has(wish.strip) }
+  prove every strip: Size {
+    if forecast.is_coming(strip) { not landings.has(strip) }
+  }
 }
 
 proof fn decodes_are_enough(

@@ -150,7 +150,7 @@ pub fn Downloads.follow(
   connections: u32,
   edit tickets: Tickets,
 ) -> Changes {
-  proved require wishes.would_go_on(wanted, forecast, landings, files)
+  proved require wishes.are_sound(wanted, forecast, landings, files)
   proved require wishes.are_urgent_first(wanted, landings) and landings.are_distant(forecast)
   proved require @are_issued(tickets)
   claim are_new(result.starts, old tickets, tickets)
@@ -213,7 +213,7 @@ fn Downloads.prune(
   // go last. So nothing that follows can start it again.
   claim every job in old @running {
     if is_useful(job, forecast.page, files)
-        and wishes.goes_on(job.strip, job.quality, forecast, landings, files)
+        and wishes.is_worth_finishing(job.strip, job.quality, forecast, landings, files)
         and not @running.has(job) {
       @running.size >= connections
         and (not is_urgent(job.strip, job.quality, landings)
@@ -245,7 +245,7 @@ fn Downloads.prune(
     }
 
     invariant every other in ranked[..at] {
-      if wishes.goes_on(other.strip, other.quality, forecast, landings, files)
+      if wishes.is_worth_finishing(other.strip, other.quality, forecast, landings, files)
           and not kept.has(other) {
         kept.size >= connections
           and (not is_urgent(other.strip, other.quality, landings)
@@ -256,7 +256,7 @@ fn Downloads.prune(
     invariant every other in kept { forecast.page.is_open(other.strip) }
 
     if kept.size < connections
-        and wishes.goes_on(job.strip, job.quality, forecast, landings, files) {
+        and wishes.is_worth_finishing(job.strip, job.quality, forecast, landings, files) {
       kept.push(job)
     }
   }

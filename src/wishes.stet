@@ -1,4 +1,4 @@
-// Chooses the images to download ahead of the reader.
+// Chooses the images to download for the coming strips and the landings.
 
 must only panic explicitly
 
@@ -15,17 +15,50 @@ pub data Wish { strip: Size, quality: Quality }
 const safety_factor = 2.0
 
 // Returns the most urgent first. A blank strip is worse than a rough one, so every rough image
-// comes before any sharp one. A strip skips its rough image while the sharp one should be in time.
-// If that one stalls, the strip draws nearer, and then gets the rough one after all.
-pub fn choose(forecast: Forecast, files: Files, link: Link, now: Duration) -> List<Wish> {
-  claim are_sound(result, forecast, files) and are_rough_first(result)
+// comes before any sharp one. Of each quality, the coming strips' go before the landings'.
+pub fn choose(
+  forecast: Forecast,
+  landings: LandingStrips,
+  files: Files,
+  link: Link,
+  now: Duration,
+) -> List<Wish> {
+  proved require landings.are_distant(forecast)
+  claim are_sound(result, forecast, landings, files) and are_urgent_first(result, landings)
+  claim every wish in result { not files.is_waiting_out(wish.strip, wish.quality, now) }
+  claim has_coming(result, forecast, files, link, now)
+  claim has_landings(result, landings.strips, forecast, files, now)
+
+  var wanted = for_coming(forecast, landings, files, link, now)
+  spec coming = wanted
+  for at, strip in landings.strips {
+    invariant are_sound(wanted, forecast, landings, files)
+    invariant every wish in wanted { not files.is_waiting_out(wish.strip, wish.quality, now) }
+    invariant wanted.size >= coming.size and wanted[..coming.size] == coming
+    invariant every wish in wanted[coming.size..] { landings.has(wish.strip) }
+    invariant has_landings(wanted, landings.strips[..at], forecast, files, now)
+
+    quality = files.next_to_fetch(strip, forecast.motion.goal(), now) else continue
+    if forecast.page.is_open(strip) { wanted.push(Wish { strip, quality }) }
+  }
+
+  wanted.filter(wish => wish.quality == :rough) + wanted.filter(wish => wish.quality == :sharp)
+}
+
+// The next image of each coming strip, soonest first. A strip skips its rough image while the sharp
+// one should be in time. If that one stalls, the strip draws nearer, and then gets the rough one
+// after all.
+fn for_coming(
+  forecast: Forecast,
+  landings: LandingStrips,
+  files: Files,
+  link: Link,
+  now: Duration,
+) -> List<Wish> {
+  claim are_sound(result, forecast, landings, files)
   claim every wish in result { not files.is_waiting_out(wish.strip, wish.quality, now) }
   claim every wish in result { forecast.is_coming(wish.strip) }
-  claim every strip: Size {
-    if forecast.is_coming(strip) {
-      is_wished_for(strip, result, result, forecast, files, link, now)
-    }
-  }
+  claim has_coming(result, forecast, files, link, now)
 
   // Sharp guesses wait for the screen, and a strip that waited with them might be left with
   // nothing.
@@ -35,24 +68,17 @@ pub fn choose(forecast: Forecast, files: Files, link: Link, now: Duration) -> Li
 
   // The bytes to download until this strip, and all that are due before it, are sharp.
   var backlog = 0.0
-  var rough = List<Wish>(), sharp = List<Wish>()
+  var wanted = List<Wish>()
   guesses = forecast.guesses()
   for at, Guess { strip, due } in guesses {
     invariant backlog >= 0.0
     invariant every guess in guesses[..at] {
-      is_wished_for(guess.strip, rough, sharp, forecast, files, link, now)
+      is_wished_for(guess.strip, wanted, forecast, files, link, now)
     }
 
-    invariant are_sound(rough, forecast, files) and are_sound(sharp, forecast, files)
-    invariant every wish in rough { forecast.is_coming(wish.strip) }
-    invariant every wish in sharp { forecast.is_coming(wish.strip) }
-    invariant every wish in rough {
-      wish.quality == :rough and not files.is_waiting_out(wish.strip, :rough, now)
-    }
-
-    invariant every wish in sharp {
-      wish.quality == :sharp and not files.is_waiting_out(wish.strip, :sharp, now)
-    }
+    invariant are_sound(wanted, forecast, landings, files)
+    invariant every wish in wanted { not files.is_waiting_out(wish.strip, wish.quality, now) }
+    invariant every wish in wanted { forecast.is_coming(wish.strip) }
 
     if not lacks_sharp(strip, forecast.page, files) { continue }
     backlog += F64(forecast.page.image_size(strip, :sharp).file_bytes)
@@ -65,51 +91,56 @@ pub fn choose(forecast: Forecast, files: Files, link: Link, now: Duration) -> Li
     }
 
     prove if can_skip_rough { may_skip_rough(strip, forecast, files, link, now) }
-    if next == :sharp or can_skip_rough {
-      sharp.push(Wish { strip, quality: :sharp })
-    } else {
-      rough.push(Wish { strip, quality: :rough })
-    }
+    wanted.push(Wish { strip, quality: if can_skip_rough { :sharp } else { next } })
   }
 
-  rough + sharp
+  wanted
 }
 
-// Puts the landings' rough images after the coming strips', and their sharp images last of all.
-pub fn add_landings(
-  take coming: List<Wish>,
-  landings: LandingStrips,
+fn lacks_sharp(strip: Size, page: Page, files: Files) -> Bool {
+  page.is_open(strip) and files.would_improve(strip, :sharp)
+}
+
+// Whether a guess that's being downloaded should go on. That has to cover all that `choose` wishes
+// for, or each report would cancel the download and order it again.
+pub fn is_worth_finishing(
+  strip: Size,
+  quality: Quality,
   forecast: Forecast,
+  landings: LandingStrips,
   files: Files,
-  now: Duration,
-) -> List<Wish> {
-  proved require are_sound(coming, forecast, files) and are_rough_first(coming)
-  proved require landings.are_distant(forecast)
-  proved require every wish in coming {
-    not landings.has(wish.strip) and not files.is_waiting_out(wish.strip, wish.quality, now)
+) -> Bool {
+  is_suitable = quality == :rough or forecast.motion.goal() == :sharp or files.needs_stand_in(strip)
+  is_suitable and (forecast.is_in_reach(strip) or landings.has(strip))
+}
+
+// Whether another download may have to give way to this guess.
+pub fn is_urgent(strip: Size, quality: Quality, landings: LandingStrips) -> Bool {
+  quality == :rough and not landings.has(strip)
+}
+
+// Whether each wish is for an offscreen image whose download would go on once it had begun.
+pub spec fn are_sound(
+  wishes: [Wish],
+  forecast: Forecast,
+  landings: LandingStrips,
+  files: Files,
+) -> Bool {
+  every wish in wishes {
+    not forecast.visible.has(wish.strip)
+      and forecast.page.is_open(wish.strip)
+      and files.would_improve(wish.strip, wish.quality)
+      and is_worth_finishing(wish.strip, wish.quality, forecast, landings, files)
   }
+}
 
-  claim would_go_on(result, forecast, landings, files) and are_urgent_first(result, landings)
-  claim every wish in result { not files.is_waiting_out(wish.strip, wish.quality, now) }
-  claim every wish in old coming { result.has(wish) }
-  claim has_landings(result, landings.strips, forecast, files, now)
-
-  if landings.strips.is_empty() { return coming }
-
-  var wanted = coming
-  spec before = wanted
-  for at, strip in landings.strips {
-    invariant would_go_on(wanted, forecast, landings, files)
-    invariant every wish in wanted { not files.is_waiting_out(wish.strip, wish.quality, now) }
-    invariant wanted.size >= before.size and wanted[..before.size] == before
-    invariant every wish in wanted[before.size..] { landings.has(wish.strip) }
-    invariant has_landings(wanted, landings.strips[..at], forecast, files, now)
-
-    quality = files.next_to_fetch(strip, forecast.motion.goal(), now) else continue
-    if forecast.page.is_open(strip) { wanted.push(Wish { strip, quality }) }
+pub spec fn are_urgent_first(wishes: [Wish], landings: LandingStrips) -> Bool {
+  every later in 0..wishes.size {
+    every earlier in 0..later {
+      is_urgent(wishes[earlier].strip, wishes[earlier].quality, landings)
+        or not is_urgent(wishes[later].strip, wishes[later].quality, landings)
+    }
   }
-
-  wanted.filter(wish => wish.quality == :rough) + wanted.filter(wish => wish.quality == :sharp)
 }
 
 // Whether the image that each of these open strips needs next is wished for.
@@ -128,40 +159,22 @@ pub spec fn has_landings(
   }
 }
 
-// The same as `are_sound`, for wishes that may be landings'.
-pub spec fn would_go_on(
+pub spec fn has_coming(
   wishes: [Wish],
   forecast: Forecast,
-  landings: LandingStrips,
   files: Files,
+  link: Link,
+  now: Duration,
 ) -> Bool {
-  every wish in wishes {
-    not forecast.visible.has(wish.strip)
-      and forecast.page.is_open(wish.strip)
-      and files.would_improve(wish.strip, wish.quality)
-      and goes_on(wish.strip, wish.quality, forecast, landings, files)
-  }
-}
-
-// Whether another download may have to give way to this guess.
-pub fn is_urgent(strip: Size, quality: Quality, landings: LandingStrips) -> Bool {
-  quality == :rough and not landings.has(strip)
-}
-
-pub spec fn are_urgent_first(wishes: [Wish], landings: LandingStrips) -> Bool {
-  every later in 0..wishes.size {
-    every earlier in 0..later {
-      is_urgent(wishes[earlier].strip, wishes[earlier].quality, landings)
-        or not is_urgent(wishes[later].strip, wishes[later].quality, landings)
-    }
+  every strip: Size {
+    if forecast.is_coming(strip) { is_wished_for(strip, wishes, forecast, files, link, now) }
   }
 }
 
 // Whether the image that an open strip needs next is wished for, or the sharp one in its place.
-pub spec fn is_wished_for(
+spec fn is_wished_for(
   strip: Size,
-  rough: [Wish],
-  sharp: [Wish],
+  wishes: [Wish],
   forecast: Forecast,
   files: Files,
   link: Link,
@@ -169,10 +182,10 @@ pub spec fn is_wished_for(
 ) -> Bool {
   if not forecast.page.is_open(strip) { return true }
   match files.next_to_fetch(strip, forecast.motion.goal(), now) {
-    some(:rough) => rough.has(Wish { strip, quality: :rough })
-      or (sharp.has(Wish { strip, quality: :sharp })
+    some(:rough) => wishes.has(Wish { strip, quality: :rough })
+      or (wishes.has(Wish { strip, quality: :sharp })
         and may_skip_rough(strip, forecast, files, link, now))
-    some(:sharp) => sharp.has(Wish { strip, quality: :sharp })
+    some(:sharp) => wishes.has(Wish { strip, quality: :sharp })
     none => true
   }
 }
@@ -196,50 +209,6 @@ spec fn may_skip_rough(
 pub spec fn should_be_in_time(strip: Size, forecast: Forecast, link: Link) -> Bool {
   placed = forecast.page.strips.get(strip) else return false
   F64(placed.size.sharp.file_bytes) * 2.0 <= link.bytes_per_second() * forecast.due(strip)
-}
-
-// Whether each wish is for an offscreen image whose download would go on once it had begun.
-pub spec fn are_sound(wishes: [Wish], forecast: Forecast, files: Files) -> Bool {
-  every wish in wishes {
-    not forecast.visible.has(wish.strip)
-      and forecast.page.is_open(wish.strip)
-      and files.would_improve(wish.strip, wish.quality)
-      and is_worth_finishing(wish.strip, wish.quality, forecast, files)
-  }
-}
-
-pub spec fn are_rough_first(wishes: [Wish]) -> Bool {
-  every later in 0..wishes.size {
-    every earlier in 0..later {
-      wishes[earlier].quality == :rough or wishes[later].quality == :sharp
-    }
-  }
-}
-
-// Whether a guess that's being downloaded should go on. That has to cover all that `choose` wishes
-// for, or each report would cancel the download and order it again.
-pub fn is_worth_finishing(strip: Size, quality: Quality, forecast: Forecast, files: Files) -> Bool {
-  is_suitable(strip, quality, forecast, files) and forecast.is_in_reach(strip)
-}
-
-// The same for a guess that may be a landing's, which is never out of reach.
-pub fn goes_on(
-  strip: Size,
-  quality: Quality,
-  forecast: Forecast,
-  landings: LandingStrips,
-  files: Files,
-) -> Bool {
-  is_worth_finishing(strip, quality, forecast, files)
-    or (landings.has(strip) and is_suitable(strip, quality, forecast, files))
-}
-
-fn is_suitable(strip: Size, quality: Quality, forecast: Forecast, files: Files) -> Bool {
-  quality == :rough or forecast.motion.goal() == :sharp or files.needs_stand_in(strip)
-}
-
-fn lacks_sharp(strip: Size, page: Page, files: Files) -> Bool {
-  page.is_open(strip) and files.would_improve(strip, :sharp)
 }
 
 proof fn backlog_is_in_time(guess: Guess, backlog: F64, forecast: Forecast, link: Link) {

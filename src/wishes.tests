@@ -22,7 +22,9 @@ fn wishes_at(speed: Int, link: Link, files: Files, page: Page = page_of(4)) -> T
   view = screen_at(0)
   motion = motion_at(speed)
   forecast = Forecast.new(page, view, motion)
-  choose(forecast, files, link, 0s).map(wish => "{wish.strip} {wish.quality.name}").join(", ")
+  choose(forecast, LandingStrips.new([], forecast), files, link, 0s)
+    .map(wish => "{wish.strip} {wish.quality.name}")
+    .join(", ")
 }
 
 test "the faster the network, the nearer the strips that skip their rough image" {
