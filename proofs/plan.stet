@@ -135,7 +135,7 @@ proof fn near_landings_are_ready(
   orders: [Order],
 ) {
   require state.is_seen_by(forecast)
-  require landings.are_of(state.landings, forecast), landings.are_distant(forecast)
+  require landings.are_of(state.landings, forecast), landings.are_none_if_hidden(forecast)
   require state.fetches_ahead(forecast), state.decodes_in_turn(forecast, landings, before, orders)
   claim state.has_near_landings_ready(forecast, orders)
 

@@ -53,26 +53,32 @@ pub spec fn LandingStrips.are_of(self, landings: [Landing], forecast: Forecast) 
   }
 }
 
-// What the rest of the library relies on.
+// Whether none of these strips is on screen or coming, so that none is prepared for two reasons.
 pub spec fn LandingStrips.are_distant(self, forecast: Forecast) -> Bool {
-  (forecast.view.height > 0 or not @is_any_offscreen) and every strip in @strips {
+  every strip in @strips {
     not forecast.visible.has(strip) and not forecast.is_within_horizon(strip)
   }
 }
 
-// A hidden window shows no strip wherever it is, so then there are none.
+// A hidden window would show no strip wherever it was, so then the landings have none.
+pub spec fn LandingStrips.are_none_if_hidden(self, forecast: Forecast) -> Bool {
+  forecast.view.height > 0 or not @is_any_offscreen
+}
+
 pub fn LandingStrips.new(landings: [Landing], forecast: Forecast) -> LandingStrips {
   claim result.are_of(landings, forecast) and result.are_distant(forecast)
+  claim result.are_none_if_hidden(forecast)
 
   var found = LandingStrips {}
   for at, landing in landings {
     invariant found.are_of(landings[..at], forecast) and found.are_distant(forecast)
+    invariant found.are_none_if_hidden(forecast)
 
     top = landing.top(forecast.page) else continue
     Span { first, end } = forecast.page.visible(Viewport { top, height: forecast.view.height })
     spec before = found
     for strip in first..end {
-      invariant found.are_distant(forecast)
+      invariant found.are_distant(forecast) and found.are_none_if_hidden(forecast)
       invariant every other: Size {
         found.has(other)
           == (before.has(other)

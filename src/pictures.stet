@@ -359,7 +359,8 @@ pub fn Pictures.follow(
   decoders: u32,
   edit tickets: Tickets,
 ) -> Changes {
-  proved require @are_issued(tickets) and landings.are_distant(forecast)
+  proved require @are_issued(tickets)
+  proved require landings.are_distant(forecast) and landings.are_none_if_hidden(forecast)
   claim are_new(result.starts, old tickets, tickets)
   claim total_cost(@held, forecast.page, forecast.view) <= budget
   claim @leaves_room(forecast.visible, decoders)
@@ -721,7 +722,9 @@ spec fn Pictures.spares_earlier(
 // When a strip gets the budget. The coming strips tie at 0, the landings' follow one by one, and
 // the rest tie for last. While no landing has a strip off screen, all tie at 0.
 pub fn turn(strip: Size, forecast: Forecast, landings: LandingStrips) -> Size {
-  claim if landings.are_distant(forecast) and strip < forecast.page.strips.size {
+  claim if landings.are_distant(forecast)
+      and landings.are_none_if_hidden(forecast)
+      and strip < forecast.page.strips.size {
     result
       == if forecast.visible.has(strip)
           or forecast.is_coming(strip)
@@ -795,7 +798,7 @@ fn sort_for_keeping(
   landings: LandingStrips,
   last_seen: Span,
 ) {
-  proved require landings.are_distant(forecast)
+  proved require landings.are_none_if_hidden(forecast)
   claim is_permutation(offscreen, old offscreen)
   claim every later in 0..offscreen.size {
     every earlier in 0..later {
@@ -830,7 +833,7 @@ fn Pictures.trim(
   budget: u64,
   decoders: u32,
 ) -> List<Order> {
-  proved require landings.are_distant(forecast)
+  proved require landings.are_none_if_hidden(forecast)
   claim total_cost(@held, forecast.page, forecast.view) <= budget
   claim @leaves_room(forecast.visible, decoders) and @decode_count() <= (old self).decode_count()
   claim are_removed(result, old @held, @held, forecast.visible)

@@ -98,7 +98,7 @@ proof fn started_cost(
 }
 
 pub proof fn coming_go_first(held: [Picture], forecast: Forecast, landings: LandingStrips) {
-  require landings.are_distant(forecast), landings.is_any_offscreen
+  require landings.are_none_if_hidden(forecast), landings.is_any_offscreen
   claim cost_up_to(held, 0, forecast, landings) == coming_cost(held, forecast)
 
   if held.size > 0 { coming_go_first(held[..held.size - 1], forecast, landings) }
