@@ -5,7 +5,7 @@ part proofs/pictures
 must only panic explicitly
 
 import ./files { Files }
-import ./forecast { Forecast }
+import ./forecast { Forecast, has_guess }
 import ./landings { LandingStrips }
 import ./orders { Changes, Job, Order, Tickets, are_distinct, are_new, orders_decode }
 import ./page { Page, Quality, Span, Viewport }
@@ -388,16 +388,7 @@ pub fn Pictures.follow(
     }
   }
 
-  var allotment = @allot(forecast, landings, files, budget, decoders)
-  spec coming = allotment.decodes
-  @allot_landings(edit allotment, forecast, landings, files, decoders)
-  prove every strip: Size {
-    if forecast.is_coming(strip)
-        and @is_allotted(strip, coming, budget, forecast, landings, files) {
-      @is_allotted(strip, allotment.decodes, budget, forecast, landings, files)
-    }
-  }
-
+  allotment = @allot(forecast, landings, files, budget, decoders)
   stops = @trim(forecast, landings, last_seen, allotment.bytes_left, decoders)
   spec kept = @held
   starts = @decode_ahead(allotment.decodes, forecast, edit tickets)
@@ -422,7 +413,7 @@ pub fn Pictures.follow(
 
   prove if stops.is_empty() and @decode_count() < decoders {
     every strip: Size {
-      if (forecast.is_coming(strip) and not forecast.is_passed(strip)) or landings.has(strip) {
+      if is_queued(strip, forecast, landings) {
         (old self).is_allotted(strip, allotment.decodes, budget, forecast, landings, files)
       }
     }
@@ -476,7 +467,7 @@ pub spec fn Pictures.is_busy(
   decoders: u32,
 ) -> Bool {
   @decode_count() >= decoders or every strip: Size {
-    if ((forecast.is_coming(strip) and not forecast.is_passed(strip)) or landings.has(strip))
+    if is_queued(strip, forecast, landings)
         and @next_to_decode(strip, forecast.page, files) is some(quality) {
       @is_too_large(strip, quality, forecast, landings, budget)
     }
@@ -545,7 +536,50 @@ spec fn Pictures.lacks_all(self, decodes: [Wish], visible: Span) -> Bool {
 // at the edge of the budget would push each other out with every change of pace.
 const held_advantage = 2.0
 
-// Chooses the strips that are due soonest, and that fit beside the pictures that matter more.
+// The strips that may get a new picture off screen, in turn, and the coming ones soonest first.
+fn queue(forecast: Forecast, landings: LandingStrips) -> List<Size> {
+  proved require landings.are_distant(forecast)
+  claim result.all_distinct(strip => strip)
+  claim every strip: Size { result.has(strip) == is_queued(strip, forecast, landings) }
+  claim every later in 0..result.size {
+    every earlier in 0..later {
+      turn(result[earlier], forecast, landings) <= turn(result[later], forecast, landings)
+    }
+  }
+
+  guesses = forecast.guesses()
+  var strips = List<Size>()
+  strips.reserve(guesses.size + landings.strips.size)
+  for at, guess in guesses {
+    invariant strips.all_distinct(strip => strip)
+    invariant every strip in strips {
+      forecast.is_coming(strip)
+        and not forecast.is_passed(strip)
+        and has_guess(guesses[..at], strip)
+    }
+
+    invariant every earlier in guesses[..at] {
+      forecast.is_passed(earlier.strip) or strips.has(earlier.strip)
+    }
+
+    // If it was released, that was for a strip ahead, and the next one would push it out again.
+    if not forecast.is_passed(guess.strip) { strips.push(guess.strip) }
+  }
+
+  prove every strip in strips {
+    turn(strip, forecast, landings) == 0 and not landings.has(strip)
+  }
+
+  prove every at, strip in landings.strips { turn(strip, forecast, landings) == at + 1 }
+  strips.extend(landings.strips)
+  strips
+}
+
+spec fn is_queued(strip: Size, forecast: Forecast, landings: LandingStrips) -> Bool {
+  (forecast.is_coming(strip) and not forecast.is_passed(strip)) or landings.has(strip)
+}
+
+// Chooses a decode for each strip in the queue whose picture fits beside those that go before it.
 fn Pictures.allot(
   self,
   forecast: Forecast,
@@ -554,6 +588,7 @@ fn Pictures.allot(
   budget: u64,
   decoders: u32,
 ) -> Allotment {
+  proved require landings.are_distant(forecast) and landings.are_none_if_hidden(forecast)
   claim wished_cost(result.decodes, forecast.page, forecast.view) + result.bytes_left == budget
   claim result.decodes.is_empty() or result.decodes.size + @decode_count() <= decoders
   claim @lacks_all(result.decodes, forecast.visible)
@@ -562,50 +597,65 @@ fn Pictures.allot(
     @next_to_decode(wish.strip, forecast.page, files) == wish.quality
   }
 
+  claim @spares_earlier(result.decodes, result.bytes_left, budget, forecast, landings)
   claim result.decodes.size + @decode_count() >= decoders or every strip: Size {
-    if forecast.is_coming(strip) and not forecast.is_passed(strip) {
+    if is_queued(strip, forecast, landings) {
       @is_allotted(strip, result.decodes, budget, forecast, landings, files)
     }
   }
 
-  claim every wish in result.decodes { forecast.is_coming(wish.strip) }
-
   var decodes = List<Wish>(), bytes_left = budget
-  busy = @decode_count()
+  free_decoders = Int(decoders) - @decode_count()
+  if free_decoders <= 0 { return Allotment { decodes, bytes_left } }
 
-  // The room only shrinks from one guess to the next, so a size that didn't fit needn't be tried
+  // The room only shrinks from one strip to the next, so a size that didn't fit needn't be tried
   // again.
   var too_large = Int.max_value()
-  guesses = forecast.guesses()
-  for at, guess in guesses {
-    invariant too_large == Int.max_value()
-      or cost_up_to(@held, 0, forecast, landings) + too_large > bytes_left
-    invariant every earlier in guesses[..at] {
-      forecast.is_passed(earlier.strip)
-        or @is_allotted(earlier.strip, decodes, budget, forecast, landings, files)
-    }
-
-    invariant every wish in decodes { forecast.is_coming(wish.strip) }
-    invariant wished_up_to(decodes, 0, forecast, landings) + bytes_left == budget
-
-    invariant every wish in decodes {
-      every later in guesses[at..] { wish.strip != later.strip }
-    }
-
+  strips = queue(forecast, landings)
+  for at, strip in strips {
     invariant wished_cost(decodes, forecast.page, forecast.view) + bytes_left == budget
+    invariant decodes.size <= free_decoders and @lacks_all(decodes, forecast.visible)
+    invariant every wish in decodes {
+      strips[..at].has(wish.strip)
+        and @next_to_decode(wish.strip, forecast.page, files) == wish.quality
+    }
 
-    if decodes.size >= Int(decoders) - busy { break }
+    invariant @spares_earlier(decodes, bytes_left, budget, forecast, landings)
+    invariant too_large == Int.max_value()
+      or (at > 0
+        and cost_up_to(@held, turn(strips[at - 1], forecast, landings), forecast, landings)
+            + too_large
+          > bytes_left)
+    invariant every earlier in strips[..at] {
+      @is_allotted(earlier, decodes, budget, forecast, landings, files)
+    }
 
-    // If it was released, that was for a strip ahead, and the next one would push it out again.
-    if forecast.is_passed(guess.strip) { continue }
-    quality = @next_to_decode(guess.strip, forecast.page, files) else continue
+    spec own_turn = turn(strip, forecast, landings)
+    prove every earlier in 0..own_turn + 1 {
+      cost_up_to(@held, earlier, forecast, landings)
+        <= cost_up_to(@held, own_turn, forecast, landings)
+    } by {
+      later_costs_more(@held, earlier, own_turn, forecast, landings)
+    }
 
-    bytes = forecast.page.image_size(guess.strip, quality).decoded_bytes
+    prove every wish in decodes { turn(wish.strip, forecast, landings) <= own_turn }
+    prove every later: Size {
+      if later >= own_turn {
+        wished_up_to(decodes, later, forecast, landings) + bytes_left == budget
+      }
+    } by {
+      all_are_wished(decodes, later, forecast, landings)
+    }
+
+    if decodes.size >= free_decoders { break }
+    quality = @next_to_decode(strip, forecast.page, files) else continue
+
+    bytes = forecast.page.image_size(strip, quality).decoded_bytes
     if bytes >= too_large { continue }
 
-    spoken_for = @bytes_due_within(guess.due * held_advantage, forecast, landings)
+    spoken_for = @bytes_before(strip, forecast, landings)
     if bytes <= bytes_left and spoken_for <= bytes_left - bytes {
-      decodes.push(Wish { strip: guess.strip, quality })
+      decodes.push(Wish { strip, quality })
       bytes_left -= bytes
     } else {
       too_large = bytes
@@ -615,107 +665,18 @@ fn Pictures.allot(
   Allotment { decodes, bytes_left }
 }
 
-// Adds each landing's strip that fits beside the pictures that come before it, and its own.
-fn Pictures.allot_landings(
-  self,
-  edit allotment: Allotment,
-  forecast: Forecast,
-  landings: LandingStrips,
-  files: Files,
-  decoders: u32,
-) {
-  spec coming = (old allotment).decodes
-  spec budget = wished_cost(coming, forecast.page, forecast.view) + (old allotment).bytes_left
-
-  proved require landings.are_distant(forecast) and @lacks_all(coming, forecast.visible)
-  proved require every wish in coming { forecast.is_coming(wish.strip) }
-  claim wished_cost(allotment.decodes, forecast.page, forecast.view) + allotment.bytes_left
-    == budget
-  claim allotment.decodes.size == coming.size
-    or allotment.decodes.size + @decode_count() <= decoders
-  claim @lacks_all(allotment.decodes, forecast.visible)
-  claim @extends(coming, allotment.decodes, landings.strips, forecast, landings, files)
-  claim @spares_earlier(allotment, budget, forecast, landings)
-  claim allotment.decodes.size + @decode_count() >= decoders or every strip in landings.strips {
-    @is_allotted(strip, allotment.decodes, budget, forecast, landings, files)
-  }
-
-  busy = @decode_count()
-  var too_large = Int.max_value()  // As in `allot`, the room only shrinks.
-  for at, strip in landings.strips {
-    invariant wished_cost(allotment.decodes, forecast.page, forecast.view) + allotment.bytes_left
-      == budget
-    invariant @lacks_all(allotment.decodes, forecast.visible)
-    invariant @extends(coming, allotment.decodes, landings.strips[..at], forecast, landings, files)
-    invariant every wish in allotment.decodes { turn(wish.strip, forecast, landings) <= at }
-    invariant @spares_earlier(allotment, budget, forecast, landings)
-    invariant too_large == Int.max_value()
-      or cost_up_to(@held, at, forecast, landings) + too_large > allotment.bytes_left
-    invariant every earlier in landings.strips[..at] {
-      @is_allotted(earlier, allotment.decodes, budget, forecast, landings, files)
-    }
-
-    prove turn(strip, forecast, landings) == at + 1
-    prove every earlier in 0..at + 1 {
-      cost_up_to(@held, earlier, forecast, landings)
-        <= cost_up_to(@held, at + 1, forecast, landings)
-    } by {
-      later_costs_more(@held, earlier, at + 1, forecast, landings)
-    }
-
-    prove every later: Size {
-      if later >= at {
-        wished_up_to(allotment.decodes, later, forecast, landings) + allotment.bytes_left == budget
-      }
-    } by {
-      all_are_wished(allotment.decodes, later, forecast, landings)
-    }
-
-    if allotment.decodes.size >= Int(decoders) - busy { break }
-    quality = @next_to_decode(strip, forecast.page, files) else continue
-
-    bytes = forecast.page.image_size(strip, quality).decoded_bytes
-    if bytes >= too_large { continue }
-
-    spoken_for = @bytes_up_to(turn(strip, forecast, landings), forecast, landings)
-    if bytes <= allotment.bytes_left and spoken_for <= allotment.bytes_left - bytes {
-      allotment.decodes.push(Wish { strip, quality })
-      allotment.bytes_left -= bytes
-    } else {
-      too_large = bytes
-    }
-  }
-}
-
-// Whether `decodes` is `coming`, and then decodes that some of these landings' strips need.
-spec fn Pictures.extends(
-  self,
-  coming: [Wish],
-  decodes: [Wish],
-  strips: [Size],
-  forecast: Forecast,
-  landings: LandingStrips,
-  files: Files,
-) -> Bool {
-  decodes.size >= coming.size
-    and decodes[..coming.size] == coming
-    and wished_up_to(decodes, 0, forecast, landings) == wished_up_to(coming, 0, forecast, landings)
-    and every wish in decodes[coming.size..] {
-      strips.has(wish.strip) and @next_to_decode(wish.strip, forecast.page, files) == wish.quality
-    }
-}
-
 // Whether each decode leaves room for all the pictures whose turn is earlier.
 spec fn Pictures.spares_earlier(
   self,
-  allotment: Allotment,
+  decodes: [Wish],
+  bytes_left: Int,
   budget: Int,
   forecast: Forecast,
   landings: LandingStrips,
 ) -> Bool {
   every last_turn: Size {
-    wished_up_to(allotment.decodes, last_turn, forecast, landings) + allotment.bytes_left == budget
-      or cost_up_to(@held, last_turn, forecast, landings) <= allotment.bytes_left
+    wished_up_to(decodes, last_turn, forecast, landings) + bytes_left == budget
+      or cost_up_to(@held, last_turn, forecast, landings) <= bytes_left
   }
 }
 
@@ -739,43 +700,23 @@ pub fn turn(strip: Size, forecast: Forecast, landings: LandingStrips) -> Size {
   1 + (landings.place(strip) else landings.strips.size)
 }
 
-// The memory that's taken by the offscreen pictures whose turn is no later than this.
-fn Pictures.bytes_up_to(
-  self,
-  last_turn: Size,
-  forecast: Forecast,
-  landings: LandingStrips,
-) -> i128 {
-  claim result == cost_up_to(@held, last_turn, forecast, landings)
+// The memory of the pictures that a new one for this strip mayn't push out. Those are the ones
+// whose turn is no later, except that in turn 0 they also have to be due soon enough.
+fn Pictures.bytes_before(self, strip: Size, forecast: Forecast, landings: LandingStrips) -> i128 {
+  spec most = cost_up_to(@held, turn(strip, forecast, landings), forecast, landings)
+  claim 0 <= result <= most and (turn(strip, forecast, landings) == 0 or result == most)
 
+  own_turn = turn(strip, forecast, landings)
+  seconds = forecast.due(strip) * held_advantage
   var total: i128 = 0
   for at, picture in @held {
-    invariant total == cost_up_to(@held[..at], last_turn, forecast, landings)
-    invariant 0 <= total <= at * u32.max_value()
+    invariant 0 <= total <= cost_up_to(@held[..at], own_turn, forecast, landings)
+    invariant own_turn == 0 or total == cost_up_to(@held[..at], own_turn, forecast, landings)
+    invariant total <= at * u32.max_value()
 
-    if turn(picture.job.strip, forecast, landings) <= last_turn {
-      total += charge(picture.job, forecast)
-    }
-  }
-
-  total
-}
-
-// The memory that's taken by the offscreen pictures that are due this soon, and go before landings.
-fn Pictures.bytes_due_within(
-  self,
-  seconds: F64,
-  forecast: Forecast,
-  landings: LandingStrips,
-) -> i128 {
-  claim 0 <= result <= cost_up_to(@held, 0, forecast, landings)
-
-  var total: i128 = 0
-  for at, picture in @held {
-    invariant 0 <= total <= cost_up_to(@held[..at], 0, forecast, landings)
-
-    strip = picture.job.strip
-    if forecast.due(strip) <= seconds and turn(strip, forecast, landings) == 0 {
+    other = picture.job.strip
+    if (own_turn > 0 or forecast.due(other) <= seconds)
+        and turn(other, forecast, landings) <= own_turn {
       total += charge(picture.job, forecast)
     }
   }
