@@ -14,6 +14,7 @@ import ./src/motion { Mode, Motion }
 import ./src/orders { Job, Order, Serial, Tickets, are_distinct, issuer, orders_decode }
 import ./src/page { Episode, Page, Problem, Quality, Span, StripSize, Viewport }
 import ./src/pictures { Picture, Pictures }
+import ./src/turns { turn }
 import ./src/wishes { Wish }
 
 pub data Limits {

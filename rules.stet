@@ -413,7 +413,7 @@ spec fn Prefetcher.fits_in_turn(
   forecast: Forecast,
   landings: LandingStrips,
 ) -> Bool {
-  pictures.cost_up_to(@pictures.held, pictures.turn(strip, forecast, landings), forecast, landings)
+  pictures.cost_up_to(@pictures.held, turn(strip, forecast, landings), forecast, landings)
       + pictures.cost(strip, quality, @page, @view)
     <= @limits.offscreen_bytes
 }

@@ -5,10 +5,11 @@ part proofs/pictures
 must only panic explicitly
 
 import ./files { Files }
-import ./forecast { Forecast, has_guess }
+import ./forecast { Forecast }
 import ./landings { LandingStrips }
 import ./orders { Changes, Job, Order, Tickets, are_distinct, are_new, orders_decode }
 import ./page { Page, Quality, Span, Viewport }
+import ./turns { Bid, is_queued, hidden_rank, turn }
 import ./wishes { Wish }
 
 // A picture takes its memory from the moment that its decode is ordered. So a strip that's being
@@ -532,53 +533,6 @@ spec fn Pictures.lacks_all(self, decodes: [Wish], visible: Span) -> Bool {
   }
 }
 
-// A picture that's held counts as needed this much sooner than one that isn't. Otherwise two strips
-// at the edge of the budget would push each other out with every change of pace.
-const held_advantage = 2.0
-
-// The strips that may get a new picture off screen, in turn, and the coming ones soonest first.
-fn queue(forecast: Forecast, landings: LandingStrips) -> List<Size> {
-  proved require landings.are_distant(forecast)
-  claim result.all_distinct(strip => strip)
-  claim every strip: Size { result.has(strip) == is_queued(strip, forecast, landings) }
-  claim every later in 0..result.size {
-    every earlier in 0..later {
-      turn(result[earlier], forecast, landings) <= turn(result[later], forecast, landings)
-    }
-  }
-
-  guesses = forecast.guesses()
-  var strips = List<Size>()
-  strips.reserve(guesses.size + landings.strips.size)
-  for at, guess in guesses {
-    invariant strips.all_distinct(strip => strip)
-    invariant every strip in strips {
-      forecast.is_coming(strip)
-        and not forecast.is_passed(strip)
-        and has_guess(guesses[..at], strip)
-    }
-
-    invariant every earlier in guesses[..at] {
-      forecast.is_passed(earlier.strip) or strips.has(earlier.strip)
-    }
-
-    // If it was released, that was for a strip ahead, and the next one would push it out again.
-    if not forecast.is_passed(guess.strip) { strips.push(guess.strip) }
-  }
-
-  prove every strip in strips {
-    turn(strip, forecast, landings) == 0 and not landings.has(strip)
-  }
-
-  prove every at, strip in landings.strips { turn(strip, forecast, landings) == at + 1 }
-  strips.extend(landings.strips)
-  strips
-}
-
-spec fn is_queued(strip: Size, forecast: Forecast, landings: LandingStrips) -> Bool {
-  (forecast.is_coming(strip) and not forecast.is_passed(strip)) or landings.has(strip)
-}
-
 // Chooses a decode for each strip in the queue whose picture fits beside those that go before it.
 fn Pictures.allot(
   self,
@@ -611,7 +565,7 @@ fn Pictures.allot(
   // The room only shrinks from one strip to the next, so a size that didn't fit needn't be tried
   // again.
   var too_large = Int.max_value()
-  strips = queue(forecast, landings)
+  strips = turns.queue(forecast, landings)
   for at, strip in strips {
     invariant wished_cost(decodes, forecast.page, forecast.view) + bytes_left == budget
     invariant decodes.size <= free_decoders and @lacks_all(decodes, forecast.visible)
@@ -680,88 +634,22 @@ spec fn Pictures.spares_earlier(
   }
 }
 
-// When a strip gets the budget. The coming strips tie at 0, the landings' follow one by one, and
-// the rest tie for last. While no landing has a strip off screen, all tie at 0.
-pub fn turn(strip: Size, forecast: Forecast, landings: LandingStrips) -> Size {
-  claim if landings.are_distant(forecast)
-      and landings.are_none_if_hidden(forecast)
-      and strip < forecast.page.strips.size {
-    result
-      == if forecast.visible.has(strip)
-          or forecast.is_coming(strip)
-          or not landings.is_any_offscreen {
-            0
-          } else {
-            1 + (landings.strips.find(strip) else landings.strips.size)
-          }
-  }
-
-  if not landings.is_any_offscreen or forecast.is_within_horizon(strip) { return 0 }
-  1 + (landings.place(strip) else landings.strips.size)
-}
-
-// The memory of the pictures that a new one for this strip mayn't push out. Those are the ones
-// whose turn is no later, except that in turn 0 they also have to be due soon enough.
+// The memory of the pictures that a new one for this strip mayn't push out.
 fn Pictures.bytes_before(self, strip: Size, forecast: Forecast, landings: LandingStrips) -> i128 {
   spec most = cost_up_to(@held, turn(strip, forecast, landings), forecast, landings)
   claim 0 <= result <= most and (turn(strip, forecast, landings) == 0 or result == most)
 
-  own_turn = turn(strip, forecast, landings)
-  seconds = forecast.due(strip) * held_advantage
+  bid = Bid.new(strip, forecast, landings)
   var total: i128 = 0
   for at, picture in @held {
-    invariant 0 <= total <= cost_up_to(@held[..at], own_turn, forecast, landings)
-    invariant own_turn == 0 or total == cost_up_to(@held[..at], own_turn, forecast, landings)
+    invariant 0 <= total <= cost_up_to(@held[..at], bid.turn, forecast, landings)
+    invariant bid.turn == 0 or total == cost_up_to(@held[..at], bid.turn, forecast, landings)
     invariant total <= at * u32.max_value()
 
-    other = picture.job.strip
-    if (own_turn > 0 or forecast.due(other) <= seconds)
-        and turn(other, forecast, landings) <= own_turn {
-      total += charge(picture.job, forecast)
-    }
+    if bid.loses_to(picture, forecast, landings) { total += charge(picture.job, forecast) }
   }
 
   total
-}
-
-// The strips that were last on screen come first, from the top down, and a picture that was drawn
-// comes before its strip's decodes. All the other pictures tie.
-fn rank(picture: Picture, last_seen: Span) -> Int {
-  if not last_seen.has(picture.job.strip) { return Int.max_value() }
-  2 * picture.job.strip + Int(not picture.is_ready)
-}
-
-// Puts first the pictures that were on screen if the window is hidden, or else those whose turn is
-// first, and then those that are due soonest.
-fn sort_for_keeping(
-  edit offscreen: List<Picture>,
-  forecast: Forecast,
-  landings: LandingStrips,
-  last_seen: Span,
-) {
-  proved require landings.are_none_if_hidden(forecast)
-  claim is_permutation(offscreen, old offscreen)
-  claim every later in 0..offscreen.size {
-    every earlier in 0..later {
-      turn(offscreen[earlier].job.strip, forecast, landings)
-        <= turn(offscreen[later].job.strip, forecast, landings)
-    }
-  }
-
-  claim if forecast.view.height == 0 {
-    every later in 0..offscreen.size {
-      every earlier in 0..later {
-        rank(offscreen[earlier], last_seen) <= rank(offscreen[later], last_seen)
-      }
-    }
-  }
-
-  offscreen.sort_by(picture => forecast.due(picture.job.strip))
-  if forecast.view.height == 0 {
-    offscreen.sort_by(picture => rank(picture, last_seen))
-  } else if landings.is_any_offscreen {
-    offscreen.sort_by(picture => turn(picture.job.strip, forecast, landings))
-  }
 }
 
 // Lets go of the offscreen pictures that matter least, until the rest fit in `budget`. Also cancels
@@ -795,7 +683,7 @@ fn Pictures.trim(
   var offscreen = @held.filter(picture => not forecast.visible.has(picture.job.strip))
   prove offscreen.all_distinct(picture => picture.job.ticket)
   spec unsorted = offscreen
-  sort_for_keeping(edit offscreen, forecast, landings, last_seen)
+  turns.sort_for_keeping(edit offscreen, forecast, landings, last_seen)
   proof permutation_distinct(unsorted, offscreen, picture => picture.job.ticket)
 
   spec onscreen = kept
@@ -846,7 +734,9 @@ fn Pictures.trim(
     invariant every other in offscreen[..at] { kept.has(other) or dropped.has(other) }
     invariant if forecast.view.height == 0 {
       every other in kept {
-        every later in offscreen[at..] { rank(other, last_seen) <= rank(later, last_seen) }
+        every later in offscreen[at..] {
+          hidden_rank(other, last_seen) <= hidden_rank(later, last_seen)
+        }
       }
     }
 
