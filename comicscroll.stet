@@ -5,6 +5,7 @@ part account, proofs/plan, proofs/report, rules
 
 must only panic explicitly
 
+import ./src/costs
 import ./src/downloads { Downloads }
 import ./src/files { Files }
 import ./src/forecast { Forecast, near_is_coming }
@@ -238,9 +239,9 @@ export fn Prefetcher.seconds_until(self, strip: Int) -> F64? {
 
 // The memory that the pictures of strips that are off screen take, including unfinished ones.
 export fn Prefetcher.offscreen_bytes(self) -> u64 {
-  claim result == pictures.total_cost(@pictures.held, @page, @view)
+  claim result == costs.total_cost(@pictures.held, @page, @view)
 
-  @pictures.offscreen_bytes(Forecast.new(@page, @view, @motion))
+  costs.offscreen_bytes(@pictures.held, Forecast.new(@page, @view, @motion))
 }
 
 // These are the only events that can be refused, so they're tried before anything else changes.
@@ -455,10 +456,10 @@ fn Prefetcher.plan(edit self) -> List<Order> {
   }
 
   prove every last_turn: Size {
-    pictures.cost_up_to(@pictures.held, last_turn, forecast, landing_strips)
-      <= pictures.total_cost(@pictures.held, @page, @view)
+    costs.cost_up_to(@pictures.held, last_turn, forecast, landing_strips)
+      <= costs.total_cost(@pictures.held, @page, @view)
   } by {
-    pictures.all_cost_most(@pictures.held, last_turn, forecast, landing_strips)
+    costs.all_cost_most(@pictures.held, last_turn, forecast, landing_strips)
   }
 
   proof decodes_are_enough(self, forecast, landing_strips, old @pictures.held, orders)

@@ -143,7 +143,7 @@ spec fn Prefetcher.releases_only_offscreen(self, orders: [Order]) -> Bool {
 
 // **It doesn't eat my memory.**
 spec fn Prefetcher.is_within_budget(self) -> Bool {
-  pictures.total_cost(@pictures.held, @page, @view) <= @limits.offscreen_bytes
+  costs.total_cost(@pictures.held, @page, @view) <= @limits.offscreen_bytes
 }
 
 // **A picture never gets worse.** `self` is the prefetcher as it was before the orders.
@@ -273,7 +273,7 @@ spec fn Prefetcher.keeps_place(self, before: [Picture], orders: [Order]) -> Bool
     if lets_go(order, before) and @last_seen.has(order.job.strip) {
       Job { strip, quality, .. } = order.job
       above = @pictures.held.filter(picture => @last_seen.first <= picture.job.strip <= strip)
-      pictures.total_cost(above, @page, @view) + pictures.cost(strip, quality, @page, @view)
+      costs.total_cost(above, @page, @view) + costs.cost(strip, quality, @page, @view)
           > @limits.offscreen_bytes
         or (order.action == :cancel
           and (above.count(picture => not picture.is_ready) >= @limits.decoders
@@ -287,7 +287,7 @@ spec fn lets_go(order: Order, before: [Picture]) -> Bool {
 }
 
 spec fn Prefetcher.has_room_for(self, strip: Size, quality: Quality) -> Bool {
-  pictures.total_cost(@pictures.held, @page, @view) + pictures.cost(strip, quality, @page, @view)
+  costs.total_cost(@pictures.held, @page, @view) + costs.cost(strip, quality, @page, @view)
     <= @limits.offscreen_bytes
 }
 
@@ -413,8 +413,8 @@ spec fn Prefetcher.fits_in_turn(
   forecast: Forecast,
   landings: LandingStrips,
 ) -> Bool {
-  pictures.cost_up_to(@pictures.held, turn(strip, forecast, landings), forecast, landings)
-      + pictures.cost(strip, quality, @page, @view)
+  costs.cost_up_to(@pictures.held, turn(strip, forecast, landings), forecast, landings)
+      + costs.cost(strip, quality, @page, @view)
     <= @limits.offscreen_bytes
 }
 
@@ -443,8 +443,7 @@ spec fn Prefetcher.has_near_landings_ready(self, forecast: Forecast, orders: [Or
         and (any landing in @landings { landing.shows(strip, @page, @view.height) })
         and @page.is_open(strip)
         and not @is_waiting_out(strip, :sharp)
-        and pictures.coming_cost(@pictures.held, forecast)
-            + pictures.cost(strip, :sharp, @page, @view)
+        and costs.coming_cost(@pictures.held, forecast) + costs.cost(strip, :sharp, @page, @view)
           <= @limits.offscreen_bytes {
       pictures.is_sharp(strip, @pictures.held)
     }

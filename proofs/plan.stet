@@ -110,8 +110,8 @@ proof fn decodes_are_enough(
   claim state.decodes_ahead(forecast, before, orders)
 
   prove every last_turn: Size {
-    pictures.cost_up_to(state.pictures.held, last_turn, forecast, landings)
-      <= pictures.total_cost(state.pictures.held, state.page, state.view)
+    costs.cost_up_to(state.pictures.held, last_turn, forecast, landings)
+      <= costs.total_cost(state.pictures.held, state.page, state.view)
   }
 }
 
@@ -140,7 +140,7 @@ proof fn near_landings_are_ready(
   claim state.has_near_landings_ready(forecast, orders)
 
   if landings.is_any_offscreen {
-    pictures.coming_go_first(state.pictures.held, forecast, landings)
+    costs.coming_go_first(state.pictures.held, forecast, landings)
   }
 }
 

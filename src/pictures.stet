@@ -1,15 +1,14 @@
 // Keeps account of the decoded strips, and of the memory that they take.
 
-part proofs/pictures
-
 must only panic explicitly
 
+import ./costs { charge, cost, cost_up_to, is_too_large, total_cost, wished_cost, wished_up_to }
 import ./files { Files }
 import ./forecast { Forecast }
 import ./landings { LandingStrips }
 import ./orders { Changes, Job, Order, Tickets, are_distinct, are_new, orders_decode }
 import ./page { Page, Quality, Span, Viewport }
-import ./turns { Bid, is_queued, hidden_rank, turn }
+import ./turns { is_queued, hidden_rank, turn }
 import ./wishes { Wish }
 
 // A picture takes its memory from the moment that its decode is ordered. So a strip that's being
@@ -70,64 +69,6 @@ pub spec fn are_begun(orders: [Order], before: [Picture], after: [Picture]) -> B
     and every order in orders { order.action is :decode | :sharpen }
 }
 
-// The memory that an image takes from the budget once it's decoded.
-pub spec fn cost(strip: Int, quality: Quality, page: Page, view: Viewport) -> Int {
-  placed = page.strips.get(strip) else return 0
-  if page.shows(strip, view) { return 0 }
-  if quality == :sharp { placed.size.sharp.decoded_bytes } else { placed.size.rough.decoded_bytes }
-}
-
-pub spec fn total_cost(held: [Picture], page: Page, view: Viewport) -> Int {
-  held.sum(picture => cost(picture.job.strip, picture.job.quality, page, view))
-}
-
-pub spec fn wished_cost(wishes: [Wish], page: Page, view: Viewport) -> Int {
-  wishes.sum(wish => cost(wish.strip, wish.quality, page, view))
-}
-
-// The same, counting only the strips whose turn for the budget is no later than `last_turn`.
-pub spec fn cost_up_to(
-  held: [Picture],
-  last_turn: Int,
-  forecast: Forecast,
-  landings: LandingStrips,
-) -> Int {
-  held.sum(
-    picture => counted_cost(picture.job.strip, picture.job.quality, last_turn, forecast, landings)
-  )
-}
-
-spec fn wished_up_to(
-  wishes: [Wish],
-  last_turn: Int,
-  forecast: Forecast,
-  landings: LandingStrips,
-) -> Int {
-  wishes.sum(wish => counted_cost(wish.strip, wish.quality, last_turn, forecast, landings))
-}
-
-spec fn counted_cost(
-  strip: Size,
-  quality: Quality,
-  last_turn: Int,
-  forecast: Forecast,
-  landings: LandingStrips,
-) -> Int {
-  if turn(strip, forecast, landings) <= last_turn {
-    cost(strip, quality, forecast.page, forecast.view)
-  } else {
-    0
-  }
-}
-
-// The memory that the pictures of the coming strips take.
-pub spec fn coming_cost(held: [Picture], forecast: Forecast) -> Int {
-  held.sum(picture => {
-    Job { strip, quality, .. } = picture.job
-    if forecast.is_coming(strip) { cost(strip, quality, forecast.page, forecast.view) } else { 0 }
-  })
-}
-
 // Whether no guess holds a decoder that a strip on screen needs.
 pub spec fn Pictures.leaves_room(self, visible: Span, decoders: u32) -> Bool {
   @decode_count() <= decoders
@@ -150,25 +91,6 @@ pub fn Pictures.has_outdated_sharp(self, strip: Size) -> Bool {
 }
 
 pub fn Pictures.decode_count(self) -> Int { @held.count(picture => not picture.is_ready) }
-
-// What the picture takes from the budget.
-fn charge(job: Job, forecast: Forecast) -> u32 {
-  claim result == cost(job.strip, job.quality, forecast.page, forecast.view)
-
-  if forecast.visible.has(job.strip) { return 0 }
-  forecast.page.image_size(job.strip, job.quality).decoded_bytes
-}
-
-pub fn Pictures.offscreen_bytes(self, forecast: Forecast) -> u64 {
-  claim result == total_cost(@held, forecast.page, forecast.view)
-
-  var total: u64 = 0
-  for picture in @held {
-    total = total.checked_add(charge(picture.job, forecast)) else panic("the budget is a u64")
-  }
-
-  total
-}
 
 // The image that the strip should be decoded from now, if any. It's always the best one on hand, so
 // a strip that was sharp when it was released comes back sharp.
@@ -378,7 +300,7 @@ pub fn Pictures.follow(
   }
 
   claim every order in result.stops {
-    @is_too_large(order.job.strip, order.job.quality, forecast, landings, budget)
+    is_too_large(@held, order.job.strip, order.job.quality, forecast, landings, budget)
       or (order.action == :cancel and @decode_count() >= decoders)
   }
 
@@ -400,7 +322,7 @@ pub fn Pictures.follow(
       == cost_up_to(kept, last_turn, forecast, landings)
         + wished_up_to(allotment.decodes, last_turn, forecast, landings)
   } by {
-    started_cost(starts, allotment.decodes, last_turn, forecast, landings)
+    costs.started_cost(starts, allotment.decodes, last_turn, forecast, landings)
   }
 
   prove every last_turn: Size {
@@ -409,7 +331,7 @@ pub fn Pictures.follow(
         <= cost_up_to(kept, last_turn, forecast, landings)
     }
   } by {
-    part_costs_less(old @held, kept, last_turn, forecast, landings)
+    costs.part_costs_less(old @held, kept, last_turn, forecast, landings)
   }
 
   prove if stops.is_empty() and @decode_count() < decoders {
@@ -427,7 +349,7 @@ pub fn Pictures.follow(
         + cost(order.job.strip, order.job.quality, forecast.page, forecast.view)
       <= cost_up_to(old @held, last_turn, forecast, landings)
   } by {
-    part_costs_less(
+    costs.part_costs_less(
       kept + [Picture { job: order.job, is_ready: order.action == :release }],
       old @held,
       turn(order.job.strip, forecast, landings),
@@ -470,23 +392,9 @@ pub spec fn Pictures.is_busy(
   @decode_count() >= decoders or every strip: Size {
     if is_queued(strip, forecast, landings)
         and @next_to_decode(strip, forecast.page, files) is some(quality) {
-      @is_too_large(strip, quality, forecast, landings, budget)
+      is_too_large(@held, strip, quality, forecast, landings, budget)
     }
   }
-}
-
-// Whether the image's picture wouldn't fit beside those whose turn is no later.
-pub spec fn Pictures.is_too_large(
-  self,
-  strip: Size,
-  quality: Quality,
-  forecast: Forecast,
-  landings: LandingStrips,
-  budget: Int,
-) -> Bool {
-  cost_up_to(@held, turn(strip, forecast, landings), forecast, landings)
-      + cost(strip, quality, forecast.page, forecast.view)
-    > budget
 }
 
 // Whether a strip that has a better file than picture gets its decode, unless it's too large beside
@@ -502,7 +410,8 @@ spec fn Pictures.is_allotted(
 ) -> Bool {
   quality = @next_to_decode(strip, forecast.page, files) else return true
   room = budget - wished_up_to(decodes, turn(strip, forecast, landings), forecast, landings)
-  decodes.has(Wish { strip, quality }) or @is_too_large(strip, quality, forecast, landings, room)
+  decodes.has(Wish { strip, quality })
+    or is_too_large(@held, strip, quality, forecast, landings, room)
 }
 
 // Whether the orders let go of just the pictures that have gone, and none of those is on screen.
@@ -589,7 +498,7 @@ fn Pictures.allot(
       cost_up_to(@held, earlier, forecast, landings)
         <= cost_up_to(@held, own_turn, forecast, landings)
     } by {
-      later_costs_more(@held, earlier, own_turn, forecast, landings)
+      costs.later_costs_more(@held, earlier, own_turn, forecast, landings)
     }
 
     prove every wish in decodes { turn(wish.strip, forecast, landings) <= own_turn }
@@ -598,7 +507,7 @@ fn Pictures.allot(
         wished_up_to(decodes, later, forecast, landings) + bytes_left == budget
       }
     } by {
-      all_are_wished(decodes, later, forecast, landings)
+      costs.all_are_wished(decodes, later, forecast, landings)
     }
 
     if decodes.size >= free_decoders { break }
@@ -607,7 +516,7 @@ fn Pictures.allot(
     bytes = forecast.page.image_size(strip, quality).decoded_bytes
     if bytes >= too_large { continue }
 
-    spoken_for = @bytes_before(strip, forecast, landings)
+    spoken_for = costs.bytes_before(@held, strip, forecast, landings)
     if bytes <= bytes_left and spoken_for <= bytes_left - bytes {
       decodes.push(Wish { strip, quality })
       bytes_left -= bytes
@@ -634,24 +543,6 @@ spec fn Pictures.spares_earlier(
   }
 }
 
-// The memory of the pictures that a new one for this strip mayn't push out.
-fn Pictures.bytes_before(self, strip: Size, forecast: Forecast, landings: LandingStrips) -> i128 {
-  spec most = cost_up_to(@held, turn(strip, forecast, landings), forecast, landings)
-  claim 0 <= result <= most and (turn(strip, forecast, landings) == 0 or result == most)
-
-  bid = Bid.new(strip, forecast, landings)
-  var total: i128 = 0
-  for at, picture in @held {
-    invariant 0 <= total <= cost_up_to(@held[..at], bid.turn, forecast, landings)
-    invariant bid.turn == 0 or total == cost_up_to(@held[..at], bid.turn, forecast, landings)
-    invariant total <= at * u32.max_value()
-
-    if bid.loses_to(picture, forecast, landings) { total += charge(picture.job, forecast) }
-  }
-
-  total
-}
-
 // Lets go of the offscreen pictures that matter least, until the rest fit in `budget`. Also cancels
 // the guesses that hold a decoder which a strip on screen needs.
 fn Pictures.trim(
@@ -669,7 +560,7 @@ fn Pictures.trim(
   claim every picture in @held { (old @held).has(picture) }
   claim if result.is_empty() { is_permutation(@held, old @held) }
   claim every order in result {
-    @is_too_large(order.job.strip, order.job.quality, forecast, landings, budget)
+    is_too_large(@held, order.job.strip, order.job.quality, forecast, landings, budget)
       or (order.action == :cancel and @decode_count() >= decoders)
   }
 
@@ -746,7 +637,7 @@ fn Pictures.trim(
       }
     }
 
-    proof all_cost_most(kept, turn(picture.job.strip, forecast, landings), forecast, landings)
+    proof costs.all_cost_most(kept, turn(picture.job.strip, forecast, landings), forecast, landings)
     bytes = charge(picture.job, forecast)
     if bytes <= room and (picture.is_ready or busy < decoders) {
       kept.push(picture)

@@ -1,8 +1,8 @@
 // Lemmas about the memory that's taken up to a strip's turn.
 
-part of pictures
+part of costs
 
-proof fn later_costs_more(
+pub proof fn later_costs_more(
   held: [Picture],
   early: Int,
   late: Int,
@@ -37,7 +37,7 @@ pub proof fn all_cost_most(
   }
 }
 
-proof fn part_costs_less(
+pub proof fn part_costs_less(
   some_of: [Picture],
   held: [Picture],
   last_turn: Int,
@@ -55,7 +55,7 @@ proof fn part_costs_less(
   }
 }
 
-proof fn all_are_wished(
+pub proof fn all_are_wished(
   wishes: [Wish],
   last_turn: Int,
   forecast: Forecast,
@@ -70,7 +70,7 @@ proof fn all_are_wished(
   }
 }
 
-proof fn started_cost(
+pub proof fn started_cost(
   orders: [Order],
   wishes: [Wish],
   last_turn: Int,
