@@ -2,6 +2,7 @@
 
 must only panic explicitly
 
+import ./allotment { is_allotted }
 import ./costs { charge, cost, cost_up_to, is_too_large, total_cost, wished_cost, wished_up_to }
 import ./files { Files }
 import ./forecast { Forecast }
@@ -9,7 +10,6 @@ import ./landings { LandingStrips }
 import ./orders { Changes, Job, Order, Tickets, are_distinct, are_new, orders_decode }
 import ./page { Page, Quality, Span, Viewport }
 import ./turns { is_queued, hidden_rank, turn }
-import ./wishes { Wish }
 
 // A picture takes its memory from the moment that its decode is ordered. So a strip that's being
 // sharpened has two, and both count.
@@ -126,7 +126,8 @@ pub fn Pictures.decode_visible(
   orders
 }
 
-fn Pictures.start(edit self, job: Job) -> Order {
+// Records a decode, and returns its order.
+pub fn Pictures.start(edit self, job: Job) -> Order {
   proved require not @covers(job.strip, job.quality)
   proved require every other in @held { other.job.ticket < job.ticket }
   proved require every other in @outdated { other.ticket < job.ticket }
@@ -311,18 +312,18 @@ pub fn Pictures.follow(
     }
   }
 
-  allotment = @allot(forecast, landings, files, budget, decoders)
-  stops = @trim(forecast, landings, last_seen, allotment.bytes_left, decoders)
+  allotted = allotment.choose(self, forecast, landings, files, budget, decoders)
+  stops = @trim(forecast, landings, last_seen, allotted.bytes_left, decoders)
   spec kept = @held
-  starts = @decode_ahead(allotment.decodes, forecast, edit tickets)
+  starts = allotment.start(edit self, allotted.decodes, forecast, edit tickets)
 
   // The rest is proof, apart from the last line.
   prove every last_turn: Size {
     cost_up_to(@held, last_turn, forecast, landings)
       == cost_up_to(kept, last_turn, forecast, landings)
-        + wished_up_to(allotment.decodes, last_turn, forecast, landings)
+        + wished_up_to(allotted.decodes, last_turn, forecast, landings)
   } by {
-    costs.started_cost(starts, allotment.decodes, last_turn, forecast, landings)
+    costs.started_cost(starts, allotted.decodes, last_turn, forecast, landings)
   }
 
   prove every last_turn: Size {
@@ -337,7 +338,7 @@ pub fn Pictures.follow(
   prove if stops.is_empty() and @decode_count() < decoders {
     every strip: Size {
       if is_queued(strip, forecast, landings) {
-        (old self).is_allotted(strip, allotment.decodes, budget, forecast, landings, files)
+        is_allotted(old self, strip, allotted.decodes, budget, forecast, landings, files)
       }
     }
   }
@@ -397,23 +398,6 @@ pub spec fn Pictures.is_busy(
   }
 }
 
-// Whether a strip that has a better file than picture gets its decode, unless it's too large beside
-// the pictures and the decodes whose turn is no later.
-spec fn Pictures.is_allotted(
-  self,
-  strip: Size,
-  decodes: [Wish],
-  budget: Int,
-  forecast: Forecast,
-  landings: LandingStrips,
-  files: Files,
-) -> Bool {
-  quality = @next_to_decode(strip, forecast.page, files) else return true
-  room = budget - wished_up_to(decodes, turn(strip, forecast, landings), forecast, landings)
-  decodes.has(Wish { strip, quality })
-    or is_too_large(@held, strip, quality, forecast, landings, room)
-}
-
 // Whether the orders let go of just the pictures that have gone, and none of those is on screen.
 pub spec fn are_removed(
   orders: [Order],
@@ -430,117 +414,6 @@ pub spec fn are_removed(
         and not after.has(picture)
     })
     and every picture in before { after.has(picture) or orders.has(removal(picture)) }
-}
-
-// Decodes to start ahead of the reader, and the part of the budget that's left for what's held.
-data Allotment { decodes: List<Wish>, bytes_left: u64 }
-
-// Whether each decode is for a different offscreen strip, which it would make better.
-spec fn Pictures.lacks_all(self, decodes: [Wish], visible: Span) -> Bool {
-  decodes.all_distinct(wish => wish.strip) and every wish in decodes {
-    not visible.has(wish.strip) and not @covers(wish.strip, wish.quality)
-  }
-}
-
-// Chooses a decode for each strip in the queue whose picture fits beside those that go before it.
-fn Pictures.allot(
-  self,
-  forecast: Forecast,
-  landings: LandingStrips,
-  files: Files,
-  budget: u64,
-  decoders: u32,
-) -> Allotment {
-  proved require landings.are_distant(forecast) and landings.are_none_if_hidden(forecast)
-  claim wished_cost(result.decodes, forecast.page, forecast.view) + result.bytes_left == budget
-  claim result.decodes.is_empty() or result.decodes.size + @decode_count() <= decoders
-  claim @lacks_all(result.decodes, forecast.visible)
-  claim if forecast.view.height == 0 { result.decodes.is_empty() }
-  claim every wish in result.decodes {
-    @next_to_decode(wish.strip, forecast.page, files) == wish.quality
-  }
-
-  claim @spares_earlier(result.decodes, result.bytes_left, budget, forecast, landings)
-  claim result.decodes.size + @decode_count() >= decoders or every strip: Size {
-    if is_queued(strip, forecast, landings) {
-      @is_allotted(strip, result.decodes, budget, forecast, landings, files)
-    }
-  }
-
-  var decodes = List<Wish>(), bytes_left = budget
-  free_decoders = Int(decoders) - @decode_count()
-  if free_decoders <= 0 { return Allotment { decodes, bytes_left } }
-
-  // The room only shrinks from one strip to the next, so a size that didn't fit needn't be tried
-  // again.
-  var too_large = Int.max_value()
-  strips = turns.queue(forecast, landings)
-  for at, strip in strips {
-    invariant wished_cost(decodes, forecast.page, forecast.view) + bytes_left == budget
-    invariant decodes.size <= free_decoders and @lacks_all(decodes, forecast.visible)
-    invariant every wish in decodes {
-      strips[..at].has(wish.strip)
-        and @next_to_decode(wish.strip, forecast.page, files) == wish.quality
-    }
-
-    invariant @spares_earlier(decodes, bytes_left, budget, forecast, landings)
-    invariant too_large == Int.max_value()
-      or (at > 0
-        and cost_up_to(@held, turn(strips[at - 1], forecast, landings), forecast, landings)
-            + too_large
-          > bytes_left)
-    invariant every earlier in strips[..at] {
-      @is_allotted(earlier, decodes, budget, forecast, landings, files)
-    }
-
-    spec own_turn = turn(strip, forecast, landings)
-    prove every earlier in 0..own_turn + 1 {
-      cost_up_to(@held, earlier, forecast, landings)
-        <= cost_up_to(@held, own_turn, forecast, landings)
-    } by {
-      costs.later_costs_more(@held, earlier, own_turn, forecast, landings)
-    }
-
-    prove every wish in decodes { turn(wish.strip, forecast, landings) <= own_turn }
-    prove every later: Size {
-      if later >= own_turn {
-        wished_up_to(decodes, later, forecast, landings) + bytes_left == budget
-      }
-    } by {
-      costs.all_are_wished(decodes, later, forecast, landings)
-    }
-
-    if decodes.size >= free_decoders { break }
-    quality = @next_to_decode(strip, forecast.page, files) else continue
-
-    bytes = forecast.page.image_size(strip, quality).decoded_bytes
-    if bytes >= too_large { continue }
-
-    spoken_for = costs.bytes_before(@held, strip, forecast, landings)
-    if bytes <= bytes_left and spoken_for <= bytes_left - bytes {
-      decodes.push(Wish { strip, quality })
-      bytes_left -= bytes
-    } else {
-      too_large = bytes
-    }
-  }
-
-  Allotment { decodes, bytes_left }
-}
-
-// Whether each decode leaves room for all the pictures whose turn is earlier.
-spec fn Pictures.spares_earlier(
-  self,
-  decodes: [Wish],
-  bytes_left: Int,
-  budget: Int,
-  forecast: Forecast,
-  landings: LandingStrips,
-) -> Bool {
-  every last_turn: Size {
-    wished_up_to(decodes, last_turn, forecast, landings) + bytes_left == budget
-      or cost_up_to(@held, last_turn, forecast, landings) <= bytes_left
-  }
 }
 
 // Lets go of the offscreen pictures that matter least, until the rest fit in `budget`. Also cancels
@@ -651,29 +524,4 @@ fn Pictures.trim(
   prove every other in @held { kept.has(other) or dropped.has(other) }
   @held = kept
   dropped.map(removal)
-}
-
-// Starts the decodes of an allotment, once `trim` has made room for them.
-fn Pictures.decode_ahead(
-  edit self,
-  decodes: [Wish],
-  forecast: Forecast,
-  edit tickets: Tickets,
-) -> List<Order> {
-  proved require @lacks_all(decodes, forecast.visible) and @are_issued(tickets)
-  claim are_begun(result, old @held, @held) and are_new(result, old tickets, tickets)
-  claim result.size == decodes.size and every at, order in result {
-    order.job.strip == decodes[at].strip and order.job.quality == decodes[at].quality
-  }
-
-  claim every order in result { not forecast.visible.has(order.job.strip) }
-  claim @decode_count() == (old self).decode_count() + decodes.size
-  claim total_cost(@held, forecast.page, forecast.view)
-    == total_cost(old @held, forecast.page, forecast.view)
-      + wished_cost(decodes, forecast.page, forecast.view)
-
-  var orders = List<Order>()
-  for wish in decodes { orders.push(@start(tickets.issue(wish.strip, wish.quality))) }
-
-  orders
 }
