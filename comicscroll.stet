@@ -11,6 +11,7 @@ import ./src/files { Files }
 import ./src/forecast { Forecast, near_is_coming }
 import ./src/landings { Landing, LandingStrips }
 import ./src/link { Link }
+import ./src/memory
 import ./src/motion { Mode, Motion }
 import ./src/orders { Job, Order, Serial, Tickets, are_distinct, issuer, orders_decode }
 import ./src/page { Episode, Page, Problem, Quality, Span, StripSize, Viewport }
@@ -403,7 +404,8 @@ fn Prefetcher.plan(edit self) -> List<Order> {
 
   landing_strips = LandingStrips.new(@landings, forecast)
   wanted = wishes.choose(forecast, landing_strips, @files, @link, @now)
-  decoding = @pictures.follow(
+  decoding = memory.share_out(
+    edit @pictures,
     forecast,
     landing_strips,
     @last_seen,

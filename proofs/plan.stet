@@ -103,8 +103,9 @@ proof fn decodes_are_enough(
 ) {
   require state.is_seen_by(forecast)
   require (any order in orders { lets_go(order, before) })
-    or state.pictures.is_busy(
-      forecast, landings, state.files, state.limits.offscreen_bytes, state.limits.decoders,
+    or memory.is_busy(
+      state.pictures, forecast, landings, state.files, state.limits.offscreen_bytes,
+      state.limits.decoders,
     )
   claim state.decodes_in_turn(forecast, landings, before, orders)
   claim state.decodes_ahead(forecast, before, orders)
