@@ -1,7 +1,7 @@
 // Decides which strips of a long vertical comic to fetch, decode, sharpen or release. The program
 // that calls it keeps the network, the decoder and the screen.
 
-part account, proofs/plan, proofs/report, rules
+part account, proofs/corollaries, proofs/plan, proofs/report, rules
 
 must only panic explicitly
 
@@ -106,7 +106,7 @@ export fn Prefetcher.report(edit self, event: Event, now: Duration) -> List<Orde
     keeps_episodes(event, old @page, @page) and keeps_locks(event, old @page, @page)
   }
 
-  claim if succeeds { @puts_screen_first(result) and @serves_screen() }
+  claim if succeeds { @puts_screen_first(result) }
   claim if succeeds {
     @advances_screen()
       and @keeps_screen_decoding(
@@ -125,9 +125,6 @@ export fn Prefetcher.report(edit self, event: Event, now: Duration) -> List<Orde
 
   claim if succeeds { @foresees_near(Forecast.new(@page, @view, @motion)) }
   claim if succeeds { @fetches_ahead(Forecast.new(@page, @view, @motion)) }
-  claim if succeeds {
-    @decodes_ahead(Forecast.new(@page, @view, @motion), old @pictures.held, result)
-  }
 
   claim if succeeds {
     @landing_strips().are_of(@landings, Forecast.new(@page, @view, @motion))
@@ -150,10 +147,6 @@ export fn Prefetcher.report(edit self, event: Event, now: Duration) -> List<Orde
   claim if succeeds {
     @has_landings_ready(Forecast.new(@page, @view, @motion), @landing_strips(), result)
       and @has_near_landings_ready(Forecast.new(@page, @view, @motion), result)
-  }
-
-  claim if succeeds {
-    @keeps_what_fits(old @pictures.held, apart_from_outdated(result, event, old @pictures))
   }
 
   claim if succeeds {
@@ -334,7 +327,7 @@ fn Prefetcher.correct(edit self, strip: Size) -> List<Order> {
 // The screen helps itself first, then whatever is in its way is stopped, and guesses get the rest.
 // The orders to stop are listed first, so that what they free is free before it's used again.
 fn Prefetcher.plan(edit self) -> List<Order> {
-  claim @puts_screen_first(result) and @serves_screen()
+  claim @puts_screen_first(result)
   claim @advances_screen()
   claim every picture in old @pictures.held {
     if @is_on_screen(picture.job.strip) { @pictures.held.has(picture) }
@@ -352,7 +345,6 @@ fn Prefetcher.plan(edit self) -> List<Order> {
   claim @puts_ahead_first(Forecast.new(@page, @view, @motion), @wishes())
   claim @foresees_near(Forecast.new(@page, @view, @motion))
   claim @fetches_ahead(Forecast.new(@page, @view, @motion))
-  claim @decodes_ahead(Forecast.new(@page, @view, @motion), old @pictures.held, result)
 
   claim @spares_connections(Forecast.new(@page, @view, @motion), @landing_strips())
     and @fetches_landings(@landing_strips())
@@ -365,7 +357,6 @@ fn Prefetcher.plan(edit self) -> List<Order> {
   )
   claim @has_landings_ready(Forecast.new(@page, @view, @motion), @landing_strips(), result)
   claim @has_near_landings_ready(Forecast.new(@page, @view, @motion), result)
-  claim @keeps_what_fits(old @pictures.held, result)
   claim @keeps_place(old @pictures.held, result) and @remembers_screen(old @last_seen)
   claim every job in old @downloads.running { not orders_again(job, result) }
   claim every job in old @downloads.running { @keeps_for_screen(job) }
@@ -455,13 +446,6 @@ fn Prefetcher.plan(edit self) -> List<Order> {
   prove every order in fetching.stops { not lets_go(order, old @pictures.held) }
   prove if not decoding.stops.is_empty() {
     orders.has(decoding.stops[0]) and lets_go(decoding.stops[0], old @pictures.held)
-  }
-
-  prove every last_turn: Size {
-    costs.cost_up_to(@pictures.held, last_turn, forecast, landing_strips)
-      <= costs.total_cost(@pictures.held, @page, @view)
-  } by {
-    costs.all_cost_most(@pictures.held, last_turn, forecast, landing_strips)
   }
 
   proof decodes_are_enough(self, forecast, landing_strips, old @pictures.held, orders)

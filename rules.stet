@@ -32,32 +32,8 @@ spec fn Prefetcher.decoders_in_use(self) -> Int {
   @pictures.held.count(picture => not picture.is_ready)
 }
 
-// The harm that the rule is against: an open strip on screen left blank, or left rough outside a
-// skim, with nothing being done about it. The only excuse is a failure that's being waited out.
-spec fn Prefetcher.serves_screen(self) -> Bool {
-  every strip: Size {
-    if @is_on_screen(strip) and @page.is_open(strip) { @serves(strip) }
-  }
-}
-
-spec fn Prefetcher.serves(self, strip: Size) -> Bool {
-  if any job in @downloads.running { job.strip == strip } { return true }
-
-  has_picture = any picture in @pictures.held { picture.job.strip == strip }
-  has_sharp = any picture in @pictures.held {
-    picture.job.strip == strip and picture.job.quality == :sharp
-  }
-
-  is_sharp_waiting = @is_waiting_out(strip, :sharp)
-  if has_picture or @stays_sharp(strip) {
-    return has_sharp or is_sharp_waiting or @motion.mode() == :skimming
-  }
-
-  is_sharp_waiting and @is_waiting_out(strip, :rough)
-}
-
-// Just any job won't do. The best file on hand is decoded at once, and the download is the one that
-// the strip needs next.
+// Each open strip on screen has its next step under way. The best file on hand is decoded at once,
+// and the download is the one that the strip needs next.
 spec fn Prefetcher.advances_screen(self) -> Bool {
   every strip: Size {
     if @is_on_screen(strip) and @page.is_open(strip) {
@@ -234,38 +210,6 @@ spec fn Prefetcher.holds_back_sharp(self) -> Bool {
     or any job in @downloads.running { @is_on_screen(job.strip) }
 }
 
-// Likewise a strip that's coming is decoded from its best file, if there's a free decoder and it
-// fits. One behind may wait until the reader rests. Room that a report makes by letting go of a
-// picture may be left until the next one.
-spec fn Prefetcher.decodes_ahead(
-  self,
-  forecast: Forecast,
-  before: [Picture],
-  orders: [Order],
-) -> Bool {
-  (any order in orders { lets_go(order, before) })
-    or @decoders_in_use() >= @limits.decoders
-    or every strip: Size {
-      if forecast.is_coming(strip)
-          and @page.is_open(strip)
-          and (@motion.is_at_rest() or not @is_behind(strip)) {
-        @uses_best_file(strip)
-          or not @has_room_for(strip, if @files.has(strip, :sharp) { :sharp } else { :rough })
-      }
-    }
-}
-
-// A library that kept nothing would be within any budget. So a picture only goes if it doesn't fit,
-// and a decode also if the decoders are taken or a sharp one has overtaken it.
-spec fn Prefetcher.keeps_what_fits(self, before: [Picture], orders: [Order]) -> Bool {
-  every order in orders {
-    if lets_go(order, before) and @has_room_for(order.job.strip, order.job.quality) {
-      order.action == :cancel
-        and (@decoders_in_use() >= @limits.decoders or is_overtaken(order.job, orders))
-    }
-  }
-}
-
 // **Hiding the window doesn't lose my place.** A strip that was on screen only gives up its memory
 // or its decoder to those that were on screen with it, and no lower down.
 spec fn Prefetcher.keeps_place(self, before: [Picture], orders: [Order]) -> Bool {
@@ -284,11 +228,6 @@ spec fn Prefetcher.keeps_place(self, before: [Picture], orders: [Order]) -> Bool
 
 spec fn lets_go(order: Order, before: [Picture]) -> Bool {
   order.action == :release or (order.action == :cancel and is_decoding(order.job, before))
-}
-
-spec fn Prefetcher.has_room_for(self, strip: Size, quality: Quality) -> Bool {
-  costs.total_cost(@pictures.held, @page, @view) + costs.cost(strip, quality, @page, @view)
-    <= @limits.offscreen_bytes
 }
 
 // Whether the strip is off screen, on the side that the reader is moving away from.
@@ -362,9 +301,9 @@ spec fn Prefetcher.fetches_landings(self, landings: LandingStrips) -> Bool {
   }
 }
 
-// Nor does a landing cost a coming strip its memory. A picture is only let go, or left undecoded,
-// if it wouldn't fit beside those whose turn is no later. The other excuses are those of
-// `keeps_what_fits` and `decodes_ahead`.
+// Nor does a landing cost a coming strip its memory. A picture is only let go if it wouldn't fit
+// beside those whose turn is no later, and a decode also if the decoders are taken or a sharp one
+// has overtaken it. So even with no landings, a library that kept nothing wouldn't pass.
 spec fn Prefetcher.takes_turns(
   self,
   forecast: Forecast,
@@ -383,6 +322,9 @@ spec fn Prefetcher.takes_turns(
   keeps_earlier and @decodes_in_turn(forecast, landings, before, orders)
 }
 
+// A coming strip or a landing's is decoded from its best file, if there's a free decoder and it
+// fits in its turn. One behind may wait until the reader rests. Room that a report makes by letting
+// go of a picture may be left until the next one.
 spec fn Prefetcher.decodes_in_turn(
   self,
   forecast: Forecast,

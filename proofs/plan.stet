@@ -69,7 +69,6 @@ proof fn screen_stays_served(before: Prefetcher, after: Prefetcher) {
   }
 
   claim after.advances_screen()
-  claim after.serves_screen()
 }
 
 proof fn wishes_are_enough(
@@ -108,12 +107,6 @@ proof fn decodes_are_enough(
       state.limits.decoders,
     )
   claim state.decodes_in_turn(forecast, landings, before, orders)
-  claim state.decodes_ahead(forecast, before, orders)
-
-  prove every last_turn: Size {
-    costs.cost_up_to(state.pictures.held, last_turn, forecast, landings)
-      <= costs.total_cost(state.pictures.held, state.page, state.view)
-  }
 }
 
 proof fn landings_are_ready(

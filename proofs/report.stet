@@ -135,16 +135,12 @@ proof fn excuses_join(
     if after.is_on_screen(picture.job.strip) { after.pictures.held.has(picture) }
   }
 
-  require after.keeps_what_fits(between.pictures.held, planned)
   require after.keeps_place(between.pictures.held, planned)
   require after.takes_turns(forecast, landings, between.pictures.held, planned)
-  require after.decodes_ahead(forecast, between.pictures.held, planned)
 
   claim after.keeps_screen_decoding(before.pictures.held, orders)
-  claim after.keeps_what_fits(before.pictures.held, orders)
   claim after.keeps_place(before.pictures.held, orders)
   claim after.takes_turns(forecast, landings, before.pictures.held, orders)
-  claim after.decodes_ahead(forecast, before.pictures.held, taken + planned)
 
   prove every order in planned {
     lets_go(order, before.pictures.held) == lets_go(order, between.pictures.held)
