@@ -51,6 +51,21 @@ spec fn Prefetcher.records(self, orders: [Order]) -> Bool {
   }
 }
 
+// Whether the jobs and the pictures are just those that the event and the orders leave.
+spec fn keeps_account(
+  event: Event,
+  before: Prefetcher,
+  orders: [Order],
+  after: Prefetcher,
+) -> Bool {
+  keeps_downloads(event, before.downloads.running, orders, after.downloads.running)
+    and keeps_decodes(event, before.pictures.held, orders, after.pictures.held)
+    and keeps_pictures(before.pictures, orders, after.pictures)
+    and keeps_outdated(event, before.pictures, after.pictures)
+    and shows_what_finished(event, before.pictures.held, orders)
+    and before.cancels_only_running(event, orders)
+}
+
 // Whether the downloads are just those that were ordered, and haven't ended or been canceled.
 spec fn keeps_downloads(event: Event, before: [Job], orders: [Order], after: [Job]) -> Bool {
   every job: Job {
@@ -116,66 +131,8 @@ spec fn Prefetcher.keeps_files(self, event: Event, after: Files) -> Bool {
   }
 }
 
-// **An old failure doesn't make me wait.** An image only waits after a failure of its own, for 0.25
-// seconds at first and then twice as long each time, up to 8. Only its seventh and later failed
-// decodes wait longer, up to 512. That starts over when a picture that's as good is shown or the
-// strip is corrected, and at no other time. `self` is the prefetcher as it was before.
-spec fn Prefetcher.keeps_waits(
-  self,
-  event: Event,
-  orders: [Order],
-  after: Files,
-  now: Duration,
-) -> Bool {
-  every strip: Size {
-    every quality: Quality {
-      if @is_failure(event, strip, quality) {
-        delay = match @files.last_delay(strip, quality) {
-          some(last) => min(last * 2, 8s)
-          none => 250ms
-        }
-
-        is_decode =
-          event is :failed(ticket) and is_decoding(Job { ticket, strip, quality }, @pictures.held)
-        decodes = @files.failed_decodes(strip, quality) + Int(is_decode)
-        wait = if is_decode and decodes >= 7 { long_wait(decodes) } else { delay }
-
-        250ms <= wait <= (if is_decode { 512s } else { 8s })
-          and after.last_delay(strip, quality) == delay
-          and after.failed_decodes(strip, quality) == decodes
-          and after.retry_at(strip, quality) == now + wait
-      } else if shows_as_good(strip, quality, orders) or event == :corrected(strip) {
-        has_no_failures(strip, quality, after)
-      } else {
-        after.last_delay(strip, quality) == @files.last_delay(strip, quality)
-          and after.failed_decodes(strip, quality) == @files.failed_decodes(strip, quality)
-          and after.retry_at(strip, quality) == @files.retry_at(strip, quality)
-      }
-    }
-  }
-}
-
-spec fn long_wait(failed_decodes: Int) -> Duration {
-  match failed_decodes {
-    7 => 16s
-    8 => 32s
-    9 => 64s
-    10 => 128s
-    11 => 256s
-    else => 512s
-  }
-}
-
 spec fn Prefetcher.is_failure(self, event: Event, strip: Size, quality: Quality) -> Bool {
   event is :failed(ticket) and @is_running(Job { ticket, strip, quality })
-}
-
-spec fn shows_as_good(strip: Size, quality: Quality, orders: [Order]) -> Bool {
-  any order in orders {
-    order.action == :show
-      and order.job.strip == strip
-      and (order.job.quality == quality or order.job.quality == :sharp)
-  }
 }
 
 spec fn has_no_failures(strip: Size, quality: Quality, files: Files) -> Bool {
@@ -231,6 +188,12 @@ spec fn Prefetcher.remembers_screen(self, before: Span) -> Bool {
   every strip: Size {
     @last_seen.has(strip) == if @view.height > 0 { @is_on_screen(strip) } else { before.has(strip) }
   }
+}
+
+spec fn keeps_page(event: Event, before: Page, after: Page) -> Bool {
+  keeps_locks(event, before, after)
+    and keeps_sizes(event, before, after)
+    and keeps_episodes(event, before, after)
 }
 
 // Whether the strips that are closed are just those whose episodes the program has called locked.

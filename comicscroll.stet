@@ -93,109 +93,89 @@ export fn Prefetcher.new(limits: Limits, serial: Serial = 0) -> Prefetcher {
 // report. `now` is the time on a steady clock, which starts at 0 or later. An event that's refused
 // changes nothing.
 export fn Prefetcher.report(edit self, event: Event, now: Duration) -> List<Order> fails Problem {
-  claim if fails { identical(self, old self) }
+  // The orders that a correction doesn't excuse.
+  spec current = apart_from_outdated(result, event, old @pictures)
+
+  // The numbers are those of the rules in NOTES.md, and rules.stet has them in the same order.
+  // 1. What I'm looking at comes first.
+  claim if succeeds { @puts_screen_first(result) and @advances_screen() }
+  claim if succeeds {
+    @keeps_screen_downloading(event, old @downloads.running)
+      and @keeps_screen_decoding(old @pictures.held, current)
+  }
+
+  // 2. What I'm looking at stays.
+  claim if succeeds { @releases_only_offscreen(result) }
+
+  // 3. It doesn't eat my memory.
+  claim if succeeds { @is_within_budget() }
+
+  // 4. A picture never gets worse.
+  claim if succeeds { (old self).shows_nothing_rougher(result) }
+
+  // 5. Nothing locked is fetched.
+  claim if succeeds { @fetches_only_open(result) }
+
+  // 6. What I'm coming to goes before what I've left.
+  claim if succeeds { @puts_ahead_first(@forecast(), @wishes()) }
+
+  // 7. No download is started over.
+  claim if succeeds { restarts_no_download(event, old @downloads.running, result) }
+
+  // 8. An old failure doesn't make me wait.
+  claim if succeeds { (old self).keeps_waits(event, result, @files, @now) }
+
+  // 9. Hiding the window doesn't lose my place.
+  claim if succeeds { @keeps_place(old @pictures.held, current) }
+
+  // 10. A landing never costs me the place that I'm reading.
+  claim if succeeds { @spares_connections(@forecast(), @landing_strips()) }
+  claim if succeeds {
+    @takes_turns(@forecast(), @landing_strips(), old @pictures.held, current)
+  }
+
+  // 11. A landing is ready when I get there.
+  claim if succeeds { @fetches_landings(@landing_strips()) }
+  claim if succeeds { @has_landings_ready(@forecast(), @landing_strips(), result) }
+  claim if succeeds { @has_near_landings_ready(@forecast(), result) }
+
+  // 12. A mistake doesn't come back.
+  claim if succeeds and event is :corrected(strip) { @starts_afresh(strip, old @tickets) }
+  claim if succeeds { @keeps_outdated_only_on_screen() }
+
+  // 13. I get the correction.
+  claim if succeeds { @has_screen_ready() }
+
+  // Beyond those rules, it does fetch ahead, and it wastes no work.
+  claim if succeeds { @foresees_near(@forecast()) and @fetches_ahead(@forecast()) }
+  claim if succeeds { @starts_only_useful(result) }
+  claim if succeeds { restarts_no_decode(event, old @pictures.held, result) }
+
+  // All that is about the library's own account, so account.stet says that it loses track of
+  // nothing. It refuses just the mistakes,
   claim fails == is_mistake(event, old @page)
+  claim if fails { identical(self, old self) }
+
+  // it has what was reported,
   claim @limits == old @limits and @tickets.serial == old @tickets.serial
   claim if succeeds {
     @view == view_after(event, old @view) and @now == max(old @now, now)
   }
 
-  claim if succeeds { keeps_landings(event, old @landings, @landings) }
-  claim if succeeds { keeps_sizes(event, old @page, @page) }
-  claim if succeeds {
-    keeps_episodes(event, old @page, @page) and keeps_locks(event, old @page, @page)
-  }
-
-  claim if succeeds { @puts_screen_first(result) }
-  claim if succeeds {
-    @advances_screen()
-      and @keeps_screen_decoding(
-        old @pictures.held,
-        apart_from_outdated(result, event, old @pictures),
-      )
-  }
-
-  claim if succeeds { @releases_only_offscreen(result) }
-  claim if succeeds { @is_within_budget() }
-  claim if succeeds { (old self).shows_nothing_rougher(result) }
-  claim if succeeds { @fetches_only_open(result) and @starts_only_useful(result) }
-  claim if succeeds {
-    @puts_ahead_first(Forecast.new(@page, @view, @motion), @wishes())
-  }
-
-  claim if succeeds { @foresees_near(Forecast.new(@page, @view, @motion)) }
-  claim if succeeds { @fetches_ahead(Forecast.new(@page, @view, @motion)) }
-
-  claim if succeeds {
-    @landing_strips().are_of(@landings, Forecast.new(@page, @view, @motion))
-  }
-
-  claim if succeeds {
-    @spares_connections(Forecast.new(@page, @view, @motion), @landing_strips())
-      and @fetches_landings(@landing_strips())
-  }
-
-  claim if succeeds {
-    @takes_turns(
-      Forecast.new(@page, @view, @motion),
-      @landing_strips(),
-      old @pictures.held,
-      apart_from_outdated(result, event, old @pictures),
-    )
-  }
-
-  claim if succeeds {
-    @has_landings_ready(Forecast.new(@page, @view, @motion), @landing_strips(), result)
-      and @has_near_landings_ready(Forecast.new(@page, @view, @motion), result)
-  }
-
-  claim if succeeds {
-    @keeps_place(old @pictures.held, apart_from_outdated(result, event, old @pictures))
-  }
-
-  claim if succeeds {
-    every job in old @downloads.running {
-      ends(event, job) or event == :corrected(job.strip) or not orders_again(job, result)
-    }
-  }
-
-  claim if succeeds {
-    every job in old @downloads.running {
-      ends(event, job) or event == :corrected(job.strip) or @keeps_for_screen(job)
-    }
-  }
-
-  claim if succeeds {
-    every picture in old @pictures.held {
-      event == :failed(picture.job.ticket) or not decodes_again(picture.job, result)
-    }
-  }
-
-  claim if succeeds and event is :corrected(strip) { @starts_afresh(strip, old @tickets) }
-  claim if succeeds { @keeps_outdated_only_on_screen() and @has_screen_ready() }
-
-  // Those rules are about the library's own account, so it mustn't lose track of anything.
-  claim if succeeds {
-    @records(result) and issues_tickets(result, old @tickets, @tickets)
-  }
-
-  claim if succeeds {
-    keeps_downloads(event, old @downloads.running, result, @downloads.running)
-  }
-
-  claim if succeeds { (old self).cancels_only_running(event, result) }
-
-  claim if succeeds {
-    keeps_decodes(event, old @pictures.held, result, @pictures.held)
-  }
-
-  claim if succeeds { shows_what_finished(event, old @pictures.held, result) }
-  claim if succeeds { keeps_pictures(old @pictures, result, @pictures) }
-  claim if succeeds { keeps_outdated(event, old @pictures, @pictures) }
-  claim if succeeds { are_in_sequence(result) }
   claim if succeeds { @remembers_screen(old @last_seen) }
+  claim if succeeds { keeps_page(event, old @page, @page) }
+  claim if succeeds { keeps_landings(event, old @landings, @landings) }
+  claim if succeeds { @landing_strips().are_of(@landings, @forecast()) }
   claim if succeeds { (old self).keeps_files(event, @files) }
-  claim if succeeds { (old self).keeps_waits(event, result, @files, @now) }
+
+  // and it has the jobs and the pictures that the orders leave.
+  claim if succeeds {
+    keeps_account(event, old self, result, self) and @records(result)
+  }
+
+  claim if succeeds {
+    are_in_sequence(result) and issues_tickets(result, old @tickets, @tickets)
+  }
 
   @change_page(event)
   @advance_to(now)
@@ -207,16 +187,7 @@ export fn Prefetcher.report(edit self, event: Event, now: Duration) -> List<Orde
   planned = @plan()
 
   proof accounts_join(event, before, taken, between, planned, self)
-  proof excuses_join(
-    event,
-    before,
-    taken,
-    between,
-    planned,
-    self,
-    Forecast.new(@page, @view, @motion),
-    @landing_strips(),
-  )
+  proof excuses_join(event, before, taken, between, planned, self, @forecast(), @landing_strips())
   proof nothing_restarts(event, before, taken, between, planned, self)
   taken + planned
 }
@@ -228,23 +199,22 @@ export fn Prefetcher.mode(self) -> Mode { @motion.mode() }
 // if there's no such strip, or the window is hidden.
 export fn Prefetcher.seconds_until(self, strip: Int) -> F64? {
   if not 0 <= strip < @page.strips.size or @view.height == 0 { return none }
-  Forecast.new(@page, @view, @motion).due(strip)
+  @forecast().due(strip)
 }
 
 // The memory that the pictures of strips that are off screen take, including unfinished ones.
 export fn Prefetcher.offscreen_bytes(self) -> u64 {
   claim result == costs.total_cost(@pictures.held, @page, @view)
 
-  costs.offscreen_bytes(@pictures.held, Forecast.new(@page, @view, @motion))
+  costs.offscreen_bytes(@pictures.held, @forecast())
 }
+
+fn Prefetcher.forecast(self) -> Forecast { Forecast.new(@page, @view, @motion) }
 
 // These are the only events that can be refused, so they're tried before anything else changes.
 fn Prefetcher.change_page(edit self, event: Event) fails Problem {
   claim fails == is_mistake(event, old @page)
-  claim if succeeds { keeps_sizes(event, old @page, @page) }
-  claim if succeeds {
-    keeps_episodes(event, old @page, @page) and keeps_locks(event, old @page, @page)
-  }
+  claim if succeeds { keeps_page(event, old @page, @page) }
 
   match event {
     :added(episode) => @page.add(episode)
@@ -342,21 +312,15 @@ fn Prefetcher.plan(edit self) -> List<Order> {
     }
   }
 
-  claim @puts_ahead_first(Forecast.new(@page, @view, @motion), @wishes())
-  claim @foresees_near(Forecast.new(@page, @view, @motion))
-  claim @fetches_ahead(Forecast.new(@page, @view, @motion))
+  claim @puts_ahead_first(@forecast(), @wishes())
+  claim @foresees_near(@forecast())
+  claim @fetches_ahead(@forecast())
 
-  claim @spares_connections(Forecast.new(@page, @view, @motion), @landing_strips())
-    and @fetches_landings(@landing_strips())
+  claim @spares_connections(@forecast(), @landing_strips()) and @fetches_landings(@landing_strips())
 
-  claim @takes_turns(
-    Forecast.new(@page, @view, @motion),
-    @landing_strips(),
-    old @pictures.held,
-    result,
-  )
-  claim @has_landings_ready(Forecast.new(@page, @view, @motion), @landing_strips(), result)
-  claim @has_near_landings_ready(Forecast.new(@page, @view, @motion), result)
+  claim @takes_turns(@forecast(), @landing_strips(), old @pictures.held, result)
+  claim @has_landings_ready(@forecast(), @landing_strips(), result)
+  claim @has_near_landings_ready(@forecast(), result)
   claim @keeps_place(old @pictures.held, result) and @remembers_screen(old @last_seen)
   claim every job in old @downloads.running { not orders_again(job, result) }
   claim every job in old @downloads.running { @keeps_for_screen(job) }
@@ -370,7 +334,7 @@ fn Prefetcher.plan(edit self) -> List<Order> {
   claim (old self).cancels_only_running(:tick, result)
 
   Limits { offscreen_bytes, connections, decoders } = @limits
-  forecast = Forecast.new(@page, @view, @motion)
+  forecast = Forecast.new(@page, @view, @motion)  // `@forecast()` would borrow all of self.
   if @view.height > 0 { @last_seen = forecast.visible }
 
   decodes = @pictures.decode_visible(forecast, @files, edit @tickets)

@@ -2,20 +2,6 @@
 
 part of comicscroll
 
-spec fn keeps_account(
-  event: Event,
-  before: Prefetcher,
-  orders: [Order],
-  after: Prefetcher,
-) -> Bool {
-  keeps_downloads(event, before.downloads.running, orders, after.downloads.running)
-    and keeps_decodes(event, before.pictures.held, orders, after.pictures.held)
-    and keeps_pictures(before.pictures, orders, after.pictures)
-    and keeps_outdated(event, before.pictures, after.pictures)
-    and shows_what_finished(event, before.pictures.held, orders)
-    and before.cancels_only_running(event, orders)
-}
-
 // Whether each order shows a picture, or stops what that or a correction has made useless.
 spec fn are_for_event(orders: [Order], event: Event, before: Pictures) -> Bool {
   every order in orders {
@@ -185,13 +171,7 @@ proof fn nothing_restarts(
     }
   }
 
-  claim every job in before.downloads.running {
-    ends(event, job) or event == :corrected(job.strip) or not orders_again(job, taken + planned)
-  }
-
-  claim every picture in before.pictures.held {
-    event == :failed(picture.job.ticket) or not decodes_again(picture.job, taken + planned)
-  }
-
+  claim restarts_no_download(event, before.downloads.running, taken + planned)
+  claim restarts_no_decode(event, before.pictures.held, taken + planned)
   claim if event is :corrected(strip) { after.starts_afresh(strip, before.tickets) }
 }
