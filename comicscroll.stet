@@ -7,13 +7,16 @@ must only panic explicitly
 
 import ./src/costs
 import ./src/downloads { Downloads }
+import ./src/eviction
 import ./src/files { Files }
 import ./src/forecast { Forecast, near_is_coming }
 import ./src/landings { Landing, LandingStrips }
 import ./src/link { Link }
 import ./src/memory
 import ./src/motion { Mode, Motion }
-import ./src/orders { Job, Order, Serial, Tickets, are_distinct, issuer, orders_decode }
+import ./src/orders {
+  Changes, Job, Order, Serial, Tickets, are_distinct, are_new, issuer, orders_decode,
+}
 import ./src/page { Episode, Page, Problem, Quality, Span, StripSize, Viewport }
 import ./src/pictures { Picture, Pictures }
 import ./src/turns { turn }
@@ -297,66 +300,25 @@ fn Prefetcher.correct(edit self, strip: Size) -> List<Order> {
 // The screen helps itself first, then whatever is in its way is stopped, and guesses get the rest.
 // The orders to stop are listed first, so that what they free is free before it's used again.
 fn Prefetcher.plan(edit self) -> List<Order> {
-  claim @puts_screen_first(result)
-  claim @advances_screen()
-  claim every picture in old @pictures.held {
-    if @is_on_screen(picture.job.strip) { @pictures.held.has(picture) }
-  }
-
-  claim @releases_only_offscreen(result)
-  claim @is_within_budget()
-  claim @fetches_only_open(result) and @starts_only_useful(result)
-  claim every order in result {
-    if order.action is :decode | :sharpen {
-      not (old self).has_picture(order.job.strip, order.job.quality)
-    }
-  }
-
+  claim is_planned(old self, result, self)
   claim @puts_ahead_first(@forecast(), @wishes())
-  claim @foresees_near(@forecast())
-  claim @fetches_ahead(@forecast())
-
+  claim @foresees_near(@forecast()) and @fetches_ahead(@forecast())
   claim @spares_connections(@forecast(), @landing_strips()) and @fetches_landings(@landing_strips())
-
   claim @takes_turns(@forecast(), @landing_strips(), old @pictures.held, result)
   claim @has_landings_ready(@forecast(), @landing_strips(), result)
   claim @has_near_landings_ready(@forecast(), result)
-  claim @keeps_place(old @pictures.held, result) and @remembers_screen(old @last_seen)
-  claim every job in old @downloads.running { not orders_again(job, result) }
-  claim every job in old @downloads.running { @keeps_for_screen(job) }
-  claim @records(result) and issues_tickets(result, old @tickets, @tickets)
-  claim are_in_sequence(result) and every order in result { order.action != :show }
-  claim keeps_decodes(:tick, old @pictures.held, result, @pictures.held)
-  claim keeps_pictures(old @pictures, result, @pictures)
-    and @pictures.outdated == old @pictures.outdated
 
-  claim keeps_downloads(:tick, old @downloads.running, result, @downloads.running)
-  claim (old self).cancels_only_running(:tick, result)
-
-  Limits { offscreen_bytes, connections, decoders } = @limits
   forecast = Forecast.new(@page, @view, @motion)  // `@forecast()` would borrow all of self.
   if @view.height > 0 { @last_seen = forecast.visible }
 
   decodes = @pictures.decode_visible(forecast, @files, edit @tickets)
   var fetches = @downloads.fetch_visible(forecast, @files, @pictures, @now, edit @tickets)
   fetches.sort_by(order => order.job.quality == :sharp)  // A blank strip goes before a rough one.
-
-  prove every order in decodes {
-    @pictures.held.has(Picture { job: order.job, is_ready: false })
-  }
-
-  prove every order in fetches {
-    @downloads.running.has(order.job) and downloads.is_useful(order.job, @page, @files)
-  }
-
-  prove @starts_only_useful(decodes) and @starts_only_useful(fetches)
-  prove every job in old @downloads.running {
-    @downloads.running.has(job) and not orders_again(job, fetches)
-  }
-
-  proof screen_is_advanced(self, forecast)
+  proof screen_is_served(old self, decodes, fetches, self, forecast)
   spec served = self
+  for_screen = decodes + fetches
 
+  Limits { offscreen_bytes, connections, decoders } = @limits
   landing_strips = LandingStrips.new(@landings, forecast)
   wanted = wishes.choose(forecast, landing_strips, @files, @link, @now)
   decoding = memory.share_out(
@@ -371,52 +333,21 @@ fn Prefetcher.plan(edit self) -> List<Order> {
   )
   fetching = @downloads.follow(wanted, forecast, landing_strips, @files, connections, edit @tickets)
 
-  // The rest is proof, apart from the last line.
-  proof screen_stays_served(served, self)
-  proof near_is_foreseen(self, forecast)
+  spec orders = fetching.stops + decoding.stops + for_screen + decoding.starts + fetching.starts
+  proof halves_join(
+    old self,
+    for_screen,
+    served,
+    decoding,
+    fetching,
+    self,
+    orders,
+    forecast,
+    landing_strips,
+    wanted,
+  )
   proof wishes_are_enough(self, forecast, landing_strips, wanted)
-  prove @starts_only_useful(decoding.starts) and @starts_only_useful(fetching.starts)
-  prove @records(decodes) and @records(fetches)
-  prove every order in fetching.stops {
-    (old @downloads.running).has(order.job) and not is_decoding(order.job, @pictures.held)
-  }
+  proof turns_are_kept(self, forecast, landing_strips, old @pictures.held, decoding.stops, orders)
 
-  prove every order in decoding.stops {
-    picture = Picture { job: order.job, is_ready: order.action == :release }
-    (old @pictures.held).has(picture)
-      and not @pictures.held.has(picture)
-      and not @downloads.running.has(order.job)
-  }
-
-  spec stops = fetching.stops + decoding.stops
-  spec starts = decodes + fetches + decoding.starts + fetching.starts
-  prove every job in @downloads.running {
-    (old @downloads.running).has(job)
-      or fetches.has(Order { action: :fetch, job })
-      or fetching.starts.has(Order { action: :fetch, job })
-  }
-
-  prove every picture in @pictures.held {
-    (old @pictures.held).has(picture)
-      or (not picture.is_ready
-        and (orders_decode(picture.job, decodes) or orders_decode(picture.job, decoding.starts)))
-  }
-
-  // The account has changed by just what the orders say.
-  prove are_stops(stops, old self, self) and are_starts(starts, old self, self)
-  proof account_is_kept(stops, starts, old self, self)
-  spec orders = stops + starts
-  proof stops_come_first(stops, starts)
-  prove every order in fetching.stops { not lets_go(order, old @pictures.held) }
-  prove if not decoding.stops.is_empty() {
-    orders.has(decoding.stops[0]) and lets_go(decoding.stops[0], old @pictures.held)
-  }
-
-  proof decodes_are_enough(self, forecast, landing_strips, old @pictures.held, orders)
-  proof landings_are_ready(self, forecast, landing_strips, old @pictures.held, orders)
-  proof near_landings_are_ready(self, forecast, landing_strips, old @pictures.held, orders)
-  prove orders
-    == fetching.stops + decoding.stops + decodes + fetches + decoding.starts + fetching.starts
-
-  fetching.stops + decoding.stops + decodes + fetches + decoding.starts + fetching.starts
+  fetching.stops + decoding.stops + for_screen + decoding.starts + fetching.starts
 }
