@@ -26,8 +26,6 @@ pub proof fn turns_use_spare_room(
   prove every last_turn: Size {
     costs.cost_up_to(state.pictures.held, last_turn, forecast, landings)
       <= costs.total_cost(state.pictures.held, state.page, state.view)
-  } by {
-    costs.all_cost_most(state.pictures.held, last_turn, forecast, landings)
   }
 }
 

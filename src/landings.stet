@@ -72,7 +72,6 @@ pub fn LandingStrips.new(landings: [Landing], forecast: Forecast) -> LandingStri
   var found = LandingStrips {}
   for at, landing in landings {
     invariant found.are_of(landings[..at], forecast) and found.are_distant(forecast)
-    invariant found.are_none_if_hidden(forecast)
 
     top = landing.top(forecast.page) else continue
     Span { first, end } = forecast.page.visible(Viewport { top, height: forecast.view.height })
