@@ -1,9 +1,9 @@
 // Says who gets memory first, among the strips that are off screen.
 //
 // While a landing would show a strip that's off screen, the budget goes in turns:
-//   1. The coming strips share turn 0.
-//   2. The landings' strips follow, with a turn each, in landing order.
-//   3. All the others share the last turn.
+// - The coming strips share turn 0.
+// - The landings' strips follow, with a turn each, in landing order.
+// - All the others share the last turn.
 // Within a turn, the strip that's due soonest goes first, but a picture that's held has an
 // advantage over one that isn't decoded yet.
 //

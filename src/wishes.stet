@@ -42,7 +42,9 @@ pub fn choose(
     if forecast.page.is_open(strip) { wanted.push(Wish { strip, quality }) }
   }
 
-  wanted.filter(wish => wish.quality == :rough) + wanted.filter(wish => wish.quality == :sharp)
+  sharp = wanted.filter(wish => wish.quality == :sharp)
+  wanted.retain(wish => wish.quality == :rough)
+  wanted + sharp
 }
 
 // The next image of each coming strip, soonest first. A strip skips its rough image while the sharp
