@@ -68,7 +68,7 @@ pub fn Forecast.is_passed(self, strip: Size) -> Bool {
   @motion.is_under_way() and not @is_ahead(strip)
 }
 
-// Whether the strip is off screen, and due within the time that NOTES.md gives.
+// Whether the strip is off screen, and due within the time that README.md gives.
 pub spec fn Forecast.is_coming(self, strip: Size) -> Bool {
   horizon = match @motion.mode() {
     :reading => 12.0
